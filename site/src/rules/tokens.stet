@@ -1,0 +1,87 @@
+// Finds the words in a line of text, and tells them from the punctuation around them.
+import unicode
+
+// A word as it was typed. `before` has its opening quotes or brackets, and `after` has the
+// punctuation and spaces that follow it, so a line's tokens add up to the whole line.
+pub data Token { before: Text, letters: Text, after: Text }
+
+pub fn Token.text(self) -> Text { "{@before}{@letters}{@after}" }
+
+// The way that the dictionary writes these letters. Capitals, curly apostrophes and the two ways
+// of typing a letter such as ṉ all make no difference.
+pub fn spelling_of(letters: Str) -> Text {
+  unicode.nfc(unicode.lower(letters)).replace("’", "'").replace("ʼ", "'")
+}
+
+pub fn split_line(line: Str) -> List<Token> {
+  var tokens = List<Token>()
+  (opening, from_first_word) = split_at_word(line)
+  var before = opening, rest = from_first_word
+
+  while not rest.is_empty() {
+    letters = leading_word(rest)
+    (gap, next) = split_at_word(rest.trim_prefix(letters))
+    (after, next_before) = if next.is_empty() { (gap, "") } else { split_gap(gap) }
+    tokens.push(Token { before, letters, after })
+    (before, rest) = (next_before, next)
+  }
+
+  close_single_quotes(edit tokens)
+  tokens
+}
+
+fn split_at_word(text: Str) -> (Str, Str) {
+  unicode.split_prefix_where(text, c => not unicode.is_word_char(c))
+}
+
+// Whatever follows the last space between two words belongs to the second.
+fn split_gap(gap: Str) -> (Str, Str) {
+  (first, second) = unicode.split_suffix_where(gap, c => not c.is_space())
+  if first.is_empty() { (gap, "") } else { (first, second) }
+}
+
+// Many Australian spellings write a glottal stop as an apostrophe, and put a full stop, a colon or
+// a hyphen inside a word, as in n.g. So those three only end a word if no letter follows them.
+fn leading_word(text: Str) -> Str {
+  var size = 0, is_after_joiner = false
+  for (at, c) in unicode.char_indices(text) {
+    if unicode.is_word_char(c) or (is_apostrophe(c) and not is_after_joiner) {
+      size = at + "{c}".size
+      is_after_joiner = false
+    } else if c is '-' | '.' | ':' and not is_after_joiner {
+      is_after_joiner = true
+    } else {
+      break
+    }
+  }
+
+  text.first_bytes(size)
+}
+
+fn is_apostrophe(c: Char) -> Bool { c is '\'' | '’' }
+
+// An apostrophe at the end of a word is a letter, unless it closes speech in single quotes. Each
+// opening quote is closed by the last apostrophe before the next one opens.
+fn close_single_quotes(edit tokens: List<Token>) {
+  var last_apostrophe: Int? = none
+  for at in reverse 0..tokens.size {
+    if last_apostrophe is none and can_close_quote(tokens[at]) { last_apostrophe = at }
+    if tokens[at].before.chars.any(c => c is '\'' | '‘') {
+      if last_apostrophe is some(closing) { tokens[closing].give_up_apostrophe() }
+      last_apostrophe = none
+    }
+  }
+}
+
+fn can_close_quote(token: Token) -> Bool {
+  token.after.chars.any(is_apostrophe)
+    or token.letters.ends_with("'")
+    or token.letters.ends_with("’")
+}
+
+fn Token.give_up_apostrophe(edit self) {
+  if @after.chars.any(is_apostrophe) { return }
+  quote = if @letters.ends_with("'") { "'" } else { "’" }
+  @letters = Text(@letters.trim_suffix(quote))
+  @after = "{quote}{@after}"
+}

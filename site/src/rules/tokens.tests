@@ -1,0 +1,44 @@
+fn words_in(line: Str) -> List<Text> { split_line(line).map(token => token.letters) }
+
+test "punctuation stays beside the word that it belongs to" {
+  expect split_line("“Yenpeya!” omi (sela).") == [
+    Token { before: "“", letters: "Yenpeya", after: "!” " },
+    Token { before: "", letters: "omi", after: " " },
+    Token { before: "(", letters: "sela", after: ")." },
+  ]
+}
+
+test "a line with no letters has no words" {
+  expect words_in(each("", "  ", "… ?!", "--")).is_empty()
+}
+
+test "commas and dashes separate words even with no space" {
+  expect words_in("omi,pela—dovu--luve...ko") == ["omi", "pela", "dovu", "luve", "ko"]
+}
+
+test "a hyphen, a full stop or a colon can be inside a word" {
+  expect words_in("kova-su, ban.gu wa:ŋa. ko-") == ["kova-su", "ban.gu", "wa:ŋa", "ko"]
+}
+
+test "an apostrophe is a letter, unless it's a quotation mark" {
+  expect words_in("ko' be'la ko’-su") == ["ko'", "be'la", "ko’-su"]
+  expect words_in("‘omi pela’ ko") == ["omi", "pela", "ko"]
+  expect words_in("'ko' pela', 'omi'") == ["ko'", "pela", "omi"]
+  expect words_in("‘omi ko’!’ pela") == ["omi", "ko’", "pela"]
+}
+
+test "a word is spelled the same however it was typed" {
+  expect spelling_of("Ŋan\u{331}A’") == "ŋaṉa'"
+}
+
+const keys = ["a", "ŋ", "N", "\u{331}", " ", "\n", "-", ".", "'", "‘", "’", "“", "!", "🙂"]
+type Key = Int where 0 <= it < keys.size
+
+test "the tokens add up to the line" (presses: List<Key>) {
+  line = presses.map(key => Text(keys[key])).join("")
+  tokens = split_line(line)
+  expect tokens.all(token => not token.letters.is_empty())
+  if line.chars.any(unicode.is_word_char) {
+    expect tokens.map(token => token.text()).join("") == line
+  }
+}
