@@ -1,0 +1,118 @@
+// A language's stems, and its endings in the order that they may follow a stem.
+import json { Json }
+import unicode
+import ./parts { Form, Meaning }
+
+pub table Kind | label: Str        | plural: Str {
+  noun         | "noun"            | "nouns"
+  pronoun      | "pronoun"         | "pronouns"
+  describing   | "describing word" | "describing words"
+  verb         | "verb"            | "verbs"
+  other        | "other word"      | "other words"
+}
+
+pub Kind is Json
+
+// One of the things that a stem can mean.
+pub data Sense is Json { meaning: Meaning, kind: Kind, note: Text = "" }
+
+pub data Ending is Json { form: Form, meaning: Meaning, note: Text = "" }
+
+// Endings that compete for one place in a word, such as those for time. A word takes at most one
+// from each group. If `makes` is set, the word is of that kind from this ending on.
+pub data Group is Json {
+  name: Text,
+  goes_on: List<Kind>,
+  makes: Kind? = none,
+  endings: List<Ending> = [],
+}
+
+// Stems are filed by their forms. The groups go from the stem outward.
+pub data Dictionary is Json { stems: Map<Text, List<Sense>> = Map(), groups: List<Group> = [] }
+
+pub type Role = stem(Kind) | ending(group: Text)
+
+// A stem or an ending, as people add, list and remove them.
+pub data Entry { form: Form, meaning: Meaning, role: Role, note: Text = "" }
+
+pub type Refusal = already_there | no_such_group
+
+pub Refusal is Shown {
+  fn text(self) -> LogLine {
+    match self {
+      :already_there => "That's already in the dictionary."
+      :no_such_group => "That group of endings is no longer there."
+    }
+  }
+}
+
+pub fn Role.label(self) -> Text {
+  match self {
+    :stem(kind) => kind.label
+    :ending(group) => "{group} ending"
+  }
+}
+
+// An ending is written with a hyphen in front.
+pub fn Entry.headword(self) -> Text {
+  if @role is :ending(_) { "-{@form}" } else { @form }
+}
+
+pub fn Dictionary.entries(self) -> List<Entry> {
+  @stems.keys().flat_map(form => @stems_spelled(form)) + @endings()
+}
+
+pub fn Dictionary.stems_spelled(self, spelling: Str) -> List<Entry> {
+  form = Form.of(spelling) else return []
+  senses = @stems.get(spelling) else return []
+  senses.map(sense => Entry {
+    form,
+    meaning: sense.meaning,
+    role: :stem(sense.kind),
+    note: sense.note,
+  })
+}
+
+pub fn Dictionary.endings(self) -> List<Entry> {
+  @groups.flat_map(group => group.endings.map(ending => Entry {
+    form: ending.form,
+    meaning: ending.meaning,
+    role: :ending(group.name),
+    note: ending.note,
+  }))
+}
+
+// Names that differ only in their capitals are the same name.
+pub fn Dictionary.find_group(self, name: Str) -> Int? {
+  @groups.find_where(group => unicode.equals_no_case(group.name, name))
+}
+
+pub fn Dictionary.add(edit self, entry: Entry) {
+  Entry { form, meaning, role, note } = entry
+  match role {
+    :stem(kind) => {
+      edit senses = @stems.get_or_insert(form, [])
+      if senses.any(it => it.meaning == meaning and it.kind == kind) { fail Refusal.already_there }
+      senses.push(Sense { meaning, kind, note })
+    }
+    :ending(group) => {
+      edit endings = @groups[@find_group(group) else fail Refusal.no_such_group].endings
+      if endings.any(it => it.form == form and it.meaning == meaning) { fail Refusal.already_there }
+      endings.push(Ending { form, meaning, note })
+    }
+  }
+}
+
+pub fn Dictionary.remove(edit self, entry: Entry) {
+  match entry.role {
+    :stem(kind) => {
+      edit senses = @stems.get(entry.form) else return
+      senses.retain(it => it.meaning != entry.meaning or it.kind != kind)
+      if senses.is_empty() { @stems.swap_remove(entry.form) }
+    }
+    :ending(group) => {
+      edit endings = @groups[@find_group(group) else return].endings
+      endings.retain(it => it.form != entry.form or it.meaning != entry.meaning)
+    }
+  }
+}

@@ -1,0 +1,33 @@
+const fire = Entry { form: "hano", meaning: "fire", role: :stem(:noun) }
+const cook = Entry { form: "hano", meaning: "cook", role: :stem(:verb), note: "on coals" }
+const past = Entry { form: "ta", meaning: "PAST", role: :ending("Time") }
+
+fn with_entries(entries: [Entry]) -> Dictionary {
+  var dictionary = Dictionary { groups: [Group { name: "Time", goes_on: [:verb] }] }
+  for entry in entries { dictionary.add(entry) }
+  dictionary
+}
+
+test "entries are listed as they were added, with the stems first" {
+  expect with_entries([past, fire, cook]).entries() == [fire, cook, past]
+}
+
+test "an entry isn't added twice, even with another note" {
+  var dictionary = with_entries([fire, past])
+  expect dictionary.add(Entry { ..each(fire, past), note: "again" }) fails :already_there
+  expect dictionary.entries() == [fire, past]
+}
+
+test "an ending needs a group" {
+  var dictionary = Dictionary {}
+  expect dictionary.add(past) fails :no_such_group
+}
+
+test "removing one sense of a stem leaves the others" {
+  var dictionary = with_entries([fire, cook, past])
+  dictionary.remove(fire)
+  expect dictionary.entries() == [cook, past]
+  dictionary.remove(cook)
+  dictionary.remove(past)
+  expect dictionary == with_entries([])
+}

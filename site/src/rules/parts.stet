@@ -1,0 +1,59 @@
+// A word's parts and their meanings. A meaning is a field of its part, and there's no separate row
+// of meanings that could slip out of step.
+import json { Json }
+import unicode
+import ./tokens
+
+// The letters of a stem or an ending, spelled as `tokens.spelling_of` spells them.
+pub type Form = Text where not it.is_empty()
+
+// A space or a hyphen would make one meaning look like two.
+pub type Meaning = Text where not it.is_empty() and not it.has(' ') and not it.has('-')
+
+// `meaning` is none for a part that nobody has explained yet.
+pub data Part is Json { form: Form, meaning: Meaning? }
+
+// One way to build a word: its stem, and then its endings.
+pub type Reading = List<Part>
+
+pub const unknown_mark = "?"
+
+// What goes beneath this part.
+pub fn Part.label(self) -> Str {
+  claim not result.is_empty() and not result.has(' ') and not result.has('-')
+  claim if @meaning is some(meaning) { result == meaning } else { result == "?" }
+
+  if @meaning is some(meaning) { meaning } else { unknown_mark }
+}
+
+// Whether these parts are the whole word, with no letter added or left out.
+pub fn spells(parts: [Part], word: Str) -> Bool {
+  first = parts.first() else return word.is_empty()
+  rest = after_part(word, first.form) else return false
+  spells(parts[1..], rest)
+}
+
+// What's left of a word once a part is taken from its front, or none if it doesn't start that way.
+// A writer may type a hyphen between two parts.
+pub fn after_part(word: Str, form: Str) -> Str? {
+  rest = try word.strip_prefix(form)
+  rest.strip_prefix("-") else rest
+}
+
+// Reads a form that someone typed, such as "-Ta". It's none unless that's a single word.
+pub fn read_form(typed: Str) -> Form? {
+  letters = unicode.trim_where(unicode.trim(typed), c => c == '-')
+
+  // The letter in front lets an ending begin with an apostrophe.
+  [token] = tokens.split_line("a{letters}") else return none
+  if token.after != "" { return none }
+  Form.of(tokens.spelling_of(letters))
+}
+
+// Reads a meaning that someone typed. Its words are joined with dots, as linguists join them. It's
+// none if there's no letter or digit, so a meaning can't be mistaken for the mark of an unknown.
+pub fn read_meaning(typed: Str) -> Meaning? {
+  if not typed.chars.any(unicode.is_word_char) { return none }
+  words = unicode.words(typed.replace("-", " "))
+  Meaning.of(words.map(word => Text(word)).join("."))
+}
