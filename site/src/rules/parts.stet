@@ -27,10 +27,23 @@ pub fn Part.label(self) -> Str {
 }
 
 // Whether these parts are the whole word, with no letter added or left out.
-pub fn spells(parts: [Part], word: Str) -> Bool {
+pub spec fn adds_up_to(parts: [Part], word: Str) -> Bool {
   first = parts.first() else return word.is_empty()
   rest = after_part(word, first.form) else return false
-  spells(parts[1..], rest)
+  adds_up_to(parts[1..], rest)
+}
+
+pub fn spells(parts: [Part], word: Str) -> Bool {
+  claim result == adds_up_to(parts, word)
+
+  var rest = word
+  for at, part in parts {
+    invariant adds_up_to(parts[at..], rest) == adds_up_to(parts, word)
+
+    rest = after_part(rest, part.form) else return false
+  }
+
+  rest.is_empty()
 }
 
 // What's left of a word once a part is taken from its front, or none if it doesn't start that way.

@@ -1,6 +1,6 @@
 // Finds every way that a dictionary can build a word.
 import ./dictionary { Dictionary, Group, Kind }
-import ./parts { Form, Part, Reading, after_part, spells }
+import ./parts { Form, Part, Reading, adds_up_to, after_part }
 
 // The dictionary allows a stem that it lists, followed by endings in their groups' order. Every
 // part has to have a meaning that the dictionary gives it.
@@ -26,14 +26,14 @@ spec fn can_follow(endings: [Part], kind: Kind, groups: [Group]) -> Bool {
 // Each reading is listed once, and those with longer stems come first.
 pub fn readings_of(word: Str, dictionary: Dictionary) -> List<Reading> {
   claim every reading: Reading {
-    result.has(reading) == (spells(reading, word) and is_allowed(reading, dictionary))
+    result.has(reading) == (adds_up_to(reading, word) and is_allowed(reading, dictionary))
   }
 
   var found = List<Reading>()
   for size in reverse 1..=word.size {
     invariant every reading: Reading {
       found.has(reading)
-        == (spells(reading, word)
+        == (adds_up_to(reading, word)
           and is_allowed(reading, dictionary)
           and reading[0].form.size > size)
     }
@@ -48,7 +48,7 @@ pub fn readings_of(word: Str, dictionary: Dictionary) -> List<Reading> {
 fn readings_with_stem(word: Str, size: Int, dictionary: Dictionary) -> List<Reading> {
   claim every reading: Reading {
     result.has(reading)
-      == (spells(reading, word)
+      == (adds_up_to(reading, word)
         and is_allowed(reading, dictionary)
         and reading[0].form.size == size)
   }
@@ -62,7 +62,7 @@ fn readings_with_stem(word: Str, size: Int, dictionary: Dictionary) -> List<Read
     invariant every reading: Reading {
       found.has(reading) == any earlier in senses[..at] {
         reading.first() == Part { form, meaning: earlier.meaning }
-          and spells(reading[1..], rest)
+          and adds_up_to(reading[1..], rest)
           and can_follow(reading[1..], earlier.kind, dictionary.groups)
       }
     }
@@ -77,7 +77,7 @@ fn readings_with_stem(word: Str, size: Int, dictionary: Dictionary) -> List<Read
 // Every run of endings that spells `rest`, and can follow a word of this kind.
 pub fn endings_of(rest: Str, kind: Kind, groups: [Group]) -> List<List<Part>> {
   claim every run: List<Part> {
-    result.has(run) == (spells(run, rest) and can_follow(run, kind, groups))
+    result.has(run) == (adds_up_to(run, rest) and can_follow(run, kind, groups))
   }
 
   if rest.is_empty() { return [[]] }

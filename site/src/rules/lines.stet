@@ -1,0 +1,67 @@
+// One line of a story: a sentence in the language, and its free translation.
+import json { Json }
+import unicode
+import ./tokens { Token, spelling_of, split_line }
+import ./words { Word }
+
+pub data Line is Json {
+  key id: Int,
+  text: Text = "",
+  words: List<Word> = [],
+  translation: Text = "",
+}
+
+// `caret` is where the edit ended, in bytes of the new text.
+pub fn Line.retype(edit self, text: Str, caret: Int, edit set_aside: List<Word>) {
+  found = split_line(text)
+  spellings = found.map(token => spelling_of(token.letters))
+  after_caret = found.size - count_begun(found, caret)
+  @words = as_typed(words.carry_over(@words, spellings, after_caret, edit set_aside), found)
+  @text = text
+}
+
+// How many of the words begin before this byte.
+fn count_begun(found: [Token], position: Int) -> Int {
+  var start = 0
+  for at, token in found {
+    if start + token.before.size >= position { return at }
+    start += token.text().size
+  }
+
+  found.size
+}
+
+fn as_typed(take line_words: List<Word>, found: [Token]) -> List<Word> {
+  for at, token in found { line_words[at].typed = token.text().trim() }
+  line_words
+}
+
+// Makes a line of each piece of this line's text. The first keeps this line's id and translation,
+// and the others' ids count up from `next_id`.
+pub fn Line.split(self, pieces: [Text], next_id: Int) -> List<Line> {
+  var spare = copy @words, lines = List<Line>()
+  for at, text in reverse pieces {
+    found = split_line(text)
+    taken = words.take_back(found.map(token => spelling_of(token.letters)), edit spare)
+    start = if at == 0 { copy self } else { Line { id: next_id + at - 1 } }
+    lines.push(Line { ..start, text, words: as_typed(taken, found) })
+  }
+
+  lines.reversed()
+}
+
+// The pieces between a text's line breaks. There's always at least one.
+pub fn rows_in(text: Str) -> List<Text> {
+  rows = text.lines().map(row => Text(unicode.trim(row))).filter(row => not row.is_empty())
+  if rows.is_empty() { [""] } else { rows }
+}
+
+pub fn sentences_in(text: Str) -> List<Text> {
+  var marked = ""
+  for token in split_line(text) {
+    marked += token.text()
+    if token.after.chars.any(c => c is '.' | '!' | '?') { marked += "\n" }
+  }
+
+  rows_in(marked)
+}

@@ -1,0 +1,80 @@
+import ./parts { Meaning, Part }
+
+// Types `marked`, whose "|" stands for the caret.
+fn Line.type(edit self, marked: Str, edit set_aside: List<Word>) {
+  @retype(marked.replace("|", ""), marked.find('|') else marked.size, edit set_aside)
+}
+
+// A line in which each word is confirmed as a single part with the meaning that's given, or left
+// unconfirmed if that's ".".
+fn confirmed_line(text: Str, meanings: [Meaning]) -> Line {
+  var line = Line { id: 1 }, set_aside = List<Word>()
+  line.type(text, edit set_aside)
+  for at, meaning in meanings {
+    part = Part { form: line.words[at].spelling, meaning }
+    if meaning != "." { line.words[at].confirm([part]) }
+  }
+
+  line
+}
+
+fn Line.meanings(self) -> Text {
+  @words
+    .map(word => Text(if word.confirmed is some(parts) { parts[0].label() } else { "." }))
+    .join(" ")
+}
+
+fn after_edits(take line: Line, edits: [Str]) -> Text {
+  var set_aside = List<Word>()
+  for marked in edits { line.type(marked, edit set_aside) }
+  line.meanings()
+}
+
+test "readings stay with their words as others come and go" {
+  line = confirmed_line("omi hano luve", ["gran", "cook", "fish"])
+  expect after_edits(line, ["pela |omi hano luve"]) == ". gran cook fish"
+  expect after_edits(line, ["omi |luve"]) == "gran fish"
+  expect after_edits(line, ["“Omi, HANO luve!”|"]) == "gran cook fish"
+}
+
+test "a word that's respelled is no longer confirmed, until the slip is mended" {
+  line = confirmed_line("omi hano", ["gran", "cook"])
+  expect after_edits(line, ["omix| hano"]) == ". cook"
+  expect after_edits(line, ["omix| hano", "omi| hano"]) == "gran cook"
+}
+
+test "a word keeps its reading when it's cut and pasted" {
+  line = confirmed_line("omi hano", ["gran", "cook"])
+  expect after_edits(line, ["|hano", "hano omi|"]) == "cook gran"
+}
+
+test "the caret says which of two identical words was deleted" {
+  line = confirmed_line("hano hano", ["cook", "fire"])
+  expect after_edits(line, ["|hano"]) == "fire"
+  expect after_edits(line, ["hano|"]) == "cook"
+}
+
+test "a word that's typed in front of its twin doesn't take the twin's reading" {
+  expect after_edits(confirmed_line("ko", ["stone"]), ["k|ko", "ko|ko", "ko |ko"]) == ". stone"
+}
+
+test "twins keep their own readings when the whole line is pasted over" {
+  line = confirmed_line("omi ko ko ko", [".", "stone", ".", "seed"])
+  expect after_edits(line, ["pela ko ko ko sefa|"]) == ". stone . seed ."
+}
+
+test "a line is split into sentences that keep their readings" {
+  var line = confirmed_line("Ko hano. “Ban.gu ko!” Ko", ["stone", "fire", ".", ".", "seed"])
+  line.translation = "Stones."
+  lines = line.split(sentences_in(line.text), 7)
+  expect lines.map(it => (it.id, it.text, it.meanings(), it.translation)) == [
+    (1, "Ko hano.", "stone fire", "Stones."),
+    (7, "“Ban.gu ko!”", ". .", ""),
+    (8, "Ko", "seed", ""),
+  ]
+}
+
+test "blank rows make no lines" {
+  expect rows_in("\n omi \r\n\npela\n") == ["omi", "pela"]
+  expect rows_in("\n") == [""]
+}
