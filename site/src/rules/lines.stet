@@ -1,6 +1,7 @@
 // One line of a story: a sentence in the language, and its free translation.
 import json { Json }
 import unicode
+import ./parts { Form }
 import ./tokens { Token, spelling_of, split_line }
 import ./words { Word }
 
@@ -14,10 +15,14 @@ pub data Line is Json {
 // `caret` is where the edit ended, in bytes of the new text.
 pub fn Line.retype(edit self, text: Str, caret: Int, edit set_aside: List<Word>) {
   found = split_line(text)
-  spellings = found.map(token => spelling_of(token.letters))
+  spellings = spellings_of(found)
   after_caret = found.size - count_begun(found, caret)
   @words = as_typed(words.carry_over(@words, spellings, after_caret, edit set_aside), found)
   @text = text
+}
+
+fn spellings_of(found: [Token]) -> List<Form> {
+  found.map(token => Form.of(spelling_of(token.letters)) else panic("a word has letters"))
 }
 
 // How many of the words begin before this byte.
@@ -42,7 +47,7 @@ pub fn Line.split(self, pieces: [Text], next_id: Int) -> List<Line> {
   var spare = copy @words, lines = List<Line>()
   for at, text in reverse pieces {
     found = split_line(text)
-    taken = words.take_back(found.map(token => spelling_of(token.letters)), edit spare)
+    taken = words.take_back(spellings_of(found), edit spare)
     start = if at == 0 { copy self } else { Line { id: next_id + at - 1 } }
     lines.push(Line { ..start, text, words: as_typed(taken, found) })
   }

@@ -1,19 +1,19 @@
 // The words of a story, and the readings that people have confirmed for them.
 import json { Json }
-import ./parts { Reading, spells }
+import ./parts { Form, Reading, spells }
 
 // `typed` has the word's capitals and punctuation. A confirmed reading is a copy of its parts and
 // meanings, and doesn't refer to the dictionary, so no change there can reach it.
 pub type Word {
   pub typed: Text,
-  pub readonly spelling: Text,
+  pub readonly spelling: Form,
   pub readonly confirmed: Reading? = none,
 }
   claim if @confirmed is some(reading) { spells(reading, @spelling) }
 
 pub Word is Json
 
-pub fn Word.new(spelling: Str) -> Word { Word { typed: spelling, spelling } }
+pub fn Word.new(spelling: Form) -> Word { Word { typed: spelling, spelling } }
 
 // Returns false, and does nothing, if this is a reading of some other word.
 pub fn Word.confirm(edit self, reading: Reading) -> ignorable Bool {
@@ -38,7 +38,7 @@ pub spec fn times_confirmed(reading: Reading, words: [Word]) -> Int {
 // survives a slip of the finger, or being cut and pasted.
 pub fn carry_over(
   before: [Word],
-  spellings: [Text],
+  spellings: [Form],
   after_caret: Int,
   edit set_aside: List<Word>,
 ) -> List<Word> {
@@ -64,7 +64,7 @@ pub fn carry_over(
   before[..front] + middle + before[old_end..]
 }
 
-fn count_same_at_start(words: [Word], spellings: [Text]) -> Int {
+fn count_same_at_start(words: [Word], spellings: [Form]) -> Int {
   claim 0 <= result <= min(words.size, spellings.size)
   claim every at in 0..result { words[at].spelling == spellings[at] }
   claim result == min(words.size, spellings.size) or words[result].spelling != spellings[result]
@@ -77,7 +77,7 @@ fn count_same_at_start(words: [Word], spellings: [Text]) -> Int {
   count
 }
 
-fn count_same_at_end(words: [Word], spellings: [Text], most: Int) -> Int {
+fn count_same_at_end(words: [Word], spellings: [Form], most: Int) -> Int {
   claim 0 <= result <= min(words.size, spellings.size)
   claim every at in words.size - result..words.size {
     words[at].spelling == spellings[at + spellings.size - words.size]
@@ -94,7 +94,7 @@ fn count_same_at_end(words: [Word], spellings: [Text], most: Int) -> Int {
 
 // A word for each spelling, which comes out of `spare` if one there is spelled that way. It works
 // from the end, since what's typed in front of a word pushes that word along.
-pub fn take_back(spellings: [Text], edit spare: List<Word>) -> List<Word> {
+pub fn take_back(spellings: [Form], edit spare: List<Word>) -> List<Word> {
   claim result.size == spellings.size
   claim every at, word in result { word.spelling == spellings[at] }
   claim every reading: Reading {

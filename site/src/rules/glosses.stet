@@ -1,0 +1,67 @@
+// Decides what goes beneath each word. The editor, the printout and the plain text all show this.
+import ./dictionary { Dictionary }
+import ./parts { Part, Reading, adds_up_to }
+import ./readings { is_allowed, readings_of }
+import ./words { Word }
+
+pub table Status | label: Str    | needs_a_person: Bool {
+  confirmed      | "confirmed"   | false
+  one_reading    | "one reading" | false
+  to_choose      | "to choose"   | true
+  unknown        | "unknown"     | true
+}
+
+pub data Gloss {
+  typed: Text,
+  parts: Reading,
+  status: Status,
+  // How many readings the dictionary has for the word.
+  choices: Int,
+  // The reading was confirmed, and isn't one of the dictionary's.
+  differs: Bool,
+}
+
+pub fn gloss(word: Word, dictionary: Dictionary) -> Gloss {
+  claim adds_up_to(result.parts, word.spelling)
+
+  // A confirmed reading is shown as it was confirmed, whatever the dictionary says now.
+  claim if word.confirmed is some(reading) { result.parts == reading }
+
+  // Nothing is guessed. Any other word only gets meanings if the dictionary builds all of it.
+  spec can_be_built = any reading: Reading {
+    adds_up_to(reading, word.spelling) and is_allowed(reading, dictionary)
+  }
+
+  claim if word.confirmed is none and can_be_built { is_allowed(result.parts, dictionary) }
+  claim if word.confirmed is none and not can_be_built {
+    result.parts == [Part { form: word.spelling, meaning: none }] and result.status == :unknown
+  }
+
+  // The page never passes off its own pick as settled.
+  claim if result.status == :confirmed { word.confirmed is not none }
+  claim if result.status == :one_reading {
+    every other: Reading {
+      if adds_up_to(other, word.spelling) and is_allowed(other, dictionary) {
+        other == result.parts
+      }
+    }
+  }
+
+  found = readings_of(word.spelling, dictionary)
+  shown = word.confirmed else found.first() else [Part { form: word.spelling, meaning: none }]
+  has_gap = shown.any(part => part.meaning is none)
+  Gloss {
+    typed: word.typed,
+    parts: shown,
+    status: status_of(has_gap, word.confirmed is not none, found.size),
+    choices: found.size,
+    differs: not has_gap and not found.has(shown),
+  }
+}
+
+table status_of(has_gap: Bool, is_confirmed: Bool, choices: Int) -> Status {
+  true  | _     | _ => :unknown
+  false | true  | _ => :confirmed
+  false | false | 1 => :one_reading
+  false | false | _ => :to_choose
+}

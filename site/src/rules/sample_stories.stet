@@ -1,0 +1,66 @@
+// Two stories in the invented language. They're left unfinished, so that there's a reading to
+// choose, a stem to add and a line to translate.
+import ./lines { Line }
+import ./readings { readings_of }
+import ./sample
+import ./stories { Story }
+import ./words { Word }
+
+const teller = "Nobody (it was made up for this page)"
+
+pub fn dog_and_fish() -> Story {
+  Story {
+    title: "The dog and the fish",
+    teller,
+    lines: [
+      checked(
+        line(
+          1,
+          "Omi pelavami sefasu yendota.",
+          "Grandmother walked down to the river with the two children.",
+        )
+      ),
+      line(2, "Omine luvelem hanota.", "Grandmother cooked the fish."),
+      line(
+        3,
+        "Dovukine luvebo zirata, belasu rusidota!",
+        "The little dog snatched a big fish and ran off to the tree!",
+      ),
+      line(4, "“Yenpeya!” pelava selata.", "“Come here!” said the two children."),
+      line(
+        5,
+        "Dovuki mofuzuta, hanota nometa.",
+        "The little dog filled up, and slept by the fire.",
+      ),
+      line(6, "Oshe ŋeliŋo kovasu yenpeso.", ""),
+    ],
+  }
+}
+
+pub fn rain() -> Story {
+  Story {
+    title: "Waiting out the rain",
+    teller,
+    lines: [
+      checked(line(1, "Ŋeline veshbo isata.", "We saw a big rain.")),
+      line(2, "Pelalem belanua rusita.", "The children ran under a tree."),
+      line(3, "Dovuke sefata nomeli.", "Only the dog is asleep by the river."),
+    ],
+  }
+}
+
+fn line(id: Int, text: Str, translation: Str) -> Line {
+  var typed = Line { id, translation }, set_aside = List<Word>()
+  typed.retype(text, text.size, edit set_aside)
+  typed
+}
+
+fn checked(take typed: Line) -> Line {
+  dictionary = sample.sovemi()
+  for edit word in typed.words {
+    [reading] = readings_of(word.spelling, dictionary) else panic("these words have one reading")
+    word.confirm(reading)
+  }
+
+  typed
+}

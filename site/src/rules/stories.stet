@@ -1,0 +1,69 @@
+// A story, and the changes that a writer makes to it.
+import json { Json }
+import ./lines { Line }
+import ./parts { Reading }
+import ./words { Word }
+
+pub data Story is Json {
+  title: Text = "",
+  teller: Text = "",
+  // Where and when it was told, and who may read it.
+  notes: Text = "",
+  lines: List<Line> = [Line { id: 1 }],
+}
+
+// Where a word is: its line's id, and its position in that line.
+pub data Place { line: Int, word: Int }
+
+pub fn Story.name(self) -> Str {
+  if @title.is_blank() { "Untitled story" } else { @title }
+}
+
+pub fn Story.find_line(self, id: Int) -> Int? { @lines.find_where(line => line.id == id) }
+
+pub fn Story.line(self, id: Int) -> edit Line? { @lines.first_where(line => line.id == id) }
+
+pub fn Story.word(self, place: Place) -> edit Word? {
+  (try @line(place.line)).words.get(place.word)
+}
+
+pub fn Story.words(self) -> List<Word> { @lines.flat_map(line => line.words) }
+
+fn Story.next_id(self) -> Int { (@lines.map(line => line.id).max() else 0) + 1 }
+
+// Returns the new line's id.
+pub fn Story.insert_line(edit self, at: Int) -> Int {
+  id = @next_id()
+  @lines.insert(at, Line { id })
+  id
+}
+
+// A story always has a line to type in.
+pub fn Story.remove_line(edit self, id: Int) {
+  if @lines.size == 1 { _ = @insert_line(1) }
+  @lines.retain(line => line.id != id)
+}
+
+// Makes a line of each piece of this line's text, and returns the id of the last.
+pub fn Story.split_line(edit self, id: Int, pieces: [Text]) -> Int {
+  at = @find_line(id) else return id
+  split = @lines[at].split(pieces, @next_id())
+  @lines = @lines[..at] + split + @lines[at + 1..]
+  split.last()?.id else id
+}
+
+// Confirms this reading wherever its word hasn't been confirmed yet.
+pub fn Story.confirm_everywhere(edit self, spelling: Str, reading: Reading) {
+  for edit line in @lines { confirm_open_words(edit line.words, spelling, reading) }
+}
+
+fn confirm_open_words(edit line_words: List<Word>, spelling: Str, reading: Reading) {
+  claim line_words.size == old line_words.size
+  claim every at, word in old line_words {
+    if word.confirmed is not none or word.spelling != spelling { line_words[at] == word }
+  }
+
+  for edit word in line_words {
+    if word.confirmed is none and word.spelling == spelling { word.confirm(reading) }
+  }
+}
