@@ -1,5 +1,6 @@
 // Two stories in the invented language. They're left unfinished, so that there's a reading to
 // choose, a stem to add and a line to translate.
+import ./languages { Language }
 import ./lines { Line }
 import ./readings { readings_of }
 import ./sample
@@ -7,6 +8,10 @@ import ./stories { Story }
 import ./words { Word }
 
 const teller = "Nobody (it was made up for this page)"
+
+pub fn language() -> Language {
+  Language { name: "Sovemi", dictionary: sample.sovemi(), is_invented: true }
+}
 
 pub fn dog_and_fish() -> Story {
   Story {

@@ -1,0 +1,18 @@
+import test_tabs { BrowserTab, becomes_true, css, open_tab }
+
+pub fn open_page() -> BrowserTab {
+  tab = open_tab("/")
+  wait_until_open(tab)
+  tab
+}
+
+pub fn wait_until_open(tab: BrowserTab) {
+  expect becomes_true(5s, () => tab.count(css(".line")) > 0)
+}
+
+// One row of a line's glosses, such as its ".form" or its ".meaning".
+pub fn row(tab: BrowserTab, line: Int, kind: Str) -> Text {
+  tab.texts(css(".line:nth-child({line}) .part {kind}")).join(" ")
+}
+
+pub fn meanings(tab: BrowserTab, line: Int) -> Text { row(tab, line, ".meaning") }

@@ -1,0 +1,48 @@
+// What a writer does to the lines of the open story.
+import ../rules/lines { Line, rows_in }
+import ../rules/words { Word }
+import ./archive
+
+// The confirmed words that have been deleted since the writer came into the line they're typing.
+var set_aside = List<Word>()
+
+pub fn sentence_field(line_id: Int) -> HtmlName { "sentence-{line_id}" }
+pub fn translation_field(line_id: Int) -> HtmlName { "translation-{line_id}" }
+
+fn go_to_field(id: Str, before_caret: Str) {
+  Window.focus(id)
+  Window.place_caret(id, before_caret)
+}
+
+fn change_line(id: Int, change: fn(edit Line)) {
+  archive.change_story(story => if edit story.line(id) is some(line) { change(edit line) })
+}
+
+pub fn retype(id: Int, text: Str, caret: Int) {
+  var spare = copy @set_aside
+  change_line(id, line => line.retype(text, caret, edit spare))
+  @set_aside = spare
+  if text.has('\n') { split(id, rows_in(text)) }
+}
+
+pub fn leave_field() { @set_aside = [] }
+
+pub fn translate(id: Int, text: Str) { change_line(id, line => line.translation = text) }
+
+pub fn split(id: Int, pieces: [Text]) {
+  var last = id
+  archive.change_story(story => last = story.split_line(id, pieces))
+  go_to_field(sentence_field(last), pieces.last() else "")
+}
+
+pub fn insert_line(at: Int) {
+  archive.change_story(story => Window.focus(sentence_field(story.insert_line(at))))
+}
+
+// Goes on to the line at this position, which is added if the story isn't that long.
+pub fn go_to_line(at: Int) {
+  line = archive.story.lines.get(at) else return insert_line(at)
+  go_to_field(sentence_field(line.id), line.text)
+}
+
+pub fn go_to_translation(line: Line) { go_to_field(translation_field(line.id), line.translation) }

@@ -1,0 +1,15 @@
+// A word's parts, each with its meaning beneath it.
+import ../rules/parts { Part }
+
+// A part and its meaning are one box, so a line can only wrap between two such boxes.
+pub view Parts(parts: [Part]) {
+  <span class="parts">
+    for at, part in parts key at {
+      hyphen = if at == 0 { "" } else { "-" }
+      <span class="part" class.ending={at > 0} class.gap={part.meaning is none}>
+        <span class="form" translate="no">"{hyphen}{part.form}"</span>
+        <span class="meaning">{part.label()}</span>
+      </span>
+    }
+  </span>
+}

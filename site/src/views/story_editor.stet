@@ -1,0 +1,89 @@
+// The open story, as lines to type in.
+import icons { Icon }
+import ../rules/glosses { Gloss }
+import ../rules/lines { Line }
+import ../state/archive
+import ../state/writing
+import ./interlinear { Parts }
+
+pub view StoryEditor() {
+  <article class="story" on.focusout={writing.leave_field()}>
+    <Heading/>
+    <ol class="lines">
+      for at, line in archive.story.lines { <LineEditor line={line} number={at + 1}/> }
+    </ol>
+    <button class="ghost add-line" on.click={writing.insert_line(archive.story.lines.size)}>
+      <Icon name={icons.plus}/>
+      "Add a line"
+    </button>
+  </article>
+}
+
+view Heading() {
+  <header>
+    <input
+      class="title"
+      id="title"
+      aria-label="Title"
+      placeholder="Untitled story"
+      value={archive.story.title}
+      on.input={archive.change_story(story => story.title = value)}
+    />
+    <label>
+      <span>"Told by"</span>
+      <input
+        placeholder="The storyteller's name"
+        value={archive.story.teller}
+        on.input={archive.change_story(story => story.teller = value)}
+      />
+    </label>
+    <label>
+      <span>"Notes"</span>
+      <textarea
+        rows="1"
+        placeholder="Where and when it was told, and who may read it"
+        value={archive.story.notes}
+        on.input={archive.change_story(story => story.notes = value)}
+      ></textarea>
+    </label>
+  </header>
+}
+
+view LineEditor(line: Line, number: Int) {
+  live shown = line.words.map(word => glosses.gloss(word, archive.language.dictionary))
+
+  <li class="line">
+    <span class="line-number" aria-hidden="true">{number}</span>
+    // A browser's spelling help would turn the language's words into English ones.
+    <textarea
+      class="sentence"
+      id={writing.sentence_field(line.id)}
+      aria-label="Line {number}"
+      placeholder="Type a sentence in {archive.language.name}"
+      rows="1"
+      spellcheck="false"
+      autocapitalize="off"
+      autocorrect="off"
+      value={line.text}
+      on.input={writing.retype(line.id, value, event.selection?.1 else value.size)}
+      on.keydown.enter.prevent={writing.go_to_translation(line)}
+    ></textarea>
+    <div class="words">
+      for at, gloss in @shown key at { <WordTile gloss={gloss}/> }
+    </div>
+    <textarea
+      class="translation"
+      id={writing.translation_field(line.id)}
+      aria-label="Translation of line {number}"
+      placeholder="Free translation"
+      rows="1"
+      value={line.translation}
+      on.input={writing.translate(line.id, value)}
+      on.keydown.enter.prevent={writing.go_to_line(number)}
+    ></textarea>
+  </li>
+}
+
+view WordTile(gloss: Gloss) {
+  <span class="word" data-status={gloss.status}><Parts parts={gloss.parts}/></span>
+}
