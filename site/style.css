@@ -32,3 +32,9 @@ body { background: var(--desk) }
   font-size: 0.85rem;
   text-align: center;
 }
+
+main {
+  max-width: 76rem;
+  margin: 0 auto;
+  padding: 1.25rem clamp(0.5rem, 2vw, 1.25rem) 3rem;
+}

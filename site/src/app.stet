@@ -1,6 +1,6 @@
 // A story editor that splits each word into its parts, and sets their meanings beneath them.
 import ./state/archive
-import ./views/story_editor { StoryEditor }
+import ./views/story_screen { StoryScreen }
 
 view Page() {
   <div class="app">
@@ -11,7 +11,7 @@ view Page() {
           " It was made up for this sample, and isn't any community's language or story."
         </p>
       }
-      <main><StoryEditor key={archive.story_id}/></main>
+      <main><StoryScreen/></main>
     }
   </div>
 }

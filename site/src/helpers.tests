@@ -16,3 +16,19 @@ pub fn row(tab: BrowserTab, line: Int, kind: Str) -> Text {
 }
 
 pub fn meanings(tab: BrowserTab, line: Int) -> Text { row(tab, line, ".meaning") }
+
+// Opens a word's readings. Both numbers count from 1.
+pub fn choose_word(tab: BrowserTab, line: Int, word: Int) {
+  tab.click(css(".line:nth-child({line}) .word:nth-child({word})"))
+}
+
+pub fn statuses(tab: BrowserTab, line: Int) -> Text {
+  words = ".line:nth-child({line}) .word"
+  List
+    .filled_by(tab.count(css(words)), at => {
+      tab.attribute(css("{words}:nth-child({at + 1})"), "data-status") else ""
+    })
+    .join(" ")
+}
+
+pub fn progress(tab: BrowserTab) -> Text { tab.texts(css(".progress li")).join(", ") }

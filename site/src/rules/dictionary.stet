@@ -1,7 +1,7 @@
 // A language's stems, and its endings in the order that they may follow a stem.
 import json { Json }
 import unicode
-import ./parts { Form, Meaning }
+import ./parts { Form, Meaning, Part }
 
 pub table Kind | label: Str        | plural: Str {
   noun         | "noun"            | "nouns"
@@ -62,7 +62,7 @@ pub fn Dictionary.entries(self) -> List<Entry> {
   @stems.keys().flat_map(form => @stems_spelled(form)) + @endings()
 }
 
-pub fn Dictionary.stems_spelled(self, spelling: Str) -> List<Entry> {
+fn Dictionary.stems_spelled(self, spelling: Str) -> List<Entry> {
   form = Form.of(spelling) else return []
   senses = @stems.get(spelling) else return []
   senses.map(sense => Entry {
@@ -80,6 +80,16 @@ pub fn Dictionary.endings(self) -> List<Entry> {
     role: :ending(group.name),
     note: ending.note,
   }))
+}
+
+// The entries that have this form, among the stems or among the endings.
+pub fn Dictionary.look_up(self, form: Str, is_stem: Bool) -> List<Entry> {
+  if is_stem { @stems_spelled(form) } else { @endings().filter(entry => entry.form == form) }
+}
+
+// The entries that give this part its meaning.
+pub fn Dictionary.entries_for(self, part: Part, is_stem: Bool) -> List<Entry> {
+  @look_up(part.form, is_stem).filter(entry => entry.meaning == part.meaning)
 }
 
 // Names that differ only in their capitals are the same name.

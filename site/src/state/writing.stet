@@ -2,6 +2,7 @@
 import ../rules/lines { Line, rows_in }
 import ../rules/words { Word }
 import ./archive
+import ./checking
 
 // The confirmed words that have been deleted since the writer came into the line they're typing.
 var set_aside = List<Word>()
@@ -19,6 +20,7 @@ fn change_line(id: Int, change: fn(edit Line)) {
 }
 
 pub fn retype(id: Int, text: Str, caret: Int) {
+  checking.deselect()
   var spare = copy @set_aside
   change_line(id, line => line.retype(text, caret, edit spare))
   @set_aside = spare
@@ -45,4 +47,4 @@ pub fn go_to_line(at: Int) {
   go_to_field(sentence_field(line.id), line.text)
 }
 
-pub fn go_to_translation(line: Line) { go_to_field(translation_field(line.id), line.translation) }
+pub fn go_to_translation(id: Int, text: Str) { go_to_field(translation_field(id), text) }

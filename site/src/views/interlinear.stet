@@ -13,3 +13,9 @@ pub view Parts(parts: [Part]) {
     }
   </span>
 }
+
+// The same for a screen reader, as in "hano-ta: cook-PAST".
+pub fn spoken(parts: [Part]) -> Text {
+  forms = parts.map(part => Text(part.form)).join("-")
+  "{forms}: {parts.map(part => Text(part.label())).join("-")}"
+}

@@ -50,10 +50,10 @@ header {
   padding: 0.8rem 0;
   border-top: 1px solid var(--rule);
 
-  > * { grid-column: 2 / -1 }
+  > :global(*) { grid-column: 2 / -1 }
 }
 
-.line-number {
+.line > .line-number {
   grid-column: 1;
   padding: 0.55rem 0.5rem 0 0;
   color: var(--muted-foreground);
@@ -61,7 +61,7 @@ header {
   text-align: end;
 }
 
-.sentence {
+.line > .sentence {
   grid-column: 2;
   font: 700 1.3rem / 1.4 var(--font-story);
 
@@ -69,14 +69,6 @@ header {
 }
 
 .translation { font: italic 1.1rem / 1.4 var(--font-story) }
-
-.words {
-  display: flex;
-  flex-wrap: wrap;
-  align-items: start;
-  gap: 0.7rem 0.85rem;
-  padding: 0.45rem;
-}
 
 .add-line { margin-left: 1.7rem }
 

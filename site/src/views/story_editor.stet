@@ -1,16 +1,16 @@
 // The open story, as lines to type in.
 import icons { Icon }
-import ../rules/glosses { Gloss }
-import ../rules/lines { Line }
+import ../rules/glossed_story { GlossedLine }
 import ../state/archive
+import ../state/checking
 import ../state/writing
-import ./interlinear { Parts }
+import ./word_tiles { WordTiles }
 
 pub view StoryEditor() {
   <article class="story" on.focusout={writing.leave_field()}>
     <Heading/>
     <ol class="lines">
-      for at, line in archive.story.lines { <LineEditor line={line} number={at + 1}/> }
+      for at, line in checking.lines { <LineEditor line={line} number={at + 1}/> }
     </ol>
     <button class="ghost add-line" on.click={writing.insert_line(archive.story.lines.size)}>
       <Icon name={icons.plus}/>
@@ -49,9 +49,7 @@ view Heading() {
   </header>
 }
 
-view LineEditor(line: Line, number: Int) {
-  live shown = line.words.map(word => glosses.gloss(word, archive.language.dictionary))
-
+view LineEditor(line: GlossedLine, number: Int) {
   <li class="line">
     <span class="line-number" aria-hidden="true">{number}</span>
     // A browser's spelling help would turn the language's words into English ones.
@@ -66,11 +64,9 @@ view LineEditor(line: Line, number: Int) {
       autocorrect="off"
       value={line.text}
       on.input={writing.retype(line.id, value, event.selection?.1 else value.size)}
-      on.keydown.enter.prevent={writing.go_to_translation(line)}
+      on.keydown.enter.prevent={writing.go_to_translation(line.id, line.translation)}
     ></textarea>
-    <div class="words">
-      for at, gloss in @shown key at { <WordTile gloss={gloss}/> }
-    </div>
+    <WordTiles line_id={line.id} words={line.words}/>
     <textarea
       class="translation"
       id={writing.translation_field(line.id)}
@@ -82,8 +78,4 @@ view LineEditor(line: Line, number: Int) {
       on.keydown.enter.prevent={writing.go_to_line(number)}
     ></textarea>
   </li>
-}
-
-view WordTile(gloss: Gloss) {
-  <span class="word" data-status={gloss.status}><Parts parts={gloss.parts}/></span>
 }

@@ -1,0 +1,44 @@
+// A whole story with its glosses, and how far its checking has come.
+import ./dictionary { Dictionary }
+import ./glosses { Gloss, Status, gloss }
+import ./stories { Place, Story }
+
+pub data GlossedLine { key id: Int, text: Text, words: List<Gloss>, translation: Text }
+
+pub fn gloss_story(story: Story, dictionary: Dictionary) -> List<GlossedLine> {
+  claim result.size == story.lines.size
+  claim every row, line in story.lines {
+    result[row].words.size == line.words.size and every at, word in line.words {
+      if word.confirmed is some(reading) { result[row].words[at].parts == reading }
+    }
+  }
+
+  story.lines.map(line => GlossedLine {
+    id: line.id,
+    text: line.text,
+    words: line.words.map(word => gloss(word, dictionary)),
+    translation: line.translation,
+  })
+}
+
+pub fn count_words(lines: [GlossedLine], status: Status) -> Int {
+  lines.sum(line => line.words.count(word => word.status == status))
+}
+
+// The next word that's unknown or has readings to choose from, going round to the story's start.
+pub fn next_to_check(lines: [GlossedLine], current: Place?) -> Place? {
+  var first: Place? = none, is_past_current = false
+  for line in lines {
+    for at, word in line.words {
+      place = Place { line: line.id, word: at }
+      if place == current {
+        is_past_current = true
+      } else if word.status.needs_a_person {
+        if is_past_current { return place }
+        if first is none { first = place }
+      }
+    }
+  }
+
+  first
+}

@@ -1,0 +1,50 @@
+// The open story's glosses, and the word that's being checked.
+import ../rules/glossed_story { gloss_story, next_to_check }
+import ../rules/parts { Reading }
+import ../rules/stories { Place }
+import ./archive
+
+pub const panel_id: HtmlName = "word-panel"
+
+pub var selected: Place? = none
+
+pub live lines = gloss_story(archive.story, archive.language.dictionary)
+pub live next = next_to_check(@lines, @selected)
+
+pub fn tile_id(place: Place) -> HtmlName { "word-{place.line}-{place.word}" }
+
+// Selects a word, and leaves the focus on it.
+pub fn move_to(place: Place) {
+  @selected = place
+  Window.focus(tile_id(place))
+}
+
+// Selects a word, and takes the focus to its readings.
+pub fn open(place: Place) {
+  @selected = place
+  Window.scroll_into_view(tile_id(place))
+  Window.focus(panel_id)
+}
+
+pub fn open_next() {
+  if copy @next is some(place) { open(place) }
+}
+
+pub fn close() {
+  if @selected is some(place) { Window.focus(tile_id(place)) }
+  deselect()
+}
+
+pub fn deselect() { @selected = none }
+
+pub fn confirm(place: Place, reading: Reading) {
+  archive.change_story(story => if edit story.word(place) is some(word) { word.confirm(reading) })
+}
+
+pub fn unconfirm(place: Place) {
+  archive.change_story(story => if edit story.word(place) is some(word) { word.unconfirm() })
+}
+
+pub fn confirm_everywhere(spelling: Str, reading: Reading) {
+  archive.change_story(story => story.confirm_everywhere(spelling, reading))
+}

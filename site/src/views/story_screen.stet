@@ -1,0 +1,43 @@
+// The story, with the word that's being checked beside it.
+import ../state/archive
+import ../state/checking
+import ./progress { Progress }
+import ./story_editor { StoryEditor }
+import ./word_panel { WordPanel }
+
+pub view StoryScreen() {
+  <div class="story-screen">
+    <StoryEditor key={archive.story_id}/>
+    <aside>
+      <div class="box"><Progress/></div>
+      if checking.selected is some(place) and archive.story.word(place) is some(word) {
+        <div class="box sheet">
+          <WordPanel key="{checking.tile_id(place)} {word.spelling}" place={place} word={word}/>
+        </div>
+      } else {
+        <Guide/>
+      }
+    </aside>
+  </div>
+}
+
+view Guide() {
+  <section class="guide">
+    <h2>"How it works"</h2>
+    <ol>
+      <li>
+        <strong>"Type a sentence."</strong>
+        " Each word is split into its stem and endings, with a meaning under every part."
+      </li>
+      <li>
+        <strong>"Choose a word"</strong>
+        " to confirm its reading. A number on a word says how many there are to choose from."
+      </li>
+      <li>
+        <strong>"A “?” isn't in the dictionary."</strong>
+        " Nothing is guessed. Choose the word to add what's missing."
+      </li>
+      <li><strong>"Write a free translation"</strong>" underneath, and print the story."</li>
+    </ol>
+  </section>
+}

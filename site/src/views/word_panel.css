@@ -1,0 +1,56 @@
+.word-panel {
+  display: grid;
+  grid-template-columns: minmax(0, 1fr);
+  gap: 0.6rem;
+  outline: none;
+}
+
+header {
+  display: flex;
+  align-items: start;
+  justify-content: space-between;
+}
+
+h2 {
+  margin: 0;
+  font: 700 1.6rem / 1.2 var(--font-story);
+  overflow-wrap: anywhere;
+}
+
+.advice { margin: 0; color: var(--muted-foreground); font-size: 0.9rem }
+
+.choice {
+  display: grid;
+  grid-template-columns: 1.25rem minmax(0, 1fr);
+  align-items: center;
+  justify-items: start;
+  gap: 0.2rem 0.7rem;
+  padding: 0.65rem 0.7rem;
+  border: 1.5px solid var(--rule);
+  border-radius: 10px;
+  text-align: start;
+  cursor: pointer;
+
+  &:hover { border-color: var(--primary) }
+  &[aria-pressed="true"] { border-color: var(--confirmed); background: none }
+
+  small { grid-column: 2; color: var(--muted-foreground); font-size: 0.78rem; line-height: 1.25 }
+}
+
+.tick {
+  display: grid;
+  place-items: center;
+  width: 1.25rem;
+  height: 1.25rem;
+  border: 1.5px solid var(--input);
+  border-radius: 50%;
+  color: transparent;
+
+  :global(svg) { width: 0.8rem; height: 0.8rem; stroke-width: 3.5 }
+
+  [aria-pressed="true"] > & {
+    border-color: var(--confirmed);
+    background: var(--confirmed);
+    color: var(--paper);
+  }
+}

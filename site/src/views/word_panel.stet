@@ -1,0 +1,108 @@
+// The selected word's readings, to choose among.
+import icons { Icon }
+import ../rules/dictionary { Dictionary }
+import ../rules/parts { Reading }
+import ../rules/readings { readings_of }
+import ../rules/stories { Place }
+import ../rules/words { Word }
+import ../state/archive
+import ../state/checking
+import ./interlinear { Parts, spoken }
+
+pub view WordPanel(place: Place, word: Word) {
+  live found = readings_of(word.spelling, archive.language.dictionary)
+
+  <section
+    class="word-panel"
+    id={checking.panel_id}
+    aria-label="Readings of {word.spelling}"
+    tabindex="-1"
+    on.keydown.escape={checking.close()}
+  >
+    <header>
+      <h2 translate="no">{word.spelling}</h2>
+      <button class="ghost icon small" aria-label="Close" on.click={checking.close()}>
+        <Icon name={icons.x}/>
+      </button>
+    </header>
+    <p class="advice" role="status">{advice(word.confirmed, @found)}</p>
+    if word.confirmed is some(own) and not @found.has(own) {
+      <Choice reading={own} is_confirmed/>
+    }
+    for reading in @found key spoken(reading) {
+      <Choice
+        reading={reading}
+        is_confirmed={word.confirmed == reading}
+        on.click={checking.confirm(place, reading)}
+      />
+    }
+    if word.confirmed is some(reading) {
+      <Confirmed place={place} spelling={word.spelling} reading={reading}/>
+    }
+  </section>
+}
+
+fn advice(confirmed: Reading?, found: [Reading]) -> Text {
+  if confirmed is some(reading) {
+    if found.has(reading) {
+      return "This reading is confirmed. No change to the dictionary will replace it."
+    }
+
+    if reading.any(part => part.meaning is none) {
+      return "This split is confirmed, but part of it is still unknown."
+    }
+
+    return "The dictionary doesn't give this reading. It stays, because it was confirmed."
+  }
+
+  match found.size {
+    0 => "The dictionary can't build this word, so it has no meaning yet."
+    1 => "There's one way to build this word. Choose it to confirm it."
+    else => "There are {found.size} ways to build this word. Choose the one that's meant here."
+  }
+}
+
+view Choice(reading: Reading, is_confirmed: Bool, on.click) {
+  <button
+    class="plain choice"
+    aria-label="Read as {spoken(reading)}"
+    aria-pressed={is_confirmed}
+    on.click={on.click()}
+  >
+    <span class="tick"><Icon name={icons.check}/></span>
+    <Parts parts={reading}/>
+    for at, line in explain(reading, archive.language.dictionary) key at { <small>{line}</small> }
+  </button>
+}
+
+// Says what each part is, as in "verb + Time ending", and then gives the dictionary's notes.
+fn explain(reading: Reading, dictionary: Dictionary) -> List<Text> {
+  var roles = List<Text>(), notes = List<Text>()
+  for at, part in reading {
+    entries = dictionary.entries_for(part, at == 0)
+    roles.push(
+      if entries.is_empty() {
+        "not in the dictionary"
+      } else {
+        entries.map(entry => entry.role.label()).join(" or ")
+      }
+    )
+    notes += entries.filter(entry => entry.note != "").map(entry => "{entry.meaning}: {entry.note}")
+  }
+
+  [roles.join(" + ")] + notes
+}
+
+view Confirmed(place: Place, spelling: Str, reading: Reading) {
+  live others =
+    archive.story.words().count(word => word.spelling == spelling and word.confirmed is none)
+
+  <div class="row">
+    if @others > 0 {
+      <button class="small" on.click={checking.confirm_everywhere(spelling, reading)}>
+        "Use for {@others} more in this story"
+      </button>
+    }
+    <button class="ghost small" on.click={checking.unconfirm(place)}>"Unconfirm"</button>
+  </div>
+}
