@@ -126,3 +126,23 @@ pub fn Dictionary.remove(edit self, entry: Entry) {
     }
   }
 }
+
+// Adds those that it can, and returns how many that was.
+pub fn Dictionary.add_missing(edit self, entries: [Entry]) -> ignorable Int {
+  var added = 0
+  for entry in entries {
+    @add(entry) catch _ { continue }
+    added += 1
+  }
+
+  added
+}
+
+// Where a new stem or a new ending could go.
+pub fn Dictionary.roles(self, is_stem: Bool) -> List<Role> {
+  if is_stem {
+    Kind.all.map(kind => Role.stem(kind))
+  } else {
+    @groups.map(group => Role.ending(group.name))
+  }
+}

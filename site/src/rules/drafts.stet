@@ -1,0 +1,92 @@
+// A reading that a person is putting together by hand, with any parts that it adds to the
+// dictionary.
+import ./dictionary { Dictionary, Entry, Role }
+import ./parts { Form, Part, Reading, read_meaning }
+import ./readings { readings_of }
+import ./splits { cut_at, cuts_between, forms_of, letters_of }
+import ./words { Word }
+
+// `meaning` is as it's typed. `role` is where the part goes in the dictionary, if it's new.
+pub data Piece { form: Form, meaning: Text = "", role: Role? = none }
+
+pub data Draft { spelling: Form, pieces: List<Piece> = [] }
+
+// Starts from the word's confirmed reading, or else from the hyphens that were typed in it.
+pub fn Draft.new(word: Word, dictionary: Dictionary) -> Draft {
+  var draft = Draft { spelling: word.spelling }
+  if word.confirmed is some(reading) {
+    draft.pieces = reading.map(part => Piece { form: part.form, meaning: part.meaning else "" })
+  } else {
+    hyphens = letters_of(word.spelling).filter(letter => letter.text.starts_with("-"))
+    draft.split_into(cut_at(word.spelling, hyphens.map(letter => letter.start)), dictionary)
+  }
+
+  draft
+}
+
+pub fn Draft.cuts(self) -> List<Int> { cuts_between(forms_of(@reading()), @spelling) }
+
+pub fn Draft.toggle_cut(edit self, start: Int, dictionary: Dictionary) {
+  cuts = @cuts()
+  toggled = if cuts.has(start) { cuts.filter(cut => cut != start) } else { cuts + [start] }
+  @split_into(cut_at(@spelling, toggled), dictionary)
+}
+
+// A piece that's still there keeps what was typed for it.
+pub fn Draft.split_into(edit self, forms: [Form], dictionary: Dictionary) {
+  var pieces = List<Piece>()
+  for at, form in forms {
+    alike = if at == 0 {
+      @pieces.first_items(1)
+    } else {
+      @pieces.last_items(max(0, @pieces.size - 1))
+    }
+
+    pieces.push(
+      alike.first_where(piece => piece.form == form) else new_piece(form, at == 0, dictionary)
+    )
+  }
+
+  @pieces = pieces
+}
+
+// A meaning is only filled in if it's the one meaning that the dictionary has for the form.
+fn new_piece(form: Form, is_stem: Bool, dictionary: Dictionary) -> Piece {
+  [entry] = dictionary.look_up(form, is_stem) else return Piece { form }
+  Piece { form, meaning: entry.meaning }
+}
+
+// A piece with no meaning stays unknown.
+fn Piece.part(self) -> Part { Part { form: @form, meaning: read_meaning(@meaning) } }
+
+pub fn Draft.reading(self) -> Reading { @pieces.map(piece => piece.part()) }
+
+// Whether this piece has a meaning that the dictionary doesn't give it.
+pub fn Piece.is_new(self, is_stem: Bool, dictionary: Dictionary) -> Bool {
+  part = @part()
+  part.meaning is not none and dictionary.entries_for(part, is_stem).is_empty()
+}
+
+// The entries to add for the new pieces. It's none until each of them has been given a role.
+pub fn Draft.additions(self, dictionary: Dictionary) -> List<Entry>? {
+  var entries = List<Entry>()
+  for at, piece in @pieces {
+    if not piece.is_new(at == 0, dictionary) { continue }
+    entries.push(Entry {
+      form: piece.form,
+      meaning: try piece.part().meaning,
+      role: try piece.role,
+    })
+  }
+
+  entries
+}
+
+// Whether the dictionary couldn't build this reading, even once it had all of the parts.
+pub fn Draft.is_out_of_order(self, dictionary: Dictionary) -> Bool {
+  reading = @reading()
+  if reading.any(part => part.meaning is none) { return false }
+  var extended = copy dictionary
+  extended.add_missing(@additions(dictionary) else return false)
+  not readings_of(@spelling, extended).has(reading)
+}
