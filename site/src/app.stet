@@ -1,4 +1,5 @@
 // A story editor that splits each word into its parts, and sets their meanings beneath them.
+import widgets/toasts
 import ./state/archive
 import ./views/story_screen { StoryScreen }
 
@@ -13,5 +14,6 @@ view Page() {
       }
       <main><StoryScreen/></main>
     }
+    <toasts.ToastList/>
   </div>
 }

@@ -50,3 +50,7 @@ fn add_language(added: Language, its_stories: [Story]) {
 pub fn change_story(change: fn(edit Story)) {
   @saved_stories.change(@story_id, saved => saved.edit_value(filed => change(edit filed.story)))
 }
+
+pub fn change_dictionary(change: fn(edit Dictionary)) {
+  @saved_languages.change(@language_id, saved => saved.edit_value(it => change(edit it.dictionary)))
+}

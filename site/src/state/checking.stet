@@ -1,4 +1,6 @@
 // The open story's glosses, and the word that's being checked.
+import widgets/toasts
+import ../rules/dictionary { Entry }
 import ../rules/glossed_story { gloss_story, next_to_check }
 import ../rules/parts { Reading }
 import ../rules/stories { Place }
@@ -47,4 +49,14 @@ pub fn unconfirm(place: Place) {
 
 pub fn confirm_everywhere(spelling: Str, reading: Reading) {
   archive.change_story(story => story.confirm_everywhere(spelling, reading))
+}
+
+pub fn add_and_confirm(place: Place, reading: Reading, additions: [Entry]) {
+  if not additions.is_empty() {
+    archive.change_dictionary(dictionary => dictionary.add_missing(additions))
+    toasts.show("Added {additions.map(entry => entry.headword()).join(", ")} to the dictionary.")
+  }
+
+  confirm(place, reading)
+  Window.focus(panel_id)
 }

@@ -19,6 +19,8 @@ h2 {
 
 .advice { margin: 0; color: var(--muted-foreground); font-size: 0.9rem }
 
+.by-hand { justify-self: start; font-size: 0.88rem }
+
 .choice {
   display: grid;
   grid-template-columns: 1.25rem minmax(0, 1fr);

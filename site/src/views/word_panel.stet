@@ -8,9 +8,16 @@ import ../rules/words { Word }
 import ../state/archive
 import ../state/checking
 import ./interlinear { Parts, spoken }
+import ./word_builder { WordBuilder }
 
 pub view WordPanel(place: Place, word: Word) {
   live found = readings_of(word.spelling, archive.language.dictionary)
+  var is_building = word.confirmed is none and @found.is_empty()
+
+  fn choose(reading: Reading) {
+    @is_building = false
+    checking.confirm(place, reading)
+  }
 
   <section
     class="word-panel"
@@ -33,11 +40,18 @@ pub view WordPanel(place: Place, word: Word) {
       <Choice
         reading={reading}
         is_confirmed={word.confirmed == reading}
-        on.click={checking.confirm(place, reading)}
+        on.click={choose(reading)}
       />
     }
     if word.confirmed is some(reading) {
       <Confirmed place={place} spelling={word.spelling} reading={reading}/>
+    }
+    if @is_building {
+      <WordBuilder place={place} word={word} on.done={@is_building = false}/>
+    } else {
+      <button class="link by-hand" on.click={@is_building = true}>
+        "Split it or explain it yourself"
+      </button>
     }
   </section>
 }

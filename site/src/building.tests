@@ -1,0 +1,87 @@
+import test_tabs { BrowserTab, css, role }
+import ./helpers { choose_word, meanings, open_page, row, statuses }
+
+with test_tabs
+
+// Line 6 becomes this one word, which is then opened.
+fn open_word(word: Str) -> BrowserTab {
+  tab = open_page()
+  tab.type("Line 6", word)
+  choose_word(tab, 6, 1)
+  tab
+}
+
+test "a missing stem is added in place, and then works in other words" {
+  tab = open_word("Zirata")
+  tab.click("Cut as zira-ta")
+  expect tab.is_focused("Meaning of zira")
+  expect (tab.value("Meaning of zira"), tab.value("Meaning of -ta")) == ("", "")
+  tab.type("Meaning of zira", "snatch up")
+  tab.click("PAST (Time ending)")
+  tab.type("Type of zira", "verb")
+  expect meanings(tab, 6) == "?"
+  tab.click("Add and confirm")
+
+  expect tab.is_visible("Added zira to the dictionary.")
+  expect (meanings(tab, 6), statuses(tab, 6)) == ("snatch.up PAST", "confirmed")
+  expect meanings(tab, 3) == "dog little DOER fish big snatch.up PAST tree to run away PAST"
+  expect statuses(tab, 3) == "one_reading one_reading one_reading one_reading one_reading"
+}
+
+test "a new stem and a new ending are added together" {
+  tab = open_word("zirana")
+  tab.click("Cut after zira")
+  tab.type("Meaning of zira", "snatch")
+  tab.type("Meaning of -na", "MIGHT")
+  tab.type("Type of zira", "verb")
+  tab.click("Add and confirm")
+  expect tab.texts(role(:alert)) == ["Choose where each new part goes in the dictionary."]
+  expect meanings(tab, 6) == "?"
+
+  tab.type("Type of -na", "Time ending")
+  tab.click("Add and confirm")
+  tab.type("Line 6", "yenna dovuna")
+  expect meanings(tab, 6) == "walk MIGHT ?"
+}
+
+test "a part that's left blank stays unknown, and can be explained later" {
+  tab = open_word("belanua")
+  expect tab.is_disabled("Confirm")
+  tab.click("Cut as bela-nua")
+  tab.click("Confirm")
+  expect (row(tab, 6, ".form"), meanings(tab, 6), statuses(tab, 6))
+    == ("bela -nua", "tree ?", "unknown")
+
+  tab.click("Split it or explain it yourself")
+  tab.type("Meaning of -nua", "under")
+  tab.type("Type of -nua", "Case ending")
+  tab.click("Add and confirm")
+  expect (meanings(tab, 6), statuses(tab, 6)) == ("tree under", "confirmed")
+}
+
+test "a name can be explained without going into the dictionary" {
+  tab = open_word("Adane Ada")
+  tab.click("Cut as ada-ne")
+  tab.type("Meaning of ada", "Ada")
+  tab.click("Add new parts to the dictionary")
+  tab.click("Confirm")
+  expect meanings(tab, 6) == "Ada DOER ?"
+}
+
+test "parts that break the ending order get a warning" {
+  tab = open_word("zirali")
+  tab.click("Cut as zira-li")
+  tab.type("Meaning of zira", "snatch")
+  tab.type("Type of zira", "noun")
+  expect tab.count(css(".builder .warning")) == 1
+  tab.type("Type of zira", "verb")
+  expect tab.count(css(".builder .warning")) == 0
+}
+
+test "a form that's left half filled changes nothing, and doesn't follow to the next word" {
+  tab = open_word("xata")
+  tab.type("Meaning of xata", "something")
+  choose_word(tab, 3, 3)
+  expect tab.value("Meaning of zirata") == ""
+  expect meanings(tab, 6) == "?"
+}

@@ -1,0 +1,152 @@
+// A form for cutting a word into parts by hand, and adding those that the dictionary lacks.
+import ../rules/dictionary { Role }
+import ../rules/drafts { Draft, Piece }
+import ../rules/splits { Split, letters_of, likely_splits }
+import ../rules/stories { Place }
+import ../rules/words { Word }
+import ../state/archive
+import ../state/checking
+
+const most_hints = 4
+
+pub view WordBuilder(place: Place, word: Word, on.done) {
+  var draft = Draft(word, archive.language.dictionary)
+  var adds_parts = true
+  var problem = ""
+
+  live dictionary = archive.language.dictionary
+  live hints = likely_splits(word.spelling, @dictionary).first_items(most_hints).list()
+  live additions = if @adds_parts { @draft.additions(@dictionary) } else { some([]) }
+  live has_new_part = @draft.additions(@dictionary) != some([])
+  live is_out_of_order = @adds_parts and @draft.is_out_of_order(@dictionary)
+  live is_blank = @draft.pieces.size == 1 and @draft.reading()[0].meaning is none
+
+  fn use_hint(hint: Split) {
+    @draft.split_into(hint.forms, @dictionary)
+    Window.focus("meaning-{hint.gap}")
+  }
+
+  fn submit() {
+    entries = copy @additions else {
+      @problem = "Choose where each new part goes in the dictionary."
+      return
+    }
+
+    checking.add_and_confirm(place, @draft.reading(), entries)
+    on.done()
+  }
+
+  <form class="builder" on.submit={submit()} on.input={@problem = ""}>
+    <fieldset>
+      <legend>"Cut between the letters"</legend>
+      <Cutter draft={@draft} on.toggle={@draft.toggle_cut(value, @dictionary)}/>
+      if not @hints.is_empty() {
+        <div class="hints">
+          <small>"Might be"</small>
+          for at, hint in @hints key at { <Hint hint={hint} on.click={use_hint(hint)}/> }
+        </div>
+      }
+    </fieldset>
+    for at, piece in @draft.pieces key at {
+      <PieceFields piece={edit @draft.pieces[at]} at={at} asks_role={@adds_parts}/>
+    }
+    if @has_new_part {
+      <label>
+        <input type="checkbox" checked={edit @adds_parts}/>"Add new parts to the dictionary"
+      </label>
+    }
+    if @is_out_of_order {
+      <p class="alert warning" role="status">
+        "The ending order doesn't allow these parts together, so the page won't find this reading by itself."
+      </p>
+    }
+    if @problem != "" and @additions is none { <p class="alert danger" role="alert">{@problem}</p> }
+    <button class="primary" disabled={@is_blank}>
+      if @adds_parts and @has_new_part { "Add and confirm" } else { "Confirm" }
+    </button>
+  </form>
+}
+
+view Cutter(draft: Draft, on.toggle: Int) {
+  live cuts = draft.cuts()
+
+  <div class="cutter" translate="no">
+    for letter in letters_of(draft.spelling) {
+      if letter.start > 0 {
+        <button
+          type="button"
+          class="plain cut"
+          aria-label="Cut after {draft.spelling.first_bytes(letter.start)}"
+          aria-pressed={@cuts.has(letter.start)}
+          on.click={on.toggle(letter.start)}
+        ></button>
+      }
+      <span>{letter.text}</span>
+    }
+  </div>
+}
+
+view Hint(hint: Split, on.click) {
+  <button
+    type="button"
+    class="small hint"
+    aria-label="Cut as {hint.forms.map(form => Text(form)).join("-")}"
+    on.click={on.click()}
+  >
+    for at, form in hint.forms key at {
+      <span class.missing={at == hint.gap}>
+        if at == 0 { {form} } else { "-{form}" }
+      </span>
+    }
+  </button>
+}
+
+view PieceFields(edit piece: Piece, at: Int, asks_role: Bool) {
+  live is_stem = at == 0
+  live name = if @is_stem { Text(@piece.form) } else { "-{@piece.form}" }
+  live known = archive.language.dictionary.look_up(@piece.form, @is_stem)
+
+  <div class="piece">
+    <span class="name" class.ending={not @is_stem} translate="no">{@name}</span>
+    <input
+      id="meaning-{at}"
+      aria-label="Meaning of {@name}"
+      placeholder="Meaning, or blank if unknown"
+      autocomplete="off"
+      autocapitalize="off"
+      value={edit @piece.meaning}
+    />
+    if @known.any(entry => entry.meaning != @piece.meaning) {
+      <div class="known">
+        for position, entry in @known key position {
+          <button
+            type="button"
+            class="small"
+            aria-pressed={entry.meaning == @piece.meaning}
+            on.click={@piece.meaning = entry.meaning}
+          >
+            "{entry.meaning} ({entry.role.label()})"
+          </button>
+        }
+      </div>
+    }
+    if asks_role and @piece.is_new(@is_stem, archive.language.dictionary) {
+      <RoleSelect aria-label="Type of {@name}" role_chosen={edit @piece.role} is_stem={@is_stem}/>
+    }
+  </div>
+}
+
+pub view RoleSelect(edit role_chosen: Role?, is_stem: Bool, ...select) {
+  live roles = archive.language.dictionary.roles(is_stem)
+
+  <select
+    value={@role_chosen?.label() else ""}
+    on.change={@role_chosen = @roles.first_where(role => role.label() == value)}
+    ...
+  >
+    <option value="">
+      if is_stem { "What kind of word?" } else { "Which group of endings?" }
+    </option>
+    for role in @roles key role.label() { <option value={role.label()}>{role.label()}</option> }
+  </select>
+}
