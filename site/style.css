@@ -24,7 +24,7 @@
 
 body { background: var(--desk) }
 
-.invented {
+.notice {
   margin: 0;
   padding: 0.45rem 1.25rem;
   background: light-dark(#f7e3b5, #403417);

@@ -1,19 +1,37 @@
 // A story editor that splits each word into its parts, and sets their meanings beneath them.
+import widgets/dialog
 import widgets/toasts
 import ./state/archive
 import ./views/story_screen { StoryScreen }
+import ./views/top_bar { TopBar }
 
 view Page() {
   <div class="app">
     if not archive.is_loading {
-      if archive.language.is_invented {
-        <p class="invented">
-          <strong>"{archive.language.name} is an invented language."</strong>
-          " It was made up for this sample, and isn't any community's language or story."
-        </p>
-      }
+      <TopBar/>
+      <Notices/>
       <main><StoryScreen/></main>
     }
+    <dialog.ConfirmDialog/>
     <toasts.ToastList/>
   </div>
+}
+
+view Notices() {
+  if archive.language.is_invented {
+    <p class="notice">
+      <strong>"{archive.language.name} is an invented language."</strong>
+      " It was made up for this sample, and isn't any community's language or story."
+    </p>
+  }
+  if archive.is_unavailable {
+    <p class="notice" role="alert">
+      "This browser can't keep your work, so save a copy before you leave."
+    </p>
+  }
+  if archive.unreadable_count > 0 {
+    <p class="notice" role="alert">
+      "{archive.unreadable_count.with_noun("saved item", "saved items")} couldn't be read. Nothing has been erased."
+    </p>
+  }
 }

@@ -32,3 +32,12 @@ pub fn statuses(tab: BrowserTab, line: Int) -> Text {
 }
 
 pub fn progress(tab: BrowserTab) -> Text { tab.texts(css(".progress li")).join(", ") }
+
+pub fn pick(tab: BrowserTab, menu: Str, item: Str) {
+  tab.click(menu)
+  tab.click(item)
+}
+
+pub fn sentences(tab: BrowserTab) -> List<Text> {
+  List.filled_by(tab.count(css(".line")), at => tab.value("Line {at + 1}"))
+}

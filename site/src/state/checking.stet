@@ -13,6 +13,12 @@ pub var selected: Place? = none
 pub live lines = gloss_story(archive.story, archive.language.dictionary)
 pub live next = next_to_check(@lines, @selected)
 
+task start_each_story_with_nothing_selected {
+  restart on archive.story_id
+
+  deselect()
+}
+
 pub fn tile_id(place: Place) -> HtmlName { "word-{place.line}-{place.word}" }
 
 // Selects a word, and leaves the focus on it.

@@ -41,6 +41,11 @@ pub fn insert_line(at: Int) {
   archive.change_story(story => Window.focus(sentence_field(story.insert_line(at))))
 }
 
+pub fn remove_line(id: Int) {
+  checking.deselect()
+  archive.change_story(story => story.remove_line(id))
+}
+
 // Goes on to the line at this position, which is added if the story isn't that long.
 pub fn go_to_line(at: Int) {
   line = archive.story.lines.get(at) else return insert_line(at)

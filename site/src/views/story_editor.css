@@ -41,7 +41,7 @@ header {
   font: 700 1.9rem / 1.25 var(--font-story);
 }
 
-.lines { margin: 0; padding: 0; list-style: none }
+.lines { margin: 0; padding: 0; list-style: none; outline: none }
 
 .line {
   display: grid;
@@ -67,6 +67,8 @@ header {
 
   &::placeholder { font-weight: 400 }
 }
+
+.line > .more { grid-area: 1 / 3; color: var(--muted-foreground) }
 
 .translation { font: italic 1.1rem / 1.4 var(--font-story) }
 

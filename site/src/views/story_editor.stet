@@ -1,6 +1,8 @@
 // The open story, as lines to type in.
 import icons { Icon }
+import widgets/menus
 import ../rules/glossed_story { GlossedLine }
+import ../rules/lines { sentences_in }
 import ../state/archive
 import ../state/checking
 import ../state/writing
@@ -9,7 +11,7 @@ import ./word_tiles { WordTiles }
 pub view StoryEditor() {
   <article class="story" on.focusout={writing.leave_field()}>
     <Heading/>
-    <ol class="lines">
+    <ol class="lines" tabindex="-1">
       for at, line in checking.lines { <LineEditor line={line} number={at + 1}/> }
     </ol>
     <button class="ghost add-line" on.click={writing.insert_line(archive.story.lines.size)}>
@@ -77,5 +79,20 @@ view LineEditor(line: GlossedLine, number: Int) {
       on.input={writing.translate(line.id, value)}
       on.keydown.enter.prevent={writing.go_to_line(number)}
     ></textarea>
+    <LineMenu line={line} number={number}/>
   </li>
+}
+
+view LineMenu(line: GlossedLine, number: Int) {
+  <menus.Menu class="ghost icon small more" aria-label="More for line {number}">
+    view label() { <Icon name={icons.ellipsis}/> }
+    <menus.MenuItem on.click={writing.insert_line(number - 1)}>"Add a line above"</menus.MenuItem>
+    <menus.MenuItem on.click={writing.insert_line(number)}>"Add a line below"</menus.MenuItem>
+    if sentences_in(line.text).size > 1 {
+      <menus.MenuItem on.click={writing.split(line.id, sentences_in(line.text))}>
+        "Split into sentences"
+      </menus.MenuItem>
+    }
+    <menus.MenuItem on.click={writing.remove_line(line.id)}>"Delete this line"</menus.MenuItem>
+  </menus.Menu>
 }

@@ -7,7 +7,7 @@ import ./word_panel { WordPanel }
 
 pub view StoryScreen() {
   <div class="story-screen">
-    <StoryEditor key={archive.story_id}/>
+    <StoryEditor/>
     <aside>
       <div class="box"><Progress/></div>
       if checking.selected is some(place) and archive.story.word(place) is some(word) {

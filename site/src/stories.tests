@@ -1,0 +1,75 @@
+import test_tabs { css, role, wait }
+import ./helpers {
+  choose_word, meanings, open_page, pick, progress, sentences, statuses, wait_until_open,
+}
+
+with test_tabs
+
+test "a new story starts empty, and is the one that's open after a reload" {
+  tab = open_page()
+  choose_word(tab, 1, 1)
+  pick(tab, "Stories", "New story")
+  expect tab.is_focused("Title") and sentences(tab) == [""]
+  expect progress(tab) == "0 confirmed, 0 one reading, 0 to choose, 0 unknown"
+  tab.type("Title", "Night")
+  wait(1s)
+  tab.reload()
+  wait_until_open(tab)
+  expect tab.value("Title") == "Night"
+  tab.click("Stories")
+  expect tab.texts(role(:menuitemradio))
+    == ["The dog and the fish", "Waiting out the rain", "Night"]
+}
+
+test "going to another story closes the word that was open" {
+  tab = open_page()
+  choose_word(tab, 1, 1)
+  pick(tab, "Stories", "Waiting out the rain")
+  expect tab.count(css(".word-panel")) == 0 and meanings(tab, 2) == "child many ? run PAST"
+}
+
+test "a story is only deleted after a yes, and the last leaves a blank page to write on" {
+  tab = open_page()
+  pick(tab, "Stories", "Delete this story")
+  tab.press("escape")
+  for title in ["The dog and the fish", "Waiting out the rain"] {
+    expect tab.value("Title") == title
+    pick(tab, "Stories", "Delete this story")
+    tab.click("Delete")
+  }
+
+  tab.type("Line 1", "Omi")
+  expect meanings(tab, 1) == "grandmother" and tab.is_focused("Line 1")
+}
+
+test "lines are added, split and deleted" {
+  tab = open_page()
+  pick(tab, "Stories", "Waiting out the rain")
+  tab.type("Line 1", "Ŋeline veshbo. Isata!")
+  pick(tab, "More for line 1", "Split into sentences")
+  pick(tab, "More for line 3", "Delete this line")
+  pick(tab, "More for line 1", "Add a line above")
+  pick(tab, "More for line 3", "Add a line below")
+  expect sentences(tab) == ["", "Ŋeline veshbo.", "Isata!", "", "Dovuke sefata nomeli."]
+  expect tab.is_focused("Line 4") and statuses(tab, 3) == "confirmed"
+}
+
+test "two tabs keep their own stories open, and see each other's work" {
+  (first, second) = (open_page(), open_page())
+  pick(second, "Stories", "Waiting out the rain")
+  first.type("Line 1", "Omi")
+  second.type("Line 1", "Pela")
+  wait(1s)
+  expect (first.value("Line 1"), second.value("Line 1")) == ("Omi", "Pela")
+  pick(second, "Stories", "The dog and the fish")
+  expect second.value("Line 1") == "Omi"
+}
+
+test "a damaged record is reported and left alone" {
+  tab = open_page()
+  tab.store_file("stories/damaged", "\{oops".bytes)
+  tab.type("Line 1", "Omi")
+  wait(1s)
+  expect tab.texts(role(:alert)) == ["1 saved item couldn't be read. Nothing has been erased."]
+  expect tab.stored_file("stories/damaged")?.text() == "\{oops"
+}

@@ -1,0 +1,43 @@
+// The language's stories, to go between.
+import icons { Icon }
+import widgets/dialog
+import widgets/menus
+import ../state/archive
+
+pub view StoryMenu() {
+  <menus.Menu class="ghost crumb" aria-label="Stories">
+    view label() {
+      <span>{archive.story.name()}</span>
+      <Icon name={icons.chevron_down}/>
+    }
+    for story in archive.story_list {
+      <menus.RadioItem
+        checked={story.id == archive.story_id}
+        on.click={archive.open_story(story.id)}
+      >
+        {story.name}
+      </menus.RadioItem>
+    }
+    <hr/>
+    <menus.MenuItem on.click={start_story()}><Icon name={icons.plus}/>"New story"</menus.MenuItem>
+    <menus.MenuItem on.click={delete_story()}>
+      <Icon name={icons.trash_2}/>"Delete this story"
+    </menus.MenuItem>
+  </menus.Menu>
+}
+
+fn start_story() {
+  archive.add_story()
+  Window.focus("title")
+}
+
+action delete_story() {
+  skip if running
+
+  id = copy archive.story_id
+  is_sure =
+    await dialog.confirm("Delete “{archive.story.name()}”?", accept: "Delete", is_destructive: true)
+
+  // Another tab may have deleted it while the question was open.
+  if is_sure and archive.story_id == id { archive.remove_story() }
+}
