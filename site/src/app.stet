@@ -1,12 +1,31 @@
 // A story editor that splits each word into its parts, and sets their meanings beneath them.
 import widgets/dialog
+import widgets/shortcuts
 import widgets/toasts
+import widgets/tooltips
 import ./state/archive
 import ./views/story_screen { StoryScreen }
 import ./views/top_bar { TopBar }
 
+type Command = undo | redo
+
+const commands = [
+  shortcuts.Command { id: Command.undo, label: "Undo", keys: "mod+z" },
+  shortcuts.Command { id: Command.redo, label: "Redo", keys: "mod+shift+z" },
+]
+
 view Page() {
-  <div class="app">
+  var listener = shortcuts.Listener()
+
+  fn press(key: KeyEvent) {
+    command = @listener.press(key, commands) else return
+    match command {
+      :undo => archive.undo_step()
+      :redo => archive.redo_step()
+    }
+  }
+
+  <div class="app" on.keydown={press(event)}>
     if not archive.is_loading {
       <TopBar/>
       <Notices/>
@@ -14,6 +33,7 @@ view Page() {
     }
     <dialog.ConfirmDialog/>
     <toasts.ToastList/>
+    <tooltips.Tooltips/>
   </div>
 }
 

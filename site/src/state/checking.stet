@@ -45,8 +45,11 @@ pub fn close() {
 
 pub fn deselect() { @selected = none }
 
-pub fn confirm(place: Place, reading: Reading) {
-  archive.change_story(story => if edit story.word(place) is some(word) { word.confirm(reading) })
+pub fn confirm(place: Place, reading: Reading, step: Str = "") {
+  archive.change_story(
+    story => if edit story.word(place) is some(word) { word.confirm(reading) },
+    step,
+  )
 }
 
 pub fn unconfirm(place: Place) {
@@ -59,10 +62,11 @@ pub fn confirm_everywhere(spelling: Str, reading: Reading) {
 
 pub fn add_and_confirm(place: Place, reading: Reading, additions: [Entry]) {
   if not additions.is_empty() {
-    archive.change_dictionary(dictionary => dictionary.add_missing(additions))
+    archive.change_dictionary(dictionary => dictionary.add_missing(additions), step: "add")
     toasts.show("Added {additions.map(entry => entry.headword()).join(", ")} to the dictionary.")
   }
 
-  confirm(place, reading)
+  confirm(place, reading, step: "add")
+  archive.end_step()
   Window.focus(panel_id)
 }

@@ -15,25 +15,34 @@ fn go_to_field(id: Str, before_caret: Str) {
   Window.place_caret(id, before_caret)
 }
 
-fn change_line(id: Int, change: fn(edit Line)) {
-  archive.change_story(story => if edit story.line(id) is some(line) { change(edit line) })
+fn change_line(id: Int, field: Str, change: fn(edit Line)) {
+  archive.change_story(
+    story => if edit story.line(id) is some(line) { change(edit line) },
+    step: field,
+  )
 }
 
 pub fn retype(id: Int, text: Str, caret: Int) {
   checking.deselect()
   var spare = copy @set_aside
-  change_line(id, line => line.retype(text, caret, edit spare))
+  change_line(id, sentence_field(id), line => line.retype(text, caret, edit spare))
   @set_aside = spare
   if text.has('\n') { split(id, rows_in(text)) }
 }
 
-pub fn leave_field() { @set_aside = [] }
+pub fn leave_field() {
+  @set_aside = []
+  archive.end_step()
+}
 
-pub fn translate(id: Int, text: Str) { change_line(id, line => line.translation = text) }
+pub fn translate(id: Int, text: Str) {
+  change_line(id, translation_field(id), line => line.translation = text)
+}
 
 pub fn split(id: Int, pieces: [Text]) {
   var last = id
-  archive.change_story(story => last = story.split_line(id, pieces))
+  archive.change_story(story => last = story.split_line(id, pieces), step: sentence_field(id))
+  leave_field()
   go_to_field(sentence_field(last), pieces.last() else "")
 }
 

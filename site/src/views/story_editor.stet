@@ -29,14 +29,14 @@ view Heading() {
       aria-label="Title"
       placeholder="Untitled story"
       value={archive.story.title}
-      on.input={archive.change_story(story => story.title = value)}
+      on.input={archive.change_story(story => story.title = value, step: "title")}
     />
     <label>
       <span>"Told by"</span>
       <input
         placeholder="The storyteller's name"
         value={archive.story.teller}
-        on.input={archive.change_story(story => story.teller = value)}
+        on.input={archive.change_story(story => story.teller = value, step: "teller")}
       />
     </label>
     <label>
@@ -45,7 +45,7 @@ view Heading() {
         rows="1"
         placeholder="Where and when it was told, and who may read it"
         value={archive.story.notes}
-        on.input={archive.change_story(story => story.notes = value)}
+        on.input={archive.change_story(story => story.notes = value, step: "notes")}
       ></textarea>
     </label>
   </header>

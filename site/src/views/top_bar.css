@@ -39,3 +39,5 @@ h1 {
   :global(.crumb) { min-width: 0; max-width: 17rem; flex-shrink: 1 }
   :global(.crumb > span) { overflow: hidden; text-overflow: ellipsis; white-space: nowrap }
 }
+
+.history { display: flex; flex: none }

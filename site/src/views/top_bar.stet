@@ -1,4 +1,6 @@
 // The bar along the top of every screen.
+import icons { Icon }
+import ../state/archive
 import ./story_menu { StoryMenu }
 
 pub view TopBar() {
@@ -8,5 +10,25 @@ pub view TopBar() {
       <span class="name">"Word Glosses"</span>
     </h1>
     <div class="crumbs"><StoryMenu/></div>
+    <div class="history">
+      <button
+        class="ghost icon"
+        aria-label="Undo"
+        data-tip="Undo"
+        disabled={not archive.can_undo}
+        on.click={archive.undo_step()}
+      >
+        <Icon name={icons.undo_2}/>
+      </button>
+      <button
+        class="ghost icon"
+        aria-label="Redo"
+        data-tip="Redo"
+        disabled={not archive.can_redo}
+        on.click={archive.redo_step()}
+      >
+        <Icon name={icons.redo_2}/>
+      </button>
+    </div>
   </header>
 }
