@@ -38,3 +38,31 @@ main {
   margin: 0 auto;
   padding: 1.25rem clamp(0.5rem, 2vw, 1.25rem) 3rem;
 }
+
+/* A screen that's one sheet of paper, with a heading and its buttons along the top. */
+.page {
+  display: grid;
+  grid-template-columns: minmax(0, 1fr);
+  gap: 1rem;
+  max-width: 60rem;
+  margin: 0 auto;
+  padding: clamp(0.75rem, 3vw, 1.75rem);
+  border: 1px solid var(--rule);
+  border-radius: 12px;
+  background: var(--paper);
+  --background: var(--paper);
+
+  > header {
+    display: flex;
+    flex-wrap: wrap;
+    align-items: start;
+    justify-content: space-between;
+    gap: 0.75rem;
+
+    hgroup { flex: 1 1 18rem }
+    h2 { margin: 0; font: 700 1.8rem / 1.2 var(--font-story) }
+    p { margin: 0.2rem 0 0; color: var(--muted-foreground) }
+  }
+}
+
+form > footer > .apart { margin-inline-end: auto }

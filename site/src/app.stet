@@ -1,9 +1,12 @@
 // A story editor that splits each word into its parts, and sets their meanings beneath them.
 import widgets/dialog
 import widgets/shortcuts
+import widgets/tabs
 import widgets/toasts
 import widgets/tooltips
 import ./state/archive
+import ./state/screens
+import ./views/dictionary_screen { DictionaryScreen }
 import ./views/story_screen { StoryScreen }
 import ./views/top_bar { TopBar }
 
@@ -29,7 +32,14 @@ view Page() {
     if not archive.is_loading {
       <TopBar/>
       <Notices/>
-      <main><StoryScreen/></main>
+      <main>
+        <tabs.Panel id="screens">
+          match screens.current {
+            :story => <StoryScreen/>
+            :dictionary => <DictionaryScreen/>
+          }
+        </tabs.Panel>
+      </main>
     }
     <dialog.ConfirmDialog/>
     <toasts.ToastList/>

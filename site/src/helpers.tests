@@ -1,4 +1,4 @@
-import test_tabs { BrowserTab, becomes_true, css, open_tab }
+import test_tabs { BrowserTab, becomes_true, css, open_tab, wait }
 
 pub fn open_page() -> BrowserTab {
   tab = open_tab("/")
@@ -40,4 +40,11 @@ pub fn pick(tab: BrowserTab, menu: Str, item: Str) {
 
 pub fn sentences(tab: BrowserTab) -> List<Text> {
   List.filled_by(tab.count(css(".line")), at => tab.value("Line {at + 1}"))
+}
+
+// The dictionary's rows that match a search, with their cells joined by "|".
+pub fn look_up(tab: BrowserTab, search: Str) -> List<Text> {
+  tab.type(css("input[type=search]"), search)
+  wait(1s)
+  tab.texts(css("tbody td")).chunks(5).list().map(cells => cells.join("|"))
 }

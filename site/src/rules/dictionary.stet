@@ -53,9 +53,11 @@ pub fn Role.label(self) -> Text {
   }
 }
 
+pub fn Entry.is_stem(self) -> Bool { @role is :stem(_) }
+
 // An ending is written with a hyphen in front.
 pub fn Entry.headword(self) -> Text {
-  if @role is :ending(_) { "-{@form}" } else { @form }
+  if @is_stem() { @form } else { "-{@form}" }
 }
 
 pub fn Dictionary.entries(self) -> List<Entry> {
@@ -145,4 +147,14 @@ pub fn Dictionary.roles(self, is_stem: Bool) -> List<Role> {
   } else {
     @groups.map(group => Role.ending(group.name))
   }
+}
+
+// Nothing changes if the new entry is refused.
+pub fn Dictionary.replace(edit self, before: Entry?, after: Entry) {
+  claim if fails { identical(self, old self) }
+
+  var changed = copy self
+  if before is some(entry) { changed.remove(entry) }
+  changed.add(after)
+  self = changed
 }

@@ -1,7 +1,7 @@
 // A story, and the changes that a writer makes to it.
 import json { Json }
 import ./lines { Line }
-import ./parts { Reading }
+import ./parts { Part, Reading }
 import ./words { Word }
 
 pub data Story is Json {
@@ -66,4 +66,14 @@ fn confirm_open_words(edit line_words: List<Word>, spelling: Str, reading: Readi
   for edit word in line_words {
     if word.confirmed is none and word.spelling == spelling { word.confirm(reading) }
   }
+}
+
+// How often each part is in a confirmed reading. The key also says whether it's the stem there.
+pub fn confirmed_uses(stories: [Story]) -> Map<(Part, Bool), Int> {
+  var uses = Map<(Part, Bool), Int>()
+  for word in stories.flat_map(story => story.words()) {
+    for at, part in word.confirmed else [] { uses.get_or_insert((part, at == 0), 0) += 1 }
+  }
+
+  uses
 }

@@ -8,17 +8,19 @@ import ../rules/dictionary { Dictionary }
 import ../rules/languages { Language }
 import ../rules/sample_stories
 import ../rules/stories { Story }
+import ./screens { Screen }
 
 // `position` is the story's place in its language's list.
 data Filed is Json { language_id: Text, position: Int, story: Story }
 
 pub data Listed { key id: Text, name: Text }
 
-// All that Undo brings back, including the story in which the change was made.
+// All that Undo brings back, including the place where the change was made.
 data Snapshot {
   languages: Map<Text, Frozen<Language>>,
   stories: Map<Text, Frozen<Filed>>,
   story_id: Text,
+  screen: Screen,
 }
 
 // Each story is a record of its own, so a keystroke only saves that story.
@@ -52,6 +54,7 @@ live shelf = @saved_stories.all
   .filter(((_, filed)) => filed.language_id == @language_id)
   .sorted_by(((_, filed)) => filed.position)
 
+pub live stories = @shelf.map(((_, filed)) => filed.story)
 pub live story_list = @shelf.map(((id, filed)) => Listed { id, name: filed.story.name() })
 pub live story_id = wanted_or_first(@wanted_story, @story_list)
 pub live story = @saved_stories.all.get(@story_id)?.story else Story {}
@@ -138,7 +141,12 @@ pub fn redo_step() {
 }
 
 fn snapshot() -> Snapshot {
-  Snapshot { languages: @saved_languages.all, stories: @saved_stories.all, story_id: @story_id }
+  Snapshot {
+    languages: @saved_languages.all,
+    stories: @saved_stories.all,
+    story_id: @story_id,
+    screen: screens.current,
+  }
 }
 
 fn restore(state: Snapshot) {
@@ -151,6 +159,7 @@ fn restore(state: Snapshot) {
   }
 
   open_story(state.story_id)
+  screens.show(state.screen)
   end_step()
 }
 

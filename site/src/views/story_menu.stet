@@ -3,6 +3,7 @@ import icons { Icon }
 import widgets/dialog
 import widgets/menus
 import ../state/archive
+import ../state/screens
 
 pub view StoryMenu() {
   <menus.Menu class="ghost crumb" aria-label="Stories">
@@ -11,10 +12,7 @@ pub view StoryMenu() {
       <Icon name={icons.chevron_down}/>
     }
     for story in archive.story_list {
-      <menus.RadioItem
-        checked={story.id == archive.story_id}
-        on.click={archive.open_story(story.id)}
-      >
+      <menus.RadioItem checked={story.id == archive.story_id} on.click={open(story.id)}>
         {story.name}
       </menus.RadioItem>
     }
@@ -26,8 +24,14 @@ pub view StoryMenu() {
   </menus.Menu>
 }
 
+fn open(id: Str) {
+  archive.open_story(id)
+  screens.show(:story)
+}
+
 fn start_story() {
   archive.add_story()
+  screens.show(:story)
   Window.focus("title")
 }
 

@@ -1,6 +1,8 @@
 // The bar along the top of every screen.
 import icons { Icon }
+import widgets/tabs
 import ../state/archive
+import ../state/screens { Screen }
 import ./story_menu { StoryMenu }
 
 pub view TopBar() {
@@ -10,6 +12,16 @@ pub view TopBar() {
       <span class="name">"Word Glosses"</span>
     </h1>
     <div class="crumbs"><StoryMenu/></div>
+    <tabs.Tabs
+      id="screens"
+      class="screens"
+      aria-label="Screens"
+      items={Screen.all}
+      selected={screens.current}
+      on.select={screens.show(value)}
+    >
+      view label(screen) { {screen.label} }
+    </tabs.Tabs>
     <div class="history">
       <button
         class="ghost icon"

@@ -1,11 +1,11 @@
 // A form for cutting a word into parts by hand, and adding those that the dictionary lacks.
-import ../rules/dictionary { Role }
 import ../rules/drafts { Draft, Piece }
 import ../rules/splits { Split, letters_of, likely_splits }
 import ../rules/stories { Place }
 import ../rules/words { Word }
 import ../state/archive
 import ../state/checking
+import ./role_select { RoleSelect }
 
 const most_hints = 4
 
@@ -131,22 +131,7 @@ view PieceFields(edit piece: Piece, at: Int, asks_role: Bool) {
       </div>
     }
     if asks_role and @piece.is_new(@is_stem, archive.language.dictionary) {
-      <RoleSelect aria-label="Type of {@name}" role_chosen={edit @piece.role} is_stem={@is_stem}/>
+      <RoleSelect aria-label="Type of {@name}" chosen={edit @piece.role} is_stem={@is_stem}/>
     }
   </div>
-}
-
-pub view RoleSelect(edit role_chosen: Role?, is_stem: Bool, ...select) {
-  live roles = archive.language.dictionary.roles(is_stem)
-
-  <select
-    value={@role_chosen?.label() else ""}
-    on.change={@role_chosen = @roles.first_where(role => role.label() == value)}
-    ...
-  >
-    <option value="">
-      if is_stem { "What kind of word?" } else { "Which group of endings?" }
-    </option>
-    for role in @roles key role.label() { <option value={role.label()}>{role.label()}</option> }
-  </select>
 }

@@ -1,0 +1,88 @@
+import test_tabs { BrowserTab, css, role }
+import ./helpers { choose_word, look_up, meanings, open_page, statuses }
+
+with test_tabs
+
+fn add_stem(tab: BrowserTab, form: Str, meaning: Str, kind: Str) {
+  tab.click("New stem")
+  tab.type("Spelling", form)
+  tab.type("Short meaning", meaning)
+  tab.type("Type of stem", kind)
+  tab.click("Save")
+}
+
+test "the dictionary lists its entries, with their confirmed uses in every story" {
+  tab = open_page()
+  tab.click("Dictionary")
+  expect tab.is_visible("21 stems and 18 endings")
+  expect look_up(tab, "-ta") == ["-ta|at|Case ending||0", "-ta|PAST|Time ending|it has happened|2"]
+  expect look_up(tab, "kova") == ["kova|camp|noun|also home|0"]
+}
+
+test "a changed meaning reaches every word but the confirmed ones" {
+  tab = open_page()
+  tab.click("Dictionary")
+  _ = look_up(tab, "omi")
+  tab.click("Change omi, grandmother")
+  expect tab.has_text(role(:dialog), "This is in 1 confirmed word.")
+  tab.type("Short meaning", "old woman")
+  tab.click("Save")
+  tab.click("Story")
+  expect meanings(tab, 1) == "grandmother child two with river to walk away PAST"
+  expect meanings(tab, 2) == "old.woman DOER fish many cook PAST"
+
+  choose_word(tab, 1, 1)
+  expect tab.is_visible(
+    "The dictionary doesn't give this reading. It stays, because it was confirmed."
+  )
+  tab.click("Read as omi: old.woman")
+  expect meanings(tab, 1).starts_with("old.woman child")
+}
+
+test "deleting an entry makes its words unknown, but for the confirmed ones" {
+  tab = open_page()
+  tab.click("Dictionary")
+  _ = look_up(tab, "pela")
+  tab.click("Change pela, child")
+  tab.click("Delete")
+  tab.click("Story")
+  expect meanings(tab, 1) == "grandmother child two with river to walk away PAST"
+  expect meanings(tab, 4) == "walk this.way ORDER ? say PAST"
+}
+
+test "a new, longer stem is offered first, but not for a confirmed word" {
+  tab = open_page()
+  tab.type("Line 6", "sefasu")
+  tab.click("Dictionary")
+  add_stem(tab, "Sefasu", "pelican", "noun")
+  tab.click("Story")
+  expect (meanings(tab, 6), statuses(tab, 6)) == ("pelican", "to_choose")
+  expect meanings(tab, 1) == "grandmother child two with river to walk away PAST"
+}
+
+test "an entry that's incomplete or already there is refused, with the reason" {
+  (form, meaning, kind, reason) = each(
+    ("two words", "x", "noun", "Spell the stem as one word, with no spaces."),
+    ("zira", "?", "verb", "Give it a short meaning."),
+    ("zira", "snatch", "What kind of word?", "Choose its type."),
+    ("Omi", "grandmother", "noun", "That's already in the dictionary."),
+  )
+  tab = open_page()
+  tab.click("Dictionary")
+  add_stem(tab, form, meaning, kind)
+  expect tab.texts(role(:alert)) == [reason]
+  tab.click("Cancel")
+  expect tab.is_visible("21 stems and 18 endings")
+}
+
+test "an ending is added to the group that's chosen" {
+  tab = open_page()
+  tab.click("Dictionary")
+  tab.click("New ending")
+  tab.type("Spelling", "-nua")
+  tab.type("Short meaning", "under")
+  tab.type("Type of ending", "Case ending")
+  tab.type("Longer note", "or inside")
+  tab.click("Save")
+  expect look_up(tab, "nua") == ["-nua|under|Case ending|or inside|0"]
+}

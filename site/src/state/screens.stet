@@ -1,0 +1,9 @@
+// Which screen is showing.
+pub table Screen | label: Str {
+  story          | "Story"
+  dictionary     | "Dictionary"
+}
+
+pub var current = Screen.story
+
+pub fn show(screen: Screen) { @current = screen }

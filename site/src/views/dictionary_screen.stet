@@ -1,0 +1,91 @@
+// Every stem and ending, to search and to change.
+import fields
+import icons { Icon }
+import extra/data_table { DataTable }
+import ../rules/dictionary { Entry }
+import ../rules/parts { Part }
+import ../rules/stories { confirmed_uses }
+import ../state/archive
+import ./entry_dialog { Editing, EntryDialog }
+
+// `position` is where the entry is among the dictionary's entries.
+pub data Row { position: Int, part: Text, meaning: Text, kind: Text, note: Text, uses: Int }
+pub Row is fields.Fields
+
+pub view DictionaryScreen() {
+  var editing: Editing? = none
+
+  live entries = archive.language.dictionary.entries()
+  live rows = rows_for(@entries, confirmed_uses(archive.stories))
+  live columns = [
+    data_table.column("part", "Part"),
+    data_table.column("meaning", "Meaning"),
+    data_table.column("kind", "Type", filter: true),
+    data_table.column("note", "Note"),
+    data_table.column("uses", "Confirmed uses", numeric: true, searchable: false),
+  ]
+  live table = data_table.table(@rows, row => "{row.position}", @columns, default_sort: "part")
+  live stem_count = @entries.count(entry => entry.is_stem())
+
+  fn open(row: Row) {
+    entry = @entries[row.position]
+    @editing = Editing { is_stem: entry.is_stem(), original: entry, confirmed_uses: row.uses }
+  }
+
+  <section class="page">
+    <header>
+      <hgroup>
+        <h2>"{archive.language.name} dictionary"</h2>
+        <p>
+          "{@stem_count.with_noun("stem", "stems")} and {(@entries.size - @stem_count).with_noun("ending", "endings")}"
+        </p>
+        <p>"Choose a part to change it."</p>
+      </hgroup>
+      <div class="row">
+        <button on.click={@editing = Editing { is_stem: false }}>
+          <Icon name={icons.plus}/>"New ending"
+        </button>
+        <button class="primary" on.click={@editing = Editing { is_stem: true }}>
+          <Icon name={icons.plus}/>"New stem"
+        </button>
+      </div>
+    </header>
+    <DataTable
+      table={@table}
+      label="Dictionary"
+      empty="There are no entries to show. Add them here, or as you meet them in a story."
+    >
+      view cell(row, field) {
+        if field == "part" {
+          <button
+            class="plain headword"
+            class.ending={row.part.starts_with("-")}
+            aria-label="Change {row.part}, {row.meaning}"
+            on.click={open(row)}
+          >
+            {row.part}
+          </button>
+        } else {
+          "{@table.cell_text(row, field)}"
+        }
+      }
+    </DataTable>
+    if @editing is some(editing) {
+      <EntryDialog editing={editing} on.close={@editing = none}/>
+    }
+  </section>
+}
+
+fn rows_for(entries: [Entry], uses: Map<(Part, Bool), Int>) -> List<Row> {
+  List.filled_by(entries.size, position => {
+    entry = entries[position]
+    Row {
+      position,
+      part: entry.headword(),
+      meaning: entry.meaning,
+      kind: entry.role.label(),
+      note: entry.note,
+      uses: uses.get((Part { form: entry.form, meaning: entry.meaning }, entry.is_stem())) else 0,
+    }
+  })
+}
