@@ -22,7 +22,7 @@
   --unknown: light-dark(#b3372b, #f5978b);
 }
 
-body { background: var(--desk) }
+html, body { background: var(--desk) }
 
 .notice {
   margin: 0;

@@ -7,6 +7,7 @@ import widgets/tooltips
 import ./state/archive
 import ./state/screens
 import ./views/dictionary_screen { DictionaryScreen }
+import ./views/order_screen { OrderScreen }
 import ./views/story_screen { StoryScreen }
 import ./views/top_bar { TopBar }
 
@@ -37,6 +38,7 @@ view Page() {
           match screens.current {
             :story => <StoryScreen/>
             :dictionary => <DictionaryScreen/>
+            :order => <OrderScreen/>
           }
         </tabs.Panel>
       </main>

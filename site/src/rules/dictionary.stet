@@ -35,13 +35,14 @@ pub type Role = stem(Kind) | ending(group: Text)
 // A stem or an ending, as people add, list and remove them.
 pub data Entry { form: Form, meaning: Meaning, role: Role, note: Text = "" }
 
-pub type Refusal = already_there | no_such_group
+pub type Refusal = already_there | no_such_group | name_taken
 
 pub Refusal is Shown {
   fn text(self) -> LogLine {
     match self {
       :already_there => "That's already in the dictionary."
       :no_such_group => "That group of endings is no longer there."
+      :name_taken => "Another group has that name."
     }
   }
 }
@@ -157,4 +158,37 @@ pub fn Dictionary.replace(edit self, before: Entry?, after: Entry) {
   if before is some(entry) { changed.remove(entry) }
   changed.add(after)
   self = changed
+}
+
+// Changes the group called `before`, keeping its endings, or adds a new one at the end.
+pub fn Dictionary.save_group(edit self, before: Str?, name: Str, goes_on: [Kind], makes: Kind?) {
+  position = if before is some(old_name) {
+    some(@find_group(old_name) else fail Refusal.no_such_group)
+  } else {
+    none
+  }
+
+  if @find_group(name) is some(other) and other != position { fail Refusal.name_taken }
+
+  group = Group { name, goes_on: Kind.all.filter(kind => goes_on.has(kind)), makes }
+  if position is some(at) {
+    @groups[at] = Group { ..group, endings: @groups[at].endings }
+  } else {
+    @groups.push(group)
+  }
+}
+
+pub fn Dictionary.remove_group(edit self, name: Str) { @groups.retain(group => group.name != name) }
+
+// Says where the group's endings go, as in "On nouns and pronouns".
+pub fn Group.description(self) -> Text {
+  kinds = @goes_on.map(kind => Text(kind.plural))
+  listed = match kinds {
+    _ if Kind.all.all(kind => @goes_on.has(kind)) => "any word"
+    [] => "no words"
+    [only] => only
+    else => "{kinds[..kinds.size - 1].join(", ")} and {kinds[kinds.size - 1]}"
+  }
+
+  if @makes is some(kind) { "On {listed}, making {kind.plural}" } else { "On {listed}" }
 }

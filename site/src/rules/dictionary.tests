@@ -31,3 +31,14 @@ test "removing one sense of a stem leaves the others" {
   dictionary.remove(past)
   expect dictionary == with_entries([])
 }
+
+test "a group keeps its endings when it's renamed, but can't take another's name" {
+  var dictionary = with_entries([past])
+  dictionary.save_group(none, "Case", [:pronoun, :noun], none)
+  expect dictionary.save_group("Time", "case", [:verb], none) fails :name_taken
+  expect dictionary.save_group(none, "TIME", [:verb], none) fails :name_taken
+  dictionary.save_group("Time", "Tense", [:verb], :noun)
+  expect dictionary.entries() == [Entry { ..past, role: :ending("Tense") }]
+  expect dictionary.groups.map(group => group.description())
+    == ["On verbs, making nouns", "On nouns and pronouns"]
+}

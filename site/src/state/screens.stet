@@ -2,6 +2,7 @@
 pub table Screen | label: Str {
   story          | "Story"
   dictionary     | "Dictionary"
+  order          | "Ending order"
 }
 
 pub var current = Screen.story

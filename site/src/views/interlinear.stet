@@ -2,11 +2,12 @@
 import ../rules/parts { Part }
 
 // A part and its meaning are one box, so a line can only wrap between two such boxes.
-pub view Parts(parts: [Part]) {
+pub view Parts(parts: [Part], has_stem: Bool = true) {
   <span class="parts">
     for at, part in parts key at {
-      hyphen = if at == 0 { "" } else { "-" }
-      <span class="part" class.ending={at > 0} class.gap={part.meaning is none}>
+      is_ending = at > 0 or not has_stem
+      hyphen = if is_ending { "-" } else { "" }
+      <span class="part" class.ending={is_ending} class.gap={part.meaning is none}>
         <span class="form" translate="no">"{hyphen}{part.form}"</span>
         <span class="meaning">{part.label()}</span>
       </span>

@@ -1,0 +1,75 @@
+// A form for a new group of endings, or for changing or deleting one.
+import widgets/dialog
+import ../rules/dictionary { Group, Kind }
+import ../state/archive
+
+pub view GroupDialog(original: Group?, on.close) {
+  var name = Text(original?.name else "")
+  var goes_on: List<Kind> = original?.goes_on else []
+  var makes: Kind? = original?.makes
+  var problem = ""
+
+  live title = if original is some(group) { "Change {group.name}" } else { "New group of endings" }
+
+  fn refuse(why: Str) { @problem = why }
+
+  fn save() {
+    if @name.is_blank() { return refuse("Give the group a name.") }
+    if @goes_on.is_empty() { return refuse("Tick at least one kind of word.") }
+    var changed = copy archive.language.dictionary
+    changed.save_group(original?.name, @name.trim(), @goes_on, @makes) catch refusal {
+      return refuse("{refusal}")
+    }
+
+    archive.change_dictionary(it => it = copy changed)
+    on.close()
+  }
+
+  fn delete(group: Group) {
+    archive.change_dictionary(it => it.remove_group(group.name))
+    on.close()
+  }
+
+  <dialog.Dialog aria-label={@title} on.close={on.close()}>
+    <form on.submit={save()} on.input={@problem = ""}>
+      <h2>{@title}</h2>
+      <label>"Name" <input autofocus autocomplete="off" value={edit @name}/></label>
+      <fieldset>
+        <legend>"Its endings go on"</legend>
+        for kind in Kind.all key kind {
+          <label>
+            <input
+              type="checkbox"
+              checked={@goes_on.has(kind)}
+              on.change={
+                if checked { @goes_on.push(kind) } else { @goes_on.retain(other => other != kind) }
+              }
+            />
+            {kind.plural}
+          </label>
+        }
+      </fieldset>
+      <label>
+        "They turn the word into"
+        <select value={@makes?.name else ""} on.change={@makes = Kind.from_name(value)}>
+          <option value="">"nothing else"</option>
+          for kind in Kind.all key kind { <option value={kind.name}>{kind.label}</option> }
+        </select>
+      </label>
+      if @problem != "" { <p class="alert danger" role="alert">{@problem}</p> }
+      <footer>
+        if original is some(group) {
+          <button type="button" class="ghost danger apart" on.click={delete(group)}>
+            if group.endings.is_empty() {
+              "Delete"
+            } else {
+              "Delete, with {group.endings.size.with_noun("ending", "endings")}"
+            }
+          </button>
+        }
+        <button type="button" on.click={on.close()}>"Cancel"</button>
+        <button class="primary">"Save"</button>
+      </footer>
+    </form>
+  </dialog.Dialog>
+}

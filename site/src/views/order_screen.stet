@@ -1,0 +1,98 @@
+// The groups of endings, to put in the order that they follow a stem.
+import icons { Icon }
+import extra/sortable { Sortable }
+import ../rules/dictionary { Group }
+import ../rules/parts { Part, read_form }
+import ../rules/readings { readings_of }
+import ../state/archive
+import ./group_dialog { GroupDialog }
+import ./interlinear { Parts }
+
+type Editing = nothing | new_group | group(Group)
+
+pub view OrderScreen() {
+  var editing = Editing.nothing
+
+  <section class="page">
+    <header>
+      <hgroup>
+        <h2>"Ending order"</h2>
+        <p>
+          "A word is a stem, and then at most one ending from each group, in this order. Drag a group to move it."
+        </p>
+      </hgroup>
+      <button class="primary" on.click={@editing = :new_group}>
+        <Icon name={icons.plus}/>"New group"
+      </button>
+    </header>
+    <div class="layout">
+      <div class="chain">
+        <p class="stem">"The stem comes first"</p>
+        <Sortable
+          items={archive.language.dictionary.groups}
+          id={group => group.name}
+          name={group => group.name}
+          label="Groups of endings"
+          on.move={archive.change_dictionary(
+            it => value.apply(edit it.groups, group => group.name)
+          )}
+        >
+          view row(group) {
+            <GroupRow group={group} on.edit={@editing = :group(group)}/>
+          }
+        </Sortable>
+        if archive.language.dictionary.groups.is_empty() {
+          <p class="muted">"There are no groups yet, so every word is just a stem."</p>
+        }
+      </div>
+      <Trial/>
+    </div>
+    match @editing {
+      :nothing => {}
+      :new_group => <GroupDialog original={none} on.close={@editing = :nothing}/>
+      :group(group) => <GroupDialog original={group} on.close={@editing = :nothing}/>
+    }
+  </section>
+}
+
+view GroupRow(group: Group, on.edit) {
+  <div class="group">
+    <div class="about">
+      <h3>{group.name}</h3>
+      <small>{group.description()}</small>
+    </div>
+    <div class="endings">
+      for at, ending in group.endings key at {
+        <Parts parts={[Part { form: ending.form, meaning: ending.meaning }]} has_stem={false}/>
+      }
+      if group.endings.is_empty() { <small>"No endings yet"</small> }
+    </div>
+    <button class="ghost icon small" aria-label="Change {group.name}" on.click={on.edit()}>
+      <Icon name={icons.pencil}/>
+    </button>
+  </div>
+}
+
+// Shows what the order allows, without a story having to be changed.
+view Trial() {
+  var typed = if archive.language.is_invented { "kovasuŋo" } else { "" }
+
+  live found = readings_of(read_form(@typed) else "", archive.language.dictionary)
+
+  <div class="trial">
+    <label>
+      "Try a word"
+      <input autocomplete="off" autocapitalize="off" spellcheck="false" value={edit @typed}/>
+    </label>
+    <small role="status">
+      if @typed.is_blank() {
+        "Type a word to see the ways that it can be built."
+      } else if @found.is_empty() {
+        "This word can't be built."
+      } else {
+        "{@found.size.with_noun("way", "ways")} to build it"
+      }
+    </small>
+    for at, reading in @found key at { <Parts parts={reading}/> }
+  </div>
+}
