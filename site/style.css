@@ -66,3 +66,15 @@ main {
 }
 
 form > footer > .apart { margin-inline-end: auto }
+
+@media screen {
+  .paper-only { display: none }
+}
+
+@media print {
+  html, body { background: none }
+  main { max-width: none; padding: 0 }
+  .screen-only { display: none !important }
+}
+
+@page { margin: 18mm }

@@ -8,6 +8,7 @@ import ./state/archive
 import ./state/screens
 import ./views/dictionary_screen { DictionaryScreen }
 import ./views/order_screen { OrderScreen }
+import ./views/print_screen { PrintScreen }
 import ./views/story_screen { StoryScreen }
 import ./views/top_bar { TopBar }
 
@@ -32,13 +33,14 @@ view Page() {
   <div class="app" on.keydown={press(event)}>
     if not archive.is_loading {
       <TopBar/>
-      <Notices/>
+      <div class="screen-only"><Notices/></div>
       <main>
         <tabs.Panel id="screens">
           match screens.current {
             :story => <StoryScreen/>
             :dictionary => <DictionaryScreen/>
             :order => <OrderScreen/>
+            :print => <PrintScreen/>
           }
         </tabs.Panel>
       </main>

@@ -56,6 +56,8 @@ pub fn Role.label(self) -> Text {
 
 pub fn Entry.is_stem(self) -> Bool { @role is :stem(_) }
 
+pub fn Entry.part(self) -> Part { Part { form: @form, meaning: @meaning } }
+
 // An ending is written with a hyphen in front.
 pub fn Entry.headword(self) -> Text {
   if @is_stem() { @form } else { "-{@form}" }

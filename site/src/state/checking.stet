@@ -2,6 +2,7 @@
 import widgets/toasts
 import ../rules/dictionary { Entry }
 import ../rules/glossed_story { gloss_story, next_to_check }
+import ../rules/handouts { Handout }
 import ../rules/parts { Reading }
 import ../rules/stories { Place }
 import ./archive
@@ -11,6 +12,7 @@ pub const panel_id: HtmlName = "word-panel"
 pub var selected: Place? = none
 
 pub live lines = gloss_story(archive.story, archive.language.dictionary)
+pub live handout = Handout(archive.story, @lines, archive.language)
 pub live next = next_to_check(@lines, @selected)
 
 task start_each_story_with_nothing_selected {

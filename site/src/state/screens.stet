@@ -3,6 +3,7 @@ pub table Screen | label: Str {
   story          | "Story"
   dictionary     | "Dictionary"
   order          | "Ending order"
+  print          | "Print"
 }
 
 pub var current = Screen.story

@@ -85,7 +85,7 @@ fn rows_for(entries: [Entry], uses: Map<(Part, Bool), Int>) -> List<Row> {
       meaning: entry.meaning,
       kind: entry.role.label(),
       note: entry.note,
-      uses: uses.get((Part { form: entry.form, meaning: entry.meaning }, entry.is_stem())) else 0,
+      uses: uses.get((entry.part(), entry.is_stem())) else 0,
     }
   })
 }

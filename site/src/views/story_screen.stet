@@ -1,12 +1,13 @@
 // The story, with the word that's being checked beside it.
 import ../state/archive
 import ../state/checking
+import ./printout { Printout }
 import ./progress { Progress }
 import ./story_editor { StoryEditor }
 import ./word_panel { WordPanel }
 
 pub view StoryScreen() {
-  <div class="story-screen">
+  <div class="story-screen screen-only">
     <StoryEditor/>
     <aside>
       <div class="box"><Progress/></div>
@@ -19,6 +20,9 @@ pub view StoryScreen() {
       }
     </aside>
   </div>
+
+  // The browser's own Print gives the finished story too.
+  <div class="paper-only"><Printout handout={checking.handout} shows_parts/></div>
 }
 
 view Guide() {

@@ -6,7 +6,7 @@ import ../state/screens { Screen }
 import ./story_menu { StoryMenu }
 
 pub view TopBar() {
-  <header class="top-bar">
+  <header class="top-bar screen-only">
     <h1>
       <span class="logo" aria-hidden="true"><i></i><i></i><i></i><i></i></span>
       <span class="name">"Word Glosses"</span>

@@ -1,0 +1,65 @@
+import test_tabs { BrowserTab, css }
+import ./helpers { choose_word, open_page }
+
+with test_tabs
+
+fn printed(tab: BrowserTab, line: Int, kind: Str) -> Text {
+  tab.texts(css(".printed-line:nth-of-type({line}) {kind}")).join(" ")
+}
+
+test "the printout has the story, its glosses and a key, and says that it's invented" {
+  tab = open_page()
+  choose_word(tab, 5, 3)
+  tab.click("Read as hano-ta: fire-at")
+  tab.type("Notes", "For everyone")
+  tab.click("Print")
+  expect tab.texts(css(".printout header p")) == [
+    "In Sovemi, an invented language. This is a sample, not a community's story.",
+    "Told by Nobody (it was made up for this page)",
+    "For everyone",
+  ]
+  expect printed(tab, 2, ".typed") == "Omine luvelem hanota.†"
+  expect printed(tab, 5, ".typed") == "Dovuki mofuzuta, hanota nometa."
+  expect printed(tab, 5, ".form") == "dovu -ki mofu -zu -ta hano -ta nome -ta"
+  expect printed(tab, 5, ".meaning") == "dog little full become PAST fire at sleep PAST"
+  expect printed(tab, 5, ".free") == "The little dog filled up, and slept by the fire."
+  expect tab.texts(css(".key dt")) == ["DOER", "ORDER", "PAST", "WILL", "this.way", "?", "†"]
+}
+
+test "a reading copy leaves out the parts, and blank lines are never printed" {
+  tab = open_page()
+  tab.type("Line 6", "")
+  tab.click("Print")
+  tab.click("Parts and meanings")
+  expect tab.texts(css(".count")) == ["1", "2", "3", "4", "5"]
+  expect printed(tab, 4, "p") == "“Yenpeya!” pelava selata. “Come here!” said the two children."
+  expect tab.count(css(".meaning")) == 0 and tab.count(css(".key")) == 0
+}
+
+// Each meaning starts where its part does, directly beneath it, and the parts take several rows.
+fn expect_aligned(tab: BrowserTab, within: Str) {
+  forms = tab.bounding_boxes(css("{within} .form"))
+  meanings = tab.bounding_boxes(css("{within} .meaning"))
+  expect forms.size == 28 and meanings.size == 28
+  for at, form in forms {
+    expect (meanings[at].x - form.x).abs() < 0.5
+    expect (meanings[at].y - (form.y + form.height)).abs() < 0.5
+    expect meanings.count(other => other.overlaps(meanings[at])) == 1
+  }
+
+  expect forms[27].y > forms[0].y
+  expect not tab.overflows_horizontally(css("html"))
+}
+
+test "parts and meanings wrap together, on the screen and on paper" {
+  tab = open_page()
+  tab.type("Line 1", "Omibolemneŋo ".repeat(2) + "dovukivazupesoke omibolemzudotaŋo pelakivami")
+  for width in [1100, 700, 340] {
+    tab.resize(width, 800)
+    tab.set_printing(false)
+    expect_aligned(tab, ".line:first-child")
+    tab.set_printing(true)
+    expect not tab.is_visible("Line 1") and not tab.is_visible("Undo")
+    if width < 1100 { expect_aligned(tab, ".printed-line:first-of-type") }
+  }
+}

@@ -1,0 +1,72 @@
+// All that a printed or copied story has on it.
+import ./dictionary { Dictionary }
+import ./glossed_story { GlossedLine }
+import ./glosses { Gloss }
+import ./languages { Language }
+import ./parts { unknown_mark }
+import ./stories { Story }
+
+pub const unchosen_mark = "†"
+
+pub data Handout {
+  title: Text,
+  // The language, the teller and the notes.
+  details: List<Text>,
+  lines: List<NumberedLine>,
+  // What the endings' short meanings and the marks stand for.
+  key: List<(Text, Text)>,
+}
+
+// Blank lines are left off, and the others keep the numbers that they have in the editor.
+pub data NumberedLine { key number: Int, line: GlossedLine }
+
+pub fn Handout.new(story: Story, lines: [GlossedLine], language: Language) -> Handout {
+  words = lines.flat_map(line => line.words)
+  Handout {
+    title: story.name(),
+    details: details_of(story, language),
+    lines: List
+      .filled_by(lines.size, at => NumberedLine { number: at + 1, line: lines[at] })
+      .filter(it => not it.line.text.is_blank() or not it.line.translation.is_blank()),
+    key: ending_notes(words, language.dictionary) + marks_in(words),
+  }
+}
+
+fn details_of(story: Story, language: Language) -> List<Text> {
+  var details: List<Text> = [
+    if language.is_invented {
+      "In {language.name}, an invented language. This is a sample, not a community's story."
+    } else {
+      "In {language.name}"
+    },
+  ]
+
+  if not story.teller.is_blank() { details.push("Told by {story.teller.trim()}") }
+  details + story.notes.lines().filter(row => not row.is_blank()).map(row => Text(row.trim()))
+}
+
+fn ending_notes(words: [Gloss], dictionary: Dictionary) -> List<(Text, Text)> {
+  used = Set.of(words.flat_map(word => word.parts[1..].list()))
+  var notes = List<(Text, Text)>()
+  for entry in dictionary.endings() {
+    note = (Text(entry.meaning), entry.note)
+    if entry.note != "" and used.has(entry.part()) and not notes.has(note) { notes.push(note) }
+  }
+
+  notes.sorted()
+}
+
+fn marks_in(words: [Gloss]) -> List<(Text, Text)> {
+  var marks = List<(Text, Text)>()
+  if words.any(word => word.status == :unknown) {
+    marks.push((unknown_mark, "the meaning isn't known yet"))
+  }
+
+  if words.any(word => word.status == :to_choose) {
+    marks.push(
+      (unchosen_mark, "one of several possible readings, which nobody has chosen among yet")
+    )
+  }
+
+  marks
+}
