@@ -63,3 +63,18 @@ test "parts and meanings wrap together, on the screen and on paper" {
     if width < 1100 { expect_aligned(tab, ".printed-line:first-of-type") }
   }
 }
+
+test "the story is copied and downloaded as aligned text" {
+  tab = open_page()
+  tab.click("Print")
+  tab.click("Copy as text")
+  tab.click("Download")
+  [file] = tab.downloads() else panic("one file was downloaded")
+  expect file.name == "The-dog-and-the-fish.txt" and tab.copied() == file.text()
+  expect file.text().lines()[1].contains("an invented language")
+  expect file.text().lines()[4..7] == [
+    "1   Omi pelavami sefasu yendota.",
+    "    omi          pela -va -mi    sefa -su  yen -do  -ta",
+    "    grandmother  child-two-with  river-to  walk-away-PAST",
+  ]
+}

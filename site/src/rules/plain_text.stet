@@ -1,0 +1,79 @@
+// A story as plain text, whose columns line up in a fixed-width font.
+import unicode { display_width, pad_end }
+import ./glossed_story { GlossedLine }
+import ./glosses { Gloss }
+import ./handouts { Handout, unchosen_mark }
+
+const row_width = 72
+const indent = "    "
+
+// A part over its meaning, with both padded to `width`. The column starts a new row unless there's
+// `room` left, which for a stem is enough for its whole word.
+data Column { form: Text, meaning: Text, width: Size, room: Size }
+
+pub fn write(handout: Handout, shows_parts: Bool) -> Text {
+  var blocks: List<Text> = [([handout.title] + handout.details).join("\n")]
+  for numbered in handout.lines {
+    blocks.push(line_block(numbered.number, numbered.line, shows_parts))
+  }
+
+  if shows_parts and not handout.key.is_empty() {
+    blocks.push(handout.key.map(((short, long)) => "{short} = {long}").join("\n"))
+  }
+
+  blocks.join("\n\n") + "\n"
+}
+
+fn line_block(number: Int, line: GlossedLine, shows_parts: Bool) -> Text {
+  var rows: List<Text> = [pad_end("{number} ", indent.size) + line.text.trim()]
+  if shows_parts {
+    for columns in wrap(line.words.flat_map(columns_of), row_width) {
+      rows.push(indent + columns.map(column => column.form).join("").trim_end())
+      rows.push(indent + columns.map(column => column.meaning).join("").trim_end())
+    }
+  }
+
+  if not line.translation.is_blank() { rows.push("{indent}‘{line.translation.trim()}’") }
+  rows.join("\n")
+}
+
+fn columns_of(word: Gloss) -> List<Column> {
+  var columns = List<Column>()
+  for at, part in word.parts {
+    is_last = at == word.parts.size - 1
+    hyphen = if at == 0 { "" } else { "-" }
+    mark = if is_last and word.status == :to_choose { unchosen_mark } else { "" }
+    (form, meaning) = ("{hyphen}{part.form}", "{hyphen}{part.label()}{mark}")
+    width = max(display_width(form), display_width(meaning)) + if is_last { 2 } else { 0 }
+    columns.push(Column {
+      form: pad_end(form, width),
+      meaning: pad_end(meaning, width),
+      width,
+      room: width,
+    })
+  }
+
+  columns[0].room = columns.sum(column => column.width)
+  columns
+}
+
+fn wrap(columns: [Column], width: Int) -> List<List<Column>> {
+  // Rows only break between columns, and none is dropped, repeated or moved.
+  claim result.flatten() == columns
+
+  var rows = List<List<Column>>(), row = List<Column>(), used = 0
+  for at, column in columns {
+    invariant rows.flatten() + row == columns[..at]
+
+    if not row.is_empty() and used + column.room > width {
+      rows.push(replace(edit row, []))
+      used = 0
+    }
+
+    row.push(column)
+    used += column.width
+  }
+
+  if not row.is_empty() { rows.push(row) }
+  rows
+}

@@ -1,0 +1,69 @@
+import ./dictionary { Entry }
+import ./glossed_story { gloss_story }
+import ./languages { Language }
+import ./lines { Line }
+import ./sample
+import ./stories { Story }
+import ./words { Word }
+
+fn written(text: Str, shows_parts: Bool = true) -> Text {
+  var line = Line { id: 1, translation: "Free." }, set_aside = List<Word>()
+  line.retype(text, 0, edit set_aside)
+  var dictionary = sample.sovemi()
+  dictionary.add(Entry { form: "g\u{331}ä", meaning: "ant", role: :stem(:noun) })
+  story = Story { title: "Test", lines: [line] }
+  write(
+    Handout(story, gloss_story(story, dictionary), Language { name: "Ours", dictionary }),
+    shows_parts,
+  )
+}
+
+test "each meaning starts under its part, even after a letter with an accent" {
+  expect written("G\u{331}äva omilem, zira kova.") == """
+    Test
+    In Ours
+
+    1   G\u{331}äva omilem, zira kova.
+        g\u{331}ä -va   omi        -lem   zira  kova
+        ant-two  grandmother-many  ?     camp†
+        ‘Free.’
+
+    ? = the meaning isn't known yet
+    † = one of several possible readings, which nobody has chosen among yet
+
+    """
+}
+
+test "a reading copy has only the sentences and their translations" {
+  expect written("Zira kova.", shows_parts: false)
+    == "Test\nIn Ours\n\n1   Zira kova.\n    ‘Free.’\n"
+}
+
+test "a word that doesn't fit goes to the next row with its meanings" {
+  expect written("omilem omilem omilem omi omiva").lines()[4..8] == [
+    "    omi        -lem   omi        -lem   omi        -lem   omi",
+    "    grandmother-many  grandmother-many  grandmother-many  grandmother",
+    "    omi        -va",
+    "    grandmother-two",
+  ]
+}
+
+const vocabulary = ["omibolemmiŋo", "ko", "ŋeliva", "zira", "hanozudotake", "kovasu"]
+type Choice = Int where 0 <= it < vocabulary.size
+
+// The columns at which a part or a meaning begins.
+fn starts(row: Str) -> List<Int> {
+  chars = row.char_list()
+  List.filled_by(chars.size, at => at).filter(at => {
+    chars[at] == '-' or (chars[at] != ' ' and at > 0 and chars[at - 1] == ' ')
+  })
+}
+
+test "every part has one meaning beneath it, however the rows wrap" (choices: List<Choice>) {
+  text = written(choices.map(choice => Text(vocabulary[choice])).join(" "))
+  rows = text.lines().filter(row => row.starts_with(indent) and not row.contains("Free"))
+  for pair in rows.chunks(2) {
+    expect starts(pair[0]) == starts(pair[1])
+    expect pair[1].char_count() <= indent.size + row_width
+  }
+}
