@@ -172,9 +172,10 @@ pub fn Dictionary.save_group(edit self, before: Str?, name: Str, goes_on: [Kind]
 
   if @find_group(name) is some(other) and other != position { fail Refusal.name_taken }
 
-  group = Group { name, goes_on: Kind.all.filter(kind => goes_on.has(kind)), makes }
+  var group = Group { name, goes_on: Kind.all.filter(kind => goes_on.has(kind)), makes }
   if position is some(at) {
-    @groups[at] = Group { ..group, endings: @groups[at].endings }
+    group.endings = replace(edit @groups[at].endings, [])
+    @groups[at] = group
   } else {
     @groups.push(group)
   }

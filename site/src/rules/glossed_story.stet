@@ -3,7 +3,7 @@ import ./dictionary { Dictionary }
 import ./glosses { Gloss, Status, gloss }
 import ./stories { Place, Story }
 
-pub data GlossedLine { key id: Int, text: Text, words: List<Gloss>, translation: Text }
+pub data GlossedLine { key id: Int, number: Int, text: Text, words: List<Gloss>, translation: Text }
 
 pub fn gloss_story(story: Story, dictionary: Dictionary) -> List<GlossedLine> {
   claim result.size == story.lines.size
@@ -13,11 +13,15 @@ pub fn gloss_story(story: Story, dictionary: Dictionary) -> List<GlossedLine> {
     }
   }
 
-  story.lines.map(line => GlossedLine {
-    id: line.id,
-    text: line.text,
-    words: line.words.map(word => gloss(word, dictionary)),
-    translation: line.translation,
+  List.filled_by(story.lines.size, row => {
+    line = story.lines[row]
+    GlossedLine {
+      id: line.id,
+      number: row + 1,
+      text: line.text,
+      words: line.words.map(word => gloss(word, dictionary)),
+      translation: line.translation,
+    }
   })
 }
 

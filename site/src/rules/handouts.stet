@@ -12,22 +12,18 @@ pub data Handout {
   title: Text,
   // The language, the teller and the notes.
   details: List<Text>,
-  lines: List<NumberedLine>,
+  // Blank lines are left off, and the others keep the numbers that they have in the editor.
+  lines: List<GlossedLine>,
   // What the endings' short meanings and the marks stand for.
   key: List<(Text, Text)>,
 }
-
-// Blank lines are left off, and the others keep the numbers that they have in the editor.
-pub data NumberedLine { key number: Int, line: GlossedLine }
 
 pub fn Handout.new(story: Story, lines: [GlossedLine], language: Language) -> Handout {
   words = lines.flat_map(line => line.words)
   Handout {
     title: story.name(),
     details: details_of(story, language),
-    lines: List
-      .filled_by(lines.size, at => NumberedLine { number: at + 1, line: lines[at] })
-      .filter(it => not it.line.text.is_blank() or not it.line.translation.is_blank()),
+    lines: lines.filter(line => not line.text.is_blank() or not line.translation.is_blank()),
     key: ending_notes(words, language.dictionary) + marks_in(words),
   }
 }

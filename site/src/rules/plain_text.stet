@@ -13,9 +13,7 @@ data Column { form: Text, meaning: Text, width: Size, room: Size }
 
 pub fn write(handout: Handout, shows_parts: Bool) -> Text {
   var blocks: List<Text> = [([handout.title] + handout.details).join("\n")]
-  for numbered in handout.lines {
-    blocks.push(line_block(numbered.number, numbered.line, shows_parts))
-  }
+  for line in handout.lines { blocks.push(line_block(line, shows_parts)) }
 
   if shows_parts and not handout.key.is_empty() {
     blocks.push(handout.key.map(((short, long)) => "{short} = {long}").join("\n"))
@@ -24,8 +22,8 @@ pub fn write(handout: Handout, shows_parts: Bool) -> Text {
   blocks.join("\n\n") + "\n"
 }
 
-fn line_block(number: Int, line: GlossedLine, shows_parts: Bool) -> Text {
-  var rows: List<Text> = [pad_end("{number} ", indent.size) + line.text.trim()]
+fn line_block(line: GlossedLine, shows_parts: Bool) -> Text {
+  var rows: List<Text> = [pad_end("{line.number} ", indent.size) + line.text.trim()]
   if shows_parts {
     for columns in wrap(line.words.flat_map(columns_of), row_width) {
       rows.push(indent + columns.map(column => column.form).join("").trim_end())
@@ -59,11 +57,11 @@ fn columns_of(word: Gloss) -> List<Column> {
 
 fn wrap(columns: [Column], width: Int) -> List<List<Column>> {
   // Rows only break between columns, and none is dropped, repeated or moved.
-  claim result.flatten() == columns
+  claim result.flat_map(row => row) == columns
 
   var rows = List<List<Column>>(), row = List<Column>(), used = 0
   for at, column in columns {
-    invariant rows.flatten() + row == columns[..at]
+    invariant rows.flat_map(done => done) + row == columns[..at]
 
     if not row.is_empty() and used + column.room > width {
       rows.push(replace(edit row, []))

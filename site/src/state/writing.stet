@@ -46,7 +46,13 @@ pub fn split(id: Int, pieces: [Text]) {
   go_to_field(sentence_field(last), pieces.last() else "")
 }
 
-pub fn insert_line(at: Int) {
+pub fn add_line() { insert_line(archive.story.lines.size) }
+
+pub fn add_line_above(id: Int) { insert_line(archive.story.find_line(id) else return) }
+
+pub fn add_line_below(id: Int) { insert_line((archive.story.find_line(id) else return) + 1) }
+
+fn insert_line(at: Int) {
   archive.change_story(story => Window.focus(sentence_field(story.insert_line(at))))
 }
 
@@ -55,10 +61,11 @@ pub fn remove_line(id: Int) {
   archive.change_story(story => story.remove_line(id))
 }
 
-// Goes on to the line at this position, which is added if the story isn't that long.
-pub fn go_to_line(at: Int) {
-  line = archive.story.lines.get(at) else return insert_line(at)
-  go_to_field(sentence_field(line.id), line.text)
+// Goes on to the next line, which is added if this is the last.
+pub fn go_past_line(id: Int) {
+  at = archive.story.find_line(id) else return
+  next = archive.story.lines.get(at + 1) else return add_line()
+  go_to_field(sentence_field(next.id), next.text)
 }
 
 pub fn go_to_translation(id: Int, text: Str) { go_to_field(translation_field(id), text) }

@@ -9,10 +9,9 @@ pub view Printout(handout: Handout, shows_parts: Bool) {
       <h2>{handout.title}</h2>
       for at, detail in handout.details key at { <p>{detail}</p> }
     </header>
-    for numbered in handout.lines {
-      line = numbered.line
+    for line in handout.lines {
       <div class="printed-line">
-        <span class="count">{numbered.number}</span>
+        <span class="count">{line.number}</span>
         if shows_parts and not line.words.is_empty() {
           <div class="printed-words">
             for at, word in line.words key at { <PrintedWord word={word}/> }

@@ -12,9 +12,9 @@ pub view StoryEditor() {
   <article class="story" on.focusout={writing.leave_field()}>
     <Heading/>
     <ol class="lines" tabindex="-1">
-      for at, line in checking.lines { <LineEditor line={line} number={at + 1}/> }
+      for line in checking.lines { <LineEditor line={line}/> }
     </ol>
-    <button class="ghost add-line" on.click={writing.insert_line(archive.story.lines.size)}>
+    <button class="ghost add-line" on.click={writing.add_line()}>
       <Icon name={icons.plus}/>
       "Add a line"
     </button>
@@ -51,14 +51,14 @@ view Heading() {
   </header>
 }
 
-view LineEditor(line: GlossedLine, number: Int) {
+view LineEditor(line: GlossedLine) {
   <li class="line">
-    <span class="line-number" aria-hidden="true">{number}</span>
+    <span class="line-number" aria-hidden="true">{line.number}</span>
     // A browser's spelling help would turn the language's words into English ones.
     <textarea
       class="sentence"
       id={writing.sentence_field(line.id)}
-      aria-label="Line {number}"
+      aria-label="Line {line.number}"
       placeholder="Type a sentence in {archive.language.name}"
       rows="1"
       spellcheck="false"
@@ -72,22 +72,22 @@ view LineEditor(line: GlossedLine, number: Int) {
     <textarea
       class="translation"
       id={writing.translation_field(line.id)}
-      aria-label="Translation of line {number}"
+      aria-label="Translation of line {line.number}"
       placeholder="Free translation"
       rows="1"
       value={line.translation}
       on.input={writing.translate(line.id, value)}
-      on.keydown.enter.prevent={writing.go_to_line(number)}
+      on.keydown.enter.prevent={writing.go_past_line(line.id)}
     ></textarea>
-    <LineMenu line={line} number={number}/>
+    <LineMenu line={line}/>
   </li>
 }
 
-view LineMenu(line: GlossedLine, number: Int) {
-  <menus.Menu class="ghost icon small more" aria-label="More for line {number}">
+view LineMenu(line: GlossedLine) {
+  <menus.Menu class="ghost icon small more" aria-label="More for line {line.number}">
     view label() { <Icon name={icons.ellipsis}/> }
-    <menus.MenuItem on.click={writing.insert_line(number - 1)}>"Add a line above"</menus.MenuItem>
-    <menus.MenuItem on.click={writing.insert_line(number)}>"Add a line below"</menus.MenuItem>
+    <menus.MenuItem on.click={writing.add_line_above(line.id)}>"Add a line above"</menus.MenuItem>
+    <menus.MenuItem on.click={writing.add_line_below(line.id)}>"Add a line below"</menus.MenuItem>
     if sentences_in(line.text).size > 1 {
       <menus.MenuItem on.click={writing.split(line.id, sentences_in(line.text))}>
         "Split into sentences"

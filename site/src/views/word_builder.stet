@@ -47,7 +47,7 @@ pub view WordBuilder(place: Place, word: Word, on.done) {
         </div>
       }
     </fieldset>
-    for at, piece in @draft.pieces key at {
+    for at in 0..@draft.pieces.size {
       <PieceFields piece={edit @draft.pieces[at]} at={at} asks_role={@adds_parts}/>
     }
     if @has_new_part {
