@@ -31,6 +31,8 @@ html, body { background: var(--desk) }
   color: light-dark(#4d3708, #f3dfae);
   font-size: 0.85rem;
   text-align: center;
+
+  button { color: inherit; font: inherit; font-weight: 600; text-decoration: underline }
 }
 
 main {

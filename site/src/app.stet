@@ -7,6 +7,7 @@ import widgets/tooltips
 import ./state/archive
 import ./state/screens
 import ./views/dictionary_screen { DictionaryScreen }
+import ./views/language_menu { start_language }
 import ./views/order_screen { OrderScreen }
 import ./views/print_screen { PrintScreen }
 import ./views/story_screen { StoryScreen }
@@ -35,7 +36,7 @@ view Page() {
       <TopBar/>
       <div class="screen-only"><Notices/></div>
       <main>
-        <tabs.Panel id="screens">
+        <tabs.Panel id="screens" key={archive.language_id}>
           match screens.current {
             :story => <StoryScreen/>
             :dictionary => <DictionaryScreen/>
@@ -55,7 +56,8 @@ view Notices() {
   if archive.language.is_invented {
     <p class="notice">
       <strong>"{archive.language.name} is an invented language."</strong>
-      " It was made up for this sample, and isn't any community's language or story."
+      " It was made up for this sample, and isn't any community's language or story. "
+      <button class="link" on.click={start_language()}>"Start your own language"</button>
     </p>
   }
   if archive.is_unavailable {

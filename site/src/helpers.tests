@@ -48,3 +48,9 @@ pub fn look_up(tab: BrowserTab, search: Str) -> List<Text> {
   wait(1s)
   tab.texts(css("tbody td")).chunks(5).list().map(cells => cells.join("|"))
 }
+
+pub fn start_language(tab: BrowserTab, name: Str) {
+  pick(tab, "Languages", "New language")
+  tab.type("Name of the language", name)
+  tab.click("Start")
+}

@@ -1,10 +1,39 @@
 // A language, which has one dictionary for all of its stories.
 import json { Json }
-import ./dictionary { Dictionary }
+import ./dictionary { Dictionary, Group, Kind }
 
 pub data Language is Json {
   name: Text,
   dictionary: Dictionary,
-  // Only the sample is invented. It says so on the screen, and on everything that leaves the page.
+  // Only the sample is invented. It says so on the screen, and on the stories that leave the page.
   is_invented: Bool = false,
 }
+
+// A new language has no words, and a few empty groups to rename, rearrange or delete.
+pub fn Language.new(name: Str) -> Language {
+  naming_words: List<Kind> = [:noun, :pronoun, :describing]
+  groups: List<Group> = [
+    Group { name: "Number", goes_on: naming_words },
+    Group { name: "Case", goes_on: naming_words },
+    Group { name: "Time", goes_on: [:verb] },
+    Group { name: "Last", goes_on: Kind.all },
+  ]
+
+  Language { name, dictionary: Dictionary { groups } }
+}
+
+// The name as it's wanted, or with a number after it if that's taken.
+pub fn unused_name(wanted: Str, taken: [Text]) -> Text {
+  claim not taken.has(result)
+
+  var name = Text(wanted), number = 1
+  while taken.has(name) {
+    number += 1
+    name = "{wanted} ({number})"
+  }
+
+  name
+}
+
+expect unused_name("Ours", ["Theirs"]) == "Ours"
+expect unused_name("Ours", ["Ours", "Ours (2)"]) == "Ours (3)"

@@ -5,7 +5,7 @@ import page
 import storage
 import extra/undo
 import ../rules/dictionary { Dictionary }
-import ../rules/languages { Language }
+import ../rules/languages { Language, unused_name }
 import ../rules/sample_stories
 import ../rules/stories { Story }
 import ./screens { Screen }
@@ -19,6 +19,7 @@ pub data Listed { key id: Text, name: Text }
 data Snapshot {
   languages: Map<Text, Frozen<Language>>,
   stories: Map<Text, Frozen<Filed>>,
+  language_id: Text,
   story_id: Text,
   screen: Screen,
 }
@@ -30,6 +31,7 @@ live saved_languages =
 live saved_stories = storage.records<Frozen<Filed>>("stories", on.outside_change: forget_steps())
 
 // Each tab has its own story open. A new one starts where the last was left.
+var wanted_language = Storage.get(:local, "open language") else ""
 var wanted_story = Storage.get(:local, "open story") else ""
 
 var history = undo.History<Snapshot>.new(max_steps: 200)
@@ -44,7 +46,11 @@ pub live is_loading = @saved_languages.is_loading or @saved_stories.is_loading
 pub live is_unavailable = @saved_languages.is_unavailable
 pub live unreadable_count = @saved_languages.unreadable.size + @saved_stories.unreadable.size
 
-pub live language_id = @saved_languages.all.keys().first() else ""
+pub live language_list = @saved_languages.all
+  .map((id, it) => Listed { id, name: it.name })
+  .sorted_by(listed => copy listed.name)
+
+pub live language_id = wanted_or_first(@wanted_language, @language_list)
 
 pub live language = @saved_languages.all.get(@language_id)
   else Frozen.of(Language { name: "", dictionary: Dictionary {} })
@@ -66,7 +72,12 @@ fn wanted_or_first(wanted: Str, listed: [Listed]) -> Text {
 task start_with_the_sample {
   run while not @is_loading and @saved_languages.all.is_empty()
 
-  add_language(sample_stories.language(), [sample_stories.dog_and_fish(), sample_stories.rain()])
+  file_language(sample_stories.language(), [sample_stories.dog_and_fish(), sample_stories.rain()])
+}
+
+pub fn open_language(id: Str) {
+  @wanted_language = id
+  _ = Storage.set(:local, "open language", id)
 }
 
 pub fn open_story(id: Str) {
@@ -74,10 +85,12 @@ pub fn open_story(id: Str) {
   _ = Storage.set(:local, "open story", id)
 }
 
-fn add_language(added: Language, its_stories: [Story]) {
+fn file_language(take added: Language, its_stories: [Story]) {
   id = page.uuid()
+  added.name = unused_name(added.name, @language_list.map(listed => listed.name))
   @saved_languages.set(id, Frozen.of(added))
   for position, one in its_stories { _ = file(Filed { language_id: id, position, story: one }) }
+  open_language(id)
 }
 
 fn file(take filed: Filed) -> Text {
@@ -89,6 +102,17 @@ fn file(take filed: Filed) -> Text {
 fn file_blank_story() {
   position = if @shelf.last() is some((_, last)) { last.position + 1 } else { 0 }
   open_story(file(Filed { language_id: @language_id, position, story: Story {} }))
+}
+
+pub fn add_language(added: Language, its_stories: [Story]) {
+  as_step("", () => file_language(added, its_stories))
+}
+
+pub fn remove_language() {
+  as_step("", () => {
+    for listed in copy @story_list { @saved_stories.remove(listed.id) }
+    @saved_languages.remove(@language_id)
+  })
 }
 
 pub fn add_story() { as_step("", () => file_blank_story()) }
@@ -103,13 +127,12 @@ pub fn change_story(change: fn(edit Story), step: Str = "") {
   })
 }
 
+pub fn change_language(change: fn(edit Language), step: Str = "") {
+  as_step(step, () => @saved_languages.change(@language_id, saved => saved.edit_value(change)))
+}
+
 pub fn change_dictionary(change: fn(edit Dictionary), step: Str = "") {
-  as_step(step, () => {
-    @saved_languages.change(
-      @language_id,
-      saved => saved.edit_value(it => change(edit it.dictionary)),
-    )
-  })
+  change_language(it => change(edit it.dictionary), step)
 }
 
 fn as_step(name: Str, change: fn()) {
@@ -144,6 +167,7 @@ fn snapshot() -> Snapshot {
   Snapshot {
     languages: @saved_languages.all,
     stories: @saved_stories.all,
+    language_id: @language_id,
     story_id: @story_id,
     screen: screens.current,
   }
@@ -158,6 +182,7 @@ fn restore(state: Snapshot) {
     if wanted is some(it) { @saved_stories.set(id, it) } else { @saved_stories.remove(id) }
   }
 
+  open_language(state.language_id)
   open_story(state.story_id)
   screens.show(state.screen)
   end_step()

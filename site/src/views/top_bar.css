@@ -40,4 +40,6 @@ h1 {
   :global(.crumb > span) { overflow: hidden; text-overflow: ellipsis; white-space: nowrap }
 }
 
+.slash { color: var(--input) }
+
 .history { display: flex; flex: none }

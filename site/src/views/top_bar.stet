@@ -3,6 +3,7 @@ import icons { Icon }
 import widgets/tabs
 import ../state/archive
 import ../state/screens { Screen }
+import ./language_menu { LanguageMenu }
 import ./story_menu { StoryMenu }
 
 pub view TopBar() {
@@ -11,7 +12,9 @@ pub view TopBar() {
       <span class="logo" aria-hidden="true"><i></i><i></i><i></i><i></i></span>
       <span class="name">"Word Glosses"</span>
     </h1>
-    <div class="crumbs"><StoryMenu/></div>
+    <div class="crumbs">
+      <LanguageMenu/><span class="slash" aria-hidden="true">"/"</span><StoryMenu/>
+    </div>
     <tabs.Tabs
       id="screens"
       class="screens"

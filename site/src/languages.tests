@@ -1,0 +1,57 @@
+import test_tabs { css, role, wait }
+import ./helpers {
+  choose_word, meanings, open_page, pick, sentences, start_language, wait_until_open,
+}
+
+with test_tabs
+
+const label = "Sovemi is an invented language."
+
+test "a new language shares nothing with the sample, and isn't called invented" {
+  tab = open_page()
+  tab.click("Start your own language")
+  expect tab.is_disabled("Start")
+  tab.type("Name of the language", " Ours ")
+  tab.click("Start")
+  expect sentences(tab) == [""] and tab.count(css(".notice")) == 0
+
+  tab.type("Line 1", "omi")
+  expect meanings(tab, 1) == "?"
+  choose_word(tab, 1, 1)
+  tab.type("Meaning of omi", "water")
+  tab.type("Type of omi", "noun")
+  tab.click("Add and confirm")
+  wait(1s)
+  tab.reload()
+  wait_until_open(tab)
+  expect meanings(tab, 1) == "water"
+
+  pick(tab, "Languages", "Sovemi")
+  expect meanings(tab, 2) == "grandmother DOER fish many cook PAST" and tab.is_visible(label)
+}
+
+test "a language can be renamed, but the sample can't" {
+  tab = open_page()
+  pick(tab, "Languages", "Language settings")
+  expect tab.is_disabled("Name of the language")
+  tab.click("Cancel")
+  start_language(tab, "Ours")
+  pick(tab, "Languages", "Language settings")
+  tab.type("Name of the language", "Theirs")
+  tab.click("Save")
+  tab.click("Languages")
+  expect tab.texts(role(:menuitemradio)) == ["Sovemi", "Theirs"]
+}
+
+test "deleting the only language brings a fresh sample, and can be undone" {
+  tab = open_page()
+  tab.type("Title", "Mine")
+  pick(tab, "Languages", "Delete this language")
+  expect tab.has_text(css("dialog"), "Its dictionary and 2 stories will be removed")
+  tab.click("Delete")
+  expect tab.value("Title") == "The dog and the fish"
+  tab.click("Undo")
+  expect tab.value("Title") == "Mine"
+  tab.click("Languages")
+  expect tab.texts(role(:menuitemradio)) == ["Sovemi"]
+}

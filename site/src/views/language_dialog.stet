@@ -1,0 +1,49 @@
+// A form for starting a language, or for changing the open one's name.
+import widgets/dialog
+import ../rules/languages { Language }
+import ../state/archive
+import ../state/screens
+
+pub view LanguageDialog(is_new: Bool, on.close) {
+  var name = if is_new { "" } else { archive.language.name }
+
+  live title = if is_new { "New language" } else { "Language settings" }
+
+  fn save() {
+    if is_new {
+      archive.add_language(Language(@name.trim()), [])
+      screens.show(:story)
+    } else {
+      archive.change_language(language => language.name = @name.trim())
+    }
+
+    on.close()
+  }
+
+  <dialog.Dialog aria-label={@title} on.close={on.close()}>
+    <form on.submit={save()}>
+      <h2>{@title}</h2>
+      if is_new {
+        <p>
+          "It gets its own dictionary and stories. They stay in this browser, and aren't sent anywhere."
+        </p>
+      }
+      // The sample can't be renamed, or the page might call a real language invented.
+      <label>
+        "Name of the language"
+        <input
+          autofocus
+          autocomplete="off"
+          disabled={not is_new and archive.language.is_invented}
+          value={edit @name}
+        />
+      </label>
+      <footer>
+        <button type="button" on.click={on.close()}>"Cancel"</button>
+        <button class="primary" disabled={@name.is_blank()}>
+          if is_new { "Start" } else { "Save" }
+        </button>
+      </footer>
+    </form>
+  </dialog.Dialog>
+}

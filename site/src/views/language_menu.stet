@@ -1,0 +1,61 @@
+// The languages in this browser, to go between.
+import icons { Icon }
+import widgets/dialog
+import widgets/menus
+import ../state/archive
+import ./language_dialog { LanguageDialog }
+
+type Showing = nothing | new_language | settings
+
+var showing = Showing.nothing
+
+pub fn start_language() { @showing = :new_language }
+
+fn close() { @showing = :nothing }
+
+pub view LanguageMenu() {
+  <menus.Menu class="ghost crumb" aria-label="Languages">
+    view label() {
+      <span>{archive.language.name}</span>
+      <Icon name={icons.chevron_down}/>
+    }
+    for language in archive.language_list {
+      <menus.RadioItem
+        checked={language.id == archive.language_id}
+        on.click={archive.open_language(language.id)}
+      >
+        {language.name}
+      </menus.RadioItem>
+    }
+    <hr/>
+    <menus.MenuItem on.click={start_language()}>
+      <Icon name={icons.plus}/>"New language"
+    </menus.MenuItem>
+    <menus.MenuItem on.click={@showing = :settings}>
+      <Icon name={icons.settings_2}/>"Language settings"
+    </menus.MenuItem>
+    <menus.MenuItem on.click={delete_language()}>
+      <Icon name={icons.trash_2}/>"Delete this language"
+    </menus.MenuItem>
+  </menus.Menu>
+  match @showing {
+    :nothing => {}
+    :new_language => <LanguageDialog is_new on.close={close()}/>
+    :settings => <LanguageDialog is_new={false} on.close={close()}/>
+  }
+}
+
+action delete_language() {
+  skip if running
+
+  id = copy archive.language_id
+  is_sure = await dialog.confirm(
+    "Delete {archive.language.name}?",
+    detail: "Its dictionary and {archive.stories.size.with_noun("story", "stories")} will be removed from this browser.",
+    accept: "Delete",
+    is_destructive: true,
+  )
+
+  // Another tab may have deleted it while the question was open.
+  if is_sure and archive.language_id == id { archive.remove_language() }
+}
