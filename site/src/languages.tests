@@ -55,3 +55,36 @@ test "deleting the only language brings a fresh sample, and can be undone" {
   tab.click("Languages")
   expect tab.texts(role(:menuitemradio)) == ["Sovemi"]
 }
+
+test "a saved copy opens beside the language that it came from, with its confirmed readings" {
+  tab = open_page()
+  choose_word(tab, 2, 3)
+  tab.click("Read as hano-ta: fire-at")
+  pick(tab, "Languages", "Save or open a copy")
+  tab.click("Save a copy")
+  tab.click("Done")
+  tab.type("Line 2", "Omi")
+
+  [file] = tab.downloads() else panic("one file was downloaded")
+  expect file.name == "Sovemi.json"
+  tab.add_file(file.name, "application/json", file.body)
+  pick(tab, "Languages", "Save or open a copy")
+  tab.type(css("input[type=file]"), file.name)
+  wait(1s)
+  expect tab.is_visible("Sovemi (2) is an invented language.") and tab.count(css("dialog")) == 0
+  expect meanings(tab, 2) == "grandmother DOER fish many fire at"
+  pick(tab, "Languages", "Sovemi")
+  expect meanings(tab, 2) == "grandmother"
+}
+
+test "a file that isn't a copy changes nothing" {
+  tab = open_page()
+  tab.add_file("photo.json", "application/json", [255, 0, 1])
+  pick(tab, "Languages", "Save or open a copy")
+  tab.type(css("input[type=file]"), "photo.json")
+  wait(1s)
+  expect tab.texts(role(:alert))
+    == ["“photo.json” isn't a copy that this page saved, or it's damaged."]
+  tab.click("Done")
+  expect tab.is_disabled("Undo")
+}

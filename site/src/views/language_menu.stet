@@ -3,9 +3,10 @@ import icons { Icon }
 import widgets/dialog
 import widgets/menus
 import ../state/archive
+import ./copies_dialog { CopiesDialog }
 import ./language_dialog { LanguageDialog }
 
-type Showing = nothing | new_language | settings
+type Showing = nothing | new_language | settings | copies
 
 var showing = Showing.nothing
 
@@ -34,6 +35,9 @@ pub view LanguageMenu() {
     <menus.MenuItem on.click={@showing = :settings}>
       <Icon name={icons.settings_2}/>"Language settings"
     </menus.MenuItem>
+    <menus.MenuItem on.click={@showing = :copies}>
+      <Icon name={icons.save}/>"Save or open a copy"
+    </menus.MenuItem>
     <menus.MenuItem on.click={delete_language()}>
       <Icon name={icons.trash_2}/>"Delete this language"
     </menus.MenuItem>
@@ -41,6 +45,7 @@ pub view LanguageMenu() {
   match @showing {
     :nothing => {}
     :new_language => <LanguageDialog is_new on.close={close()}/>
+    :copies => <CopiesDialog on.close={close()}/>
     :settings => <LanguageDialog is_new={false} on.close={close()}/>
   }
 }

@@ -1,0 +1,28 @@
+import ./sample_stories
+
+const both_stories: List<Story> = [sample_stories.dog_and_fish(), sample_stories.rain()]
+
+fn sample_file() -> Text { write(sample_stories.language(), both_stories) }
+
+test "a copy reads back with its confirmed readings" {
+  expect read_file(sample_file())
+    == SavedCopy { language: sample_stories.language(), stories: both_stories }
+}
+
+test "other files, and damaged ones, are refused" {
+  damaged = each(
+    Text("[]"),
+    Text(sample_file().first_bytes(900)),
+    sample_file().replace(`"meaning":"grandmother"`, `"meaning":"two words"`),
+    sample_file().replace(`"name":"Size"`, `"name":"case"`),
+  )
+  expect read_file(damaged) is none
+}
+
+test "lines that were edited by hand get their own ids and words" {
+  edited = sample_file().replace(`"id":2`, `"id":1`).replace("Omi pelavami sefasu", "Omi")
+  lines = (read_file(edited) else panic("it can be read")).stories[0].lines
+  expect lines.map(line => line.id) == [1, 2, 3, 4, 5, 6]
+  expect lines[0].words.map(word => (word.typed, word.confirmed is not none))
+    == [("Omi", true), ("yendota.", true)]
+}
