@@ -1,5 +1,5 @@
-import test_tabs { BrowserTab, css, role }
-import ./helpers { choose_word, look_up, meanings, open_page, statuses }
+import test_tabs { BrowserTab, css, role, wait }
+import ./helpers { choose_word, look_up, meanings, open_page, start_language, statuses }
 
 with test_tabs
 
@@ -85,4 +85,40 @@ test "an ending is added to the group that's chosen" {
   tab.type("Longer note", "or inside")
   tab.click("Save")
   expect look_up(tab, "nua") == ["-nua|under|Case ending|or inside|0"]
+}
+
+test "pasted rows are counted before they're added" {
+  tab = open_page()
+  tab.click("Dictionary")
+  tab.click("Import")
+  expect tab.is_disabled("Add to the dictionary")
+  tab.type(
+    "Rows",
+    "zira,snatch,verb\nzira,snatch,verb\nomi,grandmother,n\nomi,grandmother,n\nnua,under,Case\nxi,,noun",
+  )
+  expect tab.texts(css(".summary strong")) == ["2 new, 3 already there, 1 left out"]
+  expect tab.texts(css(".summary li")) == ["“xi” has no meaning."]
+  tab.click("Add to the dictionary")
+  expect tab.is_visible("Added 2 entries.") and tab.is_visible("22 stems and 19 endings")
+}
+
+test "an exported list is imported into another language, but for the groups that it lacks" {
+  tab = open_page()
+  tab.click("Dictionary")
+  tab.click("Export")
+  [file] = tab.downloads() else panic("one file was downloaded")
+  expect file.name == "Sovemi-invented-dictionary.csv"
+  tab.add_file(file.name, "text/csv", file.body)
+  tab.add_file("old.csv", "text/csv", [0xe4, ',', 'x'])
+
+  start_language(tab, "Ours")
+  tab.click("Dictionary")
+  expect tab.is_visible("0 stems and 0 endings")
+  tab.click("Import")
+  tab.type(css("input[type=file]"), "old.csv")
+  wait(1s)
+  expect tab.has_text(role(:alert), "CSV UTF-8")
+  tab.type(css("input[type=file]"), file.name)
+  wait(1s)
+  expect tab.texts(css(".summary strong")) == ["34 new, 0 already there, 5 left out"]
 }

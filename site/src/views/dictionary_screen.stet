@@ -5,8 +5,11 @@ import extra/data_table { DataTable }
 import ../rules/dictionary { Entry }
 import ../rules/parts { Part }
 import ../rules/stories { confirmed_uses }
+import ../rules/word_lists
 import ../state/archive
+import ../state/exports
 import ./entry_dialog { Editing, EntryDialog }
+import ./import_dialog { ImportDialog }
 
 // `position` is where the entry is among the dictionary's entries.
 pub data Row { position: Int, part: Text, meaning: Text, kind: Text, note: Text, uses: Int }
@@ -14,6 +17,7 @@ pub Row is fields.Fields
 
 pub view DictionaryScreen() {
   var editing: Editing? = none
+  var is_importing = false
 
   live entries = archive.language.dictionary.entries()
   live rows = rows_for(@entries, confirmed_uses(archive.stories))
@@ -42,6 +46,12 @@ pub view DictionaryScreen() {
         <p>"Choose a part to change it."</p>
       </hgroup>
       <div class="row">
+        <button class="ghost" on.click={@is_importing = true}>
+          <Icon name={icons.upload}/>"Import"
+        </button>
+        <button class="ghost" on.click={export_list()}>
+          <Icon name={icons.download}/>"Export"
+        </button>
         <button on.click={@editing = Editing { is_stem: false }}>
           <Icon name={icons.plus}/>"New ending"
         </button>
@@ -73,7 +83,14 @@ pub view DictionaryScreen() {
     if @editing is some(editing) {
       <EntryDialog editing={editing} on.close={@editing = none}/>
     }
+    if @is_importing { <ImportDialog on.close={@is_importing = false}/> }
   </section>
+}
+
+fn export_list() {
+  invented = if archive.language.is_invented { "invented" } else { "" }
+  title = "{archive.language.name} {invented} dictionary"
+  exports.download(word_lists.write(archive.language.dictionary), title, "csv")
 }
 
 fn rows_for(entries: [Entry], uses: Map<(Part, Bool), Int>) -> List<Row> {

@@ -1,0 +1,81 @@
+// A dictionary's entries as the rows of a spreadsheet.
+import csv
+import unicode
+import ./dictionary { Dictionary, Entry, Kind, Role }
+import ./parts { read_form, read_meaning }
+
+const headings: List<Text> = ["part", "meaning", "type", "note"]
+
+// `problems` has a sentence for each row that's left out.
+pub data WordList { entries: List<Entry> = [], problems: List<Text> = [] }
+
+type BadRow { why: Text }
+
+// An ending has no hyphen here, since a spreadsheet would take that for a formula. Excel needs the
+// mark at the start to show letters such as ŋ.
+pub fn write(dictionary: Dictionary) -> Text {
+  var sheet = csv.Writer.for_people(',')
+  sheet.write_row(headings)
+  for entry in dictionary.entries() {
+    sheet.write_row([entry.form, entry.meaning, entry.role.label(), entry.note])
+  }
+
+  "\u{feff}{sheet.take_text()}"
+}
+
+// Reads a CSV file, or the rows that a spreadsheet copies, with or without their headings.
+pub fn read_rows(text: Str, dictionary: Dictionary) -> WordList {
+  separator = csv.guess_separator(text)
+  rows = csv.rows(csv.repair(text, separator), separator) catch error {
+    return WordList { problems: ["The rows can't be read: {error}"] }
+  }
+
+  var list = WordList {}
+  for at, row in rows {
+    cells = List.filled_by(
+      headings.size,
+      column => csv.unescape_formula(unicode.trim(row.get(column) else "")),
+    )
+    is_heading = at == 0 and unicode.lower(cells[2]) == headings[2]
+    if is_heading or cells.all(cell => cell == "") { continue }
+    entry = read_entry(cells, dictionary) catch bad {
+      list.problems.push("“{cells[0]}” {bad.why}")
+      continue
+    }
+
+    list.entries.push(entry)
+  }
+
+  list
+}
+
+fn read_entry(cells: [Text], dictionary: Dictionary) -> Entry {
+  form = read_form(cells[0]) else fail BadRow { why: "isn't one word." }
+  meaning = read_meaning(cells[1]) else fail BadRow { why: "has no meaning." }
+  if cells[2] == "" { fail BadRow { why: "has no type." } }
+  role = read_role(cells[2], dictionary) else fail BadRow {
+    why: "has the type “{cells[2]}”, which isn't a kind of word or a group of endings.",
+  }
+
+  if role is :stem(_) and cells[0].starts_with("-") {
+    fail BadRow { why: "is written as an ending, but its type is a stem's." }
+  }
+
+  Entry { form, meaning, role, note: cells[3] }
+}
+
+fn read_role(cell: Str, dictionary: Dictionary) -> Role? {
+  name = unicode.lower(cell)
+  if kind_named(name) is some(kind) { return :stem(kind) }
+  at = try (dictionary.find_group(name.trim_suffix(" ending")) else dictionary.find_group(name))
+  :ending(dictionary.groups[at].name)
+}
+
+table kind_named(name: Str) -> Kind? {
+  "noun" or "n"                             => :noun
+  "pronoun" or "pro"                        => :pronoun
+  "describing word" or "adjective" or "adj" => :describing
+  "verb" or "v"                             => :verb
+  "other word" or "other"                   => :other
+  else                                      => none
+}

@@ -1,0 +1,30 @@
+import ./sample
+
+test "a dictionary's entries read back from its spreadsheet" {
+  var dictionary = sample.sovemi()
+  dictionary.add(Entry { form: "'ni", meaning: "=1SG", role: :ending("Last"), note: "a, \"b\"; c" })
+  expect read_rows(write(dictionary), dictionary) == WordList { entries: dictionary.entries() }
+}
+
+test "rows that are pasted from a spreadsheet need no headings" {
+  expect read_rows("Zira\tsnatch up\tV\n\t\t\n-nua\tunder\tcase\n", sample.sovemi()) == WordList {
+    entries: [
+      Entry { form: "zira", meaning: "snatch.up", role: :stem(:verb) },
+      Entry { form: "nua", meaning: "under", role: :ending("Case") },
+    ],
+  }
+}
+
+test "a row that lacks something is left out, and nothing is guessed for it" {
+  list = read_rows("a b,x,noun\nzira,,verb\nzira,x,\nnua,x,Place\n-nua,x,noun\n", sample.sovemi())
+  expect list.entries.is_empty()
+  expect list.problems == [
+    "“a b” isn't one word.",
+    "“zira” has no meaning.",
+    "“zira” has no type.",
+    "“nua” has the type “Place”, which isn't a kind of word or a group of endings.",
+    "“-nua” is written as an ending, but its type is a stem's.",
+  ]
+}
+
+test "any text can be read" (text: Text) { _ = read_rows(text, sample.sovemi()) }
