@@ -1,10 +1,13 @@
 // A language, which has one dictionary for all of its stories.
 import json { Json }
+import unicode
 import ./dictionary { Dictionary, Group, Kind }
 
 pub data Language is Json {
   name: Text,
   dictionary: Dictionary,
+  // The letters to have buttons for, as they were typed.
+  letters: Text = "",
   // Only the sample is invented. It says so on the screen, and on the stories that leave the page.
   is_invented: Bool = false,
 }
@@ -20,6 +23,15 @@ pub fn Language.new(name: Str) -> Language {
   ]
 
   Language { name, dictionary: Dictionary { groups } }
+}
+
+pub fn Language.special_letters(self) -> List<Text> {
+  var found = List<Text>()
+  for letter in unicode.graphemes(@letters) {
+    if not letter.is_blank() and letter != "," and not found.has(letter) { found.push(letter) }
+  }
+
+  found
 }
 
 // The name as it's wanted, or with a number after it if that's taken.

@@ -10,7 +10,7 @@ import ./words { Word }
 const teller = "Nobody (it was made up for this page)"
 
 pub fn language() -> Language {
-  Language { name: "Sovemi", dictionary: sample.sovemi(), is_invented: true }
+  Language { name: "Sovemi", dictionary: sample.sovemi(), letters: "ŋ", is_invented: true }
 }
 
 pub fn dog_and_fish() -> Story {

@@ -3,6 +3,7 @@ import widgets/dialog
 import ../rules/dictionary { Entry, Role }
 import ../rules/parts { read_form, read_meaning }
 import ../state/archive
+import ./letter_keys { LetterKeys }
 import ./role_select { RoleSelect }
 
 pub data Editing { is_stem: Bool, original: Entry? = none, confirmed_uses: Int = 0 }
@@ -56,6 +57,7 @@ pub view EntryDialog(editing: Editing, on.close) {
           value={edit @form}
         />
       </label>
+      <LetterKeys field="entry-form"/>
       <label>
         "Short meaning"
         <input

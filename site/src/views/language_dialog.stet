@@ -1,20 +1,24 @@
-// A form for starting a language, or for changing the open one's name.
+// A form for starting a language, or for changing the open one's name and letters.
 import widgets/dialog
 import ../rules/languages { Language }
 import ../state/archive
 import ../state/screens
 
+// Those who need these letters can't easily type them, so a new language starts with them all.
+const common_letters = "ŋ ä ḏ ḻ ṉ ṟ ṯ"
+
 pub view LanguageDialog(is_new: Bool, on.close) {
   var name = if is_new { "" } else { archive.language.name }
+  var letters = if is_new { Text(common_letters) } else { archive.language.letters }
 
   live title = if is_new { "New language" } else { "Language settings" }
 
   fn save() {
     if is_new {
-      archive.add_language(Language(@name.trim()), [])
+      archive.add_language(Language { ..Language(@name.trim()), letters: @letters }, [])
       screens.show(:story)
     } else {
-      archive.change_language(language => language.name = @name.trim())
+      archive.change_language(it => (it.name, it.letters) = (@name.trim(), @letters))
     }
 
     on.close()
@@ -37,6 +41,18 @@ pub view LanguageDialog(is_new: Bool, on.close) {
           disabled={not is_new and archive.language.is_invented}
           value={edit @name}
         />
+      </label>
+      <label>
+        "Special letters"
+        <input
+          aria-label="Special letters"
+          autocomplete="off"
+          spellcheck="false"
+          value={edit @letters}
+        />
+        <small>
+          "Each gets a button where you type. Delete any that the language doesn't use."
+        </small>
       </label>
       <footer>
         <button type="button" on.click={on.close()}>"Cancel"</button>

@@ -44,6 +44,7 @@ header {
 .lines { margin: 0; padding: 0; list-style: none; outline: none }
 
 .line {
+  position: relative;
   display: grid;
   grid-template-columns: 2rem minmax(0, 1fr) auto;
   margin: 0;
@@ -69,6 +70,10 @@ header {
 }
 
 .line > .more { grid-area: 1 / 3; color: var(--muted-foreground) }
+
+/* The keys sit on the rule above the line, so nothing moves when they appear. */
+.line > .keys { position: absolute; inset: -0.95rem 2.5rem auto auto }
+.line:not(:focus-within) > .keys { display: none }
 
 .translation { font: italic 1.1rem / 1.4 var(--font-story) }
 

@@ -6,6 +6,7 @@ import ../rules/lines { sentences_in }
 import ../state/archive
 import ../state/checking
 import ../state/writing
+import ./letter_keys { LetterKeys }
 import ./word_tiles { WordTiles }
 
 pub view StoryEditor() {
@@ -80,6 +81,7 @@ view LineEditor(line: GlossedLine) {
       on.keydown.enter.prevent={writing.go_past_line(line.id)}
     ></textarea>
     <LineMenu line={line}/>
+    <LetterKeys class="keys" field={writing.sentence_field(line.id)}/>
   </li>
 }
 
