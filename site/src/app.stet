@@ -20,6 +20,12 @@ const commands = [
   shortcuts.Command { id: Command.redo, label: "Redo", keys: "mod+shift+z" },
 ]
 
+task start_each_screen_at_its_top {
+  restart on screens.current, archive.story_id
+
+  Window.scroll_to("top")
+}
+
 view Page() {
   var listener = shortcuts.Listener()
 
@@ -31,7 +37,7 @@ view Page() {
     }
   }
 
-  <div class="app" on.keydown={press(event)}>
+  <div id="top" on.keydown={press(event)}>
     if not archive.is_loading {
       <TopBar/>
       <div class="screen-only"><Notices/></div>

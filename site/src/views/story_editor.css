@@ -69,7 +69,7 @@ header {
   &::placeholder { font-weight: 400 }
 }
 
-.line > .more { grid-area: 1 / 3; color: var(--muted-foreground) }
+.line > .more { grid-area: 1 / 3; align-self: start; color: var(--muted-foreground) }
 
 /* The keys sit on the rule above the line, so nothing moves when they appear. */
 .line > .keys { position: absolute; inset: -0.95rem 2.5rem auto auto }

@@ -43,3 +43,14 @@ h1 {
 .slash { color: var(--input) }
 
 .history { display: flex; flex: none }
+.screens { border: 0; box-shadow: none }
+
+@media (width < 60rem) {
+  .name { position: absolute; clip-path: inset(50%) }
+}
+
+/* On a phone the screens' tabs take a row of their own. */
+@media (width < 44rem) {
+  .top-bar { position: static; flex-wrap: wrap; gap: 0 0.25rem; padding-top: 0.4rem }
+  .screens { order: 1; flex: 1 0 100%; justify-content: space-around }
+}

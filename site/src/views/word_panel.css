@@ -8,13 +8,18 @@
 header {
   display: flex;
   align-items: start;
-  justify-content: space-between;
 }
 
 h2 {
+  flex: 1;
   margin: 0;
   font: 700 1.6rem / 1.2 var(--font-story);
   overflow-wrap: anywhere;
+}
+
+/* A wide screen has this button beside the story already. */
+@media (width >= 56rem) {
+  .next { display: none }
 }
 
 .advice { margin: 0; color: var(--muted-foreground); font-size: 0.9rem }

@@ -28,6 +28,13 @@ pub view WordPanel(place: Place, word: Word) {
   >
     <header>
       <h2 translate="no">{word.spelling}</h2>
+      <button
+        class="ghost small next"
+        disabled={checking.next is none}
+        on.click={checking.open_next()}
+      >
+        "Next"<Icon name={icons.arrow_right}/>
+      </button>
       <button class="ghost icon small" aria-label="Close" on.click={checking.close()}>
         <Icon name={icons.x}/>
       </button>
