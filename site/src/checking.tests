@@ -1,5 +1,5 @@
 import test_tabs { css }
-import ./helpers { choose_word, meanings, open_page, progress, statuses }
+import ./helpers { choose_word, meanings, open_page, pick, progress, statuses }
 
 with test_tabs
 
@@ -70,4 +70,11 @@ test "the keys move among a line's words, into the readings and back" {
   tab.press("escape")
   expect tab.is_focused(css(".line:nth-child(2) .word:nth-child(3)"))
   expect tab.count(css(".word-panel")) == 0
+}
+
+test "a line's plain words are confirmed at once, and the others are left" {
+  tab = open_page()
+  tab.type("Line 2", "Omi hanota zira dovune")
+  pick(tab, "More for line 2", "Confirm the words with one reading")
+  expect statuses(tab, 2) == "confirmed to_choose unknown confirmed"
 }

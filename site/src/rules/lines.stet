@@ -1,7 +1,9 @@
 // One line of a story: a sentence in the language, and its free translation.
 import json { Json }
 import unicode
+import ./dictionary { Dictionary }
 import ./parts { Form }
+import ./readings { readings_of }
 import ./tokens { Token, spelling_of, split_line }
 import ./words { Word }
 
@@ -53,6 +55,20 @@ pub fn Line.split(self, pieces: [Text], next_id: Int) -> List<Line> {
   }
 
   lines.reversed()
+}
+
+// Confirms the words that can only be read one way, and leaves every choice to a person.
+pub fn Line.confirm_only_readings(edit self, dictionary: Dictionary) {
+  claim @words.size == old @words.size
+  claim every at, word in old @words {
+    if word.confirmed is not none { @words[at] == word }
+  }
+
+  for edit word in @words {
+    if word.confirmed is none and readings_of(word.spelling, dictionary) is [only] {
+      word.confirm(only)
+    }
+  }
 }
 
 // The pieces between a text's line breaks. There's always at least one.

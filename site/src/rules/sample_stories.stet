@@ -2,7 +2,6 @@
 // choose, a stem to add and a line to translate.
 import ./languages { Language }
 import ./lines { Line }
-import ./readings { readings_of }
 import ./sample
 import ./stories { Story }
 import ./words { Word }
@@ -61,11 +60,6 @@ fn line(id: Int, text: Str, translation: Str) -> Line {
 }
 
 fn checked(take typed: Line) -> Line {
-  dictionary = sample.sovemi()
-  for edit word in typed.words {
-    [reading] = readings_of(word.spelling, dictionary) else panic("these words have one reading")
-    word.confirm(reading)
-  }
-
+  typed.confirm_only_readings(sample.sovemi())
   typed
 }

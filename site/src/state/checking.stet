@@ -72,3 +72,9 @@ pub fn add_and_confirm(place: Place, reading: Reading, additions: [Entry]) {
   archive.end_step()
   Window.focus(panel_id)
 }
+
+pub fn confirm_line(id: Int) {
+  archive.change_story(story => {
+    if edit story.line(id) is some(line) { line.confirm_only_readings(archive.language.dictionary) }
+  })
+}

@@ -88,6 +88,11 @@ view LineEditor(line: GlossedLine) {
 view LineMenu(line: GlossedLine) {
   <menus.Menu class="ghost icon small more" aria-label="More for line {line.number}">
     view label() { <Icon name={icons.ellipsis}/> }
+    if line.words.any(word => word.status == :one_reading) {
+      <menus.MenuItem on.click={checking.confirm_line(line.id)}>
+        "Confirm the words with one reading"
+      </menus.MenuItem>
+    }
     <menus.MenuItem on.click={writing.add_line_above(line.id)}>"Add a line above"</menus.MenuItem>
     <menus.MenuItem on.click={writing.add_line_below(line.id)}>"Add a line below"</menus.MenuItem>
     if sentences_in(line.text).size > 1 {
