@@ -45,6 +45,7 @@ header {
 
 .line {
   position: relative;
+  contain-intrinsic-size: auto 8rem;
   display: grid;
   grid-template-columns: 2rem minmax(0, 1fr) auto;
   margin: 0;
@@ -53,6 +54,9 @@ header {
 
   > :global(*) { grid-column: 2 / -1 }
 }
+
+/* A long story's lines aren't laid out or painted until they're near the window. */
+.line:not(:focus-within) { content-visibility: auto }
 
 .line > .line-number {
   grid-column: 1;
