@@ -40,7 +40,8 @@ view Page() {
   <div id="top" on.keydown={press(event)}>
     if not archive.is_loading {
       <TopBar/>
-      <div class="screen-only"><Notices/></div>
+      // A printed story has its own label.
+      <div class.screen-only={screens.current is :story | :print}><Notices/></div>
       <main>
         <tabs.Panel id="screens" key={archive.language_id}>
           match screens.current {

@@ -1,4 +1,4 @@
-import test_tabs { css, wait }
+import test_tabs { css, role, wait }
 import ./helpers { meanings, open_page, row, wait_until_open }
 
 with test_tabs
@@ -52,4 +52,27 @@ test "a story is still there after a reload" {
     == ["Thief", "Ada", "For everyone"]
   expect meanings(tab, 6) == "grandmother sleep NOW"
   expect tab.value("Translation of line 6") == "Grandmother is asleep."
+}
+
+test "a save that fails is reported, and the writing stays on the screen" {
+  tab = open_page()
+  wait(1s)
+  expect tab.count(role(:alert)) == 0
+  tab.set_storage_full(true)
+  tab.type("Line 1", "Omi")
+  wait(1s)
+  expect tab.has_text(css("body"), "save") and tab.count(role(:alert)) == 1
+  expect meanings(tab, 1) == "grandmother"
+}
+
+test "whatever is pressed or typed, every part has one meaning" {
+  set_time_limit(120s)
+  tab = open_page()
+  for _ in 0..8 {
+    tab.run_random_steps(10)
+    wait(1s)
+    parts = tab.texts(css(".part")).size
+    expect tab.texts(css(".part > .form")).size == parts
+    expect tab.texts(css(".part > .meaning")).count(text => text != "") == parts
+  }
 }

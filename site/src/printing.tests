@@ -78,3 +78,10 @@ test "the story is copied and downloaded as aligned text" {
     "    grandmother  child-two-with  river-to  walk-away-PAST",
   ]
 }
+
+test "the sample's dictionary is called invented on paper too" {
+  tab = open_page()
+  tab.click("Dictionary")
+  tab.set_printing(true)
+  expect tab.is_visible("Sovemi is an invented language.")
+}

@@ -65,6 +65,16 @@ test "two tabs keep their own stories open, and see each other's work" {
   expect second.value("Line 1") == "Omi"
 }
 
+test "a word that another tab deleted doesn't lend its reading to a different line" {
+  (first, second) = (open_page(), open_page())
+  first.type("Line 1", "pelavami")
+  wait(1s)
+  pick(second, "More for line 1", "Delete this line")
+  wait(1s)
+  first.type("Line 1", "Omi")
+  expect statuses(first, 1) == "one_reading"
+}
+
 test "a damaged record is reported and left alone" {
   tab = open_page()
   tab.store_file("stories/damaged", "\{oops".bytes)

@@ -49,4 +49,7 @@ test "Shift and Enter break a line in two" {
   press_each(tab, "right right right shift+enter")
   expect (tab.value("Line 1"), tab.value("Line 2")) == ("Omi", "pelavami sefasu yendota.")
   expect statuses(tab, 2) == "confirmed confirmed confirmed"
+
+  tab.press("shift+enter")
+  expect tab.value("Line 2") == "pelavami sefasu yendota."
 }

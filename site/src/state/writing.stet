@@ -30,7 +30,8 @@ pub fn retype(id: Int, text: Str, caret: Int) {
   if text.has('\n') { split(id, rows_in(text)) }
 }
 
-pub fn leave_field() {
+// Coming into a field starts a new step for Undo, and forgets the words that were set aside.
+pub fn start_afresh() {
   @set_aside = []
   archive.end_step()
 }
@@ -42,7 +43,7 @@ pub fn translate(id: Int, text: Str) {
 pub fn split(id: Int, pieces: [Text]) {
   var last = id
   archive.change_story(story => last = story.split_line(id, pieces), step: sentence_field(id))
-  leave_field()
+  start_afresh()
   go_to_field(sentence_field(last), pieces.last() else "")
 }
 

@@ -56,7 +56,7 @@ header {
 }
 
 /* A long story's lines aren't laid out or painted until they're near the window. */
-.line:not(:focus-within) { content-visibility: auto }
+.long > .line:not(:focus-within) { content-visibility: auto }
 
 .line > .line-number {
   grid-column: 1;

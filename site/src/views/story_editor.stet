@@ -10,9 +10,9 @@ import ./letter_keys { LetterKeys }
 import ./word_tiles { WordTiles }
 
 pub view StoryEditor() {
-  <article class="story" on.focusout={writing.leave_field()}>
+  <article class="story" on.focusin={writing.start_afresh()}>
     <Heading/>
-    <ol class="lines" tabindex="-1">
+    <ol class="lines" class.long={checking.lines.size > 30} tabindex="-1">
       for line in checking.lines { <LineEditor line={line}/> }
     </ol>
     <button class="ghost add-line" on.click={writing.add_line()}>

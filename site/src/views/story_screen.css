@@ -30,6 +30,7 @@ aside {
 
   h2 { margin: 0 0 0.5rem; color: var(--foreground); font-size: 1.15rem }
   ol { margin: 0; padding-left: 1.1rem }
+  p { margin: 1rem 0 0; padding-top: 0.75rem; border-top: 1px solid var(--rule) }
   li { margin: 0 0 0.6rem }
   strong { color: var(--foreground) }
 }

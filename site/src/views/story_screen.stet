@@ -43,5 +43,8 @@ view Guide() {
       </li>
       <li><strong>"Write a free translation"</strong>" underneath, and print the story."</li>
     </ol>
+    <p>
+      "Your work is saved in this browser as you type. To keep a copy in a file, open the “{archive.language.name}” menu at the top."
+    </p>
   </section>
 }
