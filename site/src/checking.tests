@@ -10,6 +10,11 @@ test "the sample's words are counted by status" {
   expect tab.texts(css(".line:nth-child(2) .marker")) == ["2"]
 }
 
+test "the meter's bars are in proportion to the counts" {
+  bars = open_page().bounding_boxes(css(".meter span"))
+  expect bars.map(bar => (bar.width / bars[3].width).round()) == [4.0, 15.0, 3.0, 1.0]
+}
+
 test "choosing a reading changes that word alone" {
   tab = open_page()
   choose_word(tab, 5, 3)
@@ -21,6 +26,7 @@ test "choosing a reading changes that word alone" {
   ]
   tab.click("Read as hano-ta: fire-at")
   tab.click("Read as hano-ta: fire-at")
+  expect tab.texts(css(".choice[aria-pressed=true] .meaning")) == ["fire", "at"]
   expect meanings(tab, 5) == "dog little full become PAST fire at sleep PAST"
   expect meanings(tab, 2) == "grandmother DOER fish many cook PAST"
   expect progress(tab) == "5 confirmed, 15 one reading, 2 to choose, 1 unknown"

@@ -31,6 +31,12 @@ test "a changed meaning reaches every word but the confirmed ones" {
   expect meanings(tab, 1) == "grandmother child two with river to walk away PAST"
   expect meanings(tab, 2) == "old.woman DOER fish many cook PAST"
 
+  tips = [1, 2].map(
+    word => tab.attribute(css(".line:first-child .word:nth-child({word}) .marker"), "data-tip")
+      else ""
+  )
+  expect tips == ["Confirmed, though the dictionary differs", "Confirmed"]
+
   choose_word(tab, 1, 1)
   expect tab.is_visible(
     "The dictionary doesn't give this reading. It stays, because it was confirmed."

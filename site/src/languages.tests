@@ -56,6 +56,18 @@ test "deleting the only language brings a fresh sample, and can be undone" {
   expect tab.texts(role(:menuitemradio)) == ["Sovemi"]
 }
 
+test "a deleted language's stories are erased from the browser" {
+  tab = open_page()
+  pick(tab, "Stories", "Waiting out the rain")
+  wait(1s)
+  key = "stories/{tab.stored(:local, "open story") else ""}"
+  expect tab.stored_file(key) is not none
+  pick(tab, "Languages", "Delete this language")
+  tab.click("Delete")
+  wait(1s)
+  expect tab.stored_file(key) is none
+}
+
 test "a saved copy opens beside the language that it came from, with its confirmed readings" {
   tab = open_page()
   choose_word(tab, 2, 3)

@@ -34,6 +34,8 @@ test "a reading copy leaves out the parts, and blank lines are never printed" {
   expect tab.texts(css(".count")) == ["1", "2", "3", "4", "5"]
   expect printed(tab, 4, "p") == "“Yenpeya!” pelava selata. “Come here!” said the two children."
   expect tab.count(css(".meaning")) == 0 and tab.count(css(".key")) == 0
+  tab.click("Copy as text")
+  expect (tab.copied() else "").contains("2   Omine luvelem hanota.\n    ‘Grandmother cooked")
 }
 
 // Each meaning starts where its part does, directly beneath it, and the parts take several rows.

@@ -40,6 +40,7 @@ test "Undo goes back to the story that it changes, even one that was deleted" {
   tab.click("Delete")
   tab.click("Undo")
   pick(tab, "Stories", "Waiting out the rain")
+  tab.click("Dictionary")
   tab.click("Undo")
   expect sentences(tab) == before
 }

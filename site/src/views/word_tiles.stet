@@ -45,10 +45,12 @@ pub view WordTiles(line_id: Int, words: [Gloss]) {
 
 view Marker(word: Gloss) {
   if word.status == :to_choose {
-    <span class="marker">{word.choices}</span>
-  } else if word.status == :confirmed {
-    <span class="marker">
-      <Icon name={if word.differs { icons.lock } else { icons.check }}/>
+    <span class="marker" data-tip="{word.choices} readings to choose from">{word.choices}</span>
+  } else if word.differs {
+    <span class="marker" data-tip="Confirmed, though the dictionary differs">
+      <Icon name={icons.lock}/>
     </span>
+  } else if word.status == :confirmed {
+    <span class="marker" data-tip="Confirmed"><Icon name={icons.check}/></span>
   }
 }
