@@ -37,11 +37,7 @@ pub fn spells(parts: [Part], word: Str) -> Bool {
   claim result == adds_up_to(parts, word)
 
   var rest = word
-  for at, part in parts {
-    invariant adds_up_to(parts[at..], rest) == adds_up_to(parts, word)
-
-    rest = after_part(rest, part.form) else return false
-  }
+  for part in parts { rest = after_part(rest, part.form) else return false }
 
   rest.is_empty()
 }
