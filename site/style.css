@@ -74,7 +74,7 @@ form > footer > .apart { margin-inline-end: auto }
 }
 
 @media print {
-  html, body { background: none }
+  html, body { background: white; color-scheme: light }
   main { max-width: none; padding: 0 }
   .screen-only { display: none !important }
 }
