@@ -37,7 +37,7 @@ of its part, and the two are drawn as one box.
 
 - Proved: the parts that are worked out for a word spell that word, and each has one label with no
   space or hyphen in it. Plain text only wraps between whole columns, and loses none.
-- Tested: that the columns line up. Chromium measures them at three widths, on the screen and with
+- Tested: that the columns line up. Chromium measures them at a few widths, on the screen and with
   the print styles, and the plain text is checked on generated sentences.
 
 **Unknown parts are never given a guessed meaning.**

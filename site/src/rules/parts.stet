@@ -45,6 +45,9 @@ pub fn spells(parts: [Part], word: Str) -> Bool {
 // What's left of a word once a part is taken from its front, or none if it doesn't start that way.
 // A writer may type a hyphen between two parts.
 pub fn after_part(word: Str, form: Str) -> Str? {
+  claim (result is not none) == word.starts_with(form)
+  claim if result is some(left) { word == "{form}{left}" or word == "{form}-{left}" }
+
   rest = try word.strip_prefix(form)
   rest.strip_prefix("-") else rest
 }
