@@ -4,14 +4,44 @@ import widgets/shortcuts
 import widgets/tabs
 import widgets/toasts
 import widgets/tooltips
+import ./rules/lines { Line }
+import ./rules/stories { Story }
+import ./rules/words { Word }
 import ./state/archive
+import ./state/checking
 import ./state/screens
 import ./views/dictionary_screen { DictionaryScreen }
+import ./views/language_dialog { LanguageDialog }
 import ./views/language_menu { start_language }
 import ./views/order_screen { OrderScreen }
 import ./views/print_screen { PrintScreen }
 import ./views/story_screen { StoryScreen }
 import ./views/top_bar { TopBar }
+import ./views/word_panel { WordPanel }
+
+// Changing the dictionary leaves the stories as they were. Only the story's own screen edits a
+// story, and the one dictionary change that it can make is `add_and_confirm`.
+claim never uses archive.change_story except [StoryScreen]
+
+claim never uses archive.change_language except [
+  DictionaryScreen,
+  OrderScreen,
+  LanguageDialog,
+  checking.add_and_confirm,
+]
+
+// Only the word panel unconfirms a word, or confirms one that may have a reading already.
+claim never uses Word.unconfirm except [WordPanel]
+
+claim never uses Word.confirm except [
+  WordPanel,
+  Story.confirm_everywhere,
+  Line.confirm_only_readings,
+]
+
+// No story is deleted until someone has said yes.
+claim before archive.remove_story() { dialog.confirm returned true }
+claim before archive.remove_language() { dialog.confirm returned true }
 
 type Command = undo | redo
 

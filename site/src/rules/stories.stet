@@ -52,6 +52,18 @@ pub fn Story.split_line(edit self, id: Int, pieces: [Text]) -> Int {
   split.last()?.id else id
 }
 
+// Confirms this reading for one word, and changes no other.
+pub fn Story.confirm(edit self, place: Place, reading: Reading) {
+  claim @lines.size == old @lines.size
+  claim every row, line in old @lines {
+    @lines[row].words.size == line.words.size and every at, word in line.words {
+      if line.id != place.line or at != place.word { @lines[row].words[at] == word }
+    }
+  }
+
+  if edit @word(place) is some(word) { word.confirm(reading) }
+}
+
 // Confirms this reading wherever its word hasn't been confirmed yet.
 pub fn Story.confirm_everywhere(edit self, spelling: Str, reading: Reading) {
   for edit line in @lines { confirm_open_words(edit line.words, spelling, reading) }

@@ -48,10 +48,7 @@ pub fn close() {
 pub fn deselect() { @selected = none }
 
 pub fn confirm(place: Place, reading: Reading, step: Str = "") {
-  archive.change_story(
-    story => if edit story.word(place) is some(word) { word.confirm(reading) },
-    step,
-  )
+  archive.change_story(story => story.confirm(place, reading), step)
 }
 
 pub fn unconfirm(place: Place) {
@@ -63,6 +60,10 @@ pub fn confirm_everywhere(spelling: Str, reading: Reading) {
 }
 
 pub fn add_and_confirm(place: Place, reading: Reading, additions: [Entry]) {
+  // Of all the story, only the word that the person was explaining is changed.
+  claim never uses archive.change_story except [confirm]
+  claim before confirm(changed, given, _) { changed == place and given == reading }
+
   if not additions.is_empty() {
     archive.change_dictionary(dictionary => dictionary.add_missing(additions), step: "add")
     toasts.show("Added {additions.map(entry => entry.headword()).join(", ")} to the dictionary.")

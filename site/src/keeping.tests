@@ -1,0 +1,145 @@
+// Every way to change the dictionary, and what it does to the stories that are saved.
+import test_tabs { BrowserTab, css, wait }
+import ./helpers { choose_word, look_up, meanings, open_page, pick, statuses }
+
+with test_tabs
+
+type Change =
+  | add_stem
+  | add_ending
+  | change_entry
+  | delete_entry
+  | import_rows
+  | add_group
+  | move_group
+  | change_group
+  | delete_group
+
+// Each but the new group changes how a confirmed word would be read now.
+fn make(tab: BrowserTab, change: Change) {
+  is_to_groups = change is :add_group | :move_group | :change_group | :delete_group
+  tab.click(if is_to_groups { "Ending order" } else { "Dictionary" })
+  match change {
+    :add_stem => add_entry(tab, "stem", "hanota", "noun")
+    :add_ending => add_entry(tab, "ending", "vami", "Case ending")
+    :change_entry => {
+      _ = look_up(tab, "hano")
+      tab.click("Change hano, fire")
+      tab.type("Short meaning", "flame")
+      tab.click("Save")
+    }
+    :delete_entry => {
+      _ = look_up(tab, "hano")
+      tab.click("Change hano, fire")
+      tab.click("Delete")
+    }
+    :import_rows => {
+      tab.click("Import")
+      tab.type("Rows", "hanota,ash,noun\nomi,elder,noun\nta,THEN,Time")
+      tab.click("Add to the dictionary")
+    }
+    :add_group => {
+      tab.click("New group")
+      tab.type("Name", "Question")
+      tab.click("verbs")
+      tab.click("Save")
+    }
+    :move_group => {
+      tab.focus(css(".chain li:nth-child(6) button:first-of-type:not(.ghost)"))
+      for key in ["space", "up", "space"] { tab.press(key) }
+    }
+    :change_group => {
+      tab.click("Change Case")
+      tab.click("nouns")
+      tab.click("Save")
+    }
+    :delete_group => {
+      tab.click("Change Case")
+      tab.click("Delete, with 5 endings")
+    }
+  }
+}
+
+fn add_entry(tab: BrowserTab, thing: Str, form: Str, role: Str) {
+  tab.click("New {thing}")
+  tab.type("Spelling", form)
+  tab.type("Short meaning", "new")
+  tab.type("Type of {thing}", role)
+  tab.click("Save")
+}
+
+fn saved(tab: BrowserTab, key: Str) -> Text {
+  wait(1s)
+  (tab.stored_file(key) else panic("{key} is saved")).text()
+}
+
+// Opens a story, and returns the key that it's saved under.
+fn open_story(tab: BrowserTab, title: Str) -> Text {
+  pick(tab, "Stories", title)
+  "stories/{tab.stored(:local, "open story") else ""}"
+}
+
+fn language_key(tab: BrowserTab) -> Text {
+  "languages/{tab.stored(:local, "open language") else ""}"
+}
+
+fn confirm_by_the_fire(tab: BrowserTab) {
+  choose_word(tab, 5, 3)
+  tab.click("Read as hano-ta: fire-at")
+}
+
+fn expect_still_confirmed(tab: BrowserTab) {
+  expect meanings(tab, 1) == "grandmother child two with river to walk away PAST"
+  expect statuses(tab, 1) == "confirmed confirmed confirmed confirmed"
+  expect tab.attribute(css(".line:nth-child(5) .word:nth-child(3)"), "aria-label")
+    == "hano-ta: fire-at (confirmed)"
+}
+
+test "a change to the dictionary, and its Undo, leave every story byte for byte as it was" {
+  change = each(Change.all)
+  tab = open_page()
+  keys = [open_story(tab, "Waiting out the rain"), open_story(tab, "The dog and the fish")]
+  confirm_by_the_fire(tab)
+  stories = keys.map(key => saved(tab, key))
+  language = saved(tab, language_key(tab))
+
+  make(tab, change)
+  expect saved(tab, language_key(tab)) != language
+  expect keys.map(key => saved(tab, key)) == stories
+  tab.click("Story")
+  expect_still_confirmed(tab)
+
+  tab.click("Undo")
+  expect saved(tab, language_key(tab)) == language
+  expect keys.map(key => saved(tab, key)) == stories
+}
+
+test "one tab's import and another's confirming, at the same moment, are both kept" {
+  (writer, importer) = (open_page(), open_page())
+  confirm_by_the_fire(writer)
+  make(importer, :import_rows)
+  wait(1s)
+  importer.click("Story")
+  for tab in [writer, importer] {
+    expect_still_confirmed(tab)
+    expect meanings(tab, 2) == "grandmother DOER fish many ash"
+  }
+}
+
+test "adding a part in place changes that word, and nothing else that's saved of the stories" {
+  tab = open_page()
+  (other, open) = (open_story(tab, "Waiting out the rain"), open_story(tab, "The dog and the fish"))
+  confirm_by_the_fire(tab)
+  before = [saved(tab, other), saved(tab, open)]
+
+  choose_word(tab, 2, 3)
+  tab.click("Split it or explain it yourself")
+  tab.type("Meaning of hanota", "ash")
+  tab.type("Type of hanota", "noun")
+  tab.click("Add and confirm")
+  expect meanings(tab, 2) == "grandmother DOER fish many ash"
+  expect_still_confirmed(tab)
+
+  tab.click("Unconfirm")
+  expect [saved(tab, other), saved(tab, open)] == before
+}
