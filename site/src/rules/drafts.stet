@@ -52,6 +52,10 @@ pub fn Draft.split_into(edit self, forms: [Form], dictionary: Dictionary) {
 
 // A meaning is only filled in if it's the one meaning that the dictionary has for the form.
 fn new_piece(form: Form, is_stem: Bool, dictionary: Dictionary) -> Piece {
+  claim result.form == form
+  claim result.meaning == ""
+    or dictionary.look_up(form, is_stem).map(entry => Text(entry.meaning)) == [result.meaning]
+
   [entry] = dictionary.look_up(form, is_stem) else return Piece { form }
   Piece { form, meaning: entry.meaning }
 }
@@ -59,7 +63,14 @@ fn new_piece(form: Form, is_stem: Bool, dictionary: Dictionary) -> Piece {
 // A piece with no meaning stays unknown.
 fn Piece.part(self) -> Part { Part { form: @form, meaning: read_meaning(@meaning) } }
 
-pub fn Draft.reading(self) -> Reading { @pieces.map(piece => piece.part()) }
+pub fn Draft.reading(self) -> Reading {
+  claim result.size == @pieces.size
+  claim every at, piece in @pieces {
+    result[at].form == piece.form and if piece.meaning == "" { result[at].meaning is none }
+  }
+
+  @pieces.map(piece => piece.part())
+}
 
 // Whether this piece has a meaning that the dictionary doesn't give it.
 pub fn Piece.is_new(self, is_stem: Bool, dictionary: Dictionary) -> Bool {

@@ -1,6 +1,8 @@
 // A whole story with its glosses, and how far its checking has come.
 import ./dictionary { Dictionary }
 import ./glosses { Gloss, Status, gloss }
+import ./parts { Part }
+import ./readings { is_allowed }
 import ./stories { Place, Story }
 
 pub data GlossedLine { key id: Int, number: Int, text: Text, words: List<Gloss>, translation: Text }
@@ -10,6 +12,26 @@ pub fn gloss_story(story: Story, dictionary: Dictionary) -> List<GlossedLine> {
   claim every row, line in story.lines {
     result[row].words.size == line.words.size and every at, word in line.words {
       if word.confirmed is some(reading) { result[row].words[at].parts == reading }
+    }
+  }
+
+  // Each word is glossed by `gloss`, so all that's claimed there is true of the whole story.
+  claim every row, line in story.lines {
+    result[row] == GlossedLine {
+      id: line.id,
+      number: row + 1,
+      text: line.text,
+      words: line.words.map(word => gloss(word, dictionary)),
+      translation: line.translation,
+    }
+  }
+
+  // Nothing is guessed. A meaning comes from a person or from the dictionary.
+  claim every row, line in story.lines {
+    every at, word in line.words {
+      word.confirmed is not none
+        or is_allowed(result[row].words[at].parts, dictionary)
+        or result[row].words[at].parts == [Part { form: word.spelling, meaning: none }]
     }
   }
 

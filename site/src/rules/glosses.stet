@@ -11,14 +11,15 @@ pub table Status | label: Str    | needs_a_person: Bool {
   unknown        | "unknown"     | true
 }
 
-pub data Gloss {
-  typed: Text,
-  parts: Reading,
-  status: Status,
+// No other file can make or change one, so whatever is drawn has come from `gloss`.
+pub type Gloss {
+  pub readonly typed: Text,
+  pub readonly parts: Reading,
+  pub readonly status: Status,
   // How many readings the dictionary has for the word.
-  choices: Int,
+  pub readonly choices: Int,
   // The reading was confirmed, and isn't one of the dictionary's.
-  differs: Bool,
+  pub readonly differs: Bool,
 }
 
 pub fn gloss(word: Word, dictionary: Dictionary) -> Gloss {
@@ -46,6 +47,11 @@ pub fn gloss(word: Word, dictionary: Dictionary) -> Gloss {
       }
     }
   }
+
+  // A word is only called unknown if it has a gap, and a gap is never hidden.
+  claim (result.status == :unknown) == any part in result.parts { part.meaning is none }
+  claim if word.confirmed is not none { result.status is :confirmed | :unknown }
+  claim result.differs == (result.status == :confirmed and not is_allowed(result.parts, dictionary))
 
   found = readings_of(word.spelling, dictionary)
   shown = word.confirmed else found.first() else [Part { form: word.spelling, meaning: none }]

@@ -19,6 +19,10 @@ pub data Handout {
 }
 
 pub fn Handout.new(story: Story, lines: [GlossedLine], language: Language) -> Handout {
+  // What's printed is what the editor shows.
+  claim result.lines
+    == lines.filter(line => not (line.text.is_blank() and line.translation.is_blank()))
+
   words = lines.flat_map(line => line.words)
   Handout {
     title: story.name(),
