@@ -1,7 +1,7 @@
 // Decides what goes beneath each word. The editor, the printout and the plain text all show this.
 import ./dictionary { Dictionary }
 import ./parts { Part, Reading, adds_up_to }
-import ./readings { is_allowed, readings_of }
+import ./readings { is_allowed, is_only_reading, readings_of }
 import ./words { Word }
 
 pub table Status | label: Str    | needs_a_person: Bool {
@@ -46,6 +46,11 @@ pub fn gloss(word: Word, dictionary: Dictionary) -> Gloss {
         other == result.parts
       }
     }
+  }
+
+  // Nor does it ask for a choice where there's none.
+  claim if word.confirmed is none and is_only_reading(result.parts, word.spelling, dictionary) {
+    result.status == :one_reading
   }
 
   // A word is only called unknown if it has a gap, and a gap is never hidden.

@@ -2,8 +2,8 @@
 import json { Json }
 import unicode
 import ./dictionary { Dictionary }
-import ./parts { Form }
-import ./readings { readings_of }
+import ./parts { Form, Reading }
+import ./readings { is_only_reading, readings_of }
 import ./tokens { Token, spelling_of, split_line }
 import ./words { Word }
 
@@ -63,6 +63,17 @@ pub fn Line.confirm_only_readings(edit self, dictionary: Dictionary) {
   claim every at, word in old @words {
     if word.confirmed is not none { @words[at] == word }
   }
+
+  // Any other word is confirmed just if it has one reading, and then gets that one.
+  claim every at, word in old @words {
+    if word.confirmed is none {
+      every reading: Reading {
+        (@words[at].confirmed == reading) == is_only_reading(reading, word.spelling, dictionary)
+      }
+    }
+  }
+
+  claim every at, word in old @words { @words[at].spelling == word.spelling }
 
   for edit word in @words {
     if word.confirmed is none and readings_of(word.spelling, dictionary) is [only] {

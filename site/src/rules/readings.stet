@@ -5,6 +5,10 @@ import ./parts { Form, Part, Reading, adds_up_to, after_part }
 // The dictionary allows a stem that it lists, followed by endings in their groups' order. Every
 // part has to have a meaning that the dictionary gives it.
 pub spec fn is_allowed(reading: [Part], dictionary: Dictionary) -> Bool {
+  claim if result {
+    every part in reading { part.meaning is not none }
+  }
+
   stem = reading.first() else return false
   senses = dictionary.stems.get(stem.form) else return false
   any sense in senses {
@@ -14,6 +18,10 @@ pub spec fn is_allowed(reading: [Part], dictionary: Dictionary) -> Bool {
 
 // Each group in turn is either passed over, or gives the next ending.
 spec fn can_follow(endings: [Part], kind: Kind, groups: [Group]) -> Bool {
+  claim if result {
+    every part in endings { part.meaning is not none }
+  }
+
   next = endings.first() else return true
   group = groups.first() else return false
   is_from_group = group.goes_on.has(kind)
@@ -23,11 +31,27 @@ spec fn can_follow(endings: [Part], kind: Kind, groups: [Group]) -> Bool {
     or (is_from_group and can_follow(endings[1..], group.makes else kind, groups[1..]))
 }
 
+// Whether the dictionary builds the word in this way, and in no other.
+pub spec fn is_only_reading(reading: Reading, word: Str, dictionary: Dictionary) -> Bool {
+  every other: Reading {
+    (adds_up_to(other, word) and is_allowed(other, dictionary)) == (other == reading)
+  }
+}
+
+spec fn are_distinct(readings: [Reading]) -> Bool {
+  every later in 0..readings.size {
+    every earlier in 0..later { readings[earlier] != readings[later] }
+  }
+}
+
 // Each reading is listed once, and those with longer stems come first.
 pub fn readings_of(word: Str, dictionary: Dictionary) -> List<Reading> {
   claim every reading: Reading {
     result.has(reading) == (adds_up_to(reading, word) and is_allowed(reading, dictionary))
   }
+
+  claim are_distinct(result)
+  claim every at in 1..result.size { result[at - 1][0].form.size >= result[at][0].form.size }
 
   var found = List<Reading>()
   for size in reverse 1..=word.size {
@@ -37,6 +61,8 @@ pub fn readings_of(word: Str, dictionary: Dictionary) -> List<Reading> {
           and is_allowed(reading, dictionary)
           and reading[0].form.size > size)
     }
+
+    invariant are_distinct(found)
 
     found += readings_with_stem(word, size, dictionary)
   }
@@ -52,6 +78,8 @@ fn readings_with_stem(word: Str, size: Int, dictionary: Dictionary) -> List<Read
         and is_allowed(reading, dictionary)
         and reading[0].form.size == size)
   }
+
+  claim are_distinct(result)
 
   form = Form.of(word.slice(0, size) else return []) else return []
   senses = dictionary.stems.get(form) else return []
@@ -99,6 +127,8 @@ fn add_each(edit found: List<List<Part>>, first: Part, runs: [List<Part>]) {
   claim every run: List<Part> {
     found.has(run) == (old found.has(run) or (run.first() == first and runs.has(run[1..])))
   }
+
+  claim if are_distinct(old found) { are_distinct(found) }
 
   for run in runs {
     longer = [first] + run

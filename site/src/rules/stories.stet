@@ -66,6 +66,13 @@ pub fn Story.confirm(edit self, place: Place, reading: Reading) {
 
 // Confirms this reading wherever its word hasn't been confirmed yet.
 pub fn Story.confirm_everywhere(edit self, spelling: Str, reading: Reading) {
+  claim @lines.size == old @lines.size
+  claim every row, line in old @lines {
+    @lines[row].words.size == line.words.size and every at, word in line.words {
+      if word.confirmed is not none or word.spelling != spelling { @lines[row].words[at] == word }
+    }
+  }
+
   for edit line in @lines { confirm_open_words(edit line.words, spelling, reading) }
 }
 
