@@ -53,3 +53,27 @@ test "Shift and Enter break a line in two" {
   tab.press("shift+enter")
   expect tab.value("Line 2") == "pelavami sefasu yendota."
 }
+
+test "two identical words keep their own readings when the line is selected and typed again" {
+  tab = open_page()
+  tab.type("Line 2", "hanota hanota")
+  choose_word(tab, 2, 1)
+  tab.click("Read as hano-ta: fire-at")
+  choose_word(tab, 2, 2)
+  tab.click("Read as hano-ta: cook-PAST")
+  tab.press_in("Line 2", "ctrl+a")
+  press_each(tab, "h a n o t a")
+  expect (tab.value("Line 2"), statuses(tab, 2)) == ("hanota", "to_choose")
+  press_each(tab, "space h a n o t a")
+  expect (meanings(tab, 2), statuses(tab, 2)) == ("fire at cook PAST", "confirmed confirmed")
+}
+
+test "a reading that Undo has brought back isn't also given to the next twin that's typed" {
+  tab = open_page()
+  tab.type("Line 2", "hano")
+  choose_word(tab, 2, 1)
+  tab.click("Read as hano: fire")
+  tab.press_in("Line 2", "end")
+  press_each(tab, "backspace ctrl+z end space h a n o")
+  expect (tab.value("Line 2"), statuses(tab, 2)) == ("hano hano", "confirmed to_choose")
+}

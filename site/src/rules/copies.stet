@@ -3,7 +3,7 @@ import json { Json }
 import ./languages { Language }
 import ./lines { Line }
 import ./stories { Story }
-import ./words { Word }
+import ./trails { Trail }
 
 pub data SavedCopy { language: Language, stories: List<Story> }
 pub SavedCopy is Json { is_saved = true }
@@ -27,9 +27,9 @@ pub fn read_file(text: Str) -> SavedCopy? {
 fn mended(take story: Story) -> Story {
   if story.lines.is_empty() { story.lines.push(Line { id: 1 }) }
   for at, edit line in story.lines {
-    var set_aside = List<Word>()
+    var trail = Trail()
     line.id = at + 1
-    line.retype(copy line.text, 0, edit set_aside)
+    line.retype(copy line.text, 0, edit trail)
   }
 
   story

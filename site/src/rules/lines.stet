@@ -5,6 +5,7 @@ import ./dictionary { Dictionary }
 import ./parts { Form, Reading }
 import ./readings { is_only_reading, readings_of }
 import ./tokens { Token, spelling_of, split_line }
+import ./trails { Trail, carry_over }
 import ./words { Word }
 
 pub data Line is Json {
@@ -15,11 +16,13 @@ pub data Line is Json {
 }
 
 // `caret` is where the edit ended, in bytes of the new text.
-pub fn Line.retype(edit self, text: Str, caret: Int, edit set_aside: List<Word>) {
+pub fn Line.retype(edit self, text: Str, caret: Int, edit trail: Trail) {
+  claim trail.leads_to(@words)
+
   found = split_line(text)
   spellings = spellings_of(found)
   after_caret = found.size - count_begun(found, caret)
-  @words = as_typed(words.carry_over(@words, spellings, after_caret, edit set_aside), found)
+  @words = as_typed(carry_over(@words, spellings, after_caret, edit trail), found)
   @text = text
 }
 
@@ -39,6 +42,11 @@ fn count_begun(found: [Token], position: Int) -> Int {
 }
 
 fn as_typed(take line_words: List<Word>, found: [Token]) -> List<Word> {
+  claim result.size == old line_words.size
+  claim every at, word in old line_words {
+    result[at].spelling == word.spelling and result[at].confirmed == word.confirmed
+  }
+
   for at, token in found { line_words[at].typed = token.text().trim() }
   line_words
 }

@@ -1,15 +1,15 @@
 import ./parts { Meaning, Part }
 
 // Types `marked`, whose "|" stands for the caret.
-fn Line.type(edit self, marked: Str, edit set_aside: List<Word>) {
-  @retype(marked.replace("|", ""), marked.find('|') else marked.size, edit set_aside)
+fn Line.type(edit self, marked: Str, edit trail: Trail) {
+  @retype(marked.replace("|", ""), marked.find('|') else marked.size, edit trail)
 }
 
 // A line in which each word is confirmed as a single part with the meaning that's given, or left
 // unconfirmed if that's ".".
 fn confirmed_line(text: Str, meanings: [Meaning]) -> Line {
-  var line = Line { id: 1 }, set_aside = List<Word>()
-  line.type(text, edit set_aside)
+  var line = Line { id: 1 }, trail = Trail()
+  line.type(text, edit trail)
   for at, meaning in meanings {
     part = Part { form: line.words[at].spelling, meaning }
     if meaning != "." { line.words[at].confirm([part]) }
@@ -25,8 +25,8 @@ fn Line.meanings(self) -> Text {
 }
 
 fn after_edits(take line: Line, edits: [Str]) -> Text {
-  var set_aside = List<Word>()
-  for marked in edits { line.type(marked, edit set_aside) }
+  var trail = Trail()
+  for marked in edits { line.type(marked, edit trail) }
   line.meanings()
 }
 
@@ -61,6 +61,47 @@ test "a word that's typed in front of its twin doesn't take the twin's reading" 
 test "twins keep their own readings when the whole line is pasted over" {
   line = confirmed_line("omi ko ko ko", [".", "stone", ".", "seed"])
   expect after_edits(line, ["pela ko ko ko sefa|"]) == ". stone . seed ."
+}
+
+// The line after each key that's pressed to type this text into an empty one.
+fn key_by_key(text: Str) -> List<Text> {
+  List.filled_by(text.size, at => "{text.first_bytes(at + 1)}|")
+}
+
+fn after_typing(take line: Line, edits: [Text]) -> Text {
+  after_edits(line, edits.map(marked => marked[..]))
+}
+
+test "twins keep their own readings when the whole line is typed again" {
+  line = confirmed_line("hanota hanota", ["fire", "cook"])
+  expect after_typing(line, key_by_key("hanota hanota")) == "fire cook"
+  expect after_typing(line, key_by_key("omi hanota ko hanota")) == ". fire . cook"
+}
+
+test "one of two different twins isn't confirmed, since it might be either" {
+  line = confirmed_line("hanota hanota", each(["fire", "cook"], ["fire", "."], [".", "cook"]))
+  expect after_typing(line, key_by_key("omi hanota")) == ". ."
+}
+
+test "one of two twins that were read alike gets their reading" {
+  line = confirmed_line("hanota hanota", ["fire", "fire"])
+  expect after_typing(line, key_by_key("omi hanota")) == ". fire"
+}
+
+test "twins that are both respelled are mended in either order" {
+  line = confirmed_line("ko ko", ["stone", "seed"])
+  expect after_edits(line, ["kox| ko", "kox kox|", "kox ko|"]) == ". seed"
+  expect after_edits(line, ["kox| ko", "kox kox|", "ko| kox"]) == "stone ."
+}
+
+test "a twin that's typed later doesn't take the reading of one that's deleted" {
+  line = confirmed_line("ko", ["stone"])
+  expect after_edits(line, ["ko ko|", "|ko"]) == "."
+  expect after_edits(line, ["ko |ko", "k|", "ko|", "ko k|", "ko ko|"]) == ". stone"
+}
+
+test "a word that's pasted twice at once isn't confirmed in either place" {
+  expect after_edits(confirmed_line("ko omi", ["stone", "."]), ["|omi", "omi ko ko|"]) == ". . ."
 }
 
 test "a line is split into sentences that keep their readings" {

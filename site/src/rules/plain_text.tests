@@ -4,11 +4,11 @@ import ./languages { Language }
 import ./lines { Line }
 import ./sample
 import ./stories { Story }
-import ./words { Word }
+import ./trails { Trail }
 
 fn written(text: Str, shows_parts: Bool = true) -> Text {
-  var line = Line { id: 1, translation: "Free." }, set_aside = List<Word>()
-  line.retype(text, 0, edit set_aside)
+  var line = Line { id: 1, translation: "Free." }, trail = Trail()
+  line.retype(text, 0, edit trail)
   var dictionary = sample.sovemi()
   dictionary.add(Entry { form: "g\u{331}ä", meaning: "ant", role: :stem(:noun) })
   story = Story { title: "Test", lines: [line] }

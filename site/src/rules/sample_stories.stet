@@ -4,7 +4,7 @@ import ./languages { Language }
 import ./lines { Line }
 import ./sample
 import ./stories { Story }
-import ./words { Word }
+import ./trails { Trail }
 
 const teller = "Nobody (it was made up for this page)"
 
@@ -54,8 +54,8 @@ pub fn rain() -> Story {
 }
 
 fn line(id: Int, text: Str, translation: Str) -> Line {
-  var typed = Line { id, translation }, set_aside = List<Word>()
-  typed.retype(text, text.size, edit set_aside)
+  var typed = Line { id, translation }, trail = Trail()
+  typed.retype(text, text.size, edit trail)
   typed
 }
 

@@ -31,67 +31,6 @@ pub spec fn times_confirmed(reading: Reading, words: [Word]) -> Int {
   words.count(word => word.confirmed == reading)
 }
 
-// The words of a line that has been edited, and now has these spellings. The last `after_caret` of
-// them lie beyond the caret, which tells us which of two identical words was the one to go.
-//
-// A confirmed word that has gone is set aside, and is taken back if its spelling returns. So it
-// survives a slip of the finger, or being cut and pasted.
-pub fn carry_over(
-  before: [Word],
-  spellings: [Form],
-  after_caret: Int,
-  edit set_aside: List<Word>,
-) -> List<Word> {
-  claim result.size == spellings.size
-  claim every at, word in result { word.spelling == spellings[at] }
-
-  // No reading is lost, changed or made up, and no second word gets a copy of one.
-  claim every reading: Reading {
-    times_confirmed(reading, result) + times_confirmed(reading, set_aside)
-      == times_confirmed(reading, before) + times_confirmed(reading, old set_aside)
-  }
-
-  // An edit that only changes capitals, spaces or punctuation leaves every word as it was.
-  claim if before.map(word => word.spelling) == spellings { result == before }
-
-  back = count_same_at_end(before, spellings, after_caret)
-  (old_end, new_end) = (before.size - back, spellings.size - back)
-  front = count_same_at_start(before[..old_end], spellings[..new_end])
-
-  set_aside.extend(before[front..old_end])
-  middle = take_back(spellings[front..new_end], edit set_aside)
-  set_aside.retain(word => word.confirmed is not none)
-  before[..front] + middle + before[old_end..]
-}
-
-fn count_same_at_start(words: [Word], spellings: [Form]) -> Int {
-  claim 0 <= result <= min(words.size, spellings.size)
-  claim every at in 0..result { words[at].spelling == spellings[at] }
-  claim result == min(words.size, spellings.size) or words[result].spelling != spellings[result]
-
-  var count = 0
-  while count < min(words.size, spellings.size) and words[count].spelling == spellings[count] {
-    count += 1
-  }
-
-  count
-}
-
-fn count_same_at_end(words: [Word], spellings: [Form], most: Int) -> Int {
-  claim 0 <= result <= min(words.size, spellings.size)
-  claim every at in words.size - result..words.size {
-    words[at].spelling == spellings[at + spellings.size - words.size]
-  }
-
-  var count = 0
-  while count < min(most, min(words.size, spellings.size)) {
-    if words[words.size - 1 - count].spelling != spellings[spellings.size - 1 - count] { break }
-    count += 1
-  }
-
-  count
-}
-
 // A word for each spelling, which comes out of `spare` if one there is spelled that way. It works
 // from the end, since what's typed in front of a word pushes that word along.
 pub fn take_back(spellings: [Form], edit spare: List<Word>) -> List<Word> {

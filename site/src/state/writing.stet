@@ -1,11 +1,11 @@
 // What a writer does to the lines of the open story.
 import ../rules/lines { Line, rows_in }
-import ../rules/words { Word }
+import ../rules/trails { Trail }
 import ./archive
 import ./checking
 
-// The confirmed words that have been deleted since the writer came into the line they're typing.
-var set_aside = List<Word>()
+// What has become of each word since the writer came into the line they're typing.
+var trail = Trail()
 
 pub fn sentence_field(line_id: Int) -> HtmlName { "sentence-{line_id}" }
 pub fn translation_field(line_id: Int) -> HtmlName { "translation-{line_id}" }
@@ -24,15 +24,15 @@ fn change_line(id: Int, field: Str, change: fn(edit Line)) {
 
 pub fn retype(id: Int, text: Str, caret: Int) {
   checking.deselect()
-  var spare = copy @set_aside
-  change_line(id, sentence_field(id), line => line.retype(text, caret, edit spare))
-  @set_aside = spare
+  var followed = copy @trail
+  change_line(id, sentence_field(id), line => line.retype(text, caret, edit followed))
+  @trail = followed
   if text.has('\n') { split(id, rows_in(text)) }
 }
 
 // Coming into a field starts a new step for Undo, and forgets the words that were set aside.
 pub fn start_afresh() {
-  @set_aside = []
+  @trail = Trail()
   archive.end_step()
 }
 

@@ -1,0 +1,296 @@
+// Follows a line's words through a run of edits, so that each reading stays on its own word.
+//
+// A word that goes is set aside, and is taken back if its spelling returns. So it survives a slip
+// of the finger, or being cut and pasted. Twins, which are words with one spelling, may have
+// different readings, so one of those is only taken back once there's no doubt which it is.
+import ./parts { Form }
+import ./words { Word }
+
+// A word is one of the originals, or is new, or is waiting for its twins to be typed too.
+type Origin = original(Int) | fresh | undecided
+
+// `home` is the original that this word began as, however it has been respelled since.
+data Slot { spelling: Form, origin: Origin, home: Int? = none }
+
+// `originals` are the line's words before the edits, and `slots` are its words now.
+pub type Trail { originals: List<Word>, slots: List<Slot> }
+  // No reading is changed or made up, or put on a word that's spelled differently.
+  claim every slot in @slots {
+    if slot.origin is :original(at) {
+      0 <= at < @originals.size and @originals[at].spelling == slot.spelling
+    }
+  }
+  // No second word gets a copy of one.
+  claim every later, slot in @slots {
+    every earlier in 0..later {
+      if slot.origin is :original(_) { @slots[earlier].origin != slot.origin }
+    }
+  }
+
+pub fn Trail.new(words: [Word] = []) -> Trail {
+  claim result.originals == words and result.leads_to(words)
+
+  Trail {
+    originals: words,
+    slots: List.filled_by(words.size, at => Slot {
+      spelling: words[at].spelling,
+      origin: :original(at),
+      home: at,
+    }),
+  }
+}
+
+fn Trail.word(self, slot: Slot) -> Word {
+  if slot.origin is :original(at) { @originals[at] } else { Word(slot.spelling) }
+}
+
+// It's false if something else has changed the line, such as Undo or another tab.
+pub fn Trail.leads_to(self, words: [Word]) -> Bool {
+  claim result
+    == (words.size == @slots.size and every at, word in words {
+      word.spelling == @slots[at].spelling and word.confirmed == @word(@slots[at]).confirmed
+    })
+
+  if words.size != @slots.size { return false }
+  for at, word in words {
+    followed = @word(@slots[at])
+    if word.spelling != followed.spelling or word.confirmed != followed.confirmed { return false }
+  }
+
+  true
+}
+
+// Whether this word is unconfirmed for now, until its twins have been typed too.
+pub spec fn Trail.is_waiting(self, at: Int, words: [Word]) -> Bool {
+  claim if result { words[at].confirmed is none }
+
+  @leads_to(words) and 0 <= at < words.size and @slots[at].origin == :undecided
+}
+
+// The originals that aren't in the line now, in the order that they had there.
+fn Trail.set_aside(self) -> List<Int> {
+  claim every at: Int {
+    result.has(at)
+      == (0 <= at < @originals.size and every slot in @slots { slot.origin != :original(at) })
+  }
+
+  claim is_rising(result)
+
+  present = Set.of(@slots.map(slot => slot.origin))
+  var missing = List<Int>()
+  for at in 0..@originals.size {
+    if not present.has(:original(at)) { missing.push(at) }
+  }
+
+  missing
+}
+
+// The words of a line that has been edited, and now has these spellings. The last `after_caret` of
+// them lie beyond the caret, which tells us which of two identical words was the one to go.
+pub fn carry_over(
+  before: [Word],
+  spellings: [Form],
+  after_caret: Int,
+  edit trail: Trail,
+) -> List<Word> {
+  claim result.size == spellings.size
+  claim every at, word in result { word.spelling == spellings[at] }
+
+  // Each word is one of the trail's originals or is new, and no original is forgotten unless
+  // it's still in the line.
+  claim trail.leads_to(result)
+  claim trail.originals == old trail.originals or trail.originals == before
+  claim if old trail.leads_to(before) and not old trail.set_aside().is_empty() {
+    trail.originals == old trail.originals
+  }
+
+  // An edit that only changes capitals, spaces or punctuation leaves every word as it was.
+  claim if before.map(word => word.spelling) == spellings { result == before }
+
+  // The words that follow an edit keep their own readings, and so do those in front of it.
+  spec most = min(before.size, spellings.size)
+  spec growth = spellings.size - before.size
+  claim every at in before.size - min(most, after_caret)..before.size {
+    if every later in at..before.size { before[later].spelling == spellings[later + growth] } {
+      result[at + growth].confirmed == before[at].confirmed or (old trail).is_waiting(at, before)
+    }
+  }
+
+  claim every at in 0..most - max(0, after_caret) {
+    if every earlier in 0..=at { before[earlier].spelling == spellings[earlier] } {
+      result[at].confirmed == before[at].confirmed or (old trail).is_waiting(at, before)
+    }
+  }
+
+  if not trail.leads_to(before) { trail = Trail(before) }
+  if before.map(word => word.spelling) == spellings { return before }
+
+  back = count_same_at_end(before, spellings, after_caret)
+  (old_end, new_end) = (before.size - back, spellings.size - back)
+  front = count_same_at_start(before[..old_end], spellings[..new_end])
+
+  // When several words go at once, those that were typed lately count among the twins too.
+  if old_end - front > 1 and trail.set_aside().is_empty() { trail = Trail(before) }
+  trail.replace(front, old_end, spellings[front..new_end])
+  trail.take_back()
+  trail.slots.map(slot => trail.word(slot))
+}
+
+fn count_same_at_start(words: [Word], spellings: [Form]) -> Int {
+  claim 0 <= result <= min(words.size, spellings.size)
+  claim every at in 0..result { words[at].spelling == spellings[at] }
+  claim result == min(words.size, spellings.size) or words[result].spelling != spellings[result]
+
+  var count = 0
+  while count < min(words.size, spellings.size) and words[count].spelling == spellings[count] {
+    count += 1
+  }
+
+  count
+}
+
+fn count_same_at_end(words: [Word], spellings: [Form], most: Int) -> Int {
+  claim 0 <= result <= min(words.size, spellings.size) and result <= max(0, most)
+  claim result >= min(most, min(words.size, spellings.size))
+    or words[words.size - 1 - result].spelling != spellings[spellings.size - 1 - result]
+  claim every at in words.size - result..words.size {
+    words[at].spelling == spellings[at + spellings.size - words.size]
+  }
+
+  var count = 0
+  while count < min(most, min(words.size, spellings.size)) {
+    if words[words.size - 1 - count].spelling != spellings[spellings.size - 1 - count] { break }
+    count += 1
+  }
+
+  count
+}
+
+// Puts these spellings in place of some words, which are then set aside.
+fn Trail.replace(edit self, start: Int, end: Int, spellings: [Form]) {
+  require 0 <= start <= end <= @slots.size
+  claim @originals == old @originals
+  claim @slots.size == start + spellings.size + old @slots.size - end
+  claim every at in 0..start { @slots[at] == old @slots[at] }
+  claim every at, spelling in spellings { @slots[start + at].spelling == spelling }
+  claim every at in end..old @slots.size {
+    @slots[at - end + start + spellings.size] == old @slots[at]
+  }
+
+  // A new word is only given a reading here if it's where that reading's word stood.
+  claim every at in start..start + spellings.size {
+    @slots[at].origin is not :fresh
+      and if @slots[at].origin is :original(mended) {
+        end - start == 1 and old @slots[start].home == mended
+      }
+  }
+
+  home = if end - start == 1 { @slots[start].home } else { none }
+  typed = spellings.map(spelling => Slot { spelling, origin: :undecided })
+  @slots = @slots[..start] + typed + @slots[end..]
+
+  // What's typed in front of a word pushes that word along, so it's the last of the new ones.
+  if home is some(original) and not spellings.is_empty() {
+    @respell(start + spellings.size - 1, original)
+  }
+}
+
+// A word that's respelled where it stands, and then mended, is the word that it was.
+fn Trail.respell(edit self, at: Int, home: Int) {
+  is_mended = @set_aside().has(home) and @originals[home].spelling == @slots[at].spelling
+  @slots[at].home = home
+  if is_mended { @slots[at].origin = :original(home) }
+}
+
+fn Trail.take_back(edit self) {
+  claim @originals == old @originals and @slots.size == old @slots.size
+  claim every at, slot in old @slots {
+    @slots[at].spelling == slot.spelling and if slot.origin != :undecided { @slots[at] == slot }
+  }
+
+  // Twins that come back together never change places.
+  claim every later in 0..@slots.size {
+    every earlier in 0..later { are_in_order(old @slots, @slots, earlier, later) }
+  }
+
+  // They do come back once they've all been typed, and those with different readings no sooner.
+  claim every at, slot in old @slots {
+    if slot.origin == :undecided {
+      typed = count_undecided(old @slots, slot.spelling)
+      missing = old @set_aside().count(original => @originals[original].spelling == slot.spelling)
+      (@slots[at].origin is :original(_))
+        == (typed == missing or (typed < missing and are_alike(@originals, slot.spelling)))
+    }
+  }
+
+  set_aside = @set_aside()
+  decided = List.filled_by(@slots.size, at => Slot { ..@slots[at], origin: @decide(at, set_aside) })
+  prove every later in 0..decided.size {
+    every earlier in 0..later { are_in_order(@slots, decided, earlier, later) }
+  } by {
+    keeps_order(self, earlier, later, set_aside)
+  }
+
+  @slots = decided
+}
+
+// Twins are taken back in their old order, once just as many have been typed as are missing. If
+// they all had one reading, it doesn't matter which is which, and they needn't wait.
+fn Trail.decide(self, at: Int, set_aside: [Int]) -> Origin {
+  Slot { spelling, origin, .. } = @slots[at]
+  if origin != :undecided { return origin }
+
+  missing = set_aside.filter(original => @originals[original].spelling == spelling)
+  typed = count_undecided(@slots, spelling)
+  if typed > missing.size { return :fresh }
+  if typed < missing.size and not are_alike(@originals, spelling) { return :undecided }
+  :original(missing[count_undecided(@slots[..at], spelling)])
+}
+
+fn count_undecided(slots: [Slot], spelling: Str) -> Int {
+  slots.count(slot => slot.origin == :undecided and slot.spelling == spelling)
+}
+
+fn are_alike(words: [Word], spelling: Str) -> Bool {
+  claim result == every one in words {
+    every other in words {
+      if one.spelling == spelling and other.spelling == spelling {
+        one.confirmed == other.confirmed
+      }
+    }
+  }
+
+  twins = words.filter(word => word.spelling == spelling)
+  twins.all(twin => twin.confirmed == twins[0].confirmed)
+}
+
+spec fn are_in_order(before: [Slot], after: [Slot], earlier: Int, later: Int) -> Bool {
+  require 0 <= earlier < later < min(before.size, after.size)
+
+  if before[earlier].spelling == before[later].spelling
+      and (before[earlier].origin, before[later].origin) == (:undecided, :undecided)
+      and after[earlier].origin is :original(first)
+      and after[later].origin is :original(second) {
+    first < second
+  } else {
+    true
+  }
+}
+
+// The later of two twins has more twins in front of it, so it takes a later one of those missing.
+proof fn keeps_order(trail: Trail, earlier: Int, later: Int, set_aside: [Int]) {
+  require 0 <= earlier < later < trail.slots.size and set_aside == trail.set_aside()
+
+  spec spelling = trail.slots[earlier].spelling
+  claim is_rising(set_aside.filter(original => trail.originals[original].spelling == spelling))
+  claim if trail.slots[earlier].origin == :undecided {
+    count_undecided(trail.slots[..earlier], spelling)
+      < count_undecided(trail.slots[..later], spelling)
+  }
+}
+
+spec fn is_rising(numbers: [Int]) -> Bool {
+  every later in 0..numbers.size {
+    every earlier in 0..later { numbers[earlier] < numbers[later] }
+  }
+}
