@@ -54,15 +54,40 @@ fn as_typed(take line_words: List<Word>, found: [Token]) -> List<Word> {
 // Makes a line of each piece of this line's text. The first keeps this line's id and translation,
 // and the others' ids count up from `next_id`.
 pub fn Line.split(self, pieces: [Text], next_id: Int) -> List<Line> {
-  var spare = copy @words, lines = List<Line>()
-  for at, text in reverse pieces {
-    found = split_line(text)
-    taken = words.take_back(spellings_of(found), edit spare)
-    start = if at == 0 { copy self } else { Line { id: next_id + at - 1 } }
-    lines.push(Line { ..start, text, words: as_typed(taken, found) })
+  claim result.size == pieces.size
+  claim every at, line in result {
+    line.text == pieces[at] and line.words.size == split_line(pieces[at]).size
   }
 
-  lines.reversed()
+  // Counting through all the pieces, each word has the reading of the one that was in its place.
+  claim @gives_readings_to(result.flat_map(line => line.words))
+
+  var lines = List<Line>(), done = 0
+  for at, text in pieces {
+    invariant done == lines.flat_map(line => line.words).size
+    invariant @gives_readings_to(lines.flat_map(line => line.words))
+
+    found = split_line(text)
+    spellings = spellings_of(found)
+    kept = List.filled_by(found.size, next => @word_or_new(done + next, spellings[next]))
+    start = if at == 0 { copy self } else { Line { id: next_id + at - 1 } }
+    lines.push(Line { ..start, text, words: as_typed(kept, found) })
+    done += found.size
+  }
+
+  lines
+}
+
+// A split can respell a word, by taking a closing quote away from its opening one.
+fn Line.word_or_new(self, at: Int, spelling: Form) -> Word {
+  if @words.get(at) is some(word) and word.spelling == spelling { word } else { Word(spelling) }
+}
+
+spec fn Line.gives_readings_to(self, split: [Word]) -> Bool {
+  every at, word in split {
+    is_same = at < @words.size and @words[at].spelling == word.spelling
+    word.confirmed == if is_same { @words[at].confirmed } else { none }
+  }
 }
 
 // Confirms the words that can only be read one way, and leaves every choice to a person.

@@ -115,6 +115,22 @@ test "a line is split into sentences that keep their readings" {
   ]
 }
 
+test "a twin whose closing quote becomes a letter in a split doesn't pass on its reading" {
+  line = confirmed_line("‘Ko. Ko’", ["stone", "seed"])
+  expect line.split(sentences_in(line.text), 2).map(it => it.meanings()) == ["stone", "."]
+}
+
+const keys = ["ko", "Ko", " ", ". ", "!", "\n", "-", "'", "‘", "’"]
+type Key = Int where 0 <= it < keys.size
+
+test "splitting a line keeps its words in order, but for their apostrophes" (presses: List<Key>) {
+  text = presses.map(key => Text(keys[key])).join("")
+  line = confirmed_line(text, [])
+  split = line.split(each(sentences_in(text), rows_in(text)), 2).flat_map(it => it.words)
+  letters = split.map(word => word.spelling.replace("'", ""))
+  expect letters == line.words.map(word => word.spelling.replace("'", ""))
+}
+
 test "blank rows make no lines" {
   expect rows_in("\n omi \r\n\npela\n") == ["omi", "pela"]
   expect rows_in("\n") == [""]

@@ -26,27 +26,3 @@ pub fn Word.confirm(edit self, reading: Reading) -> ignorable Bool {
 }
 
 pub fn Word.unconfirm(edit self) { @confirmed = none }
-
-pub spec fn times_confirmed(reading: Reading, words: [Word]) -> Int {
-  words.count(word => word.confirmed == reading)
-}
-
-// A word for each spelling, which comes out of `spare` if one there is spelled that way. It works
-// from the end, since what's typed in front of a word pushes that word along.
-pub fn take_back(spellings: [Form], edit spare: List<Word>) -> List<Word> {
-  claim result.size == spellings.size
-  claim every at, word in result { word.spelling == spellings[at] }
-  claim every reading: Reading {
-    times_confirmed(reading, result) + times_confirmed(reading, spare)
-      == times_confirmed(reading, old spare)
-  }
-
-  var words = spellings.map(spelling => Word(spelling))
-  for at in reverse 0..words.size {
-    if spare.find_last_where(word => word.spelling == spellings[at]) is some(found) {
-      words[at] = spare.remove(found)
-    }
-  }
-
-  words
-}
