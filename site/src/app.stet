@@ -6,6 +6,7 @@ import widgets/toasts
 import widgets/tooltips
 import ./rules/lines { Line }
 import ./rules/stories { Story }
+import ./rules/upgrades { LineV1 }
 import ./rules/words { Word }
 import ./state/archive
 import ./state/checking
@@ -30,13 +31,15 @@ claim never uses archive.change_language except [
   checking.add_and_confirm,
 ]
 
-// Only the word panel unconfirms a word, or confirms one that may have a reading already.
+// Only the word panel unconfirms a word, or confirms one that may have a reading already. An
+// upgrade only puts back the readings that were saved.
 claim never uses Word.unconfirm except [WordPanel]
 
 claim never uses Word.confirm except [
   WordPanel,
   Story.confirm_everywhere,
   Line.confirm_only_readings,
+  LineV1.upgraded,
 ]
 
 // No story is deleted until someone has said yes.

@@ -83,3 +83,19 @@ test "a damaged record is reported and left alone" {
   expect tab.texts(role(:alert)) == ["1 saved item couldn't be read. Nothing has been erased."]
   expect tab.stored_file("stories/damaged")?.text() == "\{oops"
 }
+
+test "what the first version kept in the browser still opens, and is saved as the new one" {
+  tab = open_page()
+  senses = `[{"meaning":"old\twoman","kind":"noun"},{"meaning":"?","kind":"verb"}]`
+  word = `{"typed":"Omi","spelling":"omi","confirmed":[{"form":"omi","meaning":"gran\nny"}]}`
+  line = `{"id":1,"text":"Omi","words":[` + word + "]}"
+  tab.store_file("languages/l", `{"name":"Ours","dictionary":{"stems":{"omi":` + senses + "}}}")
+  tab.store_file("stories/s", `{"language_id":"l","position":0,"story":{"lines":[` + line + "]}}")
+  tab.reload()
+  wait_until_open(tab)
+  pick(tab, "Languages", "Ours")
+  tab.type("Line 1", "Omi omi")
+  expect (meanings(tab, 1), statuses(tab, 1)) == ("gran.ny old.woman", "confirmed one_reading")
+  wait(1s)
+  expect (tab.stored_file("stories/s")?.text() else "").contains(`"stet_version":2`)
+}

@@ -19,6 +19,16 @@ test "other files, and damaged ones, are refused" {
   expect read_file(damaged) is none
 }
 
+test "a copy is refused if a meaning would look unknown or blank, or break a row" {
+  escaped = each("?", `\u00a0`, `old\nwoman`, `old\twoman`)
+
+  // A stem, an ending and a confirmed reading.
+  meaning = each(`[{"meaning":"grandmother"`, `"meaning":"little"`, `"omi","meaning":"grandmother"`)
+  expect sample_file().contains(meaning)
+  edited = meaning.replace("grandmother", escaped).replace("little", escaped)
+  expect read_file(sample_file().replace(meaning, edited)) is none
+}
+
 test "lines that were edited by hand get their own ids and words" {
   edited = sample_file().replace(`"id":2`, `"id":1`).replace("Omi pelavami sefasu", "Omi")
   lines = (read_file(edited) else panic("it can be read")).stories[0].lines

@@ -2,6 +2,7 @@
 import json { Json }
 import unicode
 import ./parts { Form, Meaning, Part }
+import ./upgrades { DictionaryV1 }
 
 pub table Kind | label: Str        | plural: Str {
   noun         | "noun"            | "nouns"
@@ -28,7 +29,12 @@ pub data Group is Json {
 }
 
 // Stems are filed by their forms. The groups go from the stem outward.
-pub data Dictionary is Json { stems: Map<Text, List<Sense>> = Map(), groups: List<Group> = [] }
+pub data Dictionary { stems: Map<Text, List<Sense>> = Map(), groups: List<Group> = [] }
+
+pub Dictionary is Json {
+  version = 2
+  fn upgrade(take old: DictionaryV1) -> Dictionary { old.upgraded() }
+}
 
 pub type Role = stem(Kind) | ending(group: Text)
 

@@ -3,7 +3,7 @@ import json { Json }
 import unicode
 import ./dictionary { Dictionary, Group, Kind }
 
-pub data Language is Json {
+pub data Language {
   name: Text,
   dictionary: Dictionary,
   // The letters to have buttons for, as they were typed.
@@ -11,6 +11,8 @@ pub data Language is Json {
   // Only the sample is invented. It says so on the screen, and on the stories that leave the page.
   is_invented: Bool = false,
 }
+
+pub Language is Json { is_saved = true }
 
 // A new language has no words, and a few empty groups to rename, rearrange or delete.
 pub fn Language.new(name: Str) -> Language {

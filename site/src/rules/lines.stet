@@ -6,13 +6,14 @@ import ./parts { Form, Reading }
 import ./readings { is_only_reading, readings_of }
 import ./tokens { Token, spelling_of, split_line }
 import ./trails { Trail, carry_over }
+import ./upgrades { LineV1 }
 import ./words { Word }
 
-pub data Line is Json {
-  key id: Int,
-  text: Text = "",
-  words: List<Word> = [],
-  translation: Text = "",
+pub data Line { key id: Int, text: Text = "", words: List<Word> = [], translation: Text = "" }
+
+pub Line is Json {
+  version = 2
+  fn upgrade(take old: LineV1) -> Line { old.upgraded() }
 }
 
 // `caret` is where the edit ended, in bytes of the new text.

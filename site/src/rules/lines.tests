@@ -7,11 +7,11 @@ fn Line.type(edit self, marked: Str, edit trail: Trail) {
 
 // A line in which each word is confirmed as a single part with the meaning that's given, or left
 // unconfirmed if that's ".".
-fn confirmed_line(text: Str, meanings: [Meaning]) -> Line {
+fn confirmed_line(text: Str, meanings: [Str]) -> Line {
   var line = Line { id: 1 }, trail = Trail()
   line.type(text, edit trail)
   for at, meaning in meanings {
-    part = Part { form: line.words[at].spelling, meaning }
+    part = Part { form: line.words[at].spelling, meaning: Meaning.of(meaning) }
     if meaning != "." { line.words[at].confirm([part]) }
   }
 

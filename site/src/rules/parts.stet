@@ -7,8 +7,22 @@ import ./tokens
 // The letters of a stem or an ending, spelled as `tokens.spelling_of` spells them.
 pub type Form = Text where not it.is_empty()
 
-// A space or a hyphen would make one meaning look like two.
-pub type Meaning = Text where not it.is_empty() and not it.has(' ') and not it.has('-')
+// A meaning has a letter or a digit that shows, so it can't look unknown or blank. It has nothing
+// that would make it look like two, or move the columns that follow it.
+pub type Meaning = Text
+  where it.chars.any(is_legible) and not (it.has(' ') or it.has('-') or it.chars.any(is_separator))
+
+fn is_legible(c: Char) -> Bool {
+  unicode.is_word_char(c)
+    and unicode.mark_category(c) is none
+    and not unicode.is_default_ignorable(c)
+}
+
+// Any space, line break or tab, any other control character, or a hyphen.
+fn is_separator(c: Char) -> Bool {
+  c.is_space()
+    or c is '\u{0}'..='\u{1f}' | '\u{7f}'..='\u{9f}' | '\u{feff}' | '-' | '\u{2010}' | '\u{2011}'
+}
 
 // `meaning` is none for a part that nobody has explained yet.
 pub data Part is Json { form: Form, meaning: Meaning? }
@@ -21,6 +35,8 @@ pub const unknown_mark = "?"
 // What goes beneath this part.
 pub fn Part.label(self) -> Str {
   claim not result.is_empty() and not result.has(' ') and not result.has('-')
+  claim not result.chars.any(is_separator)
+  claim (result == "?") == (@meaning is none)
   claim if @meaning is some(meaning) { result == meaning } else { result == "?" }
 
   if @meaning is some(meaning) { meaning } else { unknown_mark }
@@ -65,7 +81,7 @@ pub fn read_form(typed: Str) -> Form? {
 // Reads a meaning that someone typed. Its words are joined with dots, as linguists join them. It's
 // none if there's no letter or digit, so a meaning can't be mistaken for the mark of an unknown.
 pub fn read_meaning(typed: Str) -> Meaning? {
-  if not typed.chars.any(unicode.is_word_char) { return none }
-  words = unicode.words(typed.replace("-", " "))
+  if not typed.chars.any(is_legible) { return none }
+  words = unicode.split_where(typed, is_separator).filter(word => not word.is_empty())
   Meaning.of(words.map(word => Text(word)).join("."))
 }

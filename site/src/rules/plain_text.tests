@@ -2,6 +2,7 @@ import ./dictionary { Entry }
 import ./glossed_story { gloss_story }
 import ./languages { Language }
 import ./lines { Line }
+import ./parts { Part }
 import ./sample
 import ./stories { Story }
 import ./trails { Trail }
@@ -66,4 +67,15 @@ test "every part has one meaning beneath it, however the rows wrap" (choices: Li
     expect starts(pair[0]) == starts(pair[1])
     expect pair[1].char_count() <= indent.size + row_width
   }
+}
+
+test "the columns line up whatever a meaning is" (typed: Text) {
+  meaning = parts.read_meaning("{typed.first_bytes(20)}x") else panic("it has a letter")
+  var line = Line { id: 1 }, trail = Trail()
+  line.retype("Ko omi", 0, edit trail)
+  line.words[0].confirm([Part { form: "ko", meaning }])
+  story = Story { lines: [line] }
+  block = line_block(gloss_story(story, sample.sovemi())[0], true)
+  [_, forms, meanings] = block.lines() else panic("there's one row of each")
+  expect display_width(forms) - "omi".size == display_width(meanings) - "grandmother".size
 }

@@ -11,7 +11,8 @@ import ../rules/stories { Story }
 import ./screens { Screen }
 
 // `position` is the story's place in its language's list.
-data Filed is Json { language_id: Text, position: Int, story: Story }
+data Filed { language_id: Text, position: Int, story: Story }
+Filed is Json { is_saved = true }
 
 pub data Listed { key id: Text, name: Text }
 

@@ -1,0 +1,40 @@
+import ./copies { SavedCopy, read_file }
+import ./sample_stories
+
+// The first version saved this copy of the sample.
+const first_version: Str = embed "first_version.json"
+
+fn with_meaning(before: Str, escaped: Str) -> SavedCopy {
+  edited = first_version.replace("\"meaning\":\"{before}\"", "\"meaning\":\"{escaped}\"")
+  read_file(edited) else panic("it can be read")
+}
+
+fn meanings_of(saved: SavedCopy, line: Int, word: Int) -> List<Meaning?> {
+  reading = saved.stories[0].lines[line].words[word].confirmed else panic("it's confirmed")
+  reading.map(part => copy part.meaning)
+}
+
+test "a copy from the first version opens with all that it had" {
+  expect read_file(first_version)
+    == SavedCopy { language: sample_stories.language(), stories: [sample_stories.rain()] }
+}
+
+test "an old meaning that held a break has its words joined" {
+  saved = with_meaning("rain", each(`wet\nsky`, `wet\tsky`, `wet\u00a0sky`))
+  expect meanings_of(saved, 0, 1) == ["wet.sky", "big"]
+  expect saved.language.dictionary.look_up("vesh", true).map(entry => Text(entry.meaning))
+    == ["wet.sky"]
+}
+
+test "an old meaning that said nothing is unknown, and only that entry is left out" {
+  (before, expected): (Str, List<Meaning?>) = each(("rain", [none, "big"]), ("big", ["rain", none]))
+  saved = with_meaning(before, each("?", `\u00a0`, `\n`))
+  expect meanings_of(saved, 0, 1) == expected
+  expect saved.language.dictionary.entries()
+    == sample_stories.language().dictionary.entries().filter(entry => entry.meaning != before)
+}
+
+test "an old reading that was edited so as not to spell its word is dropped" {
+  saved = read_file(first_version.replace(`"form":"vesh"`, `"form":"sefa"`)) else panic("it opens")
+  expect saved.stories[0].lines[0].words.map(word => word.confirmed is none) == [false, true, false]
+}
