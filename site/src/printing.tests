@@ -1,5 +1,5 @@
-import test_tabs { BrowserTab, css }
-import ./helpers { choose_word, open_page }
+import test_tabs { BrowserTab, css, wait }
+import ./helpers { choose_word, meanings, open_page }
 
 with test_tabs
 
@@ -64,6 +64,35 @@ test "parts and meanings wrap together, on the screen and on paper" {
     expect not tab.is_visible("Line 1") and not tab.is_visible("Undo")
     if width < 1100 { expect_aligned(tab, ".printed-line:first-of-type") }
   }
+}
+
+// Past 30 lines, the editor skips those that are far off the screen. test/sheets.mjs checks where
+// such a story breaks across sheets of paper.
+test "a long story's lines are all aligned, checked and printed" {
+  set_time_limit(120s)
+  wide = "Omibolemneŋo ".repeat(2) + "dovukivazupesoke omibolemzudotaŋo pelakivami"
+  tab = open_page()
+  tab.click("Add a line")
+  tab.paste("Line 7", "Omi nomeli.\n".repeat(32) + "{wide}\nHanota zira.")
+  expect tab.count(css(".long > .line")) == 40 and tab.is_focused("Line 40")
+  for width in [1100, 340] {
+    tab.resize(width, 800)
+    tab.click("Line 1")
+    tab.click("Line 40")
+    wait(1s)
+    expect_aligned(tab, ".line:nth-child(39)")
+  }
+
+  choose_word(tab, 40, 1)
+  tab.click("Read as hano-ta: fire-at")
+  expect meanings(tab, 40) == "fire at ?"
+
+  tab.click("Line 1")
+  tab.set_printing(true)
+  expect tab.texts(css(".count")) == List.filled_by(40, at => "{at + 1}")
+  expect printed(tab, 20, ".meaning") == "grandmother sleep NOW"
+  expect printed(tab, 40, ".meaning") == "fire at ?"
+  expect_aligned(tab, ".printed-line:nth-of-type(39)")
 }
 
 test "the story is copied and downloaded as aligned text" {
