@@ -3,6 +3,7 @@ import unicode { display_width, pad_end }
 import ./glossed_story { GlossedLine }
 import ./glosses { Gloss }
 import ./handouts { Handout, unchosen_mark }
+import ./parts { Part }
 
 const row_width = 72
 const indent = "    "
@@ -36,8 +37,18 @@ fn line_block(line: GlossedLine, shows_parts: Bool) -> Text {
 }
 
 fn columns_of(word: Gloss) -> List<Column> {
+  // Each part has a column of its own, with its own meaning in it.
+  claim result.size == word.parts.size
+  claim every at, part in word.parts {
+    result[at].shows(part, if at == 0 { "" } else { "-" })
+  }
+
   var columns = List<Column>()
   for at, part in word.parts {
+    invariant columns.size == at and every done in 0..at {
+      columns[done].shows(word.parts[done], if done == 0 { "" } else { "-" })
+    }
+
     is_last = at == word.parts.size - 1
     hyphen = if at == 0 { "" } else { "-" }
     mark = if is_last and word.status == :to_choose { unchosen_mark } else { "" }
@@ -53,6 +64,10 @@ fn columns_of(word: Gloss) -> List<Column> {
 
   columns[0].room = columns.sum(column => column.width)
   columns
+}
+
+spec fn Column.shows(self, part: Part, hyphen: Str) -> Bool {
+  @form.starts_with("{hyphen}{part.form}") and @meaning.starts_with("{hyphen}{part.label()}")
 }
 
 fn wrap(columns: [Column], width: Int) -> List<List<Column>> {

@@ -2,7 +2,6 @@ import ./dictionary { Entry }
 import ./glossed_story { gloss_story }
 import ./languages { Language }
 import ./lines { Line }
-import ./parts { Part }
 import ./sample
 import ./stories { Story }
 import ./trails { Trail }
