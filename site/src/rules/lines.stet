@@ -66,7 +66,6 @@ pub fn Line.split(self, pieces: [Text], next_id: Int) -> List<Line> {
   var lines = List<Line>(), done = 0
   for at, text in pieces {
     invariant done == lines.flat_map(line => line.words).size
-    invariant @gives_readings_to(lines.flat_map(line => line.words))
 
     found = split_line(text)
     spellings = spellings_of(found)

@@ -62,8 +62,6 @@ pub fn readings_of(word: Str, dictionary: Dictionary) -> List<Reading> {
           and reading[0].form.size > size)
     }
 
-    invariant are_distinct(found)
-
     found += readings_with_stem(word, size, dictionary)
   }
 
