@@ -13,10 +13,11 @@ no server. Your work stays in your browser unless you save a copy, export it or 
 
 It's written in Stet, whose pages are experimental, and has only been tried in Chromium.
 
-    stet run --watch    # serves it at http://127.0.0.1:8080
-    stet test           # runs the tests, some of them in Chromium
-    stet prove          # proves the claims
-    stet release        # writes the site to site/dist
+    stet run --watch       # serves it at http://127.0.0.1:8080
+    stet test              # runs the tests, some of them in Chromium
+    stet test --scripts    # also prints a long story to PDF, with node and Chromium
+    stet prove             # proves the claims
+    stet release           # writes the site to site/dist
 
 ## Using it
 
@@ -35,31 +36,58 @@ It's written in Stet, whose pages are experimental, and has only been tried in C
 **Every part has exactly one meaning beneath it, and the two wrap together.** A meaning is a field
 of its part, and the two are drawn as one box.
 
-- Proved: the parts that are worked out for a word spell that word, and each has one label with no
-  space or hyphen in it. Plain text only wraps between whole columns, and loses none.
+- Proved: the parts that are worked out for a word spell that word, and each has one label. That's
+  “?” just if the part is unknown, and it never has a space, a line break, a tab or a hyphen. In
+  plain text each part gets a column with its own label, and rows only wrap between whole columns,
+  losing none.
+- Checked whenever a meaning is typed, imported or read back: it has a letter or digit that shows,
+  and none of those breaks. A saved copy that fails this is refused.
 - Tested: that the columns line up. Chromium measures them at a few widths, on the screen and with
-  the print styles, and the plain text is checked on generated sentences.
+  the print styles, in stories of 6 and 40 lines. The plain text's padding is checked on generated
+  sentences and meanings. A story of 38 lines is printed to PDF on four sizes of paper, and no part
+  is on a different sheet from its meaning.
 
 **Unknown parts are never given a guessed meaning.**
 
 - Proved: the readings that are found are exactly those that the dictionary and the ending order
-  allow. An unconfirmed word gets one of those if there is one, and otherwise a single “?”. It's only
-  called “one reading” if there's no other, and “confirmed” if it has a confirmed reading.
-- Tested: the form for adding parts, where a part that's left blank stays “?”, and the import, which
-  leaves out a row that has no meaning or type.
+  allow, each once, with longer stems first. Every unconfirmed word of a story gets one of those if
+  there is one, and otherwise a single “?”. It's called “one reading” just if there's no other, and
+  only called “confirmed” if it has a confirmed reading. The printout is given those same glosses.
+- Proved: “Confirm the words with one reading” confirms exactly those, and leaves a word with
+  several to a person. In the form for adding parts, a part whose field is empty stays unknown.
+- Tested: that the screen, the printout and the plain text show “?” for a dozen kinds of unknown
+  word. The form only fills in a meaning if looking the part up finds just one, which is proved, but
+  the lookup is only tested. So is the import, which leaves out a row that has no meaning or type.
 
 **A confirmed reading is never replaced when the dictionary changes.** It's kept in the story as a
 copy of its parts and meanings. A padlock shows when the dictionary has come to differ.
 
 - Proved: with any dictionary at all, a story's confirmed words are glossed as they were confirmed.
-  Confirming a line's words, or one word throughout a line, leaves those that are confirmed already.
-  When an edited line's words are matched with its old ones, each confirmed reading is kept or set
-  aside, and none is changed or copied.
-- Tested: that it's kept on the right one of two identical words, and through splitting a line,
-  Undo, a reload and a saved copy.
+  Confirming one word changes no other. Confirming a line's words, or one word throughout a story,
+  leaves those that are confirmed already.
+- Checked by the compiler, for every handler: only the Story screen calls the function that edits a
+  story, and only its word panel unconfirms a word. The one dictionary change that it can make is
+  adding a word's parts, which is proved to confirm only that word.
+- Tested: that each of nine kinds of dictionary change, and its Undo, leaves the saved stories byte
+  for byte as they were. That's what covers state/archive.stet itself, which writes the records.
 
-The proofs are about the functions in site/src/rules. Finding the words in a sentence, editing the
-dictionary, saving, and all that the page draws are only tested.
+**A confirmed reading stays on its own word while the line is edited.**
+
+- Proved, of each edit: the words in front of it and after it keep their readings. Any other word
+  is unconfirmed, or has the reading of a word with its spelling that the line had, and no two get
+  the same one. Identical words that come back together do so in their old order. Splitting a line
+  gives each word the reading of the one that was in its place, or none if it's now spelled
+  differently.
+- Tested: how those edits add up. Every four-word line over three spellings is erased in three ways
+  and typed again, and generated keys are typed around confirmed words. Undo, a reload and a saved
+  copy are tested too.
+
+It's also proved that deleting a story or a language comes only after a yes.
+
+The proofs are about the functions in site/src/rules, and about which calls the page may make. They
+cover calls that return, and those about the page rest on Stet's experimental model of it. Finding
+the words in a sentence, editing the dictionary, saving, upgrading old data, and all that the page
+draws are only tested.
 
 ## Choices where the brief is silent
 
@@ -71,6 +99,12 @@ dictionary, saving, and all that the page draws are only tested.
   such parts to the dictionary.
 - A confirmed word that's respelled or deleted gets its reading back if it's typed again before the
   cursor leaves the line. A word that's moved to another line has to be confirmed again.
+- If identical words that were read differently are deleted, they stay unconfirmed until as many
+  have been typed again, since one alone might be any of them. They then get their readings in their
+  old order. One that's only respelled where it stands gets its own back as soon as it's mended.
+- The first version let in meanings that looked unknown or blank, or held a line break. What it
+  saved still opens. A break becomes a dot, and a meaning with no letter or digit becomes unknown in
+  a story, while its entry is left out of the dictionary. That version can't read what this saves.
 - Capitals make no difference. An apostrophe is a letter unless it's a quotation mark, and a full
   stop or a colon between letters is part of the word. A typed hyphen marks the end of a part,
   unless the dictionary has it inside one.
@@ -82,8 +116,9 @@ dictionary, saving, and all that the page draws are only tested.
 ## The code
 
 In site/src, rules/ has the types, the plain functions and their claims, state/ has what's saved and
-selected, and views/ draws it. The page's tests are beside app.stet. saved/ records the layout of
-saved data, so that a later version can still read it.
+selected, and views/ draws it. The page's tests are beside app.stet, which has the claims about
+what the page may call, and test/sheets.mjs checks the printed sheets. saved/ records the layout of
+saved data, so that a later version can still read it, and rules/upgrades.stet reads the first's.
 
 The page uses Stet's look, data_table, sortable, undo, uploads, icons, dialog, toasts, tabs, menus,
 tooltips, shortcuts and list_keys. It leaves out three parts that might have fitted:
