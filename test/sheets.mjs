@@ -26,7 +26,7 @@ const rows = [...Array(16).fill(shortLine), longLine, ...Array(16).fill(shortLin
 const partCount = 32 * 21 + 25 * 17;
 
 async function main(page) {
-  await page.send("Page.navigate", { url: process.env.URL });
+  await page.send("Page.navigate", { url: `http://127.0.0.1:${server.address().port}/` });
   await page.run(startStory, rows.join("\n"));
 
   for (const screen of ["Story", "Print"]) {
@@ -114,7 +114,7 @@ function inksOnEachSheet(pdf) {
 function serveSite() {
   const types = { ".html": "text/html", ".js": "text/javascript", ".css": "text/css" };
   return createServer((request, response) => {
-    const { pathname } = new URL(request.url, process.env.URL);
+    const { pathname } = new URL(request.url, "http://127.0.0.1");
     const file = join(process.env.SITE, pathname === "/" ? "index.html" : pathname);
     try {
       const body = readFileSync(file);
@@ -122,7 +122,7 @@ function serveSite() {
     } catch {
       response.writeHead(404).end();
     }
-  }).listen(process.env.PORT, "127.0.0.1");
+  }).listen(0, "127.0.0.1");
 }
 
 // Opens a tab, and drives it by the DevTools protocol over a pair of pipes.

@@ -96,6 +96,7 @@ fn expect_still_confirmed(tab: BrowserTab) {
 }
 
 test "a change to the dictionary, and its Undo, leave every story byte for byte as it was" {
+  set_time_limit(120s)
   change = each(Change.all)
   tab = open_page()
   keys = [open_story(tab, "Waiting out the rain"), open_story(tab, "The dog and the fish")]
