@@ -85,3 +85,13 @@ test "a form that's left half filled changes nothing, and doesn't follow to the 
   expect tab.value("Meaning of zirata") == ""
   expect meanings(tab, 6) == "?"
 }
+
+test "an ending that's cut off doesn't get the meaning of an earlier one that's spelled the same" {
+  tab = open_word("hanotazuta")
+  tab.click("Cut after hano")
+  tab.click("Cut after hanota")
+  tab.click("at (Case ending)")
+  tab.click("Cut after hanotazu")
+  tab.click("Confirm")
+  expect meanings(tab, 6) == "? at become ?"
+}
