@@ -34,6 +34,16 @@ pub fn Draft.toggle_cut(edit self, start: Int, dictionary: Dictionary) {
 
 // A piece that's still there keeps what was typed for it.
 pub fn Draft.split_into(edit self, forms: [Form], dictionary: Dictionary) {
+  // Nothing is guessed. Each piece is new, or was at this very place in the word.
+  spec old_forms = old @pieces.map(piece => piece.form)
+  claim @pieces.size == forms.size
+  claim every at, piece in @pieces {
+    piece.form == forms[at]
+      and (piece == new_piece(forms[at], at == 0, dictionary) or any was, before in old @pieces {
+        piece == before and bytes_in(old_forms[..was]) == bytes_in(forms[..at])
+      })
+  }
+
   var pieces = List<Piece>()
   for at, form in forms {
     alike = if at == 0 {
@@ -49,6 +59,9 @@ pub fn Draft.split_into(edit self, forms: [Form], dictionary: Dictionary) {
 
   @pieces = pieces
 }
+
+// Hyphens aren't counted, since a cut takes one away.
+fn bytes_in(forms: [Form]) -> Int { forms.sum(form => form.bytes.count(byte => byte != '-')) }
 
 // A meaning is only filled in if it's the one meaning that the dictionary has for the form.
 fn new_piece(form: Form, is_stem: Bool, dictionary: Dictionary) -> Piece {

@@ -34,3 +34,34 @@ test "a draft says when its endings couldn't follow its stem" {
   draft.pieces[0].role = :stem(:verb)
   expect not draft.is_out_of_order(sovemi)
 }
+
+// Each step makes or mends the cut before a letter, or types a meaning for the piece that it's in.
+type Spot = Int where 1 <= it < 7
+data Step { letter: Spot, is_cut: Bool }
+
+// The letters that each piece covers.
+fn Draft.spans(self) -> List<(Int, Int)> {
+  List.filled_by(@pieces.size, at => {
+    start = @pieces[..at].sum(piece => piece.form.size)
+    (start, start + @pieces[at].form.size)
+  })
+}
+
+test "however a word is cut, a piece has just the meaning typed for its own letters" (
+  steps: List<Step>,
+) {
+  var draft = Draft(Word("xaaxaxa"), sovemi), given = Map<(Int, Int), Text>()
+  for number, step in steps {
+    if step.is_cut {
+      draft.toggle_cut(step.letter, sovemi)
+      given.retain((span, _) => draft.spans().has(span))
+    } else {
+      at = draft.spans().count(((_, end)) => end <= step.letter)
+      draft.pieces[at].meaning = "{number}"
+      given[draft.spans()[at]] = "{number}"
+    }
+
+    expect draft.pieces.map(piece => piece.meaning)
+      == draft.spans().map(span => Text(given.get(span) else ""))
+  }
+}
