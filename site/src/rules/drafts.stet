@@ -44,20 +44,18 @@ pub fn Draft.split_into(edit self, forms: [Form], dictionary: Dictionary) {
       })
   }
 
-  var pieces = List<Piece>()
-  for at, form in forms {
-    alike = if at == 0 {
-      @pieces.first_items(1)
-    } else {
-      @pieces.last_items(max(0, @pieces.size - 1))
-    }
+  @pieces = List.filled_by(forms.size, at => {
+    @piece_at(bytes_in(forms[..at]), forms[at]) else new_piece(forms[at], at == 0, dictionary)
+  })
+}
 
-    pieces.push(
-      alike.first_where(piece => piece.form == form) else new_piece(form, at == 0, dictionary)
-    )
+fn Draft.piece_at(self, start: Int, form: Form) -> Piece? {
+  forms = @pieces.map(piece => piece.form)
+  for at, piece in @pieces {
+    if piece.form == form and bytes_in(forms[..at]) == start { return piece }
   }
 
-  @pieces = pieces
+  none
 }
 
 // Hyphens aren't counted, since a cut takes one away.
