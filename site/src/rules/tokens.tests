@@ -42,3 +42,8 @@ test "the tokens add up to the line" (presses: List<Key>) {
     expect tokens.map(token => token.text()).join("") == line
   }
 }
+
+test "a word after speech keeps its own apostrophe" {
+  expect words_in("‘Yenpeya!’ ko' selata") == ["Yenpeya", "ko'", "selata"]
+  expect words_in("‘omi pela’ ko'") == ["omi", "pela", "ko'"]
+}
