@@ -47,3 +47,30 @@ test "a word after speech keeps its own apostrophe" {
   expect words_in("‘Yenpeya!’ ko' selata") == ["Yenpeya", "ko'", "selata"]
   expect words_in("‘omi pela’ ko'") == ["omi", "pela", "ko'"]
 }
+
+data Written { has_stop: Bool }
+
+// `ends_sentence` puts a mark in front of the closing quote, so that it can't be a letter.
+data Stretch { words: List<Written>, is_speech: Bool, ends_sentence: Bool }
+
+table Style | open: Str | close: Str | stop: Str {
+  straight  | "'"       | "'"        | "'"
+  curly     | "‘"       | "’"        | "’"
+  mixed     | "‘"       | "’"        | "'"
+}
+
+test "words are found as they were written, wherever a reader could tell where speech ends" (
+  stretches: List<Stretch>,
+  style: Style,
+) {
+  var line = "", expected = List<Text>()
+  for stretch in stretches.filter(it => not it.words.is_empty()) {
+    words = stretch.words.map(word => if word.has_stop { "ko{style.stop}" } else { "ko" })
+    mark = if stretch.ends_sentence or style.close == style.stop { "!" } else { "" }
+    said = "{words.join(" ")}{mark}"
+    line += if stretch.is_speech { "{style.open}{said}{style.close} " } else { "{said} " }
+    expected += words
+  }
+
+  expect words_in(line) == expected
+}
