@@ -60,27 +60,30 @@ fn leading_word(text: Str) -> Str {
 
 fn is_apostrophe(c: Char) -> Bool { c is '\'' | '’' }
 
-// An apostrophe at the end of a word is a letter, unless it closes speech in single quotes. Each
-// opening quote is closed by the last apostrophe before the next one opens.
+// An apostrophe at the end of a word is a letter, unless it closes speech in single quotes.
 fn close_single_quotes(edit tokens: List<Token>) {
-  var last_apostrophe: Int? = none
-  for at in reverse 0..tokens.size {
-    if last_apostrophe is none and can_close_quote(tokens[at]) { last_apostrophe = at }
-    if tokens[at].before.chars.any(c => c is '\'' | '‘') {
-      if last_apostrophe is some(closing) { tokens[closing].give_up_apostrophe() }
-      last_apostrophe = none
+  var end = tokens.size
+  for start in reverse 0..tokens.size {
+    if not tokens[start].before.chars.any(c => c is '\'' | '‘') { continue }
+    if word_with_closing_quote(tokens[start..end]) is some(at) {
+      tokens[start + at].give_up_apostrophe()
     }
+
+    end = start
   }
 }
 
-fn can_close_quote(token: Token) -> Bool {
-  token.after.chars.any(is_apostrophe)
-    or token.letters.ends_with("'")
-    or token.letters.ends_with("’")
+// `speech` runs from one opening quote to the next. A quote that follows other punctuation closes
+// it for certain. Otherwise the last apostrophe does, and one that matches the opening quote is
+// best.
+fn word_with_closing_quote(speech: [Token]) -> Int? {
+  if speech.any(token => token.after.chars.any(is_apostrophe)) { return none }
+  (matching, other) = if speech[0].before.contains("‘") { ("’", "'") } else { ("'", "’") }
+  speech.find_last_where(token => token.letters.ends_with(matching))
+    else speech.find_last_where(token => token.letters.ends_with(other))
 }
 
 fn Token.give_up_apostrophe(edit self) {
-  if @after.chars.any(is_apostrophe) { return }
   quote = if @letters.ends_with("'") { "'" } else { "’" }
   @letters = Text(@letters.trim_suffix(quote))
   @after = "{quote}{@after}"
