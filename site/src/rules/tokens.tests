@@ -74,3 +74,10 @@ test "words are found as they were written, wherever a reader could tell where s
 
   expect words_in(line) == expected
 }
+
+fn spellings_in(line: Str) -> List<Text> { words_in(line).map(word => spelling_of(word)) }
+
+test "a word processor's hyphens don't cut a word in two" {
+  expect spellings_in("ko\u{ad}va") == ["kova"]
+  expect spellings_in("kova\u{2011}su") == ["kova-su"]
+}
