@@ -81,3 +81,17 @@ test "a word processor's hyphens don't cut a word in two" {
   expect spellings_in("ko\u{ad}va") == ["kova"]
   expect spellings_in("kova\u{2011}su") == ["kova-su"]
 }
+
+const unseen = ["", "\u{ad}", "\u{200b}", "\u{200d}", "\u{2060}", "\u{fe0f}", "\u{feff}"]
+const hyphens = ["-", "\u{2010}", "\u{2011}"]
+type Unseen = Int where 0 <= it < unseen.size
+type Hyphen = Int where 0 <= it < hyphens.size
+
+test "two lines that look the same have the same words" (presses: List<(Key, Unseen, Hyphen)>) {
+  typed = presses.map(((key, _, _)) => Text(keys[key])).join("")
+  pasted = presses.map(((key, extra, hyphen)) => {
+    keys[key].replace("-", hyphens[hyphen]) + unseen[extra]
+  })
+
+  expect spellings_in(pasted.join("")) == spellings_in(typed)
+}
