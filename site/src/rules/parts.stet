@@ -70,12 +70,12 @@ pub fn after_part(word: Str, form: Str) -> Str? {
 
 // Reads a form that someone typed, such as "-Ta". It's none unless that's a single word.
 pub fn read_form(typed: Str) -> Form? {
-  letters = unicode.trim_where(unicode.trim(typed), c => c == '-')
+  letters = unicode.trim_where(unicode.trim(tokens.spelling_of(typed)), c => c == '-')
 
   // The letter in front lets an ending begin with an apostrophe.
   [token] = tokens.split_line("a{letters}") else return none
   if token.after != "" { return none }
-  Form.of(tokens.spelling_of(letters))
+  Form.of(letters)
 }
 
 // Reads a meaning that someone typed. Its words are joined with dots, as linguists join them. It's

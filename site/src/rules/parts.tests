@@ -6,6 +6,7 @@ test "parts spell a word only if they're all of it" {
 
 test "a form is one word, without its capitals or outer hyphens" {
   expect read_form(" -Ta ") == "ta"
+  expect read_form("\u{2011}t\u{ad}a") == "ta"
   expect read_form("luve-luve") == "luve-luve"
   expect read_form("-’ni") == "'ni"
   expect read_form(each("", "-", "two words", "ko!", "(ko)")) is none

@@ -7,10 +7,17 @@ pub data Token { before: Text, letters: Text, after: Text }
 
 pub fn Token.text(self) -> Text { "{@before}{@letters}{@after}" }
 
-// The way that the dictionary writes these letters. Capitals, curly apostrophes and the two ways
-// of typing a letter such as ṉ all make no difference.
+// The way that the dictionary writes these letters. Capitals, curly apostrophes, the kind of hyphen
+// and the two ways of typing a letter such as ṉ all make no difference. Nor does a character that
+// can't be seen, such as a word processor's soft hyphen.
 pub fn spelling_of(letters: Str) -> Text {
-  unicode.nfc(unicode.lower(letters)).replace("’", "'").replace("ʼ", "'")
+  var plain = ""
+  for c in letters.chars {
+    if unicode.is_default_ignorable(c) { continue }
+    plain.push_char(if is_hyphen(c) { '-' } else if c is '’' | 'ʼ' { '\'' } else { c })
+  }
+
+  unicode.nfc(unicode.lower(plain))
 }
 
 pub fn split_line(line: Str) -> List<Token> {
@@ -31,7 +38,7 @@ pub fn split_line(line: Str) -> List<Token> {
 }
 
 fn split_at_word(text: Str) -> (Str, Str) {
-  unicode.split_prefix_where(text, c => not unicode.is_word_char(c))
+  unicode.split_prefix_where(text, c => not is_letter(c))
 }
 
 // Whatever follows the last space between two words belongs to the second.
@@ -45,10 +52,11 @@ fn split_gap(gap: Str) -> (Str, Str) {
 fn leading_word(text: Str) -> Str {
   var size = 0, is_after_joiner = false
   for (at, c) in unicode.char_indices(text) {
-    if unicode.is_word_char(c) or (is_apostrophe(c) and not is_after_joiner) {
+    if unicode.is_default_ignorable(c) { continue }
+    if is_letter(c) or (is_apostrophe(c) and not is_after_joiner) {
       size = at + "{c}".size
       is_after_joiner = false
-    } else if c is '-' | '.' | ':' and not is_after_joiner {
+    } else if (is_hyphen(c) or c is '.' | ':') and not is_after_joiner {
       is_after_joiner = true
     } else {
       break
@@ -57,6 +65,13 @@ fn leading_word(text: Str) -> Str {
 
   text.first_bytes(size)
 }
+
+// Digits and accents count too.
+fn is_letter(c: Char) -> Bool {
+  unicode.is_word_char(c) and not unicode.is_default_ignorable(c)
+}
+
+fn is_hyphen(c: Char) -> Bool { c is '-' | '\u{2010}' | '\u{2011}' }
 
 fn is_apostrophe(c: Char) -> Bool { c is '\'' | '’' }
 

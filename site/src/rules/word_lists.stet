@@ -3,6 +3,7 @@ import csv
 import unicode
 import ./dictionary { Dictionary, Entry, Kind, Role }
 import ./parts { read_form, read_meaning }
+import ./tokens { spelling_of }
 
 const headings: List<Text> = ["part", "meaning", "type", "note"]
 
@@ -57,7 +58,7 @@ fn read_entry(cells: [Text], dictionary: Dictionary) -> Entry {
     why: "has the type “{cells[2]}”, which isn't a kind of word or a group of endings.",
   }
 
-  if role is :stem(_) and cells[0].starts_with("-") {
+  if role is :stem(_) and spelling_of(cells[0]).starts_with("-") {
     fail BadRow { why: "is written as an ending, but its type is a stem's." }
   }
 
