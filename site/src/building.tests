@@ -1,5 +1,5 @@
 import test_tabs { BrowserTab, css, role }
-import ./helpers { choose_word, meanings, open_page, row, statuses }
+import ./helpers { choose_word, look_up, meanings, open_page, row, statuses }
 
 with test_tabs
 
@@ -94,4 +94,19 @@ test "an ending that's cut off doesn't get the meaning of an earlier one that's 
   tab.click("Cut after hanotazu")
   tab.click("Confirm")
   expect meanings(tab, 6) == "? at become ?"
+}
+
+test "a part that ends in a colon can be changed in the dictionary once it's been added" {
+  tab = open_word("wa:su")
+  tab.click("Cut as wa:-su")
+  tab.type("Meaning of wa:", "cave")
+  tab.type("Type of wa:", "noun")
+  tab.click("Add and confirm")
+  tab.click("Dictionary")
+  _ = look_up(tab, "cave")
+  tab.click("Change wa:, cave")
+  tab.type("Longer note", "a shelter")
+  tab.click("Save")
+  expect tab.texts(role(:alert)) == []
+  expect look_up(tab, "cave") == ["wa:|cave|noun|a shelter|1"]
 }
