@@ -1,5 +1,6 @@
-import ./parts { Part, spells }
+import ./parts { Part, read_form, spells }
 import ./sample
+import ./tokens { spelling_of, split_line }
 
 fn hints(word: Str) -> List<Text> {
   likely_splits(word, sample.sovemi()).map(split => {
@@ -30,4 +31,20 @@ test "any cuts give parts that spell the word, and lead back to those cuts" (is_
   forms = cut_at(word, cuts)
   expect spells(forms.map(form => Part { form, meaning: none }), word)
   expect cuts_between(forms, word) == cuts
+}
+
+const keys = ["a", "ŋ", "N", "\u{331}", "2", "-", ".", ":", "'"]
+type Key = Int where 0 <= it < keys.size
+
+test "any part that's cut from a word can be typed or imported as it is" (
+  presses: List<(Key, Bool)>,
+) {
+  line = presses.map(((key, _)) => Text(keys[key])).join("")
+  for token in split_line(line) {
+    word = spelling_of(token.letters)
+    starts = letters_of(word).map(letter => letter.start)
+    for form in cut_at(word, starts.filter(start => presses[start % presses.size].1)) {
+      expect read_form(form) == form
+    }
+  }
 }
