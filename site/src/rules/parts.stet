@@ -68,13 +68,12 @@ pub fn after_part(word: Str, form: Str) -> Str? {
   rest.strip_prefix("-") else rest
 }
 
-// Reads a form that someone typed, such as "-Ta". It's none unless that's a single word.
+// Reads a form that someone typed, such as "-Ta". It's none unless it could be in one word.
 pub fn read_form(typed: Str) -> Form? {
   letters = unicode.trim_where(unicode.trim(tokens.spelling_of(typed)), c => c == '-')
 
-  // The letter in front lets an ending begin with an apostrophe.
-  [token] = tokens.split_line("a{letters}") else return none
-  if token.after != "" { return none }
+  // A part is from inside a word, so it may begin with an apostrophe, or end as "wa:" does.
+  if tokens.split_line("a{letters}a").size != 1 { return none }
   Form.of(letters)
 }
 
