@@ -28,3 +28,9 @@ test "a row that lacks something is left out, and nothing is guessed for it" {
 }
 
 test "any text can be read" (text: Text) { _ = read_rows(text, sample.sovemi()) }
+
+test "a note's punctuation doesn't stop a spreadsheet's rows from being read" {
+  note = each("grab, take, steal, nick, pinch", "as in \"zira luve\"", "\"quickly\", they say")
+  expect read_rows("zira\tsnatch\tverb\t{note}\n", sample.sovemi())
+    == WordList { entries: [Entry { form: "zira", meaning: "snatch", role: :stem(:verb), note }] }
+}
