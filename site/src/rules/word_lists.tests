@@ -34,3 +34,24 @@ test "a note's punctuation doesn't stop a spreadsheet's rows from being read" {
   expect read_rows("zira\tsnatch\tverb\t{note}\n", sample.sovemi())
     == WordList { entries: [Entry { form: "zira", meaning: "snatch", role: :stem(:verb), note }] }
 }
+
+const marks = ["a", " b", ", c", ";", "|", " \"d\"", "6\"", "'"]
+type Mark = Int where 0 <= it < marks.size
+
+test "pasted rows are read whatever punctuation is in their notes" (notes: List<List<Mark>>) {
+  entries = notes.map(note => Entry {
+    form: "zira",
+    meaning: "snatch",
+    role: :stem(:verb),
+    note: note.map(mark => Text(marks[mark])).join("").trim(),
+  })
+
+  // A spreadsheet copies a cell as it is, unless it has a tab or a line break in it.
+  rows = entries.map(entry => "zira\tsnatch\tverb\t{entry.note}\n").join("")
+  pasted = read_rows(rows, Dictionary {})
+  expect pasted.problems.is_empty() and pasted.entries.size == entries.size
+  for at, entry in entries {
+    // One that's all in quotes can't be told from one that the spreadsheet has quoted.
+    if not entry.note.starts_with("\"") { expect pasted.entries[at] == entry }
+  }
+}
