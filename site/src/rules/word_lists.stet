@@ -26,8 +26,28 @@ pub fn write(dictionary: Dictionary) -> Text {
 
 // Reads a CSV file, or the rows that a spreadsheet copies, with or without their headings.
 pub fn read_rows(text: Str, dictionary: Dictionary) -> WordList {
-  separator = csv.guess_separator(text)
-  rows = csv.rows(csv.repair(text, separator), separator) catch error {
+  // A note's punctuation can mislead the guess, and a spreadsheet copies quotes just as they are.
+  ways: List<(csv.Separator, csv.QuoteMode)> = [
+    (',', :allow_stray), ('\t', :allow_stray), ('\t', :off),
+  ]
+  guess = (csv.guess_separator(text), csv.QuoteMode.allow_stray)
+  var best = read_as(text, guess.0, guess.1, dictionary)
+  for (separator, quotes) in ways.filter(way => way != guess and text.has(way.0)) {
+    list = read_as(text, separator, quotes, dictionary)
+    if list.entries.size > best.entries.size { best = list }
+  }
+
+  best
+}
+
+fn read_as(
+  text: Str,
+  separator: csv.Separator,
+  quotes: csv.QuoteMode,
+  dictionary: Dictionary,
+) -> WordList {
+  repaired = csv.repair(text, separator, csv.Leniency { quotes })
+  rows = csv.rows(repaired, separator) catch error {
     return WordList { problems: ["The rows can't be read: {error}"] }
   }
 

@@ -51,7 +51,10 @@ test "pasted rows are read whatever punctuation is in their notes" (notes: List<
   pasted = read_rows(rows, Dictionary {})
   expect pasted.problems.is_empty() and pasted.entries.size == entries.size
   for at, entry in entries {
-    // One that's all in quotes can't be told from one that the spreadsheet has quoted.
-    if not entry.note.starts_with("\"") { expect pasted.entries[at] == entry }
+    // A note in quotes can't be told from one that the spreadsheet has quoted, nor a ' before a
+    // number from the one that Export puts there.
+    if not entry.note.starts_with("\"") {
+      expect pasted.entries[at] == Entry { ..entry, note: csv.unescape_formula(entry.note) }
+    }
   }
 }
