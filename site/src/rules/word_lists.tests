@@ -58,3 +58,7 @@ test "pasted rows are read whatever punctuation is in their notes" (notes: List<
     }
   }
 }
+
+test "a list whose headings are in another order isn't read back to front" {
+  expect read_rows("Meaning,Part,Type\ndog,dovu,noun\n", sample.sovemi()).entries.is_empty()
+}
