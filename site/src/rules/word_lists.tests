@@ -62,3 +62,16 @@ test "pasted rows are read whatever punctuation is in their notes" (notes: List<
 test "a list whose headings are in another order isn't read back to front" {
   expect read_rows("Meaning,Part,Type\ndog,dovu,noun\n", sample.sovemi()).entries.is_empty()
 }
+
+test "in whatever order the columns are, no cell is taken for another column's" (ranks: [u8; 4]) {
+  order = [0, 1, 2, 3].sorted_by(column => ranks[column])
+  rows = [["Part", "Meaning", "Type", "Note"], ["dovu", "dog", "noun", "tame"]]
+  text = rows.map(row => order.map(column => row[column]).join(",")).join("\n")
+  dog = Entry { form: "dovu", meaning: "dog", role: :stem(:noun), note: "tame" }
+  list = read_rows(text, Dictionary {})
+  if order == [0, 1, 2, 3] {
+    expect list == WordList { entries: [dog] }
+  } else {
+    expect list.entries.is_empty() and not list.problems.is_empty()
+  }
+}
