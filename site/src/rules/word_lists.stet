@@ -58,6 +58,10 @@ fn read_as(
       column => csv.unescape_formula(unicode.trim(row.get(column) else "")),
     )
     is_heading = at == 0 and unicode.lower(cells[2]) == headings[2]
+    if is_heading and not are_in_order(cells) {
+      return WordList { problems: ["The columns have to be in this order: {headings.join(", ")}."] }
+    }
+
     if is_heading or cells.all(cell => cell == "") { continue }
     entry = read_entry(cells, dictionary) catch bad {
       list.problems.push("“{cells[0]}” {bad.why}")
@@ -68,6 +72,15 @@ fn read_as(
   }
 
   list
+}
+
+// A heading may have some other name, such as "English", but not another column's.
+fn are_in_order(found: [Text]) -> Bool {
+  for at, heading in found {
+    if headings.find(unicode.lower(heading)) is some(column) and column != at { return false }
+  }
+
+  true
 }
 
 fn read_entry(cells: [Text], dictionary: Dictionary) -> Entry {
