@@ -128,3 +128,17 @@ test "an exported list is imported into another language, but for the groups tha
   wait(1s)
   expect tab.texts(css(".summary strong")) == ["34 new, 0 already there, 5 left out"]
 }
+
+test "each type that Import lists gives that type, even if a group is named after a kind of word" {
+  tab = open_page()
+  tab.click("Ending order")
+  tab.click("Change Time")
+  tab.type("Name", "Verb")
+  tab.click("Save")
+  tab.click("Dictionary")
+  tab.click("Import")
+  (_, listed) = tab.texts(css("dialog label small"))[0].cut_text("one of these: ")
+  types = (listed else "").trim_suffix(".").split_text(", ").list()
+  tab.type("Rows", types.map(name => "xi,new,{name}").join("\n"))
+  expect tab.texts(css(".summary strong")) == ["12 new, 0 already there, 0 left out"]
+}
