@@ -2,7 +2,7 @@
 import uploads
 import widgets/dialog
 import widgets/toasts
-import ../rules/dictionary { Dictionary, Kind }
+import ../rules/dictionary { Dictionary }
 import ../rules/word_lists { WordList, read_rows }
 import ../state/archive
 
@@ -14,8 +14,9 @@ pub view ImportDialog(on.close) {
 
   live list = read_rows(@rows, archive.language.dictionary)
   live new_count = count_new(@list, archive.language.dictionary)
-  live types = Kind.all.map(kind => Text(kind.label))
-    + archive.language.dictionary.groups.map(group => group.name)
+  live types = [true, false]
+    .flat_map(is_stem => archive.language.dictionary.roles(is_stem))
+    .map(role => role.label())
 
   action open(file: File) {
     restart if running
