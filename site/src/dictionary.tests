@@ -142,3 +142,14 @@ test "each type that Import lists gives that type, even if a group is named afte
   tab.type("Rows", types.map(name => "xi,new,{name}").join("\n"))
   expect tab.texts(css(".summary strong")) == ["12 new, 0 already there, 0 left out"]
 }
+
+test "mending a note doesn't change which reading a story shows" {
+  tab = open_page()
+  tab.click("Dictionary")
+  _ = look_up(tab, "hano")
+  tab.click("Change hano, cook")
+  tab.type("Longer note", "on hot coals")
+  tab.click("Save")
+  tab.click("Story")
+  expect meanings(tab, 2) == "grandmother DOER fish many cook PAST"
+}
