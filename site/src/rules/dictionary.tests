@@ -42,3 +42,17 @@ test "a group keeps its endings when it's renamed, but can't take another's name
   expect dictionary.groups.map(group => group.description())
     == ["On verbs, making nouns", "On nouns and pronouns"]
 }
+
+test "an entry that's changed keeps its place among those that are spelled the same" {
+  entries = [fire, cook, Entry { ..fire, meaning: "ash" }, past, Entry { ..past, meaning: "THEN" }]
+  before = each(entries)
+  after = each(
+    before,
+    Entry { ..before, note: "mended" },
+    Entry { ..before, meaning: "new" },
+    Entry { ..before, role: if before.is_stem() { :stem(:other) } else { before.role } },
+  )
+  var dictionary = with_entries(entries)
+  dictionary.replace(before, after)
+  expect dictionary.entries() == entries.map(entry => if entry == before { after } else { entry })
+}
