@@ -108,18 +108,19 @@ pub fn Dictionary.find_group(self, name: Str) -> Int? {
   @groups.find_where(group => unicode.equals_no_case(group.name, name))
 }
 
-pub fn Dictionary.add(edit self, entry: Entry) {
+// `place` is among the stem's senses or the group's endings. Without one, the entry goes last.
+pub fn Dictionary.add(edit self, entry: Entry, place: Int? = none) {
   Entry { form, meaning, role, note } = entry
   match role {
     :stem(kind) => {
       edit senses = @stems.get_or_insert(form, [])
       if senses.any(it => it.meaning == meaning and it.kind == kind) { fail Refusal.already_there }
-      senses.push(Sense { meaning, kind, note })
+      senses.insert(place else senses.size, Sense { meaning, kind, note })
     }
     :ending(group) => {
       edit endings = @groups[@find_group(group) else fail Refusal.no_such_group].endings
       if endings.any(it => it.form == form and it.meaning == meaning) { fail Refusal.already_there }
-      endings.push(Ending { form, meaning, note })
+      endings.insert(place else endings.size, Ending { form, meaning, note })
     }
   }
 }
@@ -158,14 +159,29 @@ pub fn Dictionary.roles(self, is_stem: Bool) -> List<Role> {
   }
 }
 
-// Nothing changes if the new entry is refused.
+// The new entry takes the old one's place, since their order decides which reading is shown first.
+// Nothing changes if it's refused.
 pub fn Dictionary.replace(edit self, before: Entry?, after: Entry) {
   claim if fails { identical(self, old self) }
 
   var changed = copy self
-  if before is some(entry) { changed.remove(entry) }
-  changed.add(after)
+  var place: Int? = none
+  if before is some(entry) {
+    place = @neighbors_of(after).find_where(it => Entry { ..it, note: entry.note } == entry)
+    changed.remove(entry)
+  }
+
+  changed.add(after, place)
   self = changed
+}
+
+// The entries that this one is filed among.
+fn Dictionary.neighbors_of(self, entry: Entry) -> List<Entry> {
+  if entry.is_stem() {
+    @stems_spelled(entry.form)
+  } else {
+    @endings().filter(it => it.role == entry.role)
+  }
 }
 
 // Changes the group called `before`, keeping its endings, or adds a new one at the end.
