@@ -100,3 +100,16 @@ test "a file that isn't a copy changes nothing" {
   tab.click("Done")
   expect tab.is_disabled("Undo")
 }
+
+test "renaming a language leaves it open, after another was deleted" {
+  tab = open_page()
+  start_language(tab, "Ours")
+  tab.type("Line 1", "omi")
+  start_language(tab, "Spare")
+  pick(tab, "Languages", "Delete this language")
+  tab.click("Delete")
+  pick(tab, "Languages", "Language settings")
+  tab.type("Name of the language", "Theirs")
+  tab.click("Save")
+  expect sentences(tab) == ["omi"]
+}
