@@ -1,4 +1,4 @@
-import test_tabs { css, role, wait }
+import test_tabs { BrowserTab, css, role, wait }
 import ./helpers {
   choose_word, meanings, open_page, pick, sentences, start_language, wait_until_open,
 }
@@ -111,5 +111,37 @@ test "renaming a language leaves it open, after another was deleted" {
   pick(tab, "Languages", "Language settings")
   tab.type("Name of the language", "Theirs")
   tab.click("Save")
+  expect sentences(tab) == ["omi"]
+}
+
+type ListChange = renamed_here | renamed_elsewhere | added_elsewhere
+
+fn rename(tab: BrowserTab, name: Str) {
+  pick(tab, "Languages", "Language settings")
+  tab.type("Name of the language", name)
+  tab.click("Save")
+}
+
+test "however a language came to be open, it stays open when the list changes" {
+  is_deleted_here = each(true, false)
+  change = each(ListChange.all)
+  tab = open_page()
+  start_language(tab, "Ours")
+  tab.type("Line 1", "omi")
+  start_language(tab, "Spare")
+  wait(1s)
+  other = open_page()
+  deleter = if is_deleted_here { tab } else { other }
+  pick(deleter, "Languages", "Delete this language")
+  deleter.click("Delete")
+  wait(1s)
+
+  match change {
+    :renamed_here => rename(tab, "Theirs")
+    :renamed_elsewhere => rename(other, "Theirs")
+    :added_elsewhere => start_language(other, "Another")
+  }
+
+  wait(1s)
   expect sentences(tab) == ["omi"]
 }
