@@ -108,9 +108,7 @@ test "renaming a language leaves it open, after another was deleted" {
   start_language(tab, "Spare")
   pick(tab, "Languages", "Delete this language")
   tab.click("Delete")
-  pick(tab, "Languages", "Language settings")
-  tab.type("Name of the language", "Theirs")
-  tab.click("Save")
+  rename(tab, "Theirs")
   expect sentences(tab) == ["omi"]
 }
 

@@ -76,6 +76,13 @@ task start_with_the_sample {
   file_language(sample_stories.language(), [sample_stories.dog_and_fish(), sample_stories.rain()])
 }
 
+// A language that's only open for being first would be left as soon as the list's order changed.
+task stay_in_the_open_language {
+  run while not @is_loading and @language_id != "" and @language_id != @wanted_language
+
+  open_language(copy @language_id)
+}
+
 pub fn open_language(id: Str) {
   @wanted_language = id
   _ = Storage.set(:local, "open language", id)
