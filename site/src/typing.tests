@@ -77,3 +77,11 @@ test "a reading that Undo has brought back isn't also given to the next twin tha
   press_each(tab, "backspace ctrl+z end space h a n o")
   expect (tab.value("Line 2"), statuses(tab, 2)) == ("hano hano", "confirmed to_choose")
 }
+
+test "a letter's button types into the translation, if that's where the caret is" {
+  tab = open_page()
+  tab.type("Translation of line 1", "She went to ")
+  tab.click("ŋ")
+  expect tab.value("Line 1") == "Omi pelavami sefasu yendota."
+  expect tab.value("Translation of line 1") == "She went to ŋ"
+}
