@@ -85,3 +85,36 @@ test "a letter's button types into the translation, if that's where the caret is
   expect tab.value("Line 1") == "Omi pelavami sefasu yendota."
   expect tab.value("Translation of line 1") == "She went to ŋ"
 }
+
+test "wherever the letters' buttons show, they change the field with the caret and no other" {
+  is_in_dialog = each(false, true)
+  fields: List<Text> = if is_in_dialog {
+    ["Spelling", "Short meaning", "Longer note"]
+  } else {
+    ["Line 1", "Translation of line 1"]
+  }
+
+  tab = open_page()
+  if is_in_dialog {
+    tab.click("Dictionary")
+    tab.click("New stem")
+  }
+
+  for chosen in fields {
+    for field in fields { tab.type(field, "ao") }
+    tab.press_in(chosen, "home")
+    tab.press("right")
+    tab.click("ŋ")
+    expect tab.is_focused(chosen)
+    for field in fields {
+      expect tab.value(field) == if field == chosen { "aŋo" } else { "ao" }
+    }
+  }
+}
+
+test "a letter's button that's pressed by the keyboard types into the sentence" {
+  tab = open_page()
+  tab.type("Line 1", "omi")
+  tab.press_in("ŋ", "enter")
+  expect tab.value("Line 1") == "omiŋ" and tab.is_focused("Line 1")
+}
