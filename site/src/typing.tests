@@ -115,6 +115,10 @@ test "wherever the letters' buttons show, they change the field with the caret a
 test "a letter's button that's pressed by the keyboard types into the sentence" {
   tab = open_page()
   tab.type("Line 1", "omi")
-  tab.press_in("ŋ", "enter")
-  expect tab.value("Line 1") == "omiŋ" and tab.is_focused("Line 1")
+
+  // The click moves this test to Chromium. The simulated browser can't give these buttons the
+  // focus.
+  tab.click("ŋ")
+  press_each(tab, "tab tab tab tab enter")
+  expect tab.value("Line 1") == "omiŋŋ" and tab.is_focused("Line 1")
 }

@@ -3,7 +3,8 @@ import browser
 import unicode
 import ../state/archive
 
-// `field` is the id of the field that they type into. A press leaves the focus and the caret there.
+// They type where the caret is, and a press leaves it there. `field` is the id of the field to use
+// if none has the focus, as when a button is reached by the keyboard.
 pub view LetterKeys(field: Str, ...div) {
   live letters = archive.language.special_letters()
 
@@ -27,7 +28,9 @@ pub view LetterKeys(field: Str, ...div) {
 }
 
 fn type_into(field: Str, letter: Str) {
-  element = document.get_element_by_id(field) else return
+  element = document.query_selector("input:focus, textarea:focus")
+    else document.get_element_by_id(field)
+    else return
   if element.as<HTMLTextAreaElement>() is some(area) {
     area.focus()
     area.set_range_text(letter, area.selection_start, area.selection_end, :end)
