@@ -56,3 +56,22 @@ test "Undo can't erase another tab's work" {
   wait(1s)
   expect sentences(first)[..2] == ["Omi", "Omine luvelem hanota."]
 }
+
+test "Ctrl+Z in another line brings back a deleted sentence with its confirmed readings" {
+  tab = open_page()
+  tab.press_in("Line 1", "ctrl+a")
+  tab.press("backspace")
+  tab.click("Line 2")
+  tab.press("ctrl+z")
+  expect tab.value("Line 1") == "Omi pelavami sefasu yendota."
+  expect statuses(tab, 1) == "confirmed confirmed confirmed confirmed"
+}
+
+test "Ctrl+Z doesn't put back again what the Undo button has put back" {
+  tab = open_page()
+  tab.press_in("Line 1", "ctrl+a")
+  tab.press("backspace")
+  tab.click("Undo")
+  tab.press_in("Line 1", "ctrl+z")
+  expect tab.value("Line 1") == "Omi pelavami sefasu yendota."
+}
