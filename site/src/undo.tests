@@ -1,4 +1,4 @@
-import test_tabs { wait }
+import test_tabs { BrowserTab, wait }
 import ./helpers { choose_word, meanings, open_page, pick, sentences, statuses }
 
 with test_tabs
@@ -74,4 +74,54 @@ test "Ctrl+Z doesn't put back again what the Undo button has put back" {
   tab.click("Undo")
   tab.press_in("Line 1", "ctrl+z")
   expect tab.value("Line 1") == "Omi pelavami sefasu yendota."
+}
+
+const fields = ["Title", "Told by", "Notes", "Line 1", "Translation of line 1"]
+
+// All that these tests can change of the story.
+fn story(tab: BrowserTab) -> (List<Text>, List<Text>, Text) {
+  (fields.map(field => tab.value(field)), sentences(tab), statuses(tab, 1))
+}
+
+type Undoing = button | keys_there | keys_elsewhere
+
+test "every way to undo goes back through the same stories, and skips nothing that was erased" {
+  set_time_limit(120s)
+  way = each(Undoing.all)
+  tab = open_page()
+  for field in fields {
+    var earlier = List<(List<Text>, List<Text>, Text)>()
+    tab.press_in(field, "ctrl+end")
+    for keys in ["space k o", "backspace backspace a", "ctrl+a o m i"] {
+      earlier.push(story(tab))
+      for key in keys.words() { tab.press(key) }
+    }
+
+    for expected in earlier.reversed() {
+      latest = story(tab)
+      undo(tab, way, field)
+      expect story(tab) == expected
+      tab.press_in(field, "ctrl+shift+z")
+      expect story(tab) == latest
+      undo(tab, way, field)
+    }
+  }
+}
+
+fn undo(tab: BrowserTab, way: Undoing, field: Str) {
+  match way {
+    :button => tab.click("Undo")
+    :keys_there => tab.press_in(field, "ctrl+z")
+    :keys_elsewhere => tab.press_in("Line 2", "ctrl+z")
+  }
+}
+
+test "Ctrl+Z in the form for adding parts doesn't reach into the story" {
+  tab = open_page()
+  tab.press_in("Line 1", "ctrl+a")
+  tab.press("x")
+  choose_word(tab, 1, 1)
+  tab.press_in("Meaning of x", "k")
+  for _ in 0..2 { tab.press("ctrl+z") }
+  expect (tab.value("Line 1"), tab.value("Meaning of x")) == ("x", "")
 }
