@@ -6,7 +6,8 @@ with test_tabs
 test "a burst of typing is one step, and undoing it brings back the confirmed readings" {
   tab = open_page()
   expect tab.is_disabled("Undo") and tab.is_disabled("Redo")
-  for typed in ["P", "Pe", "Pela"] { tab.type("Line 1", typed) }
+  tab.press_in("Line 1", "ctrl+a")
+  for key in ["P", "e", "l", "a"] { tab.press(key) }
   tab.click("Undo")
   expect statuses(tab, 1) == "confirmed confirmed confirmed confirmed" and tab.is_disabled("Undo")
   tab.click("Redo")

@@ -7,6 +7,9 @@ import ./checking
 // What has become of each word since the writer came into the line they're typing.
 var trail = Trail()
 
+// Whether the last edit in a field took something out of it.
+var was_erasing = false
+
 pub fn sentence_field(line_id: Int) -> HtmlName { "sentence-{line_id}" }
 pub fn translation_field(line_id: Int) -> HtmlName { "translation-{line_id}" }
 
@@ -34,6 +37,12 @@ pub fn retype(id: Int, text: Str, caret: Int) {
 pub fn start_afresh() {
   @trail = Trail()
   archive.end_step()
+}
+
+// Starting to erase begins a new step, so that Undo can bring back what had just been typed.
+pub fn prepare_to_type(is_erasing: Bool) {
+  if is_erasing and not @was_erasing { archive.end_step() }
+  @was_erasing = is_erasing
 }
 
 pub fn translate(id: Int, text: Str) {

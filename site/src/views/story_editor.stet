@@ -1,6 +1,7 @@
 // The open story, as lines to type in.
 import icons { Icon }
 import widgets/menus
+import widgets/shortcuts
 import ../rules/glossed_story { GlossedLine }
 import ../rules/lines { sentences_in }
 import ../state/archive
@@ -10,7 +11,33 @@ import ./letter_keys { LetterKeys }
 import ./word_tiles { WordTiles }
 
 pub view StoryEditor() {
-  <article class="story" on.focusin={writing.start_afresh()}>
+  var has_focus = false
+
+  fn enter() {
+    @has_focus = true
+    writing.start_afresh()
+  }
+
+  // The browser's own Undo knows only a field's text, and not its readings or the page's Undo. It
+  // can be asked for from a menu, or from a field elsewhere that has nothing left to undo.
+  fn before_edit(edit_event: TextEvent) {
+    if edit_event.input_type.starts_with("history") {
+      edit_event.prevent_default()
+      if @has_focus and edit_event.input_type == "historyUndo" { archive.undo_step() }
+      return
+    }
+
+    replaces = edit_event.selection is some((start, end)) and start != end
+    writing.prepare_to_type(replaces or edit_event.input_type.starts_with("delete"))
+  }
+
+  <article
+    class="story"
+    on.focusin={enter()}
+    on.focusout={@has_focus = false}
+    on.keydown={if event.in_text_field { undo_in_field(event) }}
+    on.beforeinput={before_edit(event)}
+  >
     <Heading/>
     <ol class="lines" class.long={checking.lines.size > 30} tabindex="-1">
       for line in checking.lines { <LineEditor line={line}/> }
@@ -20,6 +47,17 @@ pub view StoryEditor() {
       "Add a line"
     </button>
   </article>
+}
+
+// The page's shortcuts leave these keys to a field.
+fn undo_in_field(key: KeyEvent) {
+  match shortcuts.keys_of(key) else "" {
+    "mod+z" => archive.undo_step()
+    "mod+shift+z" | "mod+y" => archive.redo_step()
+    else => return
+  }
+
+  key.prevent_default()
 }
 
 view Heading() {
