@@ -38,6 +38,15 @@ test "pasted rows become lines" {
   expect meanings(tab, 8) == "dog run NOW" and tab.is_focused("Line 8")
 }
 
+test "rows that are pasted in front of a sentence don't take its translation" {
+  tab = open_page()
+  tab.press_in("Line 2", "home")
+  tab.paste("Line 2", "Dovu rusili.\n")
+  expect (tab.value("Line 2"), tab.value("Line 3")) == ("Dovu rusili.", "Omine luvelem hanota.")
+  expect tab.value("Translation of line 2") == ""
+  expect tab.value("Translation of line 3") == "Grandmother cooked the fish."
+}
+
 test "a story is still there after a reload" {
   tab = open_page()
   tab.type("Title", "Thief")

@@ -54,6 +54,13 @@ test "Shift and Enter break a line in two" {
   expect tab.value("Line 2") == "pelavami sefasu yendota."
 }
 
+test "typing goes on from the place where a line was broken" {
+  tab = open_page()
+  tab.press_in("Line 1", "home")
+  press_each(tab, "right right right shift+enter k o space")
+  expect tab.value("Line 2") == "ko pelavami sefasu yendota."
+}
+
 test "two identical words keep their own readings when the line is selected and typed again" {
   tab = open_page()
   tab.type("Line 2", "hanota hanota")
