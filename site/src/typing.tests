@@ -129,3 +129,29 @@ test "a letter's button that's pressed by the keyboard types into the sentence" 
   press_each(tab, "tab tab tab tab enter")
   expect tab.value("Line 1") == "omiŋŋ" and tab.is_focused("Line 1")
 }
+
+test "wherever rows are pasted, the translation stays with its sentence and the caret in its place" {
+  set_time_limit(120s)
+  tab = open_page()
+  sentence = "omi isa"
+  for caret in [0, 3, 4, 7] {
+    for pasted in ["ko\nko ", "omi\n\nko\nko"] {
+      tab.type("Line 1", sentence)
+      tab.press("home")
+      for _ in 0..caret { tab.press("right") }
+      tab.paste("Line 1", pasted)
+      tab.press("x")
+
+      (head, tail) = (sentence.first_bytes(caret), sentence.last_bytes(sentence.size - caret))
+      typed = "{head}{if tail == "" { pasted.trim() } else { pasted }}x{tail}"
+      rows = typed.lines().filter(row => row != "")
+      for at, row in rows {
+        is_translated = at == if caret == 0 { rows.size - 1 } else { 0 }
+        expect tab.value("Line {at + 1}") == row
+        expect (tab.value("Translation of line {at + 1}") != "") == is_translated
+      }
+
+      for _ in 0..2 { tab.click("Undo") }
+    }
+  }
+}
