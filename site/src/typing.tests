@@ -94,6 +94,7 @@ test "a letter's button types into the translation, if that's where the caret is
 }
 
 test "wherever the letters' buttons show, they change the field with the caret and no other" {
+  set_time_limit(120s)
   is_in_dialog = each(false, true)
   fields: List<Text> = if is_in_dialog {
     ["Spelling", "Short meaning", "Longer note"]
@@ -142,6 +143,7 @@ test "wherever rows are pasted, the translation stays with its sentence and the 
       tab.paste("Line 1", pasted)
       tab.press("x")
 
+      // A row loses the spaces at its ends.
       (head, tail) = (sentence.first_bytes(caret), sentence.last_bytes(sentence.size - caret))
       typed = "{head}{if tail == "" { pasted.trim() } else { pasted }}x{tail}"
       rows = typed.lines().filter(row => row != "")

@@ -52,12 +52,16 @@ fn as_typed(take line_words: List<Word>, found: [Token]) -> List<Word> {
   line_words
 }
 
-// Makes a line of each piece of this line's text. The first keeps this line's id and translation,
-// and the others' ids count up from `next_id`.
-pub fn Line.split(self, pieces: [Text], next_id: Int) -> List<Line> {
+// Makes a line of each piece of this line's text. The first keeps this line's id, and the others'
+// count up from `next_id`. The one at `translated` keeps its translation.
+pub fn Line.split(self, pieces: [Text], next_id: Int, translated: Int = 0) -> List<Line> {
   claim result.size == pieces.size
   claim every at, line in result {
     line.text == pieces[at] and line.words.size == split_line(pieces[at]).size
+  }
+
+  claim every at, line in result {
+    line.translation == if at == translated { @translation } else { "" }
   }
 
   // Counting through all the pieces, each word has the reading of the one that was in its place.
@@ -70,8 +74,13 @@ pub fn Line.split(self, pieces: [Text], next_id: Int) -> List<Line> {
     found = split_line(text)
     spellings = spellings_of(found)
     kept = List.filled_by(found.size, next => @word_or_new(done + next, spellings[next]))
-    start = if at == 0 { copy self } else { Line { id: next_id + at - 1 } }
-    lines.push(Line { ..start, text, words: as_typed(kept, found) })
+    lines.push(Line {
+      id: if at == 0 { @id } else { next_id + at - 1 },
+      text,
+      words: as_typed(kept, found),
+      translation: if at == translated { @translation } else { "" },
+    })
+
     done += found.size
   }
 

@@ -45,9 +45,9 @@ pub fn Story.remove_line(edit self, id: Int) {
 }
 
 // Makes a line of each piece of this line's text, and returns the id of the last.
-pub fn Story.split_line(edit self, id: Int, pieces: [Text]) -> Int {
+pub fn Story.split_line(edit self, id: Int, pieces: [Text], translated: Int = 0) -> Int {
   at = @find_line(id) else return id
-  split = @lines[at].split(pieces, @next_id())
+  split = @lines[at].split(pieces, @next_id(), translated)
   @lines = @lines[..at] + split + @lines[at + 1..]
   split.last()?.id else id
 }

@@ -27,10 +27,16 @@ fn change_line(id: Int, field: Str, change: fn(edit Line)) {
 
 pub fn retype(id: Int, text: Str, caret: Int) {
   checking.deselect()
+  before = Text(archive.story.line(id)?.text else "")
   var followed = copy @trail
   change_line(id, sentence_field(id), line => line.retype(text, caret, edit followed))
   @trail = followed
-  if text.has('\n') { split(id, rows_in(text)) }
+  if not text.has('\n') { return }
+
+  // Rows that go in front of a sentence push it down, and its translation goes with it.
+  (rows, rest) = (rows_in(text), text.last_bytes(text.size - caret))
+  is_pushed = not before.is_blank() and rest.trim() == before.trim()
+  split(id, rows, translated: if is_pushed { rows.size - 1 } else { 0 }, after_caret: rest.trim_end())
 }
 
 // Coming into a field starts a new step for Undo, and forgets the words that were set aside.
@@ -49,11 +55,12 @@ pub fn translate(id: Int, text: Str) {
   change_line(id, translation_field(id), line => line.translation = text)
 }
 
-pub fn split(id: Int, pieces: [Text]) {
+// The piece at `translated` gets the line's translation, and the last gets the caret.
+pub fn split(id: Int, pieces: [Text], translated: Int = 0, after_caret: Str = "") {
   var last = id
-  archive.change_story(story => last = story.split_line(id, pieces), step: sentence_field(id))
+  archive.change_story(story => last = story.split_line(id, pieces, translated), step: sentence_field(id))
   start_afresh()
-  go_to_field(sentence_field(last), pieces.last() else "")
+  go_to_field(sentence_field(last), pieces.last()?.strip_suffix(after_caret) else "")
 }
 
 pub fn add_line() { insert_line(archive.story.lines.size) }
