@@ -4,13 +4,8 @@
 //
 // Each piece is given an ink of its own, which moves nothing, so a sheet's inks say what's on it.
 import assert from "node:assert/strict";
-import { spawn } from "node:child_process";
-import { once } from "node:events";
-import { mkdtempSync, readFileSync, rmSync } from "node:fs";
-import { createServer } from "node:http";
-import { tmpdir } from "node:os";
-import { extname, join } from "node:path";
 import { inflateSync } from "node:zlib";
+import { withPage } from "./chromium.mjs";
 
 // The sizes are in inches. A line is longer than a sheet of A4, and a word than the smallest sheet.
 const papers = [
@@ -26,7 +21,6 @@ const rows = [...Array(16).fill(shortLine), longLine, ...Array(16).fill(shortLin
 const partCount = 32 * 21 + 25 * 17;
 
 async function main(page) {
-  await page.send("Page.navigate", { url: `http://127.0.0.1:${server.address().port}/` });
   await page.run(startStory, rows.join("\n"));
 
   for (const screen of ["Story", "Print"]) {
@@ -111,68 +105,4 @@ function inksOnEachSheet(pdf) {
   });
 }
 
-function serveSite() {
-  const types = { ".html": "text/html", ".js": "text/javascript", ".css": "text/css" };
-  return createServer((request, response) => {
-    const { pathname } = new URL(request.url, "http://127.0.0.1");
-    const file = join(process.env.SITE, pathname === "/" ? "index.html" : pathname);
-    try {
-      const body = readFileSync(file);
-      response.writeHead(200, { "content-type": types[extname(file)] ?? "" }).end(body);
-    } catch {
-      response.writeHead(404).end();
-    }
-  }).listen(0, "127.0.0.1");
-}
-
-// Opens a tab, and drives it by the DevTools protocol over a pair of pipes.
-async function openTab(browser) {
-  const waiting = new Map();
-  let unread = "", lastId = 0, sessionId;
-  browser.stdio[4].setEncoding("utf8").on("data", (chunk) => {
-    const messages = (unread + chunk).split("\0");
-    unread = messages.pop();
-    for (const reply of messages.map((text) => JSON.parse(text))) waiting.get(reply.id)?.(reply);
-  });
-
-  const send = async (method, params = {}) => {
-    browser.stdio[3].write(JSON.stringify({ id: ++lastId, method, params, sessionId }) + "\0");
-    const { result, error } = await new Promise((resolve) => waiting.set(lastId, resolve));
-    assert(!error && !result.exceptionDetails, JSON.stringify(error ?? result?.exceptionDetails));
-    return result;
-  };
-
-  const run = async (code, ...values) => {
-    const expression = `(${code})(...${JSON.stringify(values)})`;
-    const options = { expression, awaitPromise: true, returnByValue: true };
-    return (await send("Runtime.evaluate", options)).result.value;
-  };
-
-  const { targetId } = await send("Target.createTarget", { url: "about:blank" });
-  ({ sessionId } = await send("Target.attachToTarget", { targetId, flatten: true }));
-  return { send, run };
-}
-
-const server = serveSite();
-const profile = mkdtempSync(join(tmpdir(), "sheets-"));
-const flags = ["--headless", "--remote-debugging-pipe", "--disable-background-networking"];
-
-// Chromium won't start as root with its own sandbox.
-if (process.getuid?.() === 0) flags.push("--no-sandbox");
-const browser = spawn(
-  process.env.CHROME_PATH ?? process.env.CHROME ?? "chromium",
-  [...flags, `--user-data-dir=${profile}`],
-  { stdio: ["ignore", "ignore", "ignore", "pipe", "pipe"], timeout: 180_000 },
-);
-
-const closed = once(browser, "close");
-try {
-  const stopped = closed.then(() => assert.fail("Chromium stopped"));
-  await Promise.race([openTab(browser).then(main), stopped]);
-} finally {
-  // Chromium leaves once its pipe is closed.
-  browser.stdio[3].end();
-  await closed;
-  server.close();
-  rmSync(profile, { recursive: true, force: true, maxRetries: 5 });
-}
+await withPage(main);
