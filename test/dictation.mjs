@@ -5,12 +5,22 @@ import assert from "node:assert/strict";
 import { withPage } from "./chromium.mjs";
 
 async function main(page) {
-  const byAddOn = (text) => page.run((it) => document.execCommand("insertText", false, it), text);
-  const rows = ["Omi nomeli.", "Dovu rusili.", "Ko"];
-  await page.run(selectFirstLine);
-  const others = (await page.run(readLines)).slice(1);
-  await byAddOn(rows.join("\n"));
-  assert.deepEqual(await page.run(readLines), [...rows, ...others]);
+  const ways = {
+    "an input method": (text) => page.send("Input.insertText", { text }),
+    "an add-on": (text) => page.run((it) => document.execCommand("insertText", false, it), text),
+  };
+
+  // Each text goes in twice, since a person may really repeat one.
+  const texts = ["Omi", "Omi\n", "Omi nomeli.\nDovu rusili.\nKo", "\nKo\n\nKo\n"];
+  for (const [way, insert] of Object.entries(ways)) {
+    for (const text of texts.flatMap((it) => [it, it])) {
+      await page.run(selectFirstLine);
+      const others = (await page.run(readLines)).slice(1);
+      await insert(text);
+      const expected = [...text.split("\n").filter((row) => row !== ""), ...others];
+      assert.deepEqual(await page.run(readLines), expected, `${JSON.stringify(text)} from ${way}`);
+    }
+  }
 }
 
 // These two run in the page.
