@@ -1,4 +1,5 @@
 // What a writer does to the lines of the open story.
+import browser
 import ../rules/lines { Line, rows_in }
 import ../rules/trails { Trail }
 import ./archive
@@ -36,7 +37,13 @@ pub fn retype(id: Int, text: Str, caret: Int) {
   // Rows that go in front of a sentence push it down, and its translation goes with it.
   (rows, rest) = (rows_in(text), text.last_bytes(text.size - caret))
   is_pushed = not before.is_blank() and rest.trim() == before.trim()
-  split(id, rows, translated: if is_pushed { rows.size - 1 } else { 0 }, after_caret: rest.trim_end())
+  translated = if is_pushed { rows.size - 1 } else { 0 }
+  split(id, rows, translated, after_caret: rest.trim_end())
+
+  // An add-on's edit is reported several times before the page is drawn again. If the field still
+  // had all the rows, each report would split them again.
+  field = document.get_element_by_id(sentence_field(id))
+  if field?.as<HTMLTextAreaElement>() is some(area) { area.value = rows[0] }
 }
 
 // Coming into a field starts a new step for Undo, and forgets the words that were set aside.
@@ -58,7 +65,10 @@ pub fn translate(id: Int, text: Str) {
 // The piece at `translated` gets the line's translation, and the last gets the caret.
 pub fn split(id: Int, pieces: [Text], translated: Int = 0, after_caret: Str = "") {
   var last = id
-  archive.change_story(story => last = story.split_line(id, pieces, translated), step: sentence_field(id))
+  archive.change_story(
+    story => last = story.split_line(id, pieces, translated),
+    step: sentence_field(id),
+  )
   start_afresh()
   go_to_field(sentence_field(last), pieces.last()?.strip_suffix(after_caret) else "")
 }
