@@ -19,6 +19,13 @@ pub Line is Json {
 // `caret` is where the edit ended, in bytes of the new text.
 pub fn Line.retype(edit self, text: Str, caret: Int, edit trail: Trail) {
   claim trail.leads_to(@words)
+  claim @text == text and @translation == old @translation
+
+  // The readings come from this line's own words, and are all kept unless a spelling has changed.
+  claim trail.originals == old trail.originals or trail.originals == old @words
+  claim if @words.map(word => word.spelling) == old @words.map(word => word.spelling) {
+    every at, word in old @words { @words[at].confirmed == word.confirmed }
+  }
 
   found = split_line(text)
   spellings = spellings_of(found)

@@ -1,7 +1,7 @@
 // A story, and the changes that a writer makes to it.
 import json { Json }
 import ./lines { Line }
-import ./parts { Part, Reading }
+import ./parts { Part, Reading, spells }
 import ./words { Word }
 
 pub data Story is Json {
@@ -33,6 +33,9 @@ fn Story.next_id(self) -> Int { (@lines.map(line => line.id).max() else 0) + 1 }
 
 // Returns the new line's id.
 pub fn Story.insert_line(edit self, at: Int) -> Int {
+  claim @lines == (old @lines)[..at] + [Line { id: result }] + (old @lines)[at..]
+  claim every line in old @lines { line.id != result }
+
   id = @next_id()
   @lines.insert(at, Line { id })
   id
@@ -40,12 +43,18 @@ pub fn Story.insert_line(edit self, at: Int) -> Int {
 
 // A story always has a line to type in.
 pub fn Story.remove_line(edit self, id: Int) {
+  claim every line in old @lines { @lines.has(line) == (line.id != id) }
+
   if @lines.size == 1 { _ = @insert_line(1) }
   @lines.retain(line => line.id != id)
 }
 
 // Makes a line of each piece of this line's text, and returns the id of the last.
 pub fn Story.split_line(edit self, id: Int, pieces: [Text], translated: Int = 0) -> Int {
+  claim every line in old @lines {
+    if line.id != id { @lines.has(line) }
+  }
+
   at = @find_line(id) else return id
   split = @lines[at].split(pieces, @next_id(), translated)
   @lines = @lines[..at] + split + @lines[at + 1..]
@@ -54,6 +63,10 @@ pub fn Story.split_line(edit self, id: Int, pieces: [Text], translated: Int = 0)
 
 // Confirms this reading for one word, and changes no other.
 pub fn Story.confirm(edit self, place: Place, reading: Reading) {
+  claim if (old self).word(place) is some(word) and spells(reading, word.spelling) {
+    @word(place)?.confirmed == reading
+  }
+
   claim @lines.size == old @lines.size
   claim every row, line in old @lines {
     @lines[row].words.size == line.words.size and every at, word in line.words {
@@ -73,6 +86,14 @@ pub fn Story.confirm_everywhere(edit self, spelling: Str, reading: Reading) {
     }
   }
 
+  claim every row, line in old @lines {
+    every at, word in line.words {
+      if word.confirmed is none and word.spelling == spelling and spells(reading, spelling) {
+        @lines[row].words[at].confirmed == reading
+      }
+    }
+  }
+
   for edit line in @lines { confirm_open_words(edit line.words, spelling, reading) }
 }
 
@@ -80,6 +101,12 @@ fn confirm_open_words(edit line_words: List<Word>, spelling: Str, reading: Readi
   claim line_words.size == old line_words.size
   claim every at, word in old line_words {
     if word.confirmed is not none or word.spelling != spelling { line_words[at] == word }
+  }
+
+  claim every at, word in old line_words {
+    if word.confirmed is none and word.spelling == spelling and spells(reading, spelling) {
+      line_words[at].confirmed == reading
+    }
   }
 
   for edit word in line_words {

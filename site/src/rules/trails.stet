@@ -13,7 +13,7 @@ type Origin = original(Int) | fresh | undecided
 data Slot { spelling: Form, origin: Origin, home: Int? = none }
 
 // `originals` are the line's words before the edits, and `slots` are its words now.
-pub type Trail { originals: List<Word>, slots: List<Slot> }
+pub type Trail { pub readonly originals: List<Word>, slots: List<Slot> }
   // No reading is changed or made up, or put on a word that's spelled differently.
   claim every slot in @slots {
     if slot.origin is :original(at) {
