@@ -15,16 +15,33 @@ It's written in Stet, whose pages are experimental, and has only been tried in C
 
     stet run --watch       # serves it at http://127.0.0.1:8080
     stet test              # runs the tests, some of them in Chromium
-    stet test --scripts    # also prints a long story to PDF, with node and Chromium
+    stet test --scripts    # also prints to PDF and tries dictation, with node and Chromium
     stet prove             # proves the claims
     stet release           # writes the site to site/dist
+
+## Questions for the owner
+
+- **Does the spelling use an apostrophe, and do writers also put speech in single quotes?** The page
+  can't always tell them apart. One that starts a word is taken as a quote, so `'ko` is glossed as
+  `ko`. In `'Omi pela' ko'` the last is taken to close the speech. Where speech runs over two lines,
+  as it can after a split, a closing quote that touches a word is taken as a letter, and that word
+  loses its reading. Double quotes, or the letter ʼ (U+02BC), avoid all three. The alternative is a
+  setting for each language that says which an apostrophe is.
+- **Should a word that's cut and pasted into another line keep its confirmed reading?** It has to be
+  confirmed again, and so does one of two identical words that were read differently, if both are
+  deleted and only one is typed back. Keeping it would risk confirming a reading that nobody chose.
+- **Is it enough that the later save wins** if two tabs change one story or dictionary within a few
+  milliseconds? The other change is lost with no notice. The alternative is to let one tab write.
+- **May two languages have one name?** A new or opened one gets a number, but a rename doesn't.
 
 ## Using it
 
 - **Story.** Type a sentence, press Enter, and write its free translation. Choose a word to confirm
   one of its readings. For a word marked “?”, cut it between its letters and add the missing parts
-  there. Pasted rows become lines, and a line's “…” menu splits a paragraph into sentences.
-- **Dictionary.** Search and change the stems and endings, or import them from a spreadsheet.
+  there. Pasted rows become lines, and a line's “…” menu splits a paragraph into sentences. Ctrl+Z
+  in a story's field is the page's Undo, which brings back readings as well as text.
+- **Dictionary.** Search and change the stems and endings, or import them from a spreadsheet. Its
+  columns are part, meaning, type and note, in that order, and any after those are ignored.
 - **Ending order.** Drag the groups of endings into order, and say which kinds of word each goes on.
   A word takes at most one ending from each group.
 - **Print.** Print the story, with or without its parts, or copy it as aligned plain text.
@@ -54,7 +71,9 @@ of its part, and the two are drawn as one box.
   there is one, and otherwise a single “?”. It's called “one reading” just if there's no other, and
   only called “confirmed” if it has a confirmed reading. The printout is given those same glosses.
 - Proved: “Confirm the words with one reading” confirms exactly those, and leaves a word with
-  several to a person. In the form for adding parts, a part whose field is empty stays unknown.
+  several to a person. In the form for adding parts, a part whose field is empty stays unknown, and
+  a typed meaning only stays with a part of the same spelling and place when the word is cut again.
+  Counting the letters to that place is only tested.
 - Tested: that the screen, the printout and the plain text show “?” for a dozen kinds of unknown
   word. The form only fills in a meaning if looking the part up finds just one, which is proved, but
   the lookup is only tested. So is the import, which leaves out a row that has no meaning or type.
@@ -63,8 +82,8 @@ of its part, and the two are drawn as one box.
 copy of its parts and meanings. A padlock shows when the dictionary has come to differ.
 
 - Proved: with any dictionary at all, a story's confirmed words are glossed as they were confirmed.
-  Confirming one word changes no other. Confirming a line's words, or one word throughout a story,
-  leaves those that are confirmed already.
+  Confirming a word gives it the chosen reading, and changes no other. Confirming a line's words, or
+  one word throughout a story, leaves those that are confirmed already.
 - Checked by the compiler, for every handler: only the Story screen calls the function that edits a
   story, and only its word panel unconfirms a word. The one dictionary change that it can make is
   adding a word's parts, which is proved to confirm only that word.
@@ -77,12 +96,13 @@ copy of its parts and meanings. A padlock shows when the dictionary has come to 
   is unconfirmed, or has the reading of a word with its spelling that the line had, and no two get
   the same one. Identical words that come back together do so in their old order. Splitting a line
   gives each word the reading of the one that was in its place, or none if it's now spelled
-  differently.
-- Tested: how those edits add up. Every four-word line over three spellings is erased in three ways
-  and typed again, and generated keys are typed around confirmed words. Undo, a reload and a saved
-  copy are tested too.
+  differently. Adding, deleting or splitting a line loses no other line.
+- Tested: working out from the caret which words an edit touched, and how the edits add up. Every
+  four-word line over three spellings is erased in three ways and typed again, and generated keys
+  are typed around confirmed words. Undo, a reload and a saved copy are tested too.
 
-It's also proved that deleting a story or a language comes only after a yes.
+It's also proved that the commands to delete a story or a language only act after a yes. Undo takes
+away a new one without asking, and Redo brings it back.
 
 The proofs are about the functions in site/src/rules, and about which calls the page may make. They
 cover calls that return, and those about the page rest on Stet's experimental model of it. Finding
@@ -98,7 +118,7 @@ draws are only tested.
 - A person may confirm a reading that breaks the ending order. The form warns of that before it adds
   such parts to the dictionary.
 - A confirmed word that's respelled or deleted gets its reading back if it's typed again before the
-  cursor leaves the line. A word that's moved to another line has to be confirmed again.
+  cursor leaves the line.
 - If identical words that were read differently are deleted, they stay unconfirmed until as many
   have been typed again, since one alone might be any of them. They then get their readings in their
   old order. One that's only respelled where it stands gets its own back as soon as it's mended.
@@ -107,18 +127,21 @@ draws are only tested.
   a story, while its entry is left out of the dictionary. That version can't read what this saves.
 - Capitals make no difference. An apostrophe is a letter unless it's a quotation mark, and a full
   stop or a colon between letters is part of the word. A typed hyphen marks the end of a part,
-  unless the dictionary has it inside one.
+  unless the dictionary has it inside one. A character that can't be seen, such as a soft hyphen,
+  is passed over. A line's words are found when it's edited, or when its copy is opened.
+- A line that's split leaves its translation on the first piece. Rows that are pasted in front of a
+  sentence push it down, with its translation.
 - There are no prefixes or sound changes, and no group is compulsory. Enter each spelling of an
   ending separately.
-- Opening a copy adds a separate language, and never merges. If two tabs change the same story or
-  dictionary at the same moment, the later save wins. Another tab's change clears Undo.
+- Opening a copy adds a separate language, and never merges. Another tab's change clears Undo.
 
 ## The code
 
 In site/src, rules/ has the types, the plain functions and their claims, state/ has what's saved and
 selected, and views/ draws it. The page's tests are beside app.stet, which has the claims about
-what the page may call, and test/sheets.mjs checks the printed sheets. saved/ records the layout of
-saved data, so that a later version can still read it, and rules/upgrades.stet reads the first's.
+what the page may call. test/sheets.mjs checks the printed sheets, and test/dictation.mjs the rows
+that an add-on or an input method puts in. saved/ records the layout of saved data, so that a later
+version can still read it, and rules/upgrades.stet reads the first's.
 
 The page uses Stet's look, data_table, sortable, undo, uploads, icons, dialog, toasts, tabs, menus,
 tooltips, shortcuts and list_keys. It leaves out three parts that might have fitted:
