@@ -19,21 +19,6 @@ It's written in Stet, whose pages are experimental, and has only been tried in C
     stet prove             # proves the claims
     stet release           # writes the site to site/dist
 
-## Questions for the owner
-
-- **Does the spelling use an apostrophe, and do writers also put speech in single quotes?** The page
-  can't always tell them apart. One that starts a word is taken as a quote, so `'ko` is glossed as
-  `ko`. In `'Omi pela' ko'` the last is taken to close the speech. Where speech runs over two lines,
-  as it can after a split, a closing quote that touches a word is taken as a letter, and that word
-  loses its reading. Double quotes, or the letter ʼ (U+02BC), avoid all three. The alternative is a
-  setting for each language that says which an apostrophe is.
-- **Should a word that's cut and pasted into another line keep its confirmed reading?** It has to be
-  confirmed again, and so does one of two identical words that were read differently, if both are
-  deleted and only one is typed back. Keeping it would risk confirming a reading that nobody chose.
-- **Is it enough that the later save wins** if two tabs change one story or dictionary within a few
-  milliseconds? The other change is lost with no notice. The alternative is to let one tab write.
-- **May two languages have one name?** A new or opened one gets a number, but a rename doesn't.
-
 ## Using it
 
 - **Story.** Type a sentence, press Enter, and write its free translation. Choose a word to confirm
@@ -47,6 +32,23 @@ It's written in Stet, whose pages are experimental, and has only been tried in C
 - **Print.** Print the story, with or without its parts, or copy it as aligned plain text.
 - **The language menu** starts your own language, sets its special letters, and saves or opens a
   copy. Clearing the browser's data erases everything, so save a copy often.
+
+## Apostrophes and colons
+
+New language and Language settings have two boxes, “An apostrophe is a letter” and “A colon is a
+letter”. A ticked mark is a letter wherever it touches a word's letters. An unticked one is a letter
+only between two letters, and is otherwise punctuation. A new language starts with just the
+apostrophe ticked, the sample has neither, and a saved copy carries both boxes.
+
+- The apostrophes are ', ‘ and ’, which match each other in the dictionary. The letter ʼ (U+02BC)
+  matches them too, and is always a letter.
+- **With the apostrophe ticked, speech goes in double quotes.** `‘Omi` is then another word than
+  `Omi`. The panel of an unknown word that starts or ends with a ticked mark points to the settings.
+- Changing a box takes effect at once in all of the language's stories, and is one step for Undo.
+  It's refused if it would respell a confirmed word, and the form names the first five of those.
+- A language that was saved before there were boxes gets one ticked just if an entry or a confirmed
+  reading is spelled with that mark. It opens with every confirmed reading. **A word that the rule
+  now spells differently may lose its reading when its line is next edited or split.**
 
 ## The rules that it keeps
 
@@ -118,22 +120,25 @@ draws are only tested.
 - A person may confirm a reading that breaks the ending order. The form warns of that before it adds
   such parts to the dictionary.
 - A confirmed word that's respelled or deleted gets its reading back if it's typed again before the
-  cursor leaves the line.
+  cursor leaves the line. One that's moved to another line has to be confirmed again.
 - If identical words that were read differently are deleted, they stay unconfirmed until as many
   have been typed again, since one alone might be any of them. They then get their readings in their
   old order. One that's only respelled where it stands gets its own back as soon as it's mended.
 - The first version let in meanings that looked unknown or blank, or held a line break. What it
   saved still opens. A break becomes a dot, and a meaning with no letter or digit becomes unknown in
   a story, while its entry is left out of the dictionary. That version can't read what this saves.
-- Capitals make no difference. An apostrophe is a letter unless it's a quotation mark, and a full
-  stop or a colon between letters is part of the word. A typed hyphen marks the end of a part,
-  unless the dictionary has it inside one. A character that can't be seen, such as a soft hyphen,
-  is passed over. A line's words are found when it's edited, or when its copy is opened.
+- Capitals make no difference. A full stop between letters is part of the word, and a part may end
+  in “.” or “:”. A typed hyphen marks the end of a part, unless the dictionary has it inside one. A
+  character that can't be seen, such as a soft hyphen, is passed over.
 - A line that's split leaves its translation on the first piece. Rows that are pasted in front of a
   sentence push it down, with its translation.
 - There are no prefixes or sound changes, and no group is compulsory. Enter each spelling of an
   ending separately.
 - Opening a copy adds a separate language, and never merges. Another tab's change clears Undo.
+- If two tabs save one story or dictionary within a few milliseconds, the later save wins, and the
+  other change is lost with no notice.
+- A new or opened language whose name is taken gets a number. A rename to another language's name is
+  refused, even with other capitals. Two that already share a name may keep it.
 
 ## The code
 
