@@ -143,3 +143,26 @@ test "however a language came to be open, it stays open when the list changes" {
   wait(1s)
   expect sentences(tab) == ["omi"]
 }
+
+test "a rename to another language's name is refused, but a language may keep its own" {
+  tab = open_page()
+  start_language(tab, "Ours")
+  rename(tab, "Sovemi")
+  expect tab.texts(role(:alert)) == ["Another language has that name."]
+  tab.click("Cancel")
+
+  pick(tab, "Languages", "Language settings")
+  tab.type("Special letters", "ə")
+  tab.click("Save")
+  expect tab.count(css("dialog")) == 0
+  tab.type("Line 1", "omi")
+  expect tab.texts(css(".letter-keys button")) == ["ə"]
+  expect listed_names(tab) == ["Ours", "Sovemi"]
+}
+
+fn listed_names(tab: BrowserTab) -> List<Text> {
+  tab.click("Languages")
+  names = tab.texts(role(:menuitemradio))
+  tab.press("escape")
+  names
+}
