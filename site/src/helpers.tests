@@ -54,3 +54,10 @@ pub fn start_language(tab: BrowserTab, name: Str) {
   tab.type("Name of the language", name)
   tab.click("Start")
 }
+
+pub fn open_copy(tab: BrowserTab, text: Str) {
+  tab.add_file("copy.json", "application/json", text.bytes)
+  pick(tab, "Languages", "Save or open a copy")
+  tab.type(css("input[type=file]"), "copy.json")
+  expect becomes_true(5s, () => tab.count(css("dialog")) == 0)
+}

@@ -1,7 +1,9 @@
 import test_tabs { BrowserTab, css, role, wait }
 import ./helpers {
-  choose_word, meanings, open_page, pick, sentences, start_language, wait_until_open,
+  choose_word, meanings, open_copy, open_page, pick, sentences, start_language, wait_until_open,
 }
+import ./rules/copies
+import ./rules/languages { Language }
 
 with test_tabs
 
@@ -165,4 +167,27 @@ fn listed_names(tab: BrowserTab) -> List<Text> {
   names = tab.texts(role(:menuitemradio))
   tab.press("escape")
   names
+}
+
+type Naming = started | opened | renamed
+
+test "however languages get their names, the menu lists no name twice" {
+  set_time_limit(120s)
+  naming = each(Naming.all)
+  tab = open_page()
+  start_language(tab, "Ours")
+  for name in ["Ours", "Sovemi", " Ours ", "Sovemi (2)", "Theirs", "Theirs"] {
+    match naming {
+      :started => start_language(tab, name)
+      :opened => open_copy(tab, copies.write(Language(name.trim()), []))
+      :renamed => {
+        start_language(tab, "Spare")
+        rename(tab, name)
+        if tab.is_visible("Cancel") { tab.click("Cancel") }
+      }
+    }
+
+    names = listed_names(tab)
+    expect names.filter(listed => names.count(other => other == listed) > 1) == []
+  }
 }
