@@ -36,6 +36,20 @@ pub fn Language.special_letters(self) -> List<Text> {
   found
 }
 
+// Returns false, and does nothing, if one of the `others` has the name. Two languages may have come
+// to share a name before this was checked, so a language can always keep its own.
+pub fn Language.rename(edit self, name: Str, others: [Text]) -> Bool {
+  spec is_taken = any other in others { unicode.name_key(other) == unicode.name_key(name) }
+  claim result == (name == old @name or not is_taken)
+  claim self == if result { Language { ..old self, name } } else { old self }
+  claim if others.has(@name) { @name == old @name }
+
+  key = unicode.name_key(name)
+  if name != @name and others.any(other => unicode.name_key(other) == key) { return false }
+  @name = name
+  true
+}
+
 // The name as it's wanted, or with a number after it if that's taken.
 pub fn unused_name(wanted: Str, taken: [Text]) -> Text {
   claim not taken.has(result)

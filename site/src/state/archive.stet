@@ -53,6 +53,9 @@ pub live language_list = @saved_languages.all
 
 pub live language_id = wanted_or_first(@wanted_language, @language_list)
 
+pub live other_names =
+  @language_list.filter(listed => listed.id != @language_id).map(listed => listed.name)
+
 pub live language = @saved_languages.all.get(@language_id)
   else Frozen.of(Language { name: "", dictionary: Dictionary {} })
 

@@ -10,6 +10,7 @@ const common_letters = "ŋ ä ḏ ḻ ṉ ṟ ṯ"
 pub view LanguageDialog(is_new: Bool, on.close) {
   var name = if is_new { "" } else { archive.language.name }
   var letters = if is_new { Text(common_letters) } else { archive.language.letters }
+  var is_name_taken = false
 
   live title = if is_new { "New language" } else { "Language settings" }
 
@@ -18,14 +19,17 @@ pub view LanguageDialog(is_new: Bool, on.close) {
       archive.add_language(Language { ..Language(@name.trim()), letters: @letters }, [])
       screens.show(:story)
     } else {
-      archive.change_language(it => (it.name, it.letters) = (@name.trim(), @letters))
+      var changed = Language { ..archive.language, letters: @letters }
+      @is_name_taken = not changed.rename(@name.trim(), archive.other_names)
+      if @is_name_taken { return }
+      archive.change_language(it => it = copy changed)
     }
 
     on.close()
   }
 
   <dialog.Dialog aria-label={@title} on.close={on.close()}>
-    <form on.submit={save()}>
+    <form on.submit={save()} on.input={@is_name_taken = false}>
       <h2>{@title}</h2>
       if is_new {
         <p>
@@ -54,6 +58,7 @@ pub view LanguageDialog(is_new: Bool, on.close) {
           "Each gets a button where you type. Delete any that the language doesn't use."
         </small>
       </label>
+      if @is_name_taken { <p class="alert danger" role="alert">"Another language has that name."</p> }
       <footer>
         <button type="button" on.click={on.close()}>"Cancel"</button>
         <button class="primary" disabled={@name.is_blank()}>
