@@ -95,3 +95,18 @@ test "two lines that look the same have the same words" (presses: List<(Key, Uns
 
   expect spellings_in(pasted.join("")) == spellings_in(typed)
 }
+
+const marked_words = [
+  "ko", "'ko", "‘ko", "ko'", "ko’", "’ko‘", "ko''", "wa:", ":wa", "wa::'", "ko-'ni",
+]
+
+const gaps = [" ", ". ", ",", "!” ", " “", "—", " (", " ' ", " : ", "?’ "]
+type MarkedWord = Int where 0 <= it < marked_words.size
+type Gap = Int where 0 <= it < gaps.size
+
+test "a word keeps the marks that are its letters, whatever else is in the line" (
+  written: List<(MarkedWord, Gap)>,
+) {
+  line = written.map(((word, gap)) => "{marked_words[word]}{gaps[gap]}").join("")
+  expect words_in(line) == written.map(((word, _)) => Text(marked_words[word]))
+}
