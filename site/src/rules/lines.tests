@@ -120,15 +120,16 @@ test "a twin whose closing quote becomes a letter in a split doesn't pass on its
   expect line.split(sentences_in(line.text), 2).map(it => it.meanings()) == ["stone", "."]
 }
 
-const keys = ["ko", "Ko", " ", ". ", "!", "\n", "-", "'", "‘", "’"]
+const keys = ["ko", "Ko", " ", ". ", ".", "!", "\n", "-", "'", "‘", "’", "ʼ", ":", "\u{ad}"]
 type Key = Int where 0 <= it < keys.size
 
-test "splitting a line keeps its words in order, but for their apostrophes" (presses: List<Key>) {
+test "splitting a line keeps every word's spelling and reading" (presses: List<Key>) {
   text = presses.map(key => Text(keys[key])).join("")
-  line = confirmed_line(text, [])
+  numbers = List.filled_by(split_line(text).size, at => "{at}")
+  line = confirmed_line(text, numbers.map(number => number[..]))
   split = line.split(each(sentences_in(text), rows_in(text)), 2).flat_map(it => it.words)
-  letters = split.map(word => word.spelling.replace("'", ""))
-  expect letters == line.words.map(word => word.spelling.replace("'", ""))
+  expect split.map(word => (word.spelling, word.confirmed))
+    == line.words.map(word => (word.spelling, word.confirmed))
 }
 
 test "blank rows make no lines" {
