@@ -2,6 +2,7 @@
 import json { Json }
 import ./languages { Language }
 import ./lines { Line }
+import ./marks { Marks }
 import ./stories { Story }
 import ./trails { Trail }
 
@@ -20,16 +21,20 @@ pub fn read_file(text: Str) -> SavedCopy? {
     if dictionary.find_group(group.name) != at { return none }
   }
 
-  SavedCopy { language: saved.language, stories: saved.stories.map(story => mended(story)) }
+  marks = saved.language.marks_for(saved.stories)
+  SavedCopy {
+    language: Language { ..saved.language, marks },
+    stories: saved.stories.map(story => mended(story, marks)),
+  }
 }
 
 // The file may have been edited by hand, so each line's words are found again from its text.
-fn mended(take story: Story) -> Story {
+fn mended(take story: Story, marks: Marks) -> Story {
   if story.lines.is_empty() { story.lines.push(Line { id: 1 }) }
   for at, edit line in story.lines {
     var trail = Trail()
     line.id = at + 1
-    line.retype(copy line.text, 0, edit trail)
+    line.retype(copy line.text, 0, marks, edit trail)
   }
 
   story

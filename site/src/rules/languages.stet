@@ -2,12 +2,19 @@
 import json { Json }
 import unicode
 import ./dictionary { Dictionary, Group, Kind }
+import ./marks { Marks, is_apostrophe }
+import ./stories { Story }
+
+// Single quotes then make a word unknown, which is safer than giving it a wrong meaning.
+pub const starting_marks = Marks { apostrophe: true }
 
 pub data Language {
   name: Text,
   dictionary: Dictionary,
   // The letters to have buttons for, as they were typed.
   letters: Text = "",
+  // It's none in a language that was saved before there were boxes. See `marks_for`.
+  marks: Marks? = none,
   // Only the sample is invented. It says so on the screen, and on the stories that leave the page.
   is_invented: Bool = false,
 }
@@ -24,7 +31,20 @@ pub fn Language.new(name: Str) -> Language {
     Group { name: "Last", goes_on: Kind.all },
   ]
 
-  Language { name, dictionary: Dictionary { groups } }
+  Language { name, dictionary: Dictionary { groups }, marks: starting_marks }
+}
+
+// A language from before there were boxes has the marks that its entries and confirmed readings do.
+pub fn Language.marks_for(self, stories: [Story]) -> Marks {
+  claim if @marks is some(chosen) { result == chosen }
+
+  if @marks is some(chosen) { return chosen }
+  confirmed = stories.flat_map(story => story.words()).flat_map(word => word.confirmed else [])
+  forms = @dictionary.entries().map(entry => entry.form) + confirmed.map(part => part.form)
+  Marks {
+    apostrophe: forms.any(form => form.chars.any(is_apostrophe)),
+    colon: forms.any(form => form.has(':')),
+  }
 }
 
 pub fn Language.special_letters(self) -> List<Text> {

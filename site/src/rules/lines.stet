@@ -2,6 +2,7 @@
 import json { Json }
 import unicode
 import ./dictionary { Dictionary }
+import ./marks { Marks }
 import ./parts { Form, Reading }
 import ./readings { is_only_reading, readings_of }
 import ./tokens { Token, spelling_of, split_line }
@@ -17,7 +18,7 @@ pub Line is Json {
 }
 
 // `caret` is where the edit ended, in bytes of the new text.
-pub fn Line.retype(edit self, text: Str, caret: Int, edit trail: Trail) {
+pub fn Line.retype(edit self, text: Str, caret: Int, marks: Marks, edit trail: Trail) {
   claim trail.leads_to(@words)
   claim @text == text and @translation == old @translation
 
@@ -27,7 +28,7 @@ pub fn Line.retype(edit self, text: Str, caret: Int, edit trail: Trail) {
     every at, word in old @words { @words[at].confirmed == word.confirmed }
   }
 
-  found = split_line(text)
+  found = split_line(text, marks)
   spellings = spellings_of(found)
   after_caret = found.size - count_begun(found, caret)
   @words = as_typed(carry_over(@words, spellings, after_caret, edit trail), found)
@@ -61,10 +62,16 @@ fn as_typed(take line_words: List<Word>, found: [Token]) -> List<Word> {
 
 // Makes a line of each piece of this line's text. The first keeps this line's id, and the others'
 // count up from `next_id`. The one at `translated` keeps its translation.
-pub fn Line.split(self, pieces: [Text], next_id: Int, translated: Int = 0) -> List<Line> {
+pub fn Line.split(
+  self,
+  pieces: [Text],
+  next_id: Int,
+  marks: Marks,
+  translated: Int = 0,
+) -> List<Line> {
   claim result.size == pieces.size
   claim every at, line in result {
-    line.text == pieces[at] and line.words.size == split_line(pieces[at]).size
+    line.text == pieces[at] and line.words.size == split_line(pieces[at], marks).size
   }
 
   claim every at, line in result {
@@ -78,7 +85,7 @@ pub fn Line.split(self, pieces: [Text], next_id: Int, translated: Int = 0) -> Li
   for at, text in pieces {
     invariant done == lines.flat_map(line => line.words).size
 
-    found = split_line(text)
+    found = split_line(text, marks)
     spellings = spellings_of(found)
     kept = List.filled_by(found.size, next => @word_or_new(done + next, spellings[next]))
     lines.push(Line {
@@ -94,7 +101,6 @@ pub fn Line.split(self, pieces: [Text], next_id: Int, translated: Int = 0) -> Li
   lines
 }
 
-// A split can respell a word, by taking a closing quote away from its opening one.
 fn Line.word_or_new(self, at: Int, spelling: Form) -> Word {
   if @words.get(at) is some(word) and word.spelling == spelling { word } else { Word(spelling) }
 }
@@ -137,9 +143,9 @@ pub fn rows_in(text: Str) -> List<Text> {
   if rows.is_empty() { [""] } else { rows }
 }
 
-pub fn sentences_in(text: Str) -> List<Text> {
+pub fn sentences_in(text: Str, marks: Marks) -> List<Text> {
   var marked = ""
-  for token in split_line(text) {
+  for token in split_line(text, marks) {
     marked += token.text()
     if token.after.chars.any(c => c is '.' | '!' | '?') { marked += "\n" }
   }

@@ -1,15 +1,15 @@
 import ./parts { Meaning, Part }
 
 // Types `marked`, whose "|" stands for the caret.
-fn Line.type(edit self, marked: Str, edit trail: Trail) {
-  @retype(marked.replace("|", ""), marked.find('|') else marked.size, edit trail)
+fn Line.type(edit self, marked: Str, edit trail: Trail, marks: Marks = Marks {}) {
+  @retype(marked.replace("|", ""), marked.find('|') else marked.size, marks, edit trail)
 }
 
 // A line in which each word is confirmed as a single part with the meaning that's given, or left
 // unconfirmed if that's ".".
-fn confirmed_line(text: Str, meanings: [Str]) -> Line {
+fn confirmed_line(text: Str, meanings: [Str], marks: Marks = Marks {}) -> Line {
   var line = Line { id: 1 }, trail = Trail()
-  line.type(text, edit trail)
+  line.type(text, edit trail, marks)
   for at, meaning in meanings {
     part = Part { form: line.words[at].spelling, meaning: Meaning.of(meaning) }
     if meaning != "." { line.words[at].confirm([part]) }
@@ -107,7 +107,7 @@ test "a word that's pasted twice at once isn't confirmed in either place" {
 test "a line is split into sentences that keep their readings" {
   var line = confirmed_line("Ko hano. “Ban.gu ko!” Ko", ["stone", "fire", ".", ".", "seed"])
   line.translation = "Stones."
-  lines = line.split(sentences_in(line.text), 7)
+  lines = line.split(sentences_in(line.text, Marks {}), 7, Marks {})
   expect lines.map(it => (it.id, it.text, it.meanings(), it.translation)) == [
     (1, "Ko hano.", "stone fire", "Stones."),
     (7, "“Ban.gu ko!”", ". .", ""),
@@ -115,19 +115,21 @@ test "a line is split into sentences that keep their readings" {
   ]
 }
 
-test "a twin whose closing quote becomes a letter in a split doesn't pass on its reading" {
-  line = confirmed_line("‘Ko. Ko’", ["stone", "seed"])
-  expect line.split(sentences_in(line.text), 2).map(it => it.meanings()) == ["stone", "."]
+test "twins in single quotes keep their own readings in a split" (marks: Marks) {
+  line = confirmed_line("‘Ko. Ko’", ["stone", "seed"], marks)
+  expect line.split(sentences_in(line.text, marks), 2, marks).map(it => it.meanings())
+    == ["stone", "seed"]
 }
 
 const keys = ["ko", "Ko", " ", ". ", ".", "!", "\n", "-", "'", "‘", "’", "ʼ", ":", "\u{ad}"]
 type Key = Int where 0 <= it < keys.size
 
-test "splitting a line keeps every word's spelling and reading" (presses: List<Key>) {
+test "splitting a line keeps every word's spelling and reading" (presses: List<Key>, marks: Marks) {
   text = presses.map(key => Text(keys[key])).join("")
-  numbers = List.filled_by(split_line(text).size, at => "{at}")
-  line = confirmed_line(text, numbers.map(number => number[..]))
-  split = line.split(each(sentences_in(text), rows_in(text)), 2).flat_map(it => it.words)
+  numbers = List.filled_by(split_line(text, marks).size, at => "{at}")
+  line = confirmed_line(text, numbers.map(number => number[..]), marks)
+  pieces = each(sentences_in(text, marks), rows_in(text))
+  split = line.split(pieces, 2, marks).flat_map(it => it.words)
   expect split.map(word => (word.spelling, word.confirmed))
     == line.words.map(word => (word.spelling, word.confirmed))
 }

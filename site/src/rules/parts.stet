@@ -2,6 +2,7 @@
 // of meanings that could slip out of step.
 import json { Json }
 import unicode
+import ./marks { both_marks }
 import ./tokens
 
 // The letters of a stem or an ending, spelled as `tokens.spelling_of` spells them.
@@ -73,7 +74,7 @@ pub fn read_form(typed: Str) -> Form? {
   letters = unicode.trim_where(unicode.trim(tokens.spelling_of(typed)), c => c == '-')
 
   // A part is from inside a word, so it may begin with an apostrophe, or end as "wa:" does.
-  if tokens.split_line("a{letters}a").size != 1 { return none }
+  if tokens.split_line("a{letters}a", both_marks).size != 1 { return none }
   Form.of(letters)
 }
 

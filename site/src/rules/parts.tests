@@ -8,7 +8,7 @@ test "a form is one word, without its capitals or outer hyphens" {
   expect read_form(" -Ta ") == "ta"
   expect read_form("\u{2011}t\u{ad}a") == "ta"
   expect read_form("luve-luve") == "luve-luve"
-  expect read_form("-’ni") == "'ni"
+  expect read_form(each("-’ni", "‘ni", "ʼni")) == "'ni"
   expect read_form(each("", "-", "two words", "ko!", "(ko)")) is none
 }
 

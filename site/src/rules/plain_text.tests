@@ -2,13 +2,14 @@ import ./dictionary { Entry }
 import ./glossed_story { gloss_story }
 import ./languages { Language }
 import ./lines { Line }
+import ./marks { Marks }
 import ./sample
 import ./stories { Story }
 import ./trails { Trail }
 
 fn written(text: Str, shows_parts: Bool = true) -> Text {
   var line = Line { id: 1, translation: "Free." }, trail = Trail()
-  line.retype(text, 0, edit trail)
+  line.retype(text, 0, Marks {}, edit trail)
   var dictionary = sample.sovemi()
   dictionary.add(Entry { form: "g\u{331}ä", meaning: "ant", role: :stem(:noun) })
   story = Story { title: "Test", lines: [line] }
@@ -71,7 +72,7 @@ test "every part has one meaning beneath it, however the rows wrap" (choices: Li
 test "the columns line up whatever a meaning is" (typed: Text) {
   meaning = parts.read_meaning("{typed.first_bytes(20)}x") else panic("it has a letter")
   var line = Line { id: 1 }, trail = Trail()
-  line.retype("Ko omi", 0, edit trail)
+  line.retype("Ko omi", 0, Marks {}, edit trail)
   line.words[0].confirm([Part { form: "ko", meaning }])
   story = Story { lines: [line] }
   block = line_block(gloss_story(story, sample.sovemi())[0], true)

@@ -2,6 +2,7 @@
 // choose, a stem to add and a line to translate.
 import ./languages { Language }
 import ./lines { Line }
+import ./marks { Marks }
 import ./sample
 import ./stories { Story }
 import ./trails { Trail }
@@ -9,7 +10,13 @@ import ./trails { Trail }
 const teller = "Nobody (it was made up for this page)"
 
 pub fn language() -> Language {
-  Language { name: "Sovemi", dictionary: sample.sovemi(), letters: "ŋ", is_invented: true }
+  Language {
+    name: "Sovemi",
+    dictionary: sample.sovemi(),
+    letters: "ŋ",
+    marks: Marks {},
+    is_invented: true,
+  }
 }
 
 pub fn dog_and_fish() -> Story {
@@ -55,7 +62,7 @@ pub fn rain() -> Story {
 
 fn line(id: Int, text: Str, translation: Str) -> Line {
   var typed = Line { id, translation }, trail = Trail()
-  typed.retype(text, text.size, edit trail)
+  typed.retype(text, text.size, Marks {}, edit trail)
   typed
 }
 

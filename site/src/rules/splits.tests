@@ -1,3 +1,4 @@
+import ./marks { Marks }
 import ./parts { Part, read_form, spells }
 import ./sample
 import ./tokens { spelling_of, split_line }
@@ -38,9 +39,10 @@ type Key = Int where 0 <= it < keys.size
 
 test "any part that's cut from a word can be typed or imported as it is" (
   presses: List<(Key, Bool)>,
+  marks: Marks,
 ) {
   line = presses.map(((key, _)) => Text(keys[key])).join("")
-  for token in split_line(line) {
+  for token in split_line(line, marks) {
     word = spelling_of(token.letters)
     starts = letters_of(word).map(letter => letter.start)
     for form in cut_at(word, starts.filter(start => presses[start % presses.size].1)) {

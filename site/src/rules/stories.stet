@@ -1,6 +1,7 @@
 // A story, and the changes that a writer makes to it.
 import json { Json }
 import ./lines { Line }
+import ./marks { Marks }
 import ./parts { Part, Reading, spells }
 import ./words { Word }
 
@@ -50,13 +51,19 @@ pub fn Story.remove_line(edit self, id: Int) {
 }
 
 // Makes a line of each piece of this line's text, and returns the id of the last.
-pub fn Story.split_line(edit self, id: Int, pieces: [Text], translated: Int = 0) -> Int {
+pub fn Story.split_line(
+  edit self,
+  id: Int,
+  pieces: [Text],
+  marks: Marks,
+  translated: Int = 0,
+) -> Int {
   claim every line in old @lines {
     if line.id != id { @lines.has(line) }
   }
 
   at = @find_line(id) else return id
-  split = @lines[at].split(pieces, @next_id(), translated)
+  split = @lines[at].split(pieces, @next_id(), marks, translated)
   @lines = @lines[..at] + split + @lines[at + 1..]
   split.last()?.id else id
 }

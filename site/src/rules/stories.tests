@@ -6,7 +6,7 @@ fn Story.ids(self) -> List<Int> { @lines.map(line => line.id) }
 test "lines are added, split and removed without sharing an id" {
   var story = sample_stories.rain()
   expect story.insert_line(1) == 4
-  expect story.split_line(2, ["Pelalem", "belanua", "rusita."]) == 6
+  expect story.split_line(2, ["Pelalem", "belanua", "rusita."], Marks {}) == 6
   story.remove_line(1)
   expect story.ids() == [4, 2, 5, 6, 3]
 }

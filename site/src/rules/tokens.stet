@@ -1,5 +1,6 @@
 // Finds the words in a line of text, and tells them from the punctuation around them.
 import unicode
+import ./marks { Marks, is_apostrophe }
 
 // A word as it was typed. `before` has its opening quotes or brackets, and `after` has the
 // punctuation and spaces that follow it, so a line's tokens add up to the whole line.
@@ -14,31 +15,37 @@ pub fn spelling_of(letters: Str) -> Text {
   var plain = ""
   for c in letters.chars {
     if unicode.is_default_ignorable(c) { continue }
-    plain.push_char(if is_hyphen(c) { '-' } else if c is '’' | 'ʼ' { '\'' } else { c })
+    plain.push_char(
+      if is_hyphen(c) { '-' } else if is_apostrophe(c) or c == 'ʼ' { '\'' } else { c }
+    )
   }
 
   unicode.nfc(unicode.lower(plain))
 }
 
-pub fn split_line(line: Str) -> List<Token> {
+// A word depends only on what touches it, so it's the same word in any line.
+pub fn split_line(line: Str, marks: Marks) -> List<Token> {
   var tokens = List<Token>()
-  (opening, from_first_word) = split_at_word(line)
+  (opening, from_first_word) = split_at_word(line, marks)
   var before = opening, rest = from_first_word
 
   while not rest.is_empty() {
-    letters = leading_word(rest)
-    (gap, next) = split_at_word(rest.trim_prefix(letters))
+    letters = leading_word(rest, marks)
+    (gap, next) = split_at_word(rest.trim_prefix(letters), marks)
     (after, next_before) = if next.is_empty() { (gap, "") } else { split_gap(gap) }
     tokens.push(Token { before, letters, after })
     (before, rest) = (next_before, next)
   }
 
-  close_single_quotes(edit tokens)
   tokens
 }
 
-fn split_at_word(text: Str) -> (Str, Str) {
-  unicode.split_prefix_where(text, c => not is_letter(c))
+// A word starts with any of the language's marks that come just before its first letter.
+fn split_at_word(text: Str, marks: Marks) -> (Str, Str) {
+  (lead, rest) = unicode.split_prefix_where(text, c => not is_letter(c))
+  if rest.is_empty() { return (lead, rest) }
+  (gap, _) = unicode.split_suffix_where(lead, c => marks.has(c) or unicode.is_default_ignorable(c))
+  (gap, text.trim_prefix(gap))
 }
 
 // Whatever follows the last space between two words belongs to the second.
@@ -47,16 +54,17 @@ fn split_gap(gap: Str) -> (Str, Str) {
   if first.is_empty() { (gap, "") } else { (first, second) }
 }
 
-// Many Australian spellings write a glottal stop as an apostrophe, and put a full stop, a colon or
-// a hyphen inside a word, as in n.g. So those three only end a word if no letter follows them.
-fn leading_word(text: Str) -> Str {
+// Many Australian spellings put an apostrophe, a colon, a full stop or a hyphen inside a word, as
+// in n.g. So one of those only ends a word if no letter follows it.
+fn leading_word(text: Str, marks: Marks) -> Str {
   var size = 0, is_after_joiner = false
   for (at, c) in unicode.char_indices(text) {
-    if unicode.is_default_ignorable(c) { continue }
-    if is_letter(c) or (is_apostrophe(c) and not is_after_joiner) {
+    // A mark that follows a joiner is taken in with the letter after it, if there is one.
+    if unicode.is_default_ignorable(c) or (is_after_joiner and marks.has(c)) { continue }
+    if is_letter(c) or marks.has(c) {
       size = at + "{c}".size
       is_after_joiner = false
-    } else if (is_hyphen(c) or c is '.' | ':') and not is_after_joiner {
+    } else if (is_hyphen(c) or is_apostrophe(c) or c is '.' | ':') and not is_after_joiner {
       is_after_joiner = true
     } else {
       break
@@ -72,34 +80,3 @@ fn is_letter(c: Char) -> Bool {
 }
 
 fn is_hyphen(c: Char) -> Bool { c is '-' | '\u{2010}' | '\u{2011}' }
-
-fn is_apostrophe(c: Char) -> Bool { c is '\'' | '’' }
-
-// An apostrophe at the end of a word is a letter, unless it closes speech in single quotes.
-fn close_single_quotes(edit tokens: List<Token>) {
-  var end = tokens.size
-  for start in reverse 0..tokens.size {
-    if not tokens[start].before.chars.any(c => c is '\'' | '‘') { continue }
-    if word_with_closing_quote(tokens[start..end]) is some(at) {
-      tokens[start + at].give_up_apostrophe()
-    }
-
-    end = start
-  }
-}
-
-// `speech` runs from one opening quote to the next. A quote that follows other punctuation closes
-// it for certain. Otherwise the last apostrophe does, and one that matches the opening quote is
-// best.
-fn word_with_closing_quote(speech: [Token]) -> Int? {
-  if speech.any(token => token.after.chars.any(is_apostrophe)) { return none }
-  (matching, other) = if speech[0].before.contains("‘") { ("’", "'") } else { ("'", "’") }
-  speech.find_last_where(token => token.letters.ends_with(matching))
-    else speech.find_last_where(token => token.letters.ends_with(other))
-}
-
-fn Token.give_up_apostrophe(edit self) {
-  quote = if @letters.ends_with("'") { "'" } else { "’" }
-  @letters = Text(@letters.trim_suffix(quote))
-  @after = "{quote}{@after}"
-}

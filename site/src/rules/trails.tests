@@ -1,5 +1,6 @@
 // A model of a text field that knows which word each letter was typed in.
 import ./lines { Line }
+import ./marks { Marks }
 import ./parts { Meaning, Part }
 
 // `owner` is the word that the letter was in at first. It's none for one that's typed later.
@@ -26,7 +27,7 @@ fn Field.new(spellings: [Str], left_open: [Int] = []) -> Field {
 }
 
 fn Field.send(edit self) {
-  @line.retype(@letters.map(letter => "{letter.char}").join(""), @caret, edit @trail)
+  @line.retype(@letters.map(letter => "{letter.char}").join(""), @caret, Marks {}, edit @trail)
 }
 
 fn Field.erase(edit self, start: Int, end: Int) {

@@ -65,6 +65,7 @@ live shelf = @saved_stories.all
   .sorted_by(((_, filed)) => filed.position)
 
 pub live stories = @shelf.map(((_, filed)) => filed.story)
+pub live marks = @language.marks else @language.marks_for(@stories)
 pub live story_list = @shelf.map(((id, filed)) => Listed { id, name: filed.story.name() })
 pub live story_id = wanted_or_first(@wanted_story, @story_list)
 pub live story = @saved_stories.all.get(@story_id)?.story else Story {}
@@ -77,6 +78,20 @@ task start_with_the_sample {
   run while not @is_loading and @saved_languages.all.is_empty()
 
   file_language(sample_stories.language(), [sample_stories.dog_and_fish(), sample_stories.rain()])
+}
+
+// An earlier language's boxes are worked out once, so that a new entry can't tick one afterward.
+task give_earlier_languages_their_boxes {
+  run while not @is_loading
+    and not @saved_stories.is_unavailable
+    and @saved_languages.all.any((_, it) => it.marks is none)
+
+  for id, earlier in copy @saved_languages.all {
+    if earlier.marks is not none { continue }
+    its_own = @saved_stories.all.values().filter(filed => filed.language_id == id)
+    used = earlier.marks_for(its_own.map(filed => filed.story))
+    @saved_languages.set(id, Frozen.of(Language { ..earlier, marks: used }))
+  }
 }
 
 // A language that's only open for being first would be left as soon as the list's order changed.

@@ -30,7 +30,11 @@ pub fn retype(id: Int, text: Str, caret: Int) {
   checking.deselect()
   before = Text(archive.story.line(id)?.text else "")
   var followed = copy @trail
-  change_line(id, sentence_field(id), line => line.retype(text, caret, edit followed))
+  change_line(
+    id,
+    sentence_field(id),
+    line => line.retype(text, caret, archive.marks, edit followed),
+  )
   @trail = followed
   if not text.has('\n') { return }
 
@@ -66,7 +70,7 @@ pub fn translate(id: Int, text: Str) {
 pub fn split(id: Int, pieces: [Text], translated: Int = 0, after_caret: Str = "") {
   var last = id
   archive.change_story(
-    story => last = story.split_line(id, pieces, translated),
+    story => last = story.split_line(id, pieces, archive.marks, translated),
     step: sentence_field(id),
   )
   start_afresh()

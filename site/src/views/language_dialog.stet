@@ -58,7 +58,9 @@ pub view LanguageDialog(is_new: Bool, on.close) {
           "Each gets a button where you type. Delete any that the language doesn't use."
         </small>
       </label>
-      if @is_name_taken { <p class="alert danger" role="alert">"Another language has that name."</p> }
+      if @is_name_taken {
+        <p class="alert danger" role="alert">"Another language has that name."</p>
+      }
       <footer>
         <button type="button" on.click={on.close()}>"Cancel"</button>
         <button class="primary" disabled={@name.is_blank()}>

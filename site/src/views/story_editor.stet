@@ -133,8 +133,8 @@ view LineMenu(line: GlossedLine) {
     }
     <menus.MenuItem on.click={writing.add_line_above(line.id)}>"Add a line above"</menus.MenuItem>
     <menus.MenuItem on.click={writing.add_line_below(line.id)}>"Add a line below"</menus.MenuItem>
-    if sentences_in(line.text).size > 1 {
-      <menus.MenuItem on.click={writing.split(line.id, sentences_in(line.text))}>
+    if sentences_in(line.text, archive.marks).size > 1 {
+      <menus.MenuItem on.click={writing.split(line.id, sentences_in(line.text, archive.marks))}>
         "Split into sentences"
       </menus.MenuItem>
     }
