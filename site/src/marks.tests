@@ -1,6 +1,9 @@
 // Apostrophes and colons, as letters and as punctuation.
-import test_tabs { BrowserTab }
-import ./helpers { meanings, open_copy, open_page, pick, sentences, statuses }
+import json
+import test_tabs { BrowserTab, wait }
+import ./helpers {
+  choose_word, meanings, open_copy, open_page, pick, sentences, statuses, wait_until_open,
+}
 
 with test_tabs
 
@@ -8,8 +11,7 @@ with test_tabs
 const earlier_copy: Str = embed "rules/second_version.json"
 
 test "a word with a mark doesn't get the meaning of the word without it" {
-  tab = open_page()
-  open_copy(tab, earlier_copy)
+  tab = open_earlier_copy()
   shown = ["'ko", "wa:", "‘Omi ko’ yenta."].map(text => {
     tab.type("Line 2", text)
     meanings(tab, 2)
@@ -35,4 +37,62 @@ test "speech in single quotes keeps its confirmed readings when it's split over 
   tab.click("Add a line")
   tab.type("Line 3", "'Omi 'yenpeya' selata pela' ko")
   expect meanings(tab, 3) == "grandmother walk this.way ORDER say PAST child stone"
+}
+
+// Opens the earlier language as the second version kept it in the browser.
+fn open_earlier_records() -> BrowserTab {
+  tab = open_page()
+  saved = json.parse(earlier_copy)
+  story = saved.at("stories").item(0).json()
+  wait(1s)
+  tab.store_file("stories/s", `{"language_id":"l","position":0,"story":` + story + "}")
+  tab.store_file("languages/l", saved.at("language").json())
+  tab.reload()
+  wait_until_open(tab)
+  pick(tab, "Languages", "Ours")
+  tab
+}
+
+fn open_earlier_copy() -> BrowserTab {
+  tab = open_page()
+  open_copy(tab, earlier_copy)
+  tab
+}
+
+fn save_and_open_copy(tab: BrowserTab) {
+  pick(tab, "Languages", "Save or open a copy")
+  tab.click("Save a copy")
+  tab.click("Done")
+  [file] = tab.downloads() else panic("one file was downloaded")
+  open_copy(tab, file.text())
+}
+
+fn expect_earlier_work(tab: BrowserTab) {
+  expect [1, 2, 3].map(line => (meanings(tab, line), statuses(tab, line))) == [
+    ("grandmother egg walk PAST", "confirmed confirmed confirmed"),
+    ("grandmother water sand", "confirmed one_reading one_reading"),
+    ("walk PAST grandmother stone walk PAST", "confirmed confirmed confirmed confirmed"),
+  ]
+}
+
+test "earlier work opens with every confirmed reading, and its other words follow the rule" {
+  tab = if each(true, false) { open_earlier_copy() } else { open_earlier_records() }
+  expect_earlier_work(tab)
+  tab.type("Title", "Eggs")
+  expect_earlier_work(tab)
+  save_and_open_copy(tab)
+  expect tab.is_visible("Opened Ours (2), with 1 story.")
+  expect_earlier_work(tab)
+}
+
+test "in earlier work, a word is confirmed as it's shown, and only that is a step for Undo" {
+  tab = open_earlier_records()
+  choose_word(tab, 2, 1)
+  tab.click("Read as omi: grandmother")
+  expect tab.is_disabled("Undo")
+  choose_word(tab, 2, 3)
+  tab.click("Read as 'ko: sand")
+  expect statuses(tab, 2) == "confirmed one_reading confirmed"
+  tab.click("Undo")
+  expect_earlier_work(tab)
 }

@@ -1,9 +1,12 @@
 // A file that holds a whole language: its dictionary, its stories and their confirmed readings.
 import json { Json }
+import unicode
 import ./languages { Language }
 import ./lines { Line }
 import ./marks { Marks }
+import ./respelling { respelled }
 import ./stories { Story }
+import ./tokens { is_letter, spelling_of }
 import ./trails { Trail }
 
 pub data SavedCopy { language: Language, stories: List<Story> }
@@ -28,14 +31,27 @@ pub fn read_file(text: Str) -> SavedCopy? {
   }
 }
 
-// The file may have been edited by hand, so each line's words are found again from its text.
+// A line that has been edited by hand in the file is taken as if it had been retyped.
 fn mended(take story: Story, marks: Marks) -> Story {
   if story.lines.is_empty() { story.lines.push(Line { id: 1 }) }
   for at, edit line in story.lines {
     var trail = Trail()
     line.id = at + 1
-    line.retype(copy line.text, 0, marks, edit trail)
+    if not has_its_own_words(line) { line.retype(copy line.text, 0, marks, edit trail) }
   }
 
-  story
+  respelled(story, marks)
+}
+
+// Whether the words came from this text, by any rule for its marks.
+fn has_its_own_words(line: Line) -> Bool {
+  without_spaces(line.words.map(word => word.typed).join("")) == without_spaces(line.text)
+    and line.words.flat_map(word => runs_of_letters(word.spelling))
+      == runs_of_letters(spelling_of(line.text))
+}
+
+fn without_spaces(text: Str) -> List<Char> { text.char_list().filter(c => not c.is_space()) }
+
+fn runs_of_letters(text: Str) -> List<Text> {
+  unicode.split_where(text, c => not is_letter(c)).filter(run => run != "").map(run => Text(run))
 }

@@ -36,3 +36,14 @@ test "lines that were edited by hand get their own ids and words" {
   expect lines[0].words.map(word => (word.typed, word.confirmed is not none))
     == [("Omi", true), ("yendota.", true)]
 }
+
+test "a word that was respelled by hand doesn't keep the other word's reading" {
+  (before, after, spelling) = each(
+    ("Omi pelavami", "Omipelavami", "omipelavami"),
+    ("Omi pelavami", "Omi'pelavami", "omi'pelavami"),
+    ("Omi", "Isa", "isa"),
+  )
+  saved = read_file(sample_file().replace(before, after)) else panic("it can be read")
+  word = saved.stories[0].lines[0].words[0]
+  expect word.spelling == spelling and word.confirmed is none
+}

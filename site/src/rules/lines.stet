@@ -35,6 +35,14 @@ pub fn Line.retype(edit self, text: Str, caret: Int, marks: Marks, edit trail: T
   @text = text
 }
 
+// The words of this text, none of them confirmed.
+pub fn words_in(text: Str, marks: Marks) -> List<Word> {
+  claim every word in result { word.confirmed is none }
+
+  found = split_line(text, marks)
+  as_typed(spellings_of(found).map(spelling => Word(spelling)), found)
+}
+
 fn spellings_of(found: [Token]) -> List<Form> {
   found.map(token => Form.of(spelling_of(token.letters)) else panic("a word has letters"))
 }

@@ -74,8 +74,8 @@ fn leading_word(text: Str, marks: Marks) -> Str {
   text.first_bytes(size)
 }
 
-// Digits and accents count too.
-fn is_letter(c: Char) -> Bool {
+// Whether it's a letter in every language. Digits and accents count too.
+pub fn is_letter(c: Char) -> Bool {
   unicode.is_word_char(c) and not unicode.is_default_ignorable(c)
 }
 

@@ -6,13 +6,20 @@ import storage
 import extra/undo
 import ../rules/dictionary { Dictionary }
 import ../rules/languages { Language, unused_name }
+import ../rules/marks { Marks }
+import ../rules/respelling { respelled }
 import ../rules/sample_stories
 import ../rules/stories { Story }
 import ./screens { Screen }
 
-// `position` is the story's place in its language's list.
-data Filed { language_id: Text, position: Int, story: Story }
+// `position` is the story's place in its language's list. `marks` are those that its words were last
+// found with. So changing a box writes to no story, and each catches up when it's opened.
+data Filed { language_id: Text, position: Int, story: Story, marks: Marks? = none }
 Filed is Json { is_saved = true }
+
+fn Filed.story_with(self, wanted: Marks) -> Story {
+  if self.marks == wanted { self.story } else { respelled(self.story, wanted) }
+}
 
 pub data Listed { key id: Text, name: Text }
 
@@ -64,11 +71,12 @@ live shelf = @saved_stories.all
   .filter(((_, filed)) => filed.language_id == @language_id)
   .sorted_by(((_, filed)) => filed.position)
 
+// These are as they were saved, so their unconfirmed words may have been found with other marks.
 pub live stories = @shelf.map(((_, filed)) => filed.story)
 pub live marks = @language.marks else @language.marks_for(@stories)
 pub live story_list = @shelf.map(((id, filed)) => Listed { id, name: filed.story.name() })
 pub live story_id = wanted_or_first(@wanted_story, @story_list)
-pub live story = @saved_stories.all.get(@story_id)?.story else Story {}
+pub live story = @saved_stories.all.get(@story_id)?.story_with(@marks) else Story {}
 
 fn wanted_or_first(wanted: Str, listed: [Listed]) -> Text {
   if listed.any(item => item.id == wanted) { wanted } else { listed.first()?.id else "" }
@@ -115,7 +123,7 @@ fn file_language(take added: Language, its_stories: [Story]) {
   id = page.uuid()
   added.name = unused_name(added.name, @language_list.map(listed => listed.name))
   @saved_languages.set(id, Frozen.of(added))
-  for position, one in its_stories { _ = file(Filed { language_id: id, position, story: one }) }
+  for position, one in its_stories { _ = file(Filed { language_id: id, position, story: one, marks: added.marks }) }
   open_language(id)
 }
 
@@ -127,7 +135,7 @@ fn file(take filed: Filed) -> Text {
 
 fn file_blank_story() {
   position = if @shelf.last() is some((_, last)) { last.position + 1 } else { 0 }
-  open_story(file(Filed { language_id: @language_id, position, story: Story {} }))
+  open_story(file(Filed { language_id: @language_id, position, story: Story {}, marks: @marks }))
 }
 
 pub fn add_language(added: Language, its_stories: [Story]) {
@@ -147,6 +155,11 @@ pub fn remove_story() { as_step("", () => @saved_stories.remove(@story_id)) }
 
 // A language with no stories shows a blank one, which is saved once it's written in.
 pub fn change_story(change: fn(edit Story), step: Str = "") {
+  // The change is made to the words that are on the screen. Saving those isn't a step for Undo.
+  if copy @saved_stories.all.get(@story_id) is some(stale) and stale.marks != @marks {
+    @saved_stories.set(copy @story_id, Frozen.of(Filed { ..stale, story: @story, marks: @marks }))
+  }
+
   as_step(step, () => {
     if @shelf.is_empty() { file_blank_story() }
     @saved_stories.change(@story_id, saved => saved.edit_value(filed => change(edit filed.story)))

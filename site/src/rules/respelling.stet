@@ -1,0 +1,91 @@
+// Finds a line's words again, when they were found with other marks or before there were boxes.
+import unicode
+import ./lines { Line, words_in }
+import ./marks { Marks }
+import ./parts { Form, Reading }
+import ./stories { Story }
+import ./tokens { is_letter, split_line }
+import ./words { Word }
+
+// Where a word is in its line, counting only the letters that no box can change.
+data Span { start: Int, end: Int }
+
+fn spans_of(words: [Word]) -> List<Span> {
+  var spans = List<Span>(), start = 0
+  for word in words {
+    end = start + count_letters(word.typed)
+    spans.push(Span { start, end })
+    start = end
+  }
+
+  spans
+}
+
+fn count_letters(text: Str) -> Int { text.char_list().count(is_letter) }
+
+pub fn respelled(story: Story, marks: Marks) -> Story {
+  // No confirmed reading is replaced, removed or added, and nothing that was written is changed.
+  claim result == Story { ..story, lines: result.lines } and result.lines.size == story.lines.size
+  claim every row, line in story.lines {
+    result.lines[row] == Line { ..line, words: result.lines[row].words }
+      and confirmed_in(result.lines[row].words) == confirmed_in(line.words)
+  }
+
+  Story {
+    ..story,
+    lines: story.lines.map(line => Line { ..line, words: words_again(line, marks) }),
+  }
+}
+
+spec fn confirmed_in(words: [Word]) -> [(Form, Reading?)] {
+  words.filter(word => word.confirmed is not none).map(word => (word.spelling, word.confirmed))
+}
+
+// A confirmed word stays, even if the marks would spell it differently. The text between those is
+// read afresh.
+fn words_again(line: Line, marks: Marks) -> List<Word> {
+  claim confirmed_in(result) == confirmed_in(line.words)
+
+  pieces = pieces_of(line, marks) else return line.words
+  var found = List<Word>(), between = ""
+  for at, word in line.words {
+    if word.confirmed is none {
+      between += pieces[at]
+    } else {
+      var kept = word
+      kept.typed = pieces[at].trim()
+      found += words_in(replace(edit between, ""), marks) + [kept]
+    }
+  }
+
+  found + words_in(between, marks)
+}
+
+// The line's text, cut into a piece for each of the words that it has now. It's none if those don't
+// have its letters, as when what's saved has been edited by hand.
+fn pieces_of(line: Line, marks: Marks) -> List<Text>? {
+  letters = unicode.char_indices(line.text).list().filter(((_, c)) => is_letter(c))
+  spans = spans_of(line.words)
+  if (spans.last()?.end else 0) != letters.size { return none }
+
+  // The byte to cut at, after each count of letters. Where the marks would join two words, what's
+  // between them goes to the one that isn't confirmed.
+  var cuts = [0] + letters.map(((at, c)) => at + "{c}".size)
+  for at, span in spans {
+    if line.words[at].confirmed is not none and letters.get(span.start) is some((start, _)) {
+      cuts[span.start] = start
+    }
+  }
+
+  var count = 0, position = 0
+  cuts[0] = 0
+  for token in split_line(line.text, marks) {
+    count += count_letters(token.letters)
+    position += token.text().size
+    cuts[count] = position
+  }
+
+  spans.map(span => {
+    Text(line.text.slice(cuts[span.start], cuts[span.end]) else panic("the cuts are in order"))
+  })
+}

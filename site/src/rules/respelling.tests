@@ -1,0 +1,85 @@
+import ./copies
+import ./languages { Language }
+import ./marks { both_marks }
+import ./parts { Meaning, Part }
+
+// Each word that's picked is confirmed, with its position as its meaning.
+fn line_of(text: Str, marks: Marks, is_picked: fn(Int) -> Bool) -> Line {
+  var line = Line { id: 1, text, words: words_in(text, marks) }
+  for at, edit word in line.words {
+    if is_picked(at) {
+      word.confirm([Part { form: word.spelling, meaning: Meaning.of("{at}") }])
+    }
+  }
+
+  line
+}
+
+fn summary(line_words: [Word]) -> Text {
+  line_words
+    .map(word => if word.confirmed is some(parts) {
+      "{word.spelling}={parts[0].label()}"
+    } else {
+      Text(word.spelling)
+    })
+    .join(" ")
+}
+
+test "the words around a confirmed one follow the marks, and it doesn't" {
+  found = words_again(line_of("‘Omi,'ko wa: ko'-su", Marks {}, at => at == 0), both_marks)
+  expect summary(found) == "omi=0 'ko wa: ko'-su"
+  expect found.map(word => word.typed) == ["‘Omi,", "'ko", "wa:", "ko'-su"]
+}
+
+test "a word that the marks would join to a confirmed one gets the marks between them" {
+  (picked, expected): (List<Int>, Str) =
+    each(([], "wa:'ko"), ([0], "wa=0 :'ko"), ([1], "wa:' ko=1"), ([0, 1], "wa=0 ko=1"))
+  expect summary(words_again(line_of("wa:‘ko", Marks {}, at => picked.has(at)), both_marks))
+    == expected
+}
+
+const keys = ["ko", "Ko ", "ŋa", " ", ". ", ",", ".", "-", "'", "‘", "’", "ʼ", ":", "\u{ad}"]
+type Key = Int where 0 <= it < keys.size
+
+// A line whose words were found with `marks`. The bits of `picks` say which are confirmed.
+data Written { presses: List<Key>, marks: Marks, picks: [Bool; 8] }
+
+fn Written.line(self) -> Line {
+  line_of(@presses.map(key => Text(keys[key])).join(""), @marks, at => @picks[at % 8])
+}
+
+fn readings(line_words: [Word]) -> List<Reading> { line_words.filter_map(word => word.confirmed) }
+
+test "a line with nothing confirmed gets the words that it would if it were typed afresh" (
+  written: Written,
+  marks: Marks,
+) {
+  line = Written { ..written, picks: [false; 8] }.line()
+  expect words_again(line, marks) == words_in(line.text, marks)
+}
+
+test "other marks lose nothing that's printed, and going back gives the same words" (
+  written: Written,
+  marks: Marks,
+) {
+  line = written.line()
+  found = words_again(line, marks)
+  printed = [found, line.words].map(it => it.map(word => word.typed).join("").replace(" ", ""))
+  expect printed[0] == printed[1]
+  expect words_again(Line { ..line, words: found }, written.marks) == line.words
+}
+
+test "a copy keeps every reading, whatever marks its words were found with" (
+  written: Written,
+  marks: Marks?,
+) {
+  line = written.line()
+  file = copies.write(Language { ..Language("Ours"), marks }, [Story { lines: [line] }])
+  opened = copies.read_file(file) else panic("it can be read")
+  expect readings(opened.stories[0].words()) == readings(line.words)
+  expect copies.read_file(copies.write(opened.language, opened.stories)) == opened
+}
+
+test "a line whose words aren't from its text can still be read" (line: Line, marks: Marks) {
+  expect readings(words_again(line, marks)) == readings(line.words)
+}
