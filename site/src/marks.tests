@@ -96,3 +96,16 @@ test "in earlier work, a word is confirmed as it's shown, and only that is a ste
   tab.click("Undo")
   expect_earlier_work(tab)
 }
+
+test "editing or splitting earlier work only unconfirms the words that are now spelled differently" {
+  tab = open_earlier_copy()
+  pick(tab, "More for line 3", "Split into sentences")
+  expect (meanings(tab, 3), statuses(tab, 4)) == ("?", "confirmed confirmed")
+  tab.click("Undo")
+  expect_earlier_work(tab)
+
+  tab.type("Line 1", "‘Omi!” ko' yenta")
+  expect statuses(tab, 1) == "unknown confirmed confirmed"
+  tab.type("Line 1", "“Omi!” ko' yenta")
+  expect_earlier_work(tab)
+}

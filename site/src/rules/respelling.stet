@@ -5,6 +5,7 @@ import ./marks { Marks }
 import ./parts { Form, Reading }
 import ./stories { Story }
 import ./tokens { is_letter, split_line }
+import ./trails { Trail, carry_in_place }
 import ./words { Word }
 
 // Where a word is in its line, counting only the letters that no box can change.
@@ -88,4 +89,17 @@ fn pieces_of(line: Line, marks: Marks) -> List<Text>? {
   spans.map(span => {
     Text(line.text.slice(cuts[span.start], cuts[span.end]) else panic("the cuts are in order"))
   })
+}
+
+// Gives even the confirmed words the spellings that the marks do, before the line is edited or
+// split. Otherwise they would look like part of that edit, and could upset the other readings.
+pub fn catch_up(edit line: Line, marks: Marks, edit trail: Trail) {
+  found = words_in(line.text, marks)
+  spellings = found.map(word => word.spelling)
+  if spellings == line.words.map(word => word.spelling) { return }
+
+  old_spans = spans_of(line.words)
+  homes = spans_of(found).map(span => old_spans.find(span))
+  line.words = carry_in_place(line.words, spellings, homes, edit trail)
+  for at, word in found { line.words[at].typed = word.typed }
 }

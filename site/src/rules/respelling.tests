@@ -1,5 +1,6 @@
 import ./copies
 import ./languages { Language }
+import ./lines { sentences_in }
 import ./marks { both_marks }
 import ./parts { Meaning, Part }
 
@@ -82,4 +83,49 @@ test "a copy keeps every reading, whatever marks its words were found with" (
 
 test "a line whose words aren't from its text can still be read" (line: Line, marks: Marks) {
   expect readings(words_again(line, marks)) == readings(line.words)
+}
+
+// Each word's spelling and reading, by the letters in front of it and its own.
+fn by_place(line_words: [Word]) -> Map<(Span, Form), Reading?> {
+  var places = Map<(Span, Form), Reading?>()
+  for at, span in spans_of(line_words) {
+    places[(span, line_words[at].spelling)] = line_words[at].confirmed
+  }
+
+  places
+}
+
+test "an edit or a split only takes a reading from a word that the marks spell differently" (
+  written: Written,
+  marks: Marks,
+  is_split: Bool,
+) {
+  var line = written.line(), trail = Trail()
+  before = by_place(line.words)
+  line.words = words_again(line, marks)
+  catch_up(edit line, marks, edit trail)
+  after = if is_split {
+    line.split(sentences_in(line.text, marks), 2, marks).flat_map(it => it.words)
+  } else {
+    for key in [" ", "x"] {
+      line.retype("{line.text}{key}", line.text.size + 1, marks, edit trail)
+    }
+
+    line.words
+  }
+
+  for place, reading in by_place(after) { expect reading == (before.get(place) else none) }
+}
+
+test "a word that the marks respell doesn't upset its twin, and gets its reading back if it's mended" {
+  var line = line_of("‘ko ko ko’", Marks {}, _ => true), trail = Trail()
+  for (text, caret, expected) in [
+    ("‘ko ko ko’.", 15, "'ko ko=1 ko'"),
+    ("“ko ko ko’.", 3, "ko=0 ko=1 ko'"),
+    ("“ko ko ko”.", 14, "ko=0 ko=1 ko=2"),
+  ] {
+    catch_up(edit line, both_marks, edit trail)
+    line.retype(text, caret, both_marks, edit trail)
+    expect summary(line.words) == expected
+  }
 }

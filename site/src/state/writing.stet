@@ -1,6 +1,7 @@
 // What a writer does to the lines of the open story.
 import browser
 import ../rules/lines { Line, rows_in }
+import ../rules/respelling { catch_up }
 import ../rules/trails { Trail }
 import ./archive
 import ./checking
@@ -30,11 +31,11 @@ pub fn retype(id: Int, text: Str, caret: Int) {
   checking.deselect()
   before = Text(archive.story.line(id)?.text else "")
   var followed = copy @trail
-  change_line(
-    id,
-    sentence_field(id),
-    line => line.retype(text, caret, archive.marks, edit followed),
-  )
+  change_line(id, sentence_field(id), line => {
+    catch_up(edit line, archive.marks, edit followed)
+    line.retype(text, caret, archive.marks, edit followed)
+  })
+
   @trail = followed
   if not text.has('\n') { return }
 
@@ -68,7 +69,8 @@ pub fn translate(id: Int, text: Str) {
 
 // The piece at `translated` gets the line's translation, and the last gets the caret.
 pub fn split(id: Int, pieces: [Text], translated: Int = 0, after_caret: Str = "") {
-  var last = id
+  var last = id, followed = Trail()
+  change_line(id, sentence_field(id), line => catch_up(edit line, archive.marks, edit followed))
   archive.change_story(
     story => last = story.split_line(id, pieces, archive.marks, translated),
     step: sentence_field(id),
