@@ -1,6 +1,6 @@
 // Apostrophes and colons, as letters and as punctuation.
 import json
-import test_tabs { BrowserTab, wait }
+import test_tabs { BrowserTab, css, role, wait }
 import ./helpers {
   choose_word, meanings, open_copy, open_page, pick, sentences, statuses, wait_until_open,
 }
@@ -77,6 +77,7 @@ fn expect_earlier_work(tab: BrowserTab) {
 
 test "earlier work opens with every confirmed reading, and its other words follow the rule" {
   tab = if each(true, false) { open_earlier_copy() } else { open_earlier_records() }
+  expect boxes(tab) == (true, true)
   expect_earlier_work(tab)
   tab.type("Title", "Eggs")
   expect_earlier_work(tab)
@@ -108,4 +109,182 @@ test "editing or splitting earlier work only unconfirms the words that are now s
   expect statuses(tab, 1) == "unknown confirmed confirmed"
   tab.type("Line 1", "“Omi!” ko' yenta")
   expect_earlier_work(tab)
+}
+
+const apostrophe = "An apostrophe is a letter"
+const colon = "A colon is a letter"
+
+fn ticks(tab: BrowserTab) -> (Bool, Bool) { (tab.is_checked(apostrophe), tab.is_checked(colon)) }
+
+fn boxes(tab: BrowserTab) -> (Bool, Bool) {
+  pick(tab, "Languages", "Language settings")
+  saved = ticks(tab)
+  tab.click("Cancel")
+  saved
+}
+
+fn toggle(tab: BrowserTab, box: Str) {
+  pick(tab, "Languages", "Language settings")
+  tab.click(box)
+  tab.click("Save")
+}
+
+fn import_rows(tab: BrowserTab, rows: Str) {
+  tab.click("Dictionary")
+  tab.click("Import")
+  tab.type("Rows", rows.replace(" ", "\n"))
+  tab.click("Add to the dictionary")
+  tab.click("Story")
+}
+
+// Starts a language, after a click on each of these boxes.
+fn open_my_language(clicked: [Str] = []) -> BrowserTab {
+  tab = open_page()
+  pick(tab, "Languages", "New language")
+  tab.type("Name of the language", "Mine")
+  for box in clicked { tab.click(box) }
+  tab.click("Start")
+  import_rows(
+    tab,
+    "omi,grandmother,n ko,stone,n ko',egg,n 'ko,sand,n wa:,water,n wa,go,v yen,walk,v ta,PAST,Time",
+  )
+  tab
+}
+
+fn typed(tab: BrowserTab, text: Str) -> Text {
+  tab.type("Line 1", text)
+  meanings(tab, 1)
+}
+
+test "the sample has neither box ticked, and a new language has the apostrophe" {
+  tab = open_page()
+  expect boxes(tab) == (false, false)
+  pick(tab, "Languages", "New language")
+  expect ticks(tab) == (true, false)
+  expect tab.has_text(role(:dialog), "With the apostrophe ticked, speech goes in “double quotes”.")
+}
+
+test "a ticked apostrophe is a letter at either end of a word" {
+  tab = open_my_language()
+  expect typed(tab, "'ko ‘ko ko’ ko") == "sand sand egg stone"
+  expect typed(tab, "“Omi ko’ yenta,”") == "grandmother egg walk PAST"
+  expect typed(tab, "‘Omi ko’ yenta.") == "? egg walk PAST"
+}
+
+test "an unticked apostrophe is only a letter inside a word" {
+  tab = open_my_language([apostrophe])
+  expect typed(tab, "'ko ‘ko ko’ ko \u{2bc}ko") == "stone stone stone stone sand"
+  expect typed(tab, "ko'ko") == "?"
+}
+
+// What each story shows on the screen, and then in print.
+fn shown_in(tab: BrowserTab, titles: [Str]) -> List<Text> {
+  titles.flat_map(title => {
+    pick(tab, "Stories", title)
+    on_screen = meanings(tab, 1)
+    tab.click("Print")
+    [on_screen, tab.texts(css(".printed-line .meaning")).join(" ")]
+  })
+}
+
+test "ticking a box reaches every story at once, and is one step for Undo" {
+  set_time_limit(120s)
+  tab = open_my_language()
+  titles = ["One", "Two"]
+  for title in titles {
+    pick(tab, "Stories", "New story")
+    tab.type("Title", title)
+    expect typed(tab, "wa: yenta") == "go walk PAST"
+  }
+
+  toggle(tab, colon)
+  expect meanings(tab, 1) == "water walk PAST"
+  expect shown_in(tab, titles) == List.filled(4, Text("water walk PAST"))
+  tab.click("Undo")
+  expect boxes(tab) == (true, false)
+  expect shown_in(tab, titles) == List.filled(4, Text("go walk PAST"))
+}
+
+test "a box can't be changed while that would respell a confirmed word, in any story" {
+  set_time_limit(120s)
+  tab = open_my_language()
+  tab.type("Title", "Eggs")
+  tab.paste("Line 1", "Yenta\nOmi ko'")
+  confirm_line(tab, 2)
+  pick(tab, "Stories", "New story")
+  toggle(tab, apostrophe)
+  expect tab.texts(css("[role=alert] li")) == ["ko' in “Eggs”, line 2"]
+  expect ticks(tab) == (true, false)
+  tab.click("Cancel")
+  expect boxes(tab) == (true, false)
+  pick(tab, "Stories", "Eggs")
+  expect (meanings(tab, 2), statuses(tab, 2)) == ("grandmother egg", "confirmed confirmed")
+
+  choose_word(tab, 2, 2)
+  tab.click("Unconfirm")
+  toggle(tab, apostrophe)
+  expect (meanings(tab, 2), statuses(tab, 2)) == ("grandmother stone", "confirmed one_reading")
+}
+
+test "a refusal names five words and counts the rest, and saves none of the form" {
+  (rest, more): (Str, List<Text>) = each(("", []), (" wa: omi:", ["And 2 more."]))
+  tab = open_my_language()
+  tab.paste("Line 1", "wa: ko: ko omi:\n:yen yenta:{rest}")
+  for line in [1, 2] { confirm_line(tab, line) }
+  wait(1s)
+  key = "languages/{tab.stored(:local, "open language") else ""}"
+  before = (tab.stored_file(key) else panic("it's saved")).text()
+
+  pick(tab, "Languages", "Language settings")
+  tab.type("Name of the language", "Theirs")
+  tab.click(colon)
+  tab.click("Save")
+  named = [("wa", 1), ("ko", 1), ("omi", 1), ("yen", 2), ("yenta", 2)]
+  expect tab.texts(css("[role=alert] li"))
+    == named.map(((word, line)) => "{word} in “Untitled story”, line {line}") + more
+  wait(1s)
+  expect tab.stored_file(key)?.text() == before
+}
+
+test "a copy keeps its boxes unticked, although its dictionary has both marks" {
+  tab = open_my_language([apostrophe])
+  save_and_open_copy(tab)
+  expect tab.is_visible("Opened Mine (2), with 0 stories.") and boxes(tab) == (false, false)
+}
+
+test "an earlier language's boxes don't follow later changes to its dictionary" {
+  tab = open_earlier_records()
+  tab.click("Dictionary")
+  tab.click("Change wa:, water")
+  tab.click("Delete")
+  wait(1s)
+  tab.reload()
+  wait_until_open(tab)
+  expect boxes(tab) == (true, true) and meanings(tab, 2) == "grandmother ? sand"
+}
+
+test "changing a box keeps the earlier readings of words that the other box spells differently" {
+  tab = open_earlier_records()
+  toggle(tab, colon)
+  expect meanings(tab, 2) == "grandmother go sand"
+  tab.type("Title", "Eggs")
+  toggle(tab, colon)
+  expect_earlier_work(tab)
+}
+
+test "one tab's box and another's writing, at the same moment, are both kept" {
+  writer = open_my_language()
+  writer.paste("Line 1", "Omi\nYenta")
+  wait(1s)
+  other = open_page()
+  pick(other, "Languages", "Language settings")
+  other.click(colon)
+
+  confirm_line(writer, 1)
+  writer.type("Line 2", "wa:")
+  other.click("Save")
+  wait(1s)
+  for tab in [writer, other] {
+    expect (statuses(tab, 1), meanings(tab, 2)) == ("confirmed", "water")
+  }
 }

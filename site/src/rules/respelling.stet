@@ -103,3 +103,45 @@ pub fn catch_up(edit line: Line, marks: Marks, edit trail: Trail) {
   line.words = carry_in_place(line.words, spellings, homes, edit trail)
   for at, word in found { line.words[at].typed = word.typed }
 }
+
+// A confirmed word, with its story's name and its line's number.
+pub data Respelling { spelling: Form, story: Text, line: Int }
+
+// The confirmed words that would be respelled if the language's marks were changed.
+pub fn respellings(stories: [Story], before: Marks, after: Marks) -> List<Respelling> {
+  var found = List<Respelling>()
+  if before == after { return found }
+  for story in stories {
+    for row, line in story.lines {
+      found += confirmed_and_respelled(line, before, after)
+        .map(spelling => Respelling { spelling, story: story.name(), line: row + 1 })
+    }
+  }
+
+  found
+}
+
+fn confirmed_and_respelled(line: Line, before: Marks, after: Marks) -> List<Form> {
+  var found = List<Form>()
+  (now, then) = (spellings_over(line, before), spellings_over(line, after))
+  for at, word in line.words {
+    // A word from before there were boxes may not fit them now, and the change may be what it
+    // needs.
+    if word.confirmed is not none and then[at] != now[at] and then[at] != [word.spelling] {
+      found.push(word.spelling)
+    }
+  }
+
+  found
+}
+
+// For each word that the line has, the words that its letters are in with these marks.
+fn spellings_over(line: Line, marks: Marks) -> List<List<Form>> {
+  found = words_in(line.text, marks)
+  spans = spans_of(found)
+  spans_of(line.words).map(own => {
+    first = spans.partition_point(span => span.end <= own.start)
+    end = spans.partition_point(span => span.start < own.end)
+    found[first..end].map(word => word.spelling)
+  })
+}

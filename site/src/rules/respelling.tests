@@ -129,3 +129,23 @@ test "a word that the marks respell doesn't upset its twin, and gets its reading
     expect summary(line.words) == expected
   }
 }
+
+test "a change of marks is stopped by just the confirmed words that wouldn't be found again" (
+  written: Written,
+  marks: Marks,
+) {
+  line = written.line()
+  found = by_place(words_in(line.text, marks))
+  lost =
+    by_place(line.words).filter((place, reading) => reading is not none and not found.has(place))
+  stories = [Story {}, Story { title: "Eggs", lines: [Line { id: 7 }, line] }]
+  expect respellings(stories, written.marks, marks)
+    == lost.keys().map(((_, spelling)) => Respelling { spelling, story: "Eggs", line: 2 })
+}
+
+test "an earlier word that doesn't fit the marks only stops a change that would respell it again" {
+  line = line_of("‘omi ‘wa:", Marks {}, _ => true)
+  apostrophe = Marks { apostrophe: true }
+  expect confirmed_and_respelled(line, apostrophe, both_marks) == ["wa"]
+  expect confirmed_and_respelled(line, apostrophe, Marks {}) == []
+}

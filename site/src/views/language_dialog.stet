@@ -1,35 +1,48 @@
 // A form for starting a language, or for changing the open one's name and letters.
 import widgets/dialog
-import ../rules/languages { Language }
+import ../rules/languages { Language, starting_marks }
+import ../rules/respelling { Respelling, respellings }
 import ../state/archive
 import ../state/screens
 
 // Those who need these letters can't easily type them, so a new language starts with them all.
 const common_letters = "ŋ ä ḏ ḻ ṉ ṟ ṯ"
 
+const most_words_named = 5
+
+type Refusal = name_taken | would_respell(List<Respelling>)
+
 pub view LanguageDialog(is_new: Bool, on.close) {
   var name = if is_new { "" } else { archive.language.name }
   var letters = if is_new { Text(common_letters) } else { archive.language.letters }
-  var is_name_taken = false
+  var marks = if is_new { starting_marks } else { archive.marks }
+  var refusal: Refusal? = none
 
   live title = if is_new { "New language" } else { "Language settings" }
 
+  fn refuse(why: Refusal) { @refusal = why }
+
+  fn start() {
+    archive.add_language(Language { ..Language(@name.trim()), letters: @letters, marks: @marks }, [])
+    screens.show(:story)
+    on.close()
+  }
+
   fn save() {
-    if is_new {
-      archive.add_language(Language { ..Language(@name.trim()), letters: @letters }, [])
-      screens.show(:story)
-    } else {
-      var changed = Language { ..archive.language, letters: @letters }
-      @is_name_taken = not changed.rename(@name.trim(), archive.other_names)
-      if @is_name_taken { return }
-      archive.change_language(it => it = copy changed)
+    var changed = Language { ..archive.language, letters: @letters, marks: @marks }
+    if not changed.rename(@name.trim(), archive.other_names) { return refuse(:name_taken) }
+    words = respellings(archive.stories, archive.marks, @marks)
+    if not words.is_empty() {
+      @marks = archive.marks
+      return refuse(:would_respell(words))
     }
 
+    archive.change_language(it => it = copy changed)
     on.close()
   }
 
   <dialog.Dialog aria-label={@title} on.close={on.close()}>
-    <form on.submit={save()} on.input={@is_name_taken = false}>
+    <form on.submit={if is_new { start() } else { save() }} on.input={@refusal = none}>
       <h2>{@title}</h2>
       if is_new {
         <p>
@@ -58,9 +71,15 @@ pub view LanguageDialog(is_new: Bool, on.close) {
           "Each gets a button where you type. Delete any that the language doesn't use."
         </small>
       </label>
-      if @is_name_taken {
-        <p class="alert danger" role="alert">"Another language has that name."</p>
-      }
+      <fieldset>
+        <legend>"Apostrophes and colons"</legend>
+        <label><input type="checkbox" checked={edit @marks.apostrophe}/>"An apostrophe is a letter"</label>
+        <label><input type="checkbox" checked={edit @marks.colon}/>"A colon is a letter"</label>
+        <small>
+          "With the apostrophe ticked, speech goes in “double quotes”. A mark that isn't ticked is a letter only between two letters."
+        </small>
+      </fieldset>
+      if @refusal is some(refusal) { <Refused refusal={refusal}/> }
       <footer>
         <button type="button" on.click={on.close()}>"Cancel"</button>
         <button class="primary" disabled={@name.is_blank()}>
@@ -69,4 +88,21 @@ pub view LanguageDialog(is_new: Bool, on.close) {
       </footer>
     </form>
   </dialog.Dialog>
+}
+
+view Refused(refusal: Refusal) {
+  <div class="alert danger" role="alert">
+    match refusal {
+      :name_taken => "Another language has that name."
+      :would_respell(words) => <div>
+        <p>"Nothing was saved, since that would respell these confirmed words. Unconfirm them first."</p>
+        <ul>
+          for at, word in words.first_items(most_words_named) key at {
+            <li><strong translate="no">{word.spelling}</strong>" in “{word.story}”, line {word.line}"</li>
+          }
+          if words.size > most_words_named { <li>"And {words.size - most_words_named} more."</li> }
+        </ul>
+      </div>
+    }
+  </div>
 }
