@@ -288,3 +288,21 @@ test "one tab's box and another's writing, at the same moment, are both kept" {
     expect (statuses(tab, 1), meanings(tab, 2)) == ("confirmed", "water")
   }
 }
+
+test "only an unknown word with a ticked mark at one end points to the settings" {
+  tab = open_my_language()
+  pointer = css(".word-panel button", text: "Language settings")
+  tab.type("Line 1", "“‘Omi ko’ yenta’. ko'ko \u{2bc}omi zira: zira!’")
+  pointing = [1, 2, 3, 4, 5, 6, 7].filter(word => {
+    choose_word(tab, 1, word)
+    tab.count(pointer) == 1
+  })
+
+  expect pointing == [1, 3]
+  choose_word(tab, 1, 1)
+  tab.click(pointer)
+  tab.click(colon)
+  tab.click("Save")
+  choose_word(tab, 1, 6)
+  expect tab.is_visible(pointer)
+}

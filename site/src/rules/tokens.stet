@@ -40,6 +40,14 @@ pub fn split_line(line: Str, marks: Marks) -> List<Token> {
   tokens
 }
 
+// Whether a word, as it was typed, starts or ends with a mark that's only a letter for being ticked.
+pub fn has_mark_at_edge(typed: Str, marks: Marks) -> Bool {
+  split_line(typed, marks).any(token => {
+    seen = unicode.trim_where(token.letters, unicode.is_default_ignorable)
+    unicode.trim_where(seen, c => marks.has(c)) != seen
+  })
+}
+
 // A word starts with any of the language's marks that come just before its first letter.
 fn split_at_word(text: Str, marks: Marks) -> (Str, Str) {
   (lead, rest) = unicode.split_prefix_where(text, c => not is_letter(c))

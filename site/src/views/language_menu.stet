@@ -12,6 +12,8 @@ var showing = Showing.nothing
 
 pub fn start_language() { @showing = :new_language }
 
+pub fn open_settings() { @showing = :settings }
+
 fn close() { @showing = :nothing }
 
 pub view LanguageMenu() {
@@ -32,7 +34,7 @@ pub view LanguageMenu() {
     <menus.MenuItem on.click={start_language()}>
       <Icon name={icons.plus}/>"New language"
     </menus.MenuItem>
-    <menus.MenuItem on.click={@showing = :settings}>
+    <menus.MenuItem on.click={open_settings()}>
       <Icon name={icons.settings_2}/>"Language settings"
     </menus.MenuItem>
     <menus.MenuItem on.click={@showing = :copies}>

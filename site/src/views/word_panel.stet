@@ -1,17 +1,21 @@
 // The selected word's readings, to choose among.
 import icons { Icon }
 import ../rules/dictionary { Dictionary }
+import ../rules/glosses { gloss }
 import ../rules/parts { Reading }
 import ../rules/readings { readings_of }
 import ../rules/stories { Place }
+import ../rules/tokens { has_mark_at_edge }
 import ../rules/words { Word }
 import ../state/archive
 import ../state/checking
 import ./interlinear { Parts, spoken }
+import ./language_menu { open_settings }
 import ./word_builder { WordBuilder }
 
 pub view WordPanel(place: Place, word: Word) {
   live found = readings_of(word.spelling, archive.language.dictionary)
+  live is_unknown = gloss(word, archive.language.dictionary).status == :unknown
   var is_building = word.confirmed is none and @found.is_empty()
 
   fn choose(reading: Reading) {
@@ -40,6 +44,13 @@ pub view WordPanel(place: Place, word: Word) {
       </button>
     </header>
     <p class="advice" role="status">{advice(word.confirmed, @found)}</p>
+    if @is_unknown and has_mark_at_edge(word.typed, archive.marks) {
+      <p class="advice">
+        "The mark at this word's start or end counts as a letter. If it's meant as punctuation, see "
+        <button class="link" on.click={open_settings()}>"Language settings"</button>
+        "."
+      </p>
+    }
     if word.confirmed is some(own) and not @found.has(own) {
       <Choice reading={own} is_confirmed/>
     }
