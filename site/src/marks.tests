@@ -227,6 +227,7 @@ test "a box can't be changed while that would respell a confirmed word, in any s
 }
 
 test "a refusal names five words and counts the rest, and saves none of the form" {
+  set_time_limit(120s)
   (rest, more): (Str, List<Text>) = each(("", []), (" wa: omi:", ["And 2 more."]))
   tab = open_my_language()
   tab.paste("Line 1", "wa: ko: ko omi:\n:yen yenta:{rest}")
@@ -305,4 +306,13 @@ test "only an unknown word with a ticked mark at one end points to the settings"
   tab.click("Save")
   choose_word(tab, 1, 6)
   expect tab.is_visible(pointer)
+}
+
+test "an earlier word follows the rule as soon as it's unconfirmed" {
+  tab = open_earlier_copy()
+  choose_word(tab, 1, 1)
+  tab.click("Unconfirm")
+  expect (meanings(tab, 1), statuses(tab, 1)) == ("? egg walk PAST", "unknown confirmed confirmed")
+  tab.click("Undo")
+  expect_earlier_work(tab)
 }

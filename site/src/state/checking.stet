@@ -4,6 +4,7 @@ import ../rules/dictionary { Entry }
 import ../rules/glossed_story { gloss_story, next_to_check }
 import ../rules/handouts { Handout }
 import ../rules/parts { Reading }
+import ../rules/respelling { respelled }
 import ../rules/stories { Place }
 import ./archive
 
@@ -51,8 +52,12 @@ pub fn confirm(place: Place, reading: Reading, step: Str = "") {
   archive.change_story(story => story.confirm(place, reading), step)
 }
 
+// A word from before there were boxes only keeps its old spelling while it's confirmed.
 pub fn unconfirm(place: Place) {
-  archive.change_story(story => if edit story.word(place) is some(word) { word.unconfirm() })
+  archive.change_story(story => {
+    if edit story.word(place) is some(word) { word.unconfirm() }
+    story = respelled(story, archive.marks)
+  })
 }
 
 pub fn confirm_everywhere(spelling: Str, reading: Reading) {
