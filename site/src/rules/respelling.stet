@@ -50,6 +50,8 @@ fn words_again(line: Line, marks: Marks) -> List<Word> {
   pieces = pieces_of(line, marks) else return line.words
   var found = List<Word>(), between = ""
   for at, word in line.words {
+    invariant confirmed_in(found) == confirmed_in(line.words[..at])
+
     if word.confirmed is none {
       between += pieces[at]
     } else {
