@@ -98,7 +98,7 @@ test "in earlier work, a word is confirmed as it's shown, and only that is a ste
   expect_earlier_work(tab)
 }
 
-test "editing or splitting earlier work only unconfirms the words that are now spelled differently" {
+test "editing or splitting earlier work only unconfirms the words that the rule respells" {
   tab = open_earlier_copy()
   pick(tab, "More for line 3", "Split into sentences")
   expect (meanings(tab, 3), statuses(tab, 4)) == ("?", "confirmed confirmed")

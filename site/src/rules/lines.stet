@@ -109,6 +109,7 @@ pub fn Line.split(
   lines
 }
 
+// A reading never goes to a word that's spelled differently, whatever the pieces are.
 fn Line.word_or_new(self, at: Int, spelling: Form) -> Word {
   if @words.get(at) is some(word) and word.spelling == spelling { word } else { Word(spelling) }
 }

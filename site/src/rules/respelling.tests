@@ -42,7 +42,7 @@ test "a word that the marks would join to a confirmed one gets the marks between
 const keys = ["ko", "Ko ", "ŋa", " ", ". ", ",", ".", "-", "'", "‘", "’", "ʼ", ":", "\u{ad}"]
 type Key = Int where 0 <= it < keys.size
 
-// A line whose words were found with `marks`. The bits of `picks` say which are confirmed.
+// A line whose words were found with `marks`. `picks` says which are confirmed.
 data Written { presses: List<Key>, marks: Marks, picks: [Bool; 8] }
 
 fn Written.line(self) -> Line {
@@ -117,7 +117,7 @@ test "an edit or a split only takes a reading from a word that the marks spell d
   for place, reading in by_place(after) { expect reading == (before.get(place) else none) }
 }
 
-test "a word that the marks respell doesn't upset its twin, and gets its reading back if it's mended" {
+test "a respelled word doesn't upset its twin, and gets its reading back if it's mended" {
   var line = line_of("‘ko ko ko’", Marks {}, _ => true), trail = Trail()
   for (text, caret, expected) in [
     ("‘ko ko ko’.", 15, "'ko ko=1 ko'"),

@@ -40,7 +40,7 @@ pub fn split_line(line: Str, marks: Marks) -> List<Token> {
   tokens
 }
 
-// Whether a word, as it was typed, starts or ends with a mark that's only a letter for being ticked.
+// Whether a typed word starts or ends with a mark that's only a letter because its box is ticked.
 pub fn has_mark_at_edge(typed: Str, marks: Marks) -> Bool {
   split_line(typed, marks).any(token => {
     seen = unicode.trim_where(token.letters, unicode.is_default_ignorable)

@@ -136,13 +136,22 @@ pub fn carry_over(
   trail.slots.map(slot => trail.word(slot))
 }
 
-// The words of a line whose text is the same, but is now read as these spellings. `homes` says which
-// word was in each one's place, if any. Those that are spelled differently are set aside.
-pub fn carry_in_place(before: [Word], spellings: [Form], homes: [Int?], edit trail: Trail) -> List<Word> {
+// The words of a line whose text is the same, but is now read as these spellings. `homes` says
+// which word was in each one's place, if any. Those that are spelled differently are set aside.
+pub fn carry_in_place(
+  before: [Word],
+  spellings: [Form],
+  homes: [Int?],
+  edit trail: Trail,
+) -> List<Word> {
   claim result.size == spellings.size
   claim trail.originals == before and trail.leads_to(result)
 
-  trail = Trail { originals: before, slots: spellings.map(spelling => Slot { spelling, origin: :fresh }) }
+  trail = Trail {
+    originals: before,
+    slots: spellings.map(spelling => Slot { spelling, origin: :fresh }),
+  }
+
   for at, home in homes {
     if home is some(original) { trail.respell(at, original) }
   }

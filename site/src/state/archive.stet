@@ -12,13 +12,13 @@ import ../rules/sample_stories
 import ../rules/stories { Story }
 import ./screens { Screen }
 
-// `position` is the story's place in its language's list. `marks` are those that its words were last
-// found with. So changing a box writes to no story, and each catches up when it's opened.
+// `position` is the story's place in its language's list. `marks` are those that its words were
+// last found with. So changing a box writes to no story, and each is respelled when it's opened.
 data Filed { language_id: Text, position: Int, story: Story, marks: Marks? = none }
 Filed is Json { is_saved = true }
 
 fn Filed.story_with(self, wanted: Marks) -> Story {
-  if self.marks == wanted { self.story } else { respelled(self.story, wanted) }
+  if @marks == wanted { @story } else { respelled(@story, wanted) }
 }
 
 pub data Listed { key id: Text, name: Text }
@@ -123,7 +123,10 @@ fn file_language(take added: Language, its_stories: [Story]) {
   id = page.uuid()
   added.name = unused_name(added.name, @language_list.map(listed => listed.name))
   @saved_languages.set(id, Frozen.of(added))
-  for position, one in its_stories { _ = file(Filed { language_id: id, position, story: one, marks: added.marks }) }
+  for position, one in its_stories {
+    _ = file(Filed { language_id: id, position, story: one, marks: added.marks })
+  }
+
   open_language(id)
 }
 

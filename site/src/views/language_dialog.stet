@@ -23,7 +23,10 @@ pub view LanguageDialog(is_new: Bool, on.close) {
   fn refuse(why: Refusal) { @refusal = why }
 
   fn start() {
-    archive.add_language(Language { ..Language(@name.trim()), letters: @letters, marks: @marks }, [])
+    archive.add_language(
+      Language { ..Language(@name.trim()), letters: @letters, marks: @marks },
+      [],
+    )
     screens.show(:story)
     on.close()
   }
@@ -73,7 +76,9 @@ pub view LanguageDialog(is_new: Bool, on.close) {
       </label>
       <fieldset>
         <legend>"Apostrophes and colons"</legend>
-        <label><input type="checkbox" checked={edit @marks.apostrophe}/>"An apostrophe is a letter"</label>
+        <label>
+          <input type="checkbox" checked={edit @marks.apostrophe}/>"An apostrophe is a letter"
+        </label>
         <label><input type="checkbox" checked={edit @marks.colon}/>"A colon is a letter"</label>
         <small>
           "With the apostrophe ticked, speech goes in “double quotes”. A mark that isn't ticked is a letter only between two letters."
@@ -95,10 +100,14 @@ view Refused(refusal: Refusal) {
     match refusal {
       :name_taken => "Another language has that name."
       :would_respell(words) => <div>
-        <p>"Nothing was saved, since that would respell these confirmed words. Unconfirm them first."</p>
+        <p>
+          "Nothing was saved, since that would respell these confirmed words. Unconfirm them first."
+        </p>
         <ul>
           for at, word in words.first_items(most_words_named) key at {
-            <li><strong translate="no">{word.spelling}</strong>" in “{word.story}”, line {word.line}"</li>
+            <li>
+              <strong translate="no">{word.spelling}</strong>" in “{word.story}”, line {word.line}"
+            </li>
           }
           if words.size > most_words_named { <li>"And {words.size - most_words_named} more."</li> }
         </ul>
