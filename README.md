@@ -48,7 +48,10 @@ apostrophe ticked, the sample has neither, and a saved copy carries both boxes.
   It's refused if it would respell a confirmed word, and the form names the first five of those.
 - A language that was saved before there were boxes gets one ticked just if an entry or a confirmed
   reading is spelled with that mark. It opens with every confirmed reading. **A word that the rule
-  now spells differently may lose its reading when its line is next edited or split.**
+  now spells differently may lose its reading when its line is next edited or split.** Until then
+  it keeps the spelling and meaning that were confirmed, unless it's unconfirmed. Changing its
+  single quotes to double ones before leaving the line keeps the reading.
+- The dictionary's forms and “Try a word” take a spelling with all its marks, whatever is ticked.
 
 ## The rules that it keeps
 
@@ -102,9 +105,29 @@ copy of its parts and meanings. A padlock shows when the dictionary has come to 
 - Tested: working out from the caret which words an edit touched, and how the edits add up. Every
   four-word line over three spellings is erased in three ways and typed again, and generated keys
   are typed around confirmed words. Undo, a reload and a saved copy are tested too.
+- Tested, on generated lines with each setting of the boxes: splitting into sentences respells no
+  word and loses no reading. A line of earlier work is respelled before it's edited or split. The
+  proofs above start after that, and it's only tested that its other words keep their readings.
+
+**Changing a box never replaces or removes a confirmed reading.** It writes to no story. Each
+story's unconfirmed words are found again when it's opened.
+
+- Proved: finding a story's words again, with any boxes, leaves each line with the same confirmed
+  words, in the same order and with the same readings. It changes nothing that was written.
+- Tested: that each stays on its own letters, which words make the form refuse, which boxes an
+  earlier language gets, and that a copy opens with every reading. So are Undo, and changing a box
+  while another tab writes.
+
+**With a box ticked, a word that has the mark never gets the meaning of the word without it,**
+unless that was confirmed before there were boxes.
+
+- Tested: the words that are found match a plain model of the rule, on generated lines and on every
+  line of five characters from a letter, ’, a colon, a hyphen and a space. It's then proved, as
+  above, that a word's parts spell all of it.
 
 It's also proved that the commands to delete a story or a language only act after a yes. Undo takes
-away a new one without asking, and Redo brings it back.
+away a new one without asking, and Redo brings it back. A change of name is proved to be refused
+just if it's among the other languages' names. Listing those is only tested.
 
 The proofs are about the functions in site/src/rules, and about which calls the page may make. They
 cover calls that return, and those about the page rest on Stet's experimental model of it. Finding
@@ -146,7 +169,9 @@ In site/src, rules/ has the types, the plain functions and their claims, state/ 
 selected, and views/ draws it. The page's tests are beside app.stet, which has the claims about
 what the page may call. test/sheets.mjs checks the printed sheets, and test/dictation.mjs the rows
 that an add-on or an input method puts in. saved/ records the layout of saved data, so that a later
-version can still read it, and rules/upgrades.stet reads the first's.
+version can still read it, and rules/upgrades.stet reads the first's. rules/tokens.stet finds a
+line's words, and rules/respelling.stet finds them again when the boxes have changed. The version
+before the boxes can read what this one saves, but drops them from a language that it changes.
 
 The page uses Stet's look, data_table, sortable, undo, uploads, icons, dialog, toasts, tabs, menus,
 tooltips, shortcuts and list_keys. It leaves out three parts that might have fitted:
