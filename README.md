@@ -1,7 +1,7 @@
 # Stories With Word Glosses
 
-A story editor for a community language archive. As you type, it splits each word into its stem
-and endings, using your own dictionary, and sets a short meaning under every part.
+A story editor for a community language archive. As you type, it splits each word into its
+prefixes, stem and endings, using your own dictionary, and sets a short meaning under every part.
 
     Omi pelavami sefasu yendota.
     omi          pela -va -mi    sefa -su  yen -do  -ta
@@ -25,13 +25,44 @@ It's written in Stet, whose pages are experimental, and has only been tried in C
   one of its readings. For a word marked “?”, cut it between its letters and add the missing parts
   there. Pasted rows become lines, and a line's “…” menu splits a paragraph into sentences. Ctrl+Z
   in a story's field is the page's Undo, which brings back readings as well as text.
-- **Dictionary.** Search and change the stems and endings, or import them from a spreadsheet. Its
-  columns are part, meaning, type and note, in that order, and any after those are ignored.
-- **Ending order.** Drag the groups of endings into order, and say which kinds of word each goes on.
-  A word takes at most one ending from each group.
+- **Dictionary.** Search and change the stems, prefixes and endings, or import them from a
+  spreadsheet. Its columns are part, meaning, type and note, in that order, and any after those are
+  ignored. A prefix's or an ending's type is its group's name, with or without “prefix” or “ending”.
+  One that has its hyphen on the wrong side is left out.
+- **Part order.** Drag the groups of prefixes and of endings into order, say which kinds of word
+  each goes on and whether it's required, and say what doubling a stem means.
 - **Print.** Print the story, with or without its parts, or copy it as aligned plain text.
 - **The language menu** starts your own language, sets its special letters, and saves or opens a
   copy. Clearing the browser's data erases everything, so save a copy often.
+
+## How a word is built
+
+A word is at most one prefix from each group, in order, then a stem, then perhaps its copy, and then
+at most one ending from each group, in order. **Sound changes, partial doubling and compounds aren't
+handled.** Enter each spelling of a part separately, and a compound or a partly doubled stem as a
+stem of its own.
+
+    ŋa-yen ~yen    -ta
+    I- walk~KEEP.ON-PAST
+
+- A group holds prefixes or endings, which is chosen when it's made and never changes. No two groups
+  share a name.
+- An ending group goes by the word's kind at that point, and may change it. A prefix group goes by
+  the kind that results after all the endings, and never changes it.
+- A word that a required group goes on must take one of its parts, even if the group is empty.
+- Doubling has a meaning for each kind of word, and a kind that's left blank isn't doubled. The
+  stem's own kind decides. The whole stem comes exactly twice, with or without a hyphen.
+- The reading whose stem has the most letters comes first, not counting a copy. ŋ or ṉ is one
+  letter. In a tie, the stem that starts earlier wins. Readings that differ only in a part's job
+  (prefix, stem, copy or ending) are different readings.
+- When you cut a word by hand, the first piece is the stem until you mark another. A piece that
+  repeats the stem right after it can be marked as its copy, which adds no entry. A piece whose job
+  changes loses its meaning, and is looked up afresh.
+- “Might be” allows for known prefixes and doubling, and suggests a missing prefix if the language
+  has a prefix group.
+- Each setting takes effect at once, is one step for Undo, and is in a saved copy. New and earlier
+  languages start with no prefix group, doubling or required group. An earlier confirmed reading's
+  first part stays its stem.
 
 ## Apostrophes and colons
 
@@ -83,8 +114,8 @@ of its part, and the two are drawn as one box.
   word. The form only fills in a meaning if looking the part up finds just one, which is proved, but
   the lookup is only tested. So is the import, which leaves out a row that has no meaning or type.
 
-**A confirmed reading is never replaced when the dictionary changes.** It's kept in the story as a
-copy of its parts and meanings. A padlock shows when the dictionary has come to differ.
+**A confirmed reading is never replaced when the dictionary changes.** The story keeps each
+part's letters, meaning and job. A padlock shows when the dictionary has come to differ.
 
 - Proved: with any dictionary at all, a story's confirmed words are glossed as they were confirmed.
   Confirming a word gives it the chosen reading, and changes no other. Confirming a line's words, or
@@ -155,8 +186,6 @@ draws are only tested.
   character that can't be seen, such as a soft hyphen, is passed over.
 - A line that's split leaves its translation on the first piece. Rows that are pasted in front of a
   sentence push it down, with its translation.
-- There are no prefixes or sound changes, and no group is compulsory. Enter each spelling of an
-  ending separately.
 - Opening a copy adds a separate language, and never merges. Another tab's change clears Undo.
 - If two tabs save one story or dictionary within a few milliseconds, the later save wins, and the
   other change is lost with no notice.
