@@ -14,8 +14,8 @@
 
   --stem: light-dark(#f1e9d8, #3a3329);
   --stem-ink: light-dark(#5a4320, #e6d2ac);
-  --ending: light-dark(#e2efed, #223a3a);
-  --ending-ink: light-dark(#17565a, #9fd8d6);
+  --added: light-dark(#e2efed, #223a3a);
+  --added-ink: light-dark(#17565a, #9fd8d6);
 
   --confirmed: light-dark(#2f7a45, #77c78f);
   --to-choose: light-dark(#9a5b00, #f0b650);

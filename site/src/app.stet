@@ -6,7 +6,7 @@ import widgets/toasts
 import widgets/tooltips
 import ./rules/lines { Line }
 import ./rules/stories { Story }
-import ./rules/upgrades { LineV1 }
+import ./rules/upgrades { LineV1, WordBeforeJobs }
 import ./rules/words { Word }
 import ./state/archive
 import ./state/checking
@@ -40,6 +40,7 @@ claim never uses Word.confirm except [
   Story.confirm_everywhere,
   Line.confirm_only_readings,
   LineV1.upgraded,
+  WordBeforeJobs.upgraded,
 ]
 
 // No story is deleted until someone has said yes.

@@ -1,7 +1,7 @@
 // A language's stems, and its endings in the order that they may follow a stem.
 import json { Json }
 import unicode
-import ./parts { Form, Meaning, Part }
+import ./parts { Form, Job, Meaning, Part }
 import ./upgrades { DictionaryV1 }
 
 pub table Kind | label: Str        | plural: Str {
@@ -60,14 +60,18 @@ pub fn Role.label(self) -> Text {
   }
 }
 
+pub fn Role.job(self) -> Job {
+  match self {
+    :stem(_) => :stem
+    :ending(_) => :ending
+  }
+}
+
 pub fn Entry.is_stem(self) -> Bool { @role is :stem(_) }
 
-pub fn Entry.part(self) -> Part { Part { form: @form, meaning: @meaning } }
+pub fn Entry.part(self) -> Part { Part { form: @form, meaning: @meaning, job: @role.job() } }
 
-// An ending is written with a hyphen in front.
-pub fn Entry.headword(self) -> Text {
-  if @is_stem() { @form } else { "-{@form}" }
-}
+pub fn Entry.headword(self) -> Text { @role.job().mark(@form) }
 
 pub fn Dictionary.entries(self) -> List<Entry> {
   @stems.keys().flat_map(form => @stems_spelled(form)) + @endings()
@@ -93,14 +97,15 @@ pub fn Dictionary.endings(self) -> List<Entry> {
   }))
 }
 
-// The entries that have this form, among the stems or among the endings.
-pub fn Dictionary.look_up(self, form: Str, is_stem: Bool) -> List<Entry> {
-  if is_stem { @stems_spelled(form) } else { @endings().filter(entry => entry.form == form) }
+// The entries that have this form and do this job. A copy has none.
+pub fn Dictionary.look_up(self, form: Str, job: Job) -> List<Entry> {
+  if job == :stem { return @stems_spelled(form) }
+  @endings().filter(entry => entry.form == form and entry.role.job() == job)
 }
 
 // The entries that give this part its meaning.
-pub fn Dictionary.entries_for(self, part: Part, is_stem: Bool) -> List<Entry> {
-  @look_up(part.form, is_stem).filter(entry => entry.meaning == part.meaning)
+pub fn Dictionary.entries_for(self, part: Part) -> List<Entry> {
+  @look_up(part.form, part.job).filter(entry => entry.meaning == part.meaning)
 }
 
 // Names that differ only in their capitals are the same name.

@@ -24,12 +24,12 @@ test "a new part needs a role, and a blank one stays unknown" {
   expect draft.additions(sovemi) is none
   draft.pieces[0].role = :stem(:verb)
   expect draft.additions(sovemi) == [Entry { form: "zira", meaning: "run.off", role: :stem(:verb) }]
-  expect draft.reading()[1] == Part { form: "xi", meaning: none }
+  expect draft.reading()[1] == Part { form: "xi", meaning: none, job: :ending }
 }
 
 test "a draft says when its endings couldn't follow its stem" {
   var draft = Draft(Word("zira-li"), sovemi)
-  draft.pieces[0] = Piece { form: "zira", meaning: "snatch", role: :stem(:noun) }
+  draft.pieces[0] = Piece { form: "zira", job: :stem, meaning: "snatch", role: :stem(:noun) }
   expect draft.is_out_of_order(sovemi)
   draft.pieces[0].role = :stem(:verb)
   expect not draft.is_out_of_order(sovemi)

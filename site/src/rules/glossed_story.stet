@@ -31,7 +31,7 @@ pub fn gloss_story(story: Story, dictionary: Dictionary) -> List<GlossedLine> {
     every at, word in line.words {
       word.confirmed is not none
         or is_allowed(result[row].words[at].parts, dictionary)
-        or result[row].words[at].parts == [Part { form: word.spelling, meaning: none }]
+        or result[row].words[at].parts == [Part { form: word.spelling, meaning: none, job: :stem }]
     }
   }
 

@@ -35,7 +35,8 @@ pub fn gloss(word: Word, dictionary: Dictionary) -> Gloss {
 
   claim if word.confirmed is none and can_be_built { is_allowed(result.parts, dictionary) }
   claim if word.confirmed is none and not can_be_built {
-    result.parts == [Part { form: word.spelling, meaning: none }] and result.status == :unknown
+    result.parts == [Part { form: word.spelling, meaning: none, job: :stem }]
+      and result.status == :unknown
   }
 
   // The page never passes off its own pick as settled.
@@ -59,7 +60,8 @@ pub fn gloss(word: Word, dictionary: Dictionary) -> Gloss {
   claim result.differs == (result.status == :confirmed and not is_allowed(result.parts, dictionary))
 
   found = readings_of(word.spelling, dictionary)
-  shown = word.confirmed else found.first() else [Part { form: word.spelling, meaning: none }]
+  shown =
+    word.confirmed else found.first() else [Part { form: word.spelling, meaning: none, job: :stem }]
   has_gap = shown.any(part => part.meaning is none)
   Gloss {
     typed: word.typed,

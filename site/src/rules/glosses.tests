@@ -4,8 +4,8 @@ import ./sample
 const fire = Entry { form: "hano", meaning: "fire", role: :stem(:noun) }
 
 const at_the_fire: Reading = [
-  Part { form: "hano", meaning: "fire" },
-  Part { form: "ta", meaning: "at" },
+  Part { form: "hano", meaning: "fire", job: :stem },
+  Part { form: "ta", meaning: "at", job: :ending },
 ]
 
 fn summary(word: Word, dictionary: Dictionary = sample.sovemi()) -> Text {
@@ -34,6 +34,9 @@ test "a confirmed reading outlasts its entries" {
 
 test "a gap that was confirmed isn't filled in from the dictionary" {
   var word = Word("hanota")
-  word.confirm([Part { form: "hano", meaning: none }, Part { form: "ta", meaning: "at" }])
+  word.confirm([
+    Part { form: "hano", meaning: none, job: :stem },
+    Part { form: "ta", meaning: "at", job: :ending },
+  ])
   expect summary(word) == "?-at, unknown"
 }

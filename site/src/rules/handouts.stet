@@ -46,7 +46,7 @@ fn details_of(story: Story, language: Language) -> List<Text> {
 }
 
 fn ending_notes(words: [Gloss], dictionary: Dictionary) -> List<(Text, Text)> {
-  used = Set.of(words.flat_map(word => word.parts[1..].list()))
+  used = Set.of(words.flat_map(word => word.parts))
   var notes = List<(Text, Text)>()
   for entry in dictionary.endings() {
     note = (Text(entry.meaning), entry.note)

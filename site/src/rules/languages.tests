@@ -29,7 +29,7 @@ test "an earlier language has a mark just if an entry or a confirmed reading is 
   match holder {
     :stem => earlier.dictionary.add(Entry { form, meaning: "x", role: :stem(:noun) })
     :ending => earlier.dictionary.add(Entry { form, meaning: "x", role: :ending("Time") })
-    :confirmed_word => _ = word.confirm([Part { form, meaning: "x" }])
+    :confirmed_word => _ = word.confirm([Part { form, meaning: "x", job: :stem }])
     :unconfirmed_word => {}
     :meaning => earlier.dictionary.add(Entry {
       form: "a",

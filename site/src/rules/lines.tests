@@ -11,7 +11,7 @@ fn confirmed_line(text: Str, meanings: [Str], marks: Marks = Marks {}) -> Line {
   var line = Line { id: 1 }, trail = Trail()
   line.type(text, edit trail, marks)
   for at, meaning in meanings {
-    part = Part { form: line.words[at].spelling, meaning: Meaning.of(meaning) }
+    part = Part { form: line.words[at].spelling, meaning: Meaning.of(meaning), job: :stem }
     if meaning != "." { line.words[at].confirm([part]) }
   }
 

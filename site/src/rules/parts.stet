@@ -5,7 +5,7 @@ import unicode
 import ./marks { both_marks }
 import ./tokens
 
-// The letters of a stem or an ending, spelled as `tokens.spelling_of` spells them.
+// The letters of a part, spelled as `tokens.spelling_of` spells them.
 pub type Form = Text where not it.is_empty()
 
 // A meaning has a letter or a digit that shows, so it can't look unknown or blank. It has nothing
@@ -25,10 +25,23 @@ fn is_separator(c: Char) -> Bool {
     or c is '\u{0}'..='\u{1f}' | '\u{7f}'..='\u{9f}' | '\u{feff}' | '-' | '\u{2010}' | '\u{2011}'
 }
 
-// `meaning` is none for a part that nobody has explained yet.
-pub data Part is Json { form: Form, meaning: Meaning? }
+// What a part does in its word, and the marks that are written on either side of it to show that.
+pub table Job | label: Str | before: Str | after: Str {
+  prefix      | "prefix"   | ""          | "-"
+  stem        | "stem"     | ""          | ""
+  stem_copy   | "copy"     | "~"         | ""
+  ending      | "ending"   | "-"         | ""
+}
 
-// One way to build a word: its stem, and then its endings.
+pub Job is Json
+
+// As in ŋa-, yen, ~yen and -ta.
+pub fn Job.mark(self, text: Str) -> Text { "{@before}{text}{@after}" }
+
+// `meaning` is none for a part that nobody has explained yet.
+pub data Part is Json { form: Form, meaning: Meaning?, job: Job }
+
+// One way to build a word: its prefixes, its stem, any copy of that, and then its endings.
 pub type Reading = List<Part>
 
 pub const unknown_mark = "?"

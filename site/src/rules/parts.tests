@@ -1,5 +1,8 @@
 test "parts spell a word only if they're all of it" {
-  parts = [Part { form: "kova", meaning: "camp" }, Part { form: "su", meaning: none }]
+  parts = [
+    Part { form: "kova", meaning: "camp", job: :stem },
+    Part { form: "su", meaning: none, job: :ending },
+  ]
   expect spells(parts, each("kovasu", "kova-su"))
   expect not spells(parts, each("kova", "kovasuke", "ko-vasu", ""))
 }

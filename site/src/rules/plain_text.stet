@@ -9,7 +9,7 @@ const row_width = 72
 const indent = "    "
 
 // A part over its meaning, with both padded to `width`. The column starts a new row unless there's
-// `room` left, which for a stem is enough for its whole word.
+// `room` left, which for a word's first part is enough for all of it.
 data Column { form: Text, meaning: Text, width: Size, room: Size }
 
 pub fn write(handout: Handout, shows_parts: Bool) -> Text {
@@ -39,20 +39,15 @@ fn line_block(line: GlossedLine, shows_parts: Bool) -> Text {
 fn columns_of(word: Gloss) -> List<Column> {
   // Each part has a column of its own, with its own meaning in it.
   claim result.size == word.parts.size
-  claim every at, part in word.parts {
-    result[at].shows(part, if at == 0 { "" } else { "-" })
-  }
+  claim every at, part in word.parts { result[at].shows(part) }
 
   var columns = List<Column>()
   for at, part in word.parts {
-    invariant columns.size == at and every done in 0..at {
-      columns[done].shows(word.parts[done], if done == 0 { "" } else { "-" })
-    }
+    invariant columns.size == at and every done in 0..at { columns[done].shows(word.parts[done]) }
 
     is_last = at == word.parts.size - 1
-    hyphen = if at == 0 { "" } else { "-" }
     mark = if is_last and word.status == :to_choose { unchosen_mark } else { "" }
-    (form, meaning) = ("{hyphen}{part.form}", "{hyphen}{part.label()}{mark}")
+    (form, meaning) = (part.job.mark(part.form), "{part.job.mark(part.label())}{mark}")
     width = max(display_width(form), display_width(meaning)) + if is_last { 2 } else { 0 }
     columns.push(Column {
       form: pad_end(form, width),
@@ -66,8 +61,10 @@ fn columns_of(word: Gloss) -> List<Column> {
   columns
 }
 
-spec fn Column.shows(self, part: Part, hyphen: Str) -> Bool {
-  @form.starts_with("{hyphen}{part.form}") and @meaning.starts_with("{hyphen}{part.label()}")
+spec fn Column.shows(self, part: Part) -> Bool {
+  (before, after) = (part.job.before, part.job.after)
+  @form.starts_with("{before}{part.form}{after}")
+    and @meaning.starts_with("{before}{part.label()}{after}")
 }
 
 fn wrap(columns: [Column], width: Int) -> List<List<Column>> {

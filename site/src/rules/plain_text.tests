@@ -73,9 +73,22 @@ test "the columns line up whatever a meaning is" (typed: Text) {
   meaning = parts.read_meaning("{typed.first_bytes(20)}x") else panic("it has a letter")
   var line = Line { id: 1 }, trail = Trail()
   line.retype("Ko omi", 0, Marks {}, edit trail)
-  line.words[0].confirm([Part { form: "ko", meaning }])
+  line.words[0].confirm([Part { form: "ko", meaning, job: :stem }])
   story = Story { lines: [line] }
   block = line_block(gloss_story(story, sample.sovemi())[0], true)
   [_, forms, meanings] = block.lines() else panic("there's one row of each")
   expect display_width(forms) - "omi".size == display_width(meanings) - "grandmother".size
+}
+
+test "a prefix and a copy have their marks, and so do their meanings" {
+  var line = Line { id: 1 }, trail = Trail()
+  line.retype("ŋayenyenta", 0, Marks {}, edit trail)
+  line.words[0].confirm([
+    Part { form: "ŋa", meaning: "I", job: :prefix },
+    Part { form: "yen", meaning: "walk", job: :stem },
+    Part { form: "yen", meaning: "KEEP.ON", job: :stem_copy },
+    Part { form: "ta", meaning: "PAST", job: :ending },
+  ])
+  block = line_block(gloss_story(Story { lines: [line] }, sample.sovemi())[0], true)
+  expect block.lines()[1..] == ["    ŋa-yen ~yen    -ta", "    I- walk~KEEP.ON-PAST"]
 }

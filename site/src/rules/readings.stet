@@ -12,7 +12,9 @@ pub spec fn is_allowed(reading: [Part], dictionary: Dictionary) -> Bool {
   stem = reading.first() else return false
   senses = dictionary.stems.get(stem.form) else return false
   any sense in senses {
-    stem.meaning == sense.meaning and can_follow(reading[1..], sense.kind, dictionary.groups)
+    stem.job == :stem
+      and stem.meaning == sense.meaning
+      and can_follow(reading[1..], sense.kind, dictionary.groups)
   }
 }
 
@@ -24,8 +26,9 @@ spec fn can_follow(endings: [Part], kind: Kind, groups: [Group]) -> Bool {
 
   next = endings.first() else return true
   group = groups.first() else return false
-  is_from_group = group.goes_on.has(kind)
-    and any ending in group.endings { next == Part { form: ending.form, meaning: ending.meaning } }
+  is_from_group = group.goes_on.has(kind) and any ending in group.endings {
+    next == Part { form: ending.form, meaning: ending.meaning, job: :ending }
+  }
 
   can_follow(endings, kind, groups[1..])
     or (is_from_group and can_follow(endings[1..], group.makes else kind, groups[1..]))
@@ -87,13 +90,13 @@ fn readings_with_stem(word: Str, size: Int, dictionary: Dictionary) -> List<Read
   for at, sense in senses {
     invariant every reading: Reading {
       found.has(reading) == any earlier in senses[..at] {
-        reading.first() == Part { form, meaning: earlier.meaning }
+        reading.first() == Part { form, meaning: earlier.meaning, job: :stem }
           and adds_up_to(reading[1..], rest)
           and can_follow(reading[1..], earlier.kind, dictionary.groups)
       }
     }
 
-    stem = Part { form, meaning: sense.meaning }
+    stem = Part { form, meaning: sense.meaning, job: :stem }
     add_each(edit found, stem, endings_of(rest, sense.kind, dictionary.groups))
   }
 
@@ -113,7 +116,7 @@ pub fn endings_of(rest: Str, kind: Kind, groups: [Group]) -> List<List<Part>> {
 
   for ending in group.endings {
     later = after_part(rest, ending.form) else continue
-    first = Part { form: ending.form, meaning: ending.meaning }
+    first = Part { form: ending.form, meaning: ending.meaning, job: :ending }
     add_each(edit found, first, endings_of(later, group.makes else kind, groups[1..]))
   }
 

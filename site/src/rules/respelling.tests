@@ -9,7 +9,7 @@ fn line_of(text: Str, marks: Marks, is_picked: fn(Int) -> Bool) -> Line {
   var line = Line { id: 1, text, words: words_in(text, marks) }
   for at, edit word in line.words {
     if is_picked(at) {
-      word.confirm([Part { form: word.spelling, meaning: Meaning.of("{at}") }])
+      word.confirm([Part { form: word.spelling, meaning: Meaning.of("{at}"), job: :stem }])
     }
   }
 

@@ -30,7 +30,7 @@ test "any cuts give parts that spell the word, and lead back to those cuts" (is_
   starts = letters_of(word).map(letter => letter.start)
   cuts = starts[1..].filter(start => is_cut[(starts.find(start) else 0) - 1])
   forms = cut_at(word, cuts)
-  expect spells(forms.map(form => Part { form, meaning: none }), word)
+  expect spells(forms.map(form => Part { form, meaning: none, job: :stem }), word)
   expect cuts_between(forms, word) == cuts
 }
 

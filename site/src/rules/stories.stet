@@ -121,11 +121,11 @@ fn confirm_open_words(edit line_words: List<Word>, spelling: Str, reading: Readi
   }
 }
 
-// How often each part is in a confirmed reading. The key also says whether it's the stem there.
-pub fn confirmed_uses(stories: [Story]) -> Map<(Part, Bool), Int> {
-  var uses = Map<(Part, Bool), Int>()
+// How often each part is in a confirmed reading.
+pub fn confirmed_uses(stories: [Story]) -> Map<Part, Int> {
+  var uses = Map<Part, Int>()
   for word in stories.flat_map(story => story.words()) {
-    for at, part in word.confirmed else [] { uses.get_or_insert((part, at == 0), 0) += 1 }
+    for part in word.confirmed else [] { uses.get_or_insert(part, 0) += 1 }
   }
 
   uses

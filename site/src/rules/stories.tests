@@ -18,8 +18,14 @@ test "removing the only line leaves an empty one" {
 }
 
 test "confirming a word everywhere leaves those that were confirmed already" {
-  cooked: Reading = [Part { form: "hano", meaning: "cook" }, Part { form: "ta", meaning: "PAST" }]
-  by_fire: Reading = [Part { form: "hano", meaning: "fire" }, Part { form: "ta", meaning: "at" }]
+  cooked: Reading = [
+    Part { form: "hano", meaning: "cook", job: :stem },
+    Part { form: "ta", meaning: "PAST", job: :ending },
+  ]
+  by_fire: Reading = [
+    Part { form: "hano", meaning: "fire", job: :stem },
+    Part { form: "ta", meaning: "at", job: :ending },
+  ]
   var story = sample_stories.dog_and_fish()
   story.lines[4].words[2].confirm(by_fire)
   story.confirm_everywhere("hanota", cooked)

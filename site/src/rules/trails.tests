@@ -19,7 +19,9 @@ fn Field.new(spellings: [Str], left_open: [Int] = []) -> Field {
   field.send()
   for at, edit word in field.line.words {
     meaning = Meaning.of("{at}") else panic("a number can be a meaning")
-    if not left_open.has(at) { word.confirm([Part { form: word.spelling, meaning }]) }
+    if not left_open.has(at) {
+      word.confirm([Part { form: word.spelling, meaning, job: :stem }])
+    }
   }
 
   field.trail = Trail()

@@ -1,10 +1,34 @@
-// Reads what the first version saved. Its meanings could be "?", be blank, or hold a line break.
+// Reads what earlier versions saved.
 import json { Json }
 import ./dictionary { Dictionary, Ending, Group, Kind, Sense }
 import ./lines { Line }
-import ./parts { Form, Meaning, Part, read_meaning }
+import ./parts { Form, Meaning, Part, Reading, read_meaning, spells }
 import ./words { Word }
 
+data PartBeforeJobs is Json { form: Form, meaning: Meaning? }
+
+pub type WordBeforeJobs { typed: Text, spelling: Form, confirmed: List<PartBeforeJobs>? = none }
+  claim if @confirmed is some(reading) { spells(with_jobs(reading), @spelling) }
+
+pub WordBeforeJobs is Json
+
+// Before there were prefixes, a reading was a stem and then its endings.
+fn with_jobs(parts: [PartBeforeJobs]) -> Reading {
+  List.filled_by(parts.size, at => Part {
+    form: parts[at].form,
+    meaning: parts[at].meaning,
+    job: if at == 0 { :stem } else { :ending },
+  })
+}
+
+pub fn WordBeforeJobs.upgraded(self) -> Word {
+  var word = Word(@spelling)
+  word.typed = @typed
+  if @confirmed is some(reading) { word.confirm(with_jobs(reading)) }
+  word
+}
+
+// The first version's meanings could be "?", be blank, or hold a line break.
 type MeaningV1 = Text where not it.is_empty() and not it.has(' ') and not it.has('-')
 
 data PartV1 is Json { form: Form, meaning: MeaningV1? }
@@ -53,10 +77,10 @@ fn WordV1.upgraded(self) -> Word {
   var word = Word(@spelling)
   word.typed = @typed
   if @confirmed is some(reading) {
-    word.confirm(reading.map(part => Part {
+    word.confirm(with_jobs(reading.map(part => PartBeforeJobs {
       form: part.form,
       meaning: mended(part.meaning else ""),
-    }))
+    })))
   }
 
   word

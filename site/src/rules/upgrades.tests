@@ -22,7 +22,7 @@ test "a copy from the first version opens with all that it had" {
 test "an old meaning that held a break has its words joined" {
   saved = with_meaning("rain", each(`wet\nsky`, `wet\tsky`, `wet\u00a0sky`))
   expect meanings_of(saved, 0, 1) == ["wet.sky", "big"]
-  expect saved.language.dictionary.look_up("vesh", true).map(entry => Text(entry.meaning))
+  expect saved.language.dictionary.look_up("vesh", :stem).map(entry => Text(entry.meaning))
     == ["wet.sky"]
 }
 
@@ -37,4 +37,19 @@ test "an old meaning that said nothing is unknown, and only that entry is left o
 test "an old reading that was edited so as not to spell its word is dropped" {
   saved = read_file(first_version.replace(`"form":"vesh"`, `"form":"sefa"`)) else panic("it opens")
   expect saved.stories[0].lines[0].words.map(word => word.confirmed is none) == [false, true, false]
+}
+
+// The second version saved this. Its first line's third word is confirmed as yen and -ta.
+const second_version: Str = embed "second_version.json"
+
+test "an earlier confirmed reading's first part is its stem, and the others are endings" {
+  (file, word) = each((first_version, 1), (second_version, 2))
+  saved = read_file(file) else panic("it opens")
+  reading = saved.stories[0].lines[0].words[word].confirmed else panic("it's confirmed")
+  expect reading.map(part => part.job) == [:stem, :ending]
+}
+
+test "a second version's copy is still refused if a reading or a meaning is damaged" {
+  damaged = each(`{"form":"yan","meaning":"walk"}`, `{"form":"yen","meaning":"?"}`)
+  expect read_file(second_version.replace(`{"form":"yen","meaning":"walk"}`, damaged)) is none
 }

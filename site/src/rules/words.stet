@@ -1,6 +1,7 @@
 // The words of a story, and the readings that people have confirmed for them.
 import json { Json }
 import ./parts { Form, Reading, spells }
+import ./upgrades { WordBeforeJobs }
 
 // `typed` has the word's capitals and punctuation. A confirmed reading is a copy of its parts and
 // meanings, and doesn't refer to the dictionary, so no change there can reach it.
@@ -11,7 +12,10 @@ pub type Word {
 }
   claim if @confirmed is some(reading) { spells(reading, @spelling) }
 
-pub Word is Json
+pub Word is Json {
+  version = 2
+  fn upgrade(take old: WordBeforeJobs) -> Word { old.upgraded() }
+}
 
 pub fn Word.new(spelling: Form) -> Word { Word { typed: spelling, spelling } }
 

@@ -6,6 +6,6 @@
   font: 1.1rem var(--font-story);
   cursor: pointer;
 
-  &.ending { background: var(--ending) }
+  &.added { background: var(--added) }
   &:hover { box-shadow: 0 0 0 1.5px var(--primary) }
 }

@@ -69,7 +69,7 @@ pub view DictionaryScreen() {
         if field == "part" {
           <button
             class="plain headword"
-            class.ending={row.part.starts_with("-")}
+            class.added={row.part.starts_with("-")}
             aria-label="Change {row.part}, {row.meaning}"
             on.click={open(row)}
           >
@@ -93,7 +93,7 @@ fn export_list() {
   exports.download(word_lists.write(archive.language.dictionary), title, "csv")
 }
 
-fn rows_for(entries: [Entry], uses: Map<(Part, Bool), Int>) -> List<Row> {
+fn rows_for(entries: [Entry], uses: Map<Part, Int>) -> List<Row> {
   List.filled_by(entries.size, position => {
     entry = entries[position]
     Row {
@@ -102,7 +102,7 @@ fn rows_for(entries: [Entry], uses: Map<(Part, Bool), Int>) -> List<Row> {
       meaning: entry.meaning,
       kind: entry.role.label(),
       note: entry.note,
-      uses: uses.get((entry.part(), entry.is_stem())) else 0,
+      uses: uses.get(entry.part()) else 0,
     }
   })
 }

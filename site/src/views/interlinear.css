@@ -29,10 +29,11 @@
   font: 500 0.78rem / 1.3 var(--font-sans);
 }
 
-.ending {
-  background: var(--ending);
+/* Any part but the stem. */
+.added {
+  background: var(--added);
 
-  .meaning { color: var(--ending-ink) }
+  .meaning { color: var(--added-ink) }
 }
 
 .gap {

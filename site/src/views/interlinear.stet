@@ -2,13 +2,11 @@
 import ../rules/parts { Part }
 
 // A part and its meaning are one box, so a line can only wrap between two such boxes.
-pub view Parts(parts: [Part], has_stem: Bool = true) {
+pub view Parts(parts: [Part]) {
   <span class="parts">
     for at, part in parts key at {
-      is_ending = at > 0 or not has_stem
-      hyphen = if is_ending { "-" } else { "" }
-      <span class="part" class.ending={is_ending} class.gap={part.meaning is none}>
-        <span class="form" translate="no">"{hyphen}{part.form}"</span>
+      <span class="part" class.added={part.job != :stem} class.gap={part.meaning is none}>
+        <span class="form" translate="no">{part.job.mark(part.form)}</span>
         <span class="meaning">{part.label()}</span>
       </span>
     }
@@ -17,6 +15,6 @@ pub view Parts(parts: [Part], has_stem: Bool = true) {
 
 // The same for a screen reader, as in "hano-ta: cook-PAST".
 pub fn spoken(parts: [Part]) -> Text {
-  forms = parts.map(part => Text(part.form)).join("-")
-  "{forms}: {parts.map(part => Text(part.label())).join("-")}"
+  forms = parts.map(part => part.job.mark(part.form)).join("")
+  "{forms}: {parts.map(part => part.job.mark(part.label())).join("")}"
 }

@@ -63,7 +63,7 @@ view GroupRow(group: Group, on.edit) {
     </div>
     <div class="endings">
       for at, ending in group.endings key at {
-        <Parts parts={[Part { form: ending.form, meaning: ending.meaning }]} has_stem={false}/>
+        <Parts parts={[Part { form: ending.form, meaning: ending.meaning, job: :ending }]}/>
       }
       if group.endings.is_empty() { <small>"No endings yet"</small> }
     </div>

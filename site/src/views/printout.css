@@ -2,9 +2,9 @@
   /* Paper is white and its ink is dark, whatever the screen's colors are. */
   --foreground: #1c1917;
   --stem: transparent;
-  --ending: transparent;
+  --added: transparent;
   --stem-ink: #44403c;
-  --ending-ink: #44403c;
+  --added-ink: #44403c;
   --unknown: #1c1917;
 
   color: var(--foreground);

@@ -66,5 +66,5 @@ legend { margin-bottom: 0.35rem; padding: 0; font-size: 0.88rem }
   font: 1.1rem var(--font-story);
   overflow-wrap: anywhere;
 
-  &.ending { background: var(--ending) }
+  &.added { background: var(--added) }
 }

@@ -54,7 +54,7 @@ pub view WordPanel(place: Place, word: Word) {
     if word.confirmed is some(own) and not @found.has(own) {
       <Choice reading={own} is_confirmed/>
     }
-    for reading in @found key spoken(reading) {
+    for reading in @found key reading {
       <Choice
         reading={reading}
         is_confirmed={word.confirmed == reading}
@@ -110,8 +110,8 @@ view Choice(reading: Reading, is_confirmed: Bool, on.click) {
 // Says what each part is, as in "verb + Time ending", and then gives the dictionary's notes.
 fn explain(reading: Reading, dictionary: Dictionary) -> List<Text> {
   var roles = List<Text>(), notes = List<Text>()
-  for at, part in reading {
-    entries = dictionary.entries_for(part, at == 0)
+  for part in reading {
+    entries = dictionary.entries_for(part)
     roles.push(
       if entries.is_empty() {
         "not in the dictionary"
