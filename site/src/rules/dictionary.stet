@@ -1,8 +1,8 @@
-// A language's stems, and its endings in the order that they may follow a stem.
+// A language's stems, and its prefixes and endings in the order that they may go around a stem.
 import json { Json }
 import unicode
 import ./parts { Form, Job, Meaning, Part }
-import ./upgrades { DictionaryV1 }
+import ./upgrades { DictionaryV1, GroupBeforePrefixes }
 
 pub table Kind | label: Str        | plural: Str {
   noun         | "noun"            | "nouns"
@@ -17,18 +17,33 @@ pub Kind is Json
 // One of the things that a stem can mean.
 pub data Sense is Json { meaning: Meaning, kind: Kind, note: Text = "" }
 
-pub data Ending is Json { form: Form, meaning: Meaning, note: Text = "" }
+// A prefix or an ending.
+pub data Affix is Json { form: Form, meaning: Meaning, note: Text = "" }
 
-// Endings that compete for one place in a word, such as those for time. A word takes at most one
-// from each group. If `makes` is set, the word is of that kind from this ending on.
-pub data Group is Json {
-  name: Text,
-  goes_on: List<Kind>,
-  makes: Kind? = none,
-  endings: List<Ending> = [],
+// Which side of the stem a group is on.
+pub table Side | job: Job | plural: Str {
+  prefix       | :prefix  | "prefixes"
+  ending       | :ending  | "endings"
 }
 
-// Stems are filed by their forms. The groups go from the stem outward.
+pub Side is Json
+
+// Prefixes or endings that compete for one place in a word, such as those for time. A word takes at
+// most one from each group. If endings have `makes` set, the word is of that kind from there on.
+pub data Group {
+  name: Text,
+  side: Side = :ending,
+  goes_on: List<Kind>,
+  makes: Kind? = none,
+  affixes: List<Affix> = [],
+}
+
+pub Group is Json {
+  version = 2
+  fn upgrade(take old: GroupBeforePrefixes) -> Group { old.upgraded() }
+}
+
+// Stems are filed by their forms. The groups on each side are in their written order.
 pub data Dictionary { stems: Map<Text, List<Sense>> = Map(), groups: List<Group> = [] }
 
 pub Dictionary is Json {
@@ -36,9 +51,9 @@ pub Dictionary is Json {
   fn upgrade(take old: DictionaryV1) -> Dictionary { old.upgraded() }
 }
 
-pub type Role = stem(Kind) | ending(group: Text)
+pub type Role = stem(Kind) | prefix(group: Text) | ending(group: Text)
 
-// A stem or an ending, as people add, list and remove them.
+// A stem, a prefix or an ending, as people add, list and remove them.
 pub data Entry { form: Form, meaning: Meaning, role: Role, note: Text = "" }
 
 pub type Refusal = already_there | no_such_group | name_taken
@@ -47,7 +62,7 @@ pub Refusal is Shown {
   fn text(self) -> LogLine {
     match self {
       :already_there => "That's already in the dictionary."
-      :no_such_group => "That group of endings is no longer there."
+      :no_such_group => "That group is no longer there."
       :name_taken => "Another group has that name."
     }
   }
@@ -56,6 +71,7 @@ pub Refusal is Shown {
 pub fn Role.label(self) -> Text {
   match self {
     :stem(kind) => kind.label
+    :prefix(group) => "{group} prefix"
     :ending(group) => "{group} ending"
   }
 }
@@ -63,6 +79,7 @@ pub fn Role.label(self) -> Text {
 pub fn Role.job(self) -> Job {
   match self {
     :stem(_) => :stem
+    :prefix(_) => :prefix
     :ending(_) => :ending
   }
 }
@@ -74,7 +91,7 @@ pub fn Entry.part(self) -> Part { Part { form: @form, meaning: @meaning, job: @r
 pub fn Entry.headword(self) -> Text { @role.job().mark(@form) }
 
 pub fn Dictionary.entries(self) -> List<Entry> {
-  @stems.keys().flat_map(form => @stems_spelled(form)) + @endings()
+  @stems.keys().flat_map(form => @stems_spelled(form)) + @affixes()
 }
 
 fn Dictionary.stems_spelled(self, spelling: Str) -> List<Entry> {
@@ -88,19 +105,19 @@ fn Dictionary.stems_spelled(self, spelling: Str) -> List<Entry> {
   })
 }
 
-pub fn Dictionary.endings(self) -> List<Entry> {
-  @groups.flat_map(group => group.endings.map(ending => Entry {
-    form: ending.form,
-    meaning: ending.meaning,
-    role: :ending(group.name),
-    note: ending.note,
+pub fn Dictionary.affixes(self) -> List<Entry> {
+  @groups.flat_map(group => group.affixes.map(affix => Entry {
+    form: affix.form,
+    meaning: affix.meaning,
+    role: group.role(),
+    note: affix.note,
   }))
 }
 
 // The entries that have this form and do this job. A copy has none.
 pub fn Dictionary.look_up(self, form: Str, job: Job) -> List<Entry> {
   if job == :stem { return @stems_spelled(form) }
-  @endings().filter(entry => entry.form == form and entry.role.job() == job)
+  @affixes().filter(entry => entry.form == form and entry.role.job() == job)
 }
 
 // The entries that give this part its meaning.
@@ -113,7 +130,7 @@ pub fn Dictionary.find_group(self, name: Str) -> Int? {
   @groups.find_where(group => unicode.equals_no_case(group.name, name))
 }
 
-// `place` is among the stem's senses or the group's endings. Without one, the entry goes last.
+// `place` is among the stem's senses or the group's parts. Without one, the entry goes last.
 pub fn Dictionary.add(edit self, entry: Entry, place: Int? = none) {
   Entry { form, meaning, role, note } = entry
   match role {
@@ -122,10 +139,12 @@ pub fn Dictionary.add(edit self, entry: Entry, place: Int? = none) {
       if senses.any(it => it.meaning == meaning and it.kind == kind) { fail Refusal.already_there }
       senses.insert(place else senses.size, Sense { meaning, kind, note })
     }
-    :ending(group) => {
-      edit endings = @groups[@find_group(group) else fail Refusal.no_such_group].endings
-      if endings.any(it => it.form == form and it.meaning == meaning) { fail Refusal.already_there }
-      endings.insert(place else endings.size, Ending { form, meaning, note })
+    :prefix(name) | :ending(name) => {
+      edit group = @groups[@find_group(name) else fail Refusal.no_such_group]
+      if group.side.job != role.job() { fail Refusal.no_such_group }
+      edit affixes = group.affixes
+      if affixes.any(it => it.form == form and it.meaning == meaning) { fail Refusal.already_there }
+      affixes.insert(place else affixes.size, Affix { form, meaning, note })
     }
   }
 }
@@ -137,9 +156,9 @@ pub fn Dictionary.remove(edit self, entry: Entry) {
       senses.retain(it => it.meaning != entry.meaning or it.kind != kind)
       if senses.is_empty() { @stems.swap_remove(entry.form) }
     }
-    :ending(group) => {
-      edit endings = @groups[@find_group(group) else return].endings
-      endings.retain(it => it.form != entry.form or it.meaning != entry.meaning)
+    :prefix(name) | :ending(name) => {
+      edit affixes = @groups[@find_group(name) else return].affixes
+      affixes.retain(it => it.form != entry.form or it.meaning != entry.meaning)
     }
   }
 }
@@ -155,12 +174,12 @@ pub fn Dictionary.add_missing(edit self, entries: [Entry]) -> ignorable Int {
   added
 }
 
-// Where a new stem or a new ending could go.
-pub fn Dictionary.roles(self, is_stem: Bool) -> List<Role> {
-  if is_stem {
+// Where a new part with this job could go.
+pub fn Dictionary.roles(self, job: Job) -> List<Role> {
+  if job == :stem {
     Kind.all.map(kind => Role.stem(kind))
   } else {
-    @groups.map(group => Role.ending(group.name))
+    @groups.filter(group => group.side.job == job).map(group => group.role())
   }
 }
 
@@ -185,23 +204,30 @@ fn Dictionary.neighbors_of(self, entry: Entry) -> List<Entry> {
   if entry.is_stem() {
     @stems_spelled(entry.form)
   } else {
-    @endings().filter(it => it.role == entry.role)
+    @affixes().filter(it => it.role == entry.role)
   }
 }
 
-// Changes the group called `before`, keeping its endings, or adds a new one at the end.
-pub fn Dictionary.save_group(edit self, before: Str?, name: Str, goes_on: [Kind], makes: Kind?) {
+// Changes the group called `before`, which keeps its side and its parts, or adds a new one at the
+// end of its side.
+pub fn Dictionary.save_group(edit self, before: Str?, wanted: Group) {
+  // No group moves across the stem, or loses a part.
+  claim every at, group in old @groups {
+    @groups[at].side == group.side and @groups[at].affixes == group.affixes
+  }
+
   position = if before is some(old_name) {
     some(@find_group(old_name) else fail Refusal.no_such_group)
   } else {
     none
   }
 
-  if @find_group(name) is some(other) and other != position { fail Refusal.name_taken }
+  if @find_group(wanted.name) is some(other) and other != position { fail Refusal.name_taken }
 
-  var group = Group { name, goes_on: Kind.all.filter(kind => goes_on.has(kind)), makes }
+  var group = Group { ..wanted, goes_on: Kind.all.filter(kind => wanted.goes_on.has(kind)) }
   if position is some(at) {
-    group.endings = replace(edit @groups[at].endings, [])
+    group.side = @groups[at].side
+    group.affixes = replace(edit @groups[at].affixes, [])
     @groups[at] = group
   } else {
     @groups.push(group)
@@ -210,7 +236,14 @@ pub fn Dictionary.save_group(edit self, before: Str?, name: Str, goes_on: [Kind]
 
 pub fn Dictionary.remove_group(edit self, name: Str) { @groups.retain(group => group.name != name) }
 
-// Says where the group's endings go, as in "On nouns and pronouns".
+pub fn Group.role(self) -> Role {
+  match @side {
+    :prefix => :prefix(@name)
+    :ending => :ending(@name)
+  }
+}
+
+// Says where the group's parts go, as in "On nouns and pronouns".
 pub fn Group.description(self) -> Text {
   kinds = @goes_on.map(kind => Text(kind.plural))
   listed = match kinds {

@@ -34,10 +34,15 @@ test "removing one sense of a stem leaves the others" {
 
 test "a group keeps its endings when it's renamed, but can't take another's name" {
   var dictionary = with_entries([past])
-  dictionary.save_group(none, "Case", [:pronoun, :noun], none)
-  expect dictionary.save_group("Time", "case", [:verb], none) fails :name_taken
-  expect dictionary.save_group(none, "TIME", [:verb], none) fails :name_taken
-  dictionary.save_group("Time", "Tense", [:verb], :noun)
+  dictionary.save_group(none, Group { name: "Case", goes_on: [:pronoun, :noun] })
+  expect dictionary.save_group("Time", Group { name: "case", goes_on: [:verb] }) fails :name_taken
+  expect dictionary.save_group(none, Group {
+    name: "TIME",
+    side: each(Side.all),
+    goes_on: [:verb],
+  }) fails :name_taken
+
+  dictionary.save_group("Time", Group { name: "Tense", goes_on: [:verb], makes: :noun })
   expect dictionary.entries() == [Entry { ..past, role: :ending("Tense") }]
   expect dictionary.groups.map(group => group.description())
     == ["On verbs, making nouns", "On nouns and pronouns"]
@@ -55,4 +60,9 @@ test "an entry that's changed keeps its place among those that are spelled the s
   var dictionary = with_entries(entries)
   dictionary.replace(before, after)
   expect dictionary.entries() == entries.map(entry => if entry == before { after } else { entry })
+}
+
+test "a prefix can't go in a group of endings" {
+  var dictionary = with_entries([])
+  expect dictionary.add(Entry { ..past, role: :prefix("Time") }) fails :no_such_group
 }

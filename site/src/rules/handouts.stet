@@ -14,7 +14,7 @@ pub data Handout {
   details: List<Text>,
   // Blank lines are left off, and the others keep the numbers that they have in the editor.
   lines: List<GlossedLine>,
-  // What the endings' short meanings and the marks stand for.
+  // What the marks, and the short meanings of the prefixes and endings, stand for.
   key: List<(Text, Text)>,
 }
 
@@ -28,7 +28,7 @@ pub fn Handout.new(story: Story, lines: [GlossedLine], language: Language) -> Ha
     title: story.name(),
     details: details_of(story, language),
     lines: lines.filter(line => not line.text.is_blank() or not line.translation.is_blank()),
-    key: ending_notes(words, language.dictionary) + marks_in(words),
+    key: affix_notes(words, language.dictionary) + marks_in(words),
   }
 }
 
@@ -45,10 +45,10 @@ fn details_of(story: Story, language: Language) -> List<Text> {
   details + story.notes.lines().filter(row => not row.is_blank()).map(row => Text(row.trim()))
 }
 
-fn ending_notes(words: [Gloss], dictionary: Dictionary) -> List<(Text, Text)> {
+fn affix_notes(words: [Gloss], dictionary: Dictionary) -> List<(Text, Text)> {
   used = Set.of(words.flat_map(word => word.parts))
   var notes = List<(Text, Text)>()
-  for entry in dictionary.endings() {
+  for entry in dictionary.affixes() {
     note = (Text(entry.meaning), entry.note)
     if entry.note != "" and used.has(entry.part()) and not notes.has(note) { notes.push(note) }
   }

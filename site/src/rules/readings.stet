@@ -1,37 +1,61 @@
 // Finds every way that a dictionary can build a word.
 import ./dictionary { Dictionary, Group, Kind }
-import ./parts { Form, Part, Reading, adds_up_to, after_part }
+import ./parts { Form, Job, Part, Reading, adds_up_to, after_part }
+import ./splits { letters_of }
 
-// The dictionary allows a stem that it lists, followed by endings in their groups' order. Every
-// part has to have a meaning that the dictionary gives it.
+// The dictionary allows prefixes, a stem that it lists and then endings, in their groups' order.
+// Every part has to have a meaning that the dictionary gives it. `outcome` is the kind of word that
+// results after all the endings.
 pub spec fn is_allowed(reading: [Part], dictionary: Dictionary) -> Bool {
   claim if result {
     every part in reading { part.meaning is not none }
   }
 
-  stem = reading.first() else return false
+  any outcome: Kind { can_begin(reading, outcome, dictionary.groups, dictionary) }
+}
+
+// Each group of prefixes in turn is either passed over, or gives the next part.
+spec fn can_begin(parts: [Part], outcome: Kind, groups: [Group], dictionary: Dictionary) -> Bool {
+  claim if result {
+    every part in parts { part.meaning is not none }
+  }
+
+  next = parts.first() else return false
+  group = groups.first() else return starts_with_stem(parts, outcome, dictionary)
+  goes_on = group.side == :prefix and group.goes_on.has(outcome)
+  can_begin(parts, outcome, groups[1..], dictionary)
+    or (goes_on
+      and gives(group, next, :prefix)
+      and can_begin(parts[1..], outcome, groups[1..], dictionary))
+}
+
+spec fn starts_with_stem(parts: [Part], outcome: Kind, dictionary: Dictionary) -> Bool {
+  stem = parts.first() else return false
   senses = dictionary.stems.get(stem.form) else return false
-  any sense in senses {
-    stem.job == :stem
-      and stem.meaning == sense.meaning
-      and can_follow(reading[1..], sense.kind, dictionary.groups)
+  stem.job == :stem and any sense in senses {
+    stem.meaning == sense.meaning and can_follow(parts[1..], sense.kind, outcome, dictionary.groups)
   }
 }
 
-// Each group in turn is either passed over, or gives the next ending.
-spec fn can_follow(endings: [Part], kind: Kind, groups: [Group]) -> Bool {
+// Each group of endings in turn is either passed over, or gives the next ending.
+spec fn can_follow(endings: [Part], kind: Kind, outcome: Kind, groups: [Group]) -> Bool {
   claim if result {
     every part in endings { part.meaning is not none }
   }
 
-  next = endings.first() else return true
-  group = groups.first() else return false
-  is_from_group = group.goes_on.has(kind) and any ending in group.endings {
-    next == Part { form: ending.form, meaning: ending.meaning, job: :ending }
-  }
+  group = groups.first() else return endings.is_empty() and kind == outcome
+  goes_on = group.side == :ending and group.goes_on.has(kind)
+  can_follow(endings, kind, outcome, groups[1..])
+    or (goes_on
+      and endings.first() is some(next)
+      and gives(group, next, :ending)
+      and can_follow(endings[1..], group.makes else kind, outcome, groups[1..]))
+}
 
-  can_follow(endings, kind, groups[1..])
-    or (is_from_group and can_follow(endings[1..], group.makes else kind, groups[1..]))
+spec fn gives(group: Group, part: Part, job: Job) -> Bool {
+  any affix in group.affixes {
+    part == Part { form: affix.form, meaning: affix.meaning, job }
+  }
 }
 
 // Whether the dictionary builds the word in this way, and in no other.
@@ -47,36 +71,95 @@ spec fn are_distinct(readings: [Reading]) -> Bool {
   }
 }
 
-// Each reading is listed once, and those with longer stems come first.
+// Each reading is listed once. Those whose stems have more letters come first, and then those whose
+// stems start earlier.
 pub fn readings_of(word: Str, dictionary: Dictionary) -> List<Reading> {
   claim every reading: Reading {
     result.has(reading) == (adds_up_to(reading, word) and is_allowed(reading, dictionary))
   }
 
   claim are_distinct(result)
-  claim every at in 1..result.size { result[at - 1][0].form.size >= result[at][0].form.size }
+  claim every at in 1..result.size {
+    (first, second) = (result[at - 1], result[at])
+    count_letters(first, :stem) > count_letters(second, :stem)
+      or (count_letters(first, :stem) == count_letters(second, :stem)
+        and count_letters(first, :prefix) <= count_letters(second, :prefix))
+  }
+
+  var found = with_prefixes(word, Kind.all, dictionary.groups, dictionary)
+  found.sort_by(reading => (-count_letters(reading, :stem), count_letters(reading, :prefix)))
+  found
+}
+
+// How many letters are in the parts that have this job.
+fn count_letters(reading: [Part], job: Job) -> Int {
+  reading.sum(part => if part.job == job { letters_of(part.form).size } else { 0 })
+}
+
+// The readings that take their prefixes from `groups`, and end up as one of the `outcomes`.
+fn with_prefixes(
+  word: Str,
+  outcomes: [Kind],
+  groups: [Group],
+  dictionary: Dictionary,
+) -> List<Reading> {
+  claim every reading: Reading {
+    result.has(reading)
+      == (adds_up_to(reading, word)
+        and any outcome in outcomes { can_begin(reading, outcome, groups, dictionary) })
+  }
+
+  claim are_distinct(result)
+
+  group = groups.first() else return without_prefixes(word, outcomes, dictionary)
+  var found = with_prefixes(word, outcomes, groups[1..], dictionary)
+  if group.side != :prefix { return found }
+
+  fitting = outcomes.filter(kind => group.goes_on.has(kind))
+  for prefix in group.affixes {
+    rest = after_part(word, prefix.form) else continue
+    first = Part { form: prefix.form, meaning: prefix.meaning, job: :prefix }
+    add_each(edit found, first, with_prefixes(rest, fitting, groups[1..], dictionary))
+  }
+
+  found
+}
+
+fn without_prefixes(word: Str, outcomes: [Kind], dictionary: Dictionary) -> List<Reading> {
+  claim every reading: Reading {
+    result.has(reading)
+      == (adds_up_to(reading, word)
+        and any outcome in outcomes { starts_with_stem(reading, outcome, dictionary) })
+  }
+
+  claim are_distinct(result)
 
   var found = List<Reading>()
   for size in reverse 1..=word.size {
     invariant every reading: Reading {
       found.has(reading)
         == (adds_up_to(reading, word)
-          and is_allowed(reading, dictionary)
+          and any outcome in outcomes { starts_with_stem(reading, outcome, dictionary) }
           and reading[0].form.size > size)
     }
 
-    found += readings_with_stem(word, size, dictionary)
+    found += readings_with_stem(word, size, outcomes, dictionary)
   }
 
   found
 }
 
 // The readings whose stem is the word's first `size` bytes.
-fn readings_with_stem(word: Str, size: Int, dictionary: Dictionary) -> List<Reading> {
+fn readings_with_stem(
+  word: Str,
+  size: Int,
+  outcomes: [Kind],
+  dictionary: Dictionary,
+) -> List<Reading> {
   claim every reading: Reading {
     result.has(reading)
       == (adds_up_to(reading, word)
-        and is_allowed(reading, dictionary)
+        and any outcome in outcomes { starts_with_stem(reading, outcome, dictionary) }
         and reading[0].form.size == size)
   }
 
@@ -92,32 +175,36 @@ fn readings_with_stem(word: Str, size: Int, dictionary: Dictionary) -> List<Read
       found.has(reading) == any earlier in senses[..at] {
         reading.first() == Part { form, meaning: earlier.meaning, job: :stem }
           and adds_up_to(reading[1..], rest)
-          and can_follow(reading[1..], earlier.kind, dictionary.groups)
+          and any outcome in outcomes {
+            can_follow(reading[1..], earlier.kind, outcome, dictionary.groups)
+          }
       }
     }
 
     stem = Part { form, meaning: sense.meaning, job: :stem }
-    add_each(edit found, stem, endings_of(rest, sense.kind, dictionary.groups))
+    add_each(edit found, stem, endings_of(rest, sense.kind, outcomes, dictionary.groups))
   }
 
   found
 }
 
-// Every run of endings that spells `rest`, and can follow a word of this kind.
-pub fn endings_of(rest: Str, kind: Kind, groups: [Group]) -> List<List<Part>> {
+// Every run of endings that spells `rest`, can follow a word of this kind, and leaves it as one of
+// the `outcomes`.
+pub fn endings_of(rest: Str, kind: Kind, outcomes: [Kind], groups: [Group]) -> List<List<Part>> {
   claim every run: List<Part> {
-    result.has(run) == (adds_up_to(run, rest) and can_follow(run, kind, groups))
+    result.has(run)
+      == (adds_up_to(run, rest)
+        and any outcome in outcomes { can_follow(run, kind, outcome, groups) })
   }
 
-  if rest.is_empty() { return [[]] }
-  group = groups.first() else return []
-  var found = endings_of(rest, kind, groups[1..])
-  if not group.goes_on.has(kind) { return found }
+  group = groups.first() else return if rest.is_empty() and outcomes.has(kind) { [[]] } else { [] }
+  var found = endings_of(rest, kind, outcomes, groups[1..])
+  if rest.is_empty() or group.side != :ending or not group.goes_on.has(kind) { return found }
 
-  for ending in group.endings {
+  for ending in group.affixes {
     later = after_part(rest, ending.form) else continue
     first = Part { form: ending.form, meaning: ending.meaning, job: :ending }
-    add_each(edit found, first, endings_of(later, group.makes else kind, groups[1..]))
+    add_each(edit found, first, endings_of(later, group.makes else kind, outcomes, groups[1..]))
   }
 
   found

@@ -84,7 +84,7 @@ fn heads_up_to(word: Str, end: Int, dictionary: Dictionary) -> List<List<Form>> 
 // What the missing part does is unknown, so the endings after it may be for any kind of word.
 fn endings_from(word: Str, start: Int, dictionary: Dictionary) -> List<List<Form>> {
   rest = between(word, start, word.size)
-  Kind.all.flat_map(kind => endings_of(rest, kind, dictionary.groups).map(forms_of))
+  Kind.all.flat_map(kind => endings_of(rest, kind, Kind.all, dictionary.groups).map(forms_of))
 }
 
 pub fn forms_of(reading: Reading) -> List<Form> { reading.map(part => part.form) }

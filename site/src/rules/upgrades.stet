@@ -1,9 +1,20 @@
 // Reads what earlier versions saved.
 import json { Json }
-import ./dictionary { Dictionary, Ending, Group, Kind, Sense }
+import ./dictionary { Affix, Dictionary, Group, Kind, Sense }
 import ./lines { Line }
 import ./parts { Form, Meaning, Part, Reading, read_meaning, spells }
 import ./words { Word }
+
+pub data GroupBeforePrefixes is Json {
+  name: Text,
+  goes_on: List<Kind>,
+  makes: Kind? = none,
+  endings: List<Affix> = [],
+}
+
+pub fn GroupBeforePrefixes.upgraded(self) -> Group {
+  Group { name: @name, side: :ending, goes_on: @goes_on, makes: @makes, affixes: @endings }
+}
 
 data PartBeforeJobs is Json { form: Form, meaning: Meaning? }
 
@@ -103,11 +114,11 @@ pub fn DictionaryV1.upgraded(self) -> Dictionary {
 }
 
 fn GroupV1.upgraded(self) -> Group {
-  endings = @endings.filter_map(it => Ending {
+  endings = @endings.filter_map(it => Affix {
     form: it.form,
     meaning: try mended(it.meaning),
     note: it.note,
   })
 
-  Group { name: @name, goes_on: @goes_on, makes: @makes, endings }
+  Group { name: @name, goes_on: @goes_on, makes: @makes, affixes: endings }
 }

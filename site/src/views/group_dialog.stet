@@ -17,9 +17,8 @@ pub view GroupDialog(original: Group?, on.close) {
     if @name.is_blank() { return refuse("Give the group a name.") }
     if @goes_on.is_empty() { return refuse("Tick at least one kind of word.") }
     var changed = copy archive.language.dictionary
-    changed.save_group(original?.name, @name.trim(), @goes_on, @makes) catch refusal {
-      return refuse("{refusal}")
-    }
+    wanted = Group { name: @name.trim(), goes_on: @goes_on, makes: @makes }
+    changed.save_group(original?.name, wanted) catch refusal { return refuse("{refusal}") }
 
     archive.change_dictionary(it => it = copy changed)
     on.close()
@@ -60,10 +59,10 @@ pub view GroupDialog(original: Group?, on.close) {
       <footer>
         if original is some(group) {
           <button type="button" class="ghost danger apart" on.click={delete(group)}>
-            if group.endings.is_empty() {
+            if group.affixes.is_empty() {
               "Delete"
             } else {
-              "Delete, with {group.endings.size.with_noun("ending", "endings")}"
+              "Delete, with {group.affixes.size.with_noun("ending", "endings")}"
             }
           </button>
         }

@@ -3,6 +3,7 @@ import uploads
 import widgets/dialog
 import widgets/toasts
 import ../rules/dictionary { Dictionary }
+import ../rules/parts { Job }
 import ../rules/word_lists { WordList, read_rows }
 import ../state/archive
 
@@ -14,9 +15,8 @@ pub view ImportDialog(on.close) {
 
   live list = read_rows(@rows, archive.language.dictionary)
   live new_count = count_new(@list, archive.language.dictionary)
-  live types = [true, false]
-    .flat_map(is_stem => archive.language.dictionary.roles(is_stem))
-    .map(role => role.label())
+  live types =
+    Job.all.flat_map(job => archive.language.dictionary.roles(job)).map(role => role.label())
 
   action open(file: File) {
     restart if running

@@ -62,10 +62,10 @@ view GroupRow(group: Group, on.edit) {
       <small>{group.description()}</small>
     </div>
     <div class="endings">
-      for at, ending in group.endings key at {
+      for at, ending in group.affixes key at {
         <Parts parts={[Part { form: ending.form, meaning: ending.meaning, job: :ending }]}/>
       }
-      if group.endings.is_empty() { <small>"No endings yet"</small> }
+      if group.affixes.is_empty() { <small>"No endings yet"</small> }
     </div>
     <button class="ghost icon small" aria-label="Change {group.name}" on.click={on.edit()}>
       <Icon name={icons.pencil}/>

@@ -3,7 +3,7 @@ import ../rules/dictionary { Role }
 import ../state/archive
 
 pub view RoleSelect(edit chosen: Role?, is_stem: Bool, ...select) {
-  live roles = archive.language.dictionary.roles(is_stem)
+  live roles = archive.language.dictionary.roles(if is_stem { :stem } else { :ending })
 
   <select
     value={@chosen?.label() else ""}
