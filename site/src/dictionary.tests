@@ -131,7 +131,7 @@ test "an exported list is imported into another language, but for the groups tha
 
 test "each type that Import lists gives that type, even if a group is named after a kind of word" {
   tab = open_page()
-  tab.click("Ending order")
+  tab.click("Part order")
   tab.click("Change Time")
   tab.type("Name", "Verb")
   tab.click("Save")

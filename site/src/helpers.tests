@@ -1,4 +1,7 @@
 import test_tabs { BrowserTab, becomes_true, css, open_tab, wait }
+import ./rules/copies
+import ./rules/languages { Language }
+import ./rules/northern { northern }
 
 pub fn open_page() -> BrowserTab {
   tab = open_tab("/")
@@ -60,4 +63,20 @@ pub fn open_copy(tab: BrowserTab, text: Str) {
   pick(tab, "Languages", "Save or open a copy")
   tab.type(css("input[type=file]"), "copy.json")
   expect becomes_true(5s, () => tab.count(css("dialog")) == 0)
+}
+
+// Opens the language that has prefixes, with this as its story's first line.
+pub fn open_northern(line: Str) -> BrowserTab {
+  tab = open_page()
+  open_copy(tab, copies.write(Language { ..Language("Northern"), dictionary: northern() }, []))
+  tab.type("Line 1", line)
+  tab
+}
+
+// What's read out for each of a line's words, as in "yen-ta: walk-PAST (one reading)".
+pub fn glosses(tab: BrowserTab, line: Int) -> List<Text> {
+  words = ".line:nth-child({line}) .word"
+  List.filled_by(tab.count(css(words)), at => {
+    tab.attribute(css("{words}:nth-child({at + 1})"), "aria-label") else ""
+  })
 }

@@ -18,7 +18,7 @@ type Change =
 // Each but the new group changes how a confirmed word would be read now.
 fn make(tab: BrowserTab, change: Change) {
   is_to_groups = change is :add_group | :move_group | :change_group | :delete_group
-  tab.click(if is_to_groups { "Ending order" } else { "Dictionary" })
+  tab.click(if is_to_groups { "Part order" } else { "Dictionary" })
   match change {
     :add_stem => add_entry(tab, "stem", "hanota", "noun")
     :add_ending => add_entry(tab, "ending", "vami", "Case ending")

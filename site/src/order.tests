@@ -5,7 +5,7 @@ with test_tabs
 
 fn open_order() -> BrowserTab {
   tab = open_page()
-  tab.click("Ending order")
+  tab.click("Part order")
   tab
 }
 

@@ -8,7 +8,7 @@ test "every screen fits a phone" {
   tab.resize(360, 700)
   tab.type("Title", "A story whose title is much too long to fit in the bar")
   tab.type("Line 2", "x".repeat(90))
-  for screen in ["Dictionary", "Ending order", "Print", "Story"] {
+  for screen in ["Dictionary", "Part order", "Print", "Story"] {
     tab.click(screen)
     expect not tab.overflows_horizontally(css("html"))
   }

@@ -2,7 +2,7 @@
 pub table Screen | label: Str {
   story          | "Story"
   dictionary     | "Dictionary"
-  order          | "Ending order"
+  order          | "Part order"
   print          | "Print"
 }
 

@@ -1,15 +1,16 @@
-// A form for a new group of endings, or for changing or deleting one.
+// A form for a new group of prefixes or endings, or for changing or deleting one.
 import widgets/dialog
-import ../rules/dictionary { Group, Kind }
+import ../rules/dictionary { Group, Kind, Side }
 import ../state/archive
 
 pub view GroupDialog(original: Group?, on.close) {
   var name = Text(original?.name else "")
+  var side = original?.side else Side.ending
   var goes_on: List<Kind> = original?.goes_on else []
   var makes: Kind? = original?.makes
   var problem = ""
 
-  live title = if original is some(group) { "Change {group.name}" } else { "New group of endings" }
+  live title = if original is some(group) { "Change {group.name}" } else { "New group" }
 
   fn refuse(why: Str) { @problem = why }
 
@@ -17,7 +18,13 @@ pub view GroupDialog(original: Group?, on.close) {
     if @name.is_blank() { return refuse("Give the group a name.") }
     if @goes_on.is_empty() { return refuse("Tick at least one kind of word.") }
     var changed = copy archive.language.dictionary
-    wanted = Group { name: @name.trim(), goes_on: @goes_on, makes: @makes }
+    wanted = Group {
+      name: @name.trim(),
+      side: @side,
+      goes_on: @goes_on,
+      makes: if @side == :ending { @makes } else { none },
+    }
+
     changed.save_group(original?.name, wanted) catch refusal { return refuse("{refusal}") }
 
     archive.change_dictionary(it => it = copy changed)
@@ -33,8 +40,17 @@ pub view GroupDialog(original: Group?, on.close) {
     <form on.submit={save()} on.input={@problem = ""}>
       <h2>{@title}</h2>
       <label>"Name" <input autofocus autocomplete="off" value={edit @name}/></label>
+      if original is none {
+        <label>
+          "It holds"
+          <select aria-label="It holds" value={edit @side}>
+            for choice in Side.all key choice { <option value={choice.name}>{choice.plural}</option> }
+          </select>
+          <small>"This can't be changed later."</small>
+        </label>
+      }
       <fieldset>
-        <legend>"Its endings go on"</legend>
+        <legend>"Its {@side.plural} go on"</legend>
         for kind in Kind.all key kind {
           <label>
             <input
@@ -48,13 +64,17 @@ pub view GroupDialog(original: Group?, on.close) {
           </label>
         }
       </fieldset>
-      <label>
-        "They turn the word into"
-        <select value={@makes?.name else ""} on.change={@makes = Kind.from_name(value)}>
-          <option value="">"nothing else"</option>
-          for kind in Kind.all key kind { <option value={kind.name}>{kind.label}</option> }
-        </select>
-      </label>
+      if @side == :ending {
+        <label>
+          "They turn the word into"
+          <select value={@makes?.name else ""} on.change={@makes = Kind.from_name(value)}>
+            <option value="">"nothing else"</option>
+            for kind in Kind.all key kind { <option value={kind.name}>{kind.label}</option> }
+          </select>
+        </label>
+      } else {
+        <small>"A prefix goes by the kind of word that results after all the endings."</small>
+      }
       if @problem != "" { <p class="alert danger" role="alert">{@problem}</p> }
       <footer>
         if original is some(group) {
@@ -62,7 +82,7 @@ pub view GroupDialog(original: Group?, on.close) {
             if group.affixes.is_empty() {
               "Delete"
             } else {
-              "Delete, with {group.affixes.size.with_noun("ending", "endings")}"
+              "Delete, with {group.affixes.size.with_noun(group.side.job.label, group.side.plural)}"
             }
           </button>
         }

@@ -29,7 +29,7 @@
 h3 { margin: 0; font-size: 1rem; overflow-wrap: anywhere }
 small { display: block; color: var(--muted-foreground); line-height: 1.3 }
 
-.endings { display: flex; flex-wrap: wrap; gap: 0.3rem }
+.affixes { display: flex; flex-wrap: wrap; gap: 0.3rem }
 
 .trial {
   position: sticky;
@@ -46,5 +46,5 @@ small { display: block; color: var(--muted-foreground); line-height: 1.3 }
 @media (width < 52rem) {
   .layout { grid-template-columns: minmax(0, 1fr) }
   .group { grid-template-columns: minmax(0, 1fr) auto }
-  .endings { grid-area: 2 / 1 / 3 / 3 }
+  .affixes { grid-area: 2 / 1 / 3 / 3 }
 }

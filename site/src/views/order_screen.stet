@@ -1,7 +1,7 @@
-// The groups of endings, to put in the order that they follow a stem.
+// The groups of prefixes and of endings, to put in the order that they're written.
 import icons { Icon }
 import extra/sortable { Sortable }
-import ../rules/dictionary { Group }
+import ../rules/dictionary { Group, Side }
 import ../rules/parts { Part, read_form }
 import ../rules/readings { readings_of }
 import ../state/archive
@@ -16,9 +16,9 @@ pub view OrderScreen() {
   <section class="page">
     <header>
       <hgroup>
-        <h2>"Ending order"</h2>
+        <h2>"Part order"</h2>
         <p>
-          "A word is a stem, and then at most one ending from each group, in this order. Drag a group to move it."
+          "A word is its prefixes, a stem and its endings, with at most one from each group, in this order. Drag a group to move it."
         </p>
       </hgroup>
       <button class="primary" on.click={@editing = :new_group}>
@@ -27,20 +27,9 @@ pub view OrderScreen() {
     </header>
     <div class="layout">
       <div class="chain">
-        <p class="stem">"The stem comes first"</p>
-        <Sortable
-          items={archive.language.dictionary.groups}
-          id={group => group.name}
-          name={group => group.name}
-          label="Groups of endings"
-          on.move={archive.change_dictionary(
-            it => value.apply(edit it.groups, group => group.name)
-          )}
-        >
-          view row(group) {
-            <GroupRow group={group} on.edit={@editing = :group(group)}/>
-          }
-        </Sortable>
+        <Groups side={:prefix} on.edit={@editing = :group(value)}/>
+        <p class="stem">"The stem"</p>
+        <Groups side={:ending} on.edit={@editing = :group(value)}/>
         if archive.language.dictionary.groups.is_empty() {
           <p class="muted">"There are no groups yet, so every word is just a stem."</p>
         }
@@ -55,17 +44,34 @@ pub view OrderScreen() {
   </section>
 }
 
+// Each side has a list of its own, so no group can be dragged across the stem.
+view Groups(side: Side, on.edit: Group) {
+  live groups = archive.language.dictionary.groups.filter(group => group.side == side)
+
+  if not @groups.is_empty() {
+    <Sortable
+      items={@groups}
+      id={group => group.name}
+      name={group => group.name}
+      label="Groups of {side.plural}"
+      on.move={archive.change_dictionary(it => value.apply(edit it.groups, group => group.name))}
+    >
+      view row(group) { <GroupRow group={group} on.edit={on.edit(group)}/> }
+    </Sortable>
+  }
+}
+
 view GroupRow(group: Group, on.edit) {
   <div class="group">
     <div class="about">
       <h3>{group.name}</h3>
       <small>{group.description()}</small>
     </div>
-    <div class="endings">
-      for at, ending in group.affixes key at {
-        <Parts parts={[Part { form: ending.form, meaning: ending.meaning, job: :ending }]}/>
+    <div class="affixes">
+      for at, affix in group.affixes key at {
+        <Parts parts={[Part { form: affix.form, meaning: affix.meaning, job: group.side.job }]}/>
       }
-      if group.affixes.is_empty() { <small>"No endings yet"</small> }
+      if group.affixes.is_empty() { <small>"No {group.side.plural} yet"</small> }
     </div>
     <button class="ghost icon small" aria-label="Change {group.name}" on.click={on.edit()}>
       <Icon name={icons.pencil}/>

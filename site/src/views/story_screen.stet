@@ -31,7 +31,7 @@ view Guide() {
     <ol>
       <li>
         <strong>"Type a sentence."</strong>
-        " Each word is split into its stem and endings, with a meaning under every part."
+        " Each word is split into its prefixes, stem and endings, with a meaning under every part."
       </li>
       <li>
         <strong>"Choose a word"</strong>
