@@ -14,7 +14,7 @@ fn add_stem(tab: BrowserTab, form: Str, meaning: Str, kind: Str) {
 test "the dictionary lists its entries, with their confirmed uses in every story" {
   tab = open_page()
   tab.click("Dictionary")
-  expect tab.is_visible("21 stems and 18 endings")
+  expect tab.is_visible("21 stems, 0 prefixes and 18 endings")
   expect look_up(tab, "-ta") == ["-ta|at|Case ending||0", "-ta|PAST|Time ending|it has happened|2"]
   expect look_up(tab, "kova") == ["kova|camp|noun|also home|0"]
 }
@@ -78,7 +78,7 @@ test "an entry that's incomplete or already there is refused, with the reason" {
   add_stem(tab, form, meaning, kind)
   expect tab.texts(role(:alert)) == [reason]
   tab.click("Cancel")
-  expect tab.is_visible("21 stems and 18 endings")
+  expect tab.is_visible("21 stems, 0 prefixes and 18 endings")
 }
 
 test "an ending is added to the group that's chosen" {
@@ -105,7 +105,8 @@ test "pasted rows are counted before they're added" {
   expect tab.texts(css(".summary strong")) == ["2 new, 3 already there, 1 left out"]
   expect tab.texts(css(".summary li")) == ["“xi” has no meaning."]
   tab.click("Add to the dictionary")
-  expect tab.is_visible("Added 2 entries.") and tab.is_visible("22 stems and 19 endings")
+  expect tab.is_visible("Added 2 entries.")
+    and tab.is_visible("22 stems, 0 prefixes and 19 endings")
 }
 
 test "an exported list is imported into another language, but for the groups that it lacks" {
@@ -119,7 +120,7 @@ test "an exported list is imported into another language, but for the groups tha
 
   start_language(tab, "Ours")
   tab.click("Dictionary")
-  expect tab.is_visible("0 stems and 0 endings")
+  expect tab.is_visible("0 stems, 0 prefixes and 0 endings")
   tab.click("Import")
   tab.type(css("input[type=file]"), "old.csv")
   wait(1s)

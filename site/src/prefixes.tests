@@ -1,5 +1,5 @@
 import test_tabs { BrowserTab, css, role }
-import ./helpers { glosses, meanings, open_northern, row }
+import ./helpers { glosses, look_up, meanings, open_northern, open_page, pick, row, start_language }
 
 with test_tabs
 
@@ -61,4 +61,69 @@ test "a group's side is chosen when it's made, and its name is its own on both s
   tab.click("Cancel")
   tab.click("Undo")
   expect chain(tab) == "Person, Object, The stem, Verb maker, Case, Time"
+}
+
+test "a prefix is added, found, changed and deleted in the dictionary" {
+  tab = open_northern("wuyenta")
+  tab.click("Dictionary")
+  tab.click("New prefix")
+  expect tab.texts(css("dialog option"))
+    == ["Which group of prefixes?", "Person prefix", "Object prefix"]
+  tab.type("Spelling", "Wu-")
+  tab.type("Short meaning", "we")
+  tab.type("Type of prefix", "Person prefix")
+  tab.click("Save")
+  expect tab.is_visible("7 stems, 4 prefixes and 5 endings")
+  expect look_up(tab, "wu-") == ["wu-|we|Person prefix||0"]
+
+  tab.click("Change wu-, we")
+  tab.type("Short meaning", "us")
+  tab.type("Type of prefix", "Object prefix")
+  tab.click("Save")
+  expect look_up(tab, "wu-") == ["wu-|us|Object prefix||0"]
+  tab.click("Change wu-, us")
+  tab.click("Delete")
+  tab.click("Story")
+  expect meanings(tab, 1) == "?"
+}
+
+test "a new language has no prefix group, and the form says where to make one" {
+  tab = open_page()
+  start_language(tab, "Ours")
+  tab.click("Dictionary")
+  tab.click("New prefix")
+  expect tab.is_visible("There's no prefix group yet. Make one in Part order.")
+}
+
+test "prefixes are imported, counted, explained in the key and exported" {
+  tab = open_northern("wunomeli tayenli")
+  tab.click("Dictionary")
+  tab.click("Import")
+  tab.type(
+    "Rows",
+    "wu-,we,Person,you and I\nyi,you,Person prefix\nnome-,sleep,verb\nbi-,from,Case\n-ku,us,Object",
+  )
+  expect tab.texts(css(".summary li")) == [
+    "“bi-” is written as a prefix, but its type is an ending's.",
+    "“-ku” is written as an ending, but its type is a prefix's.",
+  ]
+  tab.click("Add to the dictionary")
+  expect tab.is_visible("8 stems, 5 prefixes and 5 endings")
+
+  tab.click("Story")
+  pick(tab, "More for line 1", "Confirm the words with one reading")
+  tab.click("Print")
+  expect tab.texts(css(".printed-line .form")) == ["wu-", "nome", "-li", "ta-", "yen", "-li"]
+  expect tab.texts(css(".key dt, .key dd")) == ["we", "you and I"]
+
+  tab.click("Dictionary")
+  expect look_up(tab, "wu-") == ["wu-|we|Person prefix|you and I|1"]
+  expect look_up(tab, "ta").sorted()
+    == ["-ta|PAST|Time ending||0", "-ta|at|Case ending||0", "ta-|they|Person prefix||1"]
+
+  tab.click("Export")
+  [file] = tab.downloads() else panic("one file was downloaded")
+  tab.click("Import")
+  tab.type("Rows", file.text())
+  expect tab.texts(css(".summary strong")) == ["0 new, 18 already there, 0 left out"]
 }

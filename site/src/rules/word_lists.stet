@@ -12,8 +12,8 @@ pub data WordList { entries: List<Entry> = [], problems: List<Text> = [] }
 
 type BadRow { why: Text }
 
-// An ending has no hyphen here, since a spreadsheet would take that for a formula. Excel needs the
-// mark at the start to show letters such as ŋ.
+// A part has no hyphen here, since a spreadsheet would take an ending's for a formula. Excel needs
+// the mark at the start to show letters such as ŋ.
 pub fn write(dictionary: Dictionary) -> Text {
   var sheet = csv.Writer.for_people(',')
   sheet.write_row(headings)
@@ -88,11 +88,17 @@ fn read_entry(cells: [Text], dictionary: Dictionary) -> Entry {
   meaning = read_meaning(cells[1]) else fail BadRow { why: "has no meaning." }
   if cells[2] == "" { fail BadRow { why: "has no type." } }
   role = read_role(cells[2], dictionary) else fail BadRow {
-    why: "has the type “{cells[2]}”, which isn't a kind of word or a group of endings.",
+    why: "has the type “{cells[2]}”, which isn't a kind of word or a group's name.",
   }
 
-  if role is :stem(_) and spelling_of(cells[0]).starts_with("-") {
-    fail BadRow { why: "is written as an ending, but its type is a stem's." }
+  // A stem may end in a hyphen, as word lists often write a verb's.
+  (written, job) = (spelling_of(cells[0]), role.job())
+  if job != :ending and written.starts_with("-") {
+    fail BadRow { why: "is written as an ending, but its type is a {job.label}'s." }
+  }
+
+  if job == :ending and written.ends_with("-") {
+    fail BadRow { why: "is written as a prefix, but its type is an ending's." }
   }
 
   Entry { form, meaning, role, note: cells[3] }
@@ -101,8 +107,10 @@ fn read_entry(cells: [Text], dictionary: Dictionary) -> Entry {
 fn read_role(cell: Str, dictionary: Dictionary) -> Role? {
   name = unicode.lower(cell)
   if kind_named(name) is some(kind) { return :stem(kind) }
-  at = try (dictionary.find_group(name.trim_suffix(" ending")) else dictionary.find_group(name))
-  :ending(dictionary.groups[at].name)
+
+  // The type that's exported comes first, since another group may be called "Person prefix".
+  at = dictionary.groups.find_where(group => unicode.equals_no_case(group.role().label(), name))
+  dictionary.groups[try (at else dictionary.find_group(name))].role()
 }
 
 table kind_named(name: Str) -> Kind? {

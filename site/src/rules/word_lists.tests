@@ -1,3 +1,5 @@
+import ./dictionary { Group, Side }
+import ./northern { northern }
 import ./sample
 
 test "a dictionary's entries read back from its spreadsheet" {
@@ -22,7 +24,7 @@ test "a row that lacks something is left out, and nothing is guessed for it" {
     "“a b” isn't one word.",
     "“zira” has no meaning.",
     "“zira” has no type.",
-    "“nua” has the type “Place”, which isn't a kind of word or a group of endings.",
+    "“nua” has the type “Place”, which isn't a kind of word or a group's name.",
     "“-nua” is written as an ending, but its type is a stem's.",
   ]
 }
@@ -74,4 +76,32 @@ test "in whatever order the columns are, no cell is taken for another column's" 
   } else {
     expect list.entries.is_empty() and not list.problems.is_empty()
   }
+}
+
+test "a prefix or an ending is left out if it has a hyphen on the wrong side" {
+  rows = "bi-,x,Case\nbi\u{2011},x,Case\n-bi-,x,Case\n-ku,x,Object\n-ku-,x,Object prefix\n"
+  expect read_rows(rows, northern()) == WordList {
+    problems: [
+      "“bi-” is written as a prefix, but its type is an ending's.",
+      "“bi\u{2011}” is written as a prefix, but its type is an ending's.",
+      "“-bi-” is written as a prefix, but its type is an ending's.",
+      "“-ku” is written as an ending, but its type is a prefix's.",
+      "“-ku-” is written as an ending, but its type is a prefix's.",
+    ],
+  }
+}
+
+test "a type can't put a part on the other side from its group" {
+  expect read_rows(each("ku,x,Case prefix", "ku,x,Person ending"), northern()).entries == []
+}
+
+test "an export reads back whatever its groups are called" (sides: [Side; 6]) {
+  var dictionary = Dictionary {}
+  for at, name in ["A", "A prefix", "A ending", "a prefix prefix", "Verb", "prefix"] {
+    group = Group { name, side: sides[at], goes_on: [:verb] }
+    dictionary.save_group(none, group)
+    dictionary.add(Entry { form: "ta", meaning: "x", role: group.role() })
+  }
+
+  expect read_rows(write(dictionary), dictionary) == WordList { entries: dictionary.entries() }
 }

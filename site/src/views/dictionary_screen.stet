@@ -1,9 +1,9 @@
-// Every stem and ending, to search and to change.
+// Every stem, prefix and ending, to search and to change.
 import fields
 import icons { Icon }
 import extra/data_table { DataTable }
 import ../rules/dictionary { Entry }
-import ../rules/parts { Part }
+import ../rules/parts { Job, Part }
 import ../rules/stories { confirmed_uses }
 import ../rules/word_lists
 import ../state/archive
@@ -29,11 +29,14 @@ pub view DictionaryScreen() {
     data_table.column("uses", "Confirmed uses", numeric: true, searchable: false),
   ]
   live table = data_table.table(@rows, row => "{row.position}", @columns, default_sort: "part")
-  live stem_count = @entries.count(entry => entry.is_stem())
+
+  fn counted(job: Job, plural: Str) -> Text {
+    @entries.count(entry => entry.role.job() == job).with_noun(job.label, plural)
+  }
 
   fn open(row: Row) {
     entry = @entries[row.position]
-    @editing = Editing { is_stem: entry.is_stem(), original: entry, confirmed_uses: row.uses }
+    @editing = Editing { job: entry.role.job(), original: entry, confirmed_uses: row.uses }
   }
 
   <section class="page">
@@ -41,7 +44,7 @@ pub view DictionaryScreen() {
       <hgroup>
         <h2>"{archive.language.name} dictionary"</h2>
         <p>
-          "{@stem_count.with_noun("stem", "stems")} and {(@entries.size - @stem_count).with_noun("ending", "endings")}"
+          "{counted(:stem, "stems")}, {counted(:prefix, "prefixes")} and {counted(:ending, "endings")}"
         </p>
         <p>"Choose a part to change it."</p>
       </hgroup>
@@ -52,10 +55,13 @@ pub view DictionaryScreen() {
         <button class="ghost" on.click={export_list()}>
           <Icon name={icons.download}/>"Export"
         </button>
-        <button on.click={@editing = Editing { is_stem: false }}>
+        <button on.click={@editing = Editing { job: :prefix }}>
+          <Icon name={icons.plus}/>"New prefix"
+        </button>
+        <button on.click={@editing = Editing { job: :ending }}>
           <Icon name={icons.plus}/>"New ending"
         </button>
-        <button class="primary" on.click={@editing = Editing { is_stem: true }}>
+        <button class="primary" on.click={@editing = Editing { job: :stem }}>
           <Icon name={icons.plus}/>"New stem"
         </button>
       </div>
@@ -69,7 +75,7 @@ pub view DictionaryScreen() {
         if field == "part" {
           <button
             class="plain headword"
-            class.added={row.part.starts_with("-")}
+            class.added={row.part.starts_with("-") or row.part.ends_with("-")}
             aria-label="Change {row.part}, {row.meaning}"
             on.click={open(row)}
           >

@@ -1,12 +1,12 @@
 // A form for a new dictionary entry, or for changing or deleting one.
 import widgets/dialog
 import ../rules/dictionary { Entry, Role }
-import ../rules/parts { read_form, read_meaning }
+import ../rules/parts { Job, read_form, read_meaning }
 import ../state/archive
 import ./letter_keys { LetterKeys }
 import ./role_select { RoleSelect }
 
-pub data Editing { is_stem: Bool, original: Entry? = none, confirmed_uses: Int = 0 }
+pub data Editing { job: Job, original: Entry? = none, confirmed_uses: Int = 0 }
 
 pub view EntryDialog(editing: Editing, on.close) {
   var form = Text(editing.original?.form else "")
@@ -15,7 +15,7 @@ pub view EntryDialog(editing: Editing, on.close) {
   var note = Text(editing.original?.note else "")
   var problem = ""
 
-  live thing = if editing.is_stem { "stem" } else { "ending" }
+  live thing = Text(editing.job.label)
   live title = if editing.original is some(entry) {
     "Change {entry.headword()}"
   } else {
@@ -72,7 +72,7 @@ pub view EntryDialog(editing: Editing, on.close) {
       </label>
       <label>
         "Type"
-        <RoleSelect aria-label="Type of {@thing}" chosen={edit @role} is_stem={editing.is_stem}/>
+        <RoleSelect aria-label="Type of {@thing}" chosen={edit @role} job={editing.job}/>
       </label>
       <label>"Longer note" <input autocomplete="off" value={edit @note}/></label>
       if editing.confirmed_uses > 0 {

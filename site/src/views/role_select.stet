@@ -1,9 +1,10 @@
-// Asks where a stem or an ending goes in the dictionary. Nothing is chosen until a person chooses.
+// Asks where a part goes in the dictionary. Nothing is chosen until a person chooses.
 import ../rules/dictionary { Role }
+import ../rules/parts { Job }
 import ../state/archive
 
-pub view RoleSelect(edit chosen: Role?, is_stem: Bool, ...select) {
-  live roles = archive.language.dictionary.roles(if is_stem { :stem } else { :ending })
+pub view RoleSelect(edit chosen: Role?, job: Job, ...select) {
+  live roles = archive.language.dictionary.roles(job)
 
   <select
     value={@chosen?.label() else ""}
@@ -11,8 +12,13 @@ pub view RoleSelect(edit chosen: Role?, is_stem: Bool, ...select) {
     ...
   >
     <option value="">
-      if is_stem { "What kind of word?" } else { "Which group of endings?" }
+      match job {
+        :stem => "What kind of word?"
+        :prefix => "Which group of prefixes?"
+        else => "Which group of endings?"
+      }
     </option>
     for role in @roles key role.label() { <option value={role.label()}>{role.label()}</option> }
   </select>
+  if @roles.is_empty() { <small>"There's no {job.label} group yet. Make one in Part order."</small> }
 }

@@ -102,12 +102,11 @@ view Hint(hint: Split, on.click) {
 }
 
 view PieceFields(edit piece: Piece, at: Int, asks_role: Bool) {
-  live is_stem = @piece.job == :stem
   live name = @piece.job.mark(@piece.form)
   live known = archive.language.dictionary.look_up(@piece.form, @piece.job)
 
   <div class="piece">
-    <span class="name" class.added={not @is_stem} translate="no">{@name}</span>
+    <span class="name" class.added={@piece.job != :stem} translate="no">{@name}</span>
     <input
       id="meaning-{at}"
       aria-label="Meaning of {@name}"
@@ -131,7 +130,7 @@ view PieceFields(edit piece: Piece, at: Int, asks_role: Bool) {
       </div>
     }
     if asks_role and @piece.is_new(archive.language.dictionary) {
-      <RoleSelect aria-label="Type of {@name}" chosen={edit @piece.role} is_stem={@is_stem}/>
+      <RoleSelect aria-label="Type of {@name}" chosen={edit @piece.role} job={@piece.job}/>
     }
   </div>
 }
