@@ -73,6 +73,18 @@ pub fn open_northern(line: Str) -> BrowserTab {
   tab
 }
 
+pub fn set_doubling(tab: BrowserTab, kinds: Str, meaning: Str) {
+  tab.click("Part order")
+  tab.click("Change doubling")
+  tab.type("Doubled {kinds}", meaning)
+  tab.click("Save")
+}
+
+// Whether a word is confirmed, though the dictionary differs. It's on the first line.
+pub fn has_padlock(tab: BrowserTab, word: Int) -> Bool {
+  tab.count(css(".line:first-child .word:nth-child({word}) [data-tip$=differs]")) == 1
+}
+
 // What's read out for each of a line's words, as in "yen-ta: walk-PAST (one reading)".
 pub fn glosses(tab: BrowserTab, line: Int) -> List<Text> {
   words = ".line:nth-child({line}) .word"

@@ -18,7 +18,7 @@ test "a word's prefixes are shown before its stem, each with its meaning" {
   expect meanings(tab, 1) == "? ? ? ? ?"
 }
 
-fn chain(tab: BrowserTab) -> Text { tab.texts(css(".chain h3, .chain > .stem")).join(", ") }
+fn chain(tab: BrowserTab) -> Text { tab.texts(css(".chain h3, .stem strong")).join(", ") }
 
 // Moves the group that's at this place in its side's list, counting from 1.
 fn move_group(tab: BrowserTab, side: Str, place: Int, keys: Str) {

@@ -44,7 +44,12 @@ pub Group is Json {
 }
 
 // Stems are filed by their forms. The groups on each side are in their written order.
-pub data Dictionary { stems: Map<Text, List<Sense>> = Map(), groups: List<Group> = [] }
+pub data Dictionary {
+  stems: Map<Text, List<Sense>> = Map(),
+  groups: List<Group> = [],
+  // What a stem's copy means, for each kind of stem that can be doubled.
+  doubling: Map<Kind, Meaning> = Map(),
+}
 
 pub Dictionary is Json {
   version = 2

@@ -33,6 +33,8 @@ pub fn northern() -> Dictionary {
     entry("li", "NOW", :ending("Time")),
   ])
 
+  built.doubling[:noun] = "MANY"
+  built.doubling[:verb] = "KEEP.ON"
   built
 }
 

@@ -3,7 +3,7 @@ import ./dictionary { Dictionary, Group, Kind }
 import ./parts { Form, Job, Part, Reading, adds_up_to, after_part }
 import ./splits { letters_of }
 
-// The dictionary allows prefixes, a stem that it lists and then endings, in their groups' order.
+// The dictionary allows prefixes, a stem that it lists, perhaps a copy of that, and then endings.
 // Every part has to have a meaning that the dictionary gives it. `outcome` is the kind of word that
 // results after all the endings.
 pub spec fn is_allowed(reading: [Part], dictionary: Dictionary) -> Bool {
@@ -33,8 +33,23 @@ spec fn starts_with_stem(parts: [Part], outcome: Kind, dictionary: Dictionary) -
   stem = parts.first() else return false
   senses = dictionary.stems.get(stem.form) else return false
   stem.job == :stem and any sense in senses {
-    stem.meaning == sense.meaning and can_follow(parts[1..], sense.kind, outcome, dictionary.groups)
+    stem.meaning == sense.meaning
+      and can_follow_stem(parts[1..], stem.form, sense.kind, outcome, dictionary)
   }
+}
+
+// The stem may come once more before the endings, if doubling has a meaning for its own kind.
+spec fn can_follow_stem(
+  parts: [Part],
+  stem: Form,
+  kind: Kind,
+  outcome: Kind,
+  dictionary: Dictionary,
+) -> Bool {
+  can_follow(parts, kind, outcome, dictionary.groups)
+    or (dictionary.doubling.get(kind) is some(meaning)
+      and parts.first() == Part { form: stem, meaning, job: :stem_copy }
+      and can_follow(parts[1..], kind, outcome, dictionary.groups))
 }
 
 // Each group of endings in turn is either passed over, or gives the next ending.
@@ -176,15 +191,37 @@ fn readings_with_stem(
         reading.first() == Part { form, meaning: earlier.meaning, job: :stem }
           and adds_up_to(reading[1..], rest)
           and any outcome in outcomes {
-            can_follow(reading[1..], earlier.kind, outcome, dictionary.groups)
+            can_follow_stem(reading[1..], form, earlier.kind, outcome, dictionary)
           }
       }
     }
 
     stem = Part { form, meaning: sense.meaning, job: :stem }
-    add_each(edit found, stem, endings_of(rest, sense.kind, outcomes, dictionary.groups))
+    add_each(edit found, stem, after_stem(rest, form, sense.kind, outcomes, dictionary))
   }
 
+  found
+}
+
+// Every way that `rest` can follow this stem, with or without a copy of it.
+fn after_stem(
+  rest: Str,
+  stem: Form,
+  kind: Kind,
+  outcomes: [Kind],
+  dictionary: Dictionary,
+) -> List<List<Part>> {
+  claim every run: List<Part> {
+    result.has(run)
+      == (adds_up_to(run, rest)
+        and any outcome in outcomes { can_follow_stem(run, stem, kind, outcome, dictionary) })
+  }
+
+  var found = endings_of(rest, kind, outcomes, dictionary.groups)
+  meaning = dictionary.doubling.get(kind) else return found
+  later = after_part(rest, stem) else return found
+  repeated = Part { form: stem, meaning, job: :stem_copy }
+  add_each(edit found, repeated, endings_of(later, kind, outcomes, dictionary.groups))
   found
 }
 

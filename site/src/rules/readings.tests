@@ -81,6 +81,13 @@ test "readings that differ only in their parts' jobs are both found" {
     == [[:prefix, :stem], [:stem, :ending]]
 }
 
+test "a copy isn't counted among the stem's letters, and a typed hyphen rules out a longer stem" {
+  var dictionary = northern()
+  dictionary.add(entry("koko", "egg", :stem(:noun)))
+  expect meanings("koko", dictionary) == ["egg", "stone~MANY"]
+  expect meanings("ko-ko", dictionary) == ["stone~MANY"]
+}
+
 // The rest of this file compares the search with a plain model, on small languages whose parts are
 // easily mistaken for each other.
 const forms: List<Form> = ["a", "ŋ", "aŋ", "aa", "a-a"]
@@ -91,7 +98,7 @@ type KindAt = Int where 0 <= it < 2
 
 data DrawnPart { form: FormAt, is_x: Bool }
 data DrawnGroup { side: Side, skips: KindAt?, makes: KindAt?, affixes: [DrawnPart?; 2] }
-data Drawn { stems: [(DrawnPart, KindAt); 3], groups: [DrawnGroup; 4] }
+data Drawn { stems: [(DrawnPart, KindAt); 3], groups: [DrawnGroup; 4], is_doubled: [Bool; 2] }
 
 fn DrawnPart.affix(self) -> Affix {
   meaning: Meaning = if @is_x { "x" } else { "y" }
@@ -104,6 +111,8 @@ fn Drawn.dictionary(self) -> Dictionary {
     built.add_missing([entry(stem.affix().form, stem.affix().meaning, :stem(kinds[kind]))])
   }
 
+  if @is_doubled[0] { built.doubling[:noun] = "x" }
+  if @is_doubled[1] { built.doubling[:verb] = "y" }
   for at, group in @groups {
     built.groups.push(Group {
       name: "{at}",
@@ -132,7 +141,11 @@ fn choices(group: Group, kind: Kind) -> List<List<Part>> {
 fn all_readings(dictionary: Dictionary) -> Set<Reading> {
   var built = List<(Reading, Kind)>()
   for stem in dictionary.entries() {
-    if stem.role is :stem(kind) { built.push(([stem.part()], kind)) }
+    :stem(kind) = stem.role else continue
+    built.push(([stem.part()], kind))
+    if dictionary.doubling.get(kind) is some(meaning) {
+      built.push(([stem.part(), Part { form: stem.form, meaning, job: :stem_copy }], kind))
+    }
   }
 
   for group in dictionary.groups.filter(group => group.side == :ending) {

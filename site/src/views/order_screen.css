@@ -8,13 +8,17 @@
 .chain { display: grid; gap: 0.5rem }
 
 .stem {
-  margin: 0;
+  display: flex;
+  flex-wrap: wrap;
+  align-items: center;
+  gap: 0.3rem 0.9rem;
   padding: 0.55rem 0.9rem;
   border-radius: 8px;
   background: var(--stem);
   color: var(--stem-ink);
-  font-weight: 600;
 }
+
+.doubling { flex: 1 1 10rem; font-size: 0.88rem; overflow-wrap: anywhere }
 
 .group {
   display: grid;

@@ -1,14 +1,15 @@
 // The groups of prefixes and of endings, to put in the order that they're written.
 import icons { Icon }
 import extra/sortable { Sortable }
-import ../rules/dictionary { Group, Side }
+import ../rules/dictionary { Group, Kind, Side }
 import ../rules/parts { Part, read_form }
 import ../rules/readings { readings_of }
 import ../state/archive
+import ./doubling_dialog { DoublingDialog }
 import ./group_dialog { GroupDialog }
 import ./interlinear { Parts }
 
-type Editing = nothing | new_group | group(Group)
+type Editing = nothing | new_group | group(Group) | doubling
 
 pub view OrderScreen() {
   var editing = Editing.nothing
@@ -28,10 +29,10 @@ pub view OrderScreen() {
     <div class="layout">
       <div class="chain">
         <Groups side={:prefix} on.edit={@editing = :group(value)}/>
-        <p class="stem">"The stem"</p>
+        <Stem on.edit={@editing = :doubling}/>
         <Groups side={:ending} on.edit={@editing = :group(value)}/>
         if archive.language.dictionary.groups.is_empty() {
-          <p class="muted">"There are no groups yet, so every word is just a stem."</p>
+          <p class="muted">"There are no groups yet, so no word has a prefix or an ending."</p>
         }
       </div>
       <Trial/>
@@ -40,8 +41,23 @@ pub view OrderScreen() {
       :nothing => {}
       :new_group => <GroupDialog original={none} on.close={@editing = :nothing}/>
       :group(group) => <GroupDialog original={group} on.close={@editing = :nothing}/>
+      :doubling => <DoublingDialog on.close={@editing = :nothing}/>
     }
   </section>
+}
+
+view Stem(on.edit) {
+  live doubled = Kind.all.filter_map(kind => {
+    "{try archive.language.dictionary.doubling.get(kind)} for {kind.plural}"
+  })
+
+  <div class="stem">
+    <strong>"The stem"</strong>
+    <span class="doubling">
+      if @doubled.is_empty() { "No stem is doubled" } else { "Doubling means {@doubled.join(", ")}" }
+    </span>
+    <button class="small" on.click={on.edit()}>"Change doubling"</button>
+  </div>
 }
 
 // Each side has a list of its own, so no group can be dragged across the stem.

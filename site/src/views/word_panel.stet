@@ -113,7 +113,9 @@ fn explain(reading: Reading, dictionary: Dictionary) -> List<Text> {
   for part in reading {
     entries = dictionary.entries_for(part)
     roles.push(
-      if entries.is_empty() {
+      if part.job == :stem_copy {
+        "its copy"
+      } else if entries.is_empty() {
         "not in the dictionary"
       } else {
         entries.map(entry => entry.role.label()).join(" or ")

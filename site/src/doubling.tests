@@ -1,0 +1,72 @@
+import test_tabs { BrowserTab, css, role, wait }
+import ./helpers {
+  choose_word, glosses, has_padlock, meanings, open_copy, open_northern, pick, row, set_doubling,
+  wait_until_open,
+}
+
+with test_tabs
+
+test "a doubled stem's copy is a part of its own, with the meaning for the stem's kind" {
+  tab = open_northern("koko ko-kota ŋayenyenta kokozuli hanohano")
+  expect glosses(tab, 1)[..4] == [
+    "ko~ko: stone~MANY (one reading)",
+    "ko~ko-ta: stone~MANY-at (one reading)",
+    "ŋa-yen~yen-ta: I-walk~KEEP.ON-PAST (one reading)",
+    "ko~ko-zu-li: stone~MANY-become-NOW (one reading)",
+  ]
+  choose_word(tab, 1, 5)
+  expect tab.texts(css(".choice .meaning")) == ["fire", "MANY", "cook", "KEEP.ON"]
+  expect tab.texts(css(".choice small")) == ["noun + its copy", "verb + its copy"]
+
+  tab.type("Line 1", "mofumofu kokoko yentayenta koomi")
+  expect meanings(tab, 1) == "? ? ? ?"
+}
+
+test "doubling is given a meaning on Part order, in one step for Undo" {
+  tab = open_northern("mofumofu")
+  set_doubling(tab, "describing words", "?")
+  expect tab.texts(role(:alert)) == ["Give describing words a short meaning, or leave them blank."]
+  tab.type("Doubled describing words", " very much ")
+  tab.click("Save")
+  expect tab.texts(css(".doubling"))
+    == ["Doubling means MANY for nouns, very.much for describing words, KEEP.ON for verbs"]
+  tab.click("Story")
+  expect meanings(tab, 1) == "full very.much"
+  tab.click("Undo")
+  tab.click("Story")
+  expect meanings(tab, 1) == "?"
+}
+
+fn expect_kept(tab: BrowserTab) {
+  expect row(tab, 1, ".form") == "ŋa- yen ~yen -ta yenyenta ko ~ko"
+  expect meanings(tab, 1) == "I walk KEEP.ON PAST ? stone MANY" and has_padlock(tab, 1)
+}
+
+test "a confirmed prefix and copy outlast their group and their meaning, a reload and a copy" {
+  tab = open_northern("ŋayenyenta yenyenta koko")
+  choose_word(tab, 1, 1)
+  tab.click("Read as ŋa-yen~yen-ta: I-walk~KEEP.ON-PAST")
+  set_doubling(tab, "verbs", "")
+  tab.click("Change Person")
+  tab.click("Delete, with 2 prefixes")
+  tab.click("Story")
+  expect_kept(tab)
+
+  wait(1s)
+  tab.reload()
+  wait_until_open(tab)
+  expect_kept(tab)
+
+  pick(tab, "Languages", "Save or open a copy")
+  tab.click("Save a copy")
+  tab.click("Done")
+  open_copy(tab, tab.downloads()[0].text())
+  expect_kept(tab)
+
+  tab.click("Print")
+  tab.click("Copy as text")
+  expect (tab.copied() else "").lines()[4..6] == [
+    "    ŋa-yen ~yen    -ta    yenyenta  ko   ~ko",
+    "    I- walk~KEEP.ON-PAST  ?         stone~MANY",
+  ]
+}
