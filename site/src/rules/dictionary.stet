@@ -35,6 +35,8 @@ pub data Group {
   side: Side = :ending,
   goes_on: List<Kind>,
   makes: Kind? = none,
+  // A word that the group goes on has to take one of its parts.
+  is_required: Bool = false,
   affixes: List<Affix> = [],
 }
 

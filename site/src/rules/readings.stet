@@ -14,7 +14,8 @@ pub spec fn is_allowed(reading: [Part], dictionary: Dictionary) -> Bool {
   any outcome: Kind { can_begin(reading, outcome, dictionary.groups, dictionary) }
 }
 
-// Each group of prefixes in turn is either passed over, or gives the next part.
+// Each group of prefixes in turn gives the next part, or is passed over if the word doesn't need
+// it.
 spec fn can_begin(parts: [Part], outcome: Kind, groups: [Group], dictionary: Dictionary) -> Bool {
   claim if result {
     every part in parts { part.meaning is not none }
@@ -23,7 +24,7 @@ spec fn can_begin(parts: [Part], outcome: Kind, groups: [Group], dictionary: Dic
   next = parts.first() else return false
   group = groups.first() else return starts_with_stem(parts, outcome, dictionary)
   goes_on = group.side == :prefix and group.goes_on.has(outcome)
-  can_begin(parts, outcome, groups[1..], dictionary)
+  (not (goes_on and group.is_required) and can_begin(parts, outcome, groups[1..], dictionary))
     or (goes_on
       and gives(group, next, :prefix)
       and can_begin(parts[1..], outcome, groups[1..], dictionary))
@@ -52,7 +53,7 @@ spec fn can_follow_stem(
       and can_follow(parts[1..], kind, outcome, dictionary.groups))
 }
 
-// Each group of endings in turn is either passed over, or gives the next ending.
+// The same goes for each group of endings, by the word's kind at that point.
 spec fn can_follow(endings: [Part], kind: Kind, outcome: Kind, groups: [Group]) -> Bool {
   claim if result {
     every part in endings { part.meaning is not none }
@@ -60,7 +61,7 @@ spec fn can_follow(endings: [Part], kind: Kind, outcome: Kind, groups: [Group]) 
 
   group = groups.first() else return endings.is_empty() and kind == outcome
   goes_on = group.side == :ending and group.goes_on.has(kind)
-  can_follow(endings, kind, outcome, groups[1..])
+  (not (goes_on and group.is_required) and can_follow(endings, kind, outcome, groups[1..]))
     or (goes_on
       and endings.first() is some(next)
       and gives(group, next, :ending)
@@ -127,10 +128,13 @@ fn with_prefixes(
   claim are_distinct(result)
 
   group = groups.first() else return without_prefixes(word, outcomes, dictionary)
-  var found = with_prefixes(word, outcomes, groups[1..], dictionary)
-  if group.side != :prefix { return found }
+  if group.side != :prefix {
+    return with_prefixes(word, outcomes, groups[1..], dictionary)
+  }
 
+  excused = outcomes.filter(kind => not group.is_required or not group.goes_on.has(kind))
   fitting = outcomes.filter(kind => group.goes_on.has(kind))
+  var found = with_prefixes(word, excused, groups[1..], dictionary)
   for prefix in group.affixes {
     rest = after_part(word, prefix.form) else continue
     first = Part { form: prefix.form, meaning: prefix.meaning, job: :prefix }
@@ -235,8 +239,10 @@ pub fn endings_of(rest: Str, kind: Kind, outcomes: [Kind], groups: [Group]) -> L
   }
 
   group = groups.first() else return if rest.is_empty() and outcomes.has(kind) { [[]] } else { [] }
-  var found = endings_of(rest, kind, outcomes, groups[1..])
-  if rest.is_empty() or group.side != :ending or not group.goes_on.has(kind) { return found }
+  goes_on = group.side == :ending and group.goes_on.has(kind)
+  var found = List<List<Part>>()
+  if not goes_on or not group.is_required { found = endings_of(rest, kind, outcomes, groups[1..]) }
+  if not goes_on or rest.is_empty() { return found }
 
   for ending in group.affixes {
     later = after_part(rest, ending.form) else continue

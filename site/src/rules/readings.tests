@@ -88,6 +88,19 @@ test "a copy isn't counted among the stem's letters, and a typed hyphen rules ou
   expect meanings("ko-ko", dictionary) == ["stone~MANY"]
 }
 
+test "an empty group that's required leaves the words that it goes on with no reading" {
+  var dictionary = northern()
+  dictionary.save_group(none, Group {
+    name: "New",
+    side: each(Side.all),
+    goes_on: [:verb],
+    is_required: true,
+  })
+
+  expect meanings(each("yen", "ŋayenta", "kozu"), dictionary) == []
+  expect meanings("hanota", dictionary) == ["fire-at"]
+}
+
 // The rest of this file compares the search with a plain model, on small languages whose parts are
 // easily mistaken for each other.
 const forms: List<Form> = ["a", "ŋ", "aŋ", "aa", "a-a"]
@@ -97,7 +110,15 @@ type FormAt = Int where 0 <= it < 5
 type KindAt = Int where 0 <= it < 2
 
 data DrawnPart { form: FormAt, is_x: Bool }
-data DrawnGroup { side: Side, skips: KindAt?, makes: KindAt?, affixes: [DrawnPart?; 2] }
+
+data DrawnGroup {
+  side: Side,
+  skips: KindAt?,
+  makes: KindAt?,
+  is_required: Bool,
+  affixes: [DrawnPart?; 2],
+}
+
 data Drawn { stems: [(DrawnPart, KindAt); 3], groups: [DrawnGroup; 4], is_doubled: [Bool; 2] }
 
 fn DrawnPart.affix(self) -> Affix {
@@ -119,6 +140,7 @@ fn Drawn.dictionary(self) -> Dictionary {
       side: group.side,
       goes_on: kinds.filter(kind => kinds.find(kind) != group.skips),
       makes: group.makes.map(kind => kinds[kind]),
+      is_required: group.is_required,
       affixes: group.affixes.filter_map(part => part?.affix()),
     })
   }
@@ -129,7 +151,7 @@ fn Drawn.dictionary(self) -> Dictionary {
 // The group's choices for a word of this kind: to take nothing, or to take one of its parts.
 fn choices(group: Group, kind: Kind) -> List<List<Part>> {
   if not group.goes_on.has(kind) { return [[]] }
-  var found: List<List<Part>> = [[]]
+  var found: List<List<Part>> = if group.is_required { [] } else { [[]] }
   for it in group.affixes {
     found.push([Part { form: it.form, meaning: it.meaning, job: group.side.job }])
   }
@@ -189,8 +211,12 @@ test "the readings found are just those that a plain model builds, in order" (
     for word in spellings(reading) { expected.get_or_insert(word, []).push(reading) }
   }
 
-  // Some of the language's own words, and some that are a letter away from them.
-  known = expected.keys() + [Text("a")]
+  // Some of the language's own words, some that it would have if no group were required, and some
+  // that are a letter away from those.
+  groups = dictionary.groups.map(group => Group { ..group, is_required: false })
+  var known = expected.keys()
+  for reading in all_readings(Dictionary { ..dictionary, groups }) { known += spellings(reading) }
+
   for pick in picks {
     near = known[pick % known.size]
     for word in [near, "a{near}", "ŋ{near}", "{near}a", Text(near.trim_suffix("ŋ"))] {

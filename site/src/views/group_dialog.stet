@@ -8,6 +8,7 @@ pub view GroupDialog(original: Group?, on.close) {
   var side = original?.side else Side.ending
   var goes_on: List<Kind> = original?.goes_on else []
   var makes: Kind? = original?.makes
+  var is_required = original?.is_required else false
   var problem = ""
 
   live title = if original is some(group) { "Change {group.name}" } else { "New group" }
@@ -23,6 +24,7 @@ pub view GroupDialog(original: Group?, on.close) {
       side: @side,
       goes_on: @goes_on,
       makes: if @side == :ending { @makes } else { none },
+      is_required: @is_required,
     }
 
     changed.save_group(original?.name, wanted) catch refusal { return refuse("{refusal}") }
@@ -74,6 +76,10 @@ pub view GroupDialog(original: Group?, on.close) {
         </label>
       } else {
         <small>"A prefix goes by the kind of word that results after all the endings."</small>
+      }
+      <label><input type="checkbox" checked={edit @is_required}/>"Required"</label>
+      if @is_required {
+        <small>"A word that this group goes on must take one of its {@side.plural}."</small>
       }
       if @problem != "" { <p class="alert danger" role="alert">{@problem}</p> }
       <footer>

@@ -82,6 +82,7 @@ view GroupRow(group: Group, on.edit) {
     <div class="about">
       <h3>{group.name}</h3>
       <small>{group.description()}</small>
+      if group.is_required { <span class="badge primary">"Required"</span> }
     </div>
     <div class="affixes">
       for at, affix in group.affixes key at {
