@@ -1,5 +1,5 @@
 import test_tabs { BrowserTab, css, role }
-import ./helpers { choose_word, look_up, meanings, open_page, row, statuses }
+import ./helpers { choose_word, look_up, meanings, open_northern, open_page, row, statuses }
 
 with test_tabs
 
@@ -68,7 +68,7 @@ test "a name can be explained without going into the dictionary" {
   expect meanings(tab, 6) == "Ada DOER ?"
 }
 
-test "parts that break the ending order get a warning" {
+test "parts that break the part order get a warning" {
   tab = open_word("zirali")
   tab.click("Cut as zira-li")
   tab.type("Meaning of zira", "snatch")
@@ -109,4 +109,41 @@ test "a part that ends in a colon can be changed in the dictionary once it's bee
   tab.click("Save")
   expect tab.texts(role(:alert)) == []
   expect look_up(tab, "cave") == ["wa:|cave|noun|a shelter|1"]
+}
+
+test "the piece that's marked as the stem decides which are prefixes, and how they're looked up" {
+  tab = open_northern("tazira")
+  choose_word(tab, 1, 1)
+  tab.click("Cut after ta")
+  expect tab.is_checked("Stem: ta")
+  tab.type("Meaning of -zira", "typed")
+  tab.click("Stem: zira")
+  expect (tab.value("Meaning of ta-"), tab.value("Meaning of zira")) == ("they", "")
+  tab.click("Stem: ta")
+  expect (tab.value("Meaning of ta"), tab.value("Meaning of -zira")) == ("", "")
+  tab.click("Stem: zira")
+  tab.click("Confirm")
+  expect (row(tab, 1, ".form"), meanings(tab, 1)) == ("ta- zira", "they ?")
+
+  tab.click("Split it or explain it yourself")
+  expect tab.is_checked("Stem: zira") and tab.value("Meaning of ta-") == "they"
+}
+
+test "a piece that repeats the stem can be marked as its copy, which adds no entry" {
+  tab = open_northern("zirazirali zirazira")
+  choose_word(tab, 1, 1)
+  tab.click("Cut after zira")
+  expect not tab.is_visible("Copy of the stem")
+  tab.click("Cut after zirazira")
+  tab.click("Copy of the stem")
+  tab.type("Meaning of zira", "snatch")
+  expect tab.value("Meaning of ~zira") == ""
+  tab.type("Type of zira", "verb")
+  expect tab.value("Meaning of ~zira") == "KEEP.ON" and tab.count(css(".builder .warning")) == 0
+  tab.click("MANY (doubled noun)")
+  expect tab.count(css(".builder .warning")) == 1 and tab.count(css(".builder select")) == 1
+  tab.click("KEEP.ON (doubled verb)")
+  tab.click("Add and confirm")
+  expect tab.is_visible("Added zira to the dictionary.")
+  expect meanings(tab, 1) == "snatch KEEP.ON NOW snatch KEEP.ON"
 }

@@ -1,7 +1,7 @@
 // Where a word can be cut, and which cuts would leave only one part that the dictionary lacks.
 import unicode
 import ./dictionary { Dictionary, Kind }
-import ./parts { Form, Reading }
+import ./parts { Form, Job, Reading }
 import ./readings { endings_of, readings_of }
 
 // A letter with its accents, and the byte where it starts. A hyphen goes with the letter after it.
@@ -46,6 +46,30 @@ pub fn cuts_between(forms: [Form], word: Str) -> List<Int> {
   }
 
   cuts
+}
+
+// A part of a word that's being cut, before it has a meaning.
+pub data Segment { form: Form, job: Job }
+
+// Gives each form its job, by where it is from the one at `stem`.
+pub fn segments_around(forms: [Form], stem: Int, has_copy: Bool = false) -> List<Segment> {
+  claim result.size == forms.size
+  claim every at, segment in result {
+    segment.form == forms[at]
+      and (segment.job == :prefix) == (at < stem)
+      and (segment.job == :stem) == (at == stem)
+      and if segment.job == :stem_copy { at == stem + 1 and forms[at] == forms[stem] }
+  }
+
+  List.filled_by(forms.size, at => Segment {
+    form: forms[at],
+    job: match at - stem {
+      _ if at < stem => :prefix
+      0 => :stem
+      1 if has_copy and forms[at] == forms[stem] => :stem_copy
+      else => :ending
+    },
+  })
 }
 
 // A way to cut a word in which only the part at `gap` is new. It has no meanings, since it's only

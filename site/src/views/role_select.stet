@@ -3,12 +3,12 @@ import ../rules/dictionary { Role }
 import ../rules/parts { Job }
 import ../state/archive
 
-pub view RoleSelect(edit chosen: Role?, job: Job, ...select) {
+pub view RoleSelect(chosen: Role?, job: Job, on.choose: Role?, ...select) {
   live roles = archive.language.dictionary.roles(job)
 
   <select
-    value={@chosen?.label() else ""}
-    on.change={@chosen = @roles.first_where(role => role.label() == value)}
+    value={chosen?.label() else ""}
+    on.change={on.choose(@roles.first_where(role => role.label() == value))}
     ...
   >
     <option value="">

@@ -58,6 +58,8 @@ legend { margin-bottom: 0.35rem; padding: 0; font-size: 0.88rem }
   > :not(.name) { grid-column: 2; width: 100% }
 }
 
+.jobs { display: flex; flex-wrap: wrap; gap: 0.2rem 1rem; font-size: 0.85rem }
+
 .name {
   min-width: 4.2rem;
   padding: 0.3rem 0.45rem;

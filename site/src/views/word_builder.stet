@@ -1,6 +1,7 @@
 // A form for cutting a word into parts by hand, and adding those that the dictionary lacks.
-import ../rules/drafts { Draft, Piece }
-import ../rules/splits { Split, letters_of, likely_splits }
+import ../rules/dictionary { Kind }
+import ../rules/drafts { Draft }
+import ../rules/splits { Split, letters_of, likely_splits, segments_around }
 import ../rules/stories { Place }
 import ../rules/words { Word }
 import ../state/archive
@@ -22,7 +23,7 @@ pub view WordBuilder(place: Place, word: Word, on.done) {
   live is_blank = @draft.pieces.size == 1 and @draft.reading()[0].meaning is none
 
   fn use_hint(hint: Split) {
-    @draft.split_into(hint.forms, @dictionary)
+    @draft.split_into(segments_around(hint.forms, 0), @dictionary)
     Window.focus("meaning-{hint.gap}")
   }
 
@@ -48,7 +49,7 @@ pub view WordBuilder(place: Place, word: Word, on.done) {
       }
     </fieldset>
     for at in 0..@draft.pieces.size {
-      <PieceFields piece={edit @draft.pieces[at]} at={at} asks_role={@adds_parts}/>
+      <PieceFields draft={edit @draft} at={at} asks_role={@adds_parts}/>
     }
     if @has_new_part {
       <label>
@@ -57,7 +58,7 @@ pub view WordBuilder(place: Place, word: Word, on.done) {
     }
     if @is_out_of_order {
       <p class="alert warning" role="status">
-        "The ending order doesn't allow these parts together, so the page won't find this reading by itself."
+        "The part order doesn't allow a word of just these parts, so the page won't find this reading by itself."
       </p>
     }
     if @problem != "" and @additions is none { <p class="alert danger" role="alert">{@problem}</p> }
@@ -101,9 +102,19 @@ view Hint(hint: Split, on.click) {
   </button>
 }
 
-view PieceFields(edit piece: Piece, at: Int, asks_role: Bool) {
+view PieceFields(edit draft: Draft, at: Int, asks_role: Bool) {
+  live dictionary = archive.language.dictionary
+  live piece = @draft.pieces[at]
   live name = @piece.job.mark(@piece.form)
-  live known = archive.language.dictionary.look_up(@piece.form, @piece.job)
+
+  // The meanings that the dictionary has for the piece, each with its type.
+  live known = if @piece.job == :stem_copy {
+    Kind.all.filter_map(kind => (copy try @dictionary.doubling.get(kind), "doubled {kind.label}"))
+  } else {
+    @dictionary.look_up(@piece.form, @piece.job).map(entry => (entry.meaning, entry.role.label()))
+  }
+
+  fn give_meaning(meaning: Str) { @draft.explain(at, meaning, @piece.role, @dictionary) }
 
   <div class="piece">
     <span class="name" class.added={@piece.job != :stem} translate="no">{@name}</span>
@@ -113,24 +124,54 @@ view PieceFields(edit piece: Piece, at: Int, asks_role: Bool) {
       placeholder="Meaning, or blank if unknown"
       autocomplete="off"
       autocapitalize="off"
-      value={edit @piece.meaning}
+      value={@piece.meaning}
+      on.input={give_meaning(value)}
     />
-    if @known.any(entry => entry.meaning != @piece.meaning) {
+    if @draft.pieces.size > 1 {
+      <div class="jobs">
+        <label>
+          <input
+            type="radio"
+            name="stem"
+            aria-label="Stem: {@piece.form}"
+            checked={@piece.job == :stem}
+            on.change={@draft.mark_stem(at, @dictionary)}
+          />
+          "Stem"
+        </label>
+        if @draft.can_be_copy(at) {
+          <label>
+            <input
+              type="checkbox"
+              checked={@piece.job == :stem_copy}
+              on.change={@draft.mark_copy(checked, @dictionary)}
+            />
+            "Copy of the stem"
+          </label>
+        }
+      </div>
+    }
+    if @known.any(((meaning, _)) => meaning != @piece.meaning) {
       <div class="known">
-        for position, entry in @known key position {
+        for position, (meaning, label) in @known key position {
           <button
             type="button"
             class="small"
-            aria-pressed={entry.meaning == @piece.meaning}
-            on.click={@piece.meaning = entry.meaning}
+            aria-pressed={meaning == @piece.meaning}
+            on.click={give_meaning(meaning)}
           >
-            "{entry.meaning} ({entry.role.label()})"
+            "{meaning} ({label})"
           </button>
         }
       </div>
     }
-    if asks_role and @piece.is_new(archive.language.dictionary) {
-      <RoleSelect aria-label="Type of {@name}" chosen={edit @piece.role} job={@piece.job}/>
+    if asks_role and @piece.is_new(@dictionary) {
+      <RoleSelect
+        aria-label="Type of {@name}"
+        chosen={@piece.role}
+        job={@piece.job}
+        on.choose={@draft.explain(at, @piece.meaning, value, @dictionary)}
+      />
     }
   </div>
 }
