@@ -147,3 +147,18 @@ test "a piece that repeats the stem can be marked as its copy, which adds no ent
   expect tab.is_visible("Added zira to the dictionary.")
   expect meanings(tab, 1) == "snatch KEEP.ON NOW snatch KEEP.ON"
 }
+
+test "a missing prefix is suggested and added in place, and then works in other words" {
+  tab = open_northern("wuyenli wuisata")
+  choose_word(tab, 1, 1)
+  expect tab.texts(css(".hint .missing")) == ["wu-", "wuyen"]
+  tab.click("Cut as wu-yen-li")
+  expect tab.is_focused("Meaning of wu-")
+  tab.type("Meaning of wu-", "we")
+  expect tab.texts(css(".builder option"))[1..] == ["Person prefix", "Object prefix"]
+  tab.type("Type of wu-", "Person prefix")
+  tab.click("Add and confirm")
+  expect tab.is_visible("Added wu- to the dictionary.")
+  expect (meanings(tab, 1), statuses(tab, 1))
+    == ("we walk NOW we see PAST", "confirmed one_reading")
+}

@@ -1,7 +1,7 @@
 // Where a word can be cut, and which cuts would leave only one part that the dictionary lacks.
 import unicode
-import ./dictionary { Dictionary, Kind }
-import ./parts { Form, Job, Reading }
+import ./dictionary { Dictionary, Kind, Sense }
+import ./parts { Form, Job, Part }
 import ./readings { endings_of, readings_of }
 
 // A letter with its accents, and the byte where it starts. A hyphen goes with the letter after it.
@@ -74,41 +74,101 @@ pub fn segments_around(forms: [Form], stem: Int, has_copy: Bool = false) -> List
 
 // A way to cut a word in which only the part at `gap` is new. It has no meanings, since it's only
 // a hint for a person.
-pub data Split { forms: List<Form>, gap: Int }
+pub data Split { segments: List<Segment>, gap: Int }
 
-// Those that leave the least unexplained come first.
-pub fn likely_splits(word: Str, dictionary: Dictionary) -> List<Split> {
+// Those that leave the least unexplained come first. No group counts as required here, since the
+// missing part may be the one that it needs.
+pub fn likely_splits(word: Str, take dictionary: Dictionary) -> List<Split> {
+  for edit group in dictionary.groups { group.is_required = false }
   edges = letters_of(word).map(letter => letter.start) + [word.size]
-  tails = edges.map(edge => endings_from(word, edge, dictionary))
+  candidates = missing_stems(word, edges, dictionary)
+    + missing_endings(word, edges, dictionary)
+    + missing_prefixes(word, edges, dictionary)
+
+  var found = List<Split>()
+  for split in candidates {
+    if split.segments.size > 1 and not found.has(split) { found.push(split) }
+  }
+
+  found.sorted_by(split => (split.segments[split.gap].form.char_count(), split.segments.size))
+}
+
+// Reads the word as if any of its letters could be a stem, of any kind.
+fn missing_stems(word: Str, edges: [Int], dictionary: Dictionary) -> List<Split> {
+  // The prefixes can't reach further than each group's longest, with a hyphen after it.
+  reach = dictionary.groups
+    .filter(group => group.side == :prefix)
+    .sum(group => group.affixes.map(prefix => prefix.form.size + 1).max() else 0)
+
+  var trial = Dictionary { groups: dictionary.groups, doubling: dictionary.doubling }
+  senses = Kind.all.map(kind => Sense { meaning: "any", kind })
+  for at, start in edges {
+    if start > reach { break }
+    for end in edges[at + 1..] { trial.stems[between(word, start, end)] = copy senses }
+  }
+
+  readings_of(word, trial).map(reading => Split {
+    segments: segments_of(reading),
+    gap: reading.count(part => part.job == :prefix),
+  })
+}
+
+// The missing ending may change the word's kind, so the prefixes and the endings after it may be
+// for any kind of word.
+fn missing_endings(word: Str, edges: [Int], take dictionary: Dictionary) -> List<Split> {
+  for edit group in dictionary.groups {
+    if group.side == :prefix { group.goes_on = Kind.all }
+  }
+
+  tails = edges.map(edge => {
+    rest = between(word, edge, word.size)
+    Kind.all.flat_map(kind => endings_of(rest, kind, Kind.all, dictionary.groups))
+  })
 
   var found = List<Split>()
   for at, start in edges {
-    for head in heads_up_to(word, start, dictionary) {
+    for head in readings_of(between(word, 0, start), dictionary) {
       for later in at + 1..edges.size {
-        for tail in tails[later] {
-          gap = Form.of(between(word, start, edges[later])) else continue
-          split = Split { forms: head + [gap] + tail, gap: head.size }
-          if split.forms.size > 1 and not found.has(split) { found.push(split) }
+        gap = Form.of(between(word, start, edges[later])) else continue
+        found += tails[later].map(tail => split_around(head, gap, :ending, tail))
+      }
+    }
+  }
+
+  found
+}
+
+// The word has to have a reading once the missing prefix is taken out.
+fn missing_prefixes(word: Str, edges: [Int], dictionary: Dictionary) -> List<Split> {
+  var found = List<Split>()
+  if dictionary.roles(:prefix).is_empty() { return found }
+  for at, end in edges {
+    rest = between(word, end, word.size)
+    for tail in readings_of(rest, dictionary) {
+      for start in edges[..at] {
+        gap = Form.of(between(word, start, end)) else continue
+        for whole in readings_of("{between(word, 0, start)}{rest}", dictionary) {
+          if whole.size < tail.size or whole[whole.size - tail.size..] != tail { continue }
+          found.push(split_around(whole[..whole.size - tail.size], gap, :prefix, tail))
         }
       }
     }
   }
 
-  found.sorted_by(split => (split.forms[split.gap].char_count(), split.forms.size))
+  found
+}
+
+fn split_around(head: [Part], form: Form, job: Job, tail: [Part]) -> Split {
+  Split {
+    segments: segments_of(head) + [Segment { form, job }] + segments_of(tail),
+    gap: head.size,
+  }
+}
+
+fn segments_of(parts: [Part]) -> List<Segment> {
+  parts.map(part => Segment { form: part.form, job: part.job })
 }
 
 fn between(word: Str, start: Int, end: Int) -> Str {
   (word.slice(start, end) else panic("a cut is between two letters")).trim_prefix("-")
 }
-
-fn heads_up_to(word: Str, end: Int, dictionary: Dictionary) -> List<List<Form>> {
-  if end == 0 { [[]] } else { readings_of(between(word, 0, end), dictionary).map(forms_of) }
-}
-
-// What the missing part does is unknown, so the endings after it may be for any kind of word.
-fn endings_from(word: Str, start: Int, dictionary: Dictionary) -> List<List<Form>> {
-  rest = between(word, start, word.size)
-  Kind.all.flat_map(kind => endings_of(rest, kind, Kind.all, dictionary.groups).map(forms_of))
-}
-
-pub fn forms_of(reading: Reading) -> List<Form> { reading.map(part => part.form) }

@@ -1,7 +1,7 @@
 // A form for cutting a word into parts by hand, and adding those that the dictionary lacks.
 import ../rules/dictionary { Kind }
 import ../rules/drafts { Draft }
-import ../rules/splits { Split, letters_of, likely_splits, segments_around }
+import ../rules/splits { Split, letters_of, likely_splits }
 import ../rules/stories { Place }
 import ../rules/words { Word }
 import ../state/archive
@@ -23,7 +23,7 @@ pub view WordBuilder(place: Place, word: Word, on.done) {
   live is_blank = @draft.pieces.size == 1 and @draft.reading()[0].meaning is none
 
   fn use_hint(hint: Split) {
-    @draft.split_into(segments_around(hint.forms, 0), @dictionary)
+    @draft.split_into(hint.segments, @dictionary)
     Window.focus("meaning-{hint.gap}")
   }
 
@@ -88,17 +88,16 @@ view Cutter(draft: Draft, on.toggle: Int) {
 }
 
 view Hint(hint: Split, on.click) {
+  live written = hint.segments.map(segment => segment.job.mark(segment.form))
+
   <button
     type="button"
     class="small hint"
-    aria-label="Cut as {hint.forms.map(form => Text(form)).join("-")}"
+    aria-label="Cut as {@written.join("")}"
+    data-tip="The {hint.segments[hint.gap].job.label} {@written[hint.gap]} is missing"
     on.click={on.click()}
   >
-    for at, form in hint.forms key at {
-      <span class.missing={at == hint.gap}>
-        if at == 0 { {form} } else { "-{form}" }
-      </span>
-    }
+    for at, text in @written key at { <span class.missing={at == hint.gap}>{text}</span> }
   </button>
 }
 
