@@ -14,8 +14,8 @@ fn add_stem(tab: BrowserTab, form: Str, meaning: Str, kind: Str) {
 test "the dictionary lists its entries, with their confirmed uses in every story" {
   tab = open_page()
   tab.click("Dictionary")
-  expect tab.is_visible("21 stems, 0 prefixes and 18 endings")
-  expect look_up(tab, "-ta") == ["-ta|at|Case ending||0", "-ta|PAST|Time ending|it has happened|2"]
+  expect tab.is_visible("21 stems, 3 prefixes and 18 endings")
+  expect look_up(tab, "-ta") == ["-ta|at|Case ending||0", "-ta|PAST|Time ending|it has happened|3"]
   expect look_up(tab, "kova") == ["kova|camp|noun|also home|0"]
 }
 
@@ -78,7 +78,7 @@ test "an entry that's incomplete or already there is refused, with the reason" {
   add_stem(tab, form, meaning, kind)
   expect tab.texts(role(:alert)) == [reason]
   tab.click("Cancel")
-  expect tab.is_visible("21 stems, 0 prefixes and 18 endings")
+  expect tab.is_visible("21 stems, 3 prefixes and 18 endings")
 }
 
 test "an ending is added to the group that's chosen" {
@@ -106,7 +106,7 @@ test "pasted rows are counted before they're added" {
   expect tab.texts(css(".summary li")) == ["“xi” has no meaning."]
   tab.click("Add to the dictionary")
   expect tab.is_visible("Added 2 entries.")
-    and tab.is_visible("22 stems, 0 prefixes and 19 endings")
+    and tab.is_visible("22 stems, 3 prefixes and 19 endings")
 }
 
 test "an exported list is imported into another language, but for the groups that it lacks" {
@@ -127,7 +127,7 @@ test "an exported list is imported into another language, but for the groups tha
   expect tab.has_text(role(:alert), "CSV UTF-8")
   tab.type(css("input[type=file]"), file.name)
   wait(1s)
-  expect tab.texts(css(".summary strong")) == ["34 new, 0 already there, 5 left out"]
+  expect tab.texts(css(".summary strong")) == ["34 new, 0 already there, 8 left out"]
 }
 
 test "each type that Import lists gives that type, even if a group is named after a kind of word" {
@@ -141,7 +141,7 @@ test "each type that Import lists gives that type, even if a group is named afte
   (_, listed) = tab.texts(css("dialog label small"))[0].cut_text("one of these: ")
   types = (listed else "").trim_suffix(".").split_text(", ").list()
   tab.type("Rows", types.map(name => "xi,new,{name}").join("\n"))
-  expect tab.texts(css(".summary strong")) == ["12 new, 0 already there, 0 left out"]
+  expect tab.texts(css(".summary strong")) == ["14 new, 0 already there, 0 left out"]
 }
 
 test "mending a note doesn't change which reading a story shows" {

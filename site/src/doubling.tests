@@ -1,7 +1,7 @@
 import test_tabs { BrowserTab, css, role, wait }
 import ./helpers {
-  choose_word, glosses, has_padlock, meanings, open_copy, open_northern, pick, row, set_doubling,
-  wait_until_open,
+  choose_word, glosses, has_padlock, meanings, open_copy, open_northern, open_page, pick, row,
+  set_doubling, wait_until_open,
 }
 
 with test_tabs
@@ -68,5 +68,19 @@ test "a confirmed prefix and copy outlast their group and their meaning, a reloa
   expect (tab.copied() else "").lines()[4..6] == [
     "    ŋa-yen ~yen    -ta    yenyenta  ko   ~ko",
     "    I- walk~KEEP.ON-PAST  ?         stone~MANY",
+  ]
+}
+
+test "the sample's third story shows prefixes and doubling" {
+  tab = open_page()
+  pick(tab, "Stories", "A long walk")
+  expect [1, 2, 3].flat_map(line => glosses(tab, line)) == [
+    "sefa-su: river-to (confirmed)",
+    "ŋa-yen~yen-ta: I-walk~KEEP.ON-PAST (confirmed)",
+    "luve-bo: fish-big (one reading)",
+    "ŋa-ni-kapi-ta: I-it-catch-PAST (one reading)",
+    "pela-lem: child-many (one reading)",
+    "mofu~mofu: full~VERY (one reading)",
+    "ta-nome-li: they-sleep-NOW (one reading)",
   ]
 }

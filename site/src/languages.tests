@@ -49,7 +49,7 @@ test "deleting the only language brings a fresh sample, and can be undone" {
   tab = open_page()
   tab.type("Title", "Mine")
   pick(tab, "Languages", "Delete this language")
-  expect tab.has_text(css("dialog"), "Its dictionary and 2 stories will be removed")
+  expect tab.has_text(css("dialog"), "Its dictionary and 3 stories will be removed")
   tab.click("Delete")
   expect tab.value("Title") == "The dog and the fish"
   tab.click("Undo")

@@ -17,6 +17,8 @@ fn try_word(tab: BrowserTab, word: Str) -> Text {
 test "each group says where it goes, and lists its endings" {
   tab = open_order()
   expect tab.texts(css(".about small")) == [
+    "On verbs",
+    "On verbs",
     "On nouns",
     "On nouns and pronouns",
     "On nouns and describing words, making verbs",
@@ -25,7 +27,7 @@ test "each group says where it goes, and lists its endings" {
     "On verbs",
     "On any word",
   ]
-  expect tab.texts(css(".chain li:nth-child(2) .form")) == ["-va", "-lem"]
+  expect tab.texts(css(".chain li:nth-child(2) .form")) == ["ni-", "-va", "-lem"]
   expect tab.is_visible("2 ways to build it")
 }
 
@@ -34,7 +36,7 @@ test "moving a group changes what can be built, but no confirmed word" {
   expect (try_word(tab, "yendota"), try_word(tab, "yentado")) == ("walk away PAST", "")
   tab.focus(css(".chain li:nth-child(6) button:first-of-type:not(.ghost)"))
   for key in ["space", "up", "space"] { tab.press(key) }
-  expect tab.texts(css("h3"))[4..6] == ["Time", "Direction"]
+  expect tab.texts(css("h3"))[6..8] == ["Time", "Direction"]
   expect (try_word(tab, "yendota"), try_word(tab, "yentado")) == ("", "walk PAST away")
 
   tab.click("Story")

@@ -18,7 +18,7 @@ test "a new story starts empty, and is the one that's open after a reload" {
   expect tab.value("Title") == "Night"
   tab.click("Stories")
   expect tab.texts(role(:menuitemradio))
-    == ["The dog and the fish", "Waiting out the rain", "Night"]
+    == ["The dog and the fish", "Waiting out the rain", "A long walk", "Night"]
 }
 
 test "going to another story closes the word that was open" {
@@ -32,7 +32,7 @@ test "a story is only deleted after a yes, and the last leaves a blank page to w
   tab = open_page()
   pick(tab, "Stories", "Delete this story")
   tab.press("escape")
-  for title in ["The dog and the fish", "Waiting out the rain"] {
+  for title in ["The dog and the fish", "Waiting out the rain", "A long walk"] {
     expect tab.value("Title") == title
     pick(tab, "Stories", "Delete this story")
     tab.click("Delete")

@@ -8,6 +8,8 @@ const naming_words: List<Kind> = [:noun, :pronoun, :describing]
 pub fn sovemi() -> Dictionary {
   var words = Dictionary {
     groups: [
+      Group { name: "Person", side: :prefix, goes_on: [:verb] },
+      Group { name: "Object", side: :prefix, goes_on: [:verb] },
       Group { name: "Size", goes_on: [:noun] },
       Group { name: "Number", goes_on: [:noun, :pronoun] },
       Group { name: "Verb maker", goes_on: [:noun, :describing], makes: :verb },
@@ -18,7 +20,9 @@ pub fn sovemi() -> Dictionary {
     ],
   }
 
-  for entry in stems() + endings() {
+  words.doubling[:describing] = "VERY"
+  words.doubling[:verb] = "KEEP.ON"
+  for entry in stems() + prefixes() + endings() {
     words.add(entry) catch _ { panic("the sample's entries are all different") }
   }
 
@@ -52,6 +56,14 @@ fn stems() -> List<Entry> {
     entry("teku", "net", :stem(:noun)),
     entry("vesh", "rain", :stem(:noun)),
     entry("yen", "walk", :stem(:verb)),
+  ]
+}
+
+fn prefixes() -> List<Entry> {
+  [
+    entry("ŋa", "I", :prefix("Person")),
+    entry("ta", "they", :prefix("Person")),
+    entry("ni", "it", :prefix("Object"), "the one that something is done to"),
   ]
 }
 

@@ -1,4 +1,4 @@
-// Two stories in the invented language. They're left unfinished, so that there's a reading to
+// Three stories in the invented language. They're left unfinished, so that there's a reading to
 // choose, a stem to add and a line to translate.
 import ./languages { Language }
 import ./lines { Line }
@@ -56,6 +56,19 @@ pub fn rain() -> Story {
       checked(line(1, "Ŋeline veshbo isata.", "We saw a big rain.")),
       line(2, "Pelalem belanua rusita.", "The children ran under a tree."),
       line(3, "Dovuke sefata nomeli.", "Only the dog is asleep by the river."),
+    ],
+  }
+}
+
+// This one has prefixes and doubled stems.
+pub fn long_walk() -> Story {
+  Story {
+    title: "A long walk",
+    teller,
+    lines: [
+      checked(line(1, "Sefasu ŋayen-yenta.", "I walked and walked to the river.")),
+      line(2, "Luvebo ŋanikapita.", "I caught a big fish."),
+      line(3, "Pelalem mofumofu, tanomeli.", "The children are very full, and they're asleep."),
     ],
   }
 }

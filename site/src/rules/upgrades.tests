@@ -1,8 +1,18 @@
 import ./copies { SavedCopy, read_file }
+import ./glossed_story { gloss_story }
+import ./languages { Language }
 import ./sample_stories
 
 // The first version saved this copy of the sample.
 const first_version: Str = embed "first_version.json"
+
+// The sample had no prefixes or doubling then, and an upgrade adds none.
+fn first_sample() -> Language {
+  var earlier = sample_stories.language()
+  earlier.dictionary.groups.retain(group => group.side == :ending)
+  earlier.dictionary.doubling = Map()
+  earlier
+}
 
 fn with_meaning(before: Str, escaped: Str) -> SavedCopy {
   edited = first_version.replace("\"meaning\":\"{before}\"", "\"meaning\":\"{escaped}\"")
@@ -16,7 +26,7 @@ fn meanings_of(saved: SavedCopy, line: Int, word: Int) -> List<Meaning?> {
 
 test "a copy from the first version opens with all that it had" {
   expect read_file(first_version)
-    == SavedCopy { language: sample_stories.language(), stories: [sample_stories.rain()] }
+    == SavedCopy { language: first_sample(), stories: [sample_stories.rain()] }
 }
 
 test "an old meaning that held a break has its words joined" {
@@ -31,7 +41,7 @@ test "an old meaning that said nothing is unknown, and only that entry is left o
   saved = with_meaning(before, each("?", `\u00a0`, `\n`))
   expect meanings_of(saved, 0, 1) == expected
   expect saved.language.dictionary.entries()
-    == sample_stories.language().dictionary.entries().filter(entry => entry.meaning != before)
+    == first_sample().dictionary.entries().filter(entry => entry.meaning != before)
 }
 
 test "an old reading that was edited so as not to spell its word is dropped" {
@@ -52,4 +62,10 @@ test "an earlier confirmed reading's first part is its stem, and the others are 
 test "a second version's copy is still refused if a reading or a meaning is damaged" {
   damaged = each(`{"form":"yan","meaning":"walk"}`, `{"form":"yen","meaning":"?"}`)
   expect read_file(second_version.replace(`{"form":"yen","meaning":"walk"}`, damaged)) is none
+}
+
+test "the sample's first two stories read as they did before it had prefixes and doubling" {
+  story = each(sample_stories.dog_and_fish(), sample_stories.rain())
+  expect gloss_story(story, sample_stories.language().dictionary)
+    == gloss_story(story, first_sample().dictionary)
 }

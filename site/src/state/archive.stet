@@ -85,7 +85,9 @@ fn wanted_or_first(wanted: Str, listed: [Listed]) -> Text {
 task start_with_the_sample {
   run while not @is_loading and @saved_languages.all.is_empty()
 
-  file_language(sample_stories.language(), [sample_stories.dog_and_fish(), sample_stories.rain()])
+  file_language(sample_stories.language(), [
+    sample_stories.dog_and_fish(), sample_stories.rain(), sample_stories.long_walk(),
+  ])
 }
 
 // An earlier language's boxes are worked out once, so that a new entry can't tick one afterward.

@@ -31,7 +31,12 @@ pub view DoublingDialog(on.close) {
       for at, kind in Kind.all key kind {
         <label>
           "Doubled {kind.plural}"
-          <input autofocus={at == 0} autocomplete="off" autocapitalize="off" value={edit @typed[at]}/>
+          <input
+            autofocus={at == 0}
+            autocomplete="off"
+            autocapitalize="off"
+            value={edit @typed[at]}
+          />
         </label>
       }
       if @problem != "" { <p class="alert danger" role="alert">{@problem}</p> }

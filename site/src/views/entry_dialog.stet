@@ -72,7 +72,12 @@ pub view EntryDialog(editing: Editing, on.close) {
       </label>
       <label>
         "Type"
-        <RoleSelect aria-label="Type of {@thing}" chosen={@role} job={editing.job} on.choose={@role = value}/>
+        <RoleSelect
+          aria-label="Type of {@thing}"
+          chosen={@role}
+          job={editing.job}
+          on.choose={@role = value}
+        />
       </label>
       <label>"Longer note" <input autocomplete="off" value={edit @note}/></label>
       if editing.confirmed_uses > 0 {

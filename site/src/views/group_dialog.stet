@@ -46,7 +46,9 @@ pub view GroupDialog(original: Group?, on.close) {
         <label>
           "It holds"
           <select aria-label="It holds" value={edit @side}>
-            for choice in Side.all key choice { <option value={choice.name}>{choice.plural}</option> }
+            for choice in Side.all key choice {
+              <option value={choice.name}>{choice.plural}</option>
+            }
           </select>
           <small>"This can't be changed later."</small>
         </label>

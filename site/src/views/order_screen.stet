@@ -54,7 +54,11 @@ view Stem(on.edit) {
   <div class="stem">
     <strong>"The stem"</strong>
     <span class="doubling">
-      if @doubled.is_empty() { "No stem is doubled" } else { "Doubling means {@doubled.join(", ")}" }
+      if @doubled.is_empty() {
+        "No stem is doubled"
+      } else {
+        "Doubling means {@doubled.join(", ")}"
+      }
     </span>
     <button class="small" on.click={on.edit()}>"Change doubling"</button>
   </div>

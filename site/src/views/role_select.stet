@@ -20,5 +20,7 @@ pub view RoleSelect(chosen: Role?, job: Job, on.choose: Role?, ...select) {
     </option>
     for role in @roles key role.label() { <option value={role.label()}>{role.label()}</option> }
   </select>
-  if @roles.is_empty() { <small>"There's no {job.label} group yet. Make one in Part order."</small> }
+  if @roles.is_empty() {
+    <small>"There's no {job.label} group yet. Make one in Part order."</small>
+  }
 }
