@@ -16,9 +16,9 @@ const papers = [
 ];
 
 const shortLine = "Omi pelavami sefasu yendota, zira hanota dovukivazupesoke nometa.";
-const longLine = "Omibolemzudotaŋo dovukivazupesoke zira kovasu. ".repeat(25);
+const longLine = "Omibolemzudotaŋo dovukivazupesoke zira kovasu ŋaniisaisata. ".repeat(25);
 const rows = [...Array(16).fill(shortLine), longLine, ...Array(16).fill(shortLine)];
-const partCount = 32 * 21 + 25 * 17;
+const partCount = 32 * 21 + 25 * 22;
 
 async function main(page) {
   await page.run(startStory, rows.join("\n"));

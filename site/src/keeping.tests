@@ -1,6 +1,6 @@
 // Every way to change the dictionary, and what it does to the stories that are saved.
 import test_tabs { BrowserTab, css, wait }
-import ./helpers { choose_word, look_up, meanings, open_page, pick, statuses }
+import ./helpers { choose_word, look_up, meanings, open_page, pick, set_doubling, statuses }
 
 with test_tabs
 
@@ -14,10 +14,13 @@ type Change =
   | move_group
   | change_group
   | delete_group
+  | add_prefix
+  | require_group
+  | change_doubling
 
-// Each but the new group changes how a confirmed word would be read now.
+// Most of these change how a confirmed word would be read now.
 fn make(tab: BrowserTab, change: Change) {
-  is_to_groups = change is :add_group | :move_group | :change_group | :delete_group
+  is_to_groups = change is :add_group | :move_group | :change_group | :delete_group | :require_group
   tab.click(if is_to_groups { "Part order" } else { "Dictionary" })
   match change {
     :add_stem => add_entry(tab, "stem", "hanota", "noun")
@@ -57,6 +60,13 @@ fn make(tab: BrowserTab, change: Change) {
       tab.click("Change Case")
       tab.click("Delete, with 5 endings")
     }
+    :add_prefix => add_entry(tab, "prefix", "hano", "Person prefix")
+    :require_group => {
+      tab.click("Change Person")
+      tab.click("Required")
+      tab.click("Save")
+    }
+    :change_doubling => set_doubling(tab, "verbs", "")
   }
 }
 
@@ -99,7 +109,9 @@ test "a change to the dictionary, and its Undo, leave every story byte for byte 
   set_time_limit(120s)
   change = each(Change.all)
   tab = open_page()
-  keys = [open_story(tab, "Waiting out the rain"), open_story(tab, "The dog and the fish")]
+  keys = ["A long walk", "Waiting out the rain", "The dog and the fish"].map(
+    title => open_story(tab, title)
+  )
   confirm_by_the_fire(tab)
   stories = keys.map(key => saved(tab, key))
   language = saved(tab, language_key(tab))

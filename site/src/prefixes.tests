@@ -1,5 +1,8 @@
 import test_tabs { BrowserTab, css, role }
-import ./helpers { glosses, look_up, meanings, open_northern, open_page, pick, row, start_language }
+import ./helpers {
+  choose_word, glosses, has_padlock, look_up, meanings, open_copy, open_northern, open_page, pick,
+  row, start_language,
+}
 
 with test_tabs
 
@@ -126,4 +129,39 @@ test "prefixes are imported, counted, explained in the key and exported" {
   tab.click("Import")
   tab.type("Rows", file.text())
   expect tab.texts(css(".summary strong")) == ["0 new, 18 already there, 0 left out"]
+}
+
+// The page saved this before it had prefixes. Its ŋayenta was cut and confirmed by hand.
+const earlier_copy: Str = embed "rules/third_version.json"
+
+test "an earlier reading keeps its first part as its stem, until the prefix is chosen" {
+  tab = open_page()
+  open_copy(tab, earlier_copy)
+  expect row(tab, 1, ".form") == "ŋa -yen -ta koko hano -ta"
+  expect meanings(tab, 1) == "I walk PAST ? fire at"
+
+  tab.click("Part order")
+  expect tab.is_visible("No stem is doubled") and tab.count(css(".badge")) == 0
+  tab.click("New group")
+  tab.type("Name", "Person")
+  tab.type("It holds", "prefixes")
+  tab.click("verbs")
+  tab.click("Save")
+  tab.click("Dictionary")
+  tab.click("New prefix")
+  tab.type("Spelling", "ŋa")
+  tab.type("Short meaning", "I")
+  tab.type("Type of prefix", "Person prefix")
+  tab.click("Save")
+  tab.click("Story")
+  expect row(tab, 1, ".form") == "ŋa -yen -ta koko hano -ta" and has_padlock(tab, 1)
+
+  choose_word(tab, 1, 1)
+  expect tab.texts(css(".choice .form")) == ["ŋa", "-yen", "-ta", "ŋa-", "yen", "-ta"]
+
+  // The two are spoken alike, so a screen reader is also told what each part is.
+  second = css(".choice[aria-pressed=false]")
+  expect tab.attribute(second, "aria-description") == "Person prefix + verb + Time ending"
+  tab.click(second)
+  expect row(tab, 1, ".form") == "ŋa- yen -ta koko hano -ta" and not has_padlock(tab, 1)
 }

@@ -66,6 +66,21 @@ test "parts and meanings wrap together, on the screen and on paper" {
   }
 }
 
+test "a prefix and a copy wrap together with their meanings too" {
+  tab = open_page()
+  tab.type("Line 1", "ŋanikapikapidotaŋo ".repeat(4))
+  for width in [700, 340] {
+    tab.resize(width, 800)
+    tab.set_printing(false)
+    expect_aligned(tab, ".line:first-child")
+    tab.set_printing(true)
+    expect_aligned(tab, ".printed-line:first-of-type")
+  }
+
+  expect printed(tab, 1, ".form").starts_with("ŋa- ni- kapi ~kapi -do -ta -ŋo ŋa-")
+  expect printed(tab, 1, ".meaning").starts_with("I it catch KEEP.ON away PAST too I")
+}
+
 // Past 30 lines, the editor skips those that are far off the screen. test/sheets.mjs checks where
 // such a story breaks across sheets of paper.
 test "a long story's lines are all aligned, checked and printed" {

@@ -95,15 +95,18 @@ fn advice(confirmed: Reading?, found: [Reading]) -> Text {
 }
 
 view Choice(reading: Reading, is_confirmed: Bool, on.click) {
+  live explanation = explain(reading, archive.language.dictionary)
+
   <button
     class="plain choice"
     aria-label="Read as {spoken(reading)}"
+    aria-description={@explanation[0]}
     aria-pressed={is_confirmed}
     on.click={on.click()}
   >
     <span class="tick"><Icon name={icons.check}/></span>
     <Parts parts={reading}/>
-    for at, line in explain(reading, archive.language.dictionary) key at { <small>{line}</small> }
+    for at, line in @explanation key at { <small>{line}</small> }
   </button>
 }
 
