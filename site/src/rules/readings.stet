@@ -1,5 +1,5 @@
 // Finds every way that a dictionary can build a word.
-import ./dictionary { Dictionary, Group, Kind }
+import ./dictionary { Affix, Dictionary, Group, Kind }
 import ./parts { Form, Job, Part, Reading, adds_up_to, after_part }
 import ./splits { letters_of }
 
@@ -26,7 +26,7 @@ spec fn can_begin(parts: [Part], outcome: Kind, groups: [Group], dictionary: Dic
   goes_on = group.side == :prefix and group.goes_on.has(outcome)
   (not (goes_on and group.is_required) and can_begin(parts, outcome, groups[1..], dictionary))
     or (goes_on
-      and gives(group, next, :prefix)
+      and is_among(next, group.affixes, :prefix)
       and can_begin(parts[1..], outcome, groups[1..], dictionary))
 }
 
@@ -64,12 +64,12 @@ spec fn can_follow(endings: [Part], kind: Kind, outcome: Kind, groups: [Group]) 
   (not (goes_on and group.is_required) and can_follow(endings, kind, outcome, groups[1..]))
     or (goes_on
       and endings.first() is some(next)
-      and gives(group, next, :ending)
+      and is_among(next, group.affixes, :ending)
       and can_follow(endings[1..], group.makes else kind, outcome, groups[1..]))
 }
 
-spec fn gives(group: Group, part: Part, job: Job) -> Bool {
-  any affix in group.affixes {
+spec fn is_among(part: Part, affixes: [Affix], job: Job) -> Bool {
+  any affix in affixes {
     part == Part { form: affix.form, meaning: affix.meaning, job }
   }
 }
@@ -135,7 +135,19 @@ fn with_prefixes(
   excused = outcomes.filter(kind => not group.is_required or not group.goes_on.has(kind))
   fitting = outcomes.filter(kind => group.goes_on.has(kind))
   var found = with_prefixes(word, excused, groups[1..], dictionary)
-  for prefix in group.affixes {
+  spec passed_over = found
+  for at, prefix in group.affixes {
+    invariant every reading: Reading {
+      found.has(reading)
+        == (passed_over.has(reading)
+          or (reading.first() is some(next)
+            and is_among(next, group.affixes[..at], :prefix)
+            and adds_up_to(reading, word)
+            and any outcome in fitting {
+              can_begin(reading[1..], outcome, groups[1..], dictionary)
+            }))
+    }
+
     rest = after_part(word, prefix.form) else continue
     first = Part { form: prefix.form, meaning: prefix.meaning, job: :prefix }
     add_each(edit found, first, with_prefixes(rest, fitting, groups[1..], dictionary))
@@ -244,7 +256,19 @@ pub fn endings_of(rest: Str, kind: Kind, outcomes: [Kind], groups: [Group]) -> L
   if not goes_on or not group.is_required { found = endings_of(rest, kind, outcomes, groups[1..]) }
   if not goes_on or rest.is_empty() { return found }
 
-  for ending in group.affixes {
+  spec passed_over = found
+  for at, ending in group.affixes {
+    invariant every run: List<Part> {
+      found.has(run)
+        == (passed_over.has(run)
+          or (run.first() is some(next)
+            and is_among(next, group.affixes[..at], :ending)
+            and adds_up_to(run, rest)
+            and any outcome in outcomes {
+              can_follow(run[1..], group.makes else kind, outcome, groups[1..])
+            }))
+    }
+
     later = after_part(rest, ending.form) else continue
     first = Part { form: ending.form, meaning: ending.meaning, job: :ending }
     add_each(edit found, first, endings_of(later, group.makes else kind, outcomes, groups[1..]))

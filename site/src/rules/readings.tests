@@ -1,5 +1,5 @@
 import unicode
-import ./dictionary { Affix, Entry, Side }
+import ./dictionary { Entry, Side }
 import ./northern { entry, glossed, northern }
 import ./parts { Meaning }
 import ./sample
