@@ -11,6 +11,13 @@ pub spec fn is_allowed(reading: [Part], dictionary: Dictionary) -> Bool {
     every part in reading { part.meaning is not none }
   }
 
+  // No part borrows a meaning from another job, and none is on the wrong side of the one stem.
+  claim if result {
+    every part in reading { is_listed(part, dictionary.groups, dictionary) }
+  }
+
+  claim if result { is_well_formed(reading) }
+
   any outcome: Kind { can_begin(reading, outcome, dictionary.groups, dictionary) }
 }
 
@@ -20,6 +27,12 @@ spec fn can_begin(parts: [Part], outcome: Kind, groups: [Group], dictionary: Dic
   claim if result {
     every part in parts { part.meaning is not none }
   }
+
+  claim if result {
+    every part in parts { is_listed(part, groups, dictionary) }
+  }
+
+  claim if result { is_well_formed(parts) }
 
   next = parts.first() else return false
   group = groups.first() else return starts_with_stem(parts, outcome, dictionary)
@@ -56,7 +69,9 @@ spec fn can_follow_stem(
 // The same goes for each group of endings, by the word's kind at that point.
 spec fn can_follow(endings: [Part], kind: Kind, outcome: Kind, groups: [Group]) -> Bool {
   claim if result {
-    every part in endings { part.meaning is not none }
+    every part in endings {
+      part.meaning is not none and part.job == :ending and is_in_a_group(part, groups)
+    }
   }
 
   group = groups.first() else return endings.is_empty() and kind == outcome
@@ -72,6 +87,36 @@ spec fn is_among(part: Part, affixes: [Affix], job: Job) -> Bool {
   any affix in affixes {
     part == Part { form: affix.form, meaning: affix.meaning, job }
   }
+}
+
+// Whether the dictionary gives the part this meaning in this job, with its prefixes from `groups`.
+spec fn is_listed(part: Part, groups: [Group], dictionary: Dictionary) -> Bool {
+  match part.job {
+    :prefix => is_in_a_group(part, groups)
+    :stem => dictionary.stems.get(part.form) is some(senses)
+      and any sense in senses { part.meaning == sense.meaning }
+    :stem_copy => any kind: Kind { part.meaning == dictionary.doubling.get(kind) }
+    :ending => is_in_a_group(part, dictionary.groups)
+  }
+}
+
+spec fn is_in_a_group(part: Part, groups: [Group]) -> Bool {
+  any group in groups { is_among(part, group.affixes, group.side.job) }
+}
+
+// Any prefixes, then one stem, then at most one whole copy of it, and then any endings.
+spec fn is_well_formed(parts: [Part]) -> Bool {
+  parts.size > 0
+    and parts[0].job is :prefix | :stem
+    and parts[parts.size - 1].job != :prefix
+    and every at in 1..parts.size {
+      (previous, part) = (parts[at - 1], parts[at])
+      match part.job {
+        :prefix | :stem => previous.job == :prefix
+        :stem_copy => previous.job == :stem and previous.form == part.form
+        :ending => previous.job != :prefix
+      }
+    }
 }
 
 // Whether the dictionary builds the word in this way, and in no other.
