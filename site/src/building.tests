@@ -162,3 +162,14 @@ test "a missing prefix is suggested and added in place, and then works in other 
   expect (meanings(tab, 1), statuses(tab, 1))
     == ("we walk NOW we see PAST", "confirmed one_reading")
 }
+
+test "a piece's type is asked under its meaning, and mending a cut takes a piece's fields away" {
+  tab = open_northern("wuyen")
+  choose_word(tab, 1, 1)
+  tab.click("Cut as wu-yen")
+  tab.type("Meaning of wu-", "we")
+  (meaning, role_field) = (tab.bounding_box("Meaning of wu-"), tab.bounding_box("Type of wu-"))
+  expect (role_field.x, role_field.width) == (meaning.x, meaning.width)
+  tab.click("Cut after wu")
+  expect tab.texts(css(".piece")) == ["wuyen"] and tab.value("Meaning of wuyen") == ""
+}

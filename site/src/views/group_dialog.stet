@@ -80,9 +80,7 @@ pub view GroupDialog(original: Group?, on.close) {
         <small>"A prefix goes by the kind of word that results after all the endings."</small>
       }
       <label><input type="checkbox" checked={edit @is_required}/>"Required"</label>
-      if @is_required {
-        <small>"A word that this group goes on must take one of its {@side.plural}."</small>
-      }
+      <small>"If it's required, a word that it goes on must take one of its {@side.plural}."</small>
       if @problem != "" { <p class="alert danger" role="alert">{@problem}</p> }
       <footer>
         if original is some(group) {

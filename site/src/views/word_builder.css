@@ -58,6 +58,8 @@ legend { margin-bottom: 0.35rem; padding: 0; font-size: 0.88rem }
   > :not(.name) { grid-column: 2; width: 100% }
 }
 
+.role { display: grid; grid-template-columns: minmax(0, 1fr); gap: 0.2rem }
+
 .jobs { display: flex; flex-wrap: wrap; gap: 0.2rem 1rem; font-size: 0.85rem }
 
 .name {

@@ -165,12 +165,14 @@ view PieceFields(edit draft: Draft, at: Int, asks_role: Bool) {
       </div>
     }
     if asks_role and @piece.is_new(@dictionary) {
-      <RoleSelect
-        aria-label="Type of {@name}"
-        chosen={@piece.role}
-        job={@piece.job}
-        on.choose={@draft.explain(at, @piece.meaning, value, @dictionary)}
-      />
+      <div class="role">
+        <RoleSelect
+          aria-label="Type of {@name}"
+          chosen={@piece.role}
+          job={@piece.job}
+          on.choose={@draft.explain(at, @piece.meaning, value, @dictionary)}
+        />
+      </div>
     }
   </div>
 }
