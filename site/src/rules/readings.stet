@@ -1,7 +1,7 @@
 // Finds every way that a dictionary can build a word.
+import unicode
 import ./dictionary { Affix, Dictionary, Group, Kind }
 import ./parts { Form, Job, Part, Reading, adds_up_to, after_part }
-import ./splits { letters_of }
 
 // The dictionary allows prefixes, a stem that it lists, perhaps a copy of that, and then endings.
 // Every part has to have a meaning that the dictionary gives it. `outcome` is the kind of word that
@@ -152,9 +152,12 @@ pub fn readings_of(word: Str, dictionary: Dictionary) -> List<Reading> {
   found
 }
 
-// How many letters are in the parts that have this job.
+// How many letters are in the parts that have this job. An accent or a hyphen isn't one.
 fn count_letters(reading: [Part], job: Job) -> Int {
-  reading.sum(part => if part.job == job { letters_of(part.form).size } else { 0 })
+  reading.sum(part => {
+    if part.job != job { return 0 }
+    unicode.grapheme_count(part.form) - part.form.bytes.count(byte => byte == '-')
+  })
 }
 
 // The readings that take their prefixes from `groups`, and end up as one of the `outcomes`.

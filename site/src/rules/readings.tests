@@ -1,4 +1,3 @@
-import unicode
 import ./dictionary { Entry, Side }
 import ./northern { entry, glossed, northern }
 import ./parts { Meaning }

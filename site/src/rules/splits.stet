@@ -144,12 +144,15 @@ fn missing_prefixes(word: Str, edges: [Int], dictionary: Dictionary) -> List<Spl
   if dictionary.roles(:prefix).is_empty() { return found }
   for at, end in edges {
     rest = between(word, end, word.size)
-    for tail in readings_of(rest, dictionary) {
-      for start in edges[..at] {
-        gap = Form.of(between(word, start, end)) else continue
-        for whole in readings_of("{between(word, 0, start)}{rest}", dictionary) {
-          if whole.size < tail.size or whole[whole.size - tail.size..] != tail { continue }
-          found.push(split_around(whole[..whole.size - tail.size], gap, :prefix, tail))
+    tails = readings_of(rest, dictionary)
+    if tails.is_empty() { continue }
+    for start in edges[..at] {
+      gap = Form.of(between(word, start, end)) else continue
+      for whole in readings_of("{between(word, 0, start)}{rest}", dictionary) {
+        for cut in 0..whole.size {
+          if tails.has(whole[cut..]) {
+            found.push(split_around(whole[..cut], gap, :prefix, whole[cut..]))
+          }
         }
       }
     }
