@@ -19,6 +19,12 @@ It's written in Stet, whose pages are experimental, and has only been tried in C
     stet prove             # proves the claims
     stet release           # writes the site to site/dist
 
+## An open question
+
+- If a prefix group is named after a kind of word, is the imported row `ŋa-,I,Pronoun` a prefix or a
+  stem? It's taken as a stem, as `nome-,sleep,verb` is. The type “Pronoun prefix” gives the prefix,
+  and Export always writes that.
+
 ## Using it
 
 - **Story.** Type a sentence, press Enter, and write its free translation. Choose a word to confirm
@@ -91,28 +97,35 @@ of its part, and the two are drawn as one box.
 
 - Proved: the parts that are worked out for a word spell that word, and each has one label. That's
   “?” just if the part is unknown, and it never has a space, a line break, a tab or a hyphen. In
-  plain text each part gets a column with its own label, and rows only wrap between whole columns,
-  losing none.
+  plain text each part gets a column with its own label, both with the mark for its job, and rows
+  only wrap between whole columns, losing none.
 - Checked whenever a meaning is typed, imported or read back: it has a letter or digit that shows,
   and none of those breaks. A saved copy that fails this is refused.
 - Tested: that the columns line up. Chromium measures them at a few widths, on the screen and with
   the print styles, in stories of 6 and 40 lines. The plain text's padding is checked on generated
   sentences and meanings. A story of 38 lines is printed to PDF on four sizes of paper, and no part
-  is on a different sheet from its meaning.
+  is on a different sheet from its meaning. Prefixes and copies are among the parts that are measured
+  and printed. Which mark each job has, and that the stem keeps its color, are tested too.
 
 **Unknown parts are never given a guessed meaning.**
 
-- Proved: the readings that are found are exactly those that the dictionary and the ending order
-  allow, each once, with longer stems first. Every unconfirmed word of a story gets one of those if
-  there is one, and otherwise a single “?”. It's called “one reading” just if there's no other, and
-  only called “confirmed” if it has a confirmed reading. The printout is given those same glosses.
+- Proved: the readings that are found are exactly those that the dictionary and the part order
+  allow, with its prefixes, doubling and required groups, and each is found once. Every one has a
+  single stem, with any prefixes before it and at most one whole copy right after it, and no part
+  has a meaning that the dictionary only gives it in another job. They're in order of their stems'
+  letters, and then of the letters before the stem. Counting letters is only tested.
+- Proved: every unconfirmed word of a story gets one of those readings if there is one, and
+  otherwise a single “?”. It's called “one reading” just if there's no other, and only called
+  “confirmed” if it has a confirmed reading. The printout is given those same glosses.
 - Proved: “Confirm the words with one reading” confirms exactly those, and leaves a word with
   several to a person. In the form for adding parts, a part whose field is empty stays unknown, and
-  a typed meaning only stays with a part of the same spelling and place when the word is cut again.
-  Counting the letters to that place is only tested.
-- Tested: that the screen, the printout and the plain text show “?” for a dozen kinds of unknown
-  word. The form only fills in a meaning if looking the part up finds just one, which is proved, but
-  the lookup is only tested. So is the import, which leaves out a row that has no meaning or type.
+  a typed meaning only stays with a part of the same spelling, job and place when the word is cut or
+  marked again. Counting the letters to that place, and following the stem, are only tested.
+- Tested: that the readings match a plain model, which builds every word of a small generated
+  language. The screen, the printout and the plain text show “?” for a dozen kinds of unknown word.
+  The form only fills in an entry's meaning if looking the part up finds just one, which is proved,
+  but the lookup is only tested. So are a copy's meaning in that form, “Might be”, and the import,
+  which leaves out a row that has no meaning or type.
 
 **A confirmed reading is never replaced when the dictionary changes.** The story keeps each
 part's letters, meaning and job. A padlock shows when the dictionary has come to differ.
@@ -123,7 +136,7 @@ part's letters, meaning and job. A padlock shows when the dictionary has come to
 - Checked by the compiler, for every handler: only the Story screen calls the function that edits a
   story, and only its word panel unconfirms a word. The one dictionary change that it can make is
   adding a word's parts, which is proved to confirm only that word.
-- Tested: that each of nine kinds of dictionary change, and its Undo, leaves the saved stories byte
+- Tested: that each of twelve kinds of dictionary change, and its Undo, leaves the saved stories byte
   for byte as they were. That's what covers state/archive.stet itself, which writes the records.
 
 **A confirmed reading stays on its own word while the line is edited.**
@@ -158,7 +171,8 @@ unless that was confirmed before there were boxes.
 
 It's also proved that the commands to delete a story or a language only act after a yes. Undo takes
 away a new one without asking, and Redo brings it back. A change of name is proved to be refused
-just if it's among the other languages' names. Listing those is only tested.
+just if it's among the other languages' names. Listing those is only tested. Saving a group's form
+is proved to leave each group on its side of the stem, with its parts. Dragging is only tested.
 
 The proofs are about the functions in site/src/rules, and about which calls the page may make. They
 cover calls that return, and those about the page rest on Stet's experimental model of it. Finding
@@ -169,10 +183,15 @@ draws are only tested.
 
 - A word that only partly matches is unknown as a whole, since a stem that it seems to start with
   may be a coincidence. The page suggests where to cut it, and a person decides.
-- A word with several readings shows the one with the longest stem, with a number on the screen and
-  a † on paper, until someone chooses.
-- A person may confirm a reading that breaks the ending order. The form warns of that before it adds
+- A word with several readings shows the first, with a number on the screen and a † on paper, until
+  someone chooses. A hyphen inside a stem isn't counted among its letters.
+- A person may confirm a reading that breaks the part order. The form warns of that before it adds
   such parts to the dictionary.
+- When a word is cut again, the stem is the piece that has its first letter. A piece that's marked
+  as the copy gets its meaning once the stem's kind is known, and follows that kind unless it has
+  been given another meaning.
+- “Might be” takes no group as required, since the missing part may be the one that's needed.
+- A meaning may still have a “~” in it, though plain text also puts that before a copy's meaning.
 - A confirmed word that's respelled or deleted gets its reading back if it's typed again before the
   cursor leaves the line. One that's moved to another line has to be confirmed again.
 - If identical words that were read differently are deleted, they stay unconfirmed until as many
@@ -198,9 +217,10 @@ In site/src, rules/ has the types, the plain functions and their claims, state/ 
 selected, and views/ draws it. The page's tests are beside app.stet, which has the claims about
 what the page may call. test/sheets.mjs checks the printed sheets, and test/dictation.mjs the rows
 that an add-on or an input method puts in. saved/ records the layout of saved data, so that a later
-version can still read it, and rules/upgrades.stet reads the first's. rules/tokens.stet finds a
-line's words, and rules/respelling.stet finds them again when the boxes have changed. The version
-before the boxes can read what this one saves, but drops them from a language that it changes.
+version can still read it, and rules/upgrades.stet reads the earlier ones. rules/readings.stet finds
+a word's readings, rules/tokens.stet finds a line's words, and rules/respelling.stet finds those
+again when the boxes have changed. The versions before prefixes can't read a group or a word that
+this one has saved. They report such a language or story as unreadable, and erase nothing.
 
 The page uses Stet's look, data_table, sortable, undo, uploads, icons, dialog, toasts, tabs, menus,
 tooltips, shortcuts and list_keys. It leaves out three parts that might have fitted:
