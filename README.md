@@ -19,12 +19,6 @@ It's written in Stet, whose pages are experimental, and has only been tried in C
     stet prove             # proves the claims
     stet release           # writes the site to site/dist
 
-## An open question
-
-- If a prefix group is named after a kind of word, is the imported row `ŋa-,I,Pronoun` a prefix or a
-  stem? It's taken as a stem, as `nome-,sleep,verb` is. The type “Pronoun prefix” gives the prefix,
-  and Export always writes that.
-
 ## Using it
 
 - **Story.** Type a sentence, press Enter, and write its free translation. Choose a word to confirm
@@ -34,7 +28,9 @@ It's written in Stet, whose pages are experimental, and has only been tried in C
 - **Dictionary.** Search and change the stems, prefixes and endings, or import them from a
   spreadsheet. Its columns are part, meaning, type and note, in that order, and any after those are
   ignored. A prefix's or an ending's type is its group's name, with or without “prefix” or “ending”.
-  One that has its hyphen on the wrong side is left out.
+  One that has its hyphen on the wrong side is left out. So is a row whose part ends in a hyphen,
+  if its type names both a kind of word and a prefix group, as `ŋa-,I,Pronoun` may. Add “prefix” to
+  the type for a prefix, or drop the hyphen for a stem.
 - **Part order.** Drag the groups of prefixes and of endings into order, say which kinds of word
   each goes on and whether it's required, and say what doubling a stem means.
 - **Print.** Print the story, with or without its parts, or copy it as aligned plain text.
@@ -69,6 +65,26 @@ stem of its own.
 - Each setting takes effect at once, is one step for Undo, and is in a saved copy. New and earlier
   languages start with no prefix group, doubling or required group. An earlier confirmed reading's
   first part stays its stem.
+
+## Which reading is shown
+
+An unconfirmed word shows the reading that has been confirmed most often for its spelling, in all of
+the language's stories. The screen, the printout and the plain text show the same one.
+
+- Each confirmed word counts once, and other languages don't count. Capitals and the punctuation
+  around a word make no difference, but a typed hyphen makes it another spelling.
+- Of the readings that tie for the most, or if none has been confirmed, the first in the order above
+  is shown.
+- **Only a reading that the dictionary gives now can be shown.** One that was explained by hand and
+  not added, or whose entry has since changed, stays on the words that it was confirmed for. On any
+  other word it would be a guess.
+- This confirms nothing. A word with several readings is still “to choose”, with a number on the
+  screen and a † on paper, until someone chooses.
+- The word's panel keeps the order above. Each reading there that has been confirmed says “Confirmed
+  once”, “Confirmed 2 times” and so on. “Try a word” takes no notice of what's been confirmed.
+- The words follow at once when a word is confirmed or unconfirmed, when a line or a story is
+  deleted, and after Undo. There's no setting, and the counts aren't saved.
+- Typing has to stay quick in a language with 20 stories of 500 confirmed lines.
 
 ## Apostrophes and colons
 
@@ -183,8 +199,7 @@ draws are only tested.
 
 - A word that only partly matches is unknown as a whole, since a stem that it seems to start with
   may be a coincidence. The page suggests where to cut it, and a person decides.
-- A word with several readings shows the first, with a number on the screen and a † on paper, until
-  someone chooses. A hyphen inside a stem isn't counted among its letters.
+- A hyphen inside a stem isn't counted among its letters.
 - A person may confirm a reading that breaks the part order. The form warns of that before it adds
   such parts to the dictionary.
 - When a word is cut again, the stem is the piece that has its first letter. A piece that's marked
