@@ -1,5 +1,6 @@
 import test_tabs { BrowserTab, becomes_true, css, open_tab, wait }
 import ./rules/copies
+import ./rules/hano_language { hano_dictionary }
 import ./rules/languages { Language }
 import ./rules/northern { northern }
 
@@ -71,6 +72,18 @@ pub fn open_northern(line: Str) -> BrowserTab {
   open_copy(tab, copies.write(Language { ..Language("Northern"), dictionary: northern() }, []))
   tab.type("Line 1", line)
   tab
+}
+
+// Opens the language whose words have several readings, with this as its story's first line.
+pub fn open_hano_language(line: Str) -> BrowserTab {
+  tab = open_page()
+  add_hano_language(tab)
+  tab.type("Line 1", line)
+  tab
+}
+
+pub fn add_hano_language(tab: BrowserTab) {
+  open_copy(tab, copies.write(Language { ..Language("Hano"), dictionary: hano_dictionary() }, []))
 }
 
 pub fn set_doubling(tab: BrowserTab, kinds: Str, meaning: Str) {

@@ -1,7 +1,7 @@
 import test_tabs { BrowserTab, css, role }
 import ./helpers {
-  choose_word, glosses, has_padlock, look_up, meanings, open_copy, open_northern, open_page, pick,
-  row, start_language,
+  choose_word, glosses, has_padlock, look_up, meanings, open_copy, open_hano_language,
+  open_northern, open_page, pick, row, start_language,
 }
 
 with test_tabs
@@ -129,6 +129,27 @@ test "prefixes are imported, counted, explained in the key and exported" {
   tab.click("Import")
   tab.type("Rows", file.text())
   expect tab.texts(css(".summary strong")) == ["0 new, 18 already there, 0 left out"]
+}
+
+test "an imported row that could be a prefix or a stem is left out, with its reason" {
+  tab = open_hano_language("")
+  tab.click("Part order")
+  tab.click("New group")
+  tab.type("Name", "Pronoun")
+  tab.type("It holds", "prefixes")
+  tab.click("verbs")
+  tab.click("Save")
+  tab.click("Dictionary")
+  tab.click("Import")
+  tab.type("Rows", "ŋa-,I,Pronoun\nwu-,we,Pronoun prefix\nŋayu,I,Pronoun\nnome-,sleep,verb")
+  expect tab.texts(css(".summary strong, .summary li")) == [
+    "3 new, 0 already there, 1 left out",
+    "“ŋa-” could be a prefix or a stem. Add “prefix” to the type for a prefix, or drop the hyphen for a stem.",
+  ]
+  tab.click("Add to the dictionary")
+  expect look_up(tab, "ŋa") == ["ŋayu|I|pronoun||0"]
+  expect look_up(tab, "wu") == ["wu-|we|Pronoun prefix||0"]
+  expect look_up(tab, "nome") == ["nome|sleep|verb||0"]
 }
 
 // The page saved this before it had prefixes. Its ŋayenta was cut and confirmed by hand.

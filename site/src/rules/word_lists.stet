@@ -91,8 +91,15 @@ fn read_entry(cells: [Text], dictionary: Dictionary) -> Entry {
     why: "has the type “{cells[2]}”, which isn't a kind of word or a group's name.",
   }
 
-  // A stem may end in a hyphen, as word lists often write a verb's.
+  // A stem may end in a hyphen, as word lists often write a verb's. So a hyphen can't tell a stem
+  // from a prefix, if the type could be either's.
   (written, job) = (spelling_of(cells[0]), role.job())
+  if job == :stem and written.ends_with("-") and names_prefix_group(cells[2], dictionary) {
+    fail BadRow {
+      why: "could be a prefix or a stem. Add “prefix” to the type for a prefix, or drop the hyphen for a stem.",
+    }
+  }
+
   if job != :ending and written.starts_with("-") {
     fail BadRow { why: "is written as an ending, but its type is a {job.label}'s." }
   }
@@ -111,6 +118,10 @@ fn read_role(cell: Str, dictionary: Dictionary) -> Role? {
   // The type that's exported comes first, since another group may be called "Person prefix".
   at = dictionary.groups.find_where(group => unicode.equals_no_case(group.role().label(), name))
   dictionary.groups[try (at else dictionary.find_group(name))].role()
+}
+
+fn names_prefix_group(cell: Str, dictionary: Dictionary) -> Bool {
+  dictionary.find_group(cell) is some(at) and dictionary.groups[at].side == :prefix
 }
 
 table kind_named(name: Str) -> Kind? {

@@ -91,6 +91,31 @@ test "a prefix or an ending is left out if it has a hyphen on the wrong side" {
   }
 }
 
+fn with_group(name: Str, side: Side) -> Dictionary {
+  Dictionary { groups: [Group { name, side, goes_on: [:verb] }] }
+}
+
+test "a part that ends in a hyphen is left out if its type is both a kind and a prefix group" {
+  (group, kind) = each(("Pronoun", "Pronoun"), ("Pronoun", "PRONOUN"), ("Adj", "adj"))
+  part = each("ŋa-", "ŋa\u{2011}", "-ŋa-")
+  expect read_rows("{part},I,{kind}", with_group(group, :prefix)) == WordList {
+    problems: [
+      "“{part}” could be a prefix or a stem. Add “prefix” to the type for a prefix, or drop the hyphen for a stem.",
+    ],
+  }
+}
+
+test "such a row is read once it can only mean one thing" {
+  (row, side, role) = each(
+    ("ŋa-,I,Pronoun prefix", Side.prefix, Role.prefix("Pronoun")),
+    ("ŋa,I,Pronoun", Side.prefix, Role.stem(:pronoun)),
+    ("ŋa-,I,pro", Side.prefix, Role.stem(:pronoun)),
+    ("ŋa-,I,Pronoun", Side.ending, Role.stem(:pronoun)),
+  )
+  expect read_rows(row, with_group("Pronoun", side))
+    == WordList { entries: [Entry { form: "ŋa", meaning: "I", role }] }
+}
+
 test "a type can't put a part on the other side from its group" {
   expect read_rows(each("ku,x,Case prefix", "ku,x,Person ending"), northern()).entries == []
 }
