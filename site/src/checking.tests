@@ -15,7 +15,7 @@ test "the meter's bars are in proportion to the counts" {
   expect bars.map(bar => (bar.width / bars[3].width).round()) == [4.0, 15.0, 3.0, 1.0]
 }
 
-test "choosing a reading changes that word alone" {
+test "choosing a reading confirms that word alone" {
   tab = open_page()
   choose_word(tab, 5, 3)
   expect tab.texts(css(".choice small")) == [
@@ -28,7 +28,8 @@ test "choosing a reading changes that word alone" {
   tab.click("Read as hano-ta: fire-at")
   expect tab.texts(css(".choice[aria-pressed=true] .meaning")) == ["fire", "at"]
   expect meanings(tab, 5) == "dog little full become PAST fire at sleep PAST"
-  expect meanings(tab, 2) == "grandmother DOER fish many cook PAST"
+  expect meanings(tab, 2) == "grandmother DOER fish many fire at"
+  expect statuses(tab, 2) == "one_reading one_reading to_choose"
   expect progress(tab) == "5 confirmed, 15 one reading, 2 to choose, 1 unknown"
 
   tab.click("Unconfirm")
@@ -41,6 +42,7 @@ test "a reading can be used for the same word elsewhere in the story" {
   tab.click("Read as hano-ta: fire-at")
   tab.click("Use for 1 more in this story")
   expect meanings(tab, 2) == "grandmother DOER fish many fire at"
+  expect statuses(tab, 2) == "one_reading one_reading confirmed"
   expect tab.texts(css(".word-panel .row button")) == ["Unconfirm"]
 }
 

@@ -1,5 +1,5 @@
 import test_tabs { BrowserTab, css, role, wait }
-import ./helpers { choose_word, look_up, meanings, open_page, start_language, statuses }
+import ./helpers { choose_word, look_up, meanings, open_page, pick, start_language, statuses }
 
 with test_tabs
 
@@ -62,8 +62,18 @@ test "a new, longer stem is offered first, but not for a confirmed word" {
   tab.click("Dictionary")
   add_stem(tab, "Sefasu", "pelican", "noun")
   tab.click("Story")
-  expect (meanings(tab, 6), statuses(tab, 6)) == ("pelican", "to_choose")
+  choose_word(tab, 6, 1)
+  expect tab.texts(css(".choice .meaning")) == ["pelican", "river", "to"]
   expect meanings(tab, 1) == "grandmother child two with river to walk away PAST"
+
+  // It's also the one that's shown, once no sefasu is confirmed as anything else.
+  expect (meanings(tab, 6), statuses(tab, 6)) == ("river to", "to_choose")
+  for story in ["A long walk", "The dog and the fish"] {
+    pick(tab, "Stories", story)
+    tab.type("Line 1", "")
+  }
+
+  expect (meanings(tab, 6), statuses(tab, 6)) == ("pelican", "to_choose")
 }
 
 test "an entry that's incomplete or already there is refused, with the reason" {

@@ -135,7 +135,9 @@ test "one tab's import and another's confirming, at the same moment, are both ke
   importer.click("Story")
   for tab in [writer, importer] {
     expect_still_confirmed(tab)
-    expect meanings(tab, 2) == "grandmother DOER fish many ash"
+    expect meanings(tab, 2) == "grandmother DOER fish many fire at"
+    choose_word(tab, 2, 3)
+    expect tab.texts(css(".choice .meaning"))[0] == "ash"
   }
 }
 

@@ -4,10 +4,11 @@ import ./glosses { Gloss, Status, gloss }
 import ./parts { Part }
 import ./readings { is_allowed }
 import ./stories { Place, Story }
+import ./tallies { Tally }
 
 pub data GlossedLine { key id: Int, number: Int, text: Text, words: List<Gloss>, translation: Text }
 
-pub fn gloss_story(story: Story, dictionary: Dictionary) -> List<GlossedLine> {
+pub fn gloss_story(story: Story, dictionary: Dictionary, tally: Tally) -> List<GlossedLine> {
   claim result.size == story.lines.size
   claim every row, line in story.lines {
     result[row].words.size == line.words.size and every at, word in line.words {
@@ -21,7 +22,7 @@ pub fn gloss_story(story: Story, dictionary: Dictionary) -> List<GlossedLine> {
       id: line.id,
       number: row + 1,
       text: line.text,
-      words: line.words.map(word => gloss(word, dictionary)),
+      words: line.words.map(word => gloss(word, dictionary, tally)),
       translation: line.translation,
     }
   }
@@ -41,7 +42,7 @@ pub fn gloss_story(story: Story, dictionary: Dictionary) -> List<GlossedLine> {
       id: line.id,
       number: row + 1,
       text: line.text,
-      words: line.words.map(word => gloss(word, dictionary)),
+      words: line.words.map(word => gloss(word, dictionary, tally)),
       translation: line.translation,
     }
   })

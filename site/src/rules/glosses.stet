@@ -2,6 +2,7 @@
 import ./dictionary { Dictionary }
 import ./parts { Part, Reading, adds_up_to }
 import ./readings { is_allowed, is_only_reading, readings_of }
+import ./tallies { Tally }
 import ./words { Word }
 
 pub table Status | label: Str    | needs_a_person: Bool {
@@ -22,7 +23,7 @@ pub type Gloss {
   pub readonly differs: Bool,
 }
 
-pub fn gloss(word: Word, dictionary: Dictionary) -> Gloss {
+pub fn gloss(word: Word, dictionary: Dictionary, tally: Tally) -> Gloss {
   claim adds_up_to(result.parts, word.spelling)
 
   // A confirmed reading is shown as it was confirmed, whatever the dictionary says now.
@@ -60,8 +61,9 @@ pub fn gloss(word: Word, dictionary: Dictionary) -> Gloss {
   claim result.differs == (result.status == :confirmed and not is_allowed(result.parts, dictionary))
 
   found = readings_of(word.spelling, dictionary)
-  shown =
-    word.confirmed else found.first() else [Part { form: word.spelling, meaning: none, job: :stem }]
+  shown = word.confirmed
+    else tally.usual(word.spelling, found)
+    else [Part { form: word.spelling, meaning: none, job: :stem }]
   has_gap = shown.any(part => part.meaning is none)
   Gloss {
     typed: word.typed,

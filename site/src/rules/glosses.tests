@@ -9,7 +9,7 @@ const at_the_fire: Reading = [
 ]
 
 fn summary(word: Word, dictionary: Dictionary = sample.sovemi()) -> Text {
-  shown = gloss(word, dictionary)
+  shown = gloss(word, dictionary, Tally([]))
   meanings = shown.parts.map(part => Text(part.label())).join("-")
   "{meanings}, {shown.status.label}{if shown.differs { ", differs" } else { "" }}"
 }

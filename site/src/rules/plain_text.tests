@@ -5,6 +5,7 @@ import ./lines { Line }
 import ./marks { Marks }
 import ./sample
 import ./stories { Story }
+import ./tallies { Tally }
 import ./trails { Trail }
 
 fn written(text: Str, shows_parts: Bool = true) -> Text {
@@ -14,7 +15,10 @@ fn written(text: Str, shows_parts: Bool = true) -> Text {
   dictionary.add(Entry { form: "g\u{331}ä", meaning: "ant", role: :stem(:noun) })
   story = Story { title: "Test", lines: [line] }
   write(
-    Handout(story, gloss_story(story, dictionary), Language { name: "Ours", dictionary }),
+    Handout(story, gloss_story(story, dictionary, Tally([])), Language {
+      name: "Ours",
+      dictionary,
+    }),
     shows_parts,
   )
 }
@@ -75,7 +79,7 @@ test "the columns line up whatever a meaning is" (typed: Text) {
   line.retype("Ko omi", 0, Marks {}, edit trail)
   line.words[0].confirm([Part { form: "ko", meaning, job: :stem }])
   story = Story { lines: [line] }
-  block = line_block(gloss_story(story, sample.sovemi())[0], true)
+  block = line_block(gloss_story(story, sample.sovemi(), Tally([]))[0], true)
   [_, forms, meanings] = block.lines() else panic("there's one row of each")
   expect display_width(forms) - "omi".size == display_width(meanings) - "grandmother".size
 }
@@ -89,6 +93,6 @@ test "a prefix and a copy have their marks, and so do their meanings" {
     Part { form: "yen", meaning: "KEEP.ON", job: :stem_copy },
     Part { form: "ta", meaning: "PAST", job: :ending },
   ])
-  block = line_block(gloss_story(Story { lines: [line] }, sample.sovemi())[0], true)
+  block = line_block(gloss_story(Story { lines: [line] }, sample.sovemi(), Tally([]))[0], true)
   expect block.lines()[1..] == ["    ŋa-yen ~yen    -ta", "    I- walk~KEEP.ON-PAST"]
 }

@@ -2,6 +2,7 @@ import ./copies { SavedCopy, read_file }
 import ./glossed_story { gloss_story }
 import ./languages { Language }
 import ./sample_stories
+import ./tallies { Tally }
 
 // The first version saved this copy of the sample.
 const first_version: Str = embed "first_version.json"
@@ -66,6 +67,6 @@ test "a second version's copy is still refused if a reading or a meaning is dama
 
 test "the sample's first two stories read as they did before it had prefixes and doubling" {
   story = each(sample_stories.dog_and_fish(), sample_stories.rain())
-  expect gloss_story(story, sample_stories.language().dictionary)
-    == gloss_story(story, first_sample().dictionary)
+  expect gloss_story(story, sample_stories.language().dictionary, Tally([story]))
+    == gloss_story(story, first_sample().dictionary, Tally([story]))
 }

@@ -10,6 +10,7 @@ import ../rules/marks { Marks }
 import ../rules/respelling { respelled }
 import ../rules/sample_stories
 import ../rules/stories { Story }
+import ../rules/tallies { Tally }
 import ./screens { Screen }
 
 // `position` is the story's place in its language's list. `marks` are those that its words were
@@ -77,6 +78,11 @@ pub live marks = @language.marks else @language.marks_for(@stories)
 pub live story_list = @shelf.map(((id, filed)) => Listed { id, name: filed.story.name() })
 pub live story_id = wanted_or_first(@wanted_story, @story_list)
 pub live story = @saved_stories.all.get(@story_id)?.story_with(@marks) else Story {}
+
+// A keystroke only changes the open story, so the others aren't counted again for it.
+live other_stories = @shelf.filter(((id, _)) => id != @story_id).map(((_, filed)) => filed)
+live tally_elsewhere = Tally(@other_stories.map(filed => filed.story))
+pub live tally = @tally_elsewhere.including([@story])
 
 fn wanted_or_first(wanted: Str, listed: [Listed]) -> Text {
   if listed.any(item => item.id == wanted) { wanted } else { listed.first()?.id else "" }

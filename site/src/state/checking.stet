@@ -12,7 +12,7 @@ pub const panel_id: HtmlName = "word-panel"
 
 pub var selected: Place? = none
 
-pub live lines = gloss_story(archive.story, archive.language.dictionary)
+pub live lines = gloss_story(archive.story, archive.language.dictionary, archive.tally)
 pub live handout = Handout(archive.story, @lines, archive.language)
 pub live next = next_to_check(@lines, @selected)
 

@@ -15,7 +15,7 @@ import ./word_builder { WordBuilder }
 
 pub view WordPanel(place: Place, word: Word) {
   live found = readings_of(word.spelling, archive.language.dictionary)
-  live is_unknown = gloss(word, archive.language.dictionary).status == :unknown
+  live is_unknown = gloss(word, archive.language.dictionary, archive.tally).status == :unknown
   var is_building = word.confirmed is none and @found.is_empty()
 
   fn choose(reading: Reading) {

@@ -1,0 +1,149 @@
+// Which reading an unconfirmed word shows, once others of its spelling have been confirmed.
+import test_tabs { BrowserTab, css, wait }
+import ./helpers {
+  add_hano_language, choose_word, meanings, open_copy, open_hano_language, open_page, pick,
+  progress, statuses, wait_until_open,
+}
+
+with test_tabs
+
+const cook = "hano-ta: cook-PAST"
+const fire = "hano-ta: fire-at"
+
+// The word is on the first line.
+fn confirm(tab: BrowserTab, word: Int, reading: Str) {
+  choose_word(tab, 1, word)
+  tab.click("Read as {reading}")
+}
+
+// Story A has cook-PAST twice and fire-at once. Story B is open, and has nothing confirmed.
+fn open_two_stories() -> BrowserTab {
+  tab = open_hano_language("hanota hanota hanota")
+  tab.type("Title", "A")
+  for at, reading in [cook, cook, fire] { confirm(tab, at + 1, reading) }
+  pick(tab, "Stories", "New story")
+  tab.type("Title", "B")
+  tab.type("Line 1", "“Hanota!” kota")
+  tab
+}
+
+fn meanings_in(tab: BrowserTab, story: Str) -> Text {
+  pick(tab, "Stories", story)
+  meanings(tab, 1)
+}
+
+test "a word follows the one that's confirmed, and is still to choose" {
+  tab = open_hano_language("hanota kovasu hanota")
+  expect meanings(tab, 1) == "fire at camp to fire at"
+  confirm(tab, 1, cook)
+  expect meanings(tab, 1) == "cook PAST camp to cook PAST"
+  expect tab.texts(css(".word:nth-child(3) .marker")) == ["2"]
+  expect progress(tab) == "1 confirmed, 0 one reading, 2 to choose, 0 unknown"
+  tab.click("Undo")
+  expect meanings(tab, 1) == "fire at camp to fire at"
+}
+
+fn expect_b_to_follow_a(tab: BrowserTab) {
+  expect meanings_in(tab, "A") == "cook PAST cook PAST fire at"
+  expect meanings_in(tab, "B") == "cook PAST stone at"
+  expect statuses(tab, 1) == "to_choose one_reading"
+
+  tab.click("Print")
+  expect tab.texts(css(".printed-word .typed")) == ["“Hanota!”†", "kota"]
+  expect tab.texts(css(".printed-word .meaning")) == ["cook", "PAST", "stone", "at"]
+  tab.click("Copy as text")
+  expect (tab.copied() else "").lines()[3..6]
+    == ["1   “Hanota!” kota", "    hano-ta     ko   -ta", "    cook-PAST†  stone-at"]
+  tab.click("Story")
+}
+
+test "another story's choices count, on paper too, after a reload and in a saved copy" {
+  tab = open_two_stories()
+  expect_b_to_follow_a(tab)
+
+  wait(1s)
+  tab.reload()
+  wait_until_open(tab)
+  expect_b_to_follow_a(tab)
+
+  pick(tab, "Languages", "Save or open a copy")
+  tab.click("Save a copy")
+  tab.click("Done")
+  [file] = tab.downloads() else panic("one file was downloaded")
+  open_copy(tab, file.text())
+  expect_b_to_follow_a(tab)
+}
+
+test "the words follow when one is unconfirmed, when a story is deleted, and after Undo" {
+  tab = open_two_stories()
+  pick(tab, "Stories", "A")
+  choose_word(tab, 1, 1)
+  tab.click("Unconfirm")
+  expect meanings(tab, 1) == "fire at cook PAST fire at"
+  expect meanings_in(tab, "B") == "fire at stone at"
+  tab.click("Undo")
+  expect meanings_in(tab, "B") == "cook PAST stone at"
+
+  pick(tab, "Stories", "A")
+  pick(tab, "Stories", "Delete this story")
+  tab.click("Delete")
+  expect tab.value("Title") == "B" and meanings(tab, 1) == "fire at stone at"
+  tab.click("Undo")
+  expect meanings_in(tab, "B") == "cook PAST stone at"
+}
+
+test "the words follow when a confirmed word is erased, or its line is deleted" {
+  tab = open_hano_language("hanota")
+  confirm(tab, 1, cook)
+  tab.click("Add a line")
+  tab.type("Line 2", "hanota")
+  expect meanings(tab, 2) == "cook PAST"
+  tab.type("Line 1", "hanot")
+  expect meanings(tab, 2) == "fire at"
+  tab.type("Line 1", "hanota")
+  expect meanings(tab, 2) == "cook PAST"
+
+  pick(tab, "More for line 1", "Delete this line")
+  expect meanings(tab, 1) == "fire at"
+  tab.click("Undo")
+  expect meanings(tab, 2) == "cook PAST"
+}
+
+test "the usual reading confirms nothing, and doesn't reach Try a word or another language" {
+  tab = open_two_stories()
+  pick(tab, "More for line 1", "Confirm the words with one reading")
+  expect (meanings(tab, 1), statuses(tab, 1)) == ("cook PAST stone at", "to_choose confirmed")
+
+  tab.click("Part order")
+  tab.type("Try a word", "hanota")
+  expect tab.texts(css(".trial .meaning")) == ["fire", "at", "cook", "PAST"]
+
+  tab.click("Story")
+  add_hano_language(tab)
+  tab.type("Line 1", "hanota")
+  expect meanings(tab, 1) == "fire at"
+}
+
+test "only a word of the same spelling follows, and a hyphen makes another" {
+  tab = open_hano_language("kovasu kovasu kovata kova-su")
+  confirm(tab, 1, "ko-va-su: stone-two-to")
+  expect meanings(tab, 1) == "stone two to stone two to camp at camp to"
+  expect statuses(tab, 1) == "confirmed to_choose to_choose to_choose"
+}
+
+test "what two tabs confirm at once in their own stories counts in both" {
+  first = open_hano_language("hanota hanota hanota")
+  confirm(first, 1, fire)
+  wait(1s)
+  second = open_page()
+  pick(second, "Stories", "New story")
+  second.type("Line 1", "hanota hanota")
+  wait(1s)
+
+  // Either of these alone would only make a tie.
+  confirm(first, 2, cook)
+  confirm(second, 1, cook)
+  wait(1s)
+  expect meanings(first, 1) == "fire at cook PAST cook PAST"
+  expect meanings(second, 1) == "cook PAST cook PAST"
+}
