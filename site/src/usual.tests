@@ -27,6 +27,9 @@ fn open_two_stories() -> BrowserTab {
   tab
 }
 
+// The panel's meanings and counts, from the top down.
+fn panel(tab: BrowserTab) -> Text { tab.texts(css(".choice .meaning, .choice .times")).join(" ") }
+
 fn meanings_in(tab: BrowserTab, story: Str) -> Text {
   pick(tab, "Stories", story)
   meanings(tab, 1)
@@ -47,6 +50,8 @@ fn expect_b_to_follow_a(tab: BrowserTab) {
   expect meanings_in(tab, "A") == "cook PAST cook PAST fire at"
   expect meanings_in(tab, "B") == "cook PAST stone at"
   expect statuses(tab, 1) == "to_choose one_reading"
+  choose_word(tab, 1, 1)
+  expect panel(tab) == "fire at Confirmed once cook PAST Confirmed 2 times"
 
   tab.click("Print")
   expect tab.texts(css(".printed-word .typed")) == ["“Hanota!”†", "kota"]
@@ -72,6 +77,33 @@ test "another story's choices count, on paper too, after a reload and in a saved
   [file] = tab.downloads() else panic("one file was downloaded")
   open_copy(tab, file.text())
   expect_b_to_follow_a(tab)
+}
+
+test "the panel counts a reading as it's chosen, and nothing in it moves" {
+  tab = open_hano_language("hanota")
+  choose_word(tab, 1, 1)
+  expect panel(tab) == "fire at cook PAST"
+  places = tab.bounding_boxes(css(".choice"))
+
+  tab.click("Read as {cook}")
+  expect panel(tab) == "fire at cook PAST Confirmed once"
+  expect tab.attribute("Read as {cook}", "aria-description") == "verb + Time ending. Confirmed once"
+  tab.click("Read as {fire}")
+  expect panel(tab) == "fire at Confirmed once cook PAST"
+  expect tab.bounding_boxes(css(".choice")) == places
+}
+
+test "a reading that has left the dictionary is only counted and shown where it's confirmed" {
+  tab = open_two_stories()
+  tab.click("Dictionary")
+  tab.click("Change hano, cook")
+  tab.click("Delete")
+  tab.click("Story")
+  choose_word(tab, 1, 1)
+  expect (meanings(tab, 1), panel(tab)) == ("fire at stone at", "fire at Confirmed once")
+  expect meanings_in(tab, "A") == "cook PAST cook PAST fire at"
+  choose_word(tab, 1, 1)
+  expect panel(tab) == "cook PAST Confirmed 2 times fire at Confirmed once"
 }
 
 test "the words follow when one is unconfirmed, when a story is deleted, and after Undo" {

@@ -27,6 +27,7 @@ h2 {
 .by-hand { justify-self: start; font-size: 0.88rem }
 
 .choice {
+  position: relative;
   display: grid;
   grid-template-columns: 1.25rem minmax(0, 1fr);
   align-items: center;
@@ -42,6 +43,19 @@ h2 {
   &[aria-pressed="true"] { border-color: var(--confirmed); background: none }
 
   small { grid-column: 2; color: var(--muted-foreground); font-size: 0.78rem; line-height: 1.25 }
+}
+
+/* It sits on the border and takes no room, so the readings don't move when it comes or goes. */
+.times {
+  position: absolute;
+  inset-block-start: -0.55rem;
+  inset-inline-end: 0.7rem;
+  padding: 0 0.35rem;
+  background: var(--paper);
+  color: var(--confirmed);
+  font-size: 0.75rem;
+  font-weight: 600;
+  line-height: 1rem;
 }
 
 .tick {

@@ -2,7 +2,7 @@
 import icons { Icon }
 import ../rules/dictionary { Dictionary }
 import ../rules/glosses { gloss }
-import ../rules/parts { Reading }
+import ../rules/parts { Form, Reading }
 import ../rules/readings { readings_of }
 import ../rules/stories { Place }
 import ../rules/tokens { has_mark_at_edge }
@@ -52,10 +52,11 @@ pub view WordPanel(place: Place, word: Word) {
       </p>
     }
     if word.confirmed is some(own) and not @found.has(own) {
-      <Choice reading={own} is_confirmed/>
+      <Choice spelling={word.spelling} reading={own} is_confirmed/>
     }
     for reading in @found key reading {
       <Choice
+        spelling={word.spelling}
         reading={reading}
         is_confirmed={word.confirmed == reading}
         on.click={choose(reading)}
@@ -94,19 +95,22 @@ fn advice(confirmed: Reading?, found: [Reading]) -> Text {
   }
 }
 
-view Choice(reading: Reading, is_confirmed: Bool, on.click) {
+view Choice(spelling: Form, reading: Reading, is_confirmed: Bool, on.click) {
   live explanation = explain(reading, archive.language.dictionary)
+  live times = archive.tally.times(spelling, reading)
+  live how_often = "Confirmed {if @times == 1 { "once" } else { @times.with_noun("time") }}"
 
   <button
     class="plain choice"
     aria-label="Read as {spoken(reading)}"
-    aria-description={@explanation[0]}
+    aria-description={if @times > 0 { "{@explanation[0]}. {@how_often}" } else { @explanation[0] }}
     aria-pressed={is_confirmed}
     on.click={on.click()}
   >
     <span class="tick"><Icon name={icons.check}/></span>
     <Parts parts={reading}/>
     for at, line in @explanation key at { <small>{line}</small> }
+    if @times > 0 { <span class="times">{@how_often}</span> }
   </button>
 }
 
