@@ -40,6 +40,16 @@ pub fn gloss(word: Word, dictionary: Dictionary, tally: Tally) -> Gloss {
       and result.status == :unknown
   }
 
+  // Of those that it builds, the one that's shown is the one that people usually confirm.
+  claim if word.confirmed is none and can_be_built {
+    tally.is_usual(result.parts, word.spelling, readings_of(word.spelling, dictionary))
+  }
+
+  // However often it has been confirmed elsewhere, a person still has to choose it here.
+  claim if word.confirmed is none and can_be_built {
+    result.status == :to_choose or is_only_reading(result.parts, word.spelling, dictionary)
+  }
+
   // The page never passes off its own pick as settled.
   claim if result.status == :confirmed { word.confirmed is not none }
   claim if result.status == :one_reading {
