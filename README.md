@@ -15,7 +15,7 @@ It's written in Stet, whose pages are experimental, and has only been tried in C
 
     stet run --watch       # serves it at http://127.0.0.1:8080
     stet test              # runs the tests, some of them in Chromium
-    stet test --scripts    # also prints to PDF and tries dictation, with node and Chromium
+    stet test --scripts    # also prints to PDF, dictates and times typing, with node and Chromium
     stet prove             # proves the claims
     stet release           # writes the site to site/dist
 
@@ -143,6 +143,19 @@ of its part, and the two are drawn as one box.
   but the lookup is only tested. So are a copy's meaning in that form, “Might be”, and the import,
   which leaves out a row that has no meaning or type.
 
+**An unconfirmed word shows the reading that's usually chosen, and only a person confirms it.**
+
+- Proved: counting some stories counts each of their confirmed words once, under its own spelling
+  and reading. Of the dictionary's readings, an unconfirmed word gets one with the highest count, and
+  the first of those. Whatever the counts are, it's still “to choose” if it has several, and a
+  confirmed word is glossed as it was confirmed.
+- Tested: that the stories counted are just the language's own, and that the words follow each
+  change, Undo, a reload, a saved copy and another tab. So are capitals, punctuation and hyphens, the
+  panel's counts, and that the screen, the printout and the plain text agree. The readings that are
+  shown are also compared with a plain model.
+- Measured: with 20 stories of 500 confirmed lines, a key takes about 50 ms in one of them, and
+  under 10 ms in a new story. Only the open story is counted again as you type.
+
 **A confirmed reading is never replaced when the dictionary changes.** The story keeps each
 part's letters, meaning and job. A padlock shows when the dictionary has come to differ.
 
@@ -230,12 +243,13 @@ draws are only tested.
 
 In site/src, rules/ has the types, the plain functions and their claims, state/ has what's saved and
 selected, and views/ draws it. The page's tests are beside app.stet, which has the claims about
-what the page may call. test/sheets.mjs checks the printed sheets, and test/dictation.mjs the rows
-that an add-on or an input method puts in. saved/ records the layout of saved data, so that a later
-version can still read it, and rules/upgrades.stet reads the earlier ones. rules/readings.stet finds
-a word's readings, rules/tokens.stet finds a line's words, and rules/respelling.stet finds those
-again when the boxes have changed. The versions before prefixes can't read a group or a word that
-this one has saved. They report such a language or story as unreadable, and erase nothing.
+what the page may call. test/sheets.mjs checks the printed sheets, test/dictation.mjs the rows that
+an add-on or an input method puts in, and test/typing_speed.mjs the time that a key takes. saved/
+records the layout of saved data, so that a later version can still read it, and rules/upgrades.stet
+reads the earlier ones. rules/readings.stet finds a word's readings, and rules/tallies.stet counts
+how often each has been confirmed. rules/tokens.stet finds a line's words, and rules/respelling.stet
+finds those again when the boxes have changed. The versions before prefixes can't read a group or a
+word that this one has saved. They report such a language or story as unreadable, and erase nothing.
 
 The page uses Stet's look, data_table, sortable, undo, uploads, icons, dialog, toasts, tabs, menus,
 tooltips, shortcuts and list_keys. It leaves out three parts that might have fitted:
