@@ -111,10 +111,10 @@ apostrophe ticked, the sample has neither, and a saved copy carries both boxes.
 **Every part has exactly one meaning beneath it, and the two wrap together.** A meaning is a field
 of its part, and the two are drawn as one box.
 
-- Proved: the parts that are worked out for a word spell that word, and each has one label. That's
-  “?” just if the part is unknown, and it never has a space, a line break, a tab or a hyphen. In
-  plain text each part gets a column with its own label, both with the mark for its job, and rows
-  only wrap between whole columns, losing none.
+- Proved: a word's parts spell that word, and each has one label beneath it. The label is the part's
+  meaning, or “?” if it's unknown, and never has a space, a line break, a tab or a hyphen. In plain
+  text each part shares a column with its label, and both have the “-” or “~” for its job. Rows only
+  wrap between whole columns, and lose none.
 - Checked whenever a meaning is typed, imported or read back: it has a letter or digit that shows,
   and none of those breaks. A saved copy that fails this is refused.
 - Tested: that the columns line up. Chromium measures them at a few widths, on the screen and with
@@ -145,16 +145,17 @@ of its part, and the two are drawn as one box.
 
 **An unconfirmed word shows the reading that's usually chosen, and only a person confirms it.**
 
-- Proved: counting some stories counts each of their confirmed words once, under its own spelling
-  and reading. Of the dictionary's readings, an unconfirmed word gets one with the highest count, and
-  the first of those. Whatever the counts are, it's still “to choose” if it has several, and a
+- Proved: in the stories that are counted, each confirmed word counts once, under its own spelling
+  and reading. An unconfirmed word gets the dictionary's reading with the highest count, or the first
+  of them in a tie. Whatever the counts are, it's still “to choose” if it has several, and a
   confirmed word is glossed as it was confirmed.
 - Tested: that the stories counted are just the language's own, and that the words follow each
   change, Undo, a reload, a saved copy and another tab. So are capitals, punctuation and hyphens, the
   panel's counts, and that the screen, the printout and the plain text agree. The readings that are
   shown are also compared with a plain model.
-- Measured: with 20 stories of 500 confirmed lines, a key takes about 50 ms in one of them, and
-  under 10 ms in a new story. Only the open story is counted again as you type.
+- Measured, with 20 stories of 500 confirmed lines: a key in one of them takes about 50 ms if the
+  language has 6 endings, and about 175 ms if it has 200 prefixes and endings. In a new story it
+  takes about 10 ms or less. Only the open story is counted again as you type.
 
 **A confirmed reading is never replaced when the dictionary changes.** The story keeps each
 part's letters, meaning and job. A padlock shows when the dictionary has come to differ.
@@ -162,22 +163,28 @@ part's letters, meaning and job. A padlock shows when the dictionary has come to
 - Proved: with any dictionary at all, a story's confirmed words are glossed as they were confirmed.
   Confirming a word gives it the chosen reading, and changes no other. Confirming a line's words, or
   one word throughout a story, leaves those that are confirmed already.
-- Checked by the compiler, for every handler: only the Story screen calls the function that edits a
-  story, and only its word panel unconfirms a word. The one dictionary change that it can make is
-  adding a word's parts, which is proved to confirm only that word.
+- Checked by the compiler: only the Story screen calls the function that edits a story, and only its
+  word panel can use Unconfirm. Editing a line can also take a word's reading away, as the next rule
+  says. The one dictionary change that the Story screen can make is adding a word's parts, which is
+  proved to confirm only that word.
 - Tested: that each of twelve kinds of dictionary change, and its Undo, leaves the saved stories byte
   for byte as they were. That's what covers state/archive.stet itself, which writes the records.
 
 **A confirmed reading stays on its own word while the line is edited.**
 
-- Proved, of each edit: the words in front of it and after it keep their readings. Any other word
-  is unconfirmed, or has the reading of a word with its spelling that the line had, and no two get
-  the same one. Identical words that come back together do so in their old order. Splitting a line
-  gives each word the reading of the one that was in its place, or none if it's now spelled
-  differently. Adding, deleting or splitting a line loses no other line.
+- Proved, of one key or paste at a time: the confirmed words in front of the edit and after it keep
+  their readings. A word that the edit touches is left unconfirmed, or takes the reading of a word
+  with its spelling that the line had. No two words take the same word's reading, and identical
+  words that come back together take theirs in the old order.
+- **Not proved: that a touched word gets its own reading back.** Deleting the space beside a word
+  touches it. If an identical word is erased too, it can lose its reading or be confirmed with that
+  word's. This is a known bug, and REVIEWS.md has the steps.
+- Proved: splitting a line gives each word the reading of the one that was in its place, or none if
+  it's now spelled differently. Adding, deleting or splitting a line loses no other line.
 - Tested: working out from the caret which words an edit touched, and how the edits add up. Every
   four-word line over three spellings is erased in three ways and typed again, and generated keys
-  are typed around confirmed words. Undo, a reload and a saved copy are tested too.
+  leave the readings of the words that they never touch. Undo, a reload and a saved copy are tested
+  too.
 - Tested, on generated lines with each setting of the boxes: splitting into sentences respells no
   word and loses no reading. A line of earlier work is respelled before it's edited or split. The
   proofs above start after that, and it's only tested that its other words keep their readings.
@@ -198,10 +205,15 @@ unless that was confirmed before there were boxes.
   line of five characters from a letter, ’, a colon, a hyphen and a space. It's then proved, as
   above, that a word's parts spell all of it.
 
-It's also proved that the commands to delete a story or a language only act after a yes. Undo takes
-away a new one without asking, and Redo brings it back. A change of name is proved to be refused
-just if it's among the other languages' names. Listing those is only tested. Saving a group's form
-is proved to leave each group on its side of the stem, with its parts. Dragging is only tested.
+**Deleting, renaming and changing groups.**
+
+- Proved: the commands to delete a story or a language only act after a yes. Undo takes away a new
+  one without asking, and Redo brings it back.
+- Proved: a language's new name is refused if another language has it, and is otherwise taken.
+  Listing the other names is only tested. Nothing proves that the form changes the language that it
+  was opened for, and REVIEWS.md has a case with two tabs where it doesn't.
+- Proved: saving a group's form leaves each group on its side of the stem, with its parts. Dragging
+  is only tested.
 
 The proofs are about the functions in site/src/rules, and about which calls the page may make. They
 cover calls that return, and those about the page rest on Stet's experimental model of it. Finding
