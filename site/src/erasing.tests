@@ -1,0 +1,76 @@
+// Erasing and typing beside a confirmed word, and how long an erased word's reading is remembered.
+import test_tabs { BrowserTab, wait }
+import ./helpers { choose_word, glosses, open_page, pick, wait_until_open }
+
+with test_tabs
+
+const fire_at = "hano-ta: fire-at"
+const cook_past = "hano-ta: cook-PAST"
+
+fn open_new_story(line: Str) -> BrowserTab {
+  tab = open_page()
+  pick(tab, "Stories", "New story")
+  tab.type("Line 1", line)
+  tab
+}
+
+fn confirm(tab: BrowserTab, word: Int, reading: Str, line: Int = 1) {
+  choose_word(tab, line, word)
+  tab.click("Read as {reading}")
+}
+
+fn press_times(tab: BrowserTab, key: Str, times: Int) {
+  for _ in 0..times { tab.press(key) }
+}
+
+fn type_keys(tab: BrowserTab, text: Str) {
+  for key in text.chars {
+    tab.press(if key == ' ' { "space" } else { "{key}" })
+  }
+}
+
+// What's read out for each hanota in a line.
+fn hanotas(tab: BrowserTab, line: Int = 1) -> List<Text> {
+  glosses(tab, line).filter(gloss => gloss.starts_with("hano-ta"))
+}
+
+test "backspacing up to a word leaves it as it was, and the erased twin can be typed again" {
+  set_time_limit(120s)
+  is_confirmed = each(true, false)
+  tab = open_new_story("hanota nomeli, hanota luvelem")
+  confirm(tab, 1, fire_at)
+  if is_confirmed { confirm(tab, 3, cook_past) }
+  tab.press_in("Line 1", "home")
+  press_times(tab, "right", 15)
+  press_times(tab, "backspace", 15)
+  kept = "{cook_past} ({if is_confirmed { "confirmed" } else { "to choose" }})"
+  expect (tab.value("Line 1"), hanotas(tab)) == ("hanota luvelem", [kept])
+
+  tab.press("end")
+  type_keys(tab, ", hanota nomeli")
+  expect hanotas(tab) == [kept, "{fire_at} (confirmed)"]
+  wait(1s)
+  tab.reload()
+  wait_until_open(tab)
+  expect hanotas(tab) == [kept, "{fire_at} (confirmed)"]
+}
+
+test "a word keeps its reading when the words after it are erased with Delete" {
+  set_time_limit(120s)
+  tab = open_new_story("omi hanota nomeli, hanota")
+  confirm(tab, 2, fire_at)
+  tab.press_in("Line 1", "home")
+  press_times(tab, "right", 10)
+  press_times(tab, "delete", 15)
+  expect (tab.value("Line 1"), hanotas(tab)) == ("omi hanota", ["{fire_at} (confirmed)"])
+}
+
+test "a word keeps its reading when the words before it are selected and typed over" {
+  set_time_limit(120s)
+  tab = open_new_story("hanota nomeli, hanota luvelem")
+  confirm(tab, 3, fire_at)
+  tab.press_in("Line 1", "home")
+  press_times(tab, "shift+right", 15)
+  type_keys(tab, "omi ")
+  expect (tab.value("Line 1"), hanotas(tab)) == ("omi hanota luvelem", ["{fire_at} (confirmed)"])
+}
