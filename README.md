@@ -170,21 +170,23 @@ part's letters, meaning and job. A padlock shows when the dictionary has come to
 - Tested: that each of twelve kinds of dictionary change, and its Undo, leaves the saved stories byte
   for byte as they were. That's what covers state/archive.stet itself, which writes the records.
 
-**A confirmed reading stays on its own word while the line is edited.**
+**A confirmed reading stays on its own word while the line is edited.** If none of a word's letters
+is erased, it's as it was, confirmed or not, whenever it stands alone again before the cursor leaves
+the line. What's left of a word never takes another word's reading.
 
 - Proved, of one key or paste at a time: the confirmed words in front of the edit and after it keep
   their readings. A word that the edit touches is left unconfirmed, or takes the reading of a word
   with its spelling that the line had. No two words take the same word's reading, and identical
   words that come back together take theirs in the old order.
-- **Not proved: that a touched word gets its own reading back.** Deleting the space beside a word
-  touches it. If an identical word is erased too, it can lose its reading or be confirmed with that
-  word's. This is a known bug, and REVIEWS.md has the steps.
+- Proved, of one touched word: if it has just the letters of a word that was run into another or
+  cut in two, it's that word again. If it's mended from what's left of some words, it only gets a
+  reading that they all had. Following the letters from key to key is only tested.
 - Proved: splitting a line gives each word the reading of the one that was in its place, or none if
   it's now spelled differently. Adding, deleting or splitting a line loses no other line.
 - Tested: working out from the caret which words an edit touched, and how the edits add up. Every
-  four-word line over three spellings is erased in three ways and typed again, and generated keys
-  leave the readings of the words that they never touch. Undo, a reload and a saved copy are tested
-  too.
+  four-word line over three spellings is erased in three ways and typed again. Every stretch of every
+  three-word line is replaced in five ways, and so are generated stretches one after another, against
+  a model that knows each letter. Undo, a reload and a saved copy are tested too.
 - Tested, on generated lines with each setting of the boxes: splitting into sentences respells no
   word and loses no reading. A line of earlier work is respelled before it's edited or split. The
   proofs above start after that, and it's only tested that its other words keep their readings.
@@ -234,6 +236,8 @@ draws are only tested.
 - A meaning may still have a “~” in it, though plain text also puts that before a copy's meaning.
 - A confirmed word that's respelled or deleted gets its reading back if it's typed again before the
   cursor leaves the line. One that's moved to another line has to be confirmed again.
+- A word that's being typed again doesn't keep a reading that it only had on the way, as `hanota`
+  has that of an erased `hano` for one key.
 - If identical words that were read differently are deleted, they stay unconfirmed until as many
   have been typed again, since one alone might be any of them. They then get their readings in their
   old order. One that's only respelled where it stands gets its own back as soon as it's mended.
@@ -259,7 +263,8 @@ what the page may call. test/sheets.mjs checks the printed sheets, test/dictatio
 an add-on or an input method puts in, and test/typing_speed.mjs the time that a key takes. saved/
 records the layout of saved data, so that a later version can still read it, and rules/upgrades.stet
 reads the earlier ones. rules/readings.stet finds a word's readings, and rules/tallies.stet counts
-how often each has been confirmed. rules/tokens.stet finds a line's words, and rules/respelling.stet
+how often each has been confirmed. rules/edits.stet works out which letters a key changed, and
+rules/trails.stet keeps each reading on its word. rules/tokens.stet finds a line's words, and rules/respelling.stet
 finds those again when the boxes have changed. The versions before prefixes can't read a group or a
 word that this one has saved. They report such a language or story as unreadable, and erase nothing.
 

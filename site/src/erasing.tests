@@ -48,11 +48,14 @@ test "backspacing up to a word leaves it as it was, and the erased twin can be t
 
   tab.press("end")
   type_keys(tab, ", hanota nomeli")
-  expect hanotas(tab) == [kept, "{fire_at} (confirmed)"]
+
+  // An unconfirmed word shows the usual reading, which the new word has just changed.
+  both = [if is_confirmed { kept } else { "{fire_at} (to choose)" }, "{fire_at} (confirmed)"]
+  expect hanotas(tab) == both
   wait(1s)
   tab.reload()
   wait_until_open(tab)
-  expect hanotas(tab) == [kept, "{fire_at} (confirmed)"]
+  expect hanotas(tab) == both
 }
 
 test "a word keeps its reading when the words after it are erased with Delete" {
@@ -73,4 +76,13 @@ test "a word keeps its reading when the words before it are selected and typed o
   press_times(tab, "shift+right", 15)
   type_keys(tab, "omi ")
   expect (tab.value("Line 1"), hanotas(tab)) == ("omi hanota luvelem", ["{fire_at} (confirmed)"])
+}
+
+test "what replaces a selection is a new word, even if it starts as the selection did" {
+  is_pasted = each(true, false)
+  tab = open_new_story("hano hanota")
+  confirm(tab, 2, fire_at)
+  tab.press_in("Line 1", "ctrl+a")
+  if is_pasted { tab.paste("Line 1", "hanota") } else { type_keys(tab, "hanota") }
+  expect glosses(tab, 1) == ["{fire_at} (confirmed)"]
 }

@@ -37,7 +37,11 @@ fn mended(take story: Story, marks: Marks) -> Story {
   for at, edit line in story.lines {
     var trail = Trail()
     line.id = at + 1
-    if not has_its_own_words(line) { line.retype(copy line.text, 0, marks, edit trail) }
+    if has_its_own_words(line) { continue }
+
+    // The text that its words came from isn't known, so none of their letters can be followed.
+    edited = replace(edit line.text, "")
+    line.retype(edited, 0, marks, edit trail)
   }
 
   respelled(story, marks)

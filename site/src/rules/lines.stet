@@ -2,6 +2,7 @@
 import json { Json }
 import unicode
 import ./dictionary { Dictionary }
+import ./edits { Edit }
 import ./marks { Marks }
 import ./parts { Form, Reading }
 import ./readings { is_only_reading, readings_of }
@@ -17,8 +18,15 @@ pub Line is Json {
   fn upgrade(take old: LineV1) -> Line { old.upgraded() }
 }
 
-// `caret` is where the edit ended, in bytes of the new text.
-pub fn Line.retype(edit self, text: Str, caret: Int, marks: Marks, edit trail: Trail) {
+// `caret` is where the edit ended, in bytes of the new text. `typed` is what it put in, if known.
+pub fn Line.retype(
+  edit self,
+  text: Str,
+  caret: Int,
+  marks: Marks,
+  edit trail: Trail,
+  typed: Str = "",
+) {
   claim trail.leads_to(@words)
   claim @text == text and @translation == old @translation
 
@@ -31,7 +39,8 @@ pub fn Line.retype(edit self, text: Str, caret: Int, marks: Marks, edit trail: T
   found = split_line(text, marks)
   spellings = spellings_of(found)
   after_caret = found.size - count_begun(found, caret)
-  @words = as_typed(carry_over(@words, spellings, after_caret, edit trail), found)
+  change = Edit(@text, text, caret, typed, marks)
+  @words = as_typed(carry_over(@words, spellings, after_caret, change, edit trail), found)
   @text = text
 }
 

@@ -100,6 +100,39 @@ test "a twin that's typed later doesn't take the reading of one that's deleted" 
   expect after_edits(line, ["ko |ko", "k|", "ko|", "ko k|", "ko ko|"]) == ". stone"
 }
 
+test "a twin that's typed later stays unconfirmed when it's joined to the one that's deleted" {
+  edits = ["ko ko|", "ko ko omi|", "ko|ko omi", "k|ko omi", "|ko omi"]
+  expect after_edits(confirmed_line("ko", ["stone"]), edits) == ". ."
+}
+
+test "a twin that's pasted in front doesn't take the reading of a word that the paste runs into" {
+  expect after_edits(confirmed_line("ko", ["stone"]), ["ko omi|ko", "ko omi |ko"]) == ". . stone"
+}
+
+test "a word that stood in the line isn't respelled into the reading of one that's deleted" {
+  expect after_edits(confirmed_line("ko kova", ["stone", "."]), ["|kova", "kov|", "ko|"]) == "."
+}
+
+test "a word doesn't take the reading of another whose last letters are left against it" {
+  line = confirmed_line("ko kova", ["stone", "camp"])
+  expect after_edits(line, ["ko|kova", "ko|ova", "ko|va"]) == "."
+}
+
+test "a word that's made of the halves of two twins is only confirmed if they were read alike" {
+  (second, expected) = each(("stone", "stone"), ("seed", "."))
+  expect after_edits(confirmed_line("ko ko", ["stone", second]), ["k|o"]) == expected
+}
+
+test "a twin that's typed over gets its own reading, though the other has been deleted" {
+  line = confirmed_line("ko omi ko", ["stone", ".", "seed"])
+  expect after_edits(line, ["|omi ko", "omi x|", "omi k|", "omi ko|"]) == ". seed"
+}
+
+test "a word doesn't keep a reading that it only had on its way to being typed" {
+  line = confirmed_line("ko-va ko", ["camp", "stone"])
+  expect after_typing(line, ["|"] + key_by_key("ko-va ko")) == "camp stone"
+}
+
 test "a word that's pasted twice at once isn't confirmed in either place" {
   expect after_edits(confirmed_line("ko omi", ["stone", "."]), ["|omi", "omi ko ko|"]) == ". . ."
 }

@@ -1,5 +1,6 @@
 // Finds a line's words again, when they were found with other marks or before there were boxes.
 import unicode
+import ./edits { find_letters }
 import ./lines { Line, words_in }
 import ./marks { Marks }
 import ./parts { Form, Reading }
@@ -102,7 +103,8 @@ pub fn catch_up(edit line: Line, marks: Marks, edit trail: Trail) {
 
   old_spans = spans_of(line.words)
   homes = spans_of(found).map(span => old_spans.find(span))
-  line.words = carry_in_place(line.words, spellings, homes, edit trail)
+  line.words =
+    carry_in_place(line.words, spellings, find_letters(line.text, marks), homes, edit trail)
   for at, word in found { line.words[at].typed = word.typed }
 }
 

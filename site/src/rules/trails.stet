@@ -1,8 +1,10 @@
 // Follows a line's words through a run of edits, so that each reading stays on its own word.
 //
-// A word that goes is set aside, and is taken back if its spelling returns. So it survives a slip
-// of the finger, or being cut and pasted. Twins, which are words with one spelling, may have
-// different readings, so one of those is only taken back once there's no doubt which it is.
+// A word that's run into its neighbor, or cut in two, is hidden until its letters stand alone
+// again. One that loses a letter is set aside, and is taken back if its spelling returns. So it
+// survives a slip of the finger, or being cut and pasted. Twins, which are words with one spelling,
+// may have different readings, so one of those is only taken back once it's clear which it is.
+import ./edits { Edit, Letters }
 import ./parts { Form }
 import ./words { Word }
 
@@ -12,8 +14,19 @@ type Origin = original(Int) | fresh | undecided
 // `home` is the original that this word began as, however it has been respelled since.
 data Slot { spelling: Form, origin: Origin, home: Int? = none }
 
-// `originals` are the line's words before the edits, and `slots` are its words now.
-pub type Trail { pub readonly originals: List<Word>, slots: List<Slot> }
+// A word that has all its letters, but doesn't stand alone.
+data Hidden { slot: Slot, letters: Letters }
+
+pub type Trail {
+  // The line's words before the edits, and its words now.
+  pub readonly originals: List<Word>,
+  slots: List<Slot>,
+  hidden: List<Hidden> = [],
+  // Which of the originals each byte was a letter of. One that has been typed since has none.
+  owners: Map<Int, Int>,
+  // Where the caret was left, if that's in a word that the last keys made.
+  typed_to: Int? = none,
+}
   // No reading is changed or made up, or put on a word that's spelled differently.
   claim every slot in @slots {
     if slot.origin is :original(at) {
@@ -26,8 +39,21 @@ pub type Trail { pub readonly originals: List<Word>, slots: List<Slot> }
       if slot.origin is :original(_) { @slots[earlier].origin != slot.origin }
     }
   }
+  // The same goes for the hidden words.
+  claim every word in @hidden {
+    if word.slot.origin is :original(at) {
+      0 <= at < @originals.size
+        and @originals[at].spelling == word.slot.spelling
+        and every slot in @slots { slot.origin != word.slot.origin }
+    }
+  }
+  claim every later, word in @hidden {
+    every earlier in 0..later {
+      if word.slot.origin is :original(_) { @hidden[earlier].slot.origin != word.slot.origin }
+    }
+  }
 
-pub fn Trail.new(words: [Word] = []) -> Trail {
+pub fn Trail.new(words: [Word] = [], letters: [Letters] = []) -> Trail {
   claim result.originals == words and result.leads_to(words)
 
   Trail {
@@ -37,7 +63,17 @@ pub fn Trail.new(words: [Word] = []) -> Trail {
       origin: :original(at),
       home: at,
     }),
+    owners: owners_of(letters),
   }
+}
+
+fn owners_of(words: [Letters]) -> Map<Int, Int> {
+  var owners = Map<Int, Int>()
+  for at, letters in words {
+    for position in letters { owners[position] = at }
+  }
+
+  owners
 }
 
 fn Trail.word(self, slot: Slot) -> Word {
@@ -67,16 +103,18 @@ pub spec fn Trail.is_waiting(self, at: Int, words: [Word]) -> Bool {
   @leads_to(words) and 0 <= at < words.size and @slots[at].origin == :undecided
 }
 
-// The originals that aren't in the line now, in the order that they had there.
+// The originals that are neither in the line nor hidden, in the order that they had there.
 fn Trail.set_aside(self) -> List<Int> {
   claim every at: Int {
     result.has(at)
-      == (0 <= at < @originals.size and every slot in @slots { slot.origin != :original(at) })
+      == (0 <= at < @originals.size
+        and (every slot in @slots { slot.origin != :original(at) })
+        and every word in @hidden { word.slot.origin != :original(at) })
   }
 
   claim is_rising(result)
 
-  present = Set.of(@slots.map(slot => slot.origin))
+  present = Set.of(@slots.map(slot => slot.origin) + @hidden.map(word => word.slot.origin))
   var missing = List<Int>()
   for at in 0..@originals.size {
     if not present.has(:original(at)) { missing.push(at) }
@@ -85,12 +123,17 @@ fn Trail.set_aside(self) -> List<Int> {
   missing
 }
 
+fn Trail.shows_every_original(self) -> Bool {
+  @set_aside().is_empty() and @hidden.all(word => word.slot.origin is not :original(_))
+}
+
 // The words of a line that has been edited, and now has these spellings. The last `after_caret` of
 // them lie beyond the caret, which tells us which of two identical words was the one to go.
 pub fn carry_over(
   before: [Word],
   spellings: [Form],
   after_caret: Int,
+  change: Edit,
   edit trail: Trail,
 ) -> List<Word> {
   claim result.size == spellings.size
@@ -100,14 +143,14 @@ pub fn carry_over(
   // it's still in the line.
   claim trail.leads_to(result)
   claim trail.originals == old trail.originals or trail.originals == before
-  claim if old trail.leads_to(before) and not old trail.set_aside().is_empty() {
+  claim if old trail.leads_to(before) and not old trail.shows_every_original() {
     trail.originals == old trail.originals
   }
 
   // An edit that only changes capitals, spaces or punctuation leaves every word as it was.
   claim if before.map(word => word.spelling) == spellings { result == before }
 
-  // The words that follow an edit keep their own readings, and so do those in front of it.
+  // The words that follow an edit keep their own readings, and so do those wholly in front of it.
   spec most = min(before.size, spellings.size)
   spec growth = spellings.size - before.size
   claim every at in before.size - min(most, after_caret)..before.size {
@@ -116,22 +159,29 @@ pub fn carry_over(
     }
   }
 
-  claim every at in 0..most - max(0, after_caret) {
+  claim every at in 0..min(most - max(0, after_caret), change.count_in_front()) {
     if every earlier in 0..=at { before[earlier].spelling == spellings[earlier] } {
       result[at].confirmed == before[at].confirmed or (old trail).is_waiting(at, before)
     }
   }
 
-  if not trail.leads_to(before) { trail = Trail(before) }
-  if before.map(word => word.spelling) == spellings { return before }
+  if not trail.leads_to(before) { trail = Trail(before, change.old_words) }
+  if before.map(word => word.spelling) == spellings {
+    trail.follow(change)
+    return before
+  }
 
   back = count_same_at_end(before, spellings, after_caret)
   (old_end, new_end) = (before.size - back, spellings.size - back)
-  front = count_same_at_start(before[..old_end], spellings[..new_end])
+  front = min(count_same_at_start(before[..old_end], spellings[..new_end]), change.count_in_front())
 
   // When several words go at once, those that were typed lately count among the twins too.
-  if old_end - front > 1 and trail.set_aside().is_empty() { trail = Trail(before) }
-  trail.replace(front, old_end, spellings[front..new_end])
+  if old_end - front > 1 and trail.shows_every_original() {
+    trail = Trail(before, change.old_words)
+  }
+
+  trail.replace(front, old_end, spellings[front..new_end], change)
+  trail.recognize(front, new_end, change)
   trail.take_back()
   trail.slots.map(slot => trail.word(slot))
 }
@@ -141,6 +191,7 @@ pub fn carry_over(
 pub fn carry_in_place(
   before: [Word],
   spellings: [Form],
+  letters: [Letters],
   homes: [Int?],
   edit trail: Trail,
 ) -> List<Word> {
@@ -150,10 +201,13 @@ pub fn carry_in_place(
   trail = Trail {
     originals: before,
     slots: spellings.map(spelling => Slot { spelling, origin: :fresh }),
+    owners: Map(),
   }
 
   for at, home in homes {
-    if home is some(original) { trail.respell(at, original) }
+    original = home else continue
+    trail.respell(at, original)
+    for position in letters[at] { trail.owners[position] = original }
   }
 
   trail.slots.map(slot => trail.word(slot))
@@ -189,8 +243,23 @@ fn count_same_at_end(words: [Word], spellings: [Form], most: Int) -> Int {
   count
 }
 
-// Puts these spellings in place of some words, which are then set aside.
-fn Trail.replace(edit self, start: Int, end: Int, spellings: [Form]) {
+// Keeps up with the letters as they move. A hidden word that loses one is set aside.
+fn Trail.follow(edit self, change: Edit) {
+  claim @originals == old @originals and @slots == old @slots
+
+  var owners = Map<Int, Int>()
+  for position, owner in @owners {
+    if change.follow(position) is some(moved) { owners[moved] = owner }
+  }
+
+  @owners = owners
+  @typed_to = if @typed_to == change.start { change.new_end } else { none }
+  @hidden =
+    @hidden.filter_map(word => Hidden { ..word, letters: try change.follow_all(word.letters) })
+}
+
+// Puts these spellings in place of some words, which are then hidden or set aside.
+fn Trail.replace(edit self, start: Int, end: Int, spellings: [Form], change: Edit) {
   require 0 <= start <= end <= @slots.size
   claim @originals == old @originals
   claim @slots.size == start + spellings.size + old @slots.size - end
@@ -200,22 +269,88 @@ fn Trail.replace(edit self, start: Int, end: Int, spellings: [Form]) {
     @slots[at - end + start + spellings.size] == old @slots[at]
   }
 
-  // A new word is only given a reading here if it's where that reading's word stood.
   claim every at in start..start + spellings.size {
-    @slots[at].origin is not :fresh
-      and if @slots[at].origin is :original(mended) {
-        end - start == 1 and old @slots[start].home == mended
-      }
+    @slots[at].origin == :undecided
+      and if @slots[at].home is some(home) { end - start == 1 and old @slots[start].home == home }
   }
 
-  home = if end - start == 1 { @slots[start].home } else { none }
-  typed = spellings.map(spelling => Slot { spelling, origin: :undecided })
-  @slots = @slots[..start] + typed + @slots[end..]
+  var leaving = List<Hidden>()
+  for at in start..end {
+    // The letters aren't known in a saved copy that was edited by hand.
+    letters = change.old_words.get(at) else continue
+    if not @is_passed_through(at, letters, change) {
+      leaving.push(Hidden { slot: @slots[at], letters })
+    }
+  }
 
   // What's typed in front of a word pushes that word along, so it's the last of the new ones.
-  if home is some(original) and not spellings.is_empty() {
-    @respell(start + spellings.size - 1, original)
+  var typed = spellings.map(spelling => Slot { spelling, origin: :undecided })
+  if end - start == 1 and not typed.is_empty() { typed[typed.size - 1].home = @slots[start].home }
+  @slots = @slots[..start] + typed + @slots[end..]
+  @hidden += leaving
+  @follow(change)
+  @typed_to = none
+}
+
+// On its way to being typed, hanota is spelled hano. If it held on to an erased hano's reading, a
+// real hano that's typed next couldn't have it.
+fn Trail.is_passed_through(self, at: Int, letters: Letters, change: Edit) -> Bool {
+  @slots[at].origin is :original(_)
+    and @typed_to == change.start
+    and change.start == change.old_end
+    and letters.all(position => position < change.start)
+}
+
+// Works out which of these new words have stood in the line before, from their letters.
+fn Trail.recognize(edit self, start: Int, end: Int, change: Edit) {
+  claim @originals == old @originals and @slots.size == old @slots.size
+  claim every at, slot in old @slots {
+    @slots[at].spelling == slot.spelling and if not (start <= at < end) { @slots[at] == slot }
   }
+
+  for at in start..end {
+    is_back = @bring_back(at, change.new_words[at])
+    if not is_back { @mend(at, change.new_words[at]) }
+    @typed_to = if is_back { none } else { change.new_end }
+  }
+}
+
+// A hidden word that stands alone again is as it was. Returns whether this is one.
+fn Trail.bring_back(edit self, at: Int, letters: Letters) -> Bool {
+  spec spelling = old @slots[at].spelling
+  claim result
+    == any word in old @hidden { word.letters == letters and word.slot.spelling == spelling }
+  claim if result { (old @hidden).has(Hidden { slot: @slots[at], letters }) }
+
+  found = @hidden.find_where(
+    word => word.letters == letters and word.slot.spelling == @slots[at].spelling
+  ) else return false
+  @slots[at] = @hidden.remove(found).slot
+  true
+}
+
+// What's left of a word can get that word's reading back, but never another's.
+fn Trail.mend(edit self, at: Int, letters: Letters) {
+  claim every position in letters {
+    if @owners.get(position) is some(owner) {
+      @slots[at].origin == :fresh or @word(@slots[at]).confirmed == @originals[owner].confirmed
+    }
+  }
+
+  // A new word is only given a reading here if it has that word's letters, or is where it stood.
+  claim if @slots[at].origin is :original(mended) and old @slots[at].origin == :undecided {
+    old @slots[at].home == mended or letters.any(position => @owners.get(position) == mended)
+  }
+
+  owners = letters.filter_map(position => @owners.get(position))
+  if owners.is_empty() {
+    if @slots[at].home is some(home) { @respell(at, home) }
+    return
+  }
+
+  @slots[at].origin = :fresh
+  reading = @originals[owners[0]].confirmed
+  if owners.all(owner => @originals[owner].confirmed == reading) { @respell(at, owners[0]) }
 }
 
 // A word that's respelled where it stands, and then mended, is the word that it was.

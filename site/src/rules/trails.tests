@@ -29,8 +29,14 @@ fn Field.new(spellings: [Str], left_open: [Int] = []) -> Field {
   field
 }
 
-fn Field.send(edit self) {
-  @line.retype(@letters.map(letter => "{letter.char}").join(""), @caret, Marks {}, edit @trail)
+fn Field.send(edit self, typed: Str = "") {
+  @line.retype(
+    @letters.map(letter => "{letter.char}").join(""),
+    @caret,
+    Marks {},
+    edit @trail,
+    typed,
+  )
 }
 
 fn Field.erase(edit self, start: Int, end: Int) {
@@ -54,7 +60,7 @@ fn Field.paste(edit self, text: Str, selected: Int) {
     @caret += 1
   }
 
-  @send()
+  @send(text)
 }
 
 fn Field.words(self) -> List<List<Letter>> {
@@ -199,8 +205,7 @@ fn expect_own_readings(field: Field, owed: Owed) {
     expect readings.count(other => other == reading) == 1
 
     // What's left of a word that stood in the line never has another word's reading.
-    owners = word.filter_map(letter => letter.owner)
-    expect owners.is_empty() or owners.has(reading)
+    expect word.all(letter => letter.owner is none or letter.owner == reading)
   }
 }
 

@@ -27,13 +27,13 @@ fn change_line(id: Int, field: Str, change: fn(edit Line)) {
   )
 }
 
-pub fn retype(id: Int, text: Str, caret: Int) {
+pub fn retype(id: Int, text: Str, caret: Int, typed: Str) {
   checking.deselect()
   before = Text(archive.story.line(id)?.text else "")
   var followed = copy @trail
   change_line(id, sentence_field(id), line => {
     catch_up(edit line, archive.marks, edit followed)
-    line.retype(text, caret, archive.marks, edit followed)
+    line.retype(text, caret, archive.marks, edit followed, typed)
   })
 
   @trail = followed

@@ -90,6 +90,12 @@ view Heading() {
   </header>
 }
 
+// An input method reports the whole word that it's working on, and not just what it has put in.
+fn retype(id: Int, text: Str, input: TextEvent) {
+  typed = if input.is_composing { "" } else { input.text }
+  writing.retype(id, text, input.selection?.1 else text.size, typed)
+}
+
 view LineEditor(line: GlossedLine) {
   <li class="line">
     <span class="line-number" aria-hidden="true">{line.number}</span>
@@ -104,7 +110,7 @@ view LineEditor(line: GlossedLine) {
       autocapitalize="off"
       autocorrect="off"
       value={line.text}
-      on.input={writing.retype(line.id, value, event.selection?.1 else value.size)}
+      on.input={retype(line.id, value, event)}
       on.keydown.enter.prevent={writing.go_to_translation(line.id, line.translation)}
     ></textarea>
     <WordTiles line_id={line.id} words={line.words}/>
