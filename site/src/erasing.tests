@@ -86,3 +86,46 @@ test "what replaces a selection is a new word, even if it starts as the selectio
   if is_pasted { tab.paste("Line 1", "hanota") } else { type_keys(tab, "hanota") }
   expect glosses(tab, 1) == ["{fire_at} (confirmed)"]
 }
+
+// Takes three steps for Undo, in the open story.
+fn type_confirm_and_erase(tab: BrowserTab) {
+  tab.type("Line 1", "hanota")
+  confirm(tab, 1, fire_at)
+  tab.press_in("Line 1", "end")
+  press_times(tab, "backspace", 6)
+}
+
+test "a confirmation that was undone doesn't come back on a word that's typed" {
+  set_time_limit(120s)
+  tab = open_page()
+  pick(tab, "Stories", "New story")
+  type_confirm_and_erase(tab)
+  press_times(tab, "ctrl+z", 3)
+  type_keys(tab, "Omine luvelem hanota.")
+  expect hanotas(tab) == ["{cook_past} (to choose)"]
+  tab.click("Print")
+  tab.click("Copy as text")
+  expect (tab.copied() else "").contains("†")
+  pick(tab, "Stories", "The dog and the fish")
+  expect hanotas(tab, 2) == ["{cook_past} (to choose)"]
+}
+
+test "Redo brings back a confirmation that was undone" {
+  tab = open_page()
+  pick(tab, "Stories", "New story")
+  type_confirm_and_erase(tab)
+  press_times(tab, "ctrl+z", 3)
+  press_times(tab, "ctrl+shift+z", 2)
+  expect hanotas(tab) == ["{fire_at} (confirmed)"]
+}
+
+test "a confirmation that was undone doesn't reach another story" {
+  tab = open_page()
+  pick(tab, "Stories", "New story")
+  tab.type("Title", "A")
+  pick(tab, "Stories", "New story")
+  type_confirm_and_erase(tab)
+  press_times(tab, "ctrl+z", 4)
+  type_keys(tab, "hanota")
+  expect (tab.value("Title"), hanotas(tab)) == ("A", ["{cook_past} (to choose)"])
+}
