@@ -1,5 +1,5 @@
 // Erasing and typing beside a confirmed word, and how long an erased word's reading is remembered.
-import test_tabs { BrowserTab, wait }
+import test_tabs { BrowserTab, css, wait }
 import ./helpers { choose_word, glosses, open_page, pick, wait_until_open }
 
 with test_tabs
@@ -128,4 +128,69 @@ test "a confirmation that was undone doesn't reach another story" {
   press_times(tab, "ctrl+z", 4)
   type_keys(tab, "hanota")
   expect (tab.value("Title"), hanotas(tab)) == ("A", ["{cook_past} (to choose)"])
+}
+
+type Undoing = keys | buttons
+
+fn undo_and_redo(tab: BrowserTab, way: Undoing, undone: Int, redone: Int) {
+  for _ in 0..undone {
+    if way == :keys { tab.press("ctrl+z") } else { tab.click("Undo") }
+  }
+
+  for _ in 0..redone {
+    if way == :keys { tab.press("ctrl+shift+z") } else { tab.click("Redo") }
+  }
+
+  if way == :buttons { tab.focus("Line 1") }
+}
+
+test "wherever Undo and Redo leave the story, nothing that's then typed is confirmed" {
+  set_time_limit(120s)
+  way = each(Undoing.all)
+
+  // The rest is typed, confirmed and erased, so each of those steps can be undone.
+  (start, rest): (Str, Str) = each(("", "hanota"), ("omi ", "hanota"), ("omi hanot", "a"))
+  tab = open_page()
+  for undone in 1..=3 {
+    for redone in 0..=undone {
+      pick(tab, "Stories", "New story")
+      tab.type("Line 1", start)
+      tab.focus("Title")
+      tab.type("Line 1", "{start}{rest}")
+      confirm(tab, if start == "" { 1 } else { 2 }, fire_at)
+      tab.type("Line 1", start)
+      undo_and_redo(tab, way, undone, redone)
+
+      (line, confirmed) = (tab.value("Line 1"), tab.count(css(".word[data-status=confirmed]")))
+      tab.type("Line 1", if line == start { "{start}{rest}" } else { "{line} hanota" })
+      expect tab.count(css(".word[data-status=confirmed]")) == confirmed
+    }
+  }
+}
+
+test "a word that's run into its neighbor is as it was after Undo and Redo, but an erased one isn't" {
+  set_time_limit(120s)
+  tab = open_new_story("hanota nomeli hanota")
+  confirm(tab, 1, fire_at)
+  confirm(tab, 3, cook_past)
+  tab.press_in("Line 1", "home")
+  press_times(tab, "delete", 7)
+  press_times(tab, "right", 6)
+  tab.press("delete")
+  undo_and_redo(tab, :keys, 1, 1)
+  expect tab.value("Line 1") == "nomelihanota"
+
+  tab.press("home")
+  press_times(tab, "right", 6)
+  type_keys(tab, " hanota ")
+  expect hanotas(tab) == ["{cook_past} (to choose)", "{cook_past} (confirmed)"]
+}
+
+test "a Redo with nothing to redo doesn't forget an erased word" {
+  tab = open_new_story("hanota")
+  confirm(tab, 1, fire_at)
+  tab.type("Line 1", "")
+  tab.press("ctrl+shift+z")
+  tab.type("Line 1", "hanota")
+  expect hanotas(tab) == ["{fire_at} (confirmed)"]
 }
