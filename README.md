@@ -186,7 +186,9 @@ the line. What's left of a word never takes another word's reading.
 - Tested: working out from the caret which words an edit touched, and how the edits add up. Every
   four-word line over three spellings is erased in three ways and typed again. Every stretch of every
   three-word line is replaced in five ways, and so are generated stretches one after another, against
-  a model that knows each letter. Undo, a reload and a saved copy are tested too.
+  a model that knows each letter. A reload and a saved copy are tested too.
+- Tested: that a reading that was undone never comes back on a typed word, from each place that three
+  steps of Undo and Redo can reach, by keys and by buttons.
 - Tested, on generated lines with each setting of the boxes: splitting into sentences respells no
   word and loses no reading. A line of earlier work is respelled before it's edited or split. The
   proofs above start after that, and it's only tested that its other words keep their readings.
@@ -235,7 +237,8 @@ draws are only tested.
 - “Might be” takes no group as required, since the missing part may be the one that's needed.
 - A meaning may still have a “~” in it, though plain text also puts that before a copy's meaning.
 - A confirmed word that's respelled or deleted gets its reading back if it's typed again before the
-  cursor leaves the line. One that's moved to another line has to be confirmed again.
+  cursor leaves the line. One that's moved to another line has to be confirmed again. After Undo or
+  Redo, a word that was erased earlier gives its reading to nothing that's typed.
 - A word that's being typed again doesn't keep a reading that it only had on the way, as `hanota`
   has that of an erased `hano` for one key.
 - If identical words that were read differently are deleted, they stay unconfirmed until as many

@@ -133,6 +133,14 @@ test "a word doesn't keep a reading that it only had on its way to being typed" 
   expect after_typing(line, ["|"] + key_by_key("ko-va ko")) == "camp stone"
 }
 
+test "a twin that was waiting when the erased words were forgotten doesn't take a later one's reading" {
+  var line = confirmed_line("ko ko omi ko", ["stone", "seed", ".", "egg"]), trail = Trail()
+  for marked in ["|omi ko", "ko |omi ko"] { line.type(marked, edit trail) }
+  trail.forget_erased()
+  line.type("ko omi|", edit trail)
+  expect line.meanings() == ". ."
+}
+
 test "a word that's pasted twice at once isn't confirmed in either place" {
   expect after_edits(confirmed_line("ko omi", ["stone", "."]), ["|omi", "omi ko ko|"]) == ". . ."
 }

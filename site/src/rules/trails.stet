@@ -22,6 +22,8 @@ pub type Trail {
   pub readonly originals: List<Word>,
   slots: List<Slot>,
   hidden: List<Hidden> = [],
+  // The originals that can't be taken back any more.
+  forgotten: List<Int> = [],
   // Which of the originals each byte was a letter of. One that has been typed since has none.
   owners: Map<Int, Int>,
   // Where the caret was left, if that's in a word that the last keys made.
@@ -103,11 +105,12 @@ pub spec fn Trail.is_waiting(self, at: Int, words: [Word]) -> Bool {
   @leads_to(words) and 0 <= at < words.size and @slots[at].origin == :undecided
 }
 
-// The originals that are neither in the line nor hidden, in the order that they had there.
+// The originals that have been erased and can be taken back, in the order that they had.
 fn Trail.set_aside(self) -> List<Int> {
   claim every at: Int {
     result.has(at)
       == (0 <= at < @originals.size
+        and not @forgotten.has(at)
         and (every slot in @slots { slot.origin != :original(at) })
         and every word in @hidden { word.slot.origin != :original(at) })
   }
@@ -117,10 +120,24 @@ fn Trail.set_aside(self) -> List<Int> {
   present = Set.of(@slots.map(slot => slot.origin) + @hidden.map(word => word.slot.origin))
   var missing = List<Int>()
   for at in 0..@originals.size {
-    if not present.has(:original(at)) { missing.push(at) }
+    if not present.has(:original(at)) and not @forgotten.has(at) { missing.push(at) }
   }
 
   missing
+}
+
+// No word that has been erased so far gives its reading to any other, even one that's waiting.
+pub fn Trail.forget_erased(edit self) {
+  claim @set_aside().is_empty()
+  claim every words: [Word] { @leads_to(words) == (old self).leads_to(words) }
+
+  for edit slot in @slots { slot.stop_waiting() }
+  for edit word in @hidden { word.slot.stop_waiting() }
+  @forgotten += @set_aside()
+}
+
+fn Slot.stop_waiting(edit self) {
+  if @origin == :undecided { @origin = :fresh }
 }
 
 fn Trail.shows_every_original(self) -> Bool {

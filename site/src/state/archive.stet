@@ -11,6 +11,7 @@ import ../rules/respelling { respelled }
 import ../rules/sample_stories
 import ../rules/stories { Story }
 import ../rules/tallies { Tally }
+import ./following { Followed }
 import ./screens { Screen }
 
 // `position` is the story's place in its language's list. `marks` are those that its words were
@@ -31,6 +32,7 @@ data Snapshot {
   language_id: Text,
   story_id: Text,
   screen: Screen,
+  followed: Followed?,
 }
 
 // Each story is a record of its own, so a keystroke only saves that story.
@@ -220,6 +222,7 @@ fn snapshot() -> Snapshot {
     language_id: @language_id,
     story_id: @story_id,
     screen: screens.current,
+    followed: following.current,
   }
 }
 
@@ -235,6 +238,7 @@ fn restore(state: Snapshot) {
   open_language(state.language_id)
   open_story(state.story_id)
   screens.show(state.screen)
+  following.go_back_to(state.followed)
   end_step()
 }
 

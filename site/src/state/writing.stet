@@ -5,9 +5,7 @@ import ../rules/respelling { catch_up }
 import ../rules/trails { Trail }
 import ./archive
 import ./checking
-
-// What has become of each word since the writer came into the line they're typing.
-var trail = Trail()
+import ./following { Followed }
 
 // Whether the last edit in a field took something out of it.
 var was_erasing = false
@@ -29,19 +27,19 @@ fn change_line(id: Int, field: Str, change: fn(edit Line)) {
 
 pub fn retype(id: Int, text: Str, caret: Int, typed: Str) {
   checking.deselect()
-  before = Text(archive.story.line(id)?.text else "")
-  var followed = copy @trail
+  before = copy archive.story.line(id) else return
+  var trail = following.trail_for(archive.story_id, before)
   change_line(id, sentence_field(id), line => {
-    catch_up(edit line, archive.marks, edit followed)
-    line.retype(text, caret, archive.marks, edit followed, typed)
+    catch_up(edit line, archive.marks, edit trail)
+    line.retype(text, caret, archive.marks, edit trail, typed)
   })
 
-  @trail = followed
+  following.keep(Followed { story_id: archive.story_id, line_id: id, text, trail })
   if not text.has('\n') { return }
 
   // Rows that go in front of a sentence push it down, and its translation goes with it.
   (rows, rest) = (rows_in(text), text.last_bytes(text.size - caret))
-  is_pushed = not before.is_blank() and rest.trim() == before.trim()
+  is_pushed = not before.text.is_blank() and rest.trim() == before.text.trim()
   translated = if is_pushed { rows.size - 1 } else { 0 }
   split(id, rows, translated, after_caret: rest.trim_end())
 
@@ -53,7 +51,7 @@ pub fn retype(id: Int, text: Str, caret: Int, typed: Str) {
 
 // Coming into a field starts a new step for Undo, and forgets the words that were set aside.
 pub fn start_afresh() {
-  @trail = Trail()
+  following.forget()
   archive.end_step()
 }
 
