@@ -191,3 +191,28 @@ test "however languages get their names, the menu lists no name twice" {
     expect names.filter(listed => names.count(other => other == listed) > 1) == []
   }
 }
+
+fn delete_in_another_tab() -> BrowserTab {
+  wait(1s)
+  other = open_page()
+  pick(other, "Languages", "Delete this language")
+  other.click("Delete")
+  wait(1s)
+  other
+}
+
+test "a language's settings close when another tab deletes it" {
+  tab = open_page()
+  start_language(tab, "Mine")
+  pick(tab, "Languages", "Language settings")
+  _ = delete_in_another_tab()
+  expect tab.count(css("dialog")) == 0
+
+  tab.reload()
+  wait_until_open(tab)
+  expect listed_names(tab) == ["Sovemi"]
+  pick(tab, "Languages", "Language settings")
+  expect tab.value("Special letters") == "ŋ"
+  expect not tab.is_checked("An apostrophe is a letter")
+    and not tab.is_checked("A colon is a letter")
+}
