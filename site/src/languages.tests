@@ -216,3 +216,50 @@ test "a language's settings close when another tab deletes it" {
   expect not tab.is_checked("An apostrophe is a letter")
     and not tab.is_checked("A colon is a letter")
 }
+
+// The presses that open each form that can change a language.
+const forms: List<List<Text>> = [
+  ["Languages", "Language settings"],
+  ["'ko: ? (unknown)", "Language settings"],
+  ["'ko: ? (unknown)"],
+  ["Dictionary", "New stem"],
+  ["Dictionary", "New prefix"],
+  ["Dictionary", "New ending"],
+  ["Dictionary", "Import"],
+  ["Part order", "New group"],
+  ["Part order", "Change Time"],
+  ["Part order", "Change doubling"],
+]
+
+test "no form outlasts its language, or comes back with it" {
+  set_time_limit(120s)
+  presses = each(forms)
+  tab = open_page()
+  start_language(tab, "Mine")
+  tab.type("Line 1", "‘ko")
+  for target in presses { tab.click(target) }
+  expect tab.count(css("form")) > 0
+
+  other = delete_in_another_tab()
+  expect tab.count(css("form")) == 0 and tab.is_visible(label)
+  other.click("Undo")
+  wait(1s)
+  pick(tab, "Languages", "Mine")
+  expect tab.count(css("form")) == 0
+}
+
+test "a form stays open when another tab deletes a language that it isn't for" {
+  item = each("New language", "Language settings")
+  tab = open_page()
+  start_language(tab, "Mine")
+  pick(tab, "Languages", item)
+  tab.type("Name of the language", "Ours")
+  wait(1s)
+  other = open_page()
+  if item == "Language settings" { pick(other, "Languages", "Sovemi") }
+  pick(other, "Languages", "Delete this language")
+  other.click("Delete")
+  wait(1s)
+  tab.press_in("Name of the language", "enter")
+  expect listed_names(tab).has("Ours") and not listed_names(tab).has("Mine")
+}
