@@ -214,8 +214,9 @@ unless that was confirmed before there were boxes.
 - Proved: the commands to delete a story or a language only act after a yes. Undo takes away a new
   one without asking, and Redo brings it back.
 - Proved: a language's new name is refused if another language has it, and is otherwise taken.
-  Listing the other names is only tested. Nothing proves that the form changes the language that it
-  was opened for, and REVIEWS.md has a case with two tabs where it doesn't.
+  Listing the other names is only tested.
+- Tested: a form only changes the language that it was opened for. Each one closes, and saves
+  nothing, when another tab deletes that language.
 - Proved: saving a group's form leaves each group on its side of the stem, with its parts. Dragging
   is only tested.
 

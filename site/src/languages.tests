@@ -205,7 +205,9 @@ test "a language's settings close when another tab deletes it" {
   tab = open_page()
   start_language(tab, "Mine")
   pick(tab, "Languages", "Language settings")
+  tab.hide()
   _ = delete_in_another_tab()
+  tab.show()
   expect tab.count(css("dialog")) == 0
 
   tab.reload()

@@ -6,15 +6,22 @@ import ../state/archive
 import ./copies_dialog { CopiesDialog }
 import ./language_dialog { LanguageDialog }
 
-type Showing = nothing | new_language | settings | copies
+type Showing = nothing | new_language | settings(language_id: Text) | copies
 
 var showing = Showing.nothing
 
 pub fn start_language() { @showing = :new_language }
 
-pub fn open_settings() { @showing = :settings }
+pub fn open_settings() { @showing = :settings(archive.language_id) }
 
 fn close() { @showing = :nothing }
+
+// Another tab may delete the language, and the form would then save onto the one that's open next.
+task close_settings_with_their_language {
+  run while @showing is :settings(id) and id != archive.language_id
+
+  close()
+}
 
 pub view LanguageMenu() {
   <menus.Menu class="ghost crumb" aria-label="Languages">
@@ -48,7 +55,7 @@ pub view LanguageMenu() {
     :nothing => {}
     :new_language => <LanguageDialog is_new on.close={close()}/>
     :copies => <CopiesDialog on.close={close()}/>
-    :settings => <LanguageDialog is_new={false} on.close={close()}/>
+    :settings(_) => <LanguageDialog is_new={false} on.close={close()}/>
   }
 }
 
