@@ -38,6 +38,17 @@ export async function withPage(main) {
   }
 }
 
+// Presses these buttons or menu items in turn. It runs in the page.
+export async function pick(...labels) {
+  for (const label of labels) {
+    const find = () =>
+      [...document.querySelectorAll("button, [role=menuitem]")].find((it) =>
+        (it.ariaLabel ?? it.textContent.trim()) === label);
+    while (!find()) await new Promise(requestAnimationFrame);
+    find().click();
+  }
+}
+
 function serveSite() {
   const types = { ".html": "text/html", ".js": "text/javascript", ".css": "text/css" };
   return createServer((request, response) => {
@@ -59,7 +70,9 @@ async function openTab(browser) {
   browser.stdio[4].setEncoding("utf8").on("data", (chunk) => {
     const messages = (unread + chunk).split("\0");
     unread = messages.pop();
-    for (const reply of messages.map((text) => JSON.parse(text))) waiting.get(reply.id)?.(reply);
+    for (const reply of messages.map((text) => JSON.parse(text))) {
+      waiting.get(reply.id ?? reply.method)?.(reply);
+    }
   });
 
   const send = async (method, params = {}) => {
@@ -75,7 +88,14 @@ async function openTab(browser) {
     return (await send("Runtime.evaluate", options)).result.value;
   };
 
+  const reload = async () => {
+    await send("Page.enable");
+    const loaded = new Promise((resolve) => waiting.set("Page.loadEventFired", resolve));
+    await send("Page.reload");
+    await loaded;
+  };
+
   const { targetId } = await send("Target.createTarget", { url: "about:blank" });
   ({ sessionId } = await send("Target.attachToTarget", { targetId, flatten: true }));
-  return { send, run };
+  return { send, run, reload };
 }

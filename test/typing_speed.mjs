@@ -2,7 +2,7 @@
 // Types in a language with 20 stories of 500 confirmed lines. It measures the processor's time for
 // the page, so that other work on the machine makes little difference.
 import assert from "node:assert/strict";
-import { withPage } from "./chromium.mjs";
+import { pick, withPage } from "./chromium.mjs";
 
 async function main(page) {
   await page.send("Performance.enable", { timeDomain: "threadTicks" });
@@ -78,16 +78,6 @@ function largeCopy() {
 }
 
 // These run in the page.
-
-async function pick(...labels) {
-  for (const label of labels) {
-    const find = () =>
-      [...document.querySelectorAll("button, [role=menuitem]")].find((it) =>
-        (it.ariaLabel ?? it.textContent.trim()) === label);
-    while (!find()) await new Promise(requestAnimationFrame);
-    find().click();
-  }
-}
 
 async function openCopy(text) {
   while (!document.querySelector("[type=file]")) await new Promise(requestAnimationFrame);
