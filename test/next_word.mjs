@@ -6,16 +6,23 @@ import { pick, withPage } from "./chromium.mjs";
 
 const longRow = "Omi pelavami sefasu yendota, dovukine luvebo belasu rusidota.";
 
+// A tablet has both the top bar and the panel over the story.
+const [laptop, desktop, phone, tablet] = [[1280, 800], [1920, 1000], [390, 844], [800, 600]];
+
 // `open` has the numbers of the lines that have a word to choose.
 const stories = [
-  { row: longRow, length: 300, open: [25, 150, 300] },
-  { row: longRow, length: 40, open: [25] },
+  { row: longRow, length: 300, open: [25, 150, 300], windows: [laptop, desktop, phone] },
+  { row: longRow, length: 40, open: [25], windows: [laptop, desktop, phone] },
+
+  // Short lines, lines taller than the window, and words from just out of sight to far away.
+  { row: "Omi", length: 60, open: [1, 12, 20, 45, 60], windows: [desktop] },
+  { row: longRow, length: 90, open: [8, 13, 20, 40, 55, 89], windows: [laptop, tablet] },
+  { row: `${longRow} `.repeat(8), length: 31, open: [4, 9, 20, 31], windows: [phone] },
+  { row: longRow, length: 30, open: [15, 30], windows: [tablet] },
 ];
 
-const windows = [[1280, 800], [1920, 1000], [390, 844]];
-
 async function main(page) {
-  for (const { row, length, open } of stories) {
+  for (const { row, length, open, windows } of stories) {
     const rowAt = (_, at) => (open.includes(at + 1) ? "Omine luvelem hanota." : row);
     await page.run(pick, "Stories", "New story");
     await page.run(goToBlankLine);
@@ -29,8 +36,11 @@ async function main(page) {
       // The browser remembers the height of each line that it has shown.
       await page.reload();
       await page.run(settle);
-      for (const line of open) {
-        await page.run(pick, "Next word to check");
+
+      // After the last word it goes back up to the first.
+      for (const [at, line] of (open.length > 1 ? [...open, open[0]] : open).entries()) {
+        // On a narrow screen the panel has a button of its own.
+        await page.run(pick, at > 0 && width < laptop[0] ? "Next" : "Next word to check");
         await page.run(settle);
         const where = `line ${line} of ${length}, at ${width} by ${height}`;
         assert.deepEqual({ where, ...(await page.run(findWord)) }, { where, line, hiddenBy: [] });
