@@ -15,7 +15,7 @@ It's written in Stet, whose pages are experimental, and has only been tried in C
 
     stet run --watch       # serves it at http://127.0.0.1:8080
     stet test              # runs the tests, some of them in Chromium
-    stet test --scripts    # also prints to PDF, dictates and times typing, with node and Chromium
+    stet test --scripts    # also prints, dictates, scrolls and times typing, with node and Chromium
     stet prove             # proves the claims
     stet release           # writes the site to site/dist
 
@@ -24,7 +24,8 @@ It's written in Stet, whose pages are experimental, and has only been tried in C
 - **Story.** Type a sentence, press Enter, and write its free translation. Choose a word to confirm
   one of its readings. For a word marked “?”, cut it between its letters and add the missing parts
   there. Pasted rows become lines, and a line's “…” menu splits a paragraph into sentences. Ctrl+Z
-  in a story's field is the page's Undo, which brings back readings as well as text.
+  in a story's field is the page's Undo, which brings back readings as well as text. “Next word to
+  check” brings its word wholly into view, clear of the top bar and the panel.
 - **Dictionary.** Search and change the stems, prefixes and endings, or import them from a
   spreadsheet. Its columns are part, meaning, type and note, in that order, and any after those are
   ignored. A prefix's or an ending's type is its group's name, with or without “prefix” or “ending”.
@@ -264,7 +265,8 @@ draws are only tested.
 In site/src, rules/ has the types, the plain functions and their claims, state/ has what's saved and
 selected, and views/ draws it. The page's tests are beside app.stet, which has the claims about
 what the page may call. test/sheets.mjs checks the printed sheets, test/dictation.mjs the rows that
-an add-on or an input method puts in, and test/typing_speed.mjs the time that a key takes. saved/
+an add-on or an input method puts in, test/next_word.mjs that the word being checked comes into
+view, and test/typing_speed.mjs the time that a key takes. saved/
 records the layout of saved data, so that a later version can still read it, and rules/upgrades.stet
 reads the earlier ones. rules/readings.stet finds a word's readings, and rules/tallies.stet counts
 how often each has been confirmed. rules/edits.stet works out which letters a key changed, and

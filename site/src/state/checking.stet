@@ -1,4 +1,5 @@
 // The open story's glosses, and the word that's being checked.
+import browser
 import widgets/toasts
 import ../rules/dictionary { Entry }
 import ../rules/glossed_story { gloss_story, next_to_check }
@@ -13,6 +14,10 @@ pub const panel_id: HtmlName = "word-panel"
 pub var selected: Place? = none
 
 pub live lines = gloss_story(archive.story, archive.language.dictionary, archive.tally)
+
+// A long story's lines aren't laid out until they're near the window.
+pub live is_long = @lines.size > 30
+
 pub live handout = Handout(archive.story, @lines, archive.language)
 pub live next = next_to_check(@lines, @selected)
 
@@ -35,6 +40,24 @@ pub fn open(place: Place) {
   @selected = place
   Window.scroll_into_view(tile_id(place))
   Window.focus(panel_id)
+  if @is_long { keep_in_view(place) }
+}
+
+// Scrolling to a word has the lines around it laid out over the next frames, which moves it. So
+// it's followed until it has come to rest.
+action keep_in_view(place: Place) {
+  restart if running
+
+  var last_top: F64? = none, still_frames = 0
+  while still_frames < 3 {
+    _ = await Window.next_frame()
+    if @selected != place { return }
+    tile = document.get_element_by_id(tile_id(place)) else return
+    tile.scroll_into_view(block: :nearest)
+    top = tile.get_bounding_client_rect().top + window.scroll_y
+    still_frames = if top == last_top { still_frames + 1 } else { 0 }
+    last_top = top
+  }
 }
 
 pub fn open_next() {

@@ -39,7 +39,7 @@ pub view StoryEditor() {
     on.beforeinput={before_edit(event)}
   >
     <Heading/>
-    <ol class="lines" class.long={checking.lines.size > 30} tabindex="-1">
+    <ol class="lines" class.long={checking.is_long} tabindex="-1">
       for line in checking.lines { <LineEditor line={line}/> }
     </ol>
     <button class="ghost add-line" on.click={writing.add_line()}>
