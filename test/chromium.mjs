@@ -7,6 +7,7 @@ import { createServer } from "node:http";
 import { tmpdir } from "node:os";
 import { extname, join } from "node:path";
 
+// `main` is given the page, and a function that opens it in another tab.
 export async function withPage(main) {
   const server = serveSite();
   const profile = mkdtempSync(join(tmpdir(), "glosses-"));
@@ -28,7 +29,8 @@ export async function withPage(main) {
   const closed = once(browser, "close");
   try {
     const stopped = closed.then(() => assert.fail("Chromium stopped"));
-    await Promise.race([openTab(browser).then(visit).then(main), stopped]);
+    const open = () => openTab(browser).then(visit);
+    await Promise.race([open().then((page) => main(page, open)), stopped]);
   } finally {
     // Chromium leaves once its pipe is closed.
     browser.stdio[3].end();
@@ -49,6 +51,13 @@ export async function pick(...labels) {
   }
 }
 
+// This runs there too. The page asks before it's left for as long as it has something to save.
+export async function waitUntilSaved() {
+  while (!document.querySelector(".line")) await new Promise(requestAnimationFrame);
+  do await new Promise((resolve) => setTimeout(resolve, 500));
+  while (!dispatchEvent(new Event("beforeunload", { cancelable: true })));
+}
+
 function serveSite() {
   const types = { ".html": "text/html", ".js": "text/javascript", ".css": "text/css" };
   return createServer((request, response) => {
@@ -63,10 +72,13 @@ function serveSite() {
   }).listen(0, "127.0.0.1");
 }
 
+// The tabs share one pipe, so they share the numbers that tell its replies apart.
+let lastId = 0;
+
 // Opens a tab, and drives it by the DevTools protocol over a pair of pipes.
 async function openTab(browser) {
   const waiting = new Map();
-  let unread = "", lastId = 0, sessionId;
+  let unread = "", sessionId;
   browser.stdio[4].setEncoding("utf8").on("data", (chunk) => {
     const messages = (unread + chunk).split("\0");
     unread = messages.pop();

@@ -2,7 +2,7 @@
 // Presses “Next word to check” in long stories, and looks where the word ends up. That depends on
 // which lines the browser has laid out, frame by frame, so it isn't left to a page test.
 import assert from "node:assert/strict";
-import { pick, withPage } from "./chromium.mjs";
+import { pick, waitUntilSaved, withPage } from "./chromium.mjs";
 
 const longRow = "Omi pelavami sefasu yendota, dovukine luvebo belasu rusidota.";
 
@@ -55,12 +55,6 @@ async function goToBlankLine() {
   while (document.querySelector(".sentence").value !== "") await new Promise(requestAnimationFrame);
   await new Promise(requestAnimationFrame);
   document.querySelector(".sentence").focus();
-}
-
-// The page asks before it's left for as long as it has something to save.
-async function waitUntilSaved() {
-  do await new Promise((resolve) => setTimeout(resolve, 500));
-  while (!dispatchEvent(new Event("beforeunload", { cancelable: true })));
 }
 
 // It only counts frames, since measuring a line would lay it out.

@@ -1,0 +1,73 @@
+#!/usr/bin/env node
+// Goes to another tab in the middle of a correction. A page test's hidden tab keeps the focus,
+// where a real one loses it.
+import assert from "node:assert/strict";
+import { pick, waitUntilSaved, withPage } from "./chromium.mjs";
+
+async function main(page, openAnother) {
+  // The second tab waits for the sample to be saved, or it would start with one of its own.
+  await page.run(waitUntilSaved);
+  const other = await openAnother();
+  const lookAway = async () => {
+    await other.send("Page.bringToFront");
+    await page.run(waitForFocus, false);
+    await page.send("Page.bringToFront");
+    await page.run(waitForFocus, true);
+  };
+
+  await page.send("Page.bringToFront");
+  await startConfirmed(page);
+  await backspace(page, 1);
+  await lookAway();
+  await type(page, "a");
+  assert.equal(await page.run(readLastWord), "hano-ta: fire-at (confirmed)");
+
+  await backspace(page, 1);
+  await page.run(goTo, ".translation");
+  await page.run(goTo, ".sentence");
+  await type(page, "a");
+  assert.equal(await page.run(readLastWord), "hano-ta: cook-PAST (to choose)");
+}
+
+// Leaves the caret at the end of a new story's first line.
+async function startConfirmed(page) {
+  await page.run(pick, "Stories", "New story");
+  await page.run(goTo, ".sentence");
+  await type(page, "omi hanota");
+  await page.run(() => document.querySelector(".word:last-child").click());
+  await page.run(pick, "Read as hano-ta: fire-at");
+  await page.run(goTo, ".sentence");
+}
+
+async function type(page, keys) {
+  for (const text of keys) await page.send("Input.insertText", { text });
+  await page.run(readLastWord);
+}
+
+async function backspace(page, times) {
+  const key = { key: "Backspace", windowsVirtualKeyCode: 8 };
+  for (let count = 0; count < times; count++) {
+    await page.send("Input.dispatchKeyEvent", { type: "keyDown", ...key });
+    await page.send("Input.dispatchKeyEvent", { type: "keyUp", ...key });
+  }
+}
+
+// These run in the page.
+
+async function waitForFocus(wanted) {
+  while (document.hasFocus() !== wanted) await new Promise((resolve) => setTimeout(resolve, 10));
+}
+
+async function goTo(selector) {
+  for (let frame = 0; frame < 2; frame++) await new Promise(requestAnimationFrame);
+  const target = document.querySelector(selector);
+  target.focus();
+  target.setSelectionRange?.(target.value.length, target.value.length);
+}
+
+async function readLastWord() {
+  for (let frame = 0; frame < 2; frame++) await new Promise(requestAnimationFrame);
+  return document.querySelector(".line:first-child .word:last-child")?.ariaLabel;
+}
+
+await withPage(main);
