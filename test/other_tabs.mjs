@@ -8,25 +8,52 @@ async function main(page, openAnother) {
   // The second tab waits for the sample to be saved, or it would start with one of its own.
   await page.run(waitUntilSaved);
   const other = await openAnother();
-  const lookAway = async () => {
+  const away = async (meanwhile) => {
     await other.send("Page.bringToFront");
     await page.run(waitForFocus, false);
+    await meanwhile?.();
     await page.send("Page.bringToFront");
     await page.run(waitForFocus, true);
   };
 
-  await page.send("Page.bringToFront");
-  await startConfirmed(page);
-  await backspace(page, 1);
-  await lookAway();
-  await type(page, "a");
-  assert.equal(await page.run(readLastWord), "hano-ta: fire-at (confirmed)");
+  const visit = async (selector, meanwhile) => {
+    await page.run(goTo, selector);
+    await meanwhile?.();
+    await page.run(goTo, ".sentence");
+  };
 
-  await backspace(page, 1);
-  await page.run(goTo, ".translation");
-  await page.run(goTo, ".sentence");
-  await type(page, "a");
-  assert.equal(await page.run(readLastWord), "hano-ta: cook-PAST (to choose)");
+  const writeInAnotherStory = async () => {
+    await other.run(goTo, ".title");
+    await type(other, "x");
+    await other.run(waitUntilSaved);
+  };
+
+  const staying = {
+    "another tab": () => away(),
+    "another tab twice": () => away().then(() => away()),
+    "writing in another tab": () => away(writeInAnotherStory),
+  };
+
+  const leaving = {
+    "the translation": () => visit(".translation"),
+    "the top bar": () => visit(".crumb"),
+    "another tab and then the title": () => away().then(() => visit(".title")),
+    "the title and then another tab": () => visit(".title", away),
+  };
+
+  await page.send("Page.bringToFront");
+  for (const [where, go] of Object.entries({ ...staying, ...leaving })) {
+    for (const erased of ["a", " hanota"]) {
+      await startConfirmed(page);
+      await backspace(page, erased.length);
+      await go();
+      await type(page, erased);
+
+      // Those that stay come first, so fire-at is the usual reading by the time that one leaves.
+      const expected = `hano-ta: fire-at (${where in staying ? "confirmed" : "to choose"})`;
+      assert.equal(await page.run(readLastWord), expected, `"${erased}", after ${where}`);
+    }
+  }
 }
 
 // Leaves the caret at the end of a new story's first line.

@@ -194,3 +194,17 @@ test "a Redo with nothing to redo doesn't forget an erased word" {
   tab.type("Line 1", "hanota")
   expect hanotas(tab) == ["{fire_at} (confirmed)"]
 }
+
+test "an erased word's reading doesn't reach the story that's opened when another tab deletes its own" {
+  tab = open_page()
+  tab.type("Line 1", "")
+  pick(tab, "Stories", "New story")
+  type_confirm_and_erase(tab)
+  wait(1s)
+  other = open_page()
+  pick(other, "Stories", "Delete this story")
+  other.click("Delete")
+  wait(1s)
+  type_keys(tab, "hanota")
+  expect (tab.value("Title"), hanotas(tab)) == ("The dog and the fish", ["{cook_past} (to choose)"])
+}
