@@ -173,7 +173,9 @@ part's letters, meaning and job. A padlock shows when the dictionary has come to
 
 **A confirmed reading stays on its own word while the line is edited.** If none of a word's letters
 is erased, it's as it was, confirmed or not, whenever it stands alone again before the cursor leaves
-the line. What's left of a word never takes another word's reading.
+the line. What's left of a word never takes another word's reading. Going to another field leaves
+the line, but looking at another tab or window doesn't. If another tab changes that line meanwhile,
+the readings that were waiting to come back are forgotten.
 
 - Proved, of one key or paste at a time: the confirmed words in front of the edit and after it keep
   their readings. A word that the edit touches is left unconfirmed, or takes the reading of a word
@@ -189,7 +191,8 @@ the line. What's left of a word never takes another word's reading.
   three-word line is replaced in five ways, and so are generated stretches one after another, against
   a model that knows each letter. A reload and a saved copy are tested too.
 - Tested: that a reading that was undone never comes back on a typed word, from each place that three
-  steps of Undo and Redo can reach, by keys and by buttons.
+  steps of Undo and Redo can reach, by keys and by buttons. So is which ways of going away leave the
+  line, with real tabs.
 - Tested, on generated lines with each setting of the boxes: splitting into sentences respells no
   word and loses no reading. A line of earlier work is respelled before it's edited or split. The
   proofs above start after that, and it's only tested that its other words keep their readings.
@@ -266,7 +269,7 @@ In site/src, rules/ has the types, the plain functions and their claims, state/ 
 selected, and views/ draws it. The page's tests are beside app.stet, which has the claims about
 what the page may call. test/sheets.mjs checks the printed sheets, test/dictation.mjs the rows that
 an add-on or an input method puts in, test/next_word.mjs that the word being checked comes into
-view, and test/typing_speed.mjs the time that a key takes. saved/
+view, test/other_tabs.mjs going to another tab and back, and test/typing_speed.mjs the time that a key takes. saved/
 records the layout of saved data, so that a later version can still read it, and rules/upgrades.stet
 reads the earlier ones. rules/readings.stet finds a word's readings, and rules/tallies.stet counts
 how often each has been confirmed. rules/edits.stet works out which letters a key changed, and

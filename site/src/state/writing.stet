@@ -49,10 +49,11 @@ pub fn retype(id: Int, text: Str, caret: Int, typed: Str) {
   if field?.as<HTMLTextAreaElement>() is some(area) { area.value = rows[0] }
 }
 
-// Coming into a field starts a new step for Undo, and forgets the words that were set aside.
-pub fn start_afresh() {
-  following.forget()
-  archive.end_step()
+// A line's words are followed until the cursor leaves it. Its field also loses the focus when the
+// writer looks at another tab or window, but it's then still the page's active element.
+pub fn notice_focus() {
+  line_id = following.current?.line_id else return
+  if document.active_element?.id != sentence_field(line_id) { following.forget() }
 }
 
 // Starting to erase begins a new step, so that Undo can bring back what had just been typed.
@@ -73,7 +74,8 @@ pub fn split(id: Int, pieces: [Text], translated: Int = 0, after_caret: Str = ""
     story => last = story.split_line(id, pieces, archive.marks, translated),
     step: sentence_field(id),
   )
-  start_afresh()
+  following.forget()
+  archive.end_step()
   go_to_field(sentence_field(last), pieces.last()?.strip_suffix(after_caret) else "")
 }
 

@@ -13,9 +13,16 @@ import ./word_tiles { WordTiles }
 pub view StoryEditor() {
   var has_focus = false
 
+  // Coming into a field starts a new step for Undo.
   fn enter() {
     @has_focus = true
-    writing.start_afresh()
+    archive.end_step()
+    writing.notice_focus()
+  }
+
+  fn leave() {
+    @has_focus = false
+    writing.notice_focus()
   }
 
   // The browser's own Undo knows only a field's text, and not its readings or the page's Undo. It
@@ -34,7 +41,7 @@ pub view StoryEditor() {
   <article
     class="story"
     on.focusin={enter()}
-    on.focusout={@has_focus = false}
+    on.focusout={leave()}
     on.keydown={if event.in_text_field { undo_in_field(event) }}
     on.beforeinput={before_edit(event)}
   >
