@@ -85,7 +85,8 @@ the language's stories. The screen, the printout and the plain text show the sam
   once”, “Confirmed 2 times” and so on. “Try a word” takes no notice of what's been confirmed.
 - The words follow at once when a word is confirmed or unconfirmed, when a line or a story is
   deleted, and after Undo. There's no setting, and the counts aren't saved.
-- Typing has to stay quick in a language with 20 stories of 500 confirmed lines.
+- Typing has to stay quick in a language with 20 stories of 500 confirmed lines. The times that are
+  measured below are quick enough.
 
 ## Apostrophes and colons
 
@@ -124,7 +125,8 @@ of its part, and the two are drawn as one box.
   is on a different sheet from its meaning. Prefixes and copies are among the parts that are measured
   and printed. Which mark each job has, and that the stem keeps its color, are tested too.
 
-**Unknown parts are never given a guessed meaning.**
+**Unknown parts are never given a guessed meaning.** This is about each word as the page finds it.
+Punctuation inside a word makes two words of it, as Limits says.
 
 - Proved: the readings that are found are exactly those that the dictionary and the part order
   allow, with its prefixes, doubling and required groups, and each is found once. Every one has a
@@ -173,26 +175,27 @@ part's letters, meaning and job. A padlock shows when the dictionary has come to
 
 **A confirmed reading stays on its own word while the line is edited.** If none of a word's letters
 is erased, it's as it was, confirmed or not, whenever it stands alone again before the cursor leaves
-the line. What's left of a word never takes another word's reading. Going to another field leaves
-the line, but looking at another tab or window doesn't. If another tab changes that line meanwhile,
-the readings that were waiting to come back are forgotten.
+the line. The two exceptions are under Limits: a paste of several rows, and work from before there
+were boxes. What's left of a word never takes another word's reading. Going to another field leaves
+the line, but looking at another tab or window doesn't, unless that tab changes the line's sentence.
 
 - Proved, of one key or paste at a time: the confirmed words in front of the edit and after it keep
   their readings. A word that the edit touches is left unconfirmed, or takes the reading of a word
   with its spelling that the line had. No two words take the same word's reading, and identical
   words that come back together take theirs in the old order.
-- Proved, of one touched word: if it has just the letters of a word that was run into another or
-  cut in two, it's that word again. If it's mended from what's left of some words, it only gets a
-  reading that they all had. Following the letters from key to key is only tested.
+- Proved, of the two steps that recognize a touched word: if it has just the letters of a word that
+  was run into another or cut in two, it's that word again. If it's mended from what's left of some
+  words, it only gets a reading that they all had. Keeping track of those words and their letters
+  from key to key is only tested, so the rule as a whole is tested and not proved.
 - Proved: splitting a line gives each word the reading of the one that was in its place, or none if
   it's now spelled differently. Adding, deleting or splitting a line loses no other line.
 - Tested: working out from the caret which words an edit touched, and how the edits add up. Every
-  four-word line over three spellings is erased in three ways and typed again. Every stretch of every
-  three-word line is replaced in five ways, and so are generated stretches one after another, against
-  a model that knows each letter. A reload and a saved copy are tested too.
-- Tested: that a reading that was undone never comes back on a typed word, from each place that three
-  steps of Undo and Redo can reach, by keys and by buttons. So is which ways of going away leave the
-  line, with real tabs.
+  four-word line over three spellings is erased in three ways and typed again. Every stretch of
+  every three-word line is replaced in five ways, and so are generated stretches one after another,
+  against a model that knows each letter. A reload and a saved copy are tested too.
+- Tested: that a reading that was undone never comes back on a typed word, from each place that
+  three steps of Undo and Redo can reach, by keys and by buttons. Going to another tab is tested
+  with real tabs. Another window is taken to be the same, and hasn't been tried.
 - Tested, on generated lines with each setting of the boxes: splitting into sentences respells no
   word and loses no reading. A line of earlier work is respelled before it's edited or split. The
   proofs above start after that, and it's only tested that its other words keep their readings.
@@ -232,7 +235,8 @@ draws are only tested.
 ## Choices where the brief is silent
 
 - A word that only partly matches is unknown as a whole, since a stem that it seems to start with
-  may be a coincidence. The page suggests where to cut it, and a person decides.
+  may be a coincidence. The page suggests where to cut it, and a person decides. That doesn't cover
+  a word that punctuation has cut in two.
 - A hyphen inside a stem isn't counted among its letters.
 - A person may confirm a reading that breaks the part order. The form warns of that before it adds
   such parts to the dictionary.
@@ -242,8 +246,9 @@ draws are only tested.
 - “Might be” takes no group as required, since the missing part may be the one that's needed.
 - A meaning may still have a “~” in it, though plain text also puts that before a copy's meaning.
 - A confirmed word that's respelled or deleted gets its reading back if it's typed again before the
-  cursor leaves the line. One that's moved to another line has to be confirmed again. After Undo or
-  Redo, a word that was erased earlier gives its reading to nothing that's typed.
+  cursor leaves the line, but not by respelling another word that was there. One that's moved to
+  another line has to be confirmed again. After Undo or Redo, a word that was erased earlier gives
+  its reading to nothing that's typed.
 - A word that's being typed again doesn't keep a reading that it only had on the way, as `hanota`
   has that of an erased `hano` for one key.
 - If identical words that were read differently are deleted, they stay unconfirmed until as many
@@ -257,25 +262,50 @@ draws are only tested.
   character that can't be seen, such as a soft hyphen, is passed over.
 - A line that's split leaves its translation on the first piece. Rows that are pasted in front of a
   sentence push it down, with its translation.
-- Opening a copy adds a separate language, and never merges. Another tab's change clears Undo.
-- If two tabs save one story or dictionary within a few milliseconds, the later save wins, and the
-  other change is lost with no notice.
+- Opening a copy adds a separate language, and never merges.
 - A new or opened language whose name is taken gets a number. A rename to another language's name is
   refused, even with other capitals. Two that already share a name may keep it.
+
+## Limits
+
+REVIEWS.md has the steps for each of these.
+
+- **Pasting several rows against a word can cost it its reading.** If rows go in front of a sentence
+  with no space or line break after the last, its first word is run into theirs, and has to be
+  confirmed again once they're parted. So does its last word, if they go right after it. There's no
+  notice, but undoing the paste brings the reading back.
+- **Work from before there were boxes can lose a reading to an edit anywhere in its line,** with no
+  notice, if the boxes now spell that word differently. See “Apostrophes and colons”.
+- **Brackets, ~, ´ and ꞉ (U+A789) are punctuation that ends a word,** whichever boxes are ticked.
+  Each piece is glossed as a word of its own, so `ko[va]su` and `ko´` show “stone” under `ko`, and
+  `yen~yenta` is two words.
+- **The import can take swapped columns,** and shows no entry before it adds them. It doesn't notice
+  them under headings such as `English,Word,Type` or `meaning,part,kind`, or when a title or an
+  empty row is above the headings. Undo takes the entries out again.
+- **Any change in another tab clears Undo,** even one to another language.
+- **If another tab deletes the open story,** the cursor can stay in a line of the story that takes
+  its place, and the next keys go there with no notice.
+- **If two tabs save one story or dictionary within a few milliseconds,** the later save wins, and
+  the other change is lost with no notice.
+- **On a phone or an upright tablet, a word's readings move up** by 36 pixels when one is confirmed.
+  Their order stays.
+- **Typing slows as the grammar grows,** to about 175 ms a key in a story of 500 lines with 200
+  prefixes and endings.
 
 ## The code
 
 In site/src, rules/ has the types, the plain functions and their claims, state/ has what's saved and
-selected, and views/ draws it. The page's tests are beside app.stet, which has the claims about
-what the page may call. test/sheets.mjs checks the printed sheets, test/dictation.mjs the rows that
-an add-on or an input method puts in, test/next_word.mjs that the word being checked comes into
-view, test/other_tabs.mjs going to another tab and back, and test/typing_speed.mjs the time that a key takes. saved/
-records the layout of saved data, so that a later version can still read it, and rules/upgrades.stet
-reads the earlier ones. rules/readings.stet finds a word's readings, and rules/tallies.stet counts
-how often each has been confirmed. rules/edits.stet works out which letters a key changed, and
-rules/trails.stet keeps each reading on its word. rules/tokens.stet finds a line's words, and rules/respelling.stet
-finds those again when the boxes have changed. The versions before prefixes can't read a group or a
-word that this one has saved. They report such a language or story as unreadable, and erase nothing.
+selected, and views/ draws it. The page's tests are beside app.stet, which has the claims about what
+the page may call. test/sheets.mjs checks the printed sheets, test/dictation.mjs the rows that an
+add-on or an input method puts in, test/next_word.mjs that the word being checked comes into view,
+test/other_tabs.mjs going to another tab and back, and test/typing_speed.mjs the time that a key
+takes. saved/ records the layout of saved data, so that a later version can still read it, and
+rules/upgrades.stet reads the earlier ones. rules/readings.stet finds a word's readings, and
+rules/tallies.stet counts how often each has been confirmed. rules/edits.stet works out which
+letters a key changed, and rules/trails.stet keeps each reading on its word. rules/tokens.stet finds
+a line's words, and rules/respelling.stet finds those again when the boxes have changed. The
+versions before prefixes can't read a group or a word that this one has saved. They report such a
+language or story as unreadable, and erase nothing.
 
 The page uses Stet's look, data_table, sortable, undo, uploads, icons, dialog, toasts, tabs, menus,
 tooltips, shortcuts and list_keys. It leaves out three parts that might have fitted:

@@ -1,5 +1,7 @@
 # Reviews
 
+Bugs 1 to 4 and 6 have since been mended. README.md gives the other findings under Limits.
+
 ## 2027-01-09, of d485132
 
 I read the code, and drove the built page in Chromium with real keys and clicks. I tried the
