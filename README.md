@@ -282,6 +282,8 @@ REVIEWS.md has the steps for each of these.
 - **The import can take swapped columns,** and shows no entry before it adds them. It doesn't notice
   them under headings such as `English,Word,Type` or `meaning,part,kind`, or when a title or an
   empty row is above the headings. Undo takes the entries out again.
+- **A sample that an earlier version renamed by mistake keeps that name,** and is still called
+  invented. “Delete this language” removes it, and a fresh sample comes if it was the only one.
 - **Any change in another tab clears Undo,** even one to another language.
 - **If another tab deletes the open story,** the cursor can stay in a line of the story that takes
   its place, and the next keys go there with no notice.

@@ -168,7 +168,7 @@ test "wherever Undo and Redo leave the story, nothing that's then typed is confi
   }
 }
 
-test "a word that's run into its neighbor is as it was after Undo and Redo, but an erased one isn't" {
+test "Undo and Redo forget an erased word, but not one that's run into its neighbor" {
   set_time_limit(120s)
   tab = open_new_story("hanota nomeli hanota")
   confirm(tab, 1, fire_at)
@@ -195,7 +195,7 @@ test "a Redo with nothing to redo doesn't forget an erased word" {
   expect hanotas(tab) == ["{fire_at} (confirmed)"]
 }
 
-test "an erased word's reading doesn't reach the story that's opened when another tab deletes its own" {
+test "an erased word's reading doesn't reach the next story when another tab deletes its own" {
   tab = open_page()
   tab.type("Line 1", "")
   pick(tab, "Stories", "New story")

@@ -133,7 +133,7 @@ test "a word doesn't keep a reading that it only had on its way to being typed" 
   expect after_typing(line, ["|"] + key_by_key("ko-va ko")) == "camp stone"
 }
 
-test "a twin that was waiting when the erased words were forgotten doesn't take a later one's reading" {
+test "once the erased words are forgotten, a twin that was waiting takes no other reading" {
   var line = confirmed_line("ko ko omi ko", ["stone", "seed", ".", "egg"]), trail = Trail()
   for marked in ["|omi ko", "ko |omi ko"] { line.type(marked, edit trail) }
   trail.forget_erased()
