@@ -164,3 +164,15 @@ test "mending a note doesn't change which reading a story shows" {
   tab.click("Story")
   expect meanings(tab, 2) == "grandmother DOER fish many cook PAST"
 }
+
+test "Import gives its reasons for six rows that are left out, and counts the rest" {
+  tab = open_page()
+  tab.click("Dictionary")
+  tab.click("Import")
+  tab.paste("Rows", "abcdefgh".char_list().map(form => "{form},,noun").join("\n"))
+  expect tab.texts(css(".summary strong")) == ["0 new, 0 already there, 8 left out"]
+  expect tab.texts(css(".summary li"))
+    == "abcdef".char_list().map(form => "“{form}” has no meaning.") + ["And 2 more."]
+  tab.click("Cancel")
+  expect tab.is_visible("21 stems, 3 prefixes and 18 endings")
+}

@@ -208,3 +208,32 @@ test "an erased word's reading doesn't reach the next story when another tab del
   type_keys(tab, "hanota")
   expect (tab.value("Title"), hanotas(tab)) == ("The dog and the fish", ["{cook_past} (to choose)"])
 }
+
+test "an erased word is forgotten when another tab changes its line, even by a capital" {
+  tab = open_new_story("omi hanota")
+  confirm(tab, 2, fire_at)
+  tab.press_in("Line 1", "end")
+  tab.press("backspace")
+  wait(1s)
+  open_page().type("Line 1", "Omi hanot")
+  wait(1s)
+  tab.press("end")
+  tab.press("a")
+  expect (tab.value("Line 1"), hanotas(tab)) == ("Omi hanota", ["{cook_past} (to choose)"])
+}
+
+test "a word keeps its reading when letters of several bytes are erased and typed in front of it" {
+  set_time_limit(120s)
+  tab = open_new_story("ŋeli hanotaŋo, ŋeli hanotaŋo")
+  confirm(tab, 2, "hano-ta-ŋo: fire-at-too")
+  confirm(tab, 4, "hano-ta-ŋo: cook-PAST-too")
+  tab.press_in("Line 1", "home")
+  press_times(tab, "right", 20)
+  press_times(tab, "backspace", 20)
+  tab.key_down("shift")
+  tab.click("ŋ")
+  tab.key_up("shift")
+  type_keys(tab, "eli ")
+  expect (tab.value("Line 1"), hanotas(tab))
+    == ("Ŋeli hanotaŋo", ["hano-ta-ŋo: cook-PAST-too (confirmed)"])
+}

@@ -265,3 +265,28 @@ test "a form stays open when another tab deletes a language that it isn't for" {
   tab.press_in("Name of the language", "enter")
   expect listed_names(tab).has("Ours") and not listed_names(tab).has("Mine")
 }
+
+test "a yes deletes no other language, if another tab has deleted the one that was asked about" {
+  tab = open_page()
+  tab.press_in("Title", "end")
+  tab.press("!")
+  start_language(tab, "Mine")
+  pick(tab, "Languages", "Delete this language")
+  _ = delete_in_another_tab()
+  tab.click("Delete")
+  wait(1s)
+  tab.reload()
+  wait_until_open(tab)
+  expect listed_names(tab) == ["Sovemi"]
+  tab.click("Stories")
+  expect tab.texts(role(:menuitemradio))[0] == "The dog and the fish!"
+}
+
+test "a special letter that's listed twice gets one button, and a comma gets none" {
+  tab = open_page()
+  pick(tab, "Languages", "Language settings")
+  tab.type("Special letters", "ŋ, ä, ŋ")
+  tab.click("Save")
+  tab.focus("Line 1")
+  expect tab.texts(css(".line:first-child .letter-keys button")) == ["ŋ", "ä"]
+}

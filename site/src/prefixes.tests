@@ -186,3 +186,16 @@ test "an earlier reading keeps its first part as its stem, until the prefix is c
   tab.click(second)
   expect row(tab, 1, ".form") == "ŋa- yen -ta koko hano -ta" and not has_padlock(tab, 1)
 }
+
+test "a letter with an accent counts once, so of two stems of four letters the earlier is first" {
+  tab = open_page()
+  tab.click("Dictionary")
+  tab.click("Import")
+  tab.type("Rows", "tala,water,noun\nlama\u{331},sing,verb\nma\u{331},by,Case")
+  tab.click("Add to the dictionary")
+  pick(tab, "Stories", "New story")
+  tab.type("Line 1", "talama\u{331}")
+  expect glosses(tab, 1) == ["tala-ma\u{331}: water-by (to choose)"]
+  choose_word(tab, 1, 1)
+  expect tab.texts(css(".choice .meaning")) == ["water", "by", "they", "sing"]
+}

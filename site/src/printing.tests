@@ -131,3 +131,17 @@ test "the sample's dictionary is called invented on paper too" {
   tab.set_printing(true)
   expect tab.is_visible("Sovemi is an invented language.")
 }
+
+test "a line with only a translation is printed, and a title with no letters gives untitled.txt" {
+  tab = open_page()
+  tab.type("Line 2", "")
+  tab.type("Title", "?!")
+  tab.click("Print")
+  expect tab.texts(css(".count")) == ["1", "2", "3", "4", "5", "6"]
+  expect tab.texts(css(".printed-line:nth-of-type(2)")) == ["2 Grandmother cooked the fish."]
+  tab.click("Download")
+  [file] = tab.downloads() else panic("one file was downloaded")
+  expect file.name == "untitled.txt"
+  expect file.text().split_text("\n\n").list()[2].lines().map(row => row.trim())
+    == ["2", "‘Grandmother cooked the fish.’"]
+}

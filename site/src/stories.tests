@@ -99,3 +99,19 @@ test "what the first version kept in the browser still opens, and is saved as th
   wait(1s)
   expect (tab.stored_file("stories/s")?.text() else "").contains(`"stet_version":2`)
 }
+
+test "a yes deletes no other story, if another tab has deleted the one that was asked about" {
+  tab = open_page()
+  pick(tab, "Stories", "Delete this story")
+  wait(1s)
+  other = open_page()
+  pick(other, "Stories", "Delete this story")
+  other.click("Delete")
+  wait(1s)
+  tab.click("Delete")
+  wait(1s)
+  tab.reload()
+  wait_until_open(tab)
+  tab.click("Stories")
+  expect tab.texts(role(:menuitemradio)) == ["Waiting out the rain", "A long walk"]
+}

@@ -126,3 +126,13 @@ test "Ctrl+Z in the form for adding parts doesn't reach into the story" {
   for _ in 0..2 { tab.press("ctrl+z") }
   expect (tab.value("Line 1"), tab.value("Meaning of x")) == ("x", "")
 }
+
+test "Ctrl+Y in a line brings back what Ctrl+Z took out of it" {
+  tab = open_page()
+  pick(tab, "Stories", "New story")
+  tab.type("Line 1", "omi")
+  tab.press("ctrl+z")
+  expect tab.value("Line 1") == "" and tab.is_focused("Line 1")
+  tab.press("ctrl+y")
+  expect tab.value("Line 1") == "omi"
+}
