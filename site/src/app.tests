@@ -1,5 +1,5 @@
 import test_tabs { css, role, wait }
-import ./helpers { meanings, open_page, row, wait_until_open }
+import ./helpers { meanings, open_page, reload_once_saved, row }
 
 with test_tabs
 
@@ -54,9 +54,7 @@ test "a story is still there after a reload" {
   tab.type("Notes", "For everyone")
   tab.type("Line 6", "Omi nomeli.")
   tab.type("Translation of line 6", "Grandmother is asleep.")
-  wait(1s)
-  tab.reload()
-  wait_until_open(tab)
+  reload_once_saved(tab)
   expect ["Title", "Told by", "Notes"].map(field => tab.value(field))
     == ["Thief", "Ada", "For everyone"]
   expect meanings(tab, 6) == "grandmother sleep NOW"

@@ -1,5 +1,7 @@
 import test_tabs { BrowserTab, css, role, wait }
-import ./helpers { choose_word, look_up, meanings, open_page, pick, start_language, statuses }
+import ./helpers {
+  choose_word, look_up, meanings, only_download, open_page, pick, start_language, statuses,
+}
 
 with test_tabs
 
@@ -123,7 +125,7 @@ test "an exported list is imported into another language, but for the groups tha
   tab = open_page()
   tab.click("Dictionary")
   tab.click("Export")
-  [file] = tab.downloads() else panic("one file was downloaded")
+  file = only_download(tab)
   expect file.name == "Sovemi-invented-dictionary.csv"
   tab.add_file(file.name, "text/csv", file.body)
   tab.add_file("old.csv", "text/csv", [0xe4, ',', 'x'])

@@ -1,7 +1,7 @@
-import test_tabs { BrowserTab, css, role, wait }
+import test_tabs { BrowserTab, css, role }
 import ./helpers {
-  choose_word, glosses, has_padlock, meanings, open_copy, open_northern, open_page, pick, row,
-  set_doubling, wait_until_open,
+  choose_word, glosses, has_padlock, meanings, open_northern, open_page, pick, reload_once_saved,
+  row, save_and_open_copy, set_doubling,
 }
 
 with test_tabs
@@ -52,15 +52,10 @@ test "a confirmed prefix and copy outlast their group and their meaning, a reloa
   tab.click("Story")
   expect_kept(tab)
 
-  wait(1s)
-  tab.reload()
-  wait_until_open(tab)
+  reload_once_saved(tab)
   expect_kept(tab)
 
-  pick(tab, "Languages", "Save or open a copy")
-  tab.click("Save a copy")
-  tab.click("Done")
-  open_copy(tab, tab.downloads()[0].text())
+  save_and_open_copy(tab)
   expect_kept(tab)
 
   tab.click("Print")

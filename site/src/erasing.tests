@@ -1,6 +1,6 @@
 // Erasing and typing beside a confirmed word, and how long an erased word's reading is remembered.
 import test_tabs { BrowserTab, css, wait }
-import ./helpers { choose_word, glosses, open_page, pick, wait_until_open }
+import ./helpers { choose_word, delete_story, glosses, open_page, pick, reload_once_saved }
 
 with test_tabs
 
@@ -52,9 +52,7 @@ test "backspacing up to a word leaves it as it was, and the erased twin can be t
   // An unconfirmed word shows the usual reading, which the new word has just changed.
   both = [if is_confirmed { kept } else { "{fire_at} (to choose)" }, "{fire_at} (confirmed)"]
   expect hanotas(tab) == both
-  wait(1s)
-  tab.reload()
-  wait_until_open(tab)
+  reload_once_saved(tab)
   expect hanotas(tab) == both
 }
 
@@ -202,8 +200,7 @@ test "an erased word's reading doesn't reach the next story when another tab del
   type_confirm_and_erase(tab)
   wait(1s)
   other = open_page()
-  pick(other, "Stories", "Delete this story")
-  other.click("Delete")
+  delete_story(other)
   wait(1s)
   type_keys(tab, "hanota")
   expect (tab.value("Title"), hanotas(tab)) == ("The dog and the fish", ["{cook_past} (to choose)"])

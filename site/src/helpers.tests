@@ -1,4 +1,4 @@
-import test_tabs { BrowserTab, becomes_true, css, open_tab, wait }
+import test_tabs { BrowserTab, TestFile, becomes_true, css, open_tab, wait }
 import ./rules/copies
 import ./rules/hano_language { hano_dictionary }
 import ./rules/languages { Language }
@@ -10,8 +10,33 @@ pub fn open_page() -> BrowserTab {
   tab
 }
 
-pub fn wait_until_open(tab: BrowserTab) {
-  expect becomes_true(5s, () => tab.count(css(".line")) > 0)
+fn wait_until_open(tab: BrowserTab) { expect becomes_true(5s, () => tab.count(css(".line")) > 0) }
+
+pub fn reload(tab: BrowserTab) {
+  tab.reload()
+  wait_until_open(tab)
+}
+
+pub fn reload_once_saved(tab: BrowserTab) {
+  wait(1s)
+  reload(tab)
+}
+
+// The keys that the open language and the open story are saved under.
+pub fn language_key(tab: BrowserTab) -> Text {
+  "languages/{tab.stored(:local, "open language") else ""}"
+}
+
+pub fn story_key(tab: BrowserTab) -> Text { "stories/{tab.stored(:local, "open story") else ""}" }
+
+pub fn saved_text(tab: BrowserTab, key: Str) -> Text {
+  wait(1s)
+  (tab.stored_file(key) else panic("{key} is saved")).text()
+}
+
+pub fn only_download(tab: BrowserTab) -> TestFile {
+  [file] = tab.downloads() else panic("one file was downloaded")
+  file
 }
 
 // One row of a line's glosses, such as its ".form" or its ".meaning".
@@ -64,6 +89,25 @@ pub fn open_copy(tab: BrowserTab, text: Str) {
   pick(tab, "Languages", "Save or open a copy")
   tab.type(css("input[type=file]"), "copy.json")
   expect becomes_true(5s, () => tab.count(css("dialog")) == 0)
+}
+
+pub fn save_copy(tab: BrowserTab) -> TestFile {
+  pick(tab, "Languages", "Save or open a copy")
+  tab.click("Save a copy")
+  tab.click("Done")
+  only_download(tab)
+}
+
+pub fn save_and_open_copy(tab: BrowserTab) { open_copy(tab, save_copy(tab).text()) }
+
+pub fn delete_story(tab: BrowserTab) {
+  pick(tab, "Stories", "Delete this story")
+  tab.click("Delete")
+}
+
+pub fn delete_language(tab: BrowserTab) {
+  pick(tab, "Languages", "Delete this language")
+  tab.click("Delete")
 }
 
 // Opens the language that has prefixes, with this as its story's first line.

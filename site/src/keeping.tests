@@ -1,6 +1,9 @@
 // Every way to change the dictionary, and what it does to the stories that are saved.
 import test_tabs { BrowserTab, css, wait }
-import ./helpers { choose_word, look_up, meanings, open_page, pick, set_doubling, statuses }
+import ./helpers {
+  choose_word, language_key, look_up, meanings, open_page, pick, saved_text, set_doubling, statuses,
+  story_key,
+}
 
 with test_tabs
 
@@ -78,19 +81,10 @@ fn add_entry(tab: BrowserTab, thing: Str, form: Str, role: Str) {
   tab.click("Save")
 }
 
-fn saved(tab: BrowserTab, key: Str) -> Text {
-  wait(1s)
-  (tab.stored_file(key) else panic("{key} is saved")).text()
-}
-
 // Opens a story, and returns the key that it's saved under.
 fn open_story(tab: BrowserTab, title: Str) -> Text {
   pick(tab, "Stories", title)
-  "stories/{tab.stored(:local, "open story") else ""}"
-}
-
-fn language_key(tab: BrowserTab) -> Text {
-  "languages/{tab.stored(:local, "open language") else ""}"
+  story_key(tab)
 }
 
 fn confirm_by_the_fire(tab: BrowserTab) {
@@ -113,18 +107,18 @@ test "a change to the dictionary, and its Undo, leave every story byte for byte 
     title => open_story(tab, title)
   )
   confirm_by_the_fire(tab)
-  stories = keys.map(key => saved(tab, key))
-  language = saved(tab, language_key(tab))
+  stories = keys.map(key => saved_text(tab, key))
+  language = saved_text(tab, language_key(tab))
 
   make(tab, change)
-  expect saved(tab, language_key(tab)) != language
-  expect keys.map(key => saved(tab, key)) == stories
+  expect saved_text(tab, language_key(tab)) != language
+  expect keys.map(key => saved_text(tab, key)) == stories
   tab.click("Story")
   expect_still_confirmed(tab)
 
   tab.click("Undo")
-  expect saved(tab, language_key(tab)) == language
-  expect keys.map(key => saved(tab, key)) == stories
+  expect saved_text(tab, language_key(tab)) == language
+  expect keys.map(key => saved_text(tab, key)) == stories
 }
 
 test "one tab's import and another's confirming, at the same moment, are both kept" {
@@ -145,7 +139,7 @@ test "adding a part in place changes that word, and nothing else that's saved of
   tab = open_page()
   (other, open) = (open_story(tab, "Waiting out the rain"), open_story(tab, "The dog and the fish"))
   confirm_by_the_fire(tab)
-  before = [saved(tab, other), saved(tab, open)]
+  before = [saved_text(tab, other), saved_text(tab, open)]
 
   choose_word(tab, 2, 3)
   tab.click("Split it or explain it yourself")
@@ -156,5 +150,5 @@ test "adding a part in place changes that word, and nothing else that's saved of
   expect_still_confirmed(tab)
 
   tab.click("Unconfirm")
-  expect [saved(tab, other), saved(tab, open)] == before
+  expect [saved_text(tab, other), saved_text(tab, open)] == before
 }

@@ -1,6 +1,7 @@
 import test_tabs { BrowserTab, css, role, wait }
 import ./helpers {
-  choose_word, meanings, open_copy, open_page, pick, sentences, start_language, wait_until_open,
+  choose_word, delete_language, meanings, open_copy, open_page, pick, reload, reload_once_saved,
+  save_copy, sentences, start_language, story_key,
 }
 import ./rules/copies
 import ./rules/languages { Language }
@@ -23,9 +24,7 @@ test "a new language shares nothing with the sample, and isn't called invented" 
   tab.type("Meaning of omi", "water")
   tab.type("Type of omi", "noun")
   tab.click("Add and confirm")
-  wait(1s)
-  tab.reload()
-  wait_until_open(tab)
+  reload_once_saved(tab)
   expect meanings(tab, 1) == "water"
 
   pick(tab, "Languages", "Sovemi")
@@ -62,10 +61,9 @@ test "a deleted language's stories are erased from the browser" {
   tab = open_page()
   pick(tab, "Stories", "Waiting out the rain")
   wait(1s)
-  key = "stories/{tab.stored(:local, "open story") else ""}"
+  key = story_key(tab)
   expect tab.stored_file(key) is not none
-  pick(tab, "Languages", "Delete this language")
-  tab.click("Delete")
+  delete_language(tab)
   wait(1s)
   expect tab.stored_file(key) is none
 }
@@ -74,12 +72,9 @@ test "a saved copy opens beside the language that it came from, with its confirm
   tab = open_page()
   choose_word(tab, 2, 3)
   tab.click("Read as hano-ta: fire-at")
-  pick(tab, "Languages", "Save or open a copy")
-  tab.click("Save a copy")
-  tab.click("Done")
+  file = save_copy(tab)
   tab.type("Line 2", "Omi")
 
-  [file] = tab.downloads() else panic("one file was downloaded")
   expect file.name == "Sovemi.json"
   tab.add_file(file.name, "application/json", file.body)
   pick(tab, "Languages", "Save or open a copy")
@@ -108,8 +103,7 @@ test "renaming a language leaves it open, after another was deleted" {
   start_language(tab, "Ours")
   tab.type("Line 1", "omi")
   start_language(tab, "Spare")
-  pick(tab, "Languages", "Delete this language")
-  tab.click("Delete")
+  delete_language(tab)
   rename(tab, "Theirs")
   expect sentences(tab) == ["omi"]
 }
@@ -132,8 +126,7 @@ test "however a language came to be open, it stays open when the list changes" {
   wait(1s)
   other = open_page()
   deleter = if is_deleted_here { tab } else { other }
-  pick(deleter, "Languages", "Delete this language")
-  deleter.click("Delete")
+  delete_language(deleter)
   wait(1s)
 
   match change {
@@ -195,8 +188,7 @@ test "however languages get their names, the menu lists no name twice" {
 fn delete_in_another_tab() -> BrowserTab {
   wait(1s)
   other = open_page()
-  pick(other, "Languages", "Delete this language")
-  other.click("Delete")
+  delete_language(other)
   wait(1s)
   other
 }
@@ -210,8 +202,7 @@ test "a language's settings close when another tab deletes it" {
   tab.show()
   expect tab.count(css("dialog")) == 0
 
-  tab.reload()
-  wait_until_open(tab)
+  reload(tab)
   expect listed_names(tab) == ["Sovemi"]
   pick(tab, "Languages", "Language settings")
   expect tab.value("Special letters") == "ŋ"
@@ -259,8 +250,7 @@ test "a form stays open when another tab deletes a language that it isn't for" {
   wait(1s)
   other = open_page()
   if item == "Language settings" { pick(other, "Languages", "Sovemi") }
-  pick(other, "Languages", "Delete this language")
-  other.click("Delete")
+  delete_language(other)
   wait(1s)
   tab.press_in("Name of the language", "enter")
   expect listed_names(tab).has("Ours") and not listed_names(tab).has("Mine")
@@ -274,9 +264,7 @@ test "a yes deletes no other language, if another tab has deleted the one that w
   pick(tab, "Languages", "Delete this language")
   _ = delete_in_another_tab()
   tab.click("Delete")
-  wait(1s)
-  tab.reload()
-  wait_until_open(tab)
+  reload_once_saved(tab)
   expect listed_names(tab) == ["Sovemi"]
   tab.click("Stories")
   expect tab.texts(role(:menuitemradio))[0] == "The dog and the fish!"

@@ -2,7 +2,8 @@
 import json
 import test_tabs { BrowserTab, css, role, wait }
 import ./helpers {
-  choose_word, meanings, open_copy, open_page, pick, sentences, statuses, wait_until_open,
+  choose_word, language_key, meanings, open_copy, open_page, pick, reload, reload_once_saved,
+  save_and_open_copy, saved_text, sentences, statuses,
 }
 
 with test_tabs
@@ -47,8 +48,7 @@ fn open_earlier_records() -> BrowserTab {
   wait(1s)
   tab.store_file("stories/s", `{"language_id":"l","position":0,"story":` + story + "}")
   tab.store_file("languages/l", saved.at("language").json())
-  tab.reload()
-  wait_until_open(tab)
+  reload(tab)
   pick(tab, "Languages", "Ours")
   tab
 }
@@ -57,14 +57,6 @@ fn open_earlier_copy() -> BrowserTab {
   tab = open_page()
   open_copy(tab, earlier_copy)
   tab
-}
-
-fn save_and_open_copy(tab: BrowserTab) {
-  pick(tab, "Languages", "Save or open a copy")
-  tab.click("Save a copy")
-  tab.click("Done")
-  [file] = tab.downloads() else panic("one file was downloaded")
-  open_copy(tab, file.text())
 }
 
 fn expect_earlier_work(tab: BrowserTab) {
@@ -232,9 +224,8 @@ test "a refusal names five words and counts the rest, and saves none of the form
   tab = open_my_language()
   tab.paste("Line 1", "wa: ko: ko omi:\n:yen yenta:{rest}")
   for line in [1, 2] { confirm_line(tab, line) }
-  wait(1s)
-  key = "languages/{tab.stored(:local, "open language") else ""}"
-  before = (tab.stored_file(key) else panic("it's saved")).text()
+  key = language_key(tab)
+  before = saved_text(tab, key)
 
   pick(tab, "Languages", "Language settings")
   tab.type("Name of the language", "Theirs")
@@ -243,8 +234,7 @@ test "a refusal names five words and counts the rest, and saves none of the form
   named = [("wa", 1), ("ko", 1), ("omi", 1), ("yen", 2), ("yenta", 2)]
   expect tab.texts(css("[role=alert] li"))
     == named.map(((word, line)) => "{word} in “Untitled story”, line {line}") + more
-  wait(1s)
-  expect tab.stored_file(key)?.text() == before
+  expect saved_text(tab, key) == before
 }
 
 test "a copy keeps its boxes unticked, although its dictionary has both marks" {
@@ -258,9 +248,7 @@ test "an earlier language's boxes don't follow later changes to its dictionary" 
   tab.click("Dictionary")
   tab.click("Change wa:, water")
   tab.click("Delete")
-  wait(1s)
-  tab.reload()
-  wait_until_open(tab)
+  reload_once_saved(tab)
   expect boxes(tab) == (true, true) and meanings(tab, 2) == "grandmother ? sand"
 }
 

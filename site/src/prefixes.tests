@@ -1,7 +1,7 @@
 import test_tabs { BrowserTab, css, role }
 import ./helpers {
-  choose_word, glosses, has_padlock, look_up, meanings, open_copy, open_hano_language,
-  open_northern, open_page, pick, row, start_language,
+  choose_word, glosses, has_padlock, look_up, meanings, only_download, open_copy,
+  open_hano_language, open_northern, open_page, pick, row, start_language,
 }
 
 with test_tabs
@@ -125,7 +125,7 @@ test "prefixes are imported, counted, explained in the key and exported" {
     == ["-ta|PAST|Time ending||0", "-ta|at|Case ending||0", "ta-|they|Person prefix||1"]
 
   tab.click("Export")
-  [file] = tab.downloads() else panic("one file was downloaded")
+  file = only_download(tab)
   tab.click("Import")
   tab.type("Rows", file.text())
   expect tab.texts(css(".summary strong")) == ["0 new, 18 already there, 0 left out"]

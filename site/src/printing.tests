@@ -1,5 +1,5 @@
 import test_tabs { BrowserTab, css, wait }
-import ./helpers { choose_word, meanings, open_page }
+import ./helpers { choose_word, meanings, only_download, open_page }
 
 with test_tabs
 
@@ -115,7 +115,7 @@ test "the story is copied and downloaded as aligned text" {
   tab.click("Print")
   tab.click("Copy as text")
   tab.click("Download")
-  [file] = tab.downloads() else panic("one file was downloaded")
+  file = only_download(tab)
   expect file.name == "The-dog-and-the-fish.txt" and tab.copied() == file.text()
   expect file.text().lines()[1].contains("an invented language")
   expect file.text().lines()[4..7] == [
@@ -140,7 +140,7 @@ test "a line with only a translation is printed, and a title with no letters giv
   expect tab.texts(css(".count")) == ["1", "2", "3", "4", "5", "6"]
   expect tab.texts(css(".printed-line:nth-of-type(2)")) == ["2 Grandmother cooked the fish."]
   tab.click("Download")
-  [file] = tab.downloads() else panic("one file was downloaded")
+  file = only_download(tab)
   expect file.name == "untitled.txt"
   expect file.text().split_text("\n\n").list()[2].lines().map(row => row.trim())
     == ["2", "‘Grandmother cooked the fish.’"]

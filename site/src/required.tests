@@ -1,5 +1,5 @@
 import test_tabs { BrowserTab, css }
-import ./helpers { choose_word, glosses, has_padlock, meanings, open_copy, open_northern, pick }
+import ./helpers { choose_word, glosses, has_padlock, meanings, open_northern, save_and_open_copy }
 
 with test_tabs
 
@@ -42,10 +42,7 @@ test "a required ending goes by the word's kind at that point, and travels in a 
   tab.click("Story")
   expect meanings(tab, 1) == "? stone become NOW"
 
-  pick(tab, "Languages", "Save or open a copy")
-  tab.click("Save a copy")
-  tab.click("Done")
-  open_copy(tab, tab.downloads()[0].text())
+  save_and_open_copy(tab)
   expect meanings(tab, 1) == "? stone become NOW"
 
   // The box shows what's saved, so a second press clears it.

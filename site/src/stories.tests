@@ -1,6 +1,7 @@
 import test_tabs { css, role, wait }
 import ./helpers {
-  choose_word, meanings, open_page, pick, progress, sentences, statuses, wait_until_open,
+  choose_word, delete_story, meanings, open_page, pick, progress, reload, reload_once_saved,
+  sentences, statuses,
 }
 
 with test_tabs
@@ -12,9 +13,7 @@ test "a new story starts empty, and is the one that's open after a reload" {
   expect tab.is_focused("Title") and sentences(tab) == [""]
   expect progress(tab) == "0 confirmed, 0 one reading, 0 to choose, 0 unknown"
   tab.type("Title", "Night")
-  wait(1s)
-  tab.reload()
-  wait_until_open(tab)
+  reload_once_saved(tab)
   expect tab.value("Title") == "Night"
   tab.click("Stories")
   expect tab.texts(role(:menuitemradio))
@@ -34,8 +33,7 @@ test "a story is only deleted after a yes, and the last leaves a blank page to w
   tab.press("escape")
   for title in ["The dog and the fish", "Waiting out the rain", "A long walk"] {
     expect tab.value("Title") == title
-    pick(tab, "Stories", "Delete this story")
-    tab.click("Delete")
+    delete_story(tab)
   }
 
   tab.type("Line 1", "Omi")
@@ -91,8 +89,7 @@ test "what the first version kept in the browser still opens, and is saved as th
   line = `{"id":1,"text":"Omi","words":[` + word + "]}"
   tab.store_file("languages/l", `{"name":"Ours","dictionary":{"stems":{"omi":` + senses + "}}}")
   tab.store_file("stories/s", `{"language_id":"l","position":0,"story":{"lines":[` + line + "]}}")
-  tab.reload()
-  wait_until_open(tab)
+  reload(tab)
   pick(tab, "Languages", "Ours")
   tab.type("Line 1", "Omi omi")
   expect (meanings(tab, 1), statuses(tab, 1)) == ("gran.ny old.woman", "confirmed one_reading")
@@ -105,13 +102,10 @@ test "a yes deletes no other story, if another tab has deleted the one that was 
   pick(tab, "Stories", "Delete this story")
   wait(1s)
   other = open_page()
-  pick(other, "Stories", "Delete this story")
-  other.click("Delete")
+  delete_story(other)
   wait(1s)
   tab.click("Delete")
-  wait(1s)
-  tab.reload()
-  wait_until_open(tab)
+  reload_once_saved(tab)
   tab.click("Stories")
   expect tab.texts(role(:menuitemradio)) == ["Waiting out the rain", "A long walk"]
 }

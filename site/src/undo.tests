@@ -1,5 +1,5 @@
 import test_tabs { BrowserTab, wait }
-import ./helpers { choose_word, meanings, open_page, pick, sentences, statuses }
+import ./helpers { choose_word, delete_story, meanings, open_page, pick, sentences, statuses }
 
 with test_tabs
 
@@ -37,8 +37,7 @@ test "Undo goes back to the story that it changes, even one that was deleted" {
   tab = open_page()
   before = sentences(tab)
   pick(tab, "More for line 2", "Delete this line")
-  pick(tab, "Stories", "Delete this story")
-  tab.click("Delete")
+  delete_story(tab)
   tab.click("Undo")
   pick(tab, "Stories", "Waiting out the rain")
   tab.click("Dictionary")

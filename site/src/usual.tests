@@ -1,8 +1,8 @@
 // Which reading an unconfirmed word shows, once others of its spelling have been confirmed.
 import test_tabs { BrowserTab, css, wait }
 import ./helpers {
-  add_hano_language, choose_word, meanings, open_copy, open_hano_language, open_page, pick,
-  progress, statuses, wait_until_open,
+  add_hano_language, choose_word, delete_story, meanings, open_hano_language, open_page, pick,
+  progress, reload_once_saved, save_and_open_copy, statuses,
 }
 
 with test_tabs
@@ -66,16 +66,10 @@ test "another story's choices count, on paper too, after a reload and in a saved
   tab = open_two_stories()
   expect_b_to_follow_a(tab)
 
-  wait(1s)
-  tab.reload()
-  wait_until_open(tab)
+  reload_once_saved(tab)
   expect_b_to_follow_a(tab)
 
-  pick(tab, "Languages", "Save or open a copy")
-  tab.click("Save a copy")
-  tab.click("Done")
-  [file] = tab.downloads() else panic("one file was downloaded")
-  open_copy(tab, file.text())
+  save_and_open_copy(tab)
   expect_b_to_follow_a(tab)
 }
 
@@ -117,8 +111,7 @@ test "the words follow when one is unconfirmed, when a story is deleted, and aft
   expect meanings_in(tab, "B") == "cook PAST stone at"
 
   pick(tab, "Stories", "A")
-  pick(tab, "Stories", "Delete this story")
-  tab.click("Delete")
+  delete_story(tab)
   expect tab.value("Title") == "B" and meanings(tab, 1) == "fire at stone at"
   tab.click("Undo")
   expect meanings_in(tab, "B") == "cook PAST stone at"
