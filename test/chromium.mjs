@@ -40,7 +40,9 @@ export async function withPage(main) {
   }
 }
 
-// Presses these buttons or menu items in turn. It runs in the page.
+// These three run in the page.
+
+// Presses these buttons or menu items in turn.
 export async function pick(...labels) {
   for (const label of labels) {
     const find = () =>
@@ -51,7 +53,13 @@ export async function pick(...labels) {
   }
 }
 
-// This runs there too. The page asks before it's left for as long as it has something to save.
+// What's read out for the first line's last word, once the page has been drawn.
+export async function readLastWord() {
+  for (let frame = 0; frame < 2; frame++) await new Promise(requestAnimationFrame);
+  return document.querySelector(".line:first-child .word:last-child")?.ariaLabel;
+}
+
+// The page asks before it's left for as long as it has something to save.
 export async function waitUntilSaved() {
   while (!document.querySelector(".line")) await new Promise(requestAnimationFrame);
   do await new Promise((resolve) => setTimeout(resolve, 500));

@@ -2,7 +2,7 @@
 // Goes to another tab in the middle of a correction. A page test's hidden tab keeps the focus,
 // where a real one loses it.
 import assert from "node:assert/strict";
-import { pick, waitUntilSaved, withPage } from "./chromium.mjs";
+import { pick, readLastWord, waitUntilSaved, withPage } from "./chromium.mjs";
 
 async function main(page, openAnother) {
   // The second tab waits for the sample to be saved, or it would start with one of its own.
@@ -90,11 +90,6 @@ async function goTo(selector) {
   const target = document.querySelector(selector);
   target.focus();
   target.setSelectionRange?.(target.value.length, target.value.length);
-}
-
-async function readLastWord() {
-  for (let frame = 0; frame < 2; frame++) await new Promise(requestAnimationFrame);
-  return document.querySelector(".line:first-child .word:last-child")?.ariaLabel;
 }
 
 await withPage(main);

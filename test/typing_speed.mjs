@@ -2,7 +2,7 @@
 // Types in a language with 20 stories of 500 confirmed lines. It measures the processor's time for
 // the page, so that other work on the machine makes little difference.
 import assert from "node:assert/strict";
-import { pick, withPage } from "./chromium.mjs";
+import { pick, readLastWord, withPage } from "./chromium.mjs";
 
 async function main(page) {
   await page.send("Performance.enable", { timeDomain: "threadTicks" });
@@ -94,11 +94,6 @@ async function goToFirstLine(lineCount) {
   const field = document.querySelector(".sentence");
   field.focus();
   field.setSelectionRange(field.value.length, field.value.length);
-}
-
-async function readLastWord() {
-  for (let frame = 0; frame < 2; frame++) await new Promise(requestAnimationFrame);
-  return document.querySelector(".line:first-child .word:last-child")?.ariaLabel;
 }
 
 await withPage(main);

@@ -1,5 +1,7 @@
 import test_tabs { css }
-import ./helpers { choose_word, meanings, open_page, pick, progress, statuses }
+import ./helpers {
+  choose_word, confirm, confirm_line, fire_at, meanings, open_page, progress, statuses,
+}
 
 with test_tabs
 
@@ -38,8 +40,7 @@ test "choosing a reading confirms that word alone" {
 
 test "a reading can be used for the same word elsewhere in the story" {
   tab = open_page()
-  choose_word(tab, 5, 3)
-  tab.click("Read as hano-ta: fire-at")
+  confirm(tab, 5, 3, fire_at)
   tab.click("Use for 1 more in this story")
   expect meanings(tab, 2) == "grandmother DOER fish many fire at"
   expect statuses(tab, 2) == "one_reading one_reading confirmed"
@@ -48,8 +49,7 @@ test "a reading can be used for the same word elsewhere in the story" {
 
 test "a confirmed word keeps its reading while its line is edited" {
   tab = open_page()
-  choose_word(tab, 2, 3)
-  tab.click("Read as hano-ta: fire-at")
+  confirm(tab, 2, 3, fire_at)
   tab.type("Line 2", "Dovu hanot")
   expect tab.count(css(".word-panel")) == 0
   tab.type("Line 2", "Dovu hanota nometa.")
@@ -83,6 +83,6 @@ test "the keys move among a line's words, into the readings and back" {
 test "a line's plain words are confirmed at once, and the others are left" {
   tab = open_page()
   tab.type("Line 2", "Omi hanota zira dovune")
-  pick(tab, "More for line 2", "Confirm the words with one reading")
+  confirm_line(tab, 2)
   expect statuses(tab, 2) == "confirmed to_choose unknown confirmed"
 }

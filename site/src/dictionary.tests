@@ -1,17 +1,10 @@
-import test_tabs { BrowserTab, css, role, wait }
+import test_tabs { css, role, wait }
 import ./helpers {
-  choose_word, look_up, meanings, only_download, open_page, pick, start_language, statuses,
+  add_entry, choose_word, look_up, meanings, only_download, open_page, pick, start_language,
+  statuses,
 }
 
 with test_tabs
-
-fn add_stem(tab: BrowserTab, form: Str, meaning: Str, kind: Str) {
-  tab.click("New stem")
-  tab.type("Spelling", form)
-  tab.type("Short meaning", meaning)
-  tab.type("Type of stem", kind)
-  tab.click("Save")
-}
 
 test "the dictionary lists its entries, with their confirmed uses in every story" {
   tab = open_page()
@@ -62,7 +55,7 @@ test "a new, longer stem is offered first, but not for a confirmed word" {
   tab = open_page()
   tab.type("Line 6", "sefasu")
   tab.click("Dictionary")
-  add_stem(tab, "Sefasu", "pelican", "noun")
+  add_entry(tab, "stem", "Sefasu", "pelican", "noun")
   tab.click("Story")
   choose_word(tab, 6, 1)
   expect tab.texts(css(".choice .meaning")) == ["pelican", "river", "to"]
@@ -87,7 +80,7 @@ test "an entry that's incomplete or already there is refused, with the reason" {
   )
   tab = open_page()
   tab.click("Dictionary")
-  add_stem(tab, form, meaning, kind)
+  add_entry(tab, "stem", form, meaning, kind)
   expect tab.texts(role(:alert)) == [reason]
   tab.click("Cancel")
   expect tab.is_visible("21 stems, 3 prefixes and 18 endings")

@@ -1,7 +1,7 @@
 import test_tabs { BrowserTab, css, role }
 import ./helpers {
-  choose_word, glosses, has_padlock, meanings, open_northern, open_page, pick, reload_once_saved,
-  row, save_and_open_copy, set_doubling,
+  choose_word, confirm, copy_as_text, glosses, has_padlock, meanings, open_northern, open_page,
+  pick, reload_once_saved, row, save_and_open_copy, set_doubling,
 }
 
 with test_tabs
@@ -44,8 +44,7 @@ fn expect_kept(tab: BrowserTab) {
 
 test "a confirmed prefix and copy outlast their group and their meaning, a reload and a copy" {
   tab = open_northern("ŋayenyenta yenyenta koko")
-  choose_word(tab, 1, 1)
-  tab.click("Read as ŋa-yen~yen-ta: I-walk~KEEP.ON-PAST")
+  confirm(tab, 1, 1, "ŋa-yen~yen-ta: I-walk~KEEP.ON-PAST")
   set_doubling(tab, "verbs", "")
   tab.click("Change Person")
   tab.click("Delete, with 2 prefixes")
@@ -59,8 +58,7 @@ test "a confirmed prefix and copy outlast their group and their meaning, a reloa
   expect_kept(tab)
 
   tab.click("Print")
-  tab.click("Copy as text")
-  expect (tab.copied() else "").lines()[4..6] == [
+  expect copy_as_text(tab).lines()[4..6] == [
     "    ŋa-yen ~yen    -ta    yenyenta  ko   ~ko",
     "    I- walk~KEEP.ON-PAST  ?         stone~MANY",
   ]

@@ -1,33 +1,11 @@
 // Erasing and typing beside a confirmed word, and how long an erased word's reading is remembered.
 import test_tabs { BrowserTab, css, wait }
-import ./helpers { choose_word, delete_story, glosses, open_page, pick, reload_once_saved }
+import ./helpers {
+  confirm, cook_past, copy_as_text, delete_story, fire_at, glosses, open_new_story, open_page, pick,
+  press_keys, reload_once_saved, type_keys,
+}
 
 with test_tabs
-
-const fire_at = "hano-ta: fire-at"
-const cook_past = "hano-ta: cook-PAST"
-
-fn open_new_story(line: Str) -> BrowserTab {
-  tab = open_page()
-  pick(tab, "Stories", "New story")
-  tab.type("Line 1", line)
-  tab
-}
-
-fn confirm(tab: BrowserTab, word: Int, reading: Str, line: Int = 1) {
-  choose_word(tab, line, word)
-  tab.click("Read as {reading}")
-}
-
-fn press_times(tab: BrowserTab, key: Str, times: Int) {
-  for _ in 0..times { tab.press(key) }
-}
-
-fn type_keys(tab: BrowserTab, text: Str) {
-  for key in text.chars {
-    tab.press(if key == ' ' { "space" } else { "{key}" })
-  }
-}
 
 // What's read out for each hanota in a line.
 fn hanotas(tab: BrowserTab, line: Int = 1) -> List<Text> {
@@ -38,11 +16,11 @@ test "backspacing up to a word leaves it as it was, and the erased twin can be t
   set_time_limit(120s)
   is_confirmed = each(true, false)
   tab = open_new_story("hanota nomeli, hanota luvelem")
-  confirm(tab, 1, fire_at)
-  if is_confirmed { confirm(tab, 3, cook_past) }
+  confirm(tab, 1, 1, fire_at)
+  if is_confirmed { confirm(tab, 1, 3, cook_past) }
   tab.press_in("Line 1", "home")
-  press_times(tab, "right", 15)
-  press_times(tab, "backspace", 15)
+  press_keys(tab, "right", times: 15)
+  press_keys(tab, "backspace", times: 15)
   kept = "{cook_past} ({if is_confirmed { "confirmed" } else { "to choose" }})"
   expect (tab.value("Line 1"), hanotas(tab)) == ("hanota luvelem", [kept])
 
@@ -59,19 +37,19 @@ test "backspacing up to a word leaves it as it was, and the erased twin can be t
 test "a word keeps its reading when the words after it are erased with Delete" {
   set_time_limit(120s)
   tab = open_new_story("omi hanota nomeli, hanota")
-  confirm(tab, 2, fire_at)
+  confirm(tab, 1, 2, fire_at)
   tab.press_in("Line 1", "home")
-  press_times(tab, "right", 10)
-  press_times(tab, "delete", 15)
+  press_keys(tab, "right", times: 10)
+  press_keys(tab, "delete", times: 15)
   expect (tab.value("Line 1"), hanotas(tab)) == ("omi hanota", ["{fire_at} (confirmed)"])
 }
 
 test "a word keeps its reading when the words before it are selected and typed over" {
   set_time_limit(120s)
   tab = open_new_story("hanota nomeli, hanota luvelem")
-  confirm(tab, 3, fire_at)
+  confirm(tab, 1, 3, fire_at)
   tab.press_in("Line 1", "home")
-  press_times(tab, "shift+right", 15)
+  press_keys(tab, "shift+right", times: 15)
   type_keys(tab, "omi ")
   expect (tab.value("Line 1"), hanotas(tab)) == ("omi hanota luvelem", ["{fire_at} (confirmed)"])
 }
@@ -79,7 +57,7 @@ test "a word keeps its reading when the words before it are selected and typed o
 test "what replaces a selection is a new word, even if it starts as the selection did" {
   is_pasted = each(true, false)
   tab = open_new_story("hano hanota")
-  confirm(tab, 2, fire_at)
+  confirm(tab, 1, 2, fire_at)
   tab.press_in("Line 1", "ctrl+a")
   if is_pasted { tab.paste("Line 1", "hanota") } else { type_keys(tab, "hanota") }
   expect glosses(tab, 1) == ["{fire_at} (confirmed)"]
@@ -88,9 +66,9 @@ test "what replaces a selection is a new word, even if it starts as the selectio
 // Takes three steps for Undo, in the open story.
 fn type_confirm_and_erase(tab: BrowserTab) {
   tab.type("Line 1", "hanota")
-  confirm(tab, 1, fire_at)
+  confirm(tab, 1, 1, fire_at)
   tab.press_in("Line 1", "end")
-  press_times(tab, "backspace", 6)
+  press_keys(tab, "backspace", times: 6)
 }
 
 test "a confirmation that was undone doesn't come back on a word that's typed" {
@@ -98,12 +76,11 @@ test "a confirmation that was undone doesn't come back on a word that's typed" {
   tab = open_page()
   pick(tab, "Stories", "New story")
   type_confirm_and_erase(tab)
-  press_times(tab, "ctrl+z", 3)
+  press_keys(tab, "ctrl+z", times: 3)
   type_keys(tab, "Omine luvelem hanota.")
   expect hanotas(tab) == ["{cook_past} (to choose)"]
   tab.click("Print")
-  tab.click("Copy as text")
-  expect (tab.copied() else "").contains("†")
+  expect copy_as_text(tab).contains("†")
   pick(tab, "Stories", "The dog and the fish")
   expect hanotas(tab, 2) == ["{cook_past} (to choose)"]
 }
@@ -112,8 +89,8 @@ test "Redo brings back a confirmation that was undone" {
   tab = open_page()
   pick(tab, "Stories", "New story")
   type_confirm_and_erase(tab)
-  press_times(tab, "ctrl+z", 3)
-  press_times(tab, "ctrl+shift+z", 2)
+  press_keys(tab, "ctrl+z", times: 3)
+  press_keys(tab, "ctrl+shift+z", times: 2)
   expect hanotas(tab) == ["{fire_at} (confirmed)"]
 }
 
@@ -123,7 +100,7 @@ test "a confirmation that was undone doesn't reach another story" {
   tab.type("Title", "A")
   pick(tab, "Stories", "New story")
   type_confirm_and_erase(tab)
-  press_times(tab, "ctrl+z", 4)
+  press_keys(tab, "ctrl+z", times: 4)
   type_keys(tab, "hanota")
   expect (tab.value("Title"), hanotas(tab)) == ("A", ["{cook_past} (to choose)"])
 }
@@ -155,7 +132,7 @@ test "wherever Undo and Redo leave the story, nothing that's then typed is confi
       tab.type("Line 1", start)
       tab.focus("Title")
       tab.type("Line 1", "{start}{rest}")
-      confirm(tab, if start == "" { 1 } else { 2 }, fire_at)
+      confirm(tab, 1, if start == "" { 1 } else { 2 }, fire_at)
       tab.type("Line 1", start)
       undo_and_redo(tab, way, undone, redone)
 
@@ -169,24 +146,24 @@ test "wherever Undo and Redo leave the story, nothing that's then typed is confi
 test "Undo and Redo forget an erased word, but not one that's run into its neighbor" {
   set_time_limit(120s)
   tab = open_new_story("hanota nomeli hanota")
-  confirm(tab, 1, fire_at)
-  confirm(tab, 3, cook_past)
+  confirm(tab, 1, 1, fire_at)
+  confirm(tab, 1, 3, cook_past)
   tab.press_in("Line 1", "home")
-  press_times(tab, "delete", 7)
-  press_times(tab, "right", 6)
+  press_keys(tab, "delete", times: 7)
+  press_keys(tab, "right", times: 6)
   tab.press("delete")
   undo_and_redo(tab, :keys, 1, 1)
   expect tab.value("Line 1") == "nomelihanota"
 
   tab.press("home")
-  press_times(tab, "right", 6)
+  press_keys(tab, "right", times: 6)
   type_keys(tab, " hanota ")
   expect hanotas(tab) == ["{cook_past} (to choose)", "{cook_past} (confirmed)"]
 }
 
 test "a Redo with nothing to redo doesn't forget an erased word" {
   tab = open_new_story("hanota")
-  confirm(tab, 1, fire_at)
+  confirm(tab, 1, 1, fire_at)
   tab.type("Line 1", "")
   tab.press("ctrl+shift+z")
   tab.type("Line 1", "hanota")
@@ -208,7 +185,7 @@ test "an erased word's reading doesn't reach the next story when another tab del
 
 test "an erased word is forgotten when another tab changes its line, even by a capital" {
   tab = open_new_story("omi hanota")
-  confirm(tab, 2, fire_at)
+  confirm(tab, 1, 2, fire_at)
   tab.press_in("Line 1", "end")
   tab.press("backspace")
   wait(1s)
@@ -222,11 +199,11 @@ test "an erased word is forgotten when another tab changes its line, even by a c
 test "a word keeps its reading when letters of several bytes are erased and typed in front of it" {
   set_time_limit(120s)
   tab = open_new_story("ŋeli hanotaŋo, ŋeli hanotaŋo")
-  confirm(tab, 2, "hano-ta-ŋo: fire-at-too")
-  confirm(tab, 4, "hano-ta-ŋo: cook-PAST-too")
+  confirm(tab, 1, 2, "hano-ta-ŋo: fire-at-too")
+  confirm(tab, 1, 4, "hano-ta-ŋo: cook-PAST-too")
   tab.press_in("Line 1", "home")
-  press_times(tab, "right", 20)
-  press_times(tab, "backspace", 20)
+  press_keys(tab, "right", times: 20)
+  press_keys(tab, "backspace", times: 20)
   tab.key_down("shift")
   tab.click("ŋ")
   tab.key_up("shift")

@@ -1,8 +1,8 @@
 // Every way to change the dictionary, and what it does to the stories that are saved.
 import test_tabs { BrowserTab, css, wait }
 import ./helpers {
-  choose_word, language_key, look_up, meanings, open_page, pick, saved_text, set_doubling, statuses,
-  story_key,
+  add_entry, choose_word, confirm, fire_at, language_key, look_up, meanings, move_group, open_page,
+  pick, saved_text, set_doubling, statuses, story_key,
 }
 
 with test_tabs
@@ -26,8 +26,8 @@ fn make(tab: BrowserTab, change: Change) {
   is_to_groups = change is :add_group | :move_group | :change_group | :delete_group | :require_group
   tab.click(if is_to_groups { "Part order" } else { "Dictionary" })
   match change {
-    :add_stem => add_entry(tab, "stem", "hanota", "noun")
-    :add_ending => add_entry(tab, "ending", "vami", "Case ending")
+    :add_stem => add_entry(tab, "stem", "hanota", "new", "noun")
+    :add_ending => add_entry(tab, "ending", "vami", "new", "Case ending")
     :change_entry => {
       _ = look_up(tab, "hano")
       tab.click("Change hano, fire")
@@ -50,10 +50,7 @@ fn make(tab: BrowserTab, change: Change) {
       tab.click("verbs")
       tab.click("Save")
     }
-    :move_group => {
-      tab.focus(css(".chain li:nth-child(6) button:first-of-type:not(.ghost)"))
-      for key in ["space", "up", "space"] { tab.press(key) }
-    }
+    :move_group => move_group(tab, "endings", 6, "up")
     :change_group => {
       tab.click("Change Case")
       tab.click("nouns")
@@ -63,7 +60,7 @@ fn make(tab: BrowserTab, change: Change) {
       tab.click("Change Case")
       tab.click("Delete, with 5 endings")
     }
-    :add_prefix => add_entry(tab, "prefix", "hano", "Person prefix")
+    :add_prefix => add_entry(tab, "prefix", "hano", "new", "Person prefix")
     :require_group => {
       tab.click("Change Person")
       tab.click("Required")
@@ -73,23 +70,10 @@ fn make(tab: BrowserTab, change: Change) {
   }
 }
 
-fn add_entry(tab: BrowserTab, thing: Str, form: Str, role: Str) {
-  tab.click("New {thing}")
-  tab.type("Spelling", form)
-  tab.type("Short meaning", "new")
-  tab.type("Type of {thing}", role)
-  tab.click("Save")
-}
-
 // Opens a story, and returns the key that it's saved under.
 fn open_story(tab: BrowserTab, title: Str) -> Text {
   pick(tab, "Stories", title)
   story_key(tab)
-}
-
-fn confirm_by_the_fire(tab: BrowserTab) {
-  choose_word(tab, 5, 3)
-  tab.click("Read as hano-ta: fire-at")
 }
 
 fn expect_still_confirmed(tab: BrowserTab) {
@@ -106,7 +90,7 @@ test "a change to the dictionary, and its Undo, leave every story byte for byte 
   keys = ["A long walk", "Waiting out the rain", "The dog and the fish"].map(
     title => open_story(tab, title)
   )
-  confirm_by_the_fire(tab)
+  confirm(tab, 5, 3, fire_at)
   stories = keys.map(key => saved_text(tab, key))
   language = saved_text(tab, language_key(tab))
 
@@ -123,7 +107,7 @@ test "a change to the dictionary, and its Undo, leave every story byte for byte 
 
 test "one tab's import and another's confirming, at the same moment, are both kept" {
   (writer, importer) = (open_page(), open_page())
-  confirm_by_the_fire(writer)
+  confirm(writer, 5, 3, fire_at)
   make(importer, :import_rows)
   wait(1s)
   importer.click("Story")
@@ -138,7 +122,7 @@ test "one tab's import and another's confirming, at the same moment, are both ke
 test "adding a part in place changes that word, and nothing else that's saved of the stories" {
   tab = open_page()
   (other, open) = (open_story(tab, "Waiting out the rain"), open_story(tab, "The dog and the fish"))
-  confirm_by_the_fire(tab)
+  confirm(tab, 5, 3, fire_at)
   before = [saved_text(tab, other), saved_text(tab, open)]
 
   choose_word(tab, 2, 3)

@@ -1,7 +1,7 @@
 import test_tabs { BrowserTab, css, role, wait }
 import ./helpers {
-  choose_word, delete_language, meanings, open_copy, open_page, pick, reload, reload_once_saved,
-  save_copy, sentences, start_language, story_key,
+  choose_word, confirm, delete_language, fire_at, meanings, open_copy, open_page, pick, reload,
+  reload_once_saved, save_copy, sentences, start_language, story_key,
 }
 import ./rules/copies
 import ./rules/languages { Language }
@@ -70,8 +70,7 @@ test "a deleted language's stories are erased from the browser" {
 
 test "a saved copy opens beside the language that it came from, with its confirmed readings" {
   tab = open_page()
-  choose_word(tab, 2, 3)
-  tab.click("Read as hano-ta: fire-at")
+  confirm(tab, 2, 3, fire_at)
   file = save_copy(tab)
   tab.type("Line 2", "Omi")
 

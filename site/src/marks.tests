@@ -2,8 +2,8 @@
 import json
 import test_tabs { BrowserTab, css, role, wait }
 import ./helpers {
-  choose_word, language_key, meanings, open_copy, open_page, pick, reload, reload_once_saved,
-  save_and_open_copy, saved_text, sentences, statuses,
+  choose_word, confirm, confirm_line, language_key, meanings, open_copy, open_new_story, open_page,
+  pick, reload, reload_once_saved, save_and_open_copy, saved_text, sentences, statuses,
 }
 
 with test_tabs
@@ -21,14 +21,8 @@ test "a word with a mark doesn't get the meaning of the word without it" {
   expect shown == ["sand", "water", "? egg walk PAST"]
 }
 
-fn confirm_line(tab: BrowserTab, line: Int) {
-  pick(tab, "More for line {line}", "Confirm the words with one reading")
-}
-
 test "speech in single quotes keeps its confirmed readings when it's split over two lines" {
-  tab = open_page()
-  pick(tab, "Stories", "New story")
-  tab.type("Line 1", "‘Yenpeya. Omi pela’ selata.")
+  tab = open_new_story("‘Yenpeya. Omi pela’ selata.")
   confirm_line(tab, 1)
   pick(tab, "More for line 1", "Split into sentences")
   expect sentences(tab) == ["‘Yenpeya.", "Omi pela’ selata."]
@@ -80,11 +74,9 @@ test "earlier work opens with every confirmed reading, and its other words follo
 
 test "in earlier work, a word is confirmed as it's shown, and only that is a step for Undo" {
   tab = open_earlier_records()
-  choose_word(tab, 2, 1)
-  tab.click("Read as omi: grandmother")
+  confirm(tab, 2, 1, "omi: grandmother")
   expect tab.is_disabled("Undo")
-  choose_word(tab, 2, 3)
-  tab.click("Read as 'ko: sand")
+  confirm(tab, 2, 3, "'ko: sand")
   expect statuses(tab, 2) == "confirmed one_reading confirmed"
   tab.click("Undo")
   expect_earlier_work(tab)

@@ -1,5 +1,5 @@
 import test_tabs { BrowserTab, css, role }
-import ./helpers { meanings, open_page }
+import ./helpers { meanings, move_group, open_page }
 
 with test_tabs
 
@@ -34,8 +34,7 @@ test "each group says where it goes, and lists its endings" {
 test "moving a group changes what can be built, but no confirmed word" {
   tab = open_order()
   expect (try_word(tab, "yendota"), try_word(tab, "yentado")) == ("walk away PAST", "")
-  tab.focus(css(".chain li:nth-child(6) button:first-of-type:not(.ghost)"))
-  for key in ["space", "up", "space"] { tab.press(key) }
+  move_group(tab, "endings", 6, "up")
   expect tab.texts(css("h3"))[6..8] == ["Time", "Direction"]
   expect (try_word(tab, "yendota"), try_word(tab, "yentado")) == ("", "walk PAST away")
 

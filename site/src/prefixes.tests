@@ -1,7 +1,7 @@
 import test_tabs { BrowserTab, css, role }
 import ./helpers {
-  choose_word, glosses, has_padlock, look_up, meanings, only_download, open_copy,
-  open_hano_language, open_northern, open_page, pick, row, start_language,
+  add_entry, choose_word, confirm_line, glosses, has_padlock, look_up, meanings, move_group,
+  only_download, open_copy, open_hano_language, open_northern, open_page, pick, row, start_language,
 }
 
 with test_tabs
@@ -22,14 +22,6 @@ test "a word's prefixes are shown before its stem, each with its meaning" {
 }
 
 fn chain(tab: BrowserTab) -> Text { tab.texts(css(".chain h3, .stem strong")).join(", ") }
-
-// Moves the group that's at this place in its side's list, counting from 1.
-fn move_group(tab: BrowserTab, side: Str, place: Int, keys: Str) {
-  tab.focus(
-    css("[aria-label='Groups of {side}'] li:nth-child({place}) button:first-of-type:not(.ghost)")
-  )
-  for key in "space {keys} space".words() { tab.press(key) }
-}
 
 test "prefix groups are above the stem, and no group moves across it" {
   tab = open_northern("ŋaniisata niŋaisata")
@@ -114,7 +106,7 @@ test "prefixes are imported, counted, explained in the key and exported" {
   expect tab.is_visible("8 stems, 5 prefixes and 5 endings")
 
   tab.click("Story")
-  pick(tab, "More for line 1", "Confirm the words with one reading")
+  confirm_line(tab, 1)
   tab.click("Print")
   expect tab.texts(css(".printed-line .form")) == ["wu-", "nome", "-li", "ta-", "yen", "-li"]
   expect tab.texts(css(".key dt, .key dd")) == ["we", "you and I"]
@@ -169,11 +161,7 @@ test "an earlier reading keeps its first part as its stem, until the prefix is c
   tab.click("verbs")
   tab.click("Save")
   tab.click("Dictionary")
-  tab.click("New prefix")
-  tab.type("Spelling", "ŋa")
-  tab.type("Short meaning", "I")
-  tab.type("Type of prefix", "Person prefix")
-  tab.click("Save")
+  add_entry(tab, "prefix", "ŋa", "I", "Person prefix")
   tab.click("Story")
   expect row(tab, 1, ".form") == "ŋa -yen -ta koko hano -ta" and has_padlock(tab, 1)
 

@@ -1,16 +1,11 @@
 import test_tabs { BrowserTab, css, wait }
-import ./helpers { choose_word, meanings, only_download, open_page }
+import ./helpers { confirm, copy_as_text, fire_at, meanings, only_download, open_page, printed }
 
 with test_tabs
 
-fn printed(tab: BrowserTab, line: Int, kind: Str) -> Text {
-  tab.texts(css(".printed-line:nth-of-type({line}) {kind}")).join(" ")
-}
-
 test "the printout has the story, its glosses and a key, and says that it's invented" {
   tab = open_page()
-  choose_word(tab, 5, 3)
-  tab.click("Read as hano-ta: fire-at")
+  confirm(tab, 5, 3, fire_at)
   tab.type("Notes", "For everyone")
   tab.click("Print")
   expect tab.texts(css(".printout header p")) == [
@@ -34,8 +29,7 @@ test "a reading copy leaves out the parts, and blank lines are never printed" {
   expect tab.texts(css(".count")) == ["1", "2", "3", "4", "5"]
   expect printed(tab, 4, "p") == "“Yenpeya!” pelava selata. “Come here!” said the two children."
   expect tab.count(css(".meaning")) == 0 and tab.count(css(".key")) == 0
-  tab.click("Copy as text")
-  expect (tab.copied() else "").contains("2   Omine luvelem hanota.\n    ‘Grandmother cooked")
+  expect copy_as_text(tab).contains("2   Omine luvelem hanota.\n    ‘Grandmother cooked")
 }
 
 // Each meaning starts where its part does, directly beneath it, and the parts take several rows.
@@ -98,8 +92,7 @@ test "a long story's lines are all aligned, checked and printed" {
     expect_aligned(tab, ".line:nth-child(39)")
   }
 
-  choose_word(tab, 40, 1)
-  tab.click("Read as hano-ta: fire-at")
+  confirm(tab, 40, 1, fire_at)
   expect meanings(tab, 40) == "fire at ?"
 
   tab.click("Line 1")

@@ -1,5 +1,5 @@
 import test_tabs { BrowserTab, css }
-import ./helpers { choose_word, glosses, has_padlock, meanings, open_northern, save_and_open_copy }
+import ./helpers { confirm, glosses, has_padlock, meanings, open_northern, save_and_open_copy }
 
 with test_tabs
 
@@ -12,8 +12,7 @@ fn tick_required(tab: BrowserTab, group: Str) {
 
 test "a required prefix rules out the readings without it, but for a confirmed one" {
   tab = open_northern("yenta hanota ŋahanota mofu mofuzuli yenta")
-  choose_word(tab, 1, 1)
-  tab.click("Read as yen-ta: walk-PAST")
+  confirm(tab, 1, 1, "yen-ta: walk-PAST")
   before = glosses(tab, 1)
   expect before[1] == "hano-ta: fire-at (to choose)"
 

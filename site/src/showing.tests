@@ -1,6 +1,6 @@
 // No claim says what a view draws, so these read the glosses back from each place that shows them.
-import test_tabs { BrowserTab, css }
-import ./helpers { meanings, open_page, row, statuses }
+import test_tabs { css }
+import ./helpers { copy_as_text, meanings, open_page, printed, row, statuses }
 
 with test_tabs
 
@@ -20,10 +20,6 @@ const unknown_words = [
   "zirabelonuashevikomarudelafisunokevalimoratesuzibanolukeveshomiradulapekosani",
 ]
 
-fn on_paper(tab: BrowserTab, kind: Str) -> Text {
-  tab.texts(css(".printed-line:first-of-type {kind}")).join(" ")
-}
-
 test "an unknown word has only a question mark, on the screen, on paper and in plain text" {
   word = each(unknown_words)
   spelling = word.lower_ascii()
@@ -36,11 +32,10 @@ test "an unknown word has only a question mark, on the screen, on paper and in p
     == "{spelling}: ? (unknown)"
 
   tab.click("Print")
-  expect on_paper(tab, ".form") == "dovu -ne {spelling} isa -ta"
-  expect on_paper(tab, ".meaning") == "dog DOER ? see PAST"
+  expect printed(tab, 1, ".form") == "dovu -ne {spelling} isa -ta"
+  expect printed(tab, 1, ".meaning") == "dog DOER ? see PAST"
 
-  tab.click("Copy as text")
-  block = (tab.copied() else "").split_text("\n\n").list()[1].lines()
+  block = copy_as_text(tab).split_text("\n\n").list()[1].lines()
   meaning_rows = block[1..block.size - 1].chunks(2).list().map(pair => Text(pair[1]))
   expect meaning_rows.join("").replace(" ", "") == "dog-DOER?see-PAST"
 }

@@ -1,12 +1,10 @@
 // Typing key by key, where it matters where the caret is.
-import test_tabs { BrowserTab }
-import ./helpers { choose_word, meanings, open_page, start_language, statuses }
+import test_tabs
+import ./helpers {
+  confirm, cook_past, fire_at, meanings, open_page, press_keys, start_language, statuses,
+}
 
 with test_tabs
-
-fn press_each(tab: BrowserTab, keys: Str) {
-  for key in keys.words() { tab.press(key) }
-}
 
 test "a letter's button types at the caret" {
   tab = open_page()
@@ -33,12 +31,10 @@ test "a new language has buttons for its letters in the dictionary too" {
 test "of two identical words, the one that isn't deleted keeps its reading" {
   tab = open_page()
   tab.type("Line 2", "hano hano")
-  choose_word(tab, 2, 1)
-  tab.click("Read as hano: cook")
-  choose_word(tab, 2, 2)
-  tab.click("Read as hano: fire")
+  confirm(tab, 2, 1, "hano: cook")
+  confirm(tab, 2, 2, "hano: fire")
   tab.press_in("Line 2", "home")
-  press_each(tab, "delete delete delete delete delete o m i space")
+  press_keys(tab, "delete delete delete delete delete o m i space")
   expect (tab.value("Line 2"), meanings(tab, 2)) == ("omi hano", "grandmother fire")
   expect statuses(tab, 2) == "one_reading confirmed"
 }
@@ -46,7 +42,7 @@ test "of two identical words, the one that isn't deleted keeps its reading" {
 test "Shift and Enter break a line in two" {
   tab = open_page()
   tab.press_in("Line 1", "home")
-  press_each(tab, "right right right shift+enter")
+  press_keys(tab, "right right right shift+enter")
   expect (tab.value("Line 1"), tab.value("Line 2")) == ("Omi", "pelavami sefasu yendota.")
   expect statuses(tab, 2) == "confirmed confirmed confirmed"
 
@@ -57,31 +53,28 @@ test "Shift and Enter break a line in two" {
 test "typing goes on from the place where a line was broken" {
   tab = open_page()
   tab.press_in("Line 1", "home")
-  press_each(tab, "right right right shift+enter k o space")
+  press_keys(tab, "right right right shift+enter k o space")
   expect tab.value("Line 2") == "ko pelavami sefasu yendota."
 }
 
 test "two identical words keep their own readings when the line is selected and typed again" {
   tab = open_page()
   tab.type("Line 2", "hanota hanota")
-  choose_word(tab, 2, 1)
-  tab.click("Read as hano-ta: fire-at")
-  choose_word(tab, 2, 2)
-  tab.click("Read as hano-ta: cook-PAST")
+  confirm(tab, 2, 1, fire_at)
+  confirm(tab, 2, 2, cook_past)
   tab.press_in("Line 2", "ctrl+a")
-  press_each(tab, "h a n o t a")
+  press_keys(tab, "h a n o t a")
   expect (tab.value("Line 2"), statuses(tab, 2)) == ("hanota", "to_choose")
-  press_each(tab, "space h a n o t a")
+  press_keys(tab, "space h a n o t a")
   expect (meanings(tab, 2), statuses(tab, 2)) == ("fire at cook PAST", "confirmed confirmed")
 }
 
 test "a reading that Undo has brought back isn't also given to the next twin that's typed" {
   tab = open_page()
   tab.type("Line 2", "hano")
-  choose_word(tab, 2, 1)
-  tab.click("Read as hano: fire")
+  confirm(tab, 2, 1, "hano: fire")
   tab.press_in("Line 2", "end")
-  press_each(tab, "backspace ctrl+z end space h a n o")
+  press_keys(tab, "backspace ctrl+z end space h a n o")
   expect (tab.value("Line 2"), statuses(tab, 2)) == ("hano hano", "confirmed to_choose")
 }
 
@@ -127,7 +120,7 @@ test "a letter's button that's pressed by the keyboard types into the sentence" 
   // The click moves this test to Chromium. The simulated browser can't give these buttons the
   // focus.
   tab.click("ŋ")
-  press_each(tab, "tab tab tab tab enter")
+  press_keys(tab, "tab tab tab tab enter")
   expect tab.value("Line 1") == "omiŋŋ" and tab.is_focused("Line 1")
 }
 
@@ -139,7 +132,7 @@ test "wherever rows are pasted, the translation stays with its sentence and the 
     for pasted in ["ko\nko ", "omi\n\nko\nko"] {
       tab.type("Line 1", sentence)
       tab.press("home")
-      for _ in 0..caret { tab.press("right") }
+      press_keys(tab, "right", times: caret)
       tab.paste("Line 1", pasted)
       tab.press("x")
 

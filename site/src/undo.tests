@@ -1,5 +1,8 @@
 import test_tabs { BrowserTab, wait }
-import ./helpers { choose_word, delete_story, meanings, open_page, pick, sentences, statuses }
+import ./helpers {
+  choose_word, confirm, delete_story, meanings, open_new_story, open_page, pick, press_keys,
+  sentences, statuses, type_keys,
+}
 
 with test_tabs
 
@@ -7,7 +10,7 @@ test "a burst of typing is one step, and undoing it brings back the confirmed re
   tab = open_page()
   expect tab.is_disabled("Undo") and tab.is_disabled("Redo")
   tab.press_in("Line 1", "ctrl+a")
-  for key in ["P", "e", "l", "a"] { tab.press(key) }
+  type_keys(tab, "Pela")
   tab.click("Undo")
   expect statuses(tab, 1) == "confirmed confirmed confirmed confirmed" and tab.is_disabled("Undo")
   tab.click("Redo")
@@ -28,8 +31,7 @@ test "adding a part and confirming its word are undone together" {
 
 test "a press that changes nothing isn't a step" {
   tab = open_page()
-  choose_word(tab, 1, 1)
-  tab.click("Read as omi: grandmother")
+  confirm(tab, 1, 1, "omi: grandmother")
   expect tab.is_disabled("Undo")
 }
 
@@ -94,7 +96,7 @@ test "every way to undo goes back through the same stories, and skips nothing th
     tab.press_in(field, "ctrl+end")
     for keys in ["space k o", "backspace backspace a", "ctrl+a o m i"] {
       earlier.push(story(tab))
-      for key in keys.words() { tab.press(key) }
+      press_keys(tab, keys)
     }
 
     for expected in earlier.reversed() {
@@ -122,14 +124,12 @@ test "Ctrl+Z in the form for adding parts doesn't reach into the story" {
   tab.press("x")
   choose_word(tab, 1, 1)
   tab.press_in("Meaning of x", "k")
-  for _ in 0..2 { tab.press("ctrl+z") }
+  press_keys(tab, "ctrl+z", times: 2)
   expect (tab.value("Line 1"), tab.value("Meaning of x")) == ("x", "")
 }
 
 test "Ctrl+Y in a line brings back what Ctrl+Z took out of it" {
-  tab = open_page()
-  pick(tab, "Stories", "New story")
-  tab.type("Line 1", "omi")
+  tab = open_new_story("omi")
   tab.press("ctrl+z")
   expect tab.value("Line 1") == "" and tab.is_focused("Line 1")
   tab.press("ctrl+y")

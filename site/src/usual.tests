@@ -1,26 +1,18 @@
 // Which reading an unconfirmed word shows, once others of its spelling have been confirmed.
 import test_tabs { BrowserTab, css, wait }
 import ./helpers {
-  add_hano_language, choose_word, delete_story, meanings, open_hano_language, open_page, pick,
-  progress, reload_once_saved, save_and_open_copy, statuses,
+  add_hano_language, choose_word, confirm, confirm_line, cook_past, copy_as_text, delete_story,
+  fire_at, meanings, open_hano_language, open_page, pick, progress, reload_once_saved,
+  save_and_open_copy, statuses,
 }
 
 with test_tabs
-
-const cook = "hano-ta: cook-PAST"
-const fire = "hano-ta: fire-at"
-
-// The word is on the first line.
-fn confirm(tab: BrowserTab, word: Int, reading: Str) {
-  choose_word(tab, 1, word)
-  tab.click("Read as {reading}")
-}
 
 // Story A has cook-PAST twice and fire-at once. Story B is open, and has nothing confirmed.
 fn open_two_stories() -> BrowserTab {
   tab = open_hano_language("hanota hanota hanota")
   tab.type("Title", "A")
-  for at, reading in [cook, cook, fire] { confirm(tab, at + 1, reading) }
+  for at, reading in [cook_past, cook_past, fire_at] { confirm(tab, 1, at + 1, reading) }
   pick(tab, "Stories", "New story")
   tab.type("Title", "B")
   tab.type("Line 1", "“Hanota!” kota")
@@ -38,7 +30,7 @@ fn meanings_in(tab: BrowserTab, story: Str) -> Text {
 test "a word follows the one that's confirmed, and is still to choose" {
   tab = open_hano_language("hanota kovasu hanota")
   expect meanings(tab, 1) == "fire at camp to fire at"
-  confirm(tab, 1, cook)
+  confirm(tab, 1, 1, cook_past)
   expect meanings(tab, 1) == "cook PAST camp to cook PAST"
   expect tab.texts(css(".word:nth-child(3) .marker")) == ["2"]
   expect progress(tab) == "1 confirmed, 0 one reading, 2 to choose, 0 unknown"
@@ -56,8 +48,7 @@ fn expect_b_to_follow_a(tab: BrowserTab) {
   tab.click("Print")
   expect tab.texts(css(".printed-word .typed")) == ["“Hanota!”†", "kota"]
   expect tab.texts(css(".printed-word .meaning")) == ["cook", "PAST", "stone", "at"]
-  tab.click("Copy as text")
-  expect (tab.copied() else "").lines()[3..6]
+  expect copy_as_text(tab).lines()[3..6]
     == ["1   “Hanota!” kota", "    hano-ta     ko   -ta", "    cook-PAST†  stone-at"]
   tab.click("Story")
 }
@@ -79,10 +70,11 @@ test "the panel counts a reading as it's chosen, and nothing in it moves" {
   expect panel(tab) == "fire at cook PAST"
   places = tab.bounding_boxes(css(".choice"))
 
-  tab.click("Read as {cook}")
+  tab.click("Read as {cook_past}")
   expect panel(tab) == "fire at cook PAST Confirmed once"
-  expect tab.attribute("Read as {cook}", "aria-description") == "verb + Time ending. Confirmed once"
-  tab.click("Read as {fire}")
+  expect tab.attribute("Read as {cook_past}", "aria-description")
+    == "verb + Time ending. Confirmed once"
+  tab.click("Read as {fire_at}")
   expect panel(tab) == "fire at Confirmed once cook PAST"
   expect tab.bounding_boxes(css(".choice")) == places
 }
@@ -119,7 +111,7 @@ test "the words follow when one is unconfirmed, when a story is deleted, and aft
 
 test "the words follow when a confirmed word is erased, or its line is deleted" {
   tab = open_hano_language("hanota")
-  confirm(tab, 1, cook)
+  confirm(tab, 1, 1, cook_past)
   tab.click("Add a line")
   tab.type("Line 2", "hanota")
   expect meanings(tab, 2) == "cook PAST"
@@ -136,7 +128,7 @@ test "the words follow when a confirmed word is erased, or its line is deleted" 
 
 test "the usual reading confirms nothing, and doesn't reach Try a word or another language" {
   tab = open_two_stories()
-  pick(tab, "More for line 1", "Confirm the words with one reading")
+  confirm_line(tab, 1)
   expect (meanings(tab, 1), statuses(tab, 1)) == ("cook PAST stone at", "to_choose confirmed")
 
   tab.click("Part order")
@@ -151,14 +143,14 @@ test "the usual reading confirms nothing, and doesn't reach Try a word or anothe
 
 test "only a word of the same spelling follows, and a hyphen makes another" {
   tab = open_hano_language("kovasu kovasu kovata kova-su")
-  confirm(tab, 1, "ko-va-su: stone-two-to")
+  confirm(tab, 1, 1, "ko-va-su: stone-two-to")
   expect meanings(tab, 1) == "stone two to stone two to camp at camp to"
   expect statuses(tab, 1) == "confirmed to_choose to_choose to_choose"
 }
 
 test "what two tabs confirm at once in their own stories counts in both" {
   first = open_hano_language("hanota hanota hanota")
-  confirm(first, 1, fire)
+  confirm(first, 1, 1, fire_at)
   wait(1s)
   second = open_page()
   pick(second, "Stories", "New story")
@@ -166,8 +158,8 @@ test "what two tabs confirm at once in their own stories counts in both" {
   wait(1s)
 
   // Either of these alone would only make a tie.
-  confirm(first, 2, cook)
-  confirm(second, 1, cook)
+  confirm(first, 1, 2, cook_past)
+  confirm(second, 1, 1, cook_past)
   wait(1s)
   expect meanings(first, 1) == "fire at cook PAST cook PAST"
   expect meanings(second, 1) == "cook PAST cook PAST"
