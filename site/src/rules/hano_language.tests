@@ -1,6 +1,6 @@
 // A small invented language in which hanota, kovata and kovasu each have two readings.
 import ./dictionary { Dictionary, Group }
-import ./northern { entry }
+import ./helpers { entry }
 
 pub fn hano_dictionary() -> Dictionary {
   var built = Dictionary {

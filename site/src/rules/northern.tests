@@ -1,8 +1,6 @@
 // An invented language with prefixes, for tests to start from.
-import ./dictionary { Dictionary, Entry, Group, Role }
-import ./parts { Form, Meaning, Part }
-
-pub fn entry(form: Form, meaning: Meaning, role: Role) -> Entry { Entry { form, meaning, role } }
+import ./dictionary { Dictionary, Group }
+import ./helpers { entry }
 
 pub fn northern() -> Dictionary {
   var built = Dictionary {
@@ -36,9 +34,4 @@ pub fn northern() -> Dictionary {
   built.doubling[:noun] = "MANY"
   built.doubling[:verb] = "KEEP.ON"
   built
-}
-
-// As in I-walk~KEEP.ON-PAST.
-pub fn glossed(reading: [Part]) -> Text {
-  reading.map(part => part.job.mark(part.label())).join("")
 }

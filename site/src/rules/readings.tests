@@ -1,5 +1,6 @@
 import ./dictionary { Entry, Side }
-import ./northern { entry, glossed, northern }
+import ./helpers { entry, glossed }
+import ./northern { northern }
 import ./parts { Meaning }
 import ./sample
 

@@ -1,8 +1,8 @@
 import ./dictionary { Dictionary, Entry }
 import ./glossed_story { gloss_story }
 import ./hano_language { hano_dictionary }
+import ./helpers { entry, glossed }
 import ./lines { Line }
-import ./northern { entry, glossed }
 import ./parts { Meaning, Part }
 import ./words { Word }
 

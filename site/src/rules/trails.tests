@@ -1,252 +1,130 @@
-// A model of a text field that knows which word each letter was typed in.
+// Edits to a line, and which reading each word is left with. trails_model.tests tries many more.
+import ./helpers { confirmed_line, meanings_in }
 import ./lines { Line }
 import ./marks { Marks }
-import ./parts { Meaning, Part }
 
-// `owner` is the word that the letter was in at first. It's none for one that's typed later, which
-// has a `serial` to tell it from the others.
-data Letter { char: Char, owner: Int? = none, serial: Int = 0 }
-data Field { line: Line, trail: Trail, letters: List<Letter>, caret: Int = 0, serial: Int = 0 }
-
-// Each word is confirmed with its own position as its meaning, unless it's one of `left_open`.
-fn Field.new(spellings: [Str], left_open: [Int] = []) -> Field {
-  var letters = List<Letter>()
-  for at, spelling in spellings {
-    if at > 0 { letters.push(Letter { char: ' ' }) }
-    for char in spelling.chars { letters.push(Letter { char, owner: at }) }
-  }
-
-  var field = Field { line: Line { id: 1 }, trail: Trail(), letters, caret: letters.size }
-  field.send()
-  for at, edit word in field.line.words {
-    meaning = Meaning.of("{at}") else panic("a number can be a meaning")
-    if not left_open.has(at) {
-      word.confirm([Part { form: word.spelling, meaning, job: :stem }])
-    }
-  }
-
-  field.trail = Trail()
-  field
+// Types `text`, whose "|" stands for the caret.
+fn type_into(edit line: Line, text: Str, edit trail: Trail) {
+  line.retype(text.replace("|", ""), text.find('|') else text.size, Marks {}, edit trail)
 }
 
-fn Field.send(edit self, typed: Str = "") {
-  @line.retype(
-    @letters.map(letter => "{letter.char}").join(""),
-    @caret,
-    Marks {},
-    edit @trail,
-    typed,
-  )
+fn after_edits(take line: Line, edits: [Str]) -> Text {
+  var trail = Trail()
+  for text in edits { type_into(edit line, text, edit trail) }
+  meanings_in(line)
 }
 
-fn Field.erase(edit self, start: Int, end: Int) {
-  @letters.remove_range(start, end)
-  @caret = start
-  @send()
+test "readings stay with their words as others come and go" {
+  line = confirmed_line("omi hano luve", ["gran", "cook", "fish"])
+  expect after_edits(line, ["pela |omi hano luve"]) == ". gran cook fish"
+  expect after_edits(line, ["omi |luve"]) == "gran fish"
+  expect after_edits(line, ["“Omi, HANO luve!”|"]) == "gran cook fish"
 }
 
-// The first key replaces the `selected` letters that follow the caret.
-fn Field.type(edit self, text: Str, selected: Int = 0) {
-  for at, char in text.char_list() {
-    @paste("{char}", if at == 0 { selected } else { 0 })
-  }
+test "a word that's respelled is no longer confirmed, until the slip is mended" {
+  line = confirmed_line("omi hano", ["gran", "cook"])
+  expect after_edits(line, ["omix| hano"]) == ". cook"
+  expect after_edits(line, ["omix| hano", "omi| hano"]) == "gran cook"
 }
 
-fn Field.paste(edit self, text: Str, selected: Int) {
-  @letters.remove_range(@caret, @caret + selected)
-  for char in text.chars {
-    @serial += 1
-    @letters.insert(@caret, Letter { char, serial: @serial })
-    @caret += 1
-  }
-
-  @send(text)
+test "a word keeps its reading when it's cut and pasted" {
+  line = confirmed_line("omi hano", ["gran", "cook"])
+  expect after_edits(line, ["|hano", "hano omi|"]) == "cook gran"
 }
 
-fn Field.words(self) -> List<List<Letter>> {
-  var words: List<List<Letter>> = [[]]
-  for letter in @letters {
-    if letter.char == ' ' { words.push([]) } else { words[words.size - 1].push(letter) }
-  }
-
-  words.filter(word => not word.is_empty())
+test "the caret says which of two identical words was deleted" {
+  line = confirmed_line("hano hano", ["cook", "fire"])
+  expect after_edits(line, ["|hano"]) == "fire"
+  expect after_edits(line, ["hano|"]) == "cook"
 }
 
-// Whose reading each word has now.
-fn Field.readings(self) -> List<Int?> {
-  @line.words.map(word => (try word.confirmed)[0].label().to_int())
+test "a word that's typed in front of its twin doesn't take the twin's reading" {
+  expect after_edits(confirmed_line("ko", ["stone"]), ["k|ko", "ko|ko", "ko |ko"]) == ". stone"
 }
 
-// On its way to being typed, each of these is spelled as the one before it.
-const vocabulary = ["k", "ko", "kova"]
-type Erasing = select | backspace | delete
-
-test "a line that's erased and typed again has every reading on the word that it was on" {
-  for code in 0..vocabulary.size.pow(4) {
-    spellings = [0, 1, 2, 3].map(at => vocabulary[code / vocabulary.size.pow(at) % vocabulary.size])
-    text = spellings.join(" ")
-    for left_open in -1..spellings.size {
-      for erasing in Erasing.all {
-        var field = Field(spellings, [left_open])
-        before = copy field.line
-        while erasing != :select and not field.letters.is_empty() {
-          start = if erasing == :delete { 0 } else { field.letters.size - 1 }
-          field.erase(start, start + 1)
-        }
-
-        field.caret = 0
-        field.type(text, selected: field.letters.size)
-        expect field.line == before
-      }
-    }
-  }
+test "twins keep their own readings when the whole line is pasted over" {
+  line = confirmed_line("omi ko ko ko", [".", "stone", ".", "seed"])
+  expect after_edits(line, ["pela ko ko ko sefa|"]) == ". stone . seed ."
 }
 
-type Choice = Int where 0 <= it < vocabulary.size
-type Slip = stray_letter | stray_space | lost_letter
-
-test "a slip that's mended at once moves no reading" (
-  choices: List<Choice>,
-  place: u8,
-  slip: Slip,
-) {
-  var field = Field(["ko"] + choices.first_items(6).map(choice => vocabulary[choice]))
-  before = copy field.line
-  at = Int(place) % field.letters.size
-  field.caret = at
-  if slip == :lost_letter {
-    lost = field.letters[at].char
-    field.erase(at, at + 1)
-    field.type("{lost}")
-  } else {
-    field.type(if slip == :stray_letter { "o" } else { " " })
-    field.erase(at, at + 1)
-  }
-
-  expect field.line == before
+// The line after each key that's pressed to type this text into an empty one.
+fn key_by_key(text: Str) -> List<Text> {
+  List.filled_by(text.size, at => "{text.first_bytes(at + 1)}|")
 }
 
-// The words that have just the letters and the spaces around them that they had at first.
-fn Field.untouched(self, spellings: [Str]) -> List<Int?> {
-  @words().map(word => {
-    owner = try word[0].owner
-    if word.size == spellings[owner].size and word.all(it => it.owner == owner) {
-      owner
-    } else {
-      none
-    }
-  })
+fn after_typing(take line: Line, edits: [Text]) -> Text {
+  after_edits(line, edits.map(text => text[..]))
 }
 
-type Key = k | o | space | backspace
-data Press { place: u8, key: Key }
-
-test "whatever is typed around it, a word keeps its own reading, and no other word has that" (
-  choices: List<Choice>,
-  presses: List<Press>,
-) {
-  spellings = choices.first_items(6).map(choice => vocabulary[choice])
-  var field = Field(spellings), undisturbed = Set.of(List.filled_by(spellings.size, at => at))
-  for press in presses {
-    field.caret = Int(press.place) % (field.letters.size + 1)
-    match press.key {
-      :backspace => if field.caret > 0 { field.erase(field.caret - 1, field.caret) }
-      :space => field.type(" ")
-      :k | :o => field.type(press.key.name)
-    }
-
-    (owners, readings) = (field.untouched(spellings), field.readings())
-    undisturbed = Set.of(owners.filter_map(owner => owner).filter(owner => undisturbed.has(owner)))
-    for at, reading in readings {
-      if owners[at] is some(owner) and undisturbed.has(owner) { expect reading == owner }
-      if reading is not none { expect readings.count(other => other == reading) == 1 }
-    }
-  }
+test "twins keep their own readings when the whole line is typed again" {
+  line = confirmed_line("hanota hanota", ["fire", "cook"])
+  expect after_typing(line, key_by_key("hanota hanota")) == "fire cook"
+  expect after_typing(line, key_by_key("omi hanota ko hanota")) == ". fire . cook"
 }
 
-type Way = backspace | delete | cut | type_over | paste_over
-
-// Takes out `size` letters from `start`, and puts `text` there. It calls `check` after each key.
-fn Field.change(edit self, start: Int, size: Int, text: Str, way: Way, check: fn(Field)) {
-  @caret = start
-  if way is :backspace | :delete {
-    for left in reverse 0..size {
-      at = if way == :delete { start } else { start + left }
-      @erase(at, at + 1)
-      check(self)
-    }
-  } else if way == :cut or text.is_empty() {
-    @erase(start, start + size)
-    check(self)
-  }
-
-  pieces = if way == :paste_over { [Text(text)] } else { text.char_list().map(char => "{char}") }
-  for at, piece in pieces {
-    if piece.is_empty() { continue }
-    @paste(piece, if at == 0 and way is :type_over | :paste_over { size } else { 0 })
-    check(self)
-  }
+test "one of two different twins isn't confirmed, since it might be either" {
+  line = confirmed_line("hanota hanota", each(["fire", "cook"], ["fire", "."], [".", "cook"]))
+  expect after_typing(line, key_by_key("omi hanota")) == ". ."
 }
 
-// The reading that each run of letters has to have, whenever it stands alone.
-type Owed = Map<List<Letter>, Int?>
-
-fn Field.owed(self) -> Owed {
-  var owed = Owed()
-  for at, word in @words() { owed[word] = @readings()[at] }
-  owed
+test "one of two twins that were read alike gets their reading" {
+  line = confirmed_line("hanota hanota", ["fire", "fire"])
+  expect after_typing(line, key_by_key("omi hanota")) == ". fire"
 }
 
-fn expect_own_readings(field: Field, owed: Owed) {
-  readings = field.readings()
-  for at, word in field.words() {
-    if owed.get(word) is some(own) { expect readings[at] == own }
-    reading = readings[at] else continue
-    expect readings.count(other => other == reading) == 1
-
-    // What's left of a word that stood in the line never has another word's reading.
-    expect word.all(letter => letter.owner is none or letter.owner == reading)
-  }
+test "twins that are both respelled are mended in either order" {
+  line = confirmed_line("ko ko", ["stone", "seed"])
+  expect after_edits(line, ["kox| ko", "kox kox|", "kox ko|"]) == ". seed"
+  expect after_edits(line, ["kox| ko", "kox kox|", "ko| kox"]) == "stone ."
 }
 
-test "however a stretch of a line is replaced, each word with all its letters is as it was" {
-  set_time_limit(120s)
-  way = each(Way.all)
-  for code in 0..vocabulary.size.pow(3) {
-    spellings = [0, 1, 2].map(at => vocabulary[code / vocabulary.size.pow(at) % vocabulary.size])
-    first = Field(spellings, [code % 4])
-    for end in 0..=first.letters.size {
-      for start in 0..=end {
-        for text in ["", " ko ", "ko k"] {
-          var field = copy first
-          field.change(start, end - start, text, way, now => expect_own_readings(now, first.owed()))
-        }
-      }
-    }
-  }
+test "a twin that's typed later doesn't take the reading of one that's deleted" {
+  line = confirmed_line("ko", ["stone"])
+  expect after_edits(line, ["ko ko|", "|ko"]) == "."
+  expect after_edits(line, ["ko |ko", "k|", "ko|", "ko k|", "ko ko|"]) == ". stone"
 }
 
-const phrases = ["", " ", "k", "o", "va", "ko ", " ko", "ko k", " kova "]
-type Phrase = Int where 0 <= it < phrases.size
-data Change { place: u8, size: u8, phrase: Phrase, way: Way }
+test "a twin that's typed later stays unconfirmed when it's joined to the one that's deleted" {
+  edits = ["ko ko|", "ko ko omi|", "ko|ko omi", "k|ko omi", "|ko omi"]
+  expect after_edits(confirmed_line("ko", ["stone"]), edits) == ". ."
+}
 
-test "through any changes, a word is as it was whenever it stands alone with all its letters" (
-  choices: [Choice; 4],
-  left_open: Choice,
-  changes: List<Change>,
-) {
-  var field = Field(choices.map(choice => vocabulary[choice]), [left_open])
-  var owed = field.owed()
-  for Change { place, size, phrase, way } in changes {
-    start = Int(place) % (field.letters.size + 1)
-    erased = Int(size) % (min(6, field.letters.size - start) + 1)
-    field.change(start, erased, phrases[phrase], way, now => expect_own_readings(now, owed))
+test "a twin that's pasted in front doesn't take the reading of a word that the paste runs into" {
+  expect after_edits(confirmed_line("ko", ["stone"]), ["ko omi|ko", "ko omi |ko"]) == ". . stone"
+}
 
-    // A word that has been typed again counts too, once a space has been put after it.
-    if phrases[phrase].ends_with(" ") {
-      for word, reading in field.owed() {
-        if reading is not none and word.all(letter => letter.owner is none) { owed[word] = reading }
-      }
-    }
-  }
+test "a word that stood in the line isn't respelled into the reading of one that's deleted" {
+  expect after_edits(confirmed_line("ko kova", ["stone", "."]), ["|kova", "kov|", "ko|"]) == "."
+}
+
+test "a word doesn't take the reading of another whose last letters are left against it" {
+  line = confirmed_line("ko kova", ["stone", "camp"])
+  expect after_edits(line, ["ko|kova", "ko|ova", "ko|va"]) == "."
+}
+
+test "a word that's made of the halves of two twins is only confirmed if they were read alike" {
+  (second, expected) = each(("stone", "stone"), ("seed", "."))
+  expect after_edits(confirmed_line("ko ko", ["stone", second]), ["k|o"]) == expected
+}
+
+test "a twin that's typed over gets its own reading, though the other has been deleted" {
+  line = confirmed_line("ko omi ko", ["stone", ".", "seed"])
+  expect after_edits(line, ["|omi ko", "omi x|", "omi k|", "omi ko|"]) == ". seed"
+}
+
+test "a word doesn't keep a reading that it only had on its way to being typed" {
+  line = confirmed_line("ko-va ko", ["camp", "stone"])
+  expect after_typing(line, ["|"] + key_by_key("ko-va ko")) == "camp stone"
+}
+
+test "once the erased words are forgotten, a twin that was waiting takes no other reading" {
+  var line = confirmed_line("ko ko omi ko", ["stone", "seed", ".", "egg"]), trail = Trail()
+  for text in ["|omi ko", "ko |omi ko"] { type_into(edit line, text, edit trail) }
+  trail.forget_erased()
+  type_into(edit line, "ko omi|", edit trail)
+  expect meanings_in(line) == ". ."
+}
+
+test "a word that's pasted twice at once isn't confirmed in either place" {
+  expect after_edits(confirmed_line("ko omi", ["stone", "."]), ["|omi", "omi ko ko|"]) == ". . ."
 }
