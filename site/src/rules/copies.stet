@@ -27,12 +27,12 @@ pub fn read_file(text: Str) -> SavedCopy? {
   marks = saved.language.marks_for(saved.stories)
   SavedCopy {
     language: Language { ..saved.language, marks },
-    stories: saved.stories.map(story => mended(story, marks)),
+    stories: saved.stories.map(story => ready_to_open(story, marks)),
   }
 }
 
 // A line that has been edited by hand in the file is taken as if it had been retyped.
-fn mended(take story: Story, marks: Marks) -> Story {
+fn ready_to_open(take story: Story, marks: Marks) -> Story {
   if story.lines.is_empty() { story.lines.push(Line { id: 1 }) }
   for at, edit line in story.lines {
     var trail = Trail()

@@ -95,7 +95,7 @@ pub fn Entry.is_stem(self) -> Bool { @role is :stem(_) }
 
 pub fn Entry.part(self) -> Part { Part { form: @form, meaning: @meaning, job: @role.job() } }
 
-pub fn Entry.headword(self) -> Text { @role.job().mark(@form) }
+pub fn Entry.headword(self) -> Text { @role.job().with_sign(@form) }
 
 pub fn Dictionary.entries(self) -> List<Entry> {
   @stems.keys().flat_map(form => @stems_spelled(form)) + @affixes()

@@ -30,7 +30,7 @@ fn Draft.forms(self) -> List<Form> { @pieces.map(piece => piece.form) }
 
 pub fn Draft.cuts(self) -> List<Int> { cuts_between(@forms(), @spelling) }
 
-// Where the stem is among the pieces. That's the first, until a person marks another.
+// Where the stem is among the pieces. That's the first, until a person chooses another.
 fn Draft.stem(self) -> Int { @pieces.find_where(piece => piece.job == :stem) else 0 }
 
 fn Draft.has_copy(self) -> Bool { @pieces.any(piece => piece.job == :stem_copy) }
@@ -46,7 +46,7 @@ pub fn Draft.toggle_cut(edit self, start: Int, dictionary: Dictionary) {
   @split_into(segments_around(forms, stem, has_copy), dictionary)
 }
 
-pub fn Draft.mark_stem(edit self, at: Int, dictionary: Dictionary) {
+pub fn Draft.choose_stem(edit self, at: Int, dictionary: Dictionary) {
   @split_into(segments_around(@forms(), at, @has_copy() and at == @stem()), dictionary)
 }
 
@@ -55,7 +55,7 @@ pub fn Draft.can_be_copy(self, at: Int) -> Bool {
   at == @stem() + 1 and @pieces[at].form == @pieces[@stem()].form
 }
 
-pub fn Draft.mark_copy(edit self, has_copy: Bool, dictionary: Dictionary) {
+pub fn Draft.set_has_copy(edit self, has_copy: Bool, dictionary: Dictionary) {
   @split_into(segments_around(@forms(), @stem(), has_copy), dictionary)
 }
 

@@ -37,26 +37,26 @@ test "a draft says when its endings couldn't follow its stem" {
   expect not draft.is_out_of_order(sovemi)
 }
 
-fn Draft.marked(self) -> Text {
-  @pieces.map(piece => "{piece.job.mark(piece.form)}={piece.meaning}").join(" ")
+fn Draft.with_signs(self) -> Text {
+  @pieces.map(piece => "{piece.job.with_sign(piece.form)}={piece.meaning}").join(" ")
 }
 
 test "the stem stays with its first letter when the word is cut again" {
   var draft = Draft(Word("ta-ziraxi"), northern())
-  draft.mark_stem(1, northern())
+  draft.choose_stem(1, northern())
   draft.toggle_cut(7, northern())
-  expect draft.marked() == "ta-=they zira= -xi="
+  expect draft.with_signs() == "ta-=they zira= -xi="
   draft.toggle_cut(1, northern())
-  expect draft.marked() == "t-= a-= zira= -xi="
+  expect draft.with_signs() == "t-= a-= zira= -xi="
   draft.toggle_cut(2, northern())
-  expect draft.marked() == "t-= a-zira= -xi="
+  expect draft.with_signs() == "t-= a-zira= -xi="
 }
 
 test "a copy adds no entry, and only has a meaning once its stem's kind is known" {
   var draft = Draft(Word("zira-zira"), northern())
-  draft.mark_copy(true, northern())
+  draft.set_has_copy(true, northern())
   draft.explain(0, "snatch", none, northern())
-  expect draft.marked() == "zira=snatch ~zira="
+  expect draft.with_signs() == "zira=snatch ~zira="
   for (kind, meaning) in [(Kind.noun, "MANY"), (Kind.other, ""), (Kind.verb, "KEEP.ON")] {
     draft.explain(0, "snatch", :stem(kind), northern())
     expect draft.pieces[1].meaning == meaning
@@ -69,7 +69,7 @@ test "a copy adds no entry, and only has a meaning once its stem's kind is known
   // What a person types for the copy stays, though the dictionary wouldn't give it.
   draft.explain(1, "again", none, northern())
   draft.explain(0, "thief", :stem(:noun), northern())
-  expect draft.marked() == "zira=thief ~zira=again" and draft.is_out_of_order(northern())
+  expect draft.with_signs() == "zira=thief ~zira=again" and draft.is_out_of_order(northern())
 }
 
 test "a draft says when it has a prefix out of place, or lacks a required part" {
@@ -82,13 +82,13 @@ test "a draft says when it has a prefix out of place, or lacks a required part" 
     ("ŋa-yen", 1, true),
   )
   var draft = Draft(Word(Form.of(word) else panic("it has letters")), dictionary)
-  draft.mark_stem(stem, dictionary)
+  draft.choose_stem(stem, dictionary)
   expect draft.is_out_of_order(dictionary) == is_out
 }
 
 // Each step makes or mends the cut before a letter, or does something to the piece that it's in.
 type Spot = Int where 0 <= it < 7
-type Act = cut | type_meaning | mark_stem | mark_copy
+type Act = cut | type_meaning | choose_stem | set_has_copy
 data Step { letter: Spot, act: Act }
 
 // The letters that each piece covers, and its job.
@@ -111,8 +111,8 @@ test "however a word is cut and marked, a piece has just the meaning typed for i
         draft.explain(at, "{number}", none, sovemi)
         given[draft.spans()[at]] = "{number}"
       }
-      :mark_stem => draft.mark_stem(at, sovemi)
-      :mark_copy => draft.mark_copy(not draft.has_copy(), sovemi)
+      :choose_stem => draft.choose_stem(at, sovemi)
+      :set_has_copy => draft.set_has_copy(not draft.has_copy(), sovemi)
     }
 
     given.retain((span, _) => draft.spans().has(span))

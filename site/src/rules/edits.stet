@@ -3,15 +3,15 @@ import ./marks { Marks }
 import ./tokens { split_line }
 
 // The bytes of the line that a word's letters are at.
-pub type Letters = List<Int>
+pub type Positions = List<Int>
 
 // The bytes from `start` to `old_end` were replaced by those from `start` to `new_end`.
 pub data Edit {
   start: Int,
   old_end: Int,
   new_end: Int,
-  old_words: List<Letters>,
-  new_words: List<Letters>,
+  old_words: List<Positions>,
+  new_words: List<Positions>,
 }
 
 // The edit ended at `caret`. `typed` is what it put in, if that's known, since a key that's typed
@@ -24,12 +24,12 @@ pub fn Edit.new(before: Str, after: Str, caret: Int, typed: Str, marks: Marks) -
 
   typed_from = if after.bytes[..new_end].ends_with(typed) { new_end - typed.size } else { new_end }
   while start < min(old_end, typed_from) and before[start] == after[start] { start += 1 }
-  (old_words, new_words) = (find_letters(before, marks), find_letters(after, marks))
+  (old_words, new_words) = (word_positions(before, marks), word_positions(after, marks))
   Edit { start, old_end, new_end, old_words, new_words }
 }
 
-pub fn find_letters(text: Str, marks: Marks) -> List<Letters> {
-  var words = List<Letters>(), start = 0
+pub fn word_positions(text: Str, marks: Marks) -> List<Positions> {
+  var words = List<Positions>(), start = 0
   for token in split_line(text, marks) {
     words.push(List.filled_by(token.letters.size, at => start + token.before.size + at))
     start += token.text().size
@@ -45,7 +45,7 @@ pub fn Edit.follow(self, position: Int) -> Int? {
 }
 
 // It's none if any of them was erased.
-pub fn Edit.follow_all(self, letters: Letters) -> Letters? {
+pub fn Edit.follow_all(self, letters: Positions) -> Positions? {
   followed = letters.filter_map(position => @follow(position))
   if followed.size == letters.size { followed } else { none }
 }

@@ -3,10 +3,10 @@ import ./dictionary { Dictionary }
 import ./glossed_story { GlossedLine }
 import ./glosses { Gloss }
 import ./languages { Language }
-import ./parts { unknown_mark }
+import ./parts { unknown_symbol }
 import ./stories { Story }
 
-pub const unchosen_mark = "†"
+pub const unchosen_symbol = "†"
 
 pub data Handout {
   title: Text,
@@ -14,7 +14,7 @@ pub data Handout {
   details: List<Text>,
   // Blank lines are left off, and the others keep the numbers that they have in the editor.
   lines: List<GlossedLine>,
-  // What the marks, and the short meanings of the prefixes and endings, stand for.
+  // What the symbols, and the short meanings of the prefixes and endings, stand for.
   key: List<(Text, Text)>,
 }
 
@@ -28,7 +28,7 @@ pub fn Handout.new(story: Story, lines: [GlossedLine], language: Language) -> Ha
     title: story.name(),
     details: details_of(story, language),
     lines: lines.filter(line => not line.text.is_blank() or not line.translation.is_blank()),
-    key: affix_notes(words, language.dictionary) + marks_in(words),
+    key: affix_notes(words, language.dictionary) + symbol_notes(words),
   }
 }
 
@@ -56,17 +56,17 @@ fn affix_notes(words: [Gloss], dictionary: Dictionary) -> List<(Text, Text)> {
   notes.sorted()
 }
 
-fn marks_in(words: [Gloss]) -> List<(Text, Text)> {
-  var marks = List<(Text, Text)>()
+fn symbol_notes(words: [Gloss]) -> List<(Text, Text)> {
+  var notes = List<(Text, Text)>()
   if words.any(word => word.status == :unknown) {
-    marks.push((unknown_mark, "the meaning isn't known yet"))
+    notes.push((unknown_symbol, "the meaning isn't known yet"))
   }
 
   if words.any(word => word.status == :to_choose) {
-    marks.push(
-      (unchosen_mark, "one of several possible readings, which nobody has chosen among yet")
+    notes.push(
+      (unchosen_symbol, "one of several possible readings, which nobody has chosen among yet")
     )
   }
 
-  marks
+  notes
 }

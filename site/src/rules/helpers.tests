@@ -8,7 +8,7 @@ pub fn entry(form: Form, meaning: Meaning, role: Role) -> Entry { Entry { form, 
 
 // As in I-walk~KEEP.ON-PAST.
 pub fn glossed(reading: [Part]) -> Text {
-  reading.map(part => part.job.mark(part.label())).join("")
+  reading.map(part => part.job.with_sign(part.label())).join("")
 }
 
 // A line in which each word is confirmed as a single part with the meaning that's given, or left

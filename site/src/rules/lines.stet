@@ -162,11 +162,11 @@ pub fn rows_in(text: Str) -> List<Text> {
 }
 
 pub fn sentences_in(text: Str, marks: Marks) -> List<Text> {
-  var marked = ""
+  var one_to_a_row = ""
   for token in split_line(text, marks) {
-    marked += token.text()
-    if token.after.chars.any(c => c is '.' | '!' | '?') { marked += "\n" }
+    one_to_a_row += token.text()
+    if token.after.chars.any(c => c is '.' | '!' | '?') { one_to_a_row += "\n" }
   }
 
-  rows_in(marked)
+  rows_in(one_to_a_row)
 }

@@ -1,4 +1,5 @@
-// The marks that one spelling uses as letters, and another as punctuation.
+// The apostrophe and the colon, which one spelling uses as letters and another as punctuation. In
+// this program, only those two are called marks.
 import json { Json }
 
 // Which of them are letters in a language. These are the two boxes in its settings.

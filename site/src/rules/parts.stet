@@ -25,7 +25,7 @@ fn is_separator(c: Char) -> Bool {
     or c is '\u{0}'..='\u{1f}' | '\u{7f}'..='\u{9f}' | '\u{feff}' | '-' | '\u{2010}' | '\u{2011}'
 }
 
-// What a part does in its word, and the marks that are written on either side of it to show that.
+// What a part does in its word, and the sign that's written before or after it to show that.
 pub table Job | label: Str | before: Str | after: Str {
   prefix      | "prefix"   | ""          | "-"
   stem        | "stem"     | ""          | ""
@@ -36,7 +36,7 @@ pub table Job | label: Str | before: Str | after: Str {
 pub Job is Json
 
 // As in ŋa-, yen, ~yen and -ta.
-pub fn Job.mark(self, text: Str) -> Text { "{@before}{text}{@after}" }
+pub fn Job.with_sign(self, text: Str) -> Text { "{@before}{text}{@after}" }
 
 // `meaning` is none for a part that nobody has explained yet.
 pub data Part is Json { form: Form, meaning: Meaning?, job: Job }
@@ -44,7 +44,7 @@ pub data Part is Json { form: Form, meaning: Meaning?, job: Job }
 // One way to build a word: its prefixes, its stem, any copy of that, and then its endings.
 pub type Reading = List<Part>
 
-pub const unknown_mark = "?"
+pub const unknown_symbol = "?"
 
 // What goes beneath this part.
 pub fn Part.label(self) -> Str {
@@ -53,7 +53,7 @@ pub fn Part.label(self) -> Str {
   claim (result == "?") == (@meaning is none)
   claim if @meaning is some(meaning) { result == meaning } else { result == "?" }
 
-  if @meaning is some(meaning) { meaning } else { unknown_mark }
+  if @meaning is some(meaning) { meaning } else { unknown_symbol }
 }
 
 // Whether these parts are the whole word, with no letter added or left out.
@@ -92,7 +92,7 @@ pub fn read_form(typed: Str) -> Form? {
 }
 
 // Reads a meaning that someone typed. Its words are joined with dots, as linguists join them. It's
-// none if there's no letter or digit, so a meaning can't be mistaken for the mark of an unknown.
+// none if there's no letter or digit, so a meaning can't be mistaken for the symbol for an unknown.
 pub fn read_meaning(typed: Str) -> Meaning? {
   if not typed.chars.any(is_legible) { return none }
   words = unicode.split_where(typed, is_separator).filter(word => not word.is_empty())

@@ -2,7 +2,7 @@
 import unicode { display_width, pad_end }
 import ./glossed_story { GlossedLine }
 import ./glosses { Gloss }
-import ./handouts { Handout, unchosen_mark }
+import ./handouts { Handout, unchosen_symbol }
 import ./parts { Part }
 
 const row_width = 72
@@ -46,8 +46,8 @@ fn columns_of(word: Gloss) -> List<Column> {
     invariant columns.size == at and every done in 0..at { columns[done].shows(word.parts[done]) }
 
     is_last = at == word.parts.size - 1
-    mark = if is_last and word.status == :to_choose { unchosen_mark } else { "" }
-    (form, meaning) = (part.job.mark(part.form), "{part.job.mark(part.label())}{mark}")
+    symbol = if is_last and word.status == :to_choose { unchosen_symbol } else { "" }
+    (form, meaning) = (part.job.with_sign(part.form), "{part.job.with_sign(part.label())}{symbol}")
     width = max(display_width(form), display_width(meaning)) + if is_last { 2 } else { 0 }
     columns.push(Column {
       form: pad_end(form, width),

@@ -1,6 +1,6 @@
 // Finds a line's words again, when they were found with other marks or before there were boxes.
 import unicode
-import ./edits { find_letters }
+import ./edits { word_positions }
 import ./lines { Line, words_in }
 import ./marks { Marks }
 import ./parts { Form, Reading }
@@ -15,7 +15,7 @@ data Span { start: Int, end: Int }
 fn spans_of(words: [Word]) -> List<Span> {
   var spans = List<Span>(), start = 0
   for word in words {
-    end = start + count_letters(word.typed)
+    end = start + span_size(word.typed)
     spans.push(Span { start, end })
     start = end
   }
@@ -23,7 +23,7 @@ fn spans_of(words: [Word]) -> List<Span> {
   spans
 }
 
-fn count_letters(text: Str) -> Int { text.char_list().count(is_letter) }
+fn span_size(text: Str) -> Int { text.char_list().count(is_letter) }
 
 pub fn respelled(story: Story, marks: Marks) -> Story {
   // No confirmed reading is replaced, removed or added, and nothing that was written is changed.
@@ -84,7 +84,7 @@ fn pieces_of(line: Line, marks: Marks) -> List<Text>? {
   var count = 0, position = 0
   cuts[0] = 0
   for token in split_line(line.text, marks) {
-    count += count_letters(token.letters)
+    count += span_size(token.letters)
     position += token.text().size
     cuts[count] = position
   }
@@ -104,7 +104,7 @@ pub fn catch_up(edit line: Line, marks: Marks, edit trail: Trail) {
   old_spans = spans_of(line.words)
   homes = spans_of(found).map(span => old_spans.find(span))
   line.words =
-    carry_in_place(line.words, spellings, find_letters(line.text, marks), homes, edit trail)
+    carry_in_place(line.words, spellings, word_positions(line.text, marks), homes, edit trail)
   for at, word in found { line.words[at].typed = word.typed }
 }
 

@@ -6,7 +6,7 @@ import ./tokens { spelling_of, split_line }
 
 fn hints(word: Str, dictionary: Dictionary = sample.sovemi()) -> List<Text> {
   likely_splits(word, dictionary).map(split => {
-    var written = split.segments.map(segment => segment.job.mark(segment.form))
+    var written = split.segments.map(segment => segment.job.with_sign(segment.form))
     written[split.gap] = "[{written[split.gap]}]"
     written.join(" ")
   })

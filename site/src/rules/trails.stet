@@ -4,7 +4,7 @@
 // again. One that loses a letter is set aside, and is taken back if its spelling returns. So it
 // survives a slip of the finger, or being cut and pasted. Twins, which are words with one spelling,
 // may have different readings, so one of those is only taken back once it's clear which it is.
-import ./edits { Edit, Letters }
+import ./edits { Edit, Positions }
 import ./parts { Form }
 import ./words { Word }
 
@@ -15,7 +15,7 @@ type Origin = original(Int) | fresh | undecided
 data Slot { spelling: Form, origin: Origin, home: Int? = none }
 
 // A word that has all its letters, but doesn't stand alone.
-data Hidden { slot: Slot, letters: Letters }
+data Hidden { slot: Slot, letters: Positions }
 
 pub type Trail {
   // The line's words before the edits, and its words now.
@@ -55,7 +55,7 @@ pub type Trail {
     }
   }
 
-pub fn Trail.new(words: [Word] = [], letters: [Letters] = []) -> Trail {
+pub fn Trail.new(words: [Word] = [], letters: [Positions] = []) -> Trail {
   claim result.originals == words and result.leads_to(words)
 
   Trail {
@@ -69,7 +69,7 @@ pub fn Trail.new(words: [Word] = [], letters: [Letters] = []) -> Trail {
   }
 }
 
-fn owners_of(words: [Letters]) -> Map<Int, Int> {
+fn owners_of(words: [Positions]) -> Map<Int, Int> {
   var owners = Map<Int, Int>()
   for at, letters in words {
     for position in letters { owners[position] = at }
@@ -208,7 +208,7 @@ pub fn carry_over(
 pub fn carry_in_place(
   before: [Word],
   spellings: [Form],
-  letters: [Letters],
+  letters: [Positions],
   homes: [Int?],
   edit trail: Trail,
 ) -> List<Word> {
@@ -311,7 +311,7 @@ fn Trail.replace(edit self, start: Int, end: Int, spellings: [Form], change: Edi
 
 // On its way to being typed, hanota is spelled hano. If it held on to an erased hano's reading, a
 // real hano that's typed next couldn't have it.
-fn Trail.is_passed_through(self, at: Int, letters: Letters, change: Edit) -> Bool {
+fn Trail.is_passed_through(self, at: Int, letters: Positions, change: Edit) -> Bool {
   @slots[at].origin is :original(_)
     and @typed_to == change.start
     and change.start == change.old_end
@@ -333,7 +333,7 @@ fn Trail.recognize(edit self, start: Int, end: Int, change: Edit) {
 }
 
 // A hidden word that stands alone again is as it was. Returns whether this is one.
-fn Trail.bring_back(edit self, at: Int, letters: Letters) -> Bool {
+fn Trail.bring_back(edit self, at: Int, letters: Positions) -> Bool {
   spec spelling = old @slots[at].spelling
   claim result
     == any word in old @hidden { word.letters == letters and word.slot.spelling == spelling }
@@ -347,7 +347,7 @@ fn Trail.bring_back(edit self, at: Int, letters: Letters) -> Bool {
 }
 
 // What's left of a word can get that word's reading back, but never another's.
-fn Trail.mend(edit self, at: Int, letters: Letters) {
+fn Trail.mend(edit self, at: Int, letters: Positions) {
   claim every position in letters {
     if @owners.get(position) is some(owner) {
       @slots[at].origin == :fresh or @word(@slots[at]).confirmed == @originals[owner].confirmed

@@ -7,15 +7,15 @@ import ./trails { Trail }
 
 // `owner` is the word that the letter was in at first. It's none for one that's typed later, which
 // has a `serial` to tell it from the others.
-data Letter { char: Char, owner: Int? = none, serial: Int = 0 }
-data Field { line: Line, trail: Trail, letters: List<Letter>, caret: Int = 0, serial: Int = 0 }
+data Character { char: Char, owner: Int? = none, serial: Int = 0 }
+data Field { line: Line, trail: Trail, letters: List<Character>, caret: Int = 0, serial: Int = 0 }
 
 // Each word is confirmed with its own position as its meaning, unless it's one of `left_open`.
 fn Field.new(spellings: [Str], left_open: [Int] = []) -> Field {
-  var letters = List<Letter>()
+  var letters = List<Character>()
   for at, spelling in spellings {
-    if at > 0 { letters.push(Letter { char: ' ' }) }
-    for char in spelling.chars { letters.push(Letter { char, owner: at }) }
+    if at > 0 { letters.push(Character { char: ' ' }) }
+    for char in spelling.chars { letters.push(Character { char, owner: at }) }
   }
 
   var field = Field { line: Line { id: 1 }, trail: Trail(), letters, caret: letters.size }
@@ -58,15 +58,15 @@ fn Field.paste(edit self, text: Str, selected: Int) {
   @letters.remove_range(@caret, @caret + selected)
   for char in text.chars {
     @serial += 1
-    @letters.insert(@caret, Letter { char, serial: @serial })
+    @letters.insert(@caret, Character { char, serial: @serial })
     @caret += 1
   }
 
   @send(text)
 }
 
-fn Field.words(self) -> List<List<Letter>> {
-  var words: List<List<Letter>> = [[]]
+fn Field.words(self) -> List<List<Character>> {
+  var words: List<List<Character>> = [[]]
   for letter in @letters {
     if letter.char == ' ' { words.push([]) } else { words[words.size - 1].push(letter) }
   }
@@ -191,7 +191,7 @@ fn Field.change(edit self, start: Int, size: Int, text: Str, way: Way, check: fn
 }
 
 // The reading that each run of letters has to have, whenever it stands alone.
-type Owed = Map<List<Letter>, Int?>
+type Owed = Map<List<Character>, Int?>
 
 fn Field.owed(self) -> Owed {
   var owed = Owed()

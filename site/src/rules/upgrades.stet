@@ -68,7 +68,7 @@ pub data DictionaryV1 is Json {
 }
 
 // A meaning that's no longer allowed is read as if it had been typed. It's none if it said nothing.
-fn mended(meaning: Str) -> Meaning? {
+fn upgraded_meaning(meaning: Str) -> Meaning? {
   claim if Meaning.of(meaning) is not none { result == meaning }
 
   Meaning.of(meaning) else read_meaning(meaning)
@@ -90,7 +90,7 @@ fn WordV1.upgraded(self) -> Word {
   if @confirmed is some(reading) {
     word.confirm(with_jobs(reading.map(part => PartBeforeJobs {
       form: part.form,
-      meaning: mended(part.meaning else ""),
+      meaning: upgraded_meaning(part.meaning else ""),
     })))
   }
 
@@ -102,7 +102,7 @@ pub fn DictionaryV1.upgraded(self) -> Dictionary {
   var stems = Map<Text, List<Sense>>()
   for form, senses in @stems {
     kept = senses.filter_map(it => Sense {
-      meaning: try mended(it.meaning),
+      meaning: try upgraded_meaning(it.meaning),
       kind: it.kind,
       note: it.note,
     })
@@ -116,7 +116,7 @@ pub fn DictionaryV1.upgraded(self) -> Dictionary {
 fn GroupV1.upgraded(self) -> Group {
   endings = @endings.filter_map(it => Affix {
     form: it.form,
-    meaning: try mended(it.meaning),
+    meaning: try upgraded_meaning(it.meaning),
     note: it.note,
   })
 

@@ -6,7 +6,7 @@ pub view Parts(parts: [Part]) {
   <span class="parts">
     for at, part in parts key at {
       <span class="part" class.added={part.job != :stem} class.gap={part.meaning is none}>
-        <span class="form" translate="no">{part.job.mark(part.form)}</span>
+        <span class="form" translate="no">{part.job.with_sign(part.form)}</span>
         <span class="meaning">{part.label()}</span>
       </span>
     }
@@ -15,6 +15,6 @@ pub view Parts(parts: [Part]) {
 
 // The same for a screen reader, as in "hano-ta: cook-PAST".
 pub fn spoken(parts: [Part]) -> Text {
-  forms = parts.map(part => part.job.mark(part.form)).join("")
-  "{forms}: {parts.map(part => part.job.mark(part.label())).join("")}"
+  forms = parts.map(part => part.job.with_sign(part.form)).join("")
+  "{forms}: {parts.map(part => part.job.with_sign(part.label())).join("")}"
 }

@@ -1,6 +1,6 @@
 // A story as it goes on paper.
 import ../rules/glosses { Gloss }
-import ../rules/handouts { Handout, unchosen_mark }
+import ../rules/handouts { Handout, unchosen_symbol }
 import ./interlinear { Parts }
 
 pub view Printout(handout: Handout, shows_parts: Bool) {
@@ -35,7 +35,7 @@ view PrintedWord(word: Gloss) {
   <div class="printed-word">
     <span class="typed" translate="no">
       {word.typed}
-      if word.status == :to_choose { <sup>{unchosen_mark}</sup> }
+      if word.status == :to_choose { <sup>{unchosen_symbol}</sup> }
     </span>
     <Parts parts={word.parts}/>
   </div>

@@ -88,7 +88,7 @@ view Cutter(draft: Draft, on.toggle: Int) {
 }
 
 view Hint(hint: Split, on.click) {
-  live written = hint.segments.map(segment => segment.job.mark(segment.form))
+  live written = hint.segments.map(segment => segment.job.with_sign(segment.form))
 
   <button
     type="button"
@@ -104,7 +104,7 @@ view Hint(hint: Split, on.click) {
 view PieceFields(edit draft: Draft, at: Int, asks_role: Bool) {
   live dictionary = archive.language.dictionary
   live piece = @draft.pieces[at]
-  live name = @piece.job.mark(@piece.form)
+  live name = @piece.job.with_sign(@piece.form)
 
   // The meanings that the dictionary has for the piece, each with its type.
   live known = if @piece.job == :stem_copy {
@@ -134,7 +134,7 @@ view PieceFields(edit draft: Draft, at: Int, asks_role: Bool) {
             name="stem"
             aria-label="Stem: {@piece.form}"
             checked={@piece.job == :stem}
-            on.change={@draft.mark_stem(at, @dictionary)}
+            on.change={@draft.choose_stem(at, @dictionary)}
           />
           "Stem"
         </label>
@@ -143,7 +143,7 @@ view PieceFields(edit draft: Draft, at: Int, asks_role: Bool) {
             <input
               type="checkbox"
               checked={@piece.job == :stem_copy}
-              on.change={@draft.mark_copy(checked, @dictionary)}
+              on.change={@draft.set_has_copy(checked, @dictionary)}
             />
             "Copy of the stem"
           </label>
