@@ -1,9 +1,6 @@
 // What one key or paste did to the letters of a line.
 import ./marks { Marks }
-import ./tokens { split_line }
-
-// The bytes of the line that a word's letters are at.
-pub type Positions = List<Int>
+import ./tokens { Positions, split_line }
 
 // The bytes from `start` to `old_end` were replaced by those from `start` to `new_end`.
 pub data Edit {
@@ -29,13 +26,7 @@ pub fn Edit.new(before: Str, after: Str, caret: Int, typed: Str, marks: Marks) -
 }
 
 pub fn word_positions(text: Str, marks: Marks) -> List<Positions> {
-  var words = List<Positions>(), start = 0
-  for token in split_line(text, marks) {
-    words.push(List.filled_by(token.letters.size, at => start + token.before.size + at))
-    start += token.text().size
-  }
-
-  words
+  split_line(text, marks).map(token => token.positions())
 }
 
 // Where this byte is after the edit. It's none if it was erased.

@@ -38,7 +38,7 @@ pub fn Line.retype(
 
   found = split_line(text, marks)
   spellings = spellings_of(found)
-  after_caret = found.size - count_begun(found, caret)
+  after_caret = found.count(token => token.start >= caret)
   change = Edit(@text, text, caret, typed, marks)
   @words = as_typed(carry_over(@words, spellings, after_caret, change, edit trail), found)
   @text = text
@@ -54,17 +54,6 @@ pub fn words_in(text: Str, marks: Marks) -> List<Word> {
 
 fn spellings_of(found: [Token]) -> List<Form> {
   found.map(token => Form.of(spelling_of(token.letters)) else panic("a word has letters"))
-}
-
-// How many of the words begin before this byte.
-fn count_begun(found: [Token], position: Int) -> Int {
-  var start = 0
-  for at, token in found {
-    if start + token.before.size >= position { return at }
-    start += token.text().size
-  }
-
-  found.size
 }
 
 fn as_typed(take line_words: List<Word>, found: [Token]) -> List<Word> {

@@ -72,22 +72,27 @@ fn pieces_of(line: Line, marks: Marks) -> List<Text>? {
   spans = spans_of(line.words)
   if (spans.last()?.end else 0) != letters.size { return none }
 
-  // The byte to cut at, after each count of letters. Where the marks would join two words, what's
-  // between them goes to the one that isn't confirmed.
-  var cuts = [0] + letters.map(((at, c)) => at + "{c}".size)
-  for at, span in spans {
-    if line.words[at].confirmed is not none and letters.get(span.start) is some((start, _)) {
-      cuts[span.start] = start
-    }
-  }
-
-  var count = 0, position = 0
-  cuts[0] = 0
+  var count = 0, token_ends = Map<Int, Int>(), confirmed_starts = Set<Int>()
   for token in split_line(line.text, marks) {
     count += span_size(token.letters)
-    position += token.text().size
-    cuts[count] = position
+    token_ends[count] = token.end()
   }
+
+  for at, span in spans {
+    if line.words[at].confirmed is not none { confirmed_starts.add(span.start) }
+  }
+
+  // The byte to cut at, after each number of letters.
+  cuts = List.filled_by(letters.size + 1, done => {
+    // Whatever comes before the first letter belongs to the first word.
+    if done == 0 { return 0 }
+    if token_ends.get(done) is some(end) { return end }
+
+    // The marks join two words here. What's between them is kept off the second if that's
+    // confirmed, and otherwise off the first.
+    (last_start, last) = letters[done - 1]
+    if confirmed_starts.has(done) { letters[done].0 } else { last_start + "{last}".size }
+  })
 
   spans.map(span => {
     Text(line.text.slice(cuts[span.start], cuts[span.end]) else panic("the cuts are in order"))

@@ -3,10 +3,19 @@ import unicode
 import ./marks { Marks, is_apostrophe }
 
 // A word as it was typed. `before` has its opening quotes or brackets, and `after` has the
-// punctuation and spaces that follow it, so a line's tokens add up to the whole line.
-pub data Token { before: Text, letters: Text, after: Text }
+// punctuation and spaces that follow it, so a line's tokens add up to the whole line. `start` is
+// the byte of the line where its letters begin.
+pub data Token { before: Text, letters: Text, after: Text, start: Int }
+
+// Which bytes of a line a word's letters are at.
+pub type Positions = List<Int>
 
 pub fn Token.text(self) -> Text { "{@before}{@letters}{@after}" }
+
+pub fn Token.positions(self) -> Positions { List.filled_by(@letters.size, at => @start + at) }
+
+// The byte where the next token begins.
+pub fn Token.end(self) -> Int { @start + @letters.size + @after.size }
 
 // The way that the dictionary writes these letters. Capitals, curly apostrophes, the kind of hyphen
 // and the two ways of typing a letter such as ṉ all make no difference. Nor does a character that
@@ -33,7 +42,7 @@ pub fn split_line(line: Str, marks: Marks) -> List<Token> {
     letters = leading_word(rest, marks)
     (gap, next) = split_at_word(rest.trim_prefix(letters), marks)
     (after, next_before) = if next.is_empty() { (gap, "") } else { split_gap(gap) }
-    tokens.push(Token { before, letters, after })
+    tokens.push(Token { before, letters, after, start: line.size - rest.size })
     (before, rest) = (next_before, next)
   }
 

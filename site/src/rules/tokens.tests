@@ -6,9 +6,9 @@ fn words_in(line: Str, marks: Marks = Marks {}) -> List<Text> {
 
 test "punctuation stays beside the word that it belongs to" {
   expect split_line("“Yenpeya!” omi (sela).", Marks {}) == [
-    Token { before: "“", letters: "Yenpeya", after: "!” " },
-    Token { before: "", letters: "omi", after: " " },
-    Token { before: "(", letters: "sela", after: ")." },
+    Token { before: "“", letters: "Yenpeya", after: "!” ", start: 3 },
+    Token { before: "", letters: "omi", after: " ", start: 15 },
+    Token { before: "(", letters: "sela", after: ").", start: 20 },
   ]
 }
 

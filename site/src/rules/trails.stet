@@ -4,8 +4,9 @@
 // again. One that loses a letter is set aside, and is taken back if its spelling returns. So it
 // survives a slip of the finger, or being cut and pasted. Twins, which are words with one spelling,
 // may have different readings, so one of those is only taken back once it's clear which it is.
-import ./edits { Edit, Positions }
+import ./edits { Edit }
 import ./parts { Form }
+import ./tokens { Positions }
 import ./words { Word }
 
 // A word is one of the originals, or is new, or is waiting for its twins to be typed too.

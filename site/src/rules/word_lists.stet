@@ -13,7 +13,7 @@ pub data WordList { entries: List<Entry> = [], problems: List<Text> = [] }
 type BadRow { why: Text }
 
 // A part has no hyphen here, since a spreadsheet would take an ending's for a formula. Excel needs
-// the mark at the start to show letters such as ŋ.
+// the U+FEFF at the start to show letters such as ŋ.
 pub fn write(dictionary: Dictionary) -> Text {
   var sheet = csv.Writer.for_people(',')
   sheet.write_row(headings)
