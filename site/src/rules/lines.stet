@@ -4,9 +4,9 @@ import unicode
 import ./dictionary { Dictionary }
 import ./edits { Edit }
 import ./marks { Marks }
-import ./parts { Form, Reading }
+import ./parts { Form, Reading, form_of }
 import ./readings { is_only_reading, readings_of }
-import ./tokens { Token, spelling_of, split_line }
+import ./tokens { Token, split_line }
 import ./trails { Trail, carry_over }
 import ./upgrades { LineV1 }
 import ./words { Word }
@@ -36,11 +36,8 @@ pub fn Line.retype(
     every at, word in old @words { @words[at].confirmed == word.confirmed }
   }
 
-  found = split_line(text, marks)
-  spellings = spellings_of(found)
-  after_caret = found.count(token => token.start >= caret)
   change = Edit(@text, text, caret, typed, marks)
-  @words = as_typed(carry_over(@words, spellings, after_caret, change, edit trail), found)
+  @words = as_typed(carry_over(@words, change, edit trail), split_line(text, marks))
   @text = text
 }
 
@@ -49,11 +46,7 @@ pub fn words_in(text: Str, marks: Marks) -> List<Word> {
   claim every word in result { word.confirmed is none }
 
   found = split_line(text, marks)
-  as_typed(spellings_of(found).map(spelling => Word(spelling)), found)
-}
-
-fn spellings_of(found: [Token]) -> List<Form> {
-  found.map(token => Form.of(spelling_of(token.letters)) else panic("a word has letters"))
+  as_typed(found.map(token => Word(form_of(token))), found)
 }
 
 fn as_typed(take line_words: List<Word>, found: [Token]) -> List<Word> {
@@ -92,8 +85,7 @@ pub fn Line.split(
     invariant done == lines.flat_map(line => line.words).size
 
     found = split_line(text, marks)
-    spellings = spellings_of(found)
-    kept = List.filled_by(found.size, next => @word_or_new(done + next, spellings[next]))
+    kept = List.filled_by(found.size, next => @word_or_new(done + next, form_of(found[next])))
     lines.push(Line {
       id: if at == 0 { @id } else { next_id + at - 1 },
       text,

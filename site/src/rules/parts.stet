@@ -3,10 +3,14 @@
 import json { Json }
 import unicode
 import ./marks { both_marks }
-import ./tokens
+import ./tokens { Token }
 
 // The letters of a part, spelled as `tokens.spelling_of` spells them.
 pub type Form = Text where not it.is_empty()
+
+pub fn form_of(token: Token) -> Form {
+  Form.of(tokens.spelling_of(token.letters)) else panic("a word has letters")
+}
 
 // A meaning has a letter or a digit that shows, so it can't look unknown or blank. It has nothing
 // that would make it look like two, or move the columns that follow it.

@@ -1,6 +1,6 @@
 // Finds a line's words again, when they were found with other marks or before there were boxes.
 import unicode
-import ./edits { word_positions }
+import ./edits { locate_words }
 import ./lines { Line, words_in }
 import ./marks { Marks }
 import ./parts { Form, Reading }
@@ -108,8 +108,7 @@ pub fn catch_up(edit line: Line, marks: Marks, edit trail: Trail) {
 
   old_spans = spans_of(line.words)
   homes = spans_of(found).map(span => old_spans.find(span))
-  line.words =
-    carry_in_place(line.words, spellings, word_positions(line.text, marks), homes, edit trail)
+  line.words = carry_in_place(line.words, locate_words(line.text, marks), homes, edit trail)
   for at, word in found { line.words[at].typed = word.typed }
 }
 

@@ -4,7 +4,7 @@
 // again. One that loses a letter is set aside, and is taken back if its spelling returns. So it
 // survives a slip of the finger, or being cut and pasted. Twins, which are words with one spelling,
 // may have different readings, so one of those is only taken back once it's clear which it is.
-import ./edits { Edit }
+import ./edits { Edit, Located, Touched }
 import ./parts { Form }
 import ./tokens { Positions }
 import ./words { Word }
@@ -145,15 +145,10 @@ fn Trail.shows_every_original(self) -> Bool {
   @set_aside().is_empty() and @hidden.all(word => word.slot.origin is not :original(_))
 }
 
-// The words of a line that has been edited, and now has these spellings. The last `after_caret` of
-// them lie beyond the caret, which tells us which of two identical words was the one to go.
-pub fn carry_over(
-  before: [Word],
-  spellings: [Form],
-  after_caret: Int,
-  change: Edit,
-  edit trail: Trail,
-) -> List<Word> {
+// The words that a line has after an edit, given those that it had `before`.
+pub fn carry_over(before: [Word], change: Edit, edit trail: Trail) -> List<Word> {
+  spec spellings = change.spellings()
+  spec after_caret = change.count_after_caret()
   claim result.size == spellings.size
   claim every at, word in result { word.spelling == spellings[at] }
 
@@ -177,29 +172,26 @@ pub fn carry_over(
     }
   }
 
-  claim every at in 0..min(most - max(0, after_caret), change.count_in_front()) {
+  claim every at in 0..min(most - after_caret, change.count_in_front()) {
     if every earlier in 0..=at { before[earlier].spelling == spellings[earlier] } {
       result[at].confirmed == before[at].confirmed or (old trail).is_waiting(at, before)
     }
   }
 
   if not trail.leads_to(before) { trail = Trail(before, change.old_words) }
-  if before.map(word => word.spelling) == spellings {
+  touched = change.touched_words(before) else {
     trail.follow(change)
     return before
   }
 
-  back = count_same_at_end(before, spellings, after_caret)
-  (old_end, new_end) = (before.size - back, spellings.size - back)
-  front = min(count_same_at_start(before[..old_end], spellings[..new_end]), change.count_in_front())
-
   // When several words go at once, those that were typed lately count among the twins too.
-  if old_end - front > 1 and trail.shows_every_original() {
+  Touched { first, old_stop, new_stop } = touched
+  if old_stop - first > 1 and trail.shows_every_original() {
     trail = Trail(before, change.old_words)
   }
 
-  trail.replace(front, old_end, spellings[front..new_end], change)
-  trail.recognize(front, new_end, change)
+  trail.replace(first, old_stop, change.spellings()[first..new_stop], change)
+  trail.recognize(first, new_stop, change)
   trail.take_back()
   trail.slots.map(slot => trail.word(slot))
 }
@@ -208,57 +200,26 @@ pub fn carry_over(
 // which word was in each one's place, if any. Those that are spelled differently are set aside.
 pub fn carry_in_place(
   before: [Word],
-  spellings: [Form],
-  letters: [Positions],
+  found: [Located],
   homes: [Int?],
   edit trail: Trail,
 ) -> List<Word> {
-  claim result.size == spellings.size
+  claim result.size == found.size
   claim trail.originals == before and trail.leads_to(result)
 
   trail = Trail {
     originals: before,
-    slots: spellings.map(spelling => Slot { spelling, origin: :fresh }),
+    slots: found.map(word => Slot { spelling: word.spelling, origin: :fresh }),
     owners: Map(),
   }
 
   for at, home in homes {
     original = home else continue
     trail.respell(at, original)
-    for position in letters[at] { trail.owners[position] = original }
+    for position in found[at].positions { trail.owners[position] = original }
   }
 
   trail.slots.map(slot => trail.word(slot))
-}
-
-fn count_same_at_start(words: [Word], spellings: [Form]) -> Int {
-  claim 0 <= result <= min(words.size, spellings.size)
-  claim every at in 0..result { words[at].spelling == spellings[at] }
-  claim result == min(words.size, spellings.size) or words[result].spelling != spellings[result]
-
-  var count = 0
-  while count < min(words.size, spellings.size) and words[count].spelling == spellings[count] {
-    count += 1
-  }
-
-  count
-}
-
-fn count_same_at_end(words: [Word], spellings: [Form], most: Int) -> Int {
-  claim 0 <= result <= min(words.size, spellings.size) and result <= max(0, most)
-  claim result >= min(most, min(words.size, spellings.size))
-    or words[words.size - 1 - result].spelling != spellings[spellings.size - 1 - result]
-  claim every at in words.size - result..words.size {
-    words[at].spelling == spellings[at + spellings.size - words.size]
-  }
-
-  var count = 0
-  while count < min(most, min(words.size, spellings.size)) {
-    if words[words.size - 1 - count].spelling != spellings[spellings.size - 1 - count] { break }
-    count += 1
-  }
-
-  count
 }
 
 // Keeps up with the letters as they move. A hidden word that loses one is set aside.
@@ -327,8 +288,8 @@ fn Trail.recognize(edit self, start: Int, end: Int, change: Edit) {
   }
 
   for at in start..end {
-    is_back = @bring_back(at, change.new_words[at])
-    if not is_back { @mend(at, change.new_words[at]) }
+    is_back = @bring_back(at, change.new_words[at].positions)
+    if not is_back { @mend(at, change.new_words[at].positions) }
     @typed_to = if is_back { none } else { change.new_end }
   }
 }
