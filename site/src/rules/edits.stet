@@ -58,6 +58,11 @@ pub fn Edit.follow_all(self, positions: Positions) -> Positions? {
   if followed.size == positions.size { followed } else { none }
 }
 
+// Whether it only put something in, and did so beyond all these bytes.
+pub fn Edit.adds_after(self, positions: Positions) -> Bool {
+  @start == @old_end and positions.all(position => position < @start)
+}
+
 // How many of the new line's words begin at the caret or beyond it.
 pub fn Edit.count_after_caret(self) -> Int {
   @new_words.count(word => word.positions.all(position => position >= @caret))

@@ -6,7 +6,7 @@ import ./marks { Marks }
 import ./parts { Form, Reading }
 import ./stories { Story }
 import ./tokens { is_letter, split_line }
-import ./trails { Trail, carry_in_place }
+import ./trails { Trail }
 import ./words { Word }
 
 // Where a word is in its line, counting only the letters that no box can change.
@@ -107,8 +107,9 @@ pub fn catch_up(edit line: Line, marks: Marks, edit trail: Trail) {
   if spellings == line.words.map(word => word.spelling) { return }
 
   old_spans = spans_of(line.words)
-  homes = spans_of(found).map(span => old_spans.find(span))
-  line.words = carry_in_place(line.words, locate_words(line.text, marks), homes, edit trail)
+  places = spans_of(found).map(span => old_spans.find(span))
+  trail = Trail.in_place(line.words, locate_words(line.text, marks), places)
+  line.words = trail.words()
   for at, word in found { line.words[at].typed = word.typed }
 }
 

@@ -1,60 +1,71 @@
 // Follows a line's words through a run of edits, so that each reading stays on its own word.
 //
-// A word that's run into its neighbor, or cut in two, is hidden until its letters stand alone
-// again. One that loses a letter is set aside, and is taken back if its spelling returns. So it
-// survives a slip of the finger, or being cut and pasted. Twins, which are words with one spelling,
-// may have different readings, so one of those is only taken back once it's clear which it is.
+// The words that the line had when the trail began are its originals. Each of them is in one of
+// four states:
+// - It stands in the line, as a word of its own.
+// - It's hidden. It has all its letters, but has been run into its neighbor or cut in two.
+// - It's erased. It has lost a letter, but may be typed again, or pasted somewhere else.
+// - It's forgotten, which is an erased one that can't come back.
+//
+// An edit takes out the words that it touched, and puts in new ones. Each new word is then matched
+// with an original by the best clue that it has:
+// 1. It has just the letters of a hidden word, so it's that word (`match_hidden`).
+// 2. It has some letters of an original, or else it has one's place (`match_remains`).
+// 3. It's only spelled as an erased one was (`match_by_spelling`). Twins, which are words with one
+//    spelling, may have had different readings, so it may have to wait until it's clear which it
+//    is.
 import ./edits { Edit, Located, Touched }
 import ./parts { Form }
 import ./tokens { Positions }
 import ./words { Word }
 
-// A word is one of the originals, or is new, or is waiting for its twins to be typed too.
-type Origin = original(Int) | fresh | undecided
+// What the clues have shown a word to be: one of the originals, or none of them, or not yet known.
+// This alone decides which reading it has.
+type Identity = original(Int) | fresh | undecided
 
-// `home` is the original that this word began as, however it has been respelled since.
-data Slot { spelling: Form, origin: Origin, home: Int? = none }
+// A word that's in the line. `stands_for` is the original whose place it has, however it's spelled
+// now. That's only a clue, for when it has none of the originals' letters.
+data Slot { spelling: Form, identity: Identity, stands_for: Int? = none }
 
-// A word that has all its letters, but doesn't stand alone.
 data Hidden { slot: Slot, letters: Positions }
 
 pub type Trail {
-  // The line's words before the edits, and its words now.
   pub readonly originals: List<Word>,
   slots: List<Slot>,
   hidden: List<Hidden> = [],
-  // The originals that can't be taken back any more.
   forgotten: List<Int> = [],
-  // Which of the originals each byte was a letter of. One that has been typed since has none.
+  // The other clue: which original each byte was a letter of. One that was typed since has none.
   owners: Map<Int, Int>,
-  // Where the caret was left, if that's in a word that the last keys made.
+  // The byte that the writer has typed up to, while the last word that they made is unfinished.
   typed_to: Int? = none,
 }
   // No reading is changed or made up, or put on a word that's spelled differently.
   claim every slot in @slots {
-    if slot.origin is :original(at) {
+    if slot.identity is :original(at) {
       0 <= at < @originals.size and @originals[at].spelling == slot.spelling
     }
   }
   // No second word gets a copy of one.
   claim every later, slot in @slots {
     every earlier in 0..later {
-      if slot.origin is :original(_) { @slots[earlier].origin != slot.origin }
+      if slot.identity is :original(_) { @slots[earlier].identity != slot.identity }
     }
   }
   // The same goes for the hidden words.
   claim every word in @hidden {
-    if word.slot.origin is :original(at) {
+    if word.slot.identity is :original(at) {
       0 <= at < @originals.size
         and @originals[at].spelling == word.slot.spelling
-        and every slot in @slots { slot.origin != word.slot.origin }
+        and every slot in @slots { slot.identity != word.slot.identity }
     }
   }
   claim every later, word in @hidden {
     every earlier in 0..later {
-      if word.slot.origin is :original(_) { @hidden[earlier].slot.origin != word.slot.origin }
+      if word.slot.identity is :original(_) { @hidden[earlier].slot.identity != word.slot.identity }
     }
   }
+
+// Beginning a trail, and reading it.
 
 pub fn Trail.new(words: [Word] = [], letters: [Positions] = []) -> Trail {
   claim result.originals == words and result.leads_to(words)
@@ -63,8 +74,8 @@ pub fn Trail.new(words: [Word] = [], letters: [Positions] = []) -> Trail {
     originals: words,
     slots: List.filled_by(words.size, at => Slot {
       spelling: words[at].spelling,
-      origin: :original(at),
-      home: at,
+      identity: :original(at),
+      stands_for: at,
     }),
     owners: owners_of(letters),
   }
@@ -79,8 +90,36 @@ fn owners_of(words: [Positions]) -> Map<Int, Int> {
   owners
 }
 
+// A trail for a line whose text is the same, but is now read as the words that were `found`.
+// `places` says which of those `before` was in each one's place, if any. The others are erased, and
+// so are those that are now spelled differently.
+pub fn Trail.in_place(before: [Word], found: [Located], places: [Int?]) -> Trail {
+  claim result.originals == before and result.words().size == found.size
+
+  var trail = Trail {
+    originals: before,
+    slots: found.map(word => Slot { spelling: word.spelling, identity: :fresh }),
+    owners: Map(),
+  }
+
+  for at, place in places {
+    original = place else continue
+    trail.stand_in(at, original)
+    for position in found[at].positions { trail.owners[position] = original }
+  }
+
+  trail
+}
+
+// The line's words now, each with the reading of the original that it is.
+pub fn Trail.words(self) -> List<Word> {
+  claim @leads_to(result)
+
+  @slots.map(slot => @word(slot))
+}
+
 fn Trail.word(self, slot: Slot) -> Word {
-  if slot.origin is :original(at) { @originals[at] } else { Word(slot.spelling) }
+  if slot.identity is :original(at) { @originals[at] } else { Word(slot.spelling) }
 }
 
 // It's false if something else has changed the line, such as Undo or another tab.
@@ -103,22 +142,22 @@ pub fn Trail.leads_to(self, words: [Word]) -> Bool {
 pub spec fn Trail.is_waiting(self, at: Int, words: [Word]) -> Bool {
   claim if result { words[at].confirmed is none }
 
-  @leads_to(words) and 0 <= at < words.size and @slots[at].origin == :undecided
+  @leads_to(words) and 0 <= at < words.size and @slots[at].identity == :undecided
 }
 
-// The originals that have been erased and can be taken back, in the order that they had.
-fn Trail.set_aside(self) -> List<Int> {
+// The originals that are erased and not forgotten, in the order that they had.
+fn Trail.erased(self) -> List<Int> {
   claim every at: Int {
     result.has(at)
       == (0 <= at < @originals.size
         and not @forgotten.has(at)
-        and (every slot in @slots { slot.origin != :original(at) })
-        and every word in @hidden { word.slot.origin != :original(at) })
+        and (every slot in @slots { slot.identity != :original(at) })
+        and every word in @hidden { word.slot.identity != :original(at) })
   }
 
   claim is_rising(result)
 
-  present = Set.of(@slots.map(slot => slot.origin) + @hidden.map(word => word.slot.origin))
+  present = Set.of(@slots.map(slot => slot.identity) + @hidden.map(word => word.slot.identity))
   var missing = List<Int>()
   for at in 0..@originals.size {
     if not present.has(:original(at)) and not @forgotten.has(at) { missing.push(at) }
@@ -127,23 +166,25 @@ fn Trail.set_aside(self) -> List<Int> {
   missing
 }
 
+fn Trail.shows_every_original(self) -> Bool {
+  @erased().is_empty() and @hidden.all(word => word.slot.identity is not :original(_))
+}
+
 // No word that has been erased so far gives its reading to any other, even one that's waiting.
 pub fn Trail.forget_erased(edit self) {
-  claim @set_aside().is_empty()
+  claim @erased().is_empty()
   claim every words: [Word] { @leads_to(words) == (old self).leads_to(words) }
 
   for edit slot in @slots { slot.stop_waiting() }
   for edit word in @hidden { word.slot.stop_waiting() }
-  @forgotten += @set_aside()
+  @forgotten += @erased()
 }
 
 fn Slot.stop_waiting(edit self) {
-  if @origin == :undecided { @origin = :fresh }
+  if @identity == :undecided { @identity = :fresh }
 }
 
-fn Trail.shows_every_original(self) -> Bool {
-  @set_aside().is_empty() and @hidden.all(word => word.slot.origin is not :original(_))
-}
+// Following an edit.
 
 // The words that a line has after an edit, given those that it had `before`.
 pub fn carry_over(before: [Word], change: Edit, edit trail: Trail) -> List<Word> {
@@ -178,52 +219,32 @@ pub fn carry_over(before: [Word], change: Edit, edit trail: Trail) -> List<Word>
     }
   }
 
-  if not trail.leads_to(before) { trail = Trail(before, change.old_words) }
-  touched = change.touched_words(before) else {
-    trail.follow(change)
+  touched = change.touched_words(before)
+  if trail.has_to_begin_again(before, touched) { trail = Trail(before, change.old_words) }
+  words = touched else {
+    trail.follow_letters(change)
+    trail.typed_to = if trail.typed_to == change.start { change.new_end } else { none }
     return before
   }
 
-  // When several words go at once, those that were typed lately count among the twins too.
-  Touched { first, old_stop, new_stop } = touched
-  if old_stop - first > 1 and trail.shows_every_original() {
-    trail = Trail(before, change.old_words)
-  }
-
-  trail.replace(first, old_stop, change.spellings()[first..new_stop], change)
-  trail.recognize(first, new_stop, change)
-  trail.take_back()
-  trail.slots.map(slot => trail.word(slot))
+  trail.replace(words, change)
+  is_unfinished = trail.match_by_letters(words.first, words.new_stop, change)
+  trail.typed_to = if is_unfinished { change.new_end } else { none }
+  trail.match_by_spelling()
+  trail.words()
 }
 
-// The words of a line whose text is the same, but is now read as these spellings. `homes` says
-// which word was in each one's place, if any. Those that are spelled differently are set aside.
-pub fn carry_in_place(
-  before: [Word],
-  found: [Located],
-  homes: [Int?],
-  edit trail: Trail,
-) -> List<Word> {
-  claim result.size == found.size
-  claim trail.originals == before and trail.leads_to(result)
-
-  trail = Trail {
-    originals: before,
-    slots: found.map(word => Slot { spelling: word.spelling, origin: :fresh }),
-    owners: Map(),
-  }
-
-  for at, home in homes {
-    original = home else continue
-    trail.respell(at, original)
-    for position in found[at].positions { trail.owners[position] = original }
-  }
-
-  trail.slots.map(slot => trail.word(slot))
+// Beginning again makes originals of all the line's words, even those that were typed lately.
+// That's needed if the trail has lost track of them. It's also done when several go at once, so
+// that the late ones count among the twins, unless it would lose an original that's hidden or
+// erased.
+fn Trail.has_to_begin_again(self, before: [Word], touched: Touched?) -> Bool {
+  takes_several = touched is some(words) and words.old_stop - words.first > 1
+  not @leads_to(before) or (takes_several and @shows_every_original())
 }
 
-// Keeps up with the letters as they move. A hidden word that loses one is set aside.
-fn Trail.follow(edit self, change: Edit) {
+// Keeps up with the letters as they move. A hidden word that loses one is erased.
+fn Trail.follow_letters(edit self, change: Edit) {
   claim @originals == old @originals and @slots == old @slots
 
   var owners = Map<Int, Int>()
@@ -232,14 +253,16 @@ fn Trail.follow(edit self, change: Edit) {
   }
 
   @owners = owners
-  @typed_to = if @typed_to == change.start { change.new_end } else { none }
   @hidden =
     @hidden.filter_map(word => Hidden { ..word, letters: try change.follow_all(word.letters) })
 }
 
-// Puts these spellings in place of some words, which are then hidden or set aside.
-fn Trail.replace(edit self, start: Int, end: Int, spellings: [Form], change: Edit) {
-  require 0 <= start <= end <= @slots.size
+// Takes out the touched words, which are then hidden or erased, and puts in the new ones.
+fn Trail.replace(edit self, touched: Touched, change: Edit) {
+  require 0 <= touched.first <= touched.old_stop <= @slots.size
+  spec start = touched.first
+  spec end = touched.old_stop
+  spec spellings = change.spellings()[start..touched.new_stop]
   claim @originals == old @originals
   claim @slots.size == start + spellings.size + old @slots.size - end
   claim every at in 0..start { @slots[at] == old @slots[at] }
@@ -249,53 +272,61 @@ fn Trail.replace(edit self, start: Int, end: Int, spellings: [Form], change: Edi
   }
 
   claim every at in start..start + spellings.size {
-    @slots[at].origin == :undecided
-      and if @slots[at].home is some(home) { end - start == 1 and old @slots[start].home == home }
+    @slots[at].identity == :undecided
+      and if @slots[at].stands_for is some(original) {
+        end - start == 1 and old @slots[start].stands_for == original
+      }
   }
 
+  Touched { first, old_stop, new_stop } = touched
   var leaving = List<Hidden>()
-  for at in start..end {
-    // The letters aren't known in a saved copy that was edited by hand.
+  for at in first..old_stop {
+    // A word can't be hidden if it isn't known where its letters were.
     letters = change.old_words.get(at) else continue
-    if not @is_passed_through(at, letters, change) {
-      leaving.push(Hidden { slot: @slots[at], letters })
-    }
+    if @can_be_hidden(at, letters, change) { leaving.push(Hidden { slot: @slots[at], letters }) }
   }
 
-  // What's typed in front of a word pushes that word along, so it's the last of the new ones.
-  var typed = spellings.map(spelling => Slot { spelling, origin: :undecided })
-  if end - start == 1 and not typed.is_empty() { typed[typed.size - 1].home = @slots[start].home }
-  @slots = @slots[..start] + typed + @slots[end..]
+  // What's typed in front of a word pushes that word along, so its place goes to the last new one.
+  var typed =
+    change.spellings()[first..new_stop].map(spelling => Slot { spelling, identity: :undecided })
+  if old_stop - first == 1 and not typed.is_empty() {
+    typed[typed.size - 1].stands_for = @slots[first].stands_for
+  }
+
+  @slots = @slots[..first] + typed + @slots[old_stop..]
   @hidden += leaving
-  @follow(change)
-  @typed_to = none
+  @follow_letters(change)
 }
 
-// On its way to being typed, hanota is spelled hano. If it held on to an erased hano's reading, a
-// real hano that's typed next couldn't have it.
-fn Trail.is_passed_through(self, at: Int, letters: Positions, change: Edit) -> Bool {
-  @slots[at].origin is :original(_)
-    and @typed_to == change.start
-    and change.start == change.old_end
-    and letters.all(position => position < change.start)
+// An unfinished word only has an original on loan, and gives it back when the typing goes on. On
+// its way to being typed, hanota is spelled hano. If that hid an erased hano, a real hano that's
+// typed next couldn't have its reading.
+fn Trail.can_be_hidden(self, at: Int, letters: Positions, change: Edit) -> Bool {
+  is_typed_on = @typed_to == change.start and change.adds_after(letters)
+  not is_typed_on or @slots[at].identity is not :original(_)
 }
 
-// Works out which of these new words have stood in the line before, from their letters.
-fn Trail.recognize(edit self, start: Int, end: Int, change: Edit) {
+// Matching the new words, by their letters or their place.
+
+// Returns whether the last of these words may be unfinished, which one that was hidden isn't.
+fn Trail.match_by_letters(edit self, start: Int, end: Int, change: Edit) -> Bool {
   claim @originals == old @originals and @slots.size == old @slots.size
   claim every at, slot in old @slots {
     @slots[at].spelling == slot.spelling and if not (start <= at < end) { @slots[at] == slot }
   }
 
+  var is_new = false
   for at in start..end {
-    is_back = @bring_back(at, change.new_words[at].positions)
-    if not is_back { @mend(at, change.new_words[at].positions) }
-    @typed_to = if is_back { none } else { change.new_end }
+    letters = change.new_words[at].positions
+    is_new = not @match_hidden(at, letters)
+    if is_new { @match_remains(at, letters) }
   }
+
+  is_new
 }
 
 // A hidden word that stands alone again is as it was. Returns whether this is one.
-fn Trail.bring_back(edit self, at: Int, letters: Positions) -> Bool {
+fn Trail.match_hidden(edit self, at: Int, letters: Positions) -> Bool {
   spec spelling = old @slots[at].spelling
   claim result
     == any word in old @hidden { word.letters == letters and word.slot.spelling == spelling }
@@ -308,41 +339,45 @@ fn Trail.bring_back(edit self, at: Int, letters: Positions) -> Bool {
   true
 }
 
-// What's left of a word can get that word's reading back, but never another's.
-fn Trail.mend(edit self, at: Int, letters: Positions) {
+// What's left of a word can get that word's reading back, but never another's. So one that has
+// any original's letters is decided here, and isn't left to be matched by its spelling.
+fn Trail.match_remains(edit self, at: Int, letters: Positions) {
   claim every position in letters {
     if @owners.get(position) is some(owner) {
-      @slots[at].origin == :fresh or @word(@slots[at]).confirmed == @originals[owner].confirmed
+      @slots[at].identity == :fresh or @word(@slots[at]).confirmed == @originals[owner].confirmed
     }
   }
 
   // A new word is only given a reading here if it has that word's letters, or is where it stood.
-  claim if @slots[at].origin is :original(mended) and old @slots[at].origin == :undecided {
-    old @slots[at].home == mended or letters.any(position => @owners.get(position) == mended)
+  claim if @slots[at].identity is :original(original) and old @slots[at].identity == :undecided {
+    old @slots[at].stands_for == original
+      or letters.any(position => @owners.get(position) == original)
   }
 
   owners = letters.filter_map(position => @owners.get(position))
   if owners.is_empty() {
-    if @slots[at].home is some(home) { @respell(at, home) }
+    if @slots[at].stands_for is some(original) { @stand_in(at, original) }
     return
   }
 
-  @slots[at].origin = :fresh
+  @slots[at].identity = :fresh
   reading = @originals[owners[0]].confirmed
-  if owners.all(owner => @originals[owner].confirmed == reading) { @respell(at, owners[0]) }
+  if owners.all(owner => @originals[owner].confirmed == reading) { @stand_in(at, owners[0]) }
 }
 
-// A word that's respelled where it stands, and then mended, is the word that it was.
-fn Trail.respell(edit self, at: Int, home: Int) {
-  is_mended = @set_aside().has(home) and @originals[home].spelling == @slots[at].spelling
-  @slots[at].home = home
-  if is_mended { @slots[at].origin = :original(home) }
+// Gives a word an original's place. It's that original if it's spelled so, and that one is erased.
+fn Trail.stand_in(edit self, at: Int, original: Int) {
+  is_back = @erased().has(original) and @originals[original].spelling == @slots[at].spelling
+  @slots[at].stands_for = original
+  if is_back { @slots[at].identity = :original(original) }
 }
 
-fn Trail.take_back(edit self) {
+// Matching the words that are still undecided, by their spelling.
+
+fn Trail.match_by_spelling(edit self) {
   claim @originals == old @originals and @slots.size == old @slots.size
   claim every at, slot in old @slots {
-    @slots[at].spelling == slot.spelling and if slot.origin != :undecided { @slots[at] == slot }
+    @slots[at].spelling == slot.spelling and if slot.identity != :undecided { @slots[at] == slot }
   }
 
   // Twins that come back together never change places.
@@ -352,32 +387,32 @@ fn Trail.take_back(edit self) {
 
   // They do come back once they've all been typed, and those with different readings no sooner.
   claim every at, slot in old @slots {
-    if slot.origin == :undecided {
+    if slot.identity == :undecided {
       typed = count_undecided(old @slots, slot.spelling)
-      missing = old @set_aside().count(original => @originals[original].spelling == slot.spelling)
-      (@slots[at].origin is :original(_))
+      missing = old @erased().count(original => @originals[original].spelling == slot.spelling)
+      (@slots[at].identity is :original(_))
         == (typed == missing or (typed < missing and are_alike(@originals, slot.spelling)))
     }
   }
 
-  set_aside = @set_aside()
-  decided = List.filled_by(@slots.size, at => Slot { ..@slots[at], origin: @decide(at, set_aside) })
+  erased = @erased()
+  decided = List.filled_by(@slots.size, at => Slot { ..@slots[at], identity: @decide(at, erased) })
   prove every later in 0..decided.size {
     every earlier in 0..later { are_in_order(@slots, decided, earlier, later) }
   } by {
-    keeps_order(self, earlier, later, set_aside)
+    keeps_order(self, earlier, later, erased)
   }
 
   @slots = decided
 }
 
-// Twins are taken back in their old order, once just as many have been typed as are missing. If
+// Twins come back in their old order, once just as many have been typed as are missing. If
 // they all had one reading, it doesn't matter which is which, and they needn't wait.
-fn Trail.decide(self, at: Int, set_aside: [Int]) -> Origin {
-  Slot { spelling, origin, .. } = @slots[at]
-  if origin != :undecided { return origin }
+fn Trail.decide(self, at: Int, erased: [Int]) -> Identity {
+  Slot { spelling, identity, .. } = @slots[at]
+  if identity != :undecided { return identity }
 
-  missing = set_aside.filter(original => @originals[original].spelling == spelling)
+  missing = erased.filter(original => @originals[original].spelling == spelling)
   typed = count_undecided(@slots, spelling)
   if typed > missing.size { return :fresh }
   if typed < missing.size and not are_alike(@originals, spelling) { return :undecided }
@@ -385,7 +420,7 @@ fn Trail.decide(self, at: Int, set_aside: [Int]) -> Origin {
 }
 
 fn count_undecided(slots: [Slot], spelling: Str) -> Int {
-  slots.count(slot => slot.origin == :undecided and slot.spelling == spelling)
+  slots.count(slot => slot.identity == :undecided and slot.spelling == spelling)
 }
 
 fn are_alike(words: [Word], spelling: Str) -> Bool {
@@ -405,9 +440,9 @@ spec fn are_in_order(before: [Slot], after: [Slot], earlier: Int, later: Int) ->
   require 0 <= earlier < later < min(before.size, after.size)
 
   if before[earlier].spelling == before[later].spelling
-      and (before[earlier].origin, before[later].origin) == (:undecided, :undecided)
-      and after[earlier].origin is :original(first)
-      and after[later].origin is :original(second) {
+      and (before[earlier].identity, before[later].identity) == (:undecided, :undecided)
+      and after[earlier].identity is :original(first)
+      and after[later].identity is :original(second) {
     first < second
   } else {
     true
@@ -415,12 +450,12 @@ spec fn are_in_order(before: [Slot], after: [Slot], earlier: Int, later: Int) ->
 }
 
 // The later of two twins has more twins in front of it, so it takes a later one of those missing.
-proof fn keeps_order(trail: Trail, earlier: Int, later: Int, set_aside: [Int]) {
-  require 0 <= earlier < later < trail.slots.size and set_aside == trail.set_aside()
+proof fn keeps_order(trail: Trail, earlier: Int, later: Int, erased: [Int]) {
+  require 0 <= earlier < later < trail.slots.size and erased == trail.erased()
 
   spec spelling = trail.slots[earlier].spelling
-  claim is_rising(set_aside.filter(original => trail.originals[original].spelling == spelling))
-  claim if trail.slots[earlier].origin == :undecided {
+  claim is_rising(erased.filter(original => trail.originals[original].spelling == spelling))
+  claim if trail.slots[earlier].identity == :undecided {
     count_undecided(trail.slots[..earlier], spelling)
       < count_undecided(trail.slots[..later], spelling)
   }
