@@ -7,7 +7,6 @@ import ./marks { Marks }
 import ./respelling { respelled }
 import ./stories { Story }
 import ./tokens { is_letter, spelling_of }
-import ./trails { Trail }
 
 pub data SavedCopy { language: Language, stories: List<Story> }
 pub SavedCopy is Json { is_saved = true }
@@ -35,13 +34,8 @@ pub fn read_file(text: Str) -> SavedCopy? {
 fn ready_to_open(take story: Story, marks: Marks) -> Story {
   if story.lines.is_empty() { story.lines.push(Line { id: 1 }) }
   for at, edit line in story.lines {
-    var trail = Trail()
     line.id = at + 1
-    if has_its_own_words(line) { continue }
-
-    // The text that its words came from isn't known, so none of their letters can be followed.
-    edited = replace(edit line.text, "")
-    line.retype(edited, 0, marks, edit trail)
+    if not has_its_own_words(line) { line.follow_text(marks) }
   }
 
   respelled(story, marks)

@@ -7,10 +7,8 @@ import ./words { Word }
 pub data Located { spelling: Form, positions: Positions }
 
 pub fn locate_words(text: Str, marks: Marks) -> List<Located> {
-  split_line(text, marks).map(token => Located {
-    spelling: form_of(token),
-    positions: token.positions(),
-  })
+  split_line(text, marks)
+    .map(token => Located { spelling: form_of(token), positions: token.positions() })
 }
 
 // The bytes from `start` to `old_end` were replaced by those from `start` to `new_end`.

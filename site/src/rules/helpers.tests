@@ -1,6 +1,6 @@
 // What the rules' tests share.
 import ./dictionary { Entry, Role }
-import ./lines { Line, words_in }
+import ./lines { Line }
 import ./marks { Marks }
 import ./parts { Form, Meaning, Part }
 
@@ -14,7 +14,7 @@ pub fn glossed(reading: [Part]) -> Text {
 // A line in which each word is confirmed as a single part with the meaning that's given, or left
 // unconfirmed if that's ".".
 pub fn confirmed_line(text: Str, meanings: [Str], marks: Marks = Marks {}) -> Line {
-  var line = Line { id: 1, text, words: words_in(text, marks) }
+  var line = Line(1, text, marks)
   for at, meaning in meanings {
     part = Part { form: line.words[at].spelling, meaning: Meaning.of(meaning), job: :stem }
     if meaning != "." { line.words[at].confirm([part]) }

@@ -1,13 +1,12 @@
 // One line of a story: a sentence in the language, and its free translation.
 import json { Json }
-import unicode
 import ./dictionary { Dictionary }
 import ./edits { Edit }
 import ./marks { Marks }
 import ./parts { Form, Reading, form_of }
 import ./readings { is_only_reading, readings_of }
 import ./tokens { Token, split_line }
-import ./trails { Trail, carry_over }
+import ./trails { Trail, carry_over, carry_over_unseen }
 import ./upgrades { LineV1 }
 import ./words { Word }
 
@@ -16,6 +15,11 @@ pub data Line { key id: Int, text: Text = "", words: List<Word> = [], translatio
 pub Line is Json {
   version = 2
   fn upgrade(take old: LineV1) -> Line { old.upgraded() }
+}
+
+// None of its words is confirmed.
+pub fn Line.new(id: Int, text: Str, marks: Marks, translation: Str = "") -> Line {
+  Line { id, text, words: words_in(text, marks), translation }
 }
 
 // `caret` is where the edit ended, in bytes of the new text. `typed` is what it put in, if known.
@@ -39,6 +43,11 @@ pub fn Line.retype(
   change = Edit(@text, text, caret, typed, marks)
   @words = as_typed(carry_over(@words, change, edit trail), split_line(text, marks))
   @text = text
+}
+
+// Brings the words into line with a text that was changed outside the page.
+pub fn Line.follow_text(edit self, marks: Marks) {
+  @words = as_typed(carry_over_unseen(@words, @text, marks), split_line(@text, marks))
 }
 
 // The words of this text, none of them confirmed.
@@ -134,20 +143,4 @@ pub fn Line.confirm_only_readings(edit self, dictionary: Dictionary) {
       word.confirm(only)
     }
   }
-}
-
-// The pieces between a text's line breaks. There's always at least one.
-pub fn rows_in(text: Str) -> List<Text> {
-  rows = text.lines().map(row => Text(unicode.trim(row))).filter(row => not row.is_empty())
-  if rows.is_empty() { [""] } else { rows }
-}
-
-pub fn sentences_in(text: Str, marks: Marks) -> List<Text> {
-  var one_to_a_row = ""
-  for token in split_line(text, marks) {
-    one_to_a_row += token.text()
-    if token.after.chars.any(c => c is '.' | '!' | '?') { one_to_a_row += "\n" }
-  }
-
-  rows_in(one_to_a_row)
 }

@@ -1,3 +1,4 @@
+import ./editing { rows_in, sentences_in }
 import ./helpers { confirmed_line, meanings_in }
 
 test "a line is split into sentences that keep their readings" {
@@ -28,9 +29,4 @@ test "splitting a line keeps every word's spelling and reading" (presses: List<K
   split = line.split(pieces, 2, marks).flat_map(it => it.words)
   expect split.map(word => (word.spelling, word.confirmed))
     == line.words.map(word => (word.spelling, word.confirmed))
-}
-
-test "blank rows make no lines" {
-  expect rows_in("\n omi \r\n\npela\n") == ["omi", "pela"]
-  expect rows_in("\n") == [""]
 }

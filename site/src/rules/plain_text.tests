@@ -6,11 +6,9 @@ import ./marks { Marks }
 import ./sample
 import ./stories { Story }
 import ./tallies { Tally }
-import ./trails { Trail }
 
 fn written(text: Str, shows_parts: Bool = true) -> Text {
-  var line = Line { id: 1, translation: "Free." }, trail = Trail()
-  line.retype(text, 0, Marks {}, edit trail)
+  line = Line(1, text, Marks {}, translation: "Free.")
   var dictionary = sample.sovemi()
   dictionary.add(Entry { form: "g\u{331}ä", meaning: "ant", role: :stem(:noun) })
   story = Story { title: "Test", lines: [line] }
@@ -75,8 +73,7 @@ test "every part has one meaning beneath it, however the rows wrap" (choices: Li
 
 test "the columns line up whatever a meaning is" (typed: Text) {
   meaning = parts.read_meaning("{typed.first_bytes(20)}x") else panic("it has a letter")
-  var line = Line { id: 1 }, trail = Trail()
-  line.retype("Ko omi", 0, Marks {}, edit trail)
+  var line = Line(1, "Ko omi", Marks {})
   line.words[0].confirm([Part { form: "ko", meaning, job: :stem }])
   story = Story { lines: [line] }
   block = line_block(gloss_story(story, sample.sovemi(), Tally([]))[0], true)
@@ -84,9 +81,8 @@ test "the columns line up whatever a meaning is" (typed: Text) {
   expect display_width(forms) - "omi".size == display_width(meanings) - "grandmother".size
 }
 
-test "a prefix and a copy have their marks, and so do their meanings" {
-  var line = Line { id: 1 }, trail = Trail()
-  line.retype("ŋayenyenta", 0, Marks {}, edit trail)
+test "a prefix and a copy have their signs, and so do their meanings" {
+  var line = Line(1, "ŋayenyenta", Marks {})
   line.words[0].confirm([
     Part { form: "ŋa", meaning: "I", job: :prefix },
     Part { form: "yen", meaning: "walk", job: :stem },

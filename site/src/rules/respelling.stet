@@ -101,16 +101,18 @@ fn pieces_of(line: Line, marks: Marks) -> List<Text>? {
 
 // Gives even the confirmed words the spellings that the marks do, before the line is edited or
 // split. Otherwise they would look like part of that edit, and could upset the other readings.
-pub fn catch_up(edit line: Line, marks: Marks, edit trail: Trail) {
+// If it respells any, it returns a trail by which those can still get their readings back.
+pub fn catch_up(edit line: Line, marks: Marks) -> ignorable Trail? {
   found = words_in(line.text, marks)
   spellings = found.map(word => word.spelling)
-  if spellings == line.words.map(word => word.spelling) { return }
+  if spellings == line.words.map(word => word.spelling) { return none }
 
   old_spans = spans_of(line.words)
   places = spans_of(found).map(span => old_spans.find(span))
   trail = Trail.in_place(line.words, locate_words(line.text, marks), places)
   line.words = trail.words()
   for at, word in found { line.words[at].typed = word.typed }
+  trail
 }
 
 // A confirmed word, with its story's name and its line's number.

@@ -1,12 +1,12 @@
 import ./copies
+import ./editing { Input, Pieces, sentences_in }
 import ./languages { Language }
-import ./lines { sentences_in }
 import ./marks { both_marks }
 import ./parts { Meaning, Part }
 
 // Each word that's picked is confirmed, with its position as its meaning.
 fn line_of(text: Str, marks: Marks, is_picked: fn(Int) -> Bool) -> Line {
-  var line = Line { id: 1, text, words: words_in(text, marks) }
+  var line = Line(1, text, marks)
   for at, edit word in line.words {
     if is_picked(at) {
       word.confirm([Part { form: word.spelling, meaning: Meaning.of("{at}"), job: :stem }])
@@ -103,12 +103,14 @@ test "an edit or a split only takes a reading from a word that the marks spell d
   var line = written.line(), trail = Trail()
   before = by_place(line.words)
   line.words = words_again(line, marks)
-  catch_up(edit line, marks, edit trail)
   after = if is_split {
-    line.split(sentences_in(line.text, marks), 2, marks).flat_map(it => it.words)
+    var story = Story { lines: [line] }
+    _ = editing.split(edit story, line.id, Pieces { texts: sentences_in(line.text, marks) }, marks)
+    story.words()
   } else {
     for key in [" ", "x"] {
-      line.retype("{line.text}{key}", line.text.size + 1, marks, edit trail)
+      input = Input { text: "{line.text}{key}", caret: line.text.size + 1 }
+      editing.type_in(edit line, input, marks, edit trail)
     }
 
     line.words
@@ -124,8 +126,7 @@ test "a respelled word doesn't upset its twin, and gets its reading back if it's
     ("“ko ko ko’.", 3, "ko=0 ko=1 ko'"),
     ("“ko ko ko”.", 14, "ko=0 ko=1 ko=2"),
   ] {
-    catch_up(edit line, both_marks, edit trail)
-    line.retype(text, caret, both_marks, edit trail)
+    editing.type_in(edit line, Input { text, caret }, both_marks, edit trail)
     expect summary(line.words) == expected
   }
 }

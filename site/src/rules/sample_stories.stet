@@ -5,7 +5,6 @@ import ./lines { Line }
 import ./marks { Marks }
 import ./sample
 import ./stories { Story }
-import ./trails { Trail }
 
 const teller = "Nobody (it was made up for this page)"
 
@@ -73,11 +72,7 @@ pub fn long_walk() -> Story {
   }
 }
 
-fn line(id: Int, text: Str, translation: Str) -> Line {
-  var typed = Line { id, translation }, trail = Trail()
-  typed.retype(text, text.size, Marks {}, edit trail)
-  typed
-}
+fn line(id: Int, text: Str, translation: Str) -> Line { Line(id, text, Marks {}, translation) }
 
 fn checked(take typed: Line) -> Line {
   typed.confirm_only_readings(sample.sovemi())

@@ -12,9 +12,9 @@
 // 1. It has just the letters of a hidden word, so it's that word (`match_hidden`).
 // 2. It has some letters of an original, or else it has one's place (`match_remains`).
 // 3. It's only spelled as an erased one was (`match_by_spelling`). Twins, which are words with one
-//    spelling, may have had different readings, so it may have to wait until it's clear which it
-//    is.
+//    spelling, may have had different readings, so it may have to wait to see which it is.
 import ./edits { Edit, Located, Touched }
+import ./marks { Marks }
 import ./parts { Form }
 import ./tokens { Positions }
 import ./words { Word }
@@ -193,7 +193,7 @@ pub fn carry_over(before: [Word], change: Edit, edit trail: Trail) -> List<Word>
   claim result.size == spellings.size
   claim every at, word in result { word.spelling == spellings[at] }
 
-  // Each word is one of the trail's originals or is new, and no original is forgotten unless
+  // Each word is one of the trail's originals or is new, and no original is dropped unless
   // it's still in the line.
   claim trail.leads_to(result)
   claim trail.originals == old trail.originals or trail.originals == before
@@ -232,6 +232,17 @@ pub fn carry_over(before: [Word], change: Edit, edit trail: Trail) -> List<Word>
   trail.typed_to = if is_unfinished { change.new_end } else { none }
   trail.match_by_spelling()
   trail.words()
+}
+
+// The same for an edit that the page didn't see, which left this text. There are no letters to
+// follow, so the words are matched by their places and spellings alone.
+pub fn carry_over_unseen(before: [Word], text: Str, marks: Marks) -> List<Word> {
+  claim if result.map(word => word.spelling) == before.map(word => word.spelling) {
+    result == before
+  }
+
+  var trail = Trail(before)
+  carry_over(before, Edit("", text, 0, "", marks), edit trail)
 }
 
 // Beginning again makes originals of all the line's words, even those that were typed lately.

@@ -1,8 +1,7 @@
 // What a writer does to the lines of the open story.
 import browser
-import ../rules/lines { Line, rows_in }
-import ../rules/respelling { catch_up }
-import ../rules/trails { Trail }
+import ../rules/editing { Input, Pieces }
+import ../rules/lines { Line }
 import ./archive
 import ./checking
 import ./following { Followed }
@@ -25,28 +24,36 @@ fn change_line(id: Int, field: Str, change: fn(edit Line)) {
   )
 }
 
-pub fn retype(id: Int, text: Str, caret: Int, typed: Str) {
+pub fn retype(id: Int, input: Input) {
   checking.deselect()
   before = copy archive.story.line(id) else return
   var trail = following.trail_for(archive.story_id, before)
   change_line(id, sentence_field(id), line => {
-    catch_up(edit line, archive.marks, edit trail)
-    line.retype(text, caret, archive.marks, edit trail, typed)
+    editing.type_in(edit line, input, archive.marks, edit trail)
   })
 
-  following.keep(Followed { story_id: archive.story_id, line_id: id, text, trail })
-  if not text.has('\n') { return }
+  following.keep(Followed { story_id: archive.story_id, line_id: id, text: input.text, trail })
+  if input.text.has('\n') { split_rows(id, Pieces.of_rows(input, before.text)) }
+}
 
-  // Rows that go in front of a sentence push it down, and its translation goes with it.
-  (rows, rest) = (rows_in(text), text.last_bytes(text.size - caret))
-  is_pushed = not before.text.is_blank() and rest.trim() == before.text.trim()
-  translated = if is_pushed { rows.size - 1 } else { 0 }
-  split(id, rows, translated, after_caret: rest.trim_end())
+fn split_rows(id: Int, rows: Pieces) {
+  split(id, rows)
 
   // An add-on's edit is reported several times before the page is drawn again. If the field still
   // had all the rows, each report would split them again.
   field = document.get_element_by_id(sentence_field(id))
-  if field?.as<HTMLTextAreaElement>() is some(area) { area.value = rows[0] }
+  if field?.as<HTMLTextAreaElement>() is some(area) { area.value = rows.texts[0] }
+}
+
+pub fn split(id: Int, pieces: Pieces) {
+  var last = id
+  archive.change_story(
+    story => last = editing.split(edit story, id, pieces, archive.marks),
+    step: sentence_field(id),
+  )
+  following.forget()
+  archive.end_step()
+  go_to_field(sentence_field(last), pieces.before_caret())
 }
 
 // A line's words are followed until the cursor leaves it. Its field also loses the focus when the
@@ -64,19 +71,6 @@ pub fn prepare_to_type(is_erasing: Bool) {
 
 pub fn translate(id: Int, text: Str) {
   change_line(id, translation_field(id), line => line.translation = text)
-}
-
-// The piece at `translated` gets the line's translation, and the last gets the caret.
-pub fn split(id: Int, pieces: [Text], translated: Int = 0, after_caret: Str = "") {
-  var last = id, followed = Trail()
-  change_line(id, sentence_field(id), line => catch_up(edit line, archive.marks, edit followed))
-  archive.change_story(
-    story => last = story.split_line(id, pieces, archive.marks, translated),
-    step: sentence_field(id),
-  )
-  following.forget()
-  archive.end_step()
-  go_to_field(sentence_field(last), pieces.last()?.strip_suffix(after_caret) else "")
 }
 
 pub fn add_line() { insert_line(archive.story.lines.size) }

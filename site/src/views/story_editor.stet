@@ -2,8 +2,8 @@
 import icons { Icon }
 import widgets/menus
 import widgets/shortcuts
+import ../rules/editing { Input, Pieces, sentences_in }
 import ../rules/glossed_story { GlossedLine }
-import ../rules/lines { sentences_in }
 import ../state/archive
 import ../state/checking
 import ../state/writing
@@ -100,7 +100,7 @@ view Heading() {
 // An input method reports the whole word that it's working on, and not just what it has put in.
 fn retype(id: Int, text: Str, input: TextEvent) {
   typed = if input.is_composing { "" } else { input.text }
-  writing.retype(id, text, input.selection?.1 else text.size, typed)
+  writing.retype(id, Input { text, caret: input.selection?.1 else text.size, typed })
 }
 
 view LineEditor(line: GlossedLine) {
@@ -147,7 +147,9 @@ view LineMenu(line: GlossedLine) {
     <menus.MenuItem on.click={writing.add_line_above(line.id)}>"Add a line above"</menus.MenuItem>
     <menus.MenuItem on.click={writing.add_line_below(line.id)}>"Add a line below"</menus.MenuItem>
     if sentences_in(line.text, archive.marks).size > 1 {
-      <menus.MenuItem on.click={writing.split(line.id, sentences_in(line.text, archive.marks))}>
+      <menus.MenuItem
+        on.click={writing.split(line.id, Pieces { texts: sentences_in(line.text, archive.marks) })}
+      >
         "Split into sentences"
       </menus.MenuItem>
     }
