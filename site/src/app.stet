@@ -10,6 +10,7 @@ import ./rules/upgrades { LineV1, WordBeforeJobs }
 import ./rules/words { Word }
 import ./state/archive
 import ./state/checking
+import ./state/history
 import ./state/screens
 import ./views/dictionary_screen { DictionaryScreen }
 import ./views/language_dialog { LanguageDialog }
@@ -43,6 +44,9 @@ claim never uses Word.confirm except [
   WordBeforeJobs.upgraded,
 ]
 
+// Only Undo and Redo put back what was saved before.
+claim never uses archive.restore except [history.undo_step, history.redo_step]
+
 // No story is deleted until someone has said yes.
 claim before archive.remove_story() { dialog.confirm returned true }
 claim before archive.remove_language() { dialog.confirm returned true }
@@ -66,8 +70,8 @@ view Page() {
   fn press(key: KeyEvent) {
     command = @listener.press(key, commands) else return
     match command {
-      :undo => archive.undo_step()
-      :redo => archive.redo_step()
+      :undo => history.undo_step()
+      :redo => history.redo_step()
     }
   }
 

@@ -3,7 +3,6 @@
 import json { Json }
 import page
 import storage
-import extra/undo
 import ../rules/dictionary { Dictionary }
 import ../rules/languages { Language, unused_name }
 import ../rules/marks { Marks }
@@ -11,8 +10,7 @@ import ../rules/respelling { respelled }
 import ../rules/sample_stories
 import ../rules/stories { Story }
 import ../rules/tallies { Tally }
-import ./following { Followed }
-import ./screens { Screen }
+import ./history
 
 // `position` is the story's place in its language's list. `marks` are those that its words were
 // last found with. So changing a box writes to no story, and each is respelled when it's opened.
@@ -25,33 +23,16 @@ fn Filed.story_with(self, wanted: Marks) -> Story {
 
 pub data Listed { key id: Text, name: Text }
 
-// All that Undo brings back, including the place where the change was made.
-data Snapshot {
-  languages: Map<Text, Frozen<Language>>,
-  stories: Map<Text, Frozen<Filed>>,
-  language_id: Text,
-  story_id: Text,
-  screen: Screen,
-  followed: Followed?,
-}
-
-// Each story is a record of its own, so a keystroke only saves that story.
+// Each story is a record of its own, so a keystroke only saves that story. Another tab's change
+// clears Undo, since undoing past it would erase it.
 live saved_languages =
-  storage.records<Frozen<Language>>("languages", on.outside_change: forget_steps())
+  storage.records<Frozen<Language>>("languages", on.outside_change: history.clear())
 
-live saved_stories = storage.records<Frozen<Filed>>("stories", on.outside_change: forget_steps())
+live saved_stories = storage.records<Frozen<Filed>>("stories", on.outside_change: history.clear())
 
 // Each tab has its own story open. A new one starts where the last was left.
 var wanted_language = Storage.get(:local, "open language") else ""
 var wanted_story = Storage.get(:local, "open story") else ""
-
-var history = undo.History<Snapshot>.new(max_steps: 200)
-
-// Changes that give the same name one after another are undone together, as a burst of typing is.
-var open_step = ""
-
-pub live can_undo = @history.can_undo()
-pub live can_redo = @history.can_redo()
 
 pub live is_loading = @saved_languages.is_loading or @saved_stories.is_loading
 pub live is_unavailable = @saved_languages.is_unavailable
@@ -152,19 +133,19 @@ fn file_blank_story() {
 }
 
 pub fn add_language(added: Language, its_stories: [Story]) {
-  as_step("", () => file_language(added, its_stories))
+  history.as_step("", () => file_language(added, its_stories))
 }
 
 pub fn remove_language() {
-  as_step("", () => {
+  history.as_step("", () => {
     for listed in copy @story_list { @saved_stories.remove(listed.id) }
     @saved_languages.remove(@language_id)
   })
 }
 
-pub fn add_story() { as_step("", () => file_blank_story()) }
+pub fn add_story() { history.as_step("", () => file_blank_story()) }
 
-pub fn remove_story() { as_step("", () => @saved_stories.remove(@story_id)) }
+pub fn remove_story() { history.as_step("", () => @saved_stories.remove(@story_id)) }
 
 // A language with no stories shows a blank one, which is saved once it's written in.
 pub fn change_story(change: fn(edit Story), step: Str = "") {
@@ -173,73 +154,38 @@ pub fn change_story(change: fn(edit Story), step: Str = "") {
     @saved_stories.set(copy @story_id, Frozen.of(Filed { ..stale, story: @story, marks: @marks }))
   }
 
-  as_step(step, () => {
+  history.as_step(step, () => {
     if @shelf.is_empty() { file_blank_story() }
     @saved_stories.change(@story_id, saved => saved.edit_value(filed => change(edit filed.story)))
   })
 }
 
 pub fn change_language(change: fn(edit Language), step: Str = "") {
-  as_step(step, () => @saved_languages.change(@language_id, saved => saved.edit_value(change)))
+  history.as_step(
+    step,
+    () => @saved_languages.change(@language_id, saved => saved.edit_value(change)),
+  )
 }
 
 pub fn change_dictionary(change: fn(edit Dictionary), step: Str = "") {
   change_language(it => change(edit it.dictionary), step)
 }
 
-fn as_step(name: Str, change: fn()) {
-  if name != "" and name == @open_step { return change() }
-  before = snapshot()
-  change()
-  if snapshot() != before {
-    @history.record(before)
-    @open_step = name
-  }
+// All the records at one moment.
+pub type Contents { languages: Map<Text, Frozen<Language>>, stories: Map<Text, Frozen<Filed>> }
+
+pub fn contents() -> Contents {
+  Contents { languages: @saved_languages.all, stories: @saved_stories.all }
 }
 
-pub fn end_step() { @open_step = "" }
-
-// Undoing past another tab's change would erase it.
-fn forget_steps() {
-  @history.clear()
-  end_step()
-}
-
-pub fn undo_step() {
-  var state = snapshot()
-  if @history.undo(edit state) { restore(state) }
-}
-
-pub fn redo_step() {
-  var state = snapshot()
-  if @history.redo(edit state) { restore(state) }
-}
-
-fn snapshot() -> Snapshot {
-  Snapshot {
-    languages: @saved_languages.all,
-    stories: @saved_stories.all,
-    language_id: @language_id,
-    story_id: @story_id,
-    screen: screens.current,
-    followed: following.current,
-  }
-}
-
-fn restore(state: Snapshot) {
-  for (id, wanted) in differences(@saved_languages.all, state.languages) {
+pub fn restore(earlier: Contents) {
+  for (id, wanted) in differences(@saved_languages.all, earlier.languages) {
     if wanted is some(it) { @saved_languages.set(id, it) } else { @saved_languages.remove(id) }
   }
 
-  for (id, wanted) in differences(@saved_stories.all, state.stories) {
+  for (id, wanted) in differences(@saved_stories.all, earlier.stories) {
     if wanted is some(it) { @saved_stories.set(id, it) } else { @saved_stories.remove(id) }
   }
-
-  open_language(state.language_id)
-  open_story(state.story_id)
-  screens.show(state.screen)
-  following.go_back_to(state.followed)
-  end_step()
 }
 
 // The records that have to change, each with its wanted value, or with none if it has to go.

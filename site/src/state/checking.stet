@@ -8,6 +8,7 @@ import ../rules/parts { Reading }
 import ../rules/respelling { respelled }
 import ../rules/stories { Place }
 import ./archive
+import ./history
 
 pub const panel_id: HtmlName = "word-panel"
 
@@ -98,7 +99,7 @@ pub fn add_and_confirm(place: Place, reading: Reading, additions: [Entry]) {
   }
 
   confirm(place, reading, step: "add")
-  archive.end_step()
+  history.end_step()
   Window.focus(panel_id)
 }
 

@@ -5,6 +5,7 @@ import ../rules/lines { Line }
 import ./archive
 import ./checking
 import ./following { Followed }
+import ./history
 
 // Whether the last edit in a field took something out of it.
 var was_erasing = false
@@ -52,7 +53,7 @@ pub fn split(id: Int, pieces: Pieces) {
     step: sentence_field(id),
   )
   following.forget()
-  archive.end_step()
+  history.end_step()
   go_to_field(sentence_field(last), pieces.before_caret())
 }
 
@@ -65,7 +66,7 @@ pub fn notice_focus() {
 
 // Starting to erase begins a new step, so that Undo can bring back what had just been typed.
 pub fn prepare_to_type(is_erasing: Bool) {
-  if is_erasing and not @was_erasing { archive.end_step() }
+  if is_erasing and not @was_erasing { history.end_step() }
   @was_erasing = is_erasing
 }
 

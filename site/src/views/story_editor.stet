@@ -6,6 +6,7 @@ import ../rules/editing { Input, Pieces, sentences_in }
 import ../rules/glossed_story { GlossedLine }
 import ../state/archive
 import ../state/checking
+import ../state/history
 import ../state/writing
 import ./letter_keys { LetterKeys }
 import ./word_tiles { WordTiles }
@@ -16,7 +17,7 @@ pub view StoryEditor() {
   // Coming into a field starts a new step for Undo.
   fn enter() {
     @has_focus = true
-    archive.end_step()
+    history.end_step()
     writing.notice_focus()
   }
 
@@ -30,7 +31,7 @@ pub view StoryEditor() {
   fn before_edit(edit_event: TextEvent) {
     if edit_event.input_type.starts_with("history") {
       edit_event.prevent_default()
-      if @has_focus and edit_event.input_type == "historyUndo" { archive.undo_step() }
+      if @has_focus and edit_event.input_type == "historyUndo" { history.undo_step() }
       return
     }
 
@@ -59,8 +60,8 @@ pub view StoryEditor() {
 // The page's shortcuts leave these keys to a field.
 fn undo_in_field(key: KeyEvent) {
   match shortcuts.keys_of(key) else "" {
-    "mod+z" => archive.undo_step()
-    "mod+shift+z" | "mod+y" => archive.redo_step()
+    "mod+z" => history.undo_step()
+    "mod+shift+z" | "mod+y" => history.redo_step()
     else => return
   }
 

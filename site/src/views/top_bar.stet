@@ -1,7 +1,7 @@
 // The bar along the top of every screen.
 import icons { Icon }
 import widgets/tabs
-import ../state/archive
+import ../state/history
 import ../state/screens { Screen }
 import ./language_menu { LanguageMenu }
 import ./story_menu { StoryMenu }
@@ -30,8 +30,8 @@ pub view TopBar() {
         class="ghost icon"
         aria-label="Undo"
         data-tip="Undo"
-        disabled={not archive.can_undo}
-        on.click={archive.undo_step()}
+        disabled={not history.can_undo}
+        on.click={history.undo_step()}
       >
         <Icon name={icons.undo_2}/>
       </button>
@@ -39,8 +39,8 @@ pub view TopBar() {
         class="ghost icon"
         aria-label="Redo"
         data-tip="Redo"
-        disabled={not archive.can_redo}
-        on.click={archive.redo_step()}
+        disabled={not history.can_redo}
+        on.click={history.redo_step()}
       >
         <Icon name={icons.redo_2}/>
       </button>
