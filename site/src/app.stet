@@ -9,9 +9,12 @@ import ./rules/stories { Story }
 import ./rules/upgrades { LineV1, WordBeforeJobs }
 import ./rules/words { Word }
 import ./state/archive
+import ./state/changes
 import ./state/checking
 import ./state/history
+import ./state/opened
 import ./state/screens
+import ./state/startup
 import ./views/dictionary_screen { DictionaryScreen }
 import ./views/language_dialog { LanguageDialog }
 import ./views/language_menu { start_language }
@@ -23,9 +26,9 @@ import ./views/word_panel { WordPanel }
 
 // Changing the dictionary leaves the stories as they were. Only the story's own screen edits a
 // story, and the one dictionary change that it can make is `add_and_confirm`.
-claim never uses archive.change_story except [StoryScreen]
+claim never uses changes.change_story except [StoryScreen]
 
-claim never uses archive.change_language except [
+claim never uses changes.change_language except [
   DictionaryScreen,
   OrderScreen,
   LanguageDialog,
@@ -44,12 +47,16 @@ claim never uses Word.confirm except [
   WordBeforeJobs.upgraded,
 ]
 
-// Only Undo and Redo put back what was saved before.
-claim never uses archive.restore except [history.undo_step, history.redo_step]
-
 // No story is deleted until someone has said yes.
-claim before archive.remove_story() { dialog.confirm returned true }
-claim before archive.remove_language() { dialog.confirm returned true }
+claim before changes.remove_story() { dialog.confirm returned true }
+claim before changes.remove_language() { dialog.confirm returned true }
+
+// Nothing goes around those claims by writing to a saved record itself.
+claim never uses archive.edit_story except [changes.change_story]
+claim never uses archive.edit_language except [changes.change_language, startup.give_boxes]
+claim never uses archive.erase_story except [changes.remove_story, changes.remove_language]
+claim never uses archive.erase_language except [changes.remove_language]
+claim never uses archive.restore except [history.undo_step, history.redo_step]
 
 type Command = undo | redo
 
@@ -59,7 +66,7 @@ const commands = [
 ]
 
 task start_each_screen_at_its_top {
-  restart on screens.current, archive.story_id
+  restart on screens.current, opened.story_id
 
   Window.scroll_to("top")
 }
@@ -81,7 +88,7 @@ view Page() {
       // A printed story has its own label.
       <div class.screen-only={screens.current is :story | :print}><Notices/></div>
       <main>
-        <tabs.Panel id="screens" key={archive.language_id}>
+        <tabs.Panel id="screens" key={opened.language_id}>
           match screens.current {
             :story => <StoryScreen/>
             :dictionary => <DictionaryScreen/>
@@ -98,9 +105,9 @@ view Page() {
 }
 
 view Notices() {
-  if archive.language.is_invented {
+  if opened.language.is_invented {
     <p class="notice">
-      <strong>"{archive.language.name} is an invented language."</strong>
+      <strong>"{opened.language.name} is an invented language."</strong>
       " It was made up for this sample, and isn't any community's language or story. "
       <button class="link" on.click={start_language()}>"Start your own language"</button>
     </p>

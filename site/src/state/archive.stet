@@ -1,27 +1,22 @@
-// The languages and stories that are saved in this browser, and which of them is open. Every change
-// to them goes through this file.
+// The languages and stories that are saved in this browser. Only this file writes them, and what a
+// person does to them comes through changes.stet.
 import json { Json }
 import page
 import storage
-import ../rules/dictionary { Dictionary }
 import ../rules/languages { Language, unused_name }
 import ../rules/marks { Marks }
 import ../rules/respelling { respelled }
-import ../rules/sample_stories
 import ../rules/stories { Story }
-import ../rules/tallies { Tally }
 import ./history
 
 // `position` is the story's place in its language's list. `marks` are those that its words were
 // last found with. So changing a box writes to no story, and each is respelled when it's opened.
-data Filed { language_id: Text, position: Int, story: Story, marks: Marks? = none }
-Filed is Json { is_saved = true }
+pub data Filed { language_id: Text, position: Int, story: Story, marks: Marks? = none }
+pub Filed is Json { is_saved = true }
 
-fn Filed.story_with(self, wanted: Marks) -> Story {
+pub fn Filed.story_with(self, wanted: Marks) -> Story {
   if @marks == wanted { @story } else { respelled(@story, wanted) }
 }
-
-pub data Listed { key id: Text, name: Text }
 
 // Each story is a record of its own, so a keystroke only saves that story. Another tab's change
 // clears Undo, since undoing past it would erase it.
@@ -30,146 +25,44 @@ live saved_languages =
 
 live saved_stories = storage.records<Frozen<Filed>>("stories", on.outside_change: history.clear())
 
-// Each tab has its own story open. A new one starts where the last was left.
-var wanted_language = Storage.get(:local, "open language") else ""
-var wanted_story = Storage.get(:local, "open story") else ""
+pub live languages = @saved_languages.all
+pub live stories = @saved_stories.all
 
 pub live is_loading = @saved_languages.is_loading or @saved_stories.is_loading
 pub live is_unavailable = @saved_languages.is_unavailable
+pub live may_lack_stories = @saved_stories.is_unavailable
 pub live unreadable_count = @saved_languages.unreadable.size + @saved_stories.unreadable.size
 
-pub live language_list = @saved_languages.all
-  .map((id, it) => Listed { id, name: it.name })
-  .sorted_by(listed => copy listed.name)
-
-pub live language_id = wanted_or_first(@wanted_language, @language_list)
-
-pub live other_names =
-  @language_list.filter(listed => listed.id != @language_id).map(listed => listed.name)
-
-pub live language = @saved_languages.all.get(@language_id)
-  else Frozen.of(Language { name: "", dictionary: Dictionary {} })
-
-live shelf = @saved_stories.all
-  .map((id, filed) => (id, filed))
-  .filter(((_, filed)) => filed.language_id == @language_id)
-  .sorted_by(((_, filed)) => filed.position)
-
-// These are as they were saved, so their unconfirmed words may have been found with other marks.
-pub live stories = @shelf.map(((_, filed)) => filed.story)
-pub live marks = @language.marks else @language.marks_for(@stories)
-pub live story_list = @shelf.map(((id, filed)) => Listed { id, name: filed.story.name() })
-pub live story_id = wanted_or_first(@wanted_story, @story_list)
-pub live story = @saved_stories.all.get(@story_id)?.story_with(@marks) else Story {}
-
-// A keystroke only changes the open story, so the others aren't counted again for it.
-live other_stories = @shelf.filter(((id, _)) => id != @story_id).map(((_, filed)) => filed)
-live tally_elsewhere = Tally(@other_stories.map(filed => filed.story))
-pub live tally = @tally_elsewhere.including([@story])
-
-fn wanted_or_first(wanted: Str, listed: [Listed]) -> Text {
-  if listed.any(item => item.id == wanted) { wanted } else { listed.first()?.id else "" }
-}
-
-task start_with_the_sample {
-  run while not @is_loading and @saved_languages.all.is_empty()
-
-  file_language(sample_stories.language(), [
-    sample_stories.dog_and_fish(), sample_stories.rain(), sample_stories.long_walk(),
-  ])
-}
-
-// An earlier language's boxes are worked out once, so that a new entry can't tick one afterward.
-task give_earlier_languages_their_boxes {
-  run while not @is_loading
-    and not @saved_stories.is_unavailable
-    and @saved_languages.all.any((_, it) => it.marks is none)
-
-  for id, earlier in copy @saved_languages.all {
-    if earlier.marks is not none { continue }
-    its_own = @saved_stories.all.values().filter(filed => filed.language_id == id)
-    used = earlier.marks_for(its_own.map(filed => filed.story))
-    @saved_languages.set(id, Frozen.of(Language { ..earlier, marks: used }))
-  }
-}
-
-// A language that's only open for being first would be left as soon as the list's order changed.
-task stay_in_the_open_language {
-  run while not @is_loading and @language_id != "" and @language_id != @wanted_language
-
-  open_language(copy @language_id)
-}
-
-pub fn open_language(id: Str) {
-  @wanted_language = id
-  _ = Storage.set(:local, "open language", id)
-}
-
-pub fn open_story(id: Str) {
-  @wanted_story = id
-  _ = Storage.set(:local, "open story", id)
-}
-
-fn file_language(take added: Language, its_stories: [Story]) {
+// Returns the language's id. Its name gets a number if it's taken.
+pub fn add_language(take added: Language, its_stories: [Story]) -> Text {
   id = page.uuid()
-  added.name = unused_name(added.name, @language_list.map(listed => listed.name))
+  added.name = unused_name(added.name, @languages.map((_, it) => it.name))
   @saved_languages.set(id, Frozen.of(added))
-  for position, one in its_stories {
-    _ = file(Filed { language_id: id, position, story: one, marks: added.marks })
+  for position, story in its_stories {
+    _ = add_story(Filed { language_id: id, position, story, marks: added.marks })
   }
 
-  open_language(id)
+  id
 }
 
-fn file(take filed: Filed) -> Text {
+// Returns the story's id.
+pub fn add_story(take filed: Filed) -> Text {
   id = page.uuid()
   @saved_stories.set(id, Frozen.of(filed))
   id
 }
 
-fn file_blank_story() {
-  position = if @shelf.last() is some((_, last)) { last.position + 1 } else { 0 }
-  open_story(file(Filed { language_id: @language_id, position, story: Story {}, marks: @marks }))
+pub fn edit_language(id: Str, change: fn(edit Language)) {
+  @saved_languages.change(id, saved => saved.edit_value(change))
 }
 
-pub fn add_language(added: Language, its_stories: [Story]) {
-  history.as_step("", () => file_language(added, its_stories))
+pub fn edit_story(id: Str, change: fn(edit Filed)) {
+  @saved_stories.change(id, saved => saved.edit_value(change))
 }
 
-pub fn remove_language() {
-  history.as_step("", () => {
-    for listed in copy @story_list { @saved_stories.remove(listed.id) }
-    @saved_languages.remove(@language_id)
-  })
-}
+pub fn erase_language(id: Str) { @saved_languages.remove(id) }
 
-pub fn add_story() { history.as_step("", () => file_blank_story()) }
-
-pub fn remove_story() { history.as_step("", () => @saved_stories.remove(@story_id)) }
-
-// A language with no stories shows a blank one, which is saved once it's written in.
-pub fn change_story(change: fn(edit Story), step: Str = "") {
-  // The change is made to the words that are on the screen. Saving those isn't a step for Undo.
-  if copy @saved_stories.all.get(@story_id) is some(stale) and stale.marks != @marks {
-    @saved_stories.set(copy @story_id, Frozen.of(Filed { ..stale, story: @story, marks: @marks }))
-  }
-
-  history.as_step(step, () => {
-    if @shelf.is_empty() { file_blank_story() }
-    @saved_stories.change(@story_id, saved => saved.edit_value(filed => change(edit filed.story)))
-  })
-}
-
-pub fn change_language(change: fn(edit Language), step: Str = "") {
-  history.as_step(
-    step,
-    () => @saved_languages.change(@language_id, saved => saved.edit_value(change)),
-  )
-}
-
-pub fn change_dictionary(change: fn(edit Dictionary), step: Str = "") {
-  change_language(it => change(edit it.dictionary), step)
-}
+pub fn erase_story(id: Str) { @saved_stories.remove(id) }
 
 // All the records at one moment.
 pub type Contents { languages: Map<Text, Frozen<Language>>, stories: Map<Text, Frozen<Filed>> }

@@ -7,23 +7,29 @@ import ../rules/handouts { Handout }
 import ../rules/parts { Reading }
 import ../rules/respelling { respelled }
 import ../rules/stories { Place }
-import ./archive
+import ../rules/tallies { Tally }
+import ./changes
 import ./history
+import ./opened
 
 pub const panel_id: HtmlName = "word-panel"
 
 pub var selected: Place? = none
 
-pub live lines = gloss_story(archive.story, archive.language.dictionary, archive.tally)
+// A keystroke only changes the open story, so the others aren't counted again for it.
+live tally_elsewhere = Tally(opened.other_records.map(filed => filed.story))
+pub live tally = @tally_elsewhere.including([opened.story])
+
+pub live lines = gloss_story(opened.story, opened.language.dictionary, @tally)
 
 // A long story's lines aren't laid out until they're near the window.
 pub live is_long = @lines.size > 30
 
-pub live handout = Handout(archive.story, @lines, archive.language)
+pub live handout = Handout(opened.story, @lines, opened.language)
 pub live next = next_to_check(@lines, @selected)
 
 task start_each_story_with_nothing_selected {
-  restart on archive.story_id
+  restart on opened.story_id
 
   deselect()
 }
@@ -73,28 +79,28 @@ pub fn close() {
 pub fn deselect() { @selected = none }
 
 pub fn confirm(place: Place, reading: Reading, step: Str = "") {
-  archive.change_story(story => story.confirm(place, reading), step)
+  changes.change_story(story => story.confirm(place, reading), step)
 }
 
 // A word from before there were boxes only keeps its old spelling while it's confirmed.
 pub fn unconfirm(place: Place) {
-  archive.change_story(story => {
+  changes.change_story(story => {
     if edit story.word(place) is some(word) { word.unconfirm() }
-    story = respelled(story, archive.marks)
+    story = respelled(story, opened.marks)
   })
 }
 
 pub fn confirm_everywhere(spelling: Str, reading: Reading) {
-  archive.change_story(story => story.confirm_everywhere(spelling, reading))
+  changes.change_story(story => story.confirm_everywhere(spelling, reading))
 }
 
 pub fn add_and_confirm(place: Place, reading: Reading, additions: [Entry]) {
   // Of all the story, only the word that the person was explaining is changed.
-  claim never uses archive.change_story except [confirm]
+  claim never uses changes.change_story except [confirm]
   claim before confirm(changed, given, _) { changed == place and given == reading }
 
   if not additions.is_empty() {
-    archive.change_dictionary(dictionary => dictionary.add_missing(additions), step: "add")
+    changes.change_dictionary(dictionary => dictionary.add_missing(additions), step: "add")
     toasts.show("Added {additions.map(entry => entry.headword()).join(", ")} to the dictionary.")
   }
 
@@ -104,7 +110,7 @@ pub fn add_and_confirm(place: Place, reading: Reading, additions: [Entry]) {
 }
 
 pub fn confirm_line(id: Int) {
-  archive.change_story(story => {
-    if edit story.line(id) is some(line) { line.confirm_only_readings(archive.language.dictionary) }
+  changes.change_story(story => {
+    if edit story.line(id) is some(line) { line.confirm_only_readings(opened.language.dictionary) }
   })
 }

@@ -2,6 +2,7 @@
 import extra/undo
 import ./archive { Contents }
 import ./following { Followed }
+import ./opened
 import ./screens { Screen }
 
 // All that Undo brings back, including the place where the change was made.
@@ -51,8 +52,8 @@ pub fn redo_step() {
 fn snapshot() -> Snapshot {
   Snapshot {
     contents: archive.contents(),
-    language_id: archive.language_id,
-    story_id: archive.story_id,
+    language_id: opened.language_id,
+    story_id: opened.story_id,
     screen: screens.current,
     followed: following.current,
   }
@@ -60,8 +61,8 @@ fn snapshot() -> Snapshot {
 
 fn go_back_to(state: Snapshot) {
   archive.restore(state.contents)
-  archive.open_language(state.language_id)
-  archive.open_story(state.story_id)
+  opened.open_language(state.language_id)
+  opened.open_story(state.story_id)
   screens.show(state.screen)
   following.go_back_to(state.followed)
   end_step()

@@ -2,10 +2,11 @@
 import browser
 import ../rules/editing { Input, Pieces }
 import ../rules/lines { Line }
-import ./archive
+import ./changes
 import ./checking
 import ./following { Followed }
 import ./history
+import ./opened
 
 // Whether the last edit in a field took something out of it.
 var was_erasing = false
@@ -19,7 +20,7 @@ fn go_to_field(id: Str, before_caret: Str) {
 }
 
 fn change_line(id: Int, field: Str, change: fn(edit Line)) {
-  archive.change_story(
+  changes.change_story(
     story => if edit story.line(id) is some(line) { change(edit line) },
     step: field,
   )
@@ -27,13 +28,13 @@ fn change_line(id: Int, field: Str, change: fn(edit Line)) {
 
 pub fn retype(id: Int, input: Input) {
   checking.deselect()
-  before = copy archive.story.line(id) else return
-  var trail = following.trail_for(archive.story_id, before)
+  before = copy opened.story.line(id) else return
+  var trail = following.trail_for(opened.story_id, before)
   change_line(id, sentence_field(id), line => {
-    editing.type_in(edit line, input, archive.marks, edit trail)
+    editing.type_in(edit line, input, opened.marks, edit trail)
   })
 
-  following.keep(Followed { story_id: archive.story_id, line_id: id, text: input.text, trail })
+  following.keep(Followed { story_id: opened.story_id, line_id: id, text: input.text, trail })
   if input.text.has('\n') { split_rows(id, Pieces.of_rows(input, before.text)) }
 }
 
@@ -48,8 +49,8 @@ fn split_rows(id: Int, rows: Pieces) {
 
 pub fn split(id: Int, pieces: Pieces) {
   var last = id
-  archive.change_story(
-    story => last = editing.split(edit story, id, pieces, archive.marks),
+  changes.change_story(
+    story => last = editing.split(edit story, id, pieces, opened.marks),
     step: sentence_field(id),
   )
   following.forget()
@@ -74,25 +75,25 @@ pub fn translate(id: Int, text: Str) {
   change_line(id, translation_field(id), line => line.translation = text)
 }
 
-pub fn add_line() { insert_line(archive.story.lines.size) }
+pub fn add_line() { insert_line(opened.story.lines.size) }
 
-pub fn add_line_above(id: Int) { insert_line(archive.story.find_line(id) else return) }
+pub fn add_line_above(id: Int) { insert_line(opened.story.find_line(id) else return) }
 
-pub fn add_line_below(id: Int) { insert_line((archive.story.find_line(id) else return) + 1) }
+pub fn add_line_below(id: Int) { insert_line((opened.story.find_line(id) else return) + 1) }
 
 fn insert_line(at: Int) {
-  archive.change_story(story => Window.focus(sentence_field(story.insert_line(at))))
+  changes.change_story(story => Window.focus(sentence_field(story.insert_line(at))))
 }
 
 pub fn remove_line(id: Int) {
   checking.deselect()
-  archive.change_story(story => story.remove_line(id))
+  changes.change_story(story => story.remove_line(id))
 }
 
 // Goes on to the next line, which is added if this is the last.
 pub fn go_past_line(id: Int) {
-  at = archive.story.find_line(id) else return
-  next = archive.story.lines.get(at + 1) else return add_line()
+  at = opened.story.find_line(id) else return
+  next = opened.story.lines.get(at + 1) else return add_line()
   go_to_field(sentence_field(next.id), next.text)
 }
 

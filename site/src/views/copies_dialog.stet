@@ -4,14 +4,19 @@ import uploads
 import widgets/dialog
 import widgets/toasts
 import ../rules/copies
-import ../state/archive
+import ../state/changes
 import ../state/exports
+import ../state/opened
 
 pub view CopiesDialog(on.close) {
   var problem = ""
 
   fn save() {
-    exports.download(copies.write(archive.language, archive.stories), archive.language.name, "json")
+    exports.download(
+      copies.write(opened.language, opened.stories_as_saved),
+      opened.language.name,
+      "json",
+    )
   }
 
   action open(file: File) {
@@ -23,9 +28,9 @@ pub view CopiesDialog(on.close) {
       return
     }
 
-    archive.add_language(saved.language, saved.stories)
+    changes.add_language(saved.language, saved.stories)
     toasts.show(
-      "Opened {archive.language.name}, with {saved.stories.size.with_noun("story", "stories")}."
+      "Opened {opened.language.name}, with {saved.stories.size.with_noun("story", "stories")}."
     )
     await on.close()
   }
@@ -34,7 +39,7 @@ pub view CopiesDialog(on.close) {
     <div class="stack">
       <h2>"Save or open a copy"</h2>
       <p>
-        "Your work is kept only in this browser, and is lost if its data is cleared. A copy has the {archive.language.name} dictionary and all of its stories, so keep it where only the right people can open it."
+        "Your work is kept only in this browser, and is lost if its data is cleared. A copy has the {opened.language.name} dictionary and all of its stories, so keep it where only the right people can open it."
       </p>
       <button class="primary" on.click={save()}><Icon name={icons.download}/>"Save a copy"</button>
       <p>"A copy opens as a separate language, so it never replaces anything that's here."</p>

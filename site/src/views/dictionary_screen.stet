@@ -6,8 +6,8 @@ import ../rules/dictionary { Entry }
 import ../rules/parts { Job, Part }
 import ../rules/stories { confirmed_uses }
 import ../rules/word_lists
-import ../state/archive
 import ../state/exports
+import ../state/opened
 import ./entry_dialog { Editing, EntryDialog }
 import ./import_dialog { ImportDialog }
 
@@ -19,8 +19,8 @@ pub view DictionaryScreen() {
   var editing: Editing? = none
   var is_importing = false
 
-  live entries = archive.language.dictionary.entries()
-  live rows = rows_for(@entries, confirmed_uses(archive.stories))
+  live entries = opened.language.dictionary.entries()
+  live rows = rows_for(@entries, confirmed_uses(opened.stories_as_saved))
   live columns = [
     data_table.column("part", "Part"),
     data_table.column("meaning", "Meaning"),
@@ -42,7 +42,7 @@ pub view DictionaryScreen() {
   <section class="page">
     <header>
       <hgroup>
-        <h2>"{archive.language.name} dictionary"</h2>
+        <h2>"{opened.language.name} dictionary"</h2>
         <p>
           "{counted(:stem, "stems")}, {counted(:prefix, "prefixes")} and {counted(:ending, "endings")}"
         </p>
@@ -94,9 +94,9 @@ pub view DictionaryScreen() {
 }
 
 fn export_list() {
-  invented = if archive.language.is_invented { "invented" } else { "" }
-  title = "{archive.language.name} {invented} dictionary"
-  exports.download(word_lists.write(archive.language.dictionary), title, "csv")
+  invented = if opened.language.is_invented { "invented" } else { "" }
+  title = "{opened.language.name} {invented} dictionary"
+  exports.download(word_lists.write(opened.language.dictionary), title, "csv")
 }
 
 fn rows_for(entries: [Entry], uses: Map<Part, Int>) -> List<Row> {

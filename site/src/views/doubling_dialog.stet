@@ -2,10 +2,11 @@
 import widgets/dialog
 import ../rules/dictionary { Kind }
 import ../rules/parts { Meaning, read_meaning }
-import ../state/archive
+import ../state/changes
+import ../state/opened
 
 pub view DoublingDialog(on.close) {
-  var typed = Kind.all.map(kind => Text(archive.language.dictionary.doubling.get(kind) else ""))
+  var typed = Kind.all.map(kind => Text(opened.language.dictionary.doubling.get(kind) else ""))
   var problem = ""
 
   fn refuse(why: Str) { @problem = why }
@@ -18,7 +19,7 @@ pub view DoublingDialog(on.close) {
         else return refuse("Give {kind.plural} a short meaning, or leave them blank.")
     }
 
-    archive.change_dictionary(it => it.doubling = copy doubling)
+    changes.change_dictionary(it => it.doubling = copy doubling)
     on.close()
   }
 

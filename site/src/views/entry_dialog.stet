@@ -2,7 +2,8 @@
 import widgets/dialog
 import ../rules/dictionary { Entry, Role }
 import ../rules/parts { Job, read_form, read_meaning }
-import ../state/archive
+import ../state/changes
+import ../state/opened
 import ./letter_keys { LetterKeys }
 import ./role_select { RoleSelect }
 
@@ -32,14 +33,14 @@ pub view EntryDialog(editing: Editing, on.close) {
       note: @note.trim(),
     }
 
-    var changed = copy archive.language.dictionary
+    var changed = copy opened.language.dictionary
     changed.replace(editing.original, entry) catch refusal { return refuse("{refusal}") }
-    archive.change_dictionary(it => it = copy changed)
+    changes.change_dictionary(it => it = copy changed)
     on.close()
   }
 
   fn delete(entry: Entry) {
-    archive.change_dictionary(it => it.remove(entry))
+    changes.change_dictionary(it => it.remove(entry))
     on.close()
   }
 

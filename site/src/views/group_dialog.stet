@@ -1,7 +1,8 @@
 // A form for a new group of prefixes or endings, or for changing or deleting one.
 import widgets/dialog
 import ../rules/dictionary { Group, Kind, Side }
-import ../state/archive
+import ../state/changes
+import ../state/opened
 
 pub view GroupDialog(original: Group?, on.close) {
   var name = Text(original?.name else "")
@@ -18,7 +19,7 @@ pub view GroupDialog(original: Group?, on.close) {
   fn save() {
     if @name.is_blank() { return refuse("Give the group a name.") }
     if @goes_on.is_empty() { return refuse("Tick at least one kind of word.") }
-    var changed = copy archive.language.dictionary
+    var changed = copy opened.language.dictionary
     wanted = Group {
       name: @name.trim(),
       side: @side,
@@ -29,12 +30,12 @@ pub view GroupDialog(original: Group?, on.close) {
 
     changed.save_group(original?.name, wanted) catch refusal { return refuse("{refusal}") }
 
-    archive.change_dictionary(it => it = copy changed)
+    changes.change_dictionary(it => it = copy changed)
     on.close()
   }
 
   fn delete(group: Group) {
-    archive.change_dictionary(it => it.remove_group(group.name))
+    changes.change_dictionary(it => it.remove_group(group.name))
     on.close()
   }
 

@@ -5,7 +5,8 @@ import widgets/toasts
 import ../rules/dictionary { Dictionary }
 import ../rules/parts { Job }
 import ../rules/word_lists { WordList, read_rows }
-import ../state/archive
+import ../state/changes
+import ../state/opened
 
 const most_problems = 6
 
@@ -13,10 +14,10 @@ pub view ImportDialog(on.close) {
   var rows = ""
   var is_file_unreadable = false
 
-  live list = read_rows(@rows, archive.language.dictionary)
-  live new_count = count_new(@list, archive.language.dictionary)
+  live list = read_rows(@rows, opened.language.dictionary)
+  live new_count = count_new(@list, opened.language.dictionary)
   live types =
-    Job.all.flat_map(job => archive.language.dictionary.roles(job)).map(role => role.label())
+    Job.all.flat_map(job => opened.language.dictionary.roles(job)).map(role => role.label())
 
   action open(file: File) {
     restart if running
@@ -29,7 +30,7 @@ pub view ImportDialog(on.close) {
   fn add() {
     toasts.show("Added {@new_count.with_noun("entry", "entries")}.")
     entries = copy @list.entries
-    archive.change_dictionary(it => it.add_missing(entries))
+    changes.change_dictionary(it => it.add_missing(entries))
     on.close()
   }
 

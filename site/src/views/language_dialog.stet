@@ -2,7 +2,8 @@
 import widgets/dialog
 import ../rules/languages { Language, starting_marks }
 import ../rules/respelling { Respelling, respellings }
-import ../state/archive
+import ../state/changes
+import ../state/opened
 import ../state/screens
 
 // Those who need these letters can't easily type them, so a new language starts with them all.
@@ -13,9 +14,9 @@ const most_words_named = 5
 type Refusal = name_taken | would_respell(List<Respelling>)
 
 pub view LanguageDialog(is_new: Bool, on.close) {
-  var name = if is_new { "" } else { archive.language.name }
-  var letters = if is_new { Text(common_letters) } else { archive.language.letters }
-  var marks = if is_new { starting_marks } else { archive.marks }
+  var name = if is_new { "" } else { opened.language.name }
+  var letters = if is_new { Text(common_letters) } else { opened.language.letters }
+  var marks = if is_new { starting_marks } else { opened.marks }
   var refusal: Refusal? = none
 
   live title = if is_new { "New language" } else { "Language settings" }
@@ -23,7 +24,7 @@ pub view LanguageDialog(is_new: Bool, on.close) {
   fn refuse(why: Refusal) { @refusal = why }
 
   fn start() {
-    archive.add_language(
+    changes.add_language(
       Language { ..Language(@name.trim()), letters: @letters, marks: @marks },
       [],
     )
@@ -32,15 +33,15 @@ pub view LanguageDialog(is_new: Bool, on.close) {
   }
 
   fn save() {
-    var changed = Language { ..archive.language, letters: @letters, marks: @marks }
-    if not changed.rename(@name.trim(), archive.other_names) { return refuse(:name_taken) }
-    words = respellings(archive.stories, archive.marks, @marks)
+    var changed = Language { ..opened.language, letters: @letters, marks: @marks }
+    if not changed.rename(@name.trim(), opened.other_names) { return refuse(:name_taken) }
+    words = respellings(opened.stories_as_saved, opened.marks, @marks)
     if not words.is_empty() {
-      @marks = archive.marks
+      @marks = opened.marks
       return refuse(:would_respell(words))
     }
 
-    archive.change_language(it => it = copy changed)
+    changes.change_language(it => it = copy changed)
     on.close()
   }
 
@@ -58,7 +59,7 @@ pub view LanguageDialog(is_new: Bool, on.close) {
         <input
           autofocus
           autocomplete="off"
-          disabled={not is_new and archive.language.is_invented}
+          disabled={not is_new and opened.language.is_invented}
           value={edit @name}
         />
       </label>

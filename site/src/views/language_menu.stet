@@ -2,7 +2,8 @@
 import icons { Icon }
 import widgets/dialog
 import widgets/menus
-import ../state/archive
+import ../state/changes
+import ../state/opened
 import ./copies_dialog { CopiesDialog }
 import ./language_dialog { LanguageDialog }
 
@@ -12,13 +13,13 @@ var showing = Showing.nothing
 
 pub fn start_language() { @showing = :new_language }
 
-pub fn open_settings() { @showing = :settings(archive.language_id) }
+pub fn open_settings() { @showing = :settings(opened.language_id) }
 
 fn close() { @showing = :nothing }
 
 // Another tab may delete the language, and the form would then save onto the one that's open next.
 task close_settings_with_their_language {
-  run while @showing is :settings(id) and id != archive.language_id
+  run while @showing is :settings(id) and id != opened.language_id
 
   close()
 }
@@ -26,13 +27,13 @@ task close_settings_with_their_language {
 pub view LanguageMenu() {
   <menus.Menu class="ghost crumb" aria-label="Languages">
     view label() {
-      <span>{archive.language.name}</span>
+      <span>{opened.language.name}</span>
       <Icon name={icons.chevron_down}/>
     }
-    for language in archive.language_list {
+    for language in opened.language_list {
       <menus.RadioItem
-        checked={language.id == archive.language_id}
-        on.click={archive.open_language(language.id)}
+        checked={language.id == opened.language_id}
+        on.click={opened.open_language(language.id)}
       >
         {language.name}
       </menus.RadioItem>
@@ -62,14 +63,14 @@ pub view LanguageMenu() {
 action delete_language() {
   skip if running
 
-  id = copy archive.language_id
+  id = copy opened.language_id
   is_sure = await dialog.confirm(
-    "Delete {archive.language.name}?",
-    detail: "Its dictionary and {archive.stories.size.with_noun("story", "stories")} will be removed from this browser.",
+    "Delete {opened.language.name}?",
+    detail: "Its dictionary and {opened.stories_as_saved.size.with_noun("story", "stories")} will be removed from this browser.",
     accept: "Delete",
     is_destructive: true,
   )
 
   // Another tab may have deleted it while the question was open.
-  if is_sure and archive.language_id == id { archive.remove_language() }
+  if is_sure and opened.language_id == id { changes.remove_language() }
 }

@@ -1,12 +1,12 @@
 // Buttons for the language's letters that aren't on a keyboard.
 import browser
 import unicode
-import ../state/archive
+import ../state/opened
 
 // They type where the caret is, and a press leaves it there. `field` is the id of the field to use
 // if none has the focus, as when a button is reached by the keyboard.
 pub view LetterKeys(field: Str, ...div) {
-  live letters = archive.language.special_letters()
+  live letters = opened.language.special_letters()
 
   if not @letters.is_empty() {
     <div class="letter-keys" role="group" aria-label="Special letters" ...>

@@ -4,7 +4,8 @@ import extra/sortable { Sortable }
 import ../rules/dictionary { Group, Kind, Side }
 import ../rules/parts { Part, read_form }
 import ../rules/readings { readings_of }
-import ../state/archive
+import ../state/changes
+import ../state/opened
 import ./doubling_dialog { DoublingDialog }
 import ./group_dialog { GroupDialog }
 import ./interlinear { Parts }
@@ -31,7 +32,7 @@ pub view OrderScreen() {
         <Groups side={:prefix} on.edit={@editing = :group(value)}/>
         <Stem on.edit={@editing = :doubling}/>
         <Groups side={:ending} on.edit={@editing = :group(value)}/>
-        if archive.language.dictionary.groups.is_empty() {
+        if opened.language.dictionary.groups.is_empty() {
           <p class="muted">"There are no groups yet, so no word has a prefix or an ending."</p>
         }
       </div>
@@ -48,7 +49,7 @@ pub view OrderScreen() {
 
 view Stem(on.edit) {
   live doubled = Kind.all.filter_map(kind => {
-    "{try archive.language.dictionary.doubling.get(kind)} for {kind.plural}"
+    "{try opened.language.dictionary.doubling.get(kind)} for {kind.plural}"
   })
 
   <div class="stem">
@@ -66,7 +67,7 @@ view Stem(on.edit) {
 
 // Each side has a list of its own, so no group can be dragged across the stem.
 view Groups(side: Side, on.edit: Group) {
-  live groups = archive.language.dictionary.groups.filter(group => group.side == side)
+  live groups = opened.language.dictionary.groups.filter(group => group.side == side)
 
   if not @groups.is_empty() {
     <Sortable
@@ -74,7 +75,7 @@ view Groups(side: Side, on.edit: Group) {
       id={group => group.name}
       name={group => group.name}
       label="Groups of {side.plural}"
-      on.move={archive.change_dictionary(it => value.apply(edit it.groups, group => group.name))}
+      on.move={changes.change_dictionary(it => value.apply(edit it.groups, group => group.name))}
     >
       view row(group) { <GroupRow group={group} on.edit={on.edit(group)}/> }
     </Sortable>
@@ -102,9 +103,9 @@ view GroupRow(group: Group, on.edit) {
 
 // Shows what the order allows, without a story having to be changed.
 view Trial() {
-  var typed = if archive.language.is_invented { "kovasuŋo" } else { "" }
+  var typed = if opened.language.is_invented { "kovasuŋo" } else { "" }
 
-  live found = readings_of(read_form(@typed) else "", archive.language.dictionary)
+  live found = readings_of(read_form(@typed) else "", opened.language.dictionary)
 
   <div class="trial">
     <label>

@@ -1,10 +1,10 @@
 // Asks where a part goes in the dictionary. Nothing is chosen until a person chooses.
 import ../rules/dictionary { Role }
 import ../rules/parts { Job }
-import ../state/archive
+import ../state/opened
 
 pub view RoleSelect(chosen: Role?, job: Job, on.choose: Role?, ...select) {
-  live roles = archive.language.dictionary.roles(job)
+  live roles = opened.language.dictionary.roles(job)
 
   <select
     value={chosen?.label() else ""}

@@ -4,9 +4,10 @@ import widgets/menus
 import widgets/shortcuts
 import ../rules/editing { Input, Pieces, sentences_in }
 import ../rules/glossed_story { GlossedLine }
-import ../state/archive
+import ../state/changes
 import ../state/checking
 import ../state/history
+import ../state/opened
 import ../state/writing
 import ./letter_keys { LetterKeys }
 import ./word_tiles { WordTiles }
@@ -75,15 +76,15 @@ view Heading() {
       id="title"
       aria-label="Title"
       placeholder="Untitled story"
-      value={archive.story.title}
-      on.input={archive.change_story(story => story.title = value, step: "title")}
+      value={opened.story.title}
+      on.input={changes.change_story(story => story.title = value, step: "title")}
     />
     <label>
       <span>"Told by"</span>
       <input
         placeholder="The storyteller's name"
-        value={archive.story.teller}
-        on.input={archive.change_story(story => story.teller = value, step: "teller")}
+        value={opened.story.teller}
+        on.input={changes.change_story(story => story.teller = value, step: "teller")}
       />
     </label>
     <label>
@@ -91,8 +92,8 @@ view Heading() {
       <textarea
         rows="1"
         placeholder="Where and when it was told, and who may read it"
-        value={archive.story.notes}
-        on.input={archive.change_story(story => story.notes = value, step: "notes")}
+        value={opened.story.notes}
+        on.input={changes.change_story(story => story.notes = value, step: "notes")}
       ></textarea>
     </label>
   </header>
@@ -112,7 +113,7 @@ view LineEditor(line: GlossedLine) {
       class="sentence"
       id={writing.sentence_field(line.id)}
       aria-label="Line {line.number}"
-      placeholder="Type a sentence in {archive.language.name}"
+      placeholder="Type a sentence in {opened.language.name}"
       rows="1"
       spellcheck="false"
       autocapitalize="off"
@@ -147,9 +148,9 @@ view LineMenu(line: GlossedLine) {
     }
     <menus.MenuItem on.click={writing.add_line_above(line.id)}>"Add a line above"</menus.MenuItem>
     <menus.MenuItem on.click={writing.add_line_below(line.id)}>"Add a line below"</menus.MenuItem>
-    if sentences_in(line.text, archive.marks).size > 1 {
+    if sentences_in(line.text, opened.marks).size > 1 {
       <menus.MenuItem
-        on.click={writing.split(line.id, Pieces { texts: sentences_in(line.text, archive.marks) })}
+        on.click={writing.split(line.id, Pieces { texts: sentences_in(line.text, opened.marks) })}
       >
         "Split into sentences"
       </menus.MenuItem>

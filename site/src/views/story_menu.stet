@@ -2,17 +2,18 @@
 import icons { Icon }
 import widgets/dialog
 import widgets/menus
-import ../state/archive
+import ../state/changes
+import ../state/opened
 import ../state/screens
 
 pub view StoryMenu() {
   <menus.Menu class="ghost crumb" aria-label="Stories">
     view label() {
-      <span>{archive.story.name()}</span>
+      <span>{opened.story.name()}</span>
       <Icon name={icons.chevron_down}/>
     }
-    for story in archive.story_list {
-      <menus.RadioItem checked={story.id == archive.story_id} on.click={open(story.id)}>
+    for story in opened.story_list {
+      <menus.RadioItem checked={story.id == opened.story_id} on.click={open(story.id)}>
         {story.name}
       </menus.RadioItem>
     }
@@ -25,12 +26,12 @@ pub view StoryMenu() {
 }
 
 fn open(id: Str) {
-  archive.open_story(id)
+  opened.open_story(id)
   screens.show(:story)
 }
 
 fn start_story() {
-  archive.add_story()
+  changes.add_story()
   screens.show(:story)
   Window.focus("title")
 }
@@ -38,10 +39,10 @@ fn start_story() {
 action delete_story() {
   skip if running
 
-  id = copy archive.story_id
+  id = copy opened.story_id
   is_sure =
-    await dialog.confirm("Delete “{archive.story.name()}”?", accept: "Delete", is_destructive: true)
+    await dialog.confirm("Delete “{opened.story.name()}”?", accept: "Delete", is_destructive: true)
 
   // Another tab may have deleted it while the question was open.
-  if is_sure and archive.story_id == id { archive.remove_story() }
+  if is_sure and opened.story_id == id { changes.remove_story() }
 }

@@ -1,6 +1,6 @@
 // The story, with the word that's being checked beside it.
-import ../state/archive
 import ../state/checking
+import ../state/opened
 import ./printout { Printout }
 import ./progress { Progress }
 import ./story_editor { StoryEditor }
@@ -11,7 +11,7 @@ pub view StoryScreen() {
     <StoryEditor/>
     <aside>
       <div class="box"><Progress/></div>
-      if checking.selected is some(place) and archive.story.word(place) is some(word) {
+      if checking.selected is some(place) and opened.story.word(place) is some(word) {
         <div class="box sheet">
           <WordPanel key="{checking.tile_id(place)} {word.spelling}" place={place} word={word}/>
         </div>
@@ -44,7 +44,7 @@ view Guide() {
       <li><strong>"Write a free translation"</strong>" underneath, and print the story."</li>
     </ol>
     <p>
-      "Your work is saved in this browser as you type. To keep a copy in a file, open the “{archive.language.name}” menu at the top."
+      "Your work is saved in this browser as you type. To keep a copy in a file, open the “{opened.language.name}” menu at the top."
     </p>
   </section>
 }

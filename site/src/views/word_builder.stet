@@ -4,18 +4,18 @@ import ../rules/drafts { Draft }
 import ../rules/splits { Split, letters_of, likely_splits }
 import ../rules/stories { Place }
 import ../rules/words { Word }
-import ../state/archive
 import ../state/checking
+import ../state/opened
 import ./role_select { RoleSelect }
 
 const most_hints = 4
 
 pub view WordBuilder(place: Place, word: Word, on.done) {
-  var draft = Draft(word, archive.language.dictionary)
+  var draft = Draft(word, opened.language.dictionary)
   var adds_parts = true
   var problem = ""
 
-  live dictionary = archive.language.dictionary
+  live dictionary = opened.language.dictionary
   live hints = likely_splits(word.spelling, @dictionary).first_items(most_hints).list()
   live additions = if @adds_parts { @draft.additions(@dictionary) } else { some([]) }
   live has_new_part = @draft.additions(@dictionary) != some([])
@@ -102,7 +102,7 @@ view Hint(hint: Split, on.click) {
 }
 
 view PieceFields(edit draft: Draft, at: Int, asks_role: Bool) {
-  live dictionary = archive.language.dictionary
+  live dictionary = opened.language.dictionary
   live piece = @draft.pieces[at]
   live name = @piece.job.with_sign(@piece.form)
 

@@ -7,15 +7,15 @@ import ../rules/readings { readings_of }
 import ../rules/stories { Place }
 import ../rules/tokens { has_mark_at_edge }
 import ../rules/words { Word }
-import ../state/archive
 import ../state/checking
+import ../state/opened
 import ./interlinear { Parts, spoken }
 import ./language_menu { open_settings }
 import ./word_builder { WordBuilder }
 
 pub view WordPanel(place: Place, word: Word) {
-  live found = readings_of(word.spelling, archive.language.dictionary)
-  live is_unknown = gloss(word, archive.language.dictionary, archive.tally).status == :unknown
+  live found = readings_of(word.spelling, opened.language.dictionary)
+  live is_unknown = gloss(word, opened.language.dictionary, checking.tally).status == :unknown
   var is_building = word.confirmed is none and @found.is_empty()
 
   fn choose(reading: Reading) {
@@ -44,7 +44,7 @@ pub view WordPanel(place: Place, word: Word) {
       </button>
     </header>
     <p class="advice" role="status">{advice(word.confirmed, @found)}</p>
-    if @is_unknown and has_mark_at_edge(word.typed, archive.marks) {
+    if @is_unknown and has_mark_at_edge(word.typed, opened.marks) {
       <p class="advice">
         "The mark at this word's start or end counts as a letter. If it's meant as punctuation, see "
         <button class="link" on.click={open_settings()}>"Language settings"</button>
@@ -96,8 +96,8 @@ fn advice(confirmed: Reading?, found: [Reading]) -> Text {
 }
 
 view Choice(spelling: Form, reading: Reading, is_confirmed: Bool, on.click) {
-  live explanation = explain(reading, archive.language.dictionary)
-  live times = archive.tally.times(spelling, reading)
+  live explanation = explain(reading, opened.language.dictionary)
+  live times = checking.tally.times(spelling, reading)
   live how_often = "Confirmed {if @times == 1 { "once" } else { @times.with_noun("time") }}"
 
   <button
@@ -136,7 +136,7 @@ fn explain(reading: Reading, dictionary: Dictionary) -> List<Text> {
 
 view Confirmed(place: Place, spelling: Str, reading: Reading) {
   live others =
-    archive.story.words().count(word => word.spelling == spelling and word.confirmed is none)
+    opened.story.words().count(word => word.spelling == spelling and word.confirmed is none)
 
   <div class="row">
     if @others > 0 {
